@@ -1,0 +1,42 @@
+// Everything that's derived from a key. SipHash-2-4 is the only primitive. Each use has its own
+// purpose byte or its own key, so that a value made for one use is worthless for another.
+import siphash { siphash }
+
+pub type Key = [u8; 16]
+
+table Purpose | code: u8 {
+  key_low     | 0
+  key_high    | 1
+  mask        | 2
+}
+
+// Returns a number that nobody can predict without the key.
+fn derive(key: Key, purpose: Purpose, input: u64, part: u8 = 0) -> u64 {
+  var block = [u8(0); 10]
+  block.store_le64(0, input)
+  block[8] = purpose.code
+  block[9] = part
+  siphash(key, block)
+}
+
+// Returns one of a series of keys, none of which reveals the parent or another of the series.
+pub fn child_key(parent: Key, index: u64) -> Key {
+  var key = [u8(0); 16]
+  key.store_le64(0, derive(parent, :key_low, index))
+  key.store_le64(8, derive(parent, :key_high, index))
+  key
+}
+
+// The keys that the two ends of one session share.
+pub type SessionKeys { derivation: Key, header: Key, body: Key }
+
+pub fn SessionKeys.new(key: Key) -> SessionKeys {
+  SessionKeys { derivation: child_key(key, 0), header: child_key(key, 1), body: child_key(key, 2) }
+}
+
+// Returns the eight bytes that hide one word of the header of the packet with this tag.
+pub fn SessionKeys.mask(self, tag: u64, word: u8) -> u64 { derive(@derivation, :mask, tag, word) }
+
+pub fn SessionKeys.hash_body(self, body: [u8]) -> u64 { siphash(@body, body) }
+
+pub fn SessionKeys.hash_header(self, header: [u8]) -> u64 { siphash(@header, header) }

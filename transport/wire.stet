@@ -1,0 +1,155 @@
+// The packet format. Numbers are little-endian.
+//
+//     label    8 bytes      only from the phone, so that the server can find the session
+//     tag      8 bytes      authenticates all of the packet, and which end sent it
+//     header   56 bytes     masked, or its counters would link one label to the next
+//     cells    64 bytes each, up to 17
+import ./keys { SessionKeys }
+
+must not panic
+
+// This fits in the smallest MTU that IPv6 allows, so no path has to be measured.
+pub const max_datagram_size = 1200
+pub const cell_size = 64
+
+const label_size = 8
+const tag_size = 8
+const header_words = 7
+const header_size = header_words * 8
+
+// The size of a packet from the server that has no cells.
+pub const empty_packet_size = tag_size + header_size
+pub const max_cells = (max_datagram_size - label_size - empty_packet_size) / cell_size
+
+// At a million packets a second, a counter lasts for nearly nine years.
+pub type Counter = Int where 0 <= it < 1 << 48
+
+pub type Sender = phone(label: u64) | server
+
+// Tells the other end which of its cells have arrived.
+pub data Receipt {
+  read: Counter = 0,  // The app has read every cell before this one.
+  held: u64 = 0,      // Bit i says that cell read + i has arrived.
+}
+
+pub data Header {
+  number: Counter,  // Each packet has a higher one than the last, even if its cells are repeats.
+  label_number: Counter = 0,  // The label that the phone is using, as far as the sender knows.
+  first_cell: Counter = 0,
+  receipt: Receipt = Receipt {},
+  wants_reply: Bool = false,
+  token: u64? = none,  // A challenge if it's from the server, and an echo if it's from the phone.
+  path_id: u16 = 0,  // The sender's name for the path that this packet leaves on.
+  stamp: u32 = 0,  // The sender's clock, in microseconds.
+  echoed_path_id: u16 = 0,  // The path_id of the newest packet that the sender has received.
+  echoed_stamp: u32? = none,  // That packet's stamp, plus the time that the reply was held.
+}
+
+pub data Packet { header: Header, cells: [u8] }
+
+const wants_reply_flag: u16 = 1
+const token_flag: u16 = 2
+const echoed_stamp_flag: u16 = 4
+
+type Words = [u64; header_words]
+
+// Returns the label of a datagram from a phone. Nothing has been authenticated yet.
+pub fn label_of(datagram: [u8]) -> u64? { datagram.le64(0) }
+
+// Writes a packet at the start of out, and returns its size.
+pub fn seal(
+  keys: SessionKeys,
+  sender: Sender,
+  header: Header,
+  cells: [u8],
+  edit out: [u8; max_datagram_size],
+) -> Size {
+  require cells.size <= max_cells * cell_size
+  claim result == tag_offset(sender) + empty_packet_size + cells.size
+
+  if sender is :phone(label) { out.store_le64(0, label) }
+  at = tag_offset(sender)
+  words = header.to_words()
+  tag = tag_of(keys, sender, words, cells)
+  out.store_le64(at, tag)
+  for i, word in words {
+    out.store_le64(at + tag_size + i * 8, word ^ keys.mask(tag, u8(i)))
+  }
+
+  size = at + empty_packet_size + cells.size
+  out[at + empty_packet_size..size].copy_from(cells)
+  size
+}
+
+// Returns none unless this sender sealed exactly these bytes with these keys.
+pub fn open(keys: SessionKeys, sender: Sender, datagram: [u8]) -> Packet? {
+  from datagram
+
+  at = tag_offset(sender)
+  if not at + empty_packet_size <= datagram.size <= max_datagram_size { return none }
+  if sender is :phone(label) and label_of(datagram) != label { return none }
+  cells = datagram[at + empty_packet_size..]
+  if cells.size % cell_size != 0 { return none }
+
+  tag = datagram.load_le64(at)
+  var words = [u64(0); header_words]
+  for i in 0..header_words {
+    words[i] = datagram.load_le64(at + tag_size + i * 8) ^ keys.mask(tag, u8(i))
+  }
+
+  if tag_of(keys, sender, words, cells) != tag { return none }
+  Packet { header: header_from(words), cells }
+}
+
+fn tag_offset(sender: Sender) -> Size {
+  if sender is :phone(_) { label_size } else { 0 }
+}
+
+// The two ends hash blocks of different sizes, so a packet can't be reflected to its sender.
+fn tag_of(keys: SessionKeys, sender: Sender, words: Words, cells: [u8]) -> u64 {
+  var block = [u8(0); header_size + 8 + label_size]
+  for i, word in words { block.store_le64(i * 8, word) }
+  block.store_le64(header_size, keys.hash_body(cells))
+  if sender is :phone(label) { block.store_le64(header_size + 8, label) }
+  keys.hash_header(block[..header_size + 8 + tag_offset(sender)])
+}
+
+fn Header.to_words(self) -> Words {
+  var flags: u16 = 0
+  if @wants_reply { flags |= wants_reply_flag }
+  if @token is not none { flags |= token_flag }
+  if @echoed_stamp is not none { flags |= echoed_stamp_flag }
+
+  [
+    join(@number, flags),
+    join(@label_number, @path_id),
+    join(@first_cell, @echoed_path_id),
+    join(@receipt.read, 0),
+    @receipt.held,
+    @token else 0,
+    u64(@stamp) | (u64(@echoed_stamp else 0) << 32),
+  ]
+}
+
+fn header_from(words: Words) -> Header {
+  flags = high_part(words[0])
+  Header {
+    number: low_part(words[0]),
+    label_number: low_part(words[1]),
+    first_cell: low_part(words[2]),
+    receipt: Receipt { read: low_part(words[3]), held: words[4] },
+    wants_reply: (flags & wants_reply_flag) != 0,
+    token: if (flags & token_flag) != 0 { words[5] } else { none },
+    path_id: high_part(words[1]),
+    stamp: u32.wrap(words[6]),
+    echoed_path_id: high_part(words[2]),
+    echoed_stamp: if (flags & echoed_stamp_flag) != 0 { u32(words[6] >> 32) } else { none },
+  }
+}
+
+// A counter shares its word with a field of 16 bits.
+fn join(low: Counter, high: u16) -> u64 { u64(low) | (u64(high) << 48) }
+
+fn low_part(word: u64) -> Counter { Int(word & 0xffff_ffff_ffff) }
+
+fn high_part(word: u64) -> u16 { u16(word >> 48) }

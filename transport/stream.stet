@@ -1,0 +1,159 @@
+// One direction of a session: an Outbox at one end, and an Inbox at the other.
+//
+// A message is its size, in two bytes, and then its contents, padded to a whole number of cells.
+// Cells are numbered from the start of the session, whatever path they take, and each end keeps a
+// ring of 64, so that one word describes them all. The Outbox frees a cell only when the app at the
+// other end has read it. So the Inbox always has room for what's sent, and that's all the flow
+// control there is.
+import ./wire { Counter, Receipt, cell_size, max_cells }
+
+const ring_cells = 64
+const ring_size = ring_cells * cell_size
+const prefix_size = 2
+
+pub const max_message_size = ring_size - prefix_size
+
+type Ring = [u8; ring_size]
+type CellCount = Int where 0 <= it <= ring_cells
+
+pub type SendError = too_large | full
+
+SendError is Shown {
+  fn text(self) -> Text {
+    match self {
+      :too_large => "a message can't be larger than {max_message_size} bytes"
+      :full => "there's no room until the other end has read earlier messages"
+    }
+  }
+}
+
+// Consecutive cells that fit in one packet.
+pub data Run { first: Counter, count: RunSize }
+type RunSize = Int where 0 <= it <= max_cells
+
+// In each mask, bit i is about cell start + i.
+pub type Outbox {
+  start: Counter = 0,
+  count: CellCount = 0,
+  held: u64 = 0,    // The other end has these, but its app hasn't read them.
+  unsent: u64 = 0,  // These are waiting to be sent, or to be sent again.
+  ring: Ring = [0; ring_size],
+}
+
+pub fn Outbox.push(edit self, message: [u8]) fails SendError {
+  claim if fails { identical(self, old self) }
+
+  if message.size > max_message_size { fail :too_large }
+  needed = cells_for(message.size)
+  if needed > ring_cells - @count { fail :full }
+
+  // The padding is cleared so that it doesn't repeat part of an earlier message.
+  first = @start + @count
+  last_at = offset_of(first + needed - 1)
+  @ring[last_at..last_at + cell_size].fill(0)
+
+  @ring.store_le16(offset_of(first), u16(message.size))
+  at = offset_of(first) + prefix_size
+  before_wrap = min(message.size, ring_size - at)
+  @ring[at..at + before_wrap].copy_from(message[..before_wrap])
+  @ring[..message.size - before_wrap].copy_from(message[before_wrap..])
+
+  @unsent |= low_bits(@count + needed) & ~low_bits(@count)
+  @count += needed
+}
+
+// Returns the earliest cells that are waiting, and counts them as sent. The run may be empty.
+pub fn Outbox.take_run(edit self) -> Run {
+  if @unsent == 0 { return Run { first: 0, count: 0 } }
+  skipped = @unsent.trailing_zeros()
+  first = @start + skipped
+  before_wrap = ring_cells - first % ring_cells
+  count = min(trailing_ones(@unsent >> skipped), min(before_wrap, max_cells))
+  @unsent &= ~(low_bits(count) <<% skipped)
+  Run { first, count }
+}
+
+pub fn Outbox.cells(self, run: Run) -> [u8] {
+  claim result.size == run.count * cell_size
+
+  at = offset_of(run.first)
+  @ring[at..at + run.count * cell_size]
+}
+
+// Takes in a receipt, which may be late or repeated. Returns true if it covers the oldest cell that
+// was missing. A receipt for cells that don't exist can only be from a broken peer, and is ignored.
+pub fn Outbox.acknowledge(edit self, receipt: Receipt) -> Bool {
+  freed = receipt.read - @start
+  if not 0 <= freed <= @count { return false }
+
+  missing_before = @first_missing()
+  @start = receipt.read
+  @count -= freed
+  @held = (shift_out(@held, freed) | receipt.held) & low_bits(@count)
+  @unsent = shift_out(@unsent, freed) & ~@held
+  @first_missing() > missing_before
+}
+
+// Marks every cell that isn't known to have arrived, so that it's sent again.
+pub fn Outbox.resend_missing(edit self) { @unsent = low_bits(@count) & ~@held }
+
+// Whether the app at the other end has read every message.
+pub fn Outbox.is_empty(self) -> Bool { @count == 0 }
+
+// Whether every message has arrived, though some may not have been read.
+pub fn Outbox.has_all_arrived(self) -> Bool { @held == low_bits(@count) }
+
+fn Outbox.first_missing(self) -> Int { @start + trailing_ones(@held) }
+
+pub type Inbox { start: Counter = 0, held: u64 = 0, ring: Ring = [0; ring_size] }
+
+// Keeps the cells that haven't arrived before, and returns true if there were any.
+pub fn Inbox.store(edit self, first: Counter, cells: [u8]) -> Bool {
+  held_before = @held
+  for i in 0..cells.size / cell_size {
+    bit = first + i - @start
+    if 0 <= bit < ring_cells and ((@held >> bit) & 1) == 0 {
+      at = offset_of(first + i)
+      @ring[at..at + cell_size].copy_from(cells[i * cell_size..(i + 1) * cell_size])
+      @held |= u64(1) << bit
+    }
+  }
+
+  @held != held_before
+}
+
+// Moves the next message to the start of out and returns its size, if all of it has arrived. If a
+// broken peer gives a size that's too large, its message is never complete.
+pub fn Inbox.pop(edit self, edit out: [u8; max_message_size]) -> Size? {
+  claim if result is some(size) { size <= max_message_size }
+
+  if (@held & 1) == 0 { return none }
+  size = Int(@ring.load_le16(offset_of(@start)))
+  needed = cells_for(size)
+  if needed > trailing_ones(@held) { return none }
+
+  at = offset_of(@start) + prefix_size
+  before_wrap = min(size, ring_size - at)
+  out[..before_wrap].copy_from(@ring[at..at + before_wrap])
+  out[before_wrap..size].copy_from(@ring[..size - before_wrap])
+
+  @start += needed
+  @held = shift_out(@held, needed)
+  size
+}
+
+pub fn Inbox.receipt(self) -> Receipt { Receipt { read: @start, held: @held } }
+
+fn cells_for(message_size: Size) -> Int { (prefix_size + message_size + cell_size - 1) / cell_size }
+
+fn offset_of(cell: Size) -> Size { cell % ring_cells * cell_size }
+
+fn trailing_ones(mask: u64) -> CellCount { (~mask).trailing_zeros() }
+
+fn low_bits(count: CellCount) -> u64 {
+  if count == 64 { ~u64(0) } else { (u64(1) << count) - 1 }
+}
+
+fn shift_out(mask: u64, count: CellCount) -> u64 {
+  if count == 64 { 0 } else { mask >> count }
+}

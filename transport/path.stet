@@ -1,0 +1,87 @@
+// A path, and its own estimate of the round-trip time. Both ends name a path by the phone's
+// address, as they see it.
+import addr { Endpoint }
+
+import ./wire { Header }
+
+// This is used until a path has been measured.
+const first_timeout = 500ms
+
+// Without a margin, a very steady path would time out at the slightest delay.
+const min_margin = 25ms
+
+// A phone that regains coverage tries again within this time, however long it was out.
+pub const max_timeout = 8s
+
+// The averages of RFC 6298.
+pub data Timing { round_trip: Duration, variation: Duration }
+
+pub type Path {
+  pub readonly address: Endpoint,
+  pub readonly id: u16,  // This differs on each visit to an address.
+  pub readonly timing: Timing?,
+}
+
+// If one of the earlier paths had this address, the new one starts from its estimate.
+pub fn Path.new(address: Endpoint, id: u16, earlier: [Path?]) -> Path {
+  claim result.address == address and result.id == id
+  claim result.timing is none
+    or earlier.any(
+      each => each is some(path) and path.address == address and path.timing == result.timing
+    )
+
+  for each in earlier {
+    if each is some(path) and path.address == address {
+      return Path { address, id, timing: path.timing }
+    }
+  }
+
+  Path { address, id, timing: none }
+}
+
+// Whether a packet came back on this path, in reply to one that went out on it.
+pub fn Path.is_answered_by(self, via: Endpoint, header: Header) -> Bool {
+  via == @address and header.echoed_path_id == @id
+}
+
+// Updates the estimate from a packet that has just arrived, if it completes a round trip here.
+pub fn Path.measure(edit self, via: Endpoint, header: Header, now: MonotonicTime) {
+  claim @address == old @address and @id == old @id
+  claim if via != @address or header.echoed_path_id != @id { @timing == old @timing }
+
+  if not @is_answered_by(via, header) { return }
+  sent = header.echoed_stamp else return
+
+  // Clocks that run at different rates can make a very short trip come out negative.
+  micros = i32.wrap(stamp_at(now) -% sent)
+  if micros < 0 { return }
+  @timing = with_sample(@timing, Int(micros) * 1us)
+}
+
+fn with_sample(timing: Timing?, sample: Duration) -> Timing {
+  before = timing else return Timing { round_trip: sample, variation: sample / 2 }
+  Timing {
+    round_trip: (before.round_trip * 7 + sample) / 8,
+    variation: (before.variation * 3 + (before.round_trip - sample).abs()) / 4,
+  }
+}
+
+// Returns how long to wait for a reply. It doubles with each timeout in a row.
+pub fn Path.timeout(self, timeouts: Size) -> Duration {
+  var wait = first_timeout
+  if @timing is some(timing) {
+    wait = timing.round_trip + max(timing.variation * 4, min_margin)
+  }
+
+  for _ in 0..timeouts {
+    if wait >= max_timeout { break }
+    wait = wait * 2
+  }
+
+  min(wait, max_timeout)
+}
+
+// Returns the time as a header carries it. It wraps every 71 minutes.
+pub fn stamp_at(now: MonotonicTime) -> u32 {
+  u32.wrap((now - MonotonicTime.distant_past()).micros())
+}

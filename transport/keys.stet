@@ -8,6 +8,7 @@ table Purpose | code: u8 {
   key_low     | 0
   key_high    | 1
   mask        | 2
+  token       | 3
 }
 
 // Returns a number that nobody can predict without the key.
@@ -25,6 +26,12 @@ pub fn child_key(parent: Key, index: u64) -> Key {
   key.store_le64(0, derive(parent, :key_low, index))
   key.store_le64(8, derive(parent, :key_high, index))
   key
+}
+
+// Returns the token for the address that this packet came from. The phone mustn't know the secret,
+// or it could answer for an address that isn't its own.
+pub fn challenge_token(secret: Key, packet_number: Size) -> u64 {
+  derive(secret, :token, u64(packet_number))
 }
 
 // The keys that the two ends of one session share.

@@ -1,0 +1,119 @@
+// The server's rules for which address a session uses.
+//
+// Only the newest packet so far can change anything. If it comes from an address other than the
+// active one, that address becomes the candidate, and is sent nothing but challenges until it
+// echoes their token. The active path stays in use until then, so someone who races copies of the
+// phone's packets from another address doesn't cut the phone off.
+import addr { Endpoint }
+
+import ./keys { Key, challenge_token }
+import ./path { Path }
+import ./wire { Header, empty_packet_size }
+
+// An address that isn't validated is sent at most this many bytes for each one that came from it.
+pub const amplification_limit = 3
+
+// How a packet relates to its session's path. Its messages are accepted in every case.
+pub type Route =
+  | current  // It's the newest so far, and came from the active address.
+  | unvalidated  // It's the newest so far, and came from an address that's being challenged.
+  | validated  // It echoed the token, so the session has moved to its address.
+  | late  // It's a repeat or was overtaken, and came from where the phone still is.
+  | straggler  // It's a repeat or was overtaken, and came from an address that the phone has left.
+
+pub data Candidate {
+  path: Path,
+  token: u64,
+  credit: Size = 0,  // The bytes that may still be sent to it.
+  challenges: Size = 0,
+  next_challenge: MonotonicTime = MonotonicTime.distant_past(),
+}
+
+pub type Paths {
+  secret: Key,
+  next_id: u16 = 0,
+  pub readonly newest: Int = -1,  // The highest packet number so far.
+  pub readonly active: Path? = none,
+  pub readonly previous: Path? = none,  // This is kept for its estimate, and is never sent to.
+  pub readonly candidate: Candidate? = none,
+}
+
+pub fn Paths.new(secret: Key) -> Paths { Paths { secret } }
+
+// Takes note of an authentic packet of this many bytes.
+pub fn Paths.hear(
+  edit self,
+  source: Endpoint,
+  size: Size,
+  header: Header,
+  now: MonotonicTime,
+) -> Route {
+  claim @newest == max(old @newest, header.number)
+  claim (result is :late | :straggler) == (header.number <= old @newest)
+  claim if header.number <= old @newest { identical(self, old self) }
+
+  // The session moves exactly when a newest packet from the candidate has its token.
+  claim (result is :validated)
+    == (header.number > old @newest
+      and (old self).active_address() != source
+      and old @candidate is some(candidate)
+      and candidate.path.address == source
+      and header.token == candidate.token)
+  claim @active_address() == if result is :validated { source } else { (old self).active_address() }
+
+  if header.number <= @newest {
+    return if @latest_address() == source { :late } else { :straggler }
+  }
+
+  @newest = header.number
+
+  if edit @active is some(active) and active.address == source {
+    active.measure(source, header, now)
+    @candidate = none
+    return :current
+  }
+
+  if edit @candidate is some(candidate) and candidate.path.address == source {
+    candidate.path.measure(source, header, now)
+    if header.token != candidate.token {
+      candidate.credit += amplification_limit * size
+      return :unvalidated
+    }
+
+    if @active is not none { @previous = @active }
+    @active = candidate.path
+    @candidate = none
+    return :validated
+  }
+
+  // An address that was validated before is challenged again, since it may be someone else's now.
+  @candidate = Candidate {
+    path: Path(source, @next_id, [@previous]),
+    token: challenge_token(@secret, header.number),
+    credit: amplification_limit * size,
+  }
+
+  @next_id = @next_id +% 1
+  :unvalidated
+}
+
+// Returns when the next challenge is due, which is never if the candidate hasn't paid for one.
+pub fn Paths.challenge_time(self) -> MonotonicTime? {
+  candidate = try @candidate
+  if candidate.credit >= empty_packet_size { candidate.next_challenge } else { none }
+}
+
+// If a challenge is due, takes its size from the candidate's credit and returns the candidate.
+pub fn Paths.take_challenge(edit self, now: MonotonicTime) -> Candidate? {
+  if now < try @challenge_time() { return none }
+  edit candidate = try @candidate
+  candidate.credit -= empty_packet_size
+  candidate.next_challenge = now + candidate.path.timeout(candidate.challenges)
+  candidate.challenges += 1
+  candidate
+}
+
+pub fn Paths.active_address(self) -> Endpoint? { @active?.address }
+
+// Returns where the newest packet came from.
+fn Paths.latest_address(self) -> Endpoint? { @candidate?.path.address else @active_address() }

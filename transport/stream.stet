@@ -31,6 +31,8 @@ SendError is Shown {
 pub data Run { first: Counter, count: RunSize }
 type RunSize = Int where 0 <= it <= max_cells
 
+pub const no_cells = Run { first: 0, count: 0 }
+
 // In each mask, bit i is about cell start + i.
 pub type Outbox {
   start: Counter = 0,
@@ -39,6 +41,8 @@ pub type Outbox {
   unsent: u64 = 0,  // These are waiting to be sent, or to be sent again.
   ring: Ring = [0; ring_size],
 }
+
+pub fn Outbox.new() -> Outbox { Outbox {} }
 
 pub fn Outbox.push(edit self, message: [u8]) fails SendError {
   claim if fails { identical(self, old self) }
@@ -64,7 +68,7 @@ pub fn Outbox.push(edit self, message: [u8]) fails SendError {
 
 // Returns the earliest cells that are waiting, and counts them as sent. The run may be empty.
 pub fn Outbox.take_run(edit self) -> Run {
-  if @unsent == 0 { return Run { first: 0, count: 0 } }
+  if @unsent == 0 { return no_cells }
   skipped = @unsent.trailing_zeros()
   first = @start + skipped
   before_wrap = ring_cells - first % ring_cells
@@ -97,6 +101,8 @@ pub fn Outbox.acknowledge(edit self, receipt: Receipt) -> Bool {
 // Marks every cell that isn't known to have arrived, so that it's sent again.
 pub fn Outbox.resend_missing(edit self) { @unsent = low_bits(@count) & ~@held }
 
+pub fn Outbox.has_unsent(self) -> Bool { @unsent != 0 }
+
 // Whether the app at the other end has read every message.
 pub fn Outbox.is_empty(self) -> Bool { @count == 0 }
 
@@ -106,6 +112,8 @@ pub fn Outbox.has_all_arrived(self) -> Bool { @held == low_bits(@count) }
 fn Outbox.first_missing(self) -> Int { @start + trailing_ones(@held) }
 
 pub type Inbox { start: Counter = 0, held: u64 = 0, ring: Ring = [0; ring_size] }
+
+pub fn Inbox.new() -> Inbox { Inbox {} }
 
 // Keeps the cells that haven't arrived before, and returns true if there were any.
 pub fn Inbox.store(edit self, first: Counter, cells: [u8]) -> Bool {

@@ -1,0 +1,166 @@
+// What the two ends of a session have in common: messages in each direction, replies, and the timer
+// that resends. Its owner chooses the path.
+//
+// There's no congestion window, since all of a ring is smaller than TCP's first window. A timeout
+// resends whatever is missing, and the next timeout is twice as long.
+import ./path { Path, stamp_at }
+import ./stream { Inbox, Outbox, Run, SendError, max_message_size, no_cells }
+import ./wire { Counter, Header, Packet, cell_size }
+
+// What a reply needs from the newest packet.
+type Heard { path_id: u16, stamp: u32, time: MonotonicTime, wants_reply: Bool }
+
+// A packet that's ready to seal, with its cells still in the ring.
+pub data Draft { header: Header, run: Run }
+
+pub type Channel {
+  next_number: Counter = 0,
+  heard: Heard? = none,
+  owes_reply: Bool = false,
+  is_pinging: Bool = false,  // It keeps asking for a reply, even with nothing to resend.
+  must_ask: Bool = false,    // A packet that asks for a reply is due, with or without cells.
+  waiting_since: MonotonicTime? = none,
+  timeouts: Size = 0,
+  outbox: Outbox = Outbox(),
+  inbox: Inbox = Inbox(),
+}
+
+pub fn Channel.new() -> Channel { Channel {} }
+
+pub fn Channel.send(edit self, message: [u8]) fails SendError {
+  was_settled = @outbox.has_all_arrived()
+  @outbox.push(message)
+
+  // The timer was only waiting for room, and may have backed off a long way.
+  if was_settled and not @is_pinging { @reset_timer() }
+}
+
+pub fn Channel.read(edit self, edit out: [u8; max_message_size]) -> Size? {
+  claim if result is some(size) { size <= max_message_size }
+
+  size = try @inbox.pop(edit out)
+  @owes_reply = true  // The other end may be waiting for the room.
+  size
+}
+
+// Takes the cells and the receipt from any authentic packet, however late it is.
+pub fn Channel.accept(edit self, packet: Packet, now: MonotonicTime) {
+  if @inbox.store(packet.header.first_cell, packet.cells) { @owes_reply = true }
+  if @outbox.acknowledge(packet.header.receipt) and @waiting_since is not none {
+    @waiting_since = now
+  }
+
+  @stop_timer_if_done()
+}
+
+// Takes note of the newest packet so far. Others don't get here, since they may be replays.
+pub fn Channel.hear(edit self, header: Header, now: MonotonicTime) {
+  Header { path_id, stamp, wants_reply, .. } = header
+  @heard = Heard { path_id, stamp, time: now, wants_reply }
+  if wants_reply { @owes_reply = true }
+
+  // The other end can be reached again. But if it's only slow to read, keep backing off.
+  if not @outbox.has_all_arrived() { @timeouts = 0 }
+}
+
+pub fn Channel.last_heard(self) -> MonotonicTime? { @heard?.time }
+
+// Sends everything that's missing at once, as when the path that it went out on has been left.
+pub fn Channel.restart(edit self) {
+  @outbox.resend_missing()
+  @reset_timer()
+  @must_ask = not @outbox.is_empty() or @is_pinging
+}
+
+// Asks for a reply now, and at each timeout until stop_pinging.
+pub fn Channel.start_pinging(edit self) {
+  @is_pinging = true
+  @must_ask = true
+}
+
+pub fn Channel.stop_pinging(edit self) {
+  @is_pinging = false
+  @stop_timer_if_done()
+}
+
+// Returns the next packet that's due on a path. It has cells only if the path is validated.
+pub fn Channel.next_packet(
+  edit self,
+  path: Path,
+  is_validated: Bool,
+  now: MonotonicTime,
+) -> Draft? {
+  claim if result is some(draft) and not is_validated { draft.run.count == 0 }
+
+  if @resend_time(path) is some(time) and time <= now {
+    @outbox.resend_missing()
+    @waiting_since = none
+    @timeouts += 1
+    @must_ask = true
+  }
+
+  run = if is_validated { @outbox.take_run() } else { no_cells }
+  wants_reply = @must_ask or run.count > 0
+  if not wants_reply and not @owes_reply { return none }
+  if wants_reply and @waiting_since is none { @waiting_since = now }
+
+  header = Header { ..@next_header(path, now), wants_reply, first_cell: run.first }
+  @must_ask = false
+  @owes_reply = false
+  if edit @heard is some(heard) { heard.wants_reply = false }
+  Draft { header, run }
+}
+
+pub fn Channel.cells(self, run: Run) -> [u8] {
+  claim result.size == run.count * cell_size
+
+  @outbox.cells(run)
+}
+
+// Uses up a packet number, and returns the parts of a header that every packet has.
+pub fn Channel.next_header(edit self, path: Path, now: MonotonicTime) -> Header {
+  var header = Header {
+    number: @next_number,
+    receipt: @inbox.receipt(),
+    path_id: path.id,
+    stamp: stamp_at(now),
+  }
+
+  @next_number += 1
+  if @heard is some(heard) {
+    header.echoed_path_id = heard.path_id
+
+    // Only a direct reply is timed, since a phone's clock may stop while it sleeps.
+    if heard.wants_reply {
+      header.echoed_stamp = heard.stamp +% u32.wrap((now - heard.time).micros())
+    }
+  }
+
+  header
+}
+
+// Returns when next_packet will next return something, if nothing arrives before then.
+pub fn Channel.deadline(self, path: Path, is_validated: Bool) -> MonotonicTime? {
+  if @must_ask or @owes_reply or (is_validated and @outbox.has_unsent()) {
+    return MonotonicTime.distant_past()
+  }
+
+  @resend_time(path)
+}
+
+fn Channel.resend_time(self, path: Path) -> MonotonicTime? {
+  (try @waiting_since) + path.timeout(@timeouts)
+}
+
+// The timer runs until every message has been read, in case the receipt that says so is lost.
+fn Channel.stop_timer_if_done(edit self) {
+  if @outbox.is_empty() and not @is_pinging {
+    @reset_timer()
+    @must_ask = false
+  }
+}
+
+fn Channel.reset_timer(edit self) {
+  @waiting_since = none
+  @timeouts = 0
+}

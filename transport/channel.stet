@@ -65,6 +65,8 @@ pub fn Channel.hear(edit self, header: Header, now: MonotonicTime) {
 
 pub fn Channel.last_heard(self) -> MonotonicTime? { @heard?.time }
 
+pub fn Channel.is_all_read(self) -> Bool { @outbox.is_empty() }
+
 // Sends everything that's missing at once, as when the path that it went out on has been left.
 pub fn Channel.restart(edit self) {
   @outbox.resend_missing()
@@ -163,4 +165,9 @@ fn Channel.stop_timer_if_done(edit self) {
 fn Channel.reset_timer(edit self) {
   @waiting_since = none
   @timeouts = 0
+}
+
+// Returns the earlier of two deadlines, where none means never.
+pub fn earliest(a: MonotonicTime?, b: MonotonicTime?) -> MonotonicTime? {
+  if a is some(first) and b is some(second) { min(first, second) } else { a else b }
 }

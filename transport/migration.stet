@@ -7,19 +7,12 @@
 import addr { Endpoint }
 
 import ./keys { Key, challenge_token }
+import ./outcomes { Route }
 import ./path { Path }
 import ./wire { Header, empty_packet_size }
 
 // An address that isn't validated is sent at most this many bytes for each one that came from it.
 pub const amplification_limit = 3
-
-// How a packet relates to its session's path. Its messages are accepted in every case.
-pub type Route =
-  | current  // It's the newest so far, and came from the active address.
-  | unvalidated  // It's the newest so far, and came from an address that's being challenged.
-  | validated  // It echoed the token, so the session has moved to its address.
-  | late  // It's a repeat or was overtaken, and came from where the phone still is.
-  | straggler  // It's a repeat or was overtaken, and came from an address that the phone has left.
 
 pub data Candidate {
   path: Path,

@@ -1,0 +1,100 @@
+// The phone's end of a session.
+import addr { Endpoint }
+
+import ./channel { Channel }
+import ./keys { Key, SessionKeys }
+import ./outcomes { Outgoing, Rejected, Route, Status }
+import ./path { Path }
+import ./stream { SendError, max_message_size }
+import ./wire { Header, max_datagram_size }
+
+// It's unique because a copy would give the same cell numbers to different messages.
+pub unique type Client {
+  keys: SessionKeys,
+  path: Path,
+  is_validated: Bool = false,  // The server has answered on this path.
+  previous: Path? = none,
+  newest: Int = -1,    // The highest packet number that has arrived on the path in use at the time.
+  token: u64? = none,  // The latest challenge on this path. Every packet echoes it.
+  channel: Channel = Channel(),
+}
+
+// Starts a session with the key from Server.open, on the network where the phone has this address.
+// A key is good for one Client only.
+pub fn Client.new(key: Key, local: Endpoint) -> Client {
+  var client = Client { keys: SessionKeys(key), path: Path(local, 0, []) }
+  client.channel.start_pinging()
+  client
+}
+
+// Says that the phone has joined another network. Messages wait until the server answers there. A
+// change that the phone can't see, as when a NAT gives it a new port, needs no call.
+pub fn Client.move_to(edit self, local: Endpoint) {
+  next = Path(local, @path.id +% 1, [@path, @previous])
+  if @is_validated { @previous = @path }
+  @path = next
+  @is_validated = false
+  @token = none
+  @channel.start_pinging()
+  @channel.restart()
+}
+
+// Takes in a datagram that arrived at one of the phone's addresses.
+pub fn Client.receive(edit self, local: Endpoint, datagram: [u8], now: MonotonicTime) -> Route
+    fails Rejected {
+  claim if fails { identical(self, old self) }
+  claim @path.address == old @path.address
+
+  packet = wire.open(@keys, :server, datagram) else fail Rejected {}
+  header = packet.header
+  @channel.accept(packet, now)
+  if local != @path.address { return :straggler }
+  if header.number <= @newest { return :late }
+
+  @newest = header.number
+  @channel.hear(header, now)
+  @path.measure(local, header, now)
+  is_answer = @path.is_answered_by(local, header)
+
+  // The pings carry the echo, and go on until the server sends something other than a challenge.
+  if header.token is not none {
+    @token = header.token
+    @channel.start_pinging()
+  } else if is_answer {
+    @channel.stop_pinging()
+  }
+
+  if @is_validated { return :current }
+  if not is_answer { return :unvalidated }
+  @is_validated = true
+  @channel.restart()
+  :validated
+}
+
+// Writes the next datagram that's due, if there is one. Call it until it returns none, after any
+// other call that changes the client, and at the deadline.
+pub fn Client.poll(edit self, now: MonotonicTime, edit out: [u8; max_datagram_size]) -> Outgoing? {
+  draft = try @channel.next_packet(@path, @is_validated, now)
+  header = Header { ..draft.header, token: @token }
+  size = wire.seal(@keys, :phone(0), header, @channel.cells(draft.run), edit out)
+  Outgoing { address: @path.address, size }
+}
+
+// Returns when to call poll next, which may be in the past.
+pub fn Client.deadline(self) -> MonotonicTime? { @channel.deadline(@path, @is_validated) }
+
+// Queues a message for the server.
+pub fn Client.send(edit self, message: [u8]) fails SendError { @channel.send(message) }
+
+// Moves the server's next message to the start of out, and returns its size.
+pub fn Client.read(edit self, edit out: [u8; max_message_size]) -> Size? { @channel.read(edit out) }
+
+pub fn Client.status(self) -> Status {
+  Status {
+    active: if @is_validated { @path } else { none },
+    candidate: if @is_validated { none } else { @path },
+    previous: @previous,
+    last_heard: @channel.last_heard(),
+    is_all_read: @channel.is_all_read(),
+  }
+}

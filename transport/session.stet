@@ -1,0 +1,77 @@
+// The server's record of one session. It has a fixed size, and owns no other memory.
+import addr { Endpoint }
+
+import ./channel { Channel, earliest }
+import ./keys { Key, SessionKeys }
+import ./migration { Paths }
+import ./outcomes { Outgoing, Route, Status }
+import ./stream { SendError, max_message_size }
+import ./wire { Header, max_datagram_size }
+
+pub type Session { keys: SessionKeys, pub readonly paths: Paths, channel: Channel }
+
+// The phone shares the key, but not the secret.
+pub fn Session.new(key: Key, secret: Key) -> Session {
+  Session { keys: SessionKeys(key), paths: Paths(secret), channel: Channel() }
+}
+
+// Returns none if the datagram isn't from this session's phone.
+pub fn Session.receive(edit self, source: Endpoint, datagram: [u8], now: MonotonicTime) -> Route? {
+  claim if result is none { identical(self, old self) }
+
+  packet = try wire.open(@keys, :phone(try wire.label_of(datagram)), datagram)
+  route = @paths.hear(source, datagram.size, packet.header, now)
+  @channel.accept(packet, now)
+  match route {
+    :current | :unvalidated => @channel.hear(packet.header, now)
+    :validated => {
+      @channel.hear(packet.header, now)
+      @channel.restart()
+    }
+    :late | :straggler => {}
+  }
+
+  route
+}
+
+// Writes the next datagram that's due, if there is one.
+pub fn Session.poll(edit self, now: MonotonicTime, edit out: [u8; max_datagram_size]) -> Outgoing? {
+  if @paths.take_challenge(now) is some(candidate) {
+    header = Header {
+      ..@channel.next_header(candidate.path, now),
+      wants_reply: true,
+      token: candidate.token,
+    }
+
+    size = wire.seal(@keys, :server, header, [], edit out)
+    return Outgoing { address: candidate.path.address, size }
+  }
+
+  path = try @paths.active
+  draft = try @channel.next_packet(path, true, now)
+  size = wire.seal(@keys, :server, draft.header, @channel.cells(draft.run), edit out)
+  Outgoing { address: path.address, size }
+}
+
+// Returns when poll will next have something to do, if nothing arrives before then.
+pub fn Session.deadline(self) -> MonotonicTime? {
+  challenge = @paths.challenge_time()
+  path = @paths.active else return challenge
+  earliest(challenge, @channel.deadline(path, true))
+}
+
+pub fn Session.send(edit self, message: [u8]) fails SendError { @channel.send(message) }
+
+pub fn Session.read(edit self, edit out: [u8; max_message_size]) -> Size? {
+  @channel.read(edit out)
+}
+
+pub fn Session.status(self) -> Status {
+  Status {
+    active: @paths.active,
+    candidate: @paths.candidate?.path,
+    previous: @paths.previous,
+    last_heard: @channel.last_heard(),
+    is_all_read: @channel.is_all_read(),
+  }
+}

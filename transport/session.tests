@@ -1,0 +1,184 @@
+import ./client { Client }
+import ./helpers { at, cellular, store, stranger }
+
+data Datagram { address: Endpoint, bytes: List<u8> }
+
+// A phone and its session. A test carries each datagram across by hand, or leaves it to settle.
+unique type Pair { phone: Client, session: Session, local: Endpoint, elapsed: Duration = 0s }
+
+fn Pair.new() -> Pair {
+  Pair { phone: Client([1; 16], store), session: Session([1; 16], [2; 16]), local: store }
+}
+
+fn connected_pair(round_trip: Duration = 20ms) -> Pair {
+  var pair = Pair()
+  pair.settle(round_trip)
+  pair
+}
+
+fn Pair.move_to(edit self, local: Endpoint) {
+  @local = local
+  @phone.move_to(local)
+}
+
+fn Pair.from_phone(edit self) -> List<Datagram> {
+  var out = [u8(0); max_datagram_size], sent = List<Datagram>()
+  while @phone.poll(at(@elapsed), edit out) is some(outgoing) {
+    sent.push(Datagram { address: outgoing.address, bytes: copy out[..outgoing.size] })
+  }
+
+  sent
+}
+
+fn Pair.from_server(edit self) -> List<Datagram> {
+  var out = [u8(0); max_datagram_size], sent = List<Datagram>()
+  while @session.poll(at(@elapsed), edit out) is some(outgoing) {
+    sent.push(Datagram { address: outgoing.address, bytes: copy out[..outgoing.size] })
+  }
+
+  sent
+}
+
+fn Pair.to_server(edit self, datagrams: [Datagram]) -> List<Route> {
+  datagrams.filter_map(each => @session.receive(each.address, each.bytes, at(@elapsed)))
+}
+
+fn Pair.to_phone(edit self, datagrams: [Datagram]) -> List<Route> {
+  datagrams.map(each => @phone.receive(each.address, each.bytes, at(@elapsed)))
+}
+
+// Exchanges datagrams until neither end has any. Those for other addresses are lost.
+fn Pair.settle(edit self, round_trip: Duration = 20ms) {
+  loop {
+    up = @from_phone()
+    @elapsed += round_trip / 2
+    _ = @to_server(up)
+    down = @from_server().filter(each => each.address == @local)
+    @elapsed += round_trip / 2
+    _ = @to_phone(down)
+    if up.is_empty() and down.is_empty() { return }
+  }
+}
+
+fn Pair.phone_reads(edit self) -> List<Text> {
+  var out = [u8(0); max_message_size], texts = List<Text>()
+  while @phone.read(edit out) is some(size) { texts.push(out[..size].utf8_lossy()) }
+  texts
+}
+
+fn Pair.server_reads(edit self) -> List<Text> {
+  var out = [u8(0); max_message_size], texts = List<Text>()
+  while @session.read(edit out) is some(size) { texts.push(out[..size].utf8_lossy()) }
+  texts
+}
+
+fn Datagram.shows(self, text: Str) -> Bool { @bytes.contains(text) }
+
+test "neither end sends a message until the first path is validated" {
+  var pair = Pair()
+  pair.phone.send("on shift")
+  pair.session.send("order 7")
+  expect pair.from_server().is_empty()
+
+  ping = pair.from_phone()
+  expect pair.to_server(ping) == [:unvalidated] and not ping[0].shows("on shift")
+  challenge = pair.from_server()
+  expect pair.to_phone(challenge) == [:validated] and not challenge[0].shows("order 7")
+  expect pair.to_server(pair.from_phone()) == [:validated]
+  expect pair.to_phone(pair.from_server()) == [:current]
+  expect pair.server_reads() == ["on shift"] and pair.phone_reads() == ["order 7"]
+}
+
+test "what was lost on the old path is sent on the new one, without waiting for a timeout" {
+  var pair = connected_pair(200ms)
+  pair.phone.send("picked up")
+  pair.session.send("order 7")
+  expect pair.from_phone().size == 1 and pair.from_server().size == 1
+
+  pair.move_to(cellular)
+  pair.phone.send("on the road")
+  pair.session.send("order 8")
+  pair.settle(0s)
+  expect pair.server_reads() == ["picked up", "on the road"]
+  expect pair.phone_reads() == ["order 7", "order 8"]
+}
+
+test "a straggler's message counts, but its path and its delay don't" {
+  var pair = connected_pair()
+  pair.phone.send("picked up")
+  pair.session.send("order 7")
+  up = pair.from_phone()
+  down = pair.from_server()
+  pair.move_to(cellular)
+  _ = pair.to_server(pair.from_phone())
+  pair.elapsed += 3s
+
+  before = (pair.session.paths, pair.phone.status().previous)
+  expect pair.to_server(up) == [:straggler] and pair.to_phone(down) == [:straggler]
+  expect pair.server_reads() == ["picked up"] and pair.phone_reads() == ["order 7"]
+  expect pair.session.paths.candidate == before.0.candidate
+  expect pair.session.paths.active == before.0.active and pair.phone.status().previous == before.1
+
+  pair.settle()
+  expect pair.to_server(up) == [:straggler] and pair.session.paths.active_address() == cellular
+  expect pair.server_reads().is_empty() and pair.phone_reads().is_empty()
+}
+
+test "each end keeps one estimate for the store and another for cellular" {
+  var pair = connected_pair(20ms)
+  for (local, round_trip, other) in [(cellular, 300ms, 20ms), (store, 20ms, 300ms)] {
+    pair.move_to(local)
+    pair.settle(round_trip)
+    for status in [pair.session.status(), pair.phone.status()] {
+      expect status.active?.address == local
+      expect (try status.active?.timing).round_trip == round_trip
+      expect (try status.previous?.timing).round_trip == other
+    }
+  }
+}
+
+test "a move succeeds though any one of its packets is lost" {
+  var pair = connected_pair()
+  pair.move_to(cellular)
+  pair.session.send("order 7")
+  lost = each(0..4)
+  for step in 0..=lost {
+    if step % 2 == 0 {
+      up = pair.from_phone()
+      if step < lost { _ = pair.to_server(up) }
+    } else {
+      down = pair.from_server().filter(each => each.address == cellular)
+      if step < lost { _ = pair.to_phone(down) }
+    }
+  }
+
+  pair.elapsed += 500ms
+  pair.settle()
+  expect pair.phone_reads() == ["order 7"]
+}
+
+test "someone who races the phone's packets from elsewhere gets only challenges" {
+  var pair = connected_pair(), received = 0, sent = 0
+  for n in 0..20 {
+    pair.phone.send("fix {n}")
+    pair.session.send("order {n}")
+    up = pair.from_phone()
+    _ = pair.to_server(up.map(each => Datagram { ..each, address: stranger }))
+    _ = pair.to_server(up)
+    received += up.sum(each => each.bytes.size)
+
+    for datagram in pair.from_server() {
+      if datagram.address == store {
+        _ = pair.to_phone([datagram])
+      } else {
+        expect not datagram.shows("order")
+        sent += datagram.bytes.size
+      }
+    }
+
+    expect pair.server_reads() == ["fix {n}"] and pair.phone_reads() == ["order {n}"]
+    pair.elapsed += 10s
+  }
+
+  expect 0 < sent <= 3 * received
+}

@@ -76,7 +76,7 @@ pub fn Client.receive(edit self, local: Endpoint, datagram: [u8], now: Monotonic
 pub fn Client.poll(edit self, now: MonotonicTime, edit out: [u8; max_datagram_size]) -> Outgoing? {
   draft = try @channel.next_packet(@path, @is_validated, now)
   header = Header { ..draft.header, token: @token }
-  size = wire.seal(@keys, :phone(0), header, @channel.cells(draft.run), edit out)
+  size = wire.seal(@keys, :phone(@keys.label(0)), header, @channel.cells(draft.run), edit out)
   Outgoing { address: @path.address, size }
 }
 

@@ -9,6 +9,7 @@ table Purpose | code: u8 {
   key_high    | 1
   mask        | 2
   token       | 3
+  label       | 4
 }
 
 // Returns a number that nobody can predict without the key.
@@ -40,6 +41,9 @@ pub type SessionKeys { derivation: Key, header: Key, body: Key }
 pub fn SessionKeys.new(key: Key) -> SessionKeys {
   SessionKeys { derivation: child_key(key, 0), header: child_key(key, 1), body: child_key(key, 2) }
 }
+
+// Returns one of the session's labels. Without the key, no two of them look related.
+pub fn SessionKeys.label(self, number: Size) -> u64 { derive(@derivation, :label, u64(number)) }
 
 // Returns the eight bytes that hide one word of the header of the packet with this tag.
 pub fn SessionKeys.mask(self, tag: u64, word: u8) -> u64 { derive(@derivation, :mask, tag, word) }

@@ -18,12 +18,12 @@ pub data Timing { round_trip: Duration, variation: Duration }
 
 pub type Path {
   pub readonly address: Endpoint,
-  pub readonly id: u16,  // This differs on each visit to an address.
+  internal readonly id: u16,  // This differs on each visit to an address.
   pub readonly timing: Timing?,
 }
 
 // If one of the earlier paths had this address, the new one starts from its estimate.
-pub fn Path.new(address: Endpoint, id: u16, earlier: [Path?]) -> Path {
+internal fn Path.new(address: Endpoint, id: u16, earlier: [Path?]) -> Path {
   claim result.address == address and result.id == id
   claim result.timing is none
     or earlier.any(
@@ -40,12 +40,12 @@ pub fn Path.new(address: Endpoint, id: u16, earlier: [Path?]) -> Path {
 }
 
 // Whether a packet came back on this path, in reply to one that went out on it.
-pub fn Path.is_answered_by(self, via: Endpoint, header: Header) -> Bool {
+internal fn Path.is_answered_by(self, via: Endpoint, header: Header) -> Bool {
   via == @address and header.echoed_path_id == @id
 }
 
 // Updates the estimate from a packet that has just arrived, if it completes a round trip here.
-pub fn Path.measure(edit self, via: Endpoint, header: Header, now: MonotonicTime) {
+internal fn Path.measure(edit self, via: Endpoint, header: Header, now: MonotonicTime) {
   claim @address == old @address and @id == old @id
   claim if via != @address or header.echoed_path_id != @id { @timing == old @timing }
 
@@ -67,7 +67,7 @@ fn with_sample(timing: Timing?, sample: Duration) -> Timing {
 }
 
 // Returns how long to wait for a reply. It doubles with each timeout in a row.
-pub fn Path.timeout(self, timeouts: Size) -> Duration {
+internal fn Path.timeout(self, timeouts: Size) -> Duration {
   var wait = first_timeout
   if @timing is some(timing) {
     wait = timing.round_trip + max(timing.variation * 4, min_margin)

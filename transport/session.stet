@@ -15,6 +15,8 @@ pub fn Session.new(key: Key, secret: Key) -> Session {
   Session { keys: SessionKeys(key), paths: Paths(secret), channel: Channel() }
 }
 
+pub fn Session.label(self) -> u64 { @keys.label(0) }
+
 // Returns none if the datagram isn't from this session's phone.
 pub fn Session.receive(edit self, source: Endpoint, datagram: [u8], now: MonotonicTime) -> Route? {
   claim if result is none { identical(self, old self) }

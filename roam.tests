@@ -1,0 +1,119 @@
+import addr { Endpoint }
+
+import ./transport/helpers { at, cellular, store, stranger }
+
+// A server and one of its phones, joined by a network that takes no time.
+unique type Shift {
+  server: Server,
+  id: SessionId,
+  phone: Client,
+  local: Endpoint,
+  now: MonotonicTime,
+}
+
+fn Shift.new() -> Shift {
+  var server = Server(2, [7; 16])
+  ticket = server.open()
+  phone = Client(ticket.key, store)
+  var shift = Shift { server, id: ticket.session, phone, local: store, now: at(0s) }
+  shift.settle()
+  shift
+}
+
+// Returns the phone's next datagram, without delivering it.
+fn Shift.intercept(edit self) -> List<u8>? {
+  var out = [u8(0); max_datagram_size]
+  outgoing = try @phone.poll(@now, edit out)
+  copy out[..outgoing.size]
+}
+
+fn Shift.settle(edit self) {
+  var out = [u8(0); max_datagram_size], is_busy = true
+  while replace(edit is_busy, false) {
+    while @intercept() is some(datagram) { _ = @server.receive(@local, datagram, @now) }
+    while @server.poll(@now, edit out) is some(outgoing) {
+      if outgoing.address == @local { _ = @phone.receive(@local, out[..outgoing.size], @now) }
+      is_busy = true
+    }
+  }
+}
+
+fn Shift.expect_working(edit self) {
+  var out = [u8(0); max_message_size]
+  @phone.send("fix")
+  @server.send(@id, "order")
+  @settle()
+  expect @server.read(@id, edit out) == 3 and out[..3] == "fix".bytes
+  expect @phone.read(edit out) == 5 and out[..5] == "order".bytes
+  @settle()
+  status = @server.status(@id) else panic("the session is open")
+  expect status.active?.address == @local and status.is_all_read and @phone.status().is_all_read
+}
+
+test "a session follows a change of address that the phone can't see" {
+  var shift = Shift(), out = [u8(0); max_datagram_size]
+  shift.phone.send("fix")
+  arrival = shift.server.receive(cellular, try shift.intercept(), shift.now)
+  expect arrival == Arrival { session: shift.id, route: :unvalidated }
+
+  challenge = try shift.server.poll(shift.now, edit out)
+  expect challenge.address == cellular
+  expect shift.phone.receive(store, out[..challenge.size], shift.now) == :current
+  expect shift.server.receive(cellular, try shift.intercept(), shift.now).route == :validated
+}
+
+test "the server resends at its deadline" {
+  var shift = Shift(), out = [u8(0); max_datagram_size]
+  shift.server.send(shift.id, "order")
+  expect (try shift.server.deadline()) <= shift.now
+  lost = shift.server.poll(shift.now, edit out)
+  expect lost is not none and shift.server.poll(shift.now, edit out) is none
+  expect shift.server.deadline() == at(25ms) and shift.server.poll(at(25ms), edit out) == lost
+}
+
+test "a closed session's id and packets don't reach the session that takes its slot" {
+  var shift = Shift(), out = [u8(0); max_message_size]
+  shift.phone.send("fix")
+  datagram = try shift.intercept()
+  shift.server.close(shift.id)
+  next = shift.server.open().session
+
+  expect shift.server.receive(store, datagram, shift.now) fails Rejected {}
+  expect shift.server.send(shift.id, "order") fails SessionClosed {}
+  expect shift.server.read(shift.id, edit out) fails SessionClosed {}
+  expect shift.server.close(shift.id) fails SessionClosed {}
+  expect shift.server.status(shift.id) is none and shift.server.read(next, edit out) is none
+}
+
+test "a full server opens a session again once one is closed, with a new key" {
+  var server = Server(2, [7; 16])
+  first = server.open()
+  second = server.open()
+  expect server.open() fails ServerFull { capacity: 2 }
+  server.close(first.session)
+  third = server.open()
+  expect Set.of([first.key, second.key, third.key]).size == 3 and server.size == 2
+  expect server.status(second.session) is not none
+}
+
+test "noise is rejected, even under a real label" (noise: List<u8>) {
+  var shift = Shift()
+  shift.phone.send("")
+  label = copy (try shift.intercept())[..8]
+  before = shift.server.status(shift.id)
+  for datagram in [noise, label + noise, label + List.filled(64, u8(noise.size % 256))] {
+    expect shift.server.receive(stranger, datagram, at(1s)) fails Rejected {}
+    expect shift.phone.receive(store, datagram, at(1s)) fails Rejected {}
+  }
+
+  expect shift.server.status(shift.id) == before
+}
+
+test "messages flow both ways after each move" {
+  var shift = Shift()
+  for local in [cellular, store, store, cellular] {
+    shift.local = local
+    shift.phone.move_to(local)
+    shift.expect_working()
+  }
+}

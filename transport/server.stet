@@ -1,0 +1,139 @@
+// The server's end of many sessions. It takes all of its memory when it's made.
+import addr { Endpoint }
+
+import ./keys { Key, child_key }
+import ./label_table { LabelTable, Slot }
+import ./outcomes { Outgoing, Rejected, Route, Status }
+import ./schedule { Schedule }
+import ./session { Session }
+import ./stream { SendError, max_message_size }
+import ./wire { max_datagram_size }
+
+// The label table has 32 bits to place each session's labels by.
+pub type Capacity = Int where 1 <= it <= 1 << 28
+
+// Names a session on the server that opened it. It never names another, even after this one closes.
+pub type SessionId { slot: Slot, serial: u64 }
+
+// The key has to reach the phone by a channel that's already secure, such as its sign-in.
+pub data Ticket { session: SessionId, key: Key }
+
+pub data Arrival { session: SessionId, route: Route }
+
+pub data ServerFull { capacity: Capacity }
+
+ServerFull is Shown {
+  fn text(self) -> Text {
+    "the server already has its capacity of {@capacity} sessions"
+  }
+}
+
+pub data SessionClosed {}
+
+SessionClosed is Shown {
+  fn text(self) -> Text { "the session has been closed" }
+}
+
+type Record { serial: u64, session: Session }
+
+// It's unique because a copy would hand out the same keys again.
+pub unique type Server {
+  key_secret: Key,
+  token_secret: Key,
+  next_serial: u64 = 0,
+  records: List<Record?>,
+  vacant: List<Slot>,  // The slots that are free are those from index `size` on.
+  pub readonly size: Size = 0,
+  labels: LabelTable,
+  schedule: Schedule,
+}
+
+// Every key and token comes from the secret, so it has to be random, and new for each Server.
+pub fn Server.new(capacity: Capacity, secret: Key) -> Server {
+  Server {
+    key_secret: child_key(secret, 0),
+    token_secret: child_key(secret, 1),
+    records: List.filled(capacity, none),
+    vacant: List.filled_by(capacity, slot => u32(slot)),
+    labels: LabelTable(capacity),
+    schedule: Schedule(capacity),
+  }
+}
+
+// Opens a session. Messages can be queued at once, and go out when its phone has been validated.
+pub fn Server.open(edit self) -> Ticket fails ServerFull {
+  slot = @vacant.get(@size) else fail ServerFull { capacity: @records.size }
+  serial = @next_serial
+  key = child_key(@key_secret, serial)
+  session = Session(key, child_key(@token_secret, serial))
+  @labels.insert(session.label(), slot)
+  @records[slot] = Record { serial, session }
+  @next_serial += 1
+  @size += 1
+  Ticket { session: SessionId { slot, serial }, key }
+}
+
+// Forgets a session, along with any messages that it still holds. The phone isn't told.
+pub fn Server.close(edit self, id: SessionId) fails SessionClosed {
+  session = @session(id) else fail SessionClosed {}
+  @labels.remove(session.label(), id.slot)
+  @records[id.slot] = none
+  @size -= 1
+  @vacant[@size] = id.slot
+}
+
+// Takes in a datagram from any address. Read the session's messages next, and then poll.
+pub fn Server.receive(edit self, source: Endpoint, datagram: [u8], now: MonotonicTime) -> Arrival
+    fails Rejected {
+  label = wire.label_of(datagram) else fail Rejected {}
+  arrival = @labels.find(label, slot => {
+    edit record = @records[slot] else panic("a session's labels are removed when it's closed")
+    route = try record.session.receive(source, datagram, now)
+    Arrival { session: SessionId { slot, serial: record.serial }, route }
+  }) else fail Rejected {}
+
+  @schedule.wake(arrival.session.slot)
+  arrival
+}
+
+// Writes the next datagram that's due in any session, if there is one. Call it until it returns
+// none, after any other call that changes the server, and at the deadline.
+pub fn Server.poll(edit self, now: MonotonicTime, edit out: [u8; max_datagram_size]) -> Outgoing? {
+  while @schedule.first_due(now) is some(slot) {
+    if edit @records[slot] is some(record) {
+      if record.session.poll(now, edit out) is some(outgoing) { return outgoing }
+      if record.session.deadline() is some(time) { @schedule.wake_by(slot, time) }
+    }
+
+    @schedule.dismiss_first()
+  }
+
+  none
+}
+
+// Returns when to call poll next, which may be in the past. That call may find nothing to send.
+pub fn Server.deadline(self) -> MonotonicTime? { @schedule.deadline() }
+
+// Queues a message for a session's phone.
+pub fn Server.send(edit self, id: SessionId, message: [u8]) fails SendError | SessionClosed {
+  edit session = @session(id) else fail SessionClosed {}
+  session.send(message)
+  @schedule.wake(id.slot)
+}
+
+// Moves the phone's next message to the start of out, and returns its size.
+pub fn Server.read(edit self, id: SessionId, edit out: [u8; max_message_size]) -> Size?
+    fails SessionClosed {
+  edit session = @session(id) else fail SessionClosed {}
+  size = try session.read(edit out)
+  @schedule.wake(id.slot)
+  size
+}
+
+// Returns none if the session has been closed.
+pub fn Server.status(self, id: SessionId) -> Status? { (try @session(id)).status() }
+
+fn Server.session(self, id: SessionId) -> edit Session? {
+  edit record = try (try @records.get(id.slot))
+  if record.serial == id.serial { record.session } else { none }
+}

@@ -117,3 +117,69 @@ test "messages flow both ways after each move" {
     shift.expect_working()
   }
 }
+
+test "each move takes a new label, and old ones are retired" {
+  var shift = Shift(), sent = List<List<u8>>()
+  for _ in 0..20 {
+    shift.phone.move_to(store)
+    ping = try shift.intercept()
+    _ = shift.server.receive(store, ping, shift.now)
+    sent.push(ping)
+    shift.expect_working()
+  }
+
+  expect Set.of(sent.map(datagram => datagram.le64(0))).size == 20
+  for datagram in sent[..16] {
+    expect shift.server.receive(cellular, datagram, shift.now) fails Rejected {}
+  }
+
+  for datagram in sent[16..] {
+    expect shift.server.receive(cellular, datagram, shift.now).route == :straggler
+  }
+}
+
+test "a phone that stays put changes its label too" {
+  var shift = Shift(), labels = Set<u64>()
+  for _ in 0..200 {
+    shift.phone.send("fix")
+    datagram = try shift.intercept()
+    labels.add(datagram.load_le64(0))
+    _ = shift.server.receive(store, datagram, shift.now)
+    var out = [u8(0); max_message_size]
+    _ = shift.server.read(shift.id, edit out)
+    shift.settle()
+  }
+
+  expect labels.size == 4
+}
+
+test "a phone that moves many times unheard is still recognized" {
+  var shift = Shift()
+  moves = each(1, 3, 4, 5, 100)
+  for _ in 0..5 {
+    for _ in 0..moves {
+      shift.phone.move_to(store)
+      _ = shift.intercept()
+    }
+
+    shift.local = cellular
+    shift.phone.move_to(cellular)
+    shift.expect_working()
+  }
+}
+
+test "closing a session frees all of its labels" {
+  var shift = Shift()
+  for _ in 0..10 {
+    for _ in 0..7 {
+      shift.phone.move_to(store)
+      shift.settle()
+    }
+
+    shift.server.close(shift.id)
+    ticket = shift.server.open()
+    shift.id = ticket.session
+    shift.phone = Client(ticket.key, store)
+    shift.expect_working()
+  }
+}

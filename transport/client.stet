@@ -5,6 +5,7 @@ import ./channel { Channel }
 import ./keys { Key, SessionKeys }
 import ./outcomes { Outgoing, Rejected, Route, Status }
 import ./path { Path }
+import ./rotation { Rotation }
 import ./stream { SendError, max_message_size }
 import ./wire { Header, max_datagram_size }
 
@@ -16,6 +17,7 @@ pub unique type Client {
   previous: Path? = none,
   newest: Int = -1,    // The highest packet number that has arrived on the path in use at the time.
   token: u64? = none,  // The latest challenge on this path. Every packet echoes it.
+  rotation: Rotation = Rotation(),
   channel: Channel = Channel(),
 }
 
@@ -35,6 +37,7 @@ pub fn Client.move_to(edit self, local: Endpoint) {
   @path = next
   @is_validated = false
   @token = none
+  @rotation.note_move()
   @channel.start_pinging()
   @channel.restart()
 }
@@ -48,6 +51,7 @@ pub fn Client.receive(edit self, local: Endpoint, datagram: [u8], now: Monotonic
   packet = wire.open(@keys, :server, datagram) else fail Rejected {}
   header = packet.header
   @channel.accept(packet, now)
+  @rotation.confirm(header.label_number)
   if local != @path.address { return :straggler }
   if header.number <= @newest { return :late }
 
@@ -75,8 +79,9 @@ pub fn Client.receive(edit self, local: Endpoint, datagram: [u8], now: Monotonic
 // other call that changes the client, and at the deadline.
 pub fn Client.poll(edit self, now: MonotonicTime, edit out: [u8; max_datagram_size]) -> Outgoing? {
   draft = try @channel.next_packet(@path, @is_validated, now)
-  header = Header { ..draft.header, token: @token }
-  size = wire.seal(@keys, :phone(@keys.label(0)), header, @channel.cells(draft.run), edit out)
+  header = Header { ..draft.header, token: @token, label_number: @rotation.next() }
+  label = @keys.label(header.label_number)
+  size = wire.seal(@keys, :phone(label), header, @channel.cells(draft.run), edit out)
   Outgoing { address: @path.address, size }
 }
 

@@ -4,6 +4,7 @@ import addr { Endpoint }
 import ./keys { Key, child_key }
 import ./label_table { LabelTable, Slot }
 import ./outcomes { Outgoing, Rejected, Route, Status }
+import ./rotation { window_size, window_start }
 import ./schedule { Schedule }
 import ./session { Session }
 import ./stream { SendError, max_message_size }
@@ -34,7 +35,8 @@ SessionClosed is Shown {
   fn text(self) -> Text { "the session has been closed" }
 }
 
-type Record { serial: u64, session: Session }
+// The label table has a window of the session's labels, beginning with number first_label.
+type Record { serial: u64, first_label: Size = 0, session: Session }
 
 // It's unique because a copy would hand out the same keys again.
 pub unique type Server {
@@ -55,7 +57,7 @@ pub fn Server.new(capacity: Capacity, secret: Key) -> Server {
     token_secret: child_key(secret, 1),
     records: List.filled(capacity, none),
     vacant: List.filled_by(capacity, slot => u32(slot)),
-    labels: LabelTable(capacity),
+    labels: LabelTable(capacity * window_size),
     schedule: Schedule(capacity),
   }
 }
@@ -66,7 +68,7 @@ pub fn Server.open(edit self) -> Ticket fails ServerFull {
   serial = @next_serial
   key = child_key(@key_secret, serial)
   session = Session(key, child_key(@token_secret, serial))
-  @labels.insert(session.label(), slot)
+  for number in 0..window_size { @labels.insert(session.label(number), slot) }
   @records[slot] = Record { serial, session }
   @next_serial += 1
   @size += 1
@@ -75,8 +77,11 @@ pub fn Server.open(edit self) -> Ticket fails ServerFull {
 
 // Forgets a session, along with any messages that it still holds. The phone isn't told.
 pub fn Server.close(edit self, id: SessionId) fails SessionClosed {
-  session = @session(id) else fail SessionClosed {}
-  @labels.remove(session.label(), id.slot)
+  record = @record(id) else fail SessionClosed {}
+  for number in record.first_label..record.first_label + window_size {
+    @labels.remove(record.session.label(number), id.slot)
+  }
+
   @records[id.slot] = none
   @size -= 1
   @vacant[@size] = id.slot
@@ -92,8 +97,18 @@ pub fn Server.receive(edit self, source: Endpoint, datagram: [u8], now: Monotoni
     Arrival { session: SessionId { slot, serial: record.serial }, route }
   }) else fail Rejected {}
 
+  @slide_window(arrival.session.slot)
   @schedule.wake(arrival.session.slot)
   arrival
+}
+
+fn Server.slide_window(edit self, slot: Slot) {
+  edit record = @records[slot] else panic("a packet has just been accepted for this slot")
+  while record.first_label < window_start(record.session.highest_label) {
+    @labels.remove(record.session.label(record.first_label), slot)
+    @labels.insert(record.session.label(record.first_label + window_size), slot)
+    record.first_label += 1
+  }
 }
 
 // Writes the next datagram that's due in any session, if there is one. Call it until it returns
@@ -116,24 +131,24 @@ pub fn Server.deadline(self) -> MonotonicTime? { @schedule.deadline() }
 
 // Queues a message for a session's phone.
 pub fn Server.send(edit self, id: SessionId, message: [u8]) fails SendError | SessionClosed {
-  edit session = @session(id) else fail SessionClosed {}
-  session.send(message)
+  edit record = @record(id) else fail SessionClosed {}
+  record.session.send(message)
   @schedule.wake(id.slot)
 }
 
 // Moves the phone's next message to the start of out, and returns its size.
 pub fn Server.read(edit self, id: SessionId, edit out: [u8; max_message_size]) -> Size?
     fails SessionClosed {
-  edit session = @session(id) else fail SessionClosed {}
-  size = try session.read(edit out)
+  edit record = @record(id) else fail SessionClosed {}
+  size = try record.session.read(edit out)
   @schedule.wake(id.slot)
   size
 }
 
 // Returns none if the session has been closed.
-pub fn Server.status(self, id: SessionId) -> Status? { (try @session(id)).status() }
+pub fn Server.status(self, id: SessionId) -> Status? { (try @record(id)).session.status() }
 
-fn Server.session(self, id: SessionId) -> edit Session? {
+fn Server.record(self, id: SessionId) -> edit Record? {
   edit record = try (try @records.get(id.slot))
-  if record.serial == id.serial { record.session } else { none }
+  if record.serial == id.serial { record } else { none }
 }

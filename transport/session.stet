@@ -5,23 +5,34 @@ import ./channel { Channel, earliest }
 import ./keys { Key, SessionKeys }
 import ./migration { Paths }
 import ./outcomes { Outgoing, Route, Status }
+import ./rotation { lookahead }
 import ./stream { SendError, max_message_size }
-import ./wire { Header, max_datagram_size }
+import ./wire { Counter, Header, max_datagram_size }
 
-pub type Session { keys: SessionKeys, pub readonly paths: Paths, channel: Channel }
+pub type Session {
+  keys: SessionKeys,
+  pub readonly highest_label: Counter = 0,
+  pub readonly paths: Paths,
+  channel: Channel,
+}
 
 // The phone shares the key, but not the secret.
 pub fn Session.new(key: Key, secret: Key) -> Session {
   Session { keys: SessionKeys(key), paths: Paths(secret), channel: Channel() }
 }
 
-pub fn Session.label(self) -> u64 { @keys.label(0) }
+pub fn Session.label(self, number: Size) -> u64 { @keys.label(number) }
 
 // Returns none if the datagram isn't from this session's phone.
 pub fn Session.receive(edit self, source: Endpoint, datagram: [u8], now: MonotonicTime) -> Route? {
   claim if result is none { identical(self, old self) }
 
   packet = try wire.open(@keys, :phone(try wire.label_of(datagram)), datagram)
+
+  // Only a broken phone skips further ahead, and following it could take any amount of work.
+  if packet.header.label_number > @highest_label + lookahead { return none }
+  @highest_label = max(@highest_label, packet.header.label_number)
+
   route = @paths.hear(source, datagram.size, packet.header, now)
   @channel.accept(packet, now)
   match route {
@@ -41,6 +52,7 @@ pub fn Session.poll(edit self, now: MonotonicTime, edit out: [u8; max_datagram_s
   if @paths.take_challenge(now) is some(candidate) {
     header = Header {
       ..@channel.next_header(candidate.path, now),
+      label_number: @highest_label,
       wants_reply: true,
       token: candidate.token,
     }
@@ -51,7 +63,8 @@ pub fn Session.poll(edit self, now: MonotonicTime, edit out: [u8; max_datagram_s
 
   path = try @paths.active
   draft = try @channel.next_packet(path, true, now)
-  size = wire.seal(@keys, :server, draft.header, @channel.cells(draft.run), edit out)
+  header = Header { ..draft.header, label_number: @highest_label }
+  size = wire.seal(@keys, :server, header, @channel.cells(draft.run), edit out)
   Outgoing { address: path.address, size }
 }
 

@@ -182,3 +182,11 @@ test "someone who races the phone's packets from elsewhere gets only challenges"
 
   expect 0 < sent <= 3 * received
 }
+
+test "a packet that skips beyond the label window is rejected" {
+  var pair = connected_pair(), out = [u8(0); max_datagram_size]
+  label_number = each(lookahead, lookahead + 1)
+  size =
+    wire.seal(SessionKeys([1; 16]), :phone(0), Header { number: 99, label_number }, [], edit out)
+  expect (pair.session.receive(store, out[..size], at(1s)) is none) == (label_number > lookahead)
+}

@@ -183,3 +183,10 @@ test "closing a session frees all of its labels" {
     shift.expect_working()
   }
 }
+
+test "the app can find the sessions that have gone silent" {
+  var shift = Shift()
+  never_heard = shift.server.open().session
+  expect shift.server.silent_since(at(0s)) == [never_heard]
+  expect shift.server.silent_since(at(1s)) == [shift.id, never_heard]
+}

@@ -17,8 +17,9 @@ pub type Channel {
   next_number: Counter = 0,
   heard: Heard? = none,
   owes_reply: Bool = false,
-  is_pinging: Bool = false,  // It keeps asking for a reply, even with nothing to resend.
-  must_ask: Bool = false,    // A packet that asks for a reply is due, with or without cells.
+  // It keeps asking for a reply, even with nothing to resend.
+  pub readonly is_pinging: Bool = false,
+  must_ask: Bool = false,  // A packet that asks for a reply is due, with or without cells.
   waiting_since: MonotonicTime? = none,
   timeouts: Size = 0,
   outbox: Outbox = Outbox(),

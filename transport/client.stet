@@ -1,13 +1,17 @@
 // The phone's end of a session.
 import addr { Endpoint }
 
-import ./channel { Channel }
+import ./channel { Channel, earliest }
 import ./keys { Key, SessionKeys }
 import ./outcomes { Outgoing, Rejected, Route, Status }
 import ./path { Path }
 import ./rotation { Rotation }
 import ./stream { SendError, max_message_size }
 import ./wire { Header, max_datagram_size }
+
+// A phone that has heard nothing for this long pings. That keeps its NAT's mapping open, or else
+// tells the server about the new one.
+const keepalive = 15s
 
 // It's unique because a copy would give the same cell numbers to different messages.
 pub unique type Client {
@@ -78,6 +82,7 @@ pub fn Client.receive(edit self, local: Endpoint, datagram: [u8], now: Monotonic
 // Writes the next datagram that's due, if there is one. Call it until it returns none, after any
 // other call that changes the client, and at the deadline.
 pub fn Client.poll(edit self, now: MonotonicTime, edit out: [u8; max_datagram_size]) -> Outgoing? {
+  if @keepalive_time() is some(time) and time <= now { @channel.start_pinging() }
   draft = try @channel.next_packet(@path, @is_validated, now)
   header = Header { ..draft.header, token: @token, label_number: @rotation.next() }
   label = @keys.label(header.label_number)
@@ -86,7 +91,13 @@ pub fn Client.poll(edit self, now: MonotonicTime, edit out: [u8; max_datagram_si
 }
 
 // Returns when to call poll next, which may be in the past.
-pub fn Client.deadline(self) -> MonotonicTime? { @channel.deadline(@path, @is_validated) }
+pub fn Client.deadline(self) -> MonotonicTime? {
+  earliest(@keepalive_time(), @channel.deadline(@path, @is_validated))
+}
+
+fn Client.keepalive_time(self) -> MonotonicTime? {
+  if @channel.is_pinging { none } else { (try @channel.last_heard()) + keepalive }
+}
 
 // Queues a message for the server.
 pub fn Client.send(edit self, message: [u8]) fails SendError { @channel.send(message) }

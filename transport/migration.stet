@@ -73,7 +73,7 @@ pub fn Paths.hear(
       return :unvalidated
     }
 
-    if @active is not none { @previous = @active }
+    if @active is not none or @previous?.address == source { @previous = @active }
     @active = candidate.path
     @candidate = none
     return :validated
@@ -104,6 +104,14 @@ pub fn Paths.take_challenge(edit self, now: MonotonicTime) -> Candidate? {
   candidate.next_challenge = now + candidate.path.timeout(candidate.challenges)
   candidate.challenges += 1
   candidate
+}
+
+// Stops using every address, until the phone is heard from and validates one again.
+pub fn Paths.lapse(edit self) {
+  claim @active is none and @candidate is none and @newest == old @newest
+
+  if @active is not none { @previous = @active.take() }
+  @candidate = none
 }
 
 pub fn Paths.active_address(self) -> Endpoint? { @active?.address }

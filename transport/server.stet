@@ -148,6 +148,19 @@ pub fn Server.read(edit self, id: SessionId, edit out: [u8; max_message_size]) -
 // Returns none if the session has been closed.
 pub fn Server.status(self, id: SessionId) -> Status? { (try @record(id)).session.status() }
 
+// Returns the sessions that haven't been heard from since this time, or ever. The server closes
+// none by itself. This looks at every record, so call it now and then.
+pub fn Server.silent_since(self, time: MonotonicTime) -> List<SessionId> {
+  var silent = List<SessionId>()
+  for slot, each in @records {
+    record = each else continue
+    if record.session.status().last_heard is some(heard) and heard >= time { continue }
+    silent.push(SessionId { slot: u32(slot), serial: record.serial })
+  }
+
+  silent
+}
+
 fn Server.record(self, id: SessionId) -> edit Record? {
   edit record = try (try @records.get(id.slot))
   if record.serial == id.serial { record } else { none }

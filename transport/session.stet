@@ -9,6 +9,9 @@ import ./rotation { lookahead }
 import ./stream { SendError, max_message_size }
 import ./wire { Counter, Header, max_datagram_size }
 
+// A phone that's been silent this long has probably lost its address, and someone else may have it.
+const max_silence = 60s
+
 pub type Session {
   keys: SessionKeys,
   pub readonly highest_label: Counter = 0,
@@ -33,6 +36,7 @@ pub fn Session.receive(edit self, source: Endpoint, datagram: [u8], now: Monoton
   if packet.header.label_number > @highest_label + lookahead { return none }
   @highest_label = max(@highest_label, packet.header.label_number)
 
+  @lapse_if_silent(now)
   route = @paths.hear(source, datagram.size, packet.header, now)
   @channel.accept(packet, now)
   match route {
@@ -49,6 +53,7 @@ pub fn Session.receive(edit self, source: Endpoint, datagram: [u8], now: Monoton
 
 // Writes the next datagram that's due, if there is one.
 pub fn Session.poll(edit self, now: MonotonicTime, edit out: [u8; max_datagram_size]) -> Outgoing? {
+  @lapse_if_silent(now)
   if @paths.take_challenge(now) is some(candidate) {
     header = Header {
       ..@channel.next_header(candidate.path, now),
@@ -72,7 +77,13 @@ pub fn Session.poll(edit self, now: MonotonicTime, edit out: [u8; max_datagram_s
 pub fn Session.deadline(self) -> MonotonicTime? {
   challenge = @paths.challenge_time()
   path = @paths.active else return challenge
-  earliest(challenge, @channel.deadline(path, true))
+  earliest(earliest(challenge, @lapse_time()), @channel.deadline(path, true))
+}
+
+fn Session.lapse_time(self) -> MonotonicTime? { (try @channel.last_heard()) + max_silence }
+
+fn Session.lapse_if_silent(edit self, now: MonotonicTime) {
+  if @lapse_time() is some(time) and time <= now { @paths.lapse() }
 }
 
 pub fn Session.send(edit self, message: [u8]) fails SendError { @channel.send(message) }

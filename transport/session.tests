@@ -190,3 +190,40 @@ test "a packet that skips beyond the label window is rejected" {
     wire.seal(SessionKeys([1; 16]), :phone(0), Header { number: 99, label_number }, [], edit out)
   expect (pair.session.receive(store, out[..size], at(1s)) is none) == (label_number > lookahead)
 }
+
+test "a quiet phone's keepalive reveals its new address" {
+  var pair = connected_pair(0s)
+  pair.session.send("order 7")
+  expect pair.from_server().size == 1 and pair.phone.deadline() == at(15s)
+
+  pair.elapsed = 15s
+  ping = pair.from_phone().map(each => Datagram { ..each, address: cellular })
+  expect pair.to_server(ping) == [:unvalidated]
+}
+
+test "the server stops sending to a silent address, and validates it again later" {
+  var pair = connected_pair(0s)
+  pair.session.send("order 7")
+  while pair.session.deadline() is some(time) {
+    pair.elapsed = max(time - at(0s), pair.elapsed)
+    expect pair.from_server().is_empty() == (pair.elapsed >= 60s)
+  }
+
+  expect pair.elapsed == 60s and pair.session.status().active is none
+  pair.elapsed = 5h
+  expect pair.to_server(pair.from_phone()) == [:unvalidated]
+  pair.settle()
+  expect pair.phone_reads() == ["order 7"] and pair.session.status().previous is none
+}
+
+test "replays don't keep a silent address in use" {
+  var pair = connected_pair(0s)
+  pair.phone.send("fix")
+  up = pair.from_phone()
+  for elapsed in [0s, 30s, 60s] {
+    pair.elapsed = elapsed
+    _ = pair.to_server(up)
+  }
+
+  expect pair.session.status().active is none and pair.from_server().is_empty()
+}

@@ -3,12 +3,14 @@
 //
 // There's no congestion window, since all of a ring is smaller than TCP's first window. A timeout
 // resends whatever is missing, and the next timeout is twice as long.
+import addr { Endpoint }
+
 import ./path { Path, stamp_at }
 import ./stream { Inbox, Outbox, Run, SendError, max_message_size, no_cells }
 import ./wire { Counter, Header, Packet, cell_size }
 
 // What a reply needs from the newest packet.
-type Heard { path_id: u16, stamp: u32, time: MonotonicTime, wants_reply: Bool }
+type Heard { via: Endpoint, path_id: u16, stamp: u32, time: MonotonicTime, wants_reply: Bool }
 
 // A packet that's ready to seal, with its cells still in the ring.
 pub data Draft { header: Header, run: Run }
@@ -55,9 +57,9 @@ pub fn Channel.accept(edit self, packet: Packet, now: MonotonicTime) {
 }
 
 // Takes note of the newest packet so far. Others don't get here, since they may be replays.
-pub fn Channel.hear(edit self, header: Header, now: MonotonicTime) {
+pub fn Channel.hear(edit self, via: Endpoint, header: Header, now: MonotonicTime) {
   Header { path_id, stamp, wants_reply, .. } = header
-  @heard = Heard { path_id, stamp, time: now, wants_reply }
+  @heard = Heard { via, path_id, stamp, time: now, wants_reply }
   if wants_reply { @owes_reply = true }
 
   // The other end can be reached again. But if it's only slow to read, keep backing off.
@@ -133,8 +135,9 @@ pub fn Channel.next_header(edit self, path: Path, now: MonotonicTime) -> Header 
   if @heard is some(heard) {
     header.echoed_path_id = heard.path_id
 
-    // Only a direct reply is timed, since a phone's clock may stop while it sleeps.
-    if heard.wants_reply {
+    // Only a direct reply is timed, since a phone's clock may stop while it sleeps. It has to go
+    // back the way that the packet came, or the other end would be timing two paths at once.
+    if heard.wants_reply and heard.via == path.address {
       header.echoed_stamp = heard.stamp +% u32.wrap((now - heard.time).micros())
     }
   }

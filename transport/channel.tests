@@ -5,7 +5,7 @@ fn any_path() -> Path { Path(store, 0, []) }
 // Carries the packet that's due to the other end, and returns its header.
 fn Channel.deliver(edit self, edit receiver: Channel, now: MonotonicTime) -> Header? {
   Draft { header, run } = try @next_packet(any_path(), true, now)
-  receiver.hear(header, now)
+  receiver.hear(store, header, now)
   receiver.accept(Packet { header, cells: @cells(run) }, now)
   header
 }

@@ -60,7 +60,7 @@ pub fn Client.receive(edit self, local: Endpoint, datagram: [u8], now: Monotonic
   if header.number <= @newest { return :late }
 
   @newest = header.number
-  @channel.hear(header, now)
+  @channel.hear(local, header, now)
   @path.measure(local, header, now)
   is_answer = @path.is_answered_by(local, header)
 

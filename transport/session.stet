@@ -40,9 +40,9 @@ pub fn Session.receive(edit self, source: Endpoint, datagram: [u8], now: Monoton
   route = @paths.hear(source, datagram.size, packet.header, now)
   @channel.accept(packet, now)
   match route {
-    :current | :unvalidated => @channel.hear(packet.header, now)
+    :current | :unvalidated => @channel.hear(source, packet.header, now)
     :validated => {
-      @channel.hear(packet.header, now)
+      @channel.hear(source, packet.header, now)
       @channel.restart()
     }
     :late | :straggler => {}

@@ -227,3 +227,13 @@ test "replays don't keep a silent address in use" {
 
   expect pair.session.status().active is none and pair.from_server().is_empty()
 }
+
+test "a trip that took an attacker's shortcut isn't part of the phone's estimate" {
+  var pair = connected_pair(300ms)
+  pair.phone.send("fix")
+  _ = pair.to_server(pair.from_phone().map(each => Datagram { ..each, address: stranger }))
+  reply = pair.from_server().filter(each => each.address == store)
+  pair.elapsed += 150ms
+  expect pair.to_phone(reply) == [:current]
+  expect pair.phone.status().active?.timing?.round_trip == 300ms
+}

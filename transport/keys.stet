@@ -2,6 +2,8 @@
 // purpose byte or its own key, so that a value made for one use is worthless for another.
 import siphash { siphash }
 
+import ./mask { Lanes, siphash_lanes }
+
 pub type Key = [u8; 16]
 
 table Purpose | code: u8 {
@@ -13,11 +15,10 @@ table Purpose | code: u8 {
 }
 
 // Returns a number that nobody can predict without the key.
-fn derive(key: Key, purpose: Purpose, input: u64, part: u8 = 0) -> u64 {
-  var block = [u8(0); 10]
+fn derive(key: Key, purpose: Purpose, input: u64) -> u64 {
+  var block = [u8(0); 9]
   block.store_le64(0, input)
   block[8] = purpose.code
-  block[9] = part
   siphash(key, block)
 }
 
@@ -45,8 +46,10 @@ pub fn SessionKeys.new(key: Key) -> SessionKeys {
 // Returns one of the session's labels. Without the key, no two of them look related.
 pub fn SessionKeys.label(self, number: Size) -> u64 { derive(@derivation, :label, u64(number)) }
 
-// Returns the eight bytes that hide one word of the header of the packet with this tag.
-pub fn SessionKeys.mask(self, tag: u64, word: u8) -> u64 { derive(@derivation, :mask, tag, word) }
+// Returns the words that hide the header of the packet with this tag.
+pub fn SessionKeys.masks(self, tag: u64) -> Lanes {
+  siphash_lanes(@derivation, tag, Purpose.mask.code)
+}
 
 pub fn SessionKeys.hash_body(self, body: [u8]) -> u64 { siphash(@body, body) }
 

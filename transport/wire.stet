@@ -71,10 +71,9 @@ pub fn seal(
   at = tag_offset(sender)
   words = header.to_words()
   tag = tag_of(keys, sender, words, cells)
+  masks = keys.masks(tag)
   out.store_le64(at, tag)
-  for i, word in words {
-    out.store_le64(at + tag_size + i * 8, word ^ keys.mask(tag, u8(i)))
-  }
+  for i, word in words { out.store_le64(at + tag_size + i * 8, word ^ masks[i]) }
 
   size = at + empty_packet_size + cells.size
   out[at + empty_packet_size..size].copy_from(cells)
@@ -92,9 +91,10 @@ pub fn open(keys: SessionKeys, sender: Sender, datagram: [u8]) -> Packet? {
   if cells.size % cell_size != 0 { return none }
 
   tag = datagram.load_le64(at)
+  masks = keys.masks(tag)
   var words = [u64(0); header_words]
   for i in 0..header_words {
-    words[i] = datagram.load_le64(at + tag_size + i * 8) ^ keys.mask(tag, u8(i))
+    words[i] = datagram.load_le64(at + tag_size + i * 8) ^ masks[i]
   }
 
   if tag_of(keys, sender, words, cells) != tag { return none }

@@ -124,6 +124,8 @@ pub fn Channel.cells(self, run: Run) -> [u8] {
 
 // Uses up a packet number, and returns the parts of a header that every packet has.
 pub fn Channel.next_header(edit self, path: Path, now: MonotonicTime) -> Header {
+  claim result.number == old @next_number and @next_number == result.number + 1
+
   var header = Header {
     number: @next_number,
     receipt: @inbox.receipt(),

@@ -54,6 +54,11 @@ pub fn Paths.hear(
       and header.token == candidate.token)
   claim @active_address() == if result is :validated { source } else { (old self).active_address() }
 
+  // A packet from elsewhere leaves the active path's estimate alone.
+  claim if old @active is some(path) and path.address != source {
+    path == if result is :validated { @previous } else { @active }
+  }
+
   if header.number <= @newest {
     return if @latest_address() == source { :late } else { :straggler }
   }
@@ -115,6 +120,15 @@ pub fn Paths.lapse(edit self) {
 }
 
 pub fn Paths.active_address(self) -> Endpoint? { @active?.address }
+
+// How many more bytes may be sent to an address that isn't the active one.
+pub spec fn Paths.credit_of(self, address: Endpoint) -> Int {
+  if @candidate is some(candidate) and candidate.path.address == address {
+    candidate.credit
+  } else {
+    0
+  }
+}
 
 // Returns where the newest packet came from.
 fn Paths.latest_address(self) -> Endpoint? { @candidate?.path.address else @active_address() }

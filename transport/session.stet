@@ -7,7 +7,7 @@ import ./migration { Paths }
 import ./outcomes { Outgoing, Route, Status }
 import ./rotation { lookahead }
 import ./stream { SendError, max_message_size }
-import ./wire { Counter, Header, max_datagram_size }
+import ./wire { Counter, Header, Packet, empty_packet_size, max_datagram_size }
 
 // A phone that's been silent this long has probably lost its address, and someone else may have it.
 const max_silence = 60s
@@ -27,15 +27,30 @@ pub fn Session.new(key: Key, secret: Key) -> Session {
 pub fn Session.label(self, number: Size) -> u64 { @keys.label(number) }
 
 // Returns none if the datagram isn't from this session's phone.
-pub fn Session.receive(edit self, source: Endpoint, datagram: [u8], now: MonotonicTime) -> Route? {
-  claim if result is none { identical(self, old self) }
+pub fn Session.authenticate(self, datagram: [u8]) -> Packet? {
+  from datagram
 
   packet = try wire.open(@keys, :phone(try wire.label_of(datagram)), datagram)
 
   // Only a broken phone skips further ahead, and following it could take any amount of work.
-  if packet.header.label_number > @highest_label + lookahead { return none }
-  @highest_label = max(@highest_label, packet.header.label_number)
+  if packet.header.label_number > @highest_label + lookahead { none } else { packet }
+}
 
+// Returns none if the datagram is rejected.
+pub fn Session.receive(edit self, source: Endpoint, datagram: [u8], now: MonotonicTime) -> Route? {
+  claim (result is none) == ((old self).authenticate(datagram) is none)
+  claim if result is none { identical(self, old self) }
+
+  // An address becomes active only by echoing the token that it was challenged with.
+  claim if @paths.active_address() is some(address) and address != (old @paths).active_address() {
+    address == source
+      and old @paths.candidate is some(candidate)
+      and candidate.path.address == source
+      and (old self).authenticate(datagram)?.header.token == candidate.token
+  }
+
+  packet = try @authenticate(datagram)
+  @highest_label = max(@highest_label, packet.header.label_number)
   @lapse_if_silent(now)
   route = @paths.hear(source, datagram.size, packet.header, now)
   @channel.accept(packet, now)
@@ -53,6 +68,13 @@ pub fn Session.receive(edit self, source: Endpoint, datagram: [u8], now: Monoton
 
 // Writes the next datagram that's due, if there is one.
 pub fn Session.poll(edit self, now: MonotonicTime, edit out: [u8; max_datagram_size]) -> Outgoing? {
+  claim @paths.active is none or @paths.active == old @paths.active
+
+  // Any other address gets only a challenge, which has no room for a message.
+  claim if result is some(outgoing) and outgoing.address != @paths.active_address() {
+    outgoing.size == empty_packet_size and @paths.candidate?.path.address == outgoing.address
+  }
+
   @lapse_if_silent(now)
   if @paths.take_challenge(now) is some(candidate) {
     header = Header {

@@ -115,6 +115,8 @@ fn tag_of(keys: SessionKeys, sender: Sender, words: Words, cells: [u8]) -> u64 {
 }
 
 fn Header.to_words(self) -> Words {
+  claim header_from(result) == self
+
   var flags: u16 = 0
   if @wants_reply { flags |= wants_reply_flag }
   if @token is not none { flags |= token_flag }

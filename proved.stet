@@ -1,0 +1,75 @@
+// Laws about a whole session's life, which are here only for their proofs. Each is a function that
+// drives the real record through any list of events, with any bytes in its datagrams.
+import addr { Endpoint }
+
+import ./transport/keys { Key }
+import ./transport/outcomes { Outgoing }
+import ./transport/session { Session }
+import ./transport/stream { max_message_size }
+import ./transport/wire { max_datagram_size }
+
+pub type Event =
+  | receive(source: Endpoint, datagram: List<u8>, now: MonotonicTime)
+  | poll(now: MonotonicTime)
+  | send(message: List<u8>)
+  | read_message
+
+pub data Traffic { received: Int, sent_unvalidated: Int }
+
+// Nobody can use a session to flood a stranger.
+pub fn traffic_with(stranger: Endpoint, key: Key, secret: Key, events: [Event]) -> Traffic {
+  claim result.sent_unvalidated <= 3 * result.received
+
+  var session = Session(key, secret), received = 0, sent_unvalidated = 0
+  for event in events {
+    invariant sent_unvalidated + session.paths.credit_of(stranger) <= 3 * received
+
+    if event is :receive(source, datagram, _) and source == stranger { received += datagram.size }
+    outgoing = apply(edit session, event) else continue
+    if outgoing.address == stranger and session.paths.active_address() != stranger {
+      sent_unvalidated += outgoing.size
+    }
+  }
+
+  Traffic { received, sent_unvalidated }
+}
+
+// Returns true if a packet that was overtaken, and turns up after any events, gives the session a
+// path or starts a challenge. A replay is the case where the two packets are the same.
+pub fn is_dragged_back(
+  edit session: Session,
+  newer: Event,
+  between: [Event],
+  delayed: Event,
+) -> Bool {
+  claim not result
+
+  :receive(source, datagram, now) = newer else return false
+  :receive(_, delayed_datagram, _) = delayed else return false
+  newer_number = session.authenticate(datagram)?.header.number else return false
+  _ = session.receive(source, datagram, now)
+  for event in between {
+    invariant session.paths.newest >= newer_number
+
+    _ = apply(edit session, event)
+  }
+
+  delayed_number = session.authenticate(delayed_datagram)?.header.number else return false
+  if delayed_number > newer_number { return false }
+  before = session.paths
+  _ = apply(edit session, delayed)
+  (session.paths.active is not none and session.paths.active != before.active)
+    or (session.paths.candidate is not none and session.paths.candidate != before.candidate)
+}
+
+fn apply(edit session: Session, event: Event) -> Outgoing? {
+  var datagram_out = [u8(0); max_datagram_size], message_out = [u8(0); max_message_size]
+  match event {
+    :receive(source, datagram, now) => _ = session.receive(source, datagram, now)
+    :poll(now) => return session.poll(now, edit datagram_out)
+    :send(message) => session.send(message) catch _ {}
+    :read_message => _ = session.read(edit message_out)
+  }
+
+  none
+}

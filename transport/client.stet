@@ -36,6 +36,8 @@ pub fn Client.new(key: Key, local: Endpoint) -> Client {
 // Says that the phone has joined another network. Messages wait until the server answers there. A
 // change that the phone can't see, as when a NAT gives it a new port, needs no call.
 pub fn Client.move_to(edit self, local: Endpoint) {
+  claim never allocates
+
   next = Path(local, @path.id +% 1, [@path, @previous])
   if @is_validated { @previous = @path }
   @path = next
@@ -49,6 +51,7 @@ pub fn Client.move_to(edit self, local: Endpoint) {
 // Takes in a datagram that arrived at one of the phone's addresses.
 pub fn Client.receive(edit self, local: Endpoint, datagram: [u8], now: MonotonicTime) -> Route
     fails Rejected {
+  claim never allocates
   claim if fails { identical(self, old self) }
   claim @path.address == old @path.address
 
@@ -82,6 +85,8 @@ pub fn Client.receive(edit self, local: Endpoint, datagram: [u8], now: Monotonic
 // Writes the next datagram that's due, if there is one. Call it until it returns none, after any
 // other call that changes the client, and at the deadline.
 pub fn Client.poll(edit self, now: MonotonicTime, edit out: [u8; max_datagram_size]) -> Outgoing? {
+  claim never allocates
+
   if @keepalive_time() is some(time) and time <= now { @channel.start_pinging() }
   draft = try @channel.next_packet(@path, @is_validated, now)
   header = Header { ..draft.header, token: @token, label_number: @rotation.next() }
@@ -100,10 +105,18 @@ fn Client.keepalive_time(self) -> MonotonicTime? {
 }
 
 // Queues a message for the server.
-pub fn Client.send(edit self, message: [u8]) fails SendError { @channel.send(message) }
+pub fn Client.send(edit self, message: [u8]) fails SendError {
+  claim never allocates
+
+  @channel.send(message)
+}
 
 // Moves the server's next message to the start of out, and returns its size.
-pub fn Client.read(edit self, edit out: [u8; max_message_size]) -> Size? { @channel.read(edit out) }
+pub fn Client.read(edit self, edit out: [u8; max_message_size]) -> Size? {
+  claim never allocates
+
+  @channel.read(edit out)
+}
 
 pub fn Client.status(self) -> Status {
   Status {

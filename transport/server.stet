@@ -64,6 +64,8 @@ pub fn Server.new(capacity: Capacity, secret: Key) -> Server {
 
 // Opens a session. Messages can be queued at once, and go out when its phone has been validated.
 pub fn Server.open(edit self) -> Ticket fails ServerFull {
+  claim never allocates
+
   slot = @vacant.get(@size) else fail ServerFull { capacity: @records.size }
   serial = @next_serial
   key = child_key(@key_secret, serial)
@@ -77,6 +79,8 @@ pub fn Server.open(edit self) -> Ticket fails ServerFull {
 
 // Forgets a session, along with any messages that it still holds. The phone isn't told.
 pub fn Server.close(edit self, id: SessionId) fails SessionClosed {
+  claim never allocates
+
   record = @record(id) else fail SessionClosed {}
   for number in record.first_label..record.first_label + window_size {
     @labels.remove(record.session.label(number), id.slot)
@@ -90,6 +94,8 @@ pub fn Server.close(edit self, id: SessionId) fails SessionClosed {
 // Takes in a datagram from any address. Read the session's messages next, and then poll.
 pub fn Server.receive(edit self, source: Endpoint, datagram: [u8], now: MonotonicTime) -> Arrival
     fails Rejected {
+  claim never allocates
+
   label = wire.label_of(datagram) else fail Rejected {}
   arrival = @labels.find(label, slot => {
     edit record = @records[slot] else panic("a session's labels are removed when it's closed")
@@ -114,6 +120,8 @@ fn Server.slide_window(edit self, slot: Slot) {
 // Writes the next datagram that's due in any session, if there is one. Call it until it returns
 // none, after any other call that changes the server, and at the deadline.
 pub fn Server.poll(edit self, now: MonotonicTime, edit out: [u8; max_datagram_size]) -> Outgoing? {
+  claim never allocates
+
   while @schedule.first_due(now) is some(slot) {
     if edit @records[slot] is some(record) {
       if record.session.poll(now, edit out) is some(outgoing) { return outgoing }
@@ -131,6 +139,8 @@ pub fn Server.deadline(self) -> MonotonicTime? { @schedule.deadline() }
 
 // Queues a message for a session's phone.
 pub fn Server.send(edit self, id: SessionId, message: [u8]) fails SendError | SessionClosed {
+  claim never allocates
+
   edit record = @record(id) else fail SessionClosed {}
   record.session.send(message)
   @schedule.wake(id.slot)
@@ -139,6 +149,8 @@ pub fn Server.send(edit self, id: SessionId, message: [u8]) fails SendError | Se
 // Moves the phone's next message to the start of out, and returns its size.
 pub fn Server.read(edit self, id: SessionId, edit out: [u8; max_message_size]) -> Size?
     fails SessionClosed {
+  claim never allocates
+
   edit record = @record(id) else fail SessionClosed {}
   size = try record.session.read(edit out)
   @schedule.wake(id.slot)

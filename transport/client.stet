@@ -7,7 +7,7 @@ import ./outcomes { Outgoing, Rejected, Route, Status }
 import ./path { Path }
 import ./rotation { Rotation }
 import ./stream { SendError, max_message_size }
-import ./wire { Header, max_datagram_size }
+import ./wire { Header, empty_packet_size, label_size, max_datagram_size }
 
 // A phone that has heard nothing for this long pings. That keeps its NAT's mapping open, or else
 // tells the server about the new one.
@@ -52,8 +52,10 @@ pub fn Client.move_to(edit self, local: Endpoint) {
 pub fn Client.receive(edit self, local: Endpoint, datagram: [u8], now: MonotonicTime) -> Route
     fails Rejected {
   claim never allocates
+  claim fails == (wire.open(old @keys, :server, datagram) is none)
   claim if fails { identical(self, old self) }
-  claim @path.address == old @path.address
+  claim @path.address == old @path.address and @previous == old @previous
+  claim if local != @path.address { @path == old @path and @is_validated == old @is_validated }
 
   packet = wire.open(@keys, :server, datagram) else fail Rejected {}
   header = packet.header
@@ -86,6 +88,11 @@ pub fn Client.receive(edit self, local: Endpoint, datagram: [u8], now: Monotonic
 // other call that changes the client, and at the deadline.
 pub fn Client.poll(edit self, now: MonotonicTime, edit out: [u8; max_datagram_size]) -> Outgoing? {
   claim never allocates
+
+  // Until the server has answered on a path, the phone sends only bare packets there.
+  claim if result is some(outgoing) and not @is_validated {
+    outgoing.size == label_size + empty_packet_size
+  }
 
   if @keepalive_time() is some(time) and time <= now { @channel.start_pinging() }
   draft = try @channel.next_packet(@path, @is_validated, now)

@@ -49,6 +49,14 @@ internal fn Path.measure(edit self, via: Endpoint, header: Header, now: Monotoni
   claim @address == old @address and @id == old @id
   claim if via != @address or header.echoed_path_id != @id { @timing == old @timing }
 
+  // The first sample becomes the estimate.
+  claim if @is_answered_by(via, header)
+      and old @timing is none
+      and header.echoed_stamp is some(sent) {
+    micros = Int(stamp_at(now) -% sent)
+    micros >= 1 << 31 or @timing?.round_trip == micros * 1us
+  }
+
   if not @is_answered_by(via, header) { return }
   sent = header.echoed_stamp else return
 

@@ -20,6 +20,9 @@ pub fn window_start(highest_seen: Counter) -> Counter {
   // Whatever the phone may use next is in the window.
   claim result <= highest_seen and highest_seen + lookahead < result + window_size
 
+  // So are the labels that stragglers may have.
+  claim result == 0 or result <= highest_seen - lookbehind
+
   max(highest_seen - lookbehind, 0)
 }
 

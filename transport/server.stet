@@ -95,6 +95,7 @@ pub fn Server.close(edit self, id: SessionId) fails SessionClosed {
 pub fn Server.receive(edit self, source: Endpoint, datagram: [u8], now: MonotonicTime) -> Arrival
     fails Rejected {
   claim never allocates
+  claim if fails { identical(self, old self) }
 
   label = wire.label_of(datagram) else fail Rejected {}
   arrival = @labels.find(label, slot => {

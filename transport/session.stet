@@ -70,6 +70,9 @@ pub fn Session.receive(edit self, source: Endpoint, datagram: [u8], now: Monoton
 pub fn Session.poll(edit self, now: MonotonicTime, edit out: [u8; max_datagram_size]) -> Outgoing? {
   claim @paths.active is none or @paths.active == old @paths.active
 
+  // A caller that polls at each deadline never spins.
+  claim if result is none and @deadline() is some(time) { time > now }
+
   // Any other address gets only a challenge, which has no room for a message.
   claim if result is some(outgoing) and outgoing.address != @paths.active_address() {
     outgoing.size == empty_packet_size and @paths.candidate?.path.address == outgoing.address

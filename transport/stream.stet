@@ -68,6 +68,8 @@ pub fn Outbox.push(edit self, message: [u8]) fails SendError {
 
 // Returns the earliest cells that are waiting, and counts them as sent. The run may be empty.
 pub fn Outbox.take_run(edit self) -> Run {
+  claim (result.count > 0) == (old @unsent != 0)
+
   if @unsent == 0 { return no_cells }
   skipped = @unsent.trailing_zeros()
   first = @start + skipped

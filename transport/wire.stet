@@ -12,7 +12,7 @@ must not panic
 pub const max_datagram_size = 1200
 pub const cell_size = 64
 
-const label_size = 8
+pub const label_size = 8
 const tag_size = 8
 const header_words = 7
 const header_size = header_words * 8

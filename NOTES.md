@@ -13,3 +13,16 @@
 5. One path's delays never count toward another path's timing estimate.
 6. A forged or damaged packet changes nothing.
 7. A session's memory is fixed, whatever the network or the phone does.
+
+## Other rules
+- The amplification limit counts UDP payloads, and only those of authentic packets that are the newest so far. A replay earns nothing.
+- A new address is challenged even if the session has used it before. It starts from its old timing estimate if it's the one that was last left.
+- The server keeps using the old path until the new one is validated.
+- A straggler's messages are accepted, but it isn't timed. One that's more than three labels old is rejected, and its messages are sent again.
+- The label changes at each `move_to`, and every 64 packets. After four moves that the server hasn't acknowledged, the phone reuses its label, so an observer could link those addresses.
+- The phone can't see a change at a NAT, so it keeps its label and its estimate through one. The server treats it as a move.
+- A timeout starts at 500 ms on a path that hasn't been measured, doubles each time, and is at most 8 s. The phone never gives up.
+- A phone that has heard nothing for 15 s pings. The server stops sending to a phone that has been silent for 60 s, keeps its messages, and validates it again when it's heard.
+- The server closes no session by itself. Closing one drops its messages, and the phone isn't told.
+- Sessions are only in memory, and don't survive a restart of either end.
+- A datagram is at most 1,200 bytes. A message takes its size plus two bytes, rounded up to a multiple of 64, so at most 64 messages can be unread in each direction.

@@ -1,3 +1,86 @@
 # roam
 
-A transport layer that keeps a courier's session alive as the phone's address changes. SPEC.md describes it.
+A transport layer that keeps a courier's session alive as the phone's address changes. It finds a session by a rotating label, challenges each new address to echo a token, and then moves whatever is unacknowledged onto the new path. Messages arrive whole, once and in order.
+
+The package does no input or output. You give a `Server` or a `Client` each datagram that arrives, along with the time, and send the datagrams that its `poll` writes.
+
+## Using it
+Add it with `stet add PATH/TO/roam you/roam`.
+
+```stet
+import addr { Endpoint }
+
+import you/roam { Client, Server, max_datagram_size, max_message_size }
+
+// This stands in for the network. It carries datagrams both ways until there are none.
+fn exchange(edit server: Server, edit phone: Client) {
+  var out = [u8(0); max_datagram_size]
+  now = Clock.monotonic()
+  while phone.poll(now, edit out) is some(up) {
+    // Anyone can send a datagram, so a rejected one mustn't stop your loop.
+    _ = server.receive(up.address, out[..up.size], now) catch _ { continue }
+    while server.poll(now, edit out) is some(down) {
+      _ = phone.receive(down.address, out[..down.size], now) catch _ { continue }
+    }
+  }
+}
+
+fn main() {
+  var secret = [u8(0); 16], message = [u8(0); max_message_size]
+  secret.copy_from(Random.bytes(16))  // It has to be new for each Server.
+  var server = Server(capacity: 50_000, secret)
+
+  // Send the ticket's key to the phone securely, as part of its sign-in.
+  ticket = server.open()
+  var phone = Client(ticket.key, Endpoint { address: :v4(0xc0a8_0105), port: 4000 })
+  exchange(edit server, edit phone)
+
+  server.send(ticket.session, "order 7 is ready")
+  phone.move_to(Endpoint { address: :v4(0x6440_0009), port: 4000 })
+  exchange(edit server, edit phone)
+  while phone.read(edit message) is some(size) { Console.print(message[..size].utf8_lossy()) }
+}
+```
+
+demo/main.stet has the same loop on real UDP sockets, with timers. Start from that.
+
+| Server | Client | What it does |
+|-|-|-|
+| `open()`, `close(id)` | `Client(key, local)` | Starts or ends a session. A key is good for one Client. |
+| | `move_to(local)` | Says that the phone has joined another network. A change at a NAT needs no call. |
+| `send(id, message)` | `send(message)` | Queues up to 4,094 bytes. It fails with `:full` while 4 KiB are unread, so try again after a datagram arrives. |
+| `read(id, edit out)` | `read(edit out)` | Takes the next message, if all of it has arrived. |
+| `receive(source, datagram, now)` | `receive(local, datagram, now)` | Takes in a datagram, and says whether it was `:current`, `:unvalidated`, `:validated`, `:late` or a `:straggler`. |
+| `poll(now, edit out)` | `poll(now, edit out)` | Writes the next datagram. Call it until it returns none, after any call above and at the deadline. |
+| `deadline()` | `deadline()` | Says when to poll next. |
+| `status(id)` | `status()` | Gives the active, candidate and previous paths, each with its own round-trip time. |
+| `silent_since(time)` | | Lists sessions that you may want to close. |
+
+Packets are authenticated with a 64-bit SipHash tag, and their headers are masked. **Messages aren't encrypted,** and no cryptographer has reviewed the design. Someone who can see every packet from a phone, and always outrun it, can hold up a move.
+
+## Size and speed
+A session's record takes about 9 KB, so a server for 50,000 takes about 440 MB when it's made. Holding that many, on one core of a shared machine, it takes about 1.5 µs to read and acknowledge a message, and 4 µs to validate a move.
+
+    stet build demo/main.stet -o tmp/demo && tmp/demo      # a courier changes socket three times
+    stet build fleet/main.stet -o tmp/fleet && tmp/fleet   # 50,000 simulated couriers, in about a minute
+    stet build bench/main.stet -o tmp/bench && tmp/bench   # the times above
+
+## What's proved
+These hold for one session's record on the server, whatever bytes arrive and in whatever order:
+- An address is never sent more than three times the bytes that came from it, apart from while it's the validated one (proved.stet).
+- An address becomes the validated one only by echoing the token that the session holds for it. Any other address is sent only 64-byte packets, which have no room for a message.
+- Once a packet has arrived, neither a repeat of it nor one with a lower number can move the session or start a challenge (proved.stet).
+
+And also:
+- A path's timing estimate changes only for a packet that arrives on that path, and says that it answers one sent there.
+- The phone sends only packets with no room for a message while its path isn't validated.
+- A datagram that's rejected changes nothing at either end, and parsing one never panics.
+- Opening, closing, moving, sending, reading, receiving and polling never allocate.
+
+## What's only tested
+- That messages arrive whole, once and in order. The rings are compared with a plain list, under loss, repeats and reordering.
+- That the server gives each datagram to the right record, and wakes each record on time. The label table and the schedule are compared with plain lists.
+- That forged and damaged datagrams are rejected, that each new address gets a new token, that labels rotate, and that timing estimates have the right values.
+- The whole of it together. fleet/ runs couriers through moves, dead zones, spoofing and long delays, and checks the traffic from outside. test/fifty_thousand.stet does that with 50,000.
+
+That tokens, tags and labels can't be guessed is assumed of SipHash. Indexes and counters outside the parser are checked at run time where they aren't proved.

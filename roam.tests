@@ -1,6 +1,8 @@
 import addr { Endpoint }
 
 import ./transport/helpers { at, cellular, store, stranger }
+import ./transport/keys { SessionKeys }
+import ./transport/wire { Header }
 
 // A server and one of its phones, joined by a network that takes no time.
 unique type Shift {
@@ -189,4 +191,32 @@ test "the app can find the sessions that have gone silent" {
   never_heard = shift.server.open().session
   expect shift.server.silent_since(at(0s)) == [never_heard]
   expect shift.server.silent_since(at(1s)) == [shift.id, never_heard]
+}
+
+// A phone that has a real key can put anything in a packet.
+data Forgery { header: Header, skipped_labels: u8, cell_count: u8, fill: u8, delay_ms: u16 }
+
+test "a broken phone can't flood a stranger or disturb another session" (forgeries: List<Forgery>) {
+  var shift = Shift(), out = [u8(0); max_datagram_size], message = [u8(0); max_message_size]
+  var label_number = 0, received = 0, sent = 0
+  ticket = shift.server.open()
+  shift.server.send(ticket.session, "order")
+  session_keys = SessionKeys(ticket.key)
+  for forgery in forgeries {
+    label_number += forgery.skipped_labels % 5
+    header = Header { ..forgery.header, label_number }
+    cells = List.filled(Int(forgery.cell_count % 18) * wire.cell_size, forgery.fill)
+    size =
+      wire.seal(session_keys, :phone(session_keys.label(label_number)), header, cells, edit out)
+    expect shift.server.receive(stranger, out[..size], shift.now).session == ticket.session
+    received += size
+    while shift.server.read(ticket.session, edit message) is not none {}
+
+    shift.now = shift.now + Int(forgery.delay_ms) * 1ms
+    while shift.server.poll(shift.now, edit out) is some(outgoing) { sent += outgoing.size }
+    expect sent <= 3 * received
+  }
+
+  shift.server.close(ticket.session)
+  shift.expect_working()
 }

@@ -147,3 +147,71 @@ test "each of 50,000 phones is found by the id of its first datagram" {
     expect couriers.get(server.receive(store, try phone.intercept(), at(0s)).session) == number
   }
 }
+
+// A number picks one of the couriers so far, whether or not their session is still open.
+type Step =
+  | sign_in
+  | sign_out(u8)
+  | change_network(u8)
+  | change_port(u8)
+  | hold_datagram(u8)
+  | release_datagram(u8)
+  | exchange(u8)
+
+unique type Courier { id: SessionId, phone: Phone, is_open: Bool = true, is_heard: Bool = false }
+
+test "every id that the server gives names the right courier" (steps: List<Step>) {
+  // The server is small, so that sessions often take each other's places.
+  var server = Server(3, [7; 16]), couriers = List<Courier>(), numbers = Map<SessionId, Int>()
+  var held = List<(Int, Endpoint, List<u8>)>()
+  for step in [Step.sign_in, Step.sign_in] + steps {
+    match step {
+      :sign_in => {
+        ticket = server.open() catch roam.ServerFull { .. } { continue }
+        expect couriers.all(earlier => earlier.id != ticket.session)
+        numbers[ticket.session] = couriers.size
+        couriers.push(Courier { id: ticket.session, phone: Phone(ticket) })
+      }
+      :sign_out(pick) => {
+        edit courier = couriers[pick % couriers.size]
+        if replace(edit courier.is_open, false) {
+          server.close(courier.id)
+        } else {
+          expect server.close(courier.id) fails SessionClosed {}
+        }
+      }
+      :change_network(pick) => {
+        edit phone = couriers[pick % couriers.size].phone
+        phone.move_to(if phone.local == store { cellular } else { store })
+      }
+      :change_port(pick) => couriers[pick % couriers.size].phone.public.port += 1
+      :hold_datagram(pick) => {
+        sender = pick % couriers.size
+        edit phone = couriers[sender].phone
+        if phone.intercept() is some(datagram) { held.push((sender, phone.public, datagram)) }
+      }
+      :release_datagram(pick) => if not held.is_empty() {
+        (sender, source, datagram) = held.remove(pick % held.size)
+
+        // Its session may have been closed by now, or its label retired.
+        arrival = server.receive(source, datagram, at(0s)) catch _ { continue }
+        expect numbers.get(arrival.session) == sender and couriers[sender].is_open
+        couriers[sender].is_heard = true
+      }
+      :exchange(pick) => {
+        sender = pick % couriers.size
+        edit courier = couriers[sender]
+        if not courier.is_open { continue }
+        for arrival in courier.phone.exchange(edit server) {
+          expect numbers.get(arrival.session) == sender
+          courier.is_heard = true
+        }
+      }
+    }
+
+    open = couriers.filter_map(it => if it.is_open { it.id } else { none })
+    unheard = couriers.filter_map(it => if it.is_open and not it.is_heard { it.id } else { none })
+    expect Set.of(server.silent_since(at(1s))) == Set.of(open)
+    expect Set.of(server.silent_since(at(0s))) == Set.of(unheard)
+  }
+}

@@ -1,9 +1,7 @@
 # Notes
 
 ## Open questions
-- **Is a message of 4,094 bytes enough?** Fixed-size records need some limit, and the spec gives none. Each session has 4 KiB for each direction. An app has to split anything larger, such as a photo.
-- **Who agrees on keys, and who encrypts?** The spec mentions neither. Here the server makes a key for each session, and the app carries it to the phone, as in its HTTPS sign-in. Packets are authenticated, but messages aren't encrypted.
-- **Does "trusting a path with data" cover what arrives on it?** Here it covers only what's sent. Neither end sends a message on a path before validating it, but an authentic message is accepted from any address.
+None.
 
 ## Rules that must always hold
 1. Nobody can use the server to flood a stranger. An address that isn't validated is never sent more than three times the bytes that came from it.
@@ -13,8 +11,12 @@
 5. One path's delays never count toward another path's timing estimate.
 6. A forged or damaged packet changes nothing.
 7. A session's memory is fixed, whatever the network or the phone does.
+8. The app can always tell whose session a datagram belongs to, and never takes one courier for another. Two ids from one server are equal exactly when they name the same session.
+9. The app can't make up an id, or alter one. It only has those that the server gave it.
 
 ## Other rules
+- An authentic message is accepted from any address. Validation only limits where messages are sent.
+- An app can compare any two values of a type that the package gives it, apart from a Server or a Client. A path from a later visit to an address differs from the earlier one, even with the same estimate.
 - The amplification limit counts UDP payloads, and only those of authentic packets that are the newest so far. A replay earns nothing.
 - A new address is challenged even if the session has used it before. It starts from its old timing estimate if it's the one that was last left.
 - The server keeps using the old path until the new one is validated.

@@ -22,6 +22,8 @@ pub type Path {
   pub readonly timing: Timing?,
 }
 
+Path is Equal
+
 // If one of the earlier paths had this address, the new one starts from its estimate.
 internal fn Path.new(address: Endpoint, id: u16, earlier: [Path?]) -> Path {
   claim result.address == address and result.id == id

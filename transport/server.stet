@@ -14,7 +14,10 @@ import ./wire { max_datagram_size }
 pub type Capacity = Int where 1 <= it <= 1 << 28
 
 // Names a session on the server that opened it. It never names another, even after this one closes.
+// The fields are private so that an app can't make one up. Another server may give an equal one.
 pub type SessionId { slot: Slot, serial: u64 }
+
+SessionId is Equal
 
 // The key has to reach the phone by a channel that's already secure, such as its sign-in.
 pub data Ticket { session: SessionId, key: Key }

@@ -23,3 +23,20 @@ for file in "$roam"/test/app/*; do
 done
 
 stet test --thorough
+
+# An app can't make up an id or alter one. Each attempt has to be refused with the given error.
+expect_refused() {
+  printf '%s\n' 'import json' 'import you/roam { SessionId }' "pub fn forge$2" > misuse.stet
+  if stet check misuse.stet > report.txt 2>&1 || ! grep -q "error: $1:" report.txt; then
+    echo "This wasn't refused with $1: forge$2"
+    cat report.txt
+    exit 1
+  fi
+}
+
+expect_refused private-field '() -> SessionId { SessionId { slot: 0, serial: 0 } }'
+expect_refused private-field '(id: SessionId) -> SessionId { SessionId { ..id, serial: 0 } }'
+expect_refused private-field '(edit id: SessionId) { id.serial += 1 }'
+expect_refused private-field '(edit id: SessionId) { id.slot = 0 }'
+expect_refused unmet-trait '(text: Str) -> SessionId { json.decode<SessionId>(text) }'
+expect_refused unmet-trait '(text: Str) -> SessionId { json.decode<roam.Ticket>(text).session }'

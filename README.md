@@ -10,15 +10,20 @@ Add it with `stet add PATH/TO/roam you/roam`.
 ```stet
 import addr { Endpoint }
 
-import you/roam { Client, Server, max_datagram_size, max_message_size }
+import you/roam { Client, Server, SessionId, max_datagram_size, max_message_size }
 
 // This stands in for the network. It carries datagrams both ways until there are none.
-fn exchange(edit server: Server, edit phone: Client) {
-  var out = [u8(0); max_datagram_size]
+fn exchange(edit server: Server, edit phone: Client, couriers: Map<SessionId, Text>) {
+  var out = [u8(0); max_datagram_size], message = [u8(0); max_message_size]
   now = Clock.monotonic()
   while phone.poll(now, edit out) is some(up) {
     // Anyone can send a datagram, so a rejected one mustn't stop your loop.
-    _ = server.receive(up.address, out[..up.size], now) catch _ { continue }
+    arrival = server.receive(up.address, out[..up.size], now) catch _ { continue }
+    courier = couriers.get(arrival.session) else panic("every open session is in the table")
+    while server.read(arrival.session, edit message) is some(size) {
+      Console.print("{courier}: {message[..size].utf8_lossy()}")
+    }
+
     while server.poll(now, edit out) is some(down) {
       _ = phone.receive(down.address, out[..down.size], now) catch _ { continue }
     }
@@ -28,17 +33,23 @@ fn exchange(edit server: Server, edit phone: Client) {
 fn main() {
   var secret = [u8(0); 16], message = [u8(0); max_message_size]
   secret.copy_from(Random.bytes(16))  // It has to be new for each Server.
-  var server = Server(capacity: 50_000, secret)
+  var server = Server(capacity: 50_000, secret), couriers = Map<SessionId, Text>()
 
-  // Send the ticket's key to the phone securely, as part of its sign-in.
-  ticket = server.open()
-  var phone = Client(ticket.key, Endpoint { address: :v4(0xc0a8_0105), port: 4000 })
-  exchange(edit server, edit phone)
+  // When a courier signs in, note whose session it is, and send its key to the phone securely.
+  asha = server.open()
+  couriers[asha.session] = "Asha"
+  ravi = server.open()
+  couriers[ravi.session] = "Ravi"
+  var phone = Client(ravi.key, Endpoint { address: :v4(0xc0a8_0105), port: 4000 })
+  exchange(edit server, edit phone, couriers)
 
-  server.send(ticket.session, "order 7 is ready")
+  server.send(ravi.session, "order 7 is ready")
   phone.move_to(Endpoint { address: :v4(0x6440_0009), port: 4000 })
-  exchange(edit server, edit phone)
+  exchange(edit server, edit phone, couriers)
   while phone.read(edit message) is some(size) { Console.print(message[..size].utf8_lossy()) }
+
+  phone.send("delivered 7")
+  exchange(edit server, edit phone, couriers)  // This prints "Ravi: delivered 7".
 }
 ```
 
@@ -50,11 +61,13 @@ demo/main.stet has the same loop on real UDP sockets, with timers. Start from th
 | | `move_to(local)` | Says that the phone has joined another network. A change at a NAT needs no call. |
 | `send(id, message)` | `send(message)` | Queues up to 4,094 bytes. It fails with `:full` while 4 KiB are unread, so try again after a datagram arrives. |
 | `read(id, edit out)` | `read(edit out)` | Takes the next message, if all of it has arrived. |
-| `receive(source, datagram, now)` | `receive(local, datagram, now)` | Takes in a datagram, and says whether it was `:current`, `:unvalidated`, `:validated`, `:late` or a `:straggler`. |
+| `receive(source, datagram, now)` | `receive(local, datagram, now)` | Takes in a datagram, and says whether it was `:current`, `:unvalidated`, `:validated`, `:late` or a `:straggler`. The server also gives its session's id. |
 | `poll(now, edit out)` | `poll(now, edit out)` | Writes the next datagram. Call it until it returns none, after any call above and at the deadline. |
 | `deadline()` | `deadline()` | Says when to poll next. |
 | `status(id)` | `status()` | Gives the active, candidate and previous paths, each with its own round-trip time. |
 | `silent_since(time)` | | Lists sessions that you may want to close. |
+
+A `SessionId` says whose session it is. You get one from a ticket, an accepted datagram or `silent_since`, and can't make one up or alter it. Ids can be compared, and be keys of a Map or members of a Set. Two from one server are equal exactly when they name the same session. A session keeps its id through every move and change of label, and no later session on that server gets an equal one. **Ids from different servers needn't differ,** even when one server replaces another after a restart. So keep a table for each server, and give an id only to the server that it came from.
 
 Packets are authenticated with a 64-bit SipHash tag, and their headers are masked. **Messages aren't encrypted,** and no cryptographer has reviewed the design. Someone who can see every packet from a phone, and always outrun it, can hold up a move.
 
@@ -81,6 +94,7 @@ And also:
 - That messages arrive whole, once and in order. The rings are compared with a plain list, under loss, repeats and reordering.
 - That the server gives each datagram to the right record, and wakes each record on time. The label table and the schedule are compared with plain lists.
 - That forged and damaged datagrams are rejected, that each new address gets a new token, that labels rotate, and that timing estimates have the right values.
+- That an id always names the right courier, and that an app can't make one up. test/as_a_user.sh adds the package to an empty project, and checks ids and the example above from there.
 - The whole of it together. fleet/ runs couriers through moves, dead zones, spoofing and long delays, and checks the traffic from outside. test/fifty_thousand.stet does that with 50,000.
 
 That tokens, tags and labels can't be guessed is assumed of SipHash. Indexes and counters outside the parser are checked at run time where they aren't proved.

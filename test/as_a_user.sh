@@ -24,6 +24,11 @@ done
 
 stet test --thorough
 
+# README.md's example finds out who sent a message.
+sed -n '/^```stet$/,/^```$/{/^```/!p;}' "$roam/README.md" > example.stet
+stet run example.stet > printed.txt
+printf '%s\n' 'order 7 is ready' 'Ravi: delivered 7' | diff - printed.txt
+
 # An app can't make up an id or alter one. Each attempt has to be refused with the given error.
 expect_refused() {
   printf '%s\n' 'import json' 'import you/roam { SessionId }' "pub fn forge$2" > misuse.stet

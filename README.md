@@ -84,6 +84,10 @@ These hold for one session's record on the server, whatever bytes arrive and in 
 - An address becomes the validated one only by echoing the token that the session holds for it. Any other address is sent only 64-byte packets, which have no room for a message.
 - Once a packet has arrived, neither a repeat of it nor one with a lower number can move the session or start a challenge (proved.stet).
 
+These hold for the ids of one server:
+- Each ticket's id differs from every earlier ticket's. It names the session that has the ticket's key, and never comes to name another, even once that one is closed.
+- An accepted datagram's id names an open session, and the datagram passes the check of that session's key.
+
 And also:
 - A path's timing estimate changes only for a packet that arrives on that path, and says that it answers one sent there.
 - The phone sends only packets with no room for a message while its path isn't validated.
@@ -92,9 +96,10 @@ And also:
 
 ## What's only tested
 - That messages arrive whole, once and in order. The rings are compared with a plain list, under loss, repeats and reordering.
-- That the server gives each datagram to the right record, and wakes each record on time. The label table and the schedule are compared with plain lists.
+- That the server finds the record for each authentic datagram, and wakes each record on time. The label table and the schedule are compared with plain lists.
 - That forged and damaged datagrams are rejected, that each new address gets a new token, that labels rotate, and that timing estimates have the right values.
-- That an id always names the right courier, and that an app can't make one up. test/as_a_user.sh adds the package to an empty project, and checks ids and the example above from there.
+- That each session gets its own key, and that `silent_since` lists the right ids.
+- That an app can compare ids and use them as keys, but can't make one up or alter it. test/as_a_user.sh adds the package to an empty project, and checks that and the example above from there.
 - The whole of it together. fleet/ runs couriers through moves, dead zones, spoofing and long delays, and checks the traffic from outside. test/fifty_thousand.stet does that with 50,000.
 
 That tokens, tags and labels can't be guessed is assumed of SipHash. Indexes and counters outside the parser are checked at run time where they aren't proved.

@@ -1,7 +1,7 @@
 // The server's end of many sessions. It takes all of its memory when it's made.
 import addr { Endpoint }
 
-import ./keys { Key, child_key }
+import ./keys { Key, SessionKeys, child_key }
 import ./label_table { LabelTable, Slot }
 import ./outcomes { Outgoing, Rejected, Route, Status }
 import ./rotation { window_size, window_start }
@@ -52,6 +52,21 @@ pub unique type Server {
   labels: LabelTable,
   schedule: Schedule,
 }
+  // An id that has been given out names a session with the same keys until it's closed, and never
+  // names one after that.
+  claim every pub method {
+    every id: SessionId {
+      if (old self).is_spent(id) {
+        @is_spent(id) and (@keys_of(id) is none or @keys_of(id) == (old self).keys_of(id))
+      }
+    }
+  }
+
+// Whether open is past this id, as it is for every one that it has returned.
+spec fn Server.is_spent(self, id: SessionId) -> Bool { id.serial < @next_serial }
+
+// Returns the keys of the open session that an id names.
+spec fn Server.keys_of(self, id: SessionId) -> SessionKeys? { @record(id)?.session.keys() }
 
 // Every key and token comes from the secret, so it has to be random, and new for each Server.
 pub fn Server.new(capacity: Capacity, secret: Key) -> Server {
@@ -68,6 +83,13 @@ pub fn Server.new(capacity: Capacity, secret: Key) -> Server {
 // Opens a session. Messages can be queued at once, and go out when its phone has been validated.
 pub fn Server.open(edit self) -> Ticket fails ServerFull {
   claim never allocates
+
+  // The id is new, and names the session that has the ticket's key.
+  claim if succeeds {
+    not (old self).is_spent(result.session) and @is_spent(result.session)
+  }
+
+  claim if succeeds { @keys_of(result.session) == SessionKeys(result.key) }
 
   slot = @vacant.get(@size) else fail ServerFull { capacity: @records.size }
   serial = @next_serial
@@ -99,6 +121,13 @@ pub fn Server.receive(edit self, source: Endpoint, datagram: [u8], now: Monotoni
     fails Rejected {
   claim never allocates
   claim if fails { identical(self, old self) }
+
+  // The id names an open session, and the datagram was sealed with that session's keys.
+  claim if succeeds {
+    @keys_of(result.session) is some(session_keys)
+      and wire.label_of(datagram) is some(sealed_label)
+      and wire.open(session_keys, :phone(sealed_label), datagram) is not none
+  }
 
   label = wire.label_of(datagram) else fail Rejected {}
   arrival = @labels.find(label, slot => {

@@ -24,6 +24,8 @@ pub fn Session.new(key: Key, secret: Key) -> Session {
   Session { keys: SessionKeys(key), paths: Paths(secret), channel: Channel() }
 }
 
+pub spec fn Session.keys(self) -> SessionKeys { @keys }
+
 pub fn Session.label(self, number: Size) -> u64 { @keys.label(number) }
 
 // Returns none if the datagram isn't from this session's phone.

@@ -67,22 +67,46 @@ pub fn seal(
   require cells.size <= max_cells * cell_size
   claim result == tag_offset(sender) + empty_packet_size + cells.size
 
+  // The other end reads exactly this header and these cells.
+  claim if cells.size % cell_size == 0 {
+    open(keys, sender, out[..result]) is some(packet)
+      and packet.header == header
+      and packet.cells == cells
+  }
+
   if sender is :phone(label) { out.store_le64(0, label) }
   at = tag_offset(sender)
   words = header.to_words()
   tag = tag_of(keys, sender, words, cells)
   masks = keys.masks(tag)
   out.store_le64(at, tag)
-  for i, word in words { out.store_le64(at + tag_size + i * 8, word ^ masks[i]) }
+  for i, word in words {
+    invariant out.load_le64(at) == tag
+    invariant if sender is :phone(label) { out.load_le64(0) == label }
+    invariant every k in 0..i { out.load_le64(at + tag_size + k * 8) == words[k] ^ masks[k] }
+
+    out.store_le64(at + tag_size + i * 8, word ^ masks[i])
+  }
 
   size = at + empty_packet_size + cells.size
   out[at + empty_packet_size..size].copy_from(cells)
+  spec datagram = out[..size]
+  prove datagram[at + empty_packet_size..] == cells
+  prove datagram.load_le64(at) == tag
+  prove if sender is :phone(label) { label_of(datagram) == label }
+  prove every k in 0..header_words {
+    datagram.load_le64(at + tag_size + k * 8) == words[k] ^ masks[k]
+  }
+
+  prove unmask(keys, at, datagram) == words
   size
 }
 
 // Returns none unless this sender sealed exactly these bytes with these keys.
 pub fn open(keys: SessionKeys, sender: Sender, datagram: [u8]) -> Packet? {
   from datagram
+  claim never panics
+  claim terminates
 
   at = tag_offset(sender)
   if not at + empty_packet_size <= datagram.size <= max_datagram_size { return none }
@@ -90,15 +114,25 @@ pub fn open(keys: SessionKeys, sender: Sender, datagram: [u8]) -> Packet? {
   cells = datagram[at + empty_packet_size..]
   if cells.size % cell_size != 0 { return none }
 
-  tag = datagram.load_le64(at)
-  masks = keys.masks(tag)
+  words = unmask(keys, at, datagram)
+  if tag_of(keys, sender, words, cells) != datagram.load_le64(at) { return none }
+  Packet { header: header_from(words), cells }
+}
+
+// Returns the header that follows the tag at this offset.
+fn unmask(keys: SessionKeys, at: Size, datagram: [u8]) -> Words {
+  require at + empty_packet_size <= datagram.size
+  claim every i in 0..header_words {
+    result[i] == datagram.load_le64(at + tag_size + i * 8) ^ keys.masks(datagram.load_le64(at))[i]
+  }
+
+  masks = keys.masks(datagram.load_le64(at))
   var words = [u64(0); header_words]
   for i in 0..header_words {
     words[i] = datagram.load_le64(at + tag_size + i * 8) ^ masks[i]
   }
 
-  if tag_of(keys, sender, words, cells) != tag { return none }
-  Packet { header: header_from(words), cells }
+  words
 }
 
 fn tag_offset(sender: Sender) -> Size {

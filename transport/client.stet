@@ -7,7 +7,7 @@ import ./outcomes { Outgoing, Rejected, Route, Status }
 import ./path { Path }
 import ./rotation { Rotation }
 import ./stream { SendError, max_message_size }
-import ./wire { Header, empty_packet_size, label_size, max_datagram_size }
+import ./wire { Header, max_datagram_size }
 
 // A phone that has heard nothing for this long pings. That keeps its NAT's mapping open, or else
 // tells the server about the new one.
@@ -38,6 +38,9 @@ pub fn Client.new(key: Key, local: Endpoint) -> Client {
 pub fn Client.move_to(edit self, local: Endpoint) {
   claim never allocates
 
+  // The new path starts unvalidated, and doesn't echo the old one's token.
+  claim @path.address == local and not @is_validated and @token is none
+
   next = Path(local, @path.id +% 1, [@path, @previous])
   if @is_validated { @previous = @path }
   @path = next
@@ -55,7 +58,14 @@ pub fn Client.receive(edit self, local: Endpoint, datagram: [u8], now: Monotonic
   claim fails == (wire.open(old @keys, :server, datagram) is none)
   claim if fails { identical(self, old self) }
   claim @path.address == old @path.address and @previous == old @previous
-  claim if local != @path.address { @path == old @path and @is_validated == old @is_validated }
+  claim if local != @path.address {
+    @path == old @path and @is_validated == old @is_validated and @token == old @token
+  }
+
+  // A path is validated only by an authentic answer to a packet that was sent on it.
+  claim if @is_validated and not old @is_validated {
+    wire.open(@keys, :server, datagram)?.header.echoed_path_id == @path.id
+  }
 
   packet = wire.open(@keys, :server, datagram) else fail Rejected {}
   header = packet.header
@@ -89,9 +99,12 @@ pub fn Client.receive(edit self, local: Endpoint, datagram: [u8], now: Monotonic
 pub fn Client.poll(edit self, now: MonotonicTime, edit out: [u8; max_datagram_size]) -> Outgoing? {
   claim never allocates
 
-  // Until the server has answered on a path, the phone sends only bare packets there.
-  claim if result is some(outgoing) and not @is_validated {
-    outgoing.size == label_size + empty_packet_size
+  // Until the server has answered on a path, the phone sends no part of a message there.
+  claim if result is some(outgoing) {
+    outgoing.address == @path.address
+      and wire.open_from_phone(@keys, out[..outgoing.size]) is some(packet)
+      and packet.header.token == @token
+      and (@is_validated or (packet.cells.is_empty() and outgoing.size == 72))
   }
 
   if @keepalive_time() is some(time) and time <= now { @channel.start_pinging() }

@@ -30,6 +30,7 @@ pub type Paths {
   pub readonly previous: Path? = none,  // This is kept for its estimate, and is never sent to.
   pub readonly candidate: Candidate? = none,
 }
+  claim if @candidate is some(candidate) { candidate.path.address != @active?.address }
 
 pub fn Paths.new(secret: Key) -> Paths { Paths { secret } }
 
@@ -53,6 +54,17 @@ pub fn Paths.hear(
       and candidate.path.address == source
       and header.token == candidate.token)
   claim @active_address() == if result is :validated { source } else { (old self).active_address() }
+
+  // A token stays with its address. A new candidate's comes from a packet number that's new too.
+  claim if @candidate is some(candidate) {
+    if candidate.path.address == (old @candidate)?.path.address {
+      candidate.token == (old @candidate)?.token
+    } else {
+      candidate.path.address == source
+        and header.number > old @newest
+        and candidate.token == challenge_token(@secret, header.number)
+    }
+  }
 
   // A packet from elsewhere leaves the active path's estimate alone.
   claim if old @active is some(path) and path.address != source {
@@ -103,6 +115,8 @@ pub fn Paths.challenge_time(self) -> MonotonicTime? {
 
 // If a challenge is due, takes its size from the candidate's credit and returns the candidate.
 pub fn Paths.take_challenge(edit self, now: MonotonicTime) -> Candidate? {
+  claim @candidate?.token == (old @candidate)?.token and @candidate?.path == (old @candidate)?.path
+
   if now < try @challenge_time() { return none }
   edit candidate = try @candidate
   candidate.credit -= empty_packet_size

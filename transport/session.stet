@@ -7,7 +7,7 @@ import ./migration { Paths }
 import ./outcomes { Outgoing, Route, Status }
 import ./rotation { lookahead }
 import ./stream { SendError, max_message_size }
-import ./wire { Counter, Header, Packet, empty_packet_size, max_datagram_size }
+import ./wire { Counter, Header, Packet, max_datagram_size }
 
 // A phone that's been silent this long has probably lost its address, and someone else may have it.
 const max_silence = 60s
@@ -26,13 +26,28 @@ pub fn Session.new(key: Key, secret: Key) -> Session {
 
 pub spec fn Session.keys(self) -> SessionKeys { @keys }
 
+// The rules for where a datagram may go, judged by what the phone would find in it.
+pub spec fn Session.may_send(self, address: Endpoint, datagram: [u8]) -> Bool {
+  packet = wire.open(@keys, :server, datagram) else return false
+
+  // A packet with no token goes only to the validated address.
+  token = packet.header.token else return address == @paths.active_address()
+
+  // A token goes only to the address that it challenges, and never with any part of a message.
+  candidate = @paths.candidate else return false
+  address == candidate.path.address
+    and token == candidate.token
+    and packet.cells.is_empty()
+    and datagram.size == 64
+}
+
 pub fn Session.label(self, number: Size) -> u64 { @keys.label(number) }
 
 // Returns none if the datagram isn't from this session's phone.
 pub fn Session.authenticate(self, datagram: [u8]) -> Packet? {
   from datagram
 
-  packet = try wire.open(@keys, :phone(try wire.label_of(datagram)), datagram)
+  packet = try wire.open_from_phone(@keys, datagram)
 
   // Only a broken phone skips further ahead, and following it could take any amount of work.
   if packet.header.label_number > @highest_label + lookahead { none } else { packet }
@@ -75,10 +90,7 @@ pub fn Session.poll(edit self, now: MonotonicTime, edit out: [u8; max_datagram_s
   // A caller that polls at each deadline never spins.
   claim if result is none and @deadline() is some(time) { time > now }
 
-  // Any other address gets only a challenge, which has no room for a message.
-  claim if result is some(outgoing) and outgoing.address != @paths.active_address() {
-    outgoing.size == empty_packet_size and @paths.candidate?.path.address == outgoing.address
-  }
+  claim if result is some(outgoing) { @may_send(outgoing.address, out[..outgoing.size]) }
 
   @lapse_if_silent(now)
   if @paths.take_challenge(now) is some(candidate) {

@@ -68,6 +68,7 @@ pub fn seal(
   claim result == tag_offset(sender) + empty_packet_size + cells.size
 
   // The other end reads exactly this header and these cells.
+  claim if sender is :phone(label) { label_of(out[..result]) == label }
   claim if cells.size % cell_size == 0 {
     open(keys, sender, out[..result]) is some(packet)
       and packet.header == header
@@ -117,6 +118,13 @@ pub fn open(keys: SessionKeys, sender: Sender, datagram: [u8]) -> Packet? {
   words = unmask(keys, at, datagram)
   if tag_of(keys, sender, words, cells) != datagram.load_le64(at) { return none }
   Packet { header: header_from(words), cells }
+}
+
+// Opens a phone's datagram under the label that it carries.
+pub fn open_from_phone(keys: SessionKeys, datagram: [u8]) -> Packet? {
+  from datagram
+
+  open(keys, :phone(try label_of(datagram)), datagram)
 }
 
 // Returns the header that follows the tag at this offset.

@@ -126,6 +126,11 @@ pub fn Channel.cells(self, run: Run) -> [u8] {
 pub fn Channel.next_header(edit self, path: Path, now: MonotonicTime) -> Header {
   claim result.number == old @next_number and @next_number == result.number + 1
 
+  // A packet is only timed by a reply that goes back the way that it came.
+  claim if result.echoed_stamp is not none {
+    @heard is some(heard) and heard.via == path.address and heard.path_id == result.echoed_path_id
+  }
+
   var header = Header {
     number: @next_number,
     receipt: @inbox.receipt(),

@@ -4,7 +4,7 @@ import addr { Endpoint }
 import ./channel { Channel, earliest }
 import ./keys { Key, SessionKeys }
 import ./outcomes { Outgoing, Rejected, Route, Status }
-import ./path { Path }
+import ./path { Path, are_unmeasured, have_own_estimates }
 import ./rotation { Rotation }
 import ./stream { SendError, max_message_size }
 import ./wire { Header, max_datagram_size }
@@ -23,6 +23,12 @@ pub unique type Client {
   token: u64? = none,  // The latest challenge on this path. Every packet echoes it.
   rotation: Rotation = Rotation(),
   channel: Channel = Channel(),
+}
+  claim every pub method except [receive] { are_unmeasured(@paths(), (old self).paths()) }
+
+spec fn Client.paths(self) -> [Path?; 3] {
+  status = @status()
+  [status.active, status.candidate, status.previous]
 }
 
 // Starts a session with the key from Server.open, on the network where the phone has this address.
@@ -60,6 +66,10 @@ pub fn Client.receive(edit self, local: Endpoint, datagram: [u8], now: Monotonic
   claim @path.address == old @path.address and @previous == old @previous
   claim if local != @path.address {
     @path == old @path and @is_validated == old @is_validated and @token == old @token
+  }
+
+  claim if wire.open(@keys, :server, datagram) is some(packet) {
+    have_own_estimates(@paths(), (old self).paths(), local, packet.header, now)
   }
 
   // A path is validated only by an authentic answer to a packet that was sent on it.

@@ -8,7 +8,7 @@ import addr { Endpoint }
 
 import ./keys { Key, challenge_token }
 import ./outcomes { Route }
-import ./path { Path }
+import ./path { Path, have_own_estimates }
 import ./wire { Header, empty_packet_size }
 
 // An address that isn't validated is sent at most this many bytes for each one that came from it.
@@ -65,6 +65,8 @@ pub fn Paths.hear(
         and candidate.token == challenge_token(@secret, header.number)
     }
   }
+
+  claim have_own_estimates(@all(), (old self).all(), source, header, now)
 
   // A packet from elsewhere leaves the active path's estimate alone.
   claim if old @active is some(path) and path.address != source {
@@ -134,6 +136,8 @@ pub fn Paths.lapse(edit self) {
 }
 
 pub fn Paths.active_address(self) -> Endpoint? { @active?.address }
+
+pub spec fn Paths.all(self) -> [Path?; 3] { [@active, @candidate?.path, @previous] }
 
 // How many more bytes may be sent to an address that isn't the active one.
 pub spec fn Paths.credit_of(self, address: Endpoint) -> Int {

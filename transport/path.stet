@@ -24,6 +24,44 @@ pub type Path {
 
 Path is Equal
 
+// Whether each of these paths has no estimate, or one that its own address had before.
+pub spec fn are_unmeasured(paths: [Path?; 3], before: [Path?; 3]) -> Bool {
+  is_unmeasured(paths[0], before)
+    and is_unmeasured(paths[1], before)
+    and is_unmeasured(paths[2], before)
+}
+
+// The same, except that a path may have been measured by a packet that came back on it.
+pub spec fn have_own_estimates(
+  paths: [Path?; 3],
+  before: [Path?; 3],
+  via: Endpoint,
+  header: Header,
+  now: MonotonicTime,
+) -> Bool {
+  every i in 0..3 {
+    is_unmeasured(paths[i], before)
+      or (paths[i] is some(path)
+        and path.address == via
+        and path.id == header.echoed_path_id
+        and any each in before {
+          each is some(earlier) and path == earlier.measured(via, header, now)
+        })
+  }
+}
+
+spec fn is_unmeasured(path: Path?, before: [Path?; 3]) -> Bool {
+  path?.timing is none or any each in before {
+    each?.address == path?.address and each?.timing == path?.timing
+  }
+}
+
+spec fn Path.measured(self, via: Endpoint, header: Header, now: MonotonicTime) -> Path {
+  var path = self
+  path.measure(via, header, now)
+  path
+}
+
 // If one of the earlier paths had this address, the new one starts from its estimate.
 internal fn Path.new(address: Endpoint, id: u16, earlier: [Path?]) -> Path {
   claim result.address == address and result.id == id

@@ -5,6 +5,7 @@ import ./channel { Channel, earliest }
 import ./keys { Key, SessionKeys }
 import ./migration { Paths }
 import ./outcomes { Outgoing, Route, Status }
+import ./path { are_unmeasured, have_own_estimates }
 import ./rotation { lookahead }
 import ./stream { SendError, max_message_size }
 import ./wire { Counter, Header, Packet, max_datagram_size }
@@ -18,6 +19,7 @@ pub type Session {
   pub readonly paths: Paths,
   channel: Channel,
 }
+  claim every pub method except [receive] { are_unmeasured(@paths.all(), (old @paths).all()) }
 
 // The phone shares the key, but not the secret.
 pub fn Session.new(key: Key, secret: Key) -> Session {
@@ -64,6 +66,10 @@ pub fn Session.receive(edit self, source: Endpoint, datagram: [u8], now: Monoton
       and old @paths.candidate is some(candidate)
       and candidate.path.address == source
       and (old self).authenticate(datagram)?.header.token == candidate.token
+  }
+
+  claim if (old self).authenticate(datagram) is some(packet) {
+    have_own_estimates(@paths.all(), (old @paths).all(), source, packet.header, now)
   }
 
   packet = try @authenticate(datagram)
@@ -132,6 +138,8 @@ pub fn Session.read(edit self, edit out: [u8; max_message_size]) -> Size? {
 }
 
 pub fn Session.status(self) -> Status {
+  claim [result.active, result.candidate, result.previous] == @paths.all()
+
   Status {
     active: @paths.active,
     candidate: @paths.candidate?.path,

@@ -5,9 +5,12 @@
 // resends whatever is missing, and the next timeout is twice as long.
 import addr { Endpoint }
 
+import ./counter { advance }
 import ./path { Path, stamp_at }
 import ./stream { Inbox, Outbox, Run, SendError, max_message_size, no_cells }
 import ./wire { Counter, Header, Packet, cell_size }
+
+must only panic explicitly
 
 // What a reply needs from the newest packet.
 type Heard { via: Endpoint, path_id: u16, stamp: u32, time: MonotonicTime, wants_reply: Bool }
@@ -23,7 +26,7 @@ pub type Channel {
   pub readonly is_pinging: Bool = false,
   must_ask: Bool = false,  // A packet that asks for a reply is due, with or without cells.
   waiting_since: MonotonicTime? = none,
-  timeouts: Size = 0,
+  timeouts: Counter = 0,
   outbox: Outbox = Outbox(),
   inbox: Inbox = Inbox(),
 }
@@ -100,7 +103,7 @@ pub fn Channel.next_packet(
   if @resend_time(path) is some(time) and time <= now {
     @outbox.resend_missing()
     @waiting_since = none
-    @timeouts += 1
+    @timeouts = advance(@timeouts, 1)
     @must_ask = true
   }
 
@@ -138,7 +141,7 @@ pub fn Channel.next_header(edit self, path: Path, now: MonotonicTime) -> Header 
     stamp: stamp_at(now),
   }
 
-  @next_number += 1
+  @next_number = advance(@next_number, 1)
   if @heard is some(heard) {
     header.echoed_path_id = heard.path_id
 

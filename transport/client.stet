@@ -2,12 +2,15 @@
 import addr { Endpoint }
 
 import ./channel { Channel, earliest }
+import ./counter { counter_is_full }
 import ./keys { Key, SessionKeys }
 import ./outcomes { Outgoing, Rejected, Route, Status }
 import ./path { Path, are_unmeasured, have_own_estimates }
 import ./rotation { Rotation }
 import ./stream { SendError, max_message_size }
 import ./wire { Header, max_datagram_size }
+
+must only panic explicitly
 
 // A phone that has heard nothing for this long pings. That keeps its NAT's mapping open, or else
 // tells the server about the new one.
@@ -43,6 +46,8 @@ pub fn Client.new(key: Key, local: Endpoint) -> Client {
 // change that the phone can't see, as when a NAT gives it a new port, needs no call.
 pub fn Client.move_to(edit self, local: Endpoint) {
   claim never allocates
+  claim never panics
+  claim terminates
 
   // The new path starts unvalidated, and doesn't echo the old one's token.
   claim @path.address == local and not @is_validated and @token is none
@@ -61,6 +66,8 @@ pub fn Client.move_to(edit self, local: Endpoint) {
 pub fn Client.receive(edit self, local: Endpoint, datagram: [u8], now: MonotonicTime) -> Route
     fails Rejected {
   claim never allocates
+  claim never panics
+  claim terminates
   claim fails == (wire.open(old @keys, :server, datagram) is none)
   claim if fails { identical(self, old self) }
   claim @path.address == old @path.address and @previous == old @previous
@@ -108,6 +115,8 @@ pub fn Client.receive(edit self, local: Endpoint, datagram: [u8], now: Monotonic
 // other call that changes the client, and at the deadline.
 pub fn Client.poll(edit self, now: MonotonicTime, edit out: [u8; max_datagram_size]) -> Outgoing? {
   claim never allocates
+  claim never panics except [counter_is_full]
+  claim terminates
 
   // Until the server has answered on a path, the phone sends no part of a message there.
   claim if result is some(outgoing) {
@@ -137,6 +146,8 @@ fn Client.keepalive_time(self) -> MonotonicTime? {
 // Queues a message for the server.
 pub fn Client.send(edit self, message: [u8]) fails SendError {
   claim never allocates
+  claim never panics except [counter_is_full]
+  claim terminates
 
   @channel.send(message)
 }
@@ -144,6 +155,8 @@ pub fn Client.send(edit self, message: [u8]) fails SendError {
 // Moves the server's next message to the start of out, and returns its size.
 pub fn Client.read(edit self, edit out: [u8; max_message_size]) -> Size? {
   claim never allocates
+  claim never panics except [counter_is_full]
+  claim terminates
 
   @channel.read(edit out)
 }

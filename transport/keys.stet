@@ -4,6 +4,8 @@ import siphash { siphash }
 
 import ./mask { Lanes, siphash_lanes }
 
+must only panic explicitly
+
 pub type Key = [u8; 16]
 
 table Purpose | code: u8 {

@@ -6,10 +6,13 @@
 // phone's packets from another address doesn't cut the phone off.
 import addr { Endpoint }
 
+import ./counter { advance }
 import ./keys { Key, challenge_token }
 import ./outcomes { Route }
 import ./path { Path, have_own_estimates }
-import ./wire { Header, empty_packet_size }
+import ./wire { Counter, DatagramSize, Header, empty_packet_size, max_datagram_size }
+
+must only panic explicitly
 
 // An address that isn't validated is sent at most this many bytes for each one that came from it.
 pub const amplification_limit = 3
@@ -17,8 +20,8 @@ pub const amplification_limit = 3
 pub data Candidate {
   path: Path,
   token: u64,
-  credit: Size = 0,  // The bytes that may still be sent to it.
-  challenges: Size = 0,
+  credit: Int = 0,  // The bytes that may still be sent to it.
+  challenges: Counter = 0,
   next_challenge: MonotonicTime = MonotonicTime.distant_past(),
 }
 
@@ -31,6 +34,11 @@ pub type Paths {
   pub readonly candidate: Candidate? = none,
 }
   claim if @candidate is some(candidate) { candidate.path.address != @active?.address }
+  // Each packet number earns credit only once, so the credit can't overflow.
+  claim @newest < 1 << 48
+  claim if @candidate is some(candidate) {
+    0 <= candidate.credit <= amplification_limit * max_datagram_size * (@newest + 1)
+  }
 
 pub fn Paths.new(secret: Key) -> Paths { Paths { secret } }
 
@@ -38,7 +46,7 @@ pub fn Paths.new(secret: Key) -> Paths { Paths { secret } }
 pub fn Paths.hear(
   edit self,
   source: Endpoint,
-  size: Size,
+  size: DatagramSize,
   header: Header,
   now: MonotonicTime,
 ) -> Route {
@@ -123,7 +131,7 @@ pub fn Paths.take_challenge(edit self, now: MonotonicTime) -> Candidate? {
   edit candidate = try @candidate
   candidate.credit -= empty_packet_size
   candidate.next_challenge = now + candidate.path.timeout(candidate.challenges)
-  candidate.challenges += 1
+  candidate.challenges = advance(candidate.challenges, 1)
   candidate
 }
 

@@ -3,7 +3,10 @@
 // Both ends work out the same numbered series of labels from their key. The server listens for a
 // window of them around the highest that it has seen, and reports that number in every packet. The
 // phone never goes beyond the window, however often it moves while nobody can hear it.
+import ./counter { advance }
 import ./wire { Counter }
+
+must only panic explicitly
 
 pub const lookahead = 4
 
@@ -30,7 +33,7 @@ pub fn window_start(highest_seen: Counter) -> Counter {
 pub type Rotation {
   pub readonly number: Counter = 0,
   pub readonly confirmed: Counter = 0,  // The highest number that the server has reported.
-  packets: Size = 0,                    // How many have been sent under this label.
+  packets: Counter = 0,                 // How many have been sent under this label.
   has_moved: Bool = false,              // This label has been used on an earlier path.
 }
   claim @confirmed <= @number <= @confirmed + lookahead
@@ -49,9 +52,9 @@ pub fn Rotation.next(edit self) -> Counter {
   // The lookahead is saved for moves.
   is_worn = @packets >= packets_per_label and @number == @confirmed
   if is_worn or (@has_moved and @number < @confirmed + lookahead) {
-    self = Rotation { number: @number + 1, confirmed: @confirmed }
+    self = Rotation { number: advance(@number, 1), confirmed: @confirmed }
   }
 
-  @packets += 1
+  @packets = advance(@packets, 1)
   @number
 }

@@ -2,6 +2,7 @@
 import addr { Endpoint }
 
 import ./channel { Channel, earliest }
+import ./counter { counter_is_full }
 import ./keys { Key, SessionKeys }
 import ./migration { Paths }
 import ./outcomes { Outgoing, Route, Status }
@@ -9,6 +10,8 @@ import ./path { are_unmeasured, have_own_estimates }
 import ./rotation { lookahead }
 import ./stream { SendError, max_message_size }
 import ./wire { Counter, Header, Packet, max_datagram_size }
+
+must only panic explicitly
 
 // A phone that's been silent this long has probably lost its address, and someone else may have it.
 const max_silence = 60s
@@ -57,6 +60,8 @@ pub fn Session.authenticate(self, datagram: [u8]) -> Packet? {
 
 // Returns none if the datagram is rejected.
 pub fn Session.receive(edit self, source: Endpoint, datagram: [u8], now: MonotonicTime) -> Route? {
+  claim never panics
+  claim terminates
   claim (result is none) == ((old self).authenticate(datagram) is none)
   claim if result is none { identical(self, old self) }
 
@@ -91,6 +96,8 @@ pub fn Session.receive(edit self, source: Endpoint, datagram: [u8], now: Monoton
 
 // Writes the next datagram that's due, if there is one.
 pub fn Session.poll(edit self, now: MonotonicTime, edit out: [u8; max_datagram_size]) -> Outgoing? {
+  claim never panics except [counter_is_full]
+  claim terminates
   claim @paths.active is none or @paths.active == old @paths.active
 
   // A caller that polls at each deadline never spins.

@@ -5,7 +5,10 @@
 // ring of 64, so that one word describes them all. The Outbox frees a cell only when the app at the
 // other end has read it. So the Inbox always has room for what's sent, and that's all the flow
 // control there is.
+import ./counter { advance }
 import ./wire { Counter, Receipt, cell_size, max_cells }
+
+must only panic explicitly
 
 const ring_cells = 64
 const ring_size = ring_cells * cell_size
@@ -27,8 +30,8 @@ SendError is Shown {
   }
 }
 
-// Consecutive cells that fit in one packet.
-pub data Run { first: Counter, count: RunSize }
+// Consecutive cells that fit in one packet, and don't wrap around the ring.
+pub data Run { first: Counter, count: RunSize } where first % ring_cells + count <= ring_cells
 type RunSize = Int where 0 <= it <= max_cells
 
 pub const no_cells = Run { first: 0, count: 0 }
@@ -41,6 +44,8 @@ pub type Outbox {
   unsent: u64 = 0,  // These are waiting to be sent, or to be sent again.
   ring: Ring = [0; ring_size],
 }
+  claim @start + @count < 1 << 48
+  claim @unsent <= low_bits(@count) and @held <= low_bits(@count)
 
 pub fn Outbox.new() -> Outbox { Outbox {} }
 
@@ -53,7 +58,7 @@ pub fn Outbox.push(edit self, message: [u8]) fails SendError {
 
   // The padding is cleared so that it doesn't repeat part of an earlier message.
   first = @start + @count
-  last_at = offset_of(first + needed - 1)
+  last_at = offset_of(advance(first, needed) - 1)
   @ring[last_at..last_at + cell_size].fill(0)
 
   @ring.store_le16(offset_of(first), u16(message.size))
@@ -147,7 +152,7 @@ pub fn Inbox.pop(edit self, edit out: [u8; max_message_size]) -> Size? {
   out[..before_wrap].copy_from(@ring[at..at + before_wrap])
   out[before_wrap..size].copy_from(@ring[..size - before_wrap])
 
-  @start += needed
+  @start = advance(@start, needed)
   @held = shift_out(@held, needed)
   size
 }

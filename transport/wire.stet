@@ -21,8 +21,11 @@ const header_size = header_words * 8
 pub const empty_packet_size = tag_size + header_size
 pub const max_cells = (max_datagram_size - label_size - empty_packet_size) / cell_size
 
-// At a million packets a second, a counter lasts for nearly nine years.
+// At a million packets a second in one session, a counter lasts for nearly nine years. If they're
+// all full of cells, the count of those lasts for six months.
 pub type Counter = Int where 0 <= it < 1 << 48
+
+pub type DatagramSize = Int where 0 <= it <= max_datagram_size
 
 pub type Sender = phone(label: u64) | server
 
@@ -108,6 +111,7 @@ pub fn open(keys: SessionKeys, sender: Sender, datagram: [u8]) -> Packet? {
   from datagram
   claim never panics
   claim terminates
+  claim result is none or datagram.size <= max_datagram_size
 
   at = tag_offset(sender)
   if not at + empty_packet_size <= datagram.size <= max_datagram_size { return none }

@@ -1,11 +1,11 @@
 import random
 
 fn LabelTable.slots(self, label: u64) -> List<Slot> {
-  var slots = List<Slot>()
-  _ = @find<Slot>(label, slot => {
-    slots.push(slot)
-    none
-  })
+  var slots = List<Slot>(), passed: Size = 0
+  while @find(label, passed) is some(found) {
+    slots.push(found.slot)
+    passed = found.passed
+  }
 
   slots.sorted()
 }
@@ -14,7 +14,8 @@ test "a search goes on past a slot that's turned down" {
   var labels = LabelTable(4)
   labels.insert(5, 1)
   labels.insert(5 + (1 << 32), 2)
-  expect labels.find(5, slot => if slot == 2 { some(slot) } else { none }) == 2
+  first = try labels.find(5, 0)
+  expect first.slot == 1 and labels.find(5, first.passed)?.slot == 2
 }
 
 // There are few labels and little room, so entries collide, and runs wrap around the table's end.

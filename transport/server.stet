@@ -2,7 +2,7 @@
 import addr { Endpoint }
 
 import ./keys { Key, SessionKeys, child_key }
-import ./label_table { LabelTable, Slot }
+import ./label_table { LabelTable, Match, Slot }
 import ./outcomes { Outgoing, Rejected, Route, Status }
 import ./rotation { window_size, window_start }
 import ./schedule { Schedule }
@@ -130,15 +130,17 @@ pub fn Server.receive(edit self, source: Endpoint, datagram: [u8], now: Monotoni
   }
 
   label = wire.label_of(datagram) else fail Rejected {}
-  arrival = @labels.find(label, slot => {
+  var skipped: Size = 0
+  loop {
+    Match { slot, passed } = @labels.find(label, skipped) else fail Rejected {}
+    skipped = passed
     edit record = @records[slot] else panic("a session's labels are removed when it's closed")
-    route = try record.session.receive(source, datagram, now)
-    Arrival { session: SessionId { slot, serial: record.serial }, route }
-  }) else fail Rejected {}
-
-  @slide_window(arrival.session.slot)
-  @schedule.wake(arrival.session.slot)
-  arrival
+    route = record.session.receive(source, datagram, now) else continue
+    session = SessionId { slot, serial: record.serial }
+    @slide_window(slot)
+    @schedule.wake(slot)
+    return Arrival { session, route }
+  }
 }
 
 fn Server.slide_window(edit self, slot: Slot) {

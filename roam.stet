@@ -14,6 +14,8 @@ import ./transport/server
 import ./transport/stream
 import ./transport/wire
 
+must only panic explicitly
+
 pub type Server = server.Server
 pub type Client = client.Client
 

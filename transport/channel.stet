@@ -10,8 +10,6 @@ import ./path { Path, stamp_at }
 import ./stream { Inbox, Outbox, Run, SendError, max_message_size, no_cells }
 import ./wire { Counter, Header, Packet, cell_size }
 
-must only panic explicitly
-
 // What a reply needs from the newest packet.
 type Heard { via: Endpoint, path_id: u16, stamp: u32, time: MonotonicTime, wants_reply: Bool }
 

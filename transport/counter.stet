@@ -1,8 +1,6 @@
 // Advances the numbers of a session's packets, cells and labels, and its counts of retries.
 import ./wire { Counter }
 
-must only panic explicitly
-
 pub inline fn advance(counter: Counter, step: Size) -> Counter {
   claim result == counter + step
 

@@ -4,8 +4,6 @@ import siphash { siphash }
 
 import ./mask { Lanes, siphash_lanes }
 
-must only panic explicitly
-
 pub type Key = [u8; 16]
 
 table Purpose | code: u8 {
@@ -46,7 +44,12 @@ pub fn SessionKeys.new(key: Key) -> SessionKeys {
 }
 
 // Returns one of the session's labels. Without the key, no two of them look related.
-pub fn SessionKeys.label(self, number: Size) -> u64 { derive(@derivation, :label, u64(number)) }
+pub fn SessionKeys.label(self, number: Size) -> u64 {
+  claim never panics
+  claim terminates
+
+  derive(@derivation, :label, u64(number))
+}
 
 // Returns the words that hide the header of the packet with this tag.
 pub fn SessionKeys.masks(self, tag: u64) -> Lanes {

@@ -6,8 +6,6 @@
 
 part proofs/label_table
 
-must only panic explicitly
-
 pub type Slot = u32 where it < 0xffff_ffff
 pub type Room = Int where 1 <= it <= 1 << 31
 
@@ -82,6 +80,8 @@ pub fn LabelTable.insert(edit self, label: u64, slot: Slot) {
 
 // Removes a label that was inserted with this slot.
 pub fn LabelTable.remove(edit self, label: u64, slot: Slot) {
+  proved require @copies(u32.wrap(label), slot) > 0
+  claim never panics
   claim terminates
   claim @room() == (old self).room() and @count == old @count - 1
   claim every half: u32 {
@@ -93,13 +93,12 @@ pub fn LabelTable.remove(edit self, label: u64, slot: Slot) {
 
   size = @entries.size
   entry = entry_for(u32.wrap(label), slot)
-  spec free = first_empty(@entries)
+  spec target = @entries.find_where(each => each == entry) else 0
   var at = home(entry, size)
   while @entries[at] != entry {
-    decreases steps(at, free, size)
+    decreases steps(at, target, size)
     invariant at < size
 
-    if @entries[at] == empty { panic("a label is only removed after it was inserted") }
     at = after(at, size)
   }
 

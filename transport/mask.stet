@@ -1,8 +1,6 @@
 // Works out all of a header's masks at once. Each is SipHash-2-4 of the same ten bytes but for the
 // last, so they share their first block, and the rest runs with one in each vector lane.
 
-must only panic explicitly
-
 pub const lanes = 8
 
 pub type Lanes = [u64; lanes]

@@ -12,8 +12,6 @@ import ./outcomes { Route }
 import ./path { Path, have_own_estimates }
 import ./wire { Counter, DatagramSize, Header, empty_packet_size, max_datagram_size }
 
-must only panic explicitly
-
 // An address that isn't validated is sent at most this many bytes for each one that came from it.
 pub const amplification_limit = 3
 

@@ -4,8 +4,6 @@ import addr { Endpoint }
 
 import ./wire { Header }
 
-must only panic explicitly
-
 // This is used until a path has been measured.
 const first_timeout = 500ms
 

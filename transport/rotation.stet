@@ -6,8 +6,6 @@
 import ./counter { advance }
 import ./wire { Counter }
 
-must only panic explicitly
-
 pub const lookahead = 4
 
 // A straggler under a label that's older than this is rejected, and its messages are sent again.

@@ -7,8 +7,6 @@ import ./label_table { Slot }
 
 part proofs/schedule
 
-must only panic explicitly
-
 type Alarm { time: MonotonicTime, slot: Slot }
 
 // What the schedule holds for one slot.

@@ -1,6 +1,7 @@
 // The server's end of many sessions. It takes all of its memory when it's made.
 import addr { Endpoint }
 
+import ./counter { counter_is_full }
 import ./keys { Key, SessionKeys, child_key }
 import ./label_table { LabelTable, Match, Slot }
 import ./outcomes { Outgoing, Rejected, Route, Status }
@@ -8,7 +9,9 @@ import ./rotation { window_size, window_start }
 import ./schedule { Schedule }
 import ./session { Session }
 import ./stream { SendError, max_message_size }
-import ./wire { max_datagram_size }
+import ./wire { Counter, max_datagram_size }
+
+part proofs/server
 
 // The label table has 32 bits to place each session's labels by.
 pub type Capacity = Int where 1 <= it <= 1 << 28
@@ -39,7 +42,7 @@ SessionClosed is Shown {
 }
 
 // The label table has a window of the session's labels, beginning with number first_label.
-type Record { serial: u64, first_label: Size = 0, session: Session }
+type Record { serial: u64, first_label: Counter = 0, session: Session }
 
 // It's unique because a copy would hand out the same keys again.
 pub unique type Server {
@@ -52,6 +55,23 @@ pub unique type Server {
   labels: LabelTable,
   schedule: Schedule,
 }
+  claim 1 <= @records.size <= 1 << 28 and @schedule.slots() == @records.size
+  claim @size == @records.count(record => record is not none)
+    and lists_free_slots(@vacant, @size, @records)
+  claim @labels.count == @size * window_size and @labels.room() >= @records.size * window_size
+  // The label table has each open session's window of labels, and nothing else.
+  claim every slot: Slot { has_window(@labels, slot, @records.get(slot) else none) }
+  claim every each in @records {
+    if each is some(record) {
+      record.first_label == window_start(record.session.highest_label)
+    }
+  }
+  // The schedule wakes each session by its deadline.
+  claim every slot, each in @records {
+    if each is some(record) and record.session.deadline() is some(time) {
+      @schedule.is_due(slot, time)
+    }
+  }
   // An id that has been given out names a session with the same keys until it's closed, and never
   // names one after that.
   claim every pub method {
@@ -64,6 +84,9 @@ pub unique type Server {
 
 // Whether open is past this id, as it is for every one that it has returned.
 spec fn Server.is_spent(self, id: SessionId) -> Bool { id.serial < @next_serial }
+
+// Returns the open session that an id names.
+spec fn Server.session(self, id: SessionId) -> Session? { @record(id)?.session }
 
 // Returns the keys of the open session that an id names.
 spec fn Server.keys_of(self, id: SessionId) -> SessionKeys? { @record(id)?.session.keys() }
@@ -83,6 +106,9 @@ pub fn Server.new(capacity: Capacity, secret: Key) -> Server {
 // Opens a session. Messages can be queued at once, and go out when its phone has been validated.
 pub fn Server.open(edit self) -> Ticket fails ServerFull {
   claim never allocates
+  claim never panics except [counter_is_full]
+  claim terminates
+  claim fails == (old @size == @records.size)
 
   // The id is new, and names the session that has the ticket's key.
   claim if succeeds {
@@ -93,11 +119,12 @@ pub fn Server.open(edit self) -> Ticket fails ServerFull {
 
   slot = @vacant.get(@size) else fail ServerFull { capacity: @records.size }
   serial = @next_serial
+  @next_serial = serial.checked_add(1) else counter_is_full()
   key = child_key(@key_secret, serial)
   session = Session(key, child_key(@token_secret, serial))
-  for number in 0..window_size { @labels.insert(session.label(number), slot) }
-  @records[slot] = Record { serial, session }
-  @next_serial += 1
+  record = Record { serial, session }
+  record.insert_labels(edit @labels, slot)
+  @records[slot] = record
   @size += 1
   Ticket { session: SessionId { slot, serial }, key }
 }
@@ -105,12 +132,11 @@ pub fn Server.open(edit self) -> Ticket fails ServerFull {
 // Forgets a session, along with any messages that it still holds. The phone isn't told.
 pub fn Server.close(edit self, id: SessionId) fails SessionClosed {
   claim never allocates
+  claim never panics
+  claim terminates
 
   record = @record(id) else fail SessionClosed {}
-  for number in record.first_label..record.first_label + window_size {
-    @labels.remove(record.session.label(number), id.slot)
-  }
-
+  record.remove_labels(edit @labels, id.slot)
   @records[id.slot] = none
   @size -= 1
   @vacant[@size] = id.slot
@@ -120,7 +146,14 @@ pub fn Server.close(edit self, id: SessionId) fails SessionClosed {
 pub fn Server.receive(edit self, source: Endpoint, datagram: [u8], now: MonotonicTime) -> Arrival
     fails Rejected {
   claim never allocates
+  claim never panics
+  claim terminates
   claim if fails { identical(self, old self) }
+
+  // An authentic datagram is accepted, if it has one of the labels that its session listens for.
+  claim every id: SessionId {
+    if (old self).session(id) is some(session) and session.expects(datagram) { succeeds }
+  }
 
   // The id names an open session, and the datagram was sealed with that session's keys.
   claim if succeeds {
@@ -130,25 +163,34 @@ pub fn Server.receive(edit self, source: Endpoint, datagram: [u8], now: Monotoni
   }
 
   label = wire.label_of(datagram) else fail Rejected {}
+  prove every each: Slot {
+    if @records.get(each) is some(some(record)) and record.session.expects(datagram) {
+      @labels.is_ahead(u32.wrap(label), each, 0)
+    }
+  } by {
+    if @records.get(each) is some(some(record)) {
+      finds_expected(@labels, each, record, datagram, label)
+    }
+  }
+
   var skipped: Size = 0
   loop {
+    decreases 2 * @labels.room() - skipped
+    invariant identical(self, old self) and skipped <= 2 * @labels.room()
+    invariant every each: Slot {
+      if @records.get(each) is some(some(record)) and record.session.expects(datagram) {
+        @labels.is_ahead(u32.wrap(label), each, skipped)
+      }
+    }
+
     Match { slot, passed } = @labels.find(label, skipped) else fail Rejected {}
     skipped = passed
-    edit record = @records[slot] else panic("a session's labels are removed when it's closed")
+    edit record = @records[slot] else never
     route = record.session.receive(source, datagram, now) else continue
     session = SessionId { slot, serial: record.serial }
-    @slide_window(slot)
+    record.slide_window(edit @labels, slot)
     @schedule.wake(slot)
     return Arrival { session, route }
-  }
-}
-
-fn Server.slide_window(edit self, slot: Slot) {
-  edit record = @records[slot] else panic("a packet has just been accepted for this slot")
-  while record.first_label < window_start(record.session.highest_label) {
-    @labels.remove(record.session.label(record.first_label), slot)
-    @labels.insert(record.session.label(record.first_label + window_size), slot)
-    record.first_label += 1
   }
 }
 
@@ -156,8 +198,20 @@ fn Server.slide_window(edit self, slot: Slot) {
 // none, after any other call that changes the server, and at the deadline.
 pub fn Server.poll(edit self, now: MonotonicTime, edit out: [u8; max_datagram_size]) -> Outgoing? {
   claim never allocates
+  claim never panics except [counter_is_full]
+  claim terminates
 
-  while @schedule.first_due(now) is some(slot) {
+  // It returns none only when no session has anything to do, and then the caller can wait.
+  claim every id: SessionId {
+    if result is none and @session(id)?.deadline() is some(time) { time > now }
+  }
+
+  claim if result is none and @deadline() is some(time) { time > now }
+
+  loop {
+    decreases (Int(@schedule.is_ringing(now)), @schedule.waiting().size)
+
+    slot = @schedule.first_due(now) else return none
     if edit @records[slot] is some(record) {
       if record.session.poll(now, edit out) is some(outgoing) { return outgoing }
       if record.session.deadline() is some(time) { @schedule.wake_by(slot, time) }
@@ -165,16 +219,26 @@ pub fn Server.poll(edit self, now: MonotonicTime, edit out: [u8; max_datagram_si
 
     @schedule.dismiss_first()
   }
-
-  none
 }
 
 // Returns when to call poll next, which may be in the past. That call may find nothing to send.
-pub fn Server.deadline(self) -> MonotonicTime? { @schedule.deadline() }
+pub fn Server.deadline(self) -> MonotonicTime? {
+  claim never panics
+  claim terminates
+
+  // It's no later than any session's.
+  claim every id: SessionId {
+    if @session(id)?.deadline() is some(time) { result is some(deadline) and deadline <= time }
+  }
+
+  @schedule.deadline()
+}
 
 // Queues a message for a session's phone.
 pub fn Server.send(edit self, id: SessionId, message: [u8]) fails SendError | SessionClosed {
   claim never allocates
+  claim never panics except [counter_is_full]
+  claim terminates
 
   edit record = @record(id) else fail SessionClosed {}
   record.session.send(message)
@@ -185,6 +249,8 @@ pub fn Server.send(edit self, id: SessionId, message: [u8]) fails SendError | Se
 pub fn Server.read(edit self, id: SessionId, edit out: [u8; max_message_size]) -> Size?
     fails SessionClosed {
   claim never allocates
+  claim never panics except [counter_is_full]
+  claim terminates
 
   edit record = @record(id) else fail SessionClosed {}
   size = try record.session.read(edit out)
@@ -198,8 +264,12 @@ pub fn Server.status(self, id: SessionId) -> Status? { (try @record(id)).session
 // Returns the sessions that haven't been heard from since this time, or ever. The server closes
 // none by itself. This looks at every record, so call it now and then.
 pub fn Server.silent_since(self, time: MonotonicTime) -> List<SessionId> {
+  claim every id: SessionId { result.has(id) == @is_silent(id, time) }
+
   var silent = List<SessionId>()
   for slot, each in @records {
+    invariant every id: SessionId { silent.has(id) == (id.slot < slot and @is_silent(id, time)) }
+
     record = each else continue
     if record.session.status().last_heard is some(heard) and heard >= time { continue }
     silent.push(SessionId { slot: u32(slot), serial: record.serial })
@@ -208,7 +278,60 @@ pub fn Server.silent_since(self, time: MonotonicTime) -> List<SessionId> {
   silent
 }
 
+spec fn Server.is_silent(self, id: SessionId, since: MonotonicTime) -> Bool {
+  @status(id) is some(status) and not (status.last_heard is some(heard) and heard >= since)
+}
+
 fn Server.record(self, id: SessionId) -> edit Record? {
   edit record = try (try @records.get(id.slot))
   if record.serial == id.serial { record } else { none }
+}
+
+fn Record.insert_labels(self, edit labels: LabelTable, slot: Slot) {
+  proved require has_window(labels, slot, none) and labels.count + window_size <= labels.room()
+  claim has_window(labels, slot, self) and keeps_other_slots(labels, old labels, slot)
+  claim labels.count == (old labels).count + window_size
+
+  for number in @first_label..@first_label + window_size {
+    invariant has_labels(labels, slot, @session.keys(), @first_label, number)
+    invariant keeps_other_slots(labels, old labels, slot)
+    invariant labels.count == (old labels).count + number - @first_label
+
+    labels.insert(@session.label(number), slot)
+  }
+}
+
+fn Record.remove_labels(self, edit labels: LabelTable, slot: Slot) {
+  proved require has_window(labels, slot, self)
+  claim has_window(labels, slot, none) and keeps_other_slots(labels, old labels, slot)
+  claim labels.count == (old labels).count - window_size
+
+  for number in @first_label..@first_label + window_size {
+    invariant has_labels(labels, slot, @session.keys(), number, @first_label + window_size)
+    invariant keeps_other_slots(labels, old labels, slot)
+    invariant labels.count == (old labels).count - (number - @first_label)
+
+    proof counts_first_label(@session.keys(), number, @first_label + window_size)
+    prove labels.copies(half_of(@session.keys(), number), slot) > 0
+    labels.remove(@session.label(number), slot)
+  }
+}
+
+fn Record.slide_window(edit self, edit labels: LabelTable, slot: Slot) {
+  proved require has_window(labels, slot, self)
+    and @first_label <= window_start(@session.highest_label)
+  claim has_window(labels, slot, self) and keeps_other_slots(labels, old labels, slot)
+  claim labels.count == (old labels).count and @first_label == window_start(@session.highest_label)
+
+  while @first_label < window_start(@session.highest_label) {
+    invariant has_window(labels, slot, self) and keeps_other_slots(labels, old labels, slot)
+    invariant labels.count == (old labels).count
+      and @first_label <= window_start(@session.highest_label)
+
+    proof counts_first_label(@session.keys(), @first_label, @first_label + window_size)
+    prove labels.copies(half_of(@session.keys(), @first_label), slot) > 0
+    labels.remove(@session.label(@first_label), slot)
+    labels.insert(@session.label(@first_label + window_size), slot)
+    @first_label += 1
+  }
 }

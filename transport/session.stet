@@ -7,11 +7,9 @@ import ./keys { Key, SessionKeys }
 import ./migration { Paths }
 import ./outcomes { Outgoing, Route, Status }
 import ./path { are_unmeasured, have_own_estimates }
-import ./rotation { lookahead }
+import ./rotation { lookahead, window_size, window_start }
 import ./stream { SendError, max_message_size }
 import ./wire { Counter, Header, Packet, max_datagram_size }
-
-must only panic explicitly
 
 // A phone that's been silent this long has probably lost its address, and someone else may have it.
 const max_silence = 60s
@@ -22,6 +20,8 @@ pub type Session {
   pub readonly paths: Paths,
   channel: Channel,
 }
+  claim every pub method { @keys == old @keys }
+  claim every pub method except [receive] { @highest_label == old @highest_label }
   claim every pub method except [receive] { are_unmeasured(@paths.all(), (old @paths).all()) }
 
 // The phone shares the key, but not the secret.
@@ -30,6 +30,13 @@ pub fn Session.new(key: Key, secret: Key) -> Session {
 }
 
 pub spec fn Session.keys(self) -> SessionKeys { @keys }
+
+// Whether a datagram is authentic, and has one of the labels that the server listens for.
+pub spec fn Session.expects(self, datagram: [u8]) -> Bool {
+  first = window_start(@highest_label)
+  @authenticate(datagram) is not none
+    and any number in first..first + window_size { wire.label_of(datagram) == @keys.label(number) }
+}
 
 // The rules for where a datagram may go, judged by what the phone would find in it.
 pub spec fn Session.may_send(self, address: Endpoint, datagram: [u8]) -> Bool {
@@ -100,7 +107,8 @@ pub fn Session.poll(edit self, now: MonotonicTime, edit out: [u8; max_datagram_s
   claim terminates
   claim @paths.active is none or @paths.active == old @paths.active
 
-  // A caller that polls at each deadline never spins.
+  // A caller that polls at each deadline misses nothing, and never spins.
+  claim if result is not none { (old self).deadline() is some(time) and time <= now }
   claim if result is none and @deadline() is some(time) { time > now }
 
   claim if result is some(outgoing) { @may_send(outgoing.address, out[..outgoing.size]) }
@@ -127,6 +135,9 @@ pub fn Session.poll(edit self, now: MonotonicTime, edit out: [u8; max_datagram_s
 
 // Returns when poll will next have something to do, if nothing arrives before then.
 pub fn Session.deadline(self) -> MonotonicTime? {
+  claim never panics
+  claim terminates
+
   challenge = @paths.challenge_time()
   path = @paths.active else return challenge
   earliest(earliest(challenge, @lapse_time()), @channel.deadline(path, true))
@@ -138,9 +149,15 @@ fn Session.lapse_if_silent(edit self, now: MonotonicTime) {
   if @lapse_time() is some(time) and time <= now { @paths.lapse() }
 }
 
-pub fn Session.send(edit self, message: [u8]) fails SendError { @channel.send(message) }
+pub fn Session.send(edit self, message: [u8]) fails SendError {
+  claim if fails { identical(self, old self) }
+
+  @channel.send(message)
+}
 
 pub fn Session.read(edit self, edit out: [u8; max_message_size]) -> Size? {
+  claim if result is none { identical(self, old self) }
+
   @channel.read(edit out)
 }
 

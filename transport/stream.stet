@@ -8,8 +8,6 @@
 import ./counter { advance }
 import ./wire { Counter, Receipt, cell_size, max_cells }
 
-must only panic explicitly
-
 const ring_cells = 64
 const ring_size = ring_cells * cell_size
 const prefix_size = 2

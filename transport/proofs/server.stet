@@ -1,0 +1,89 @@
+// What the server's proofs say about its label table and its free slots.
+part of server
+
+// From index `used` on, the list has only free slots, and none twice.
+spec fn lists_free_slots(vacant: [Slot], used: Int, records: [Record?]) -> Bool {
+  vacant.size == records.size
+    and 0 <= used <= vacant.size
+    and (every i in used..vacant.size { vacant[i] < records.size and records[vacant[i]] is none })
+    and every j in used..vacant.size {
+      every i in used..j { vacant[i] != vacant[j] }
+    }
+}
+
+spec fn has_window(labels: LabelTable, slot: Slot, record: Record?) -> Bool {
+  Record { first_label, session, .. } = record
+    else return every half: u32 { labels.copies(half, slot) == 0 }
+
+  has_labels(labels, slot, session.keys(), first_label, first_label + window_size)
+}
+
+// The table has this slot under just the labels with these numbers. Two may share their low half.
+spec fn has_labels(
+  labels: LabelTable,
+  slot: Slot,
+  keys: SessionKeys,
+  start: Int,
+  end: Int,
+) -> Bool {
+  every half: u32 {
+    labels.copies(half, slot) == count_labels(keys, half, start, end)
+  }
+}
+
+spec fn count_labels(keys: SessionKeys, half: u32, start: Int, end: Int) -> Int {
+  claim result >= 0
+
+  range_list(start, end).count(number => half_of(keys, number) == half)
+}
+
+spec fn half_of(keys: SessionKeys, number: Int) -> u32 {
+  if 0 <= number < 1 << 56 { u32.wrap(keys.label(number)) } else { 0 }
+}
+
+spec fn keeps_other_slots(labels: LabelTable, before: LabelTable, slot: Slot) -> Bool {
+  labels.room() == before.room() and every half: u32 {
+    every other: Slot {
+      other == slot or labels.copies(half, other) == before.copies(half, other)
+    }
+  }
+}
+
+proof fn counts_first_label(keys: SessionKeys, start: Int, end: Int) {
+  require start < end
+  claim every half: u32 {
+    count_labels(keys, half, start, end)
+      == count_labels(keys, half, start + 1, end) + Int(half_of(keys, start) == half)
+  }
+}
+
+proof fn counts_label(keys: SessionKeys, start: Int, end: Int, number: Int) {
+  require start <= number < end
+  decreases number - start
+  claim count_labels(keys, half_of(keys, number), start, end) > 0
+
+  counts_first_label(keys, start, end)
+  if start < number { counts_label(keys, start + 1, end, number) }
+}
+
+proof fn finds_expected(
+  labels: LabelTable,
+  slot: Slot,
+  record: Record,
+  datagram: [u8],
+  label: u64,
+) {
+  require has_window(labels, slot, record) and record.session.expects(datagram)
+  require record.first_label == window_start(record.session.highest_label)
+    and wire.label_of(datagram) == label
+  claim labels.copies(u32.wrap(label), slot) > 0
+
+  (keys, start) = (record.session.keys(), record.first_label)
+  prove every number in start..start + window_size {
+    count_labels(keys, half_of(keys, number), start, start + window_size) > 0
+  } by {
+    counts_label(keys, start, start + window_size, number)
+  }
+
+  prove any number in start..start + window_size { half_of(keys, number) == u32.wrap(label) }
+}

@@ -9,7 +9,7 @@ import addr { Endpoint }
 import ./counter { advance }
 import ./keys { Key, challenge_token }
 import ./outcomes { Route }
-import ./path { Path, have_own_estimates }
+import ./path { Path, are_unmeasured, have_own_estimates }
 import ./wire { Counter, DatagramSize, Header, empty_packet_size, max_datagram_size }
 
 // An address that isn't validated is sent at most this many bytes for each one that came from it.
@@ -144,6 +144,19 @@ pub fn Paths.lapse(edit self) {
 pub fn Paths.active_address(self) -> Endpoint? { @active?.address }
 
 pub spec fn Paths.all(self) -> [Path?; 3] { [@active, @candidate?.path, @previous] }
+
+// Whether there's no address, token, credit or estimate here that there wasn't before.
+pub spec fn Paths.has_gained_nothing(self, before: Paths) -> Bool {
+  @newest == before.newest
+    and (@active is none or @active == before.active)
+    and are_unmeasured(@all(), before.all())
+    and if @candidate is some(candidate) {
+      before.candidate is some(earlier)
+        and candidate.path == earlier.path
+        and candidate.token == earlier.token
+        and candidate.credit <= earlier.credit
+    }
+}
 
 // How many more bytes may be sent to an address that isn't the active one.
 pub spec fn Paths.credit_of(self, address: Endpoint) -> Int {

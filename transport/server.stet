@@ -81,6 +81,32 @@ pub unique type Server {
       }
     }
   }
+  // Only a datagram can give a session an address, a token, credit or an estimate.
+  claim every pub method except [receive] {
+    every id: SessionId {
+      if @session(id) is some(session) {
+        if (old self).session(id) is some(before) {
+          session.paths.has_gained_nothing(before.paths)
+        } else {
+          session.paths.all() == [none, none, none]
+        }
+      }
+    }
+  }
+  claim every pub method except [receive] {
+    every address: Endpoint { @credit_of(address) <= (old self).credit_of(address) }
+  }
+
+// How many more bytes all the sessions may send to an address that they haven't validated.
+spec fn Server.credit_of(self, address: Endpoint) -> Int {
+  claim result >= 0
+
+  @records.sum(record => credit_in(record, address))
+}
+
+spec fn credit_in(record: Record?, address: Endpoint) -> Int {
+  if record is some(open) { open.session.paths.credit_of(address) } else { 0 }
+}
 
 // Whether open is past this id, as it is for every one that it has returned.
 spec fn Server.is_spent(self, id: SessionId) -> Bool { id.serial < @next_serial }
@@ -91,8 +117,16 @@ spec fn Server.session(self, id: SessionId) -> Session? { @record(id)?.session }
 // Returns the keys of the open session that an id names.
 spec fn Server.keys_of(self, id: SessionId) -> SessionKeys? { @record(id)?.session.keys() }
 
+// These two are for the laws in proved.stet. As methods, they would be exported to apps.
+pub spec fn session_in(server: Server, id: SessionId) -> Session? { server.session(id) }
+
+pub spec fn total_credit(server: Server, address: Endpoint) -> Int { server.credit_of(address) }
+
 // Every key and token comes from the secret, so it has to be random, and new for each Server.
 pub fn Server.new(capacity: Capacity, secret: Key) -> Server {
+  claim every id: SessionId { result.session(id) is none }
+  claim every address: Endpoint { result.credit_of(address) == 0 }
+
   Server {
     key_secret: child_key(secret, 0),
     token_secret: child_key(secret, 1),
@@ -150,6 +184,21 @@ pub fn Server.receive(edit self, source: Endpoint, datagram: [u8], now: Monotoni
   claim terminates
   claim if fails { identical(self, old self) }
 
+  // The session that's named takes in the datagram, and no other changes.
+  claim if succeeds {
+    (old self).session(result.session) is some(before)
+      and @session(result.session) is some(after)
+      and before.receiving(source, datagram, now) == (after, result.route)
+      and every id: SessionId {
+        id == result.session or @session(id) == (old self).session(id)
+      }
+  }
+
+  claim every address: Endpoint {
+    @credit_of(address)
+      <= (old self).credit_of(address) + if address == source { 3 * datagram.size } else { 0 }
+  }
+
   // An authentic datagram is accepted, if it has one of the labels that its session listens for.
   claim every id: SessionId {
     if (old self).session(id) is some(session) and session.expects(datagram) { succeeds }
@@ -201,6 +250,16 @@ pub fn Server.poll(edit self, now: MonotonicTime, edit out: [u8; max_datagram_si
   claim never panics except [counter_is_full]
   claim terminates
 
+  // The datagram is one that some session may send there, and has been paid for if it has to be.
+  claim if result is some(Outgoing { address, size }) {
+    any id: SessionId {
+      @session(id) is some(session)
+        and session.may_send(address, out[..size])
+        and (session.paths.active_address() == address
+          or @credit_of(address) + size <= (old self).credit_of(address))
+    }
+  }
+
   // It returns none only when no session has anything to do, and then the caller can wait.
   claim every id: SessionId {
     if result is none and @session(id)?.deadline() is some(time) { time > now }
@@ -210,10 +269,22 @@ pub fn Server.poll(edit self, now: MonotonicTime, edit out: [u8; max_datagram_si
 
   loop {
     decreases (Int(@schedule.is_ringing(now)), @schedule.waiting().size)
+    invariant every address: Endpoint { @credit_of(address) <= (old self).credit_of(address) }
+    invariant every id: SessionId {
+      if @session(id) is some(session) {
+        (old self).session(id) is some(before) and session.paths.has_gained_nothing(before.paths)
+      }
+    }
 
     slot = @schedule.first_due(now) else return none
     if edit @records[slot] is some(record) {
-      if record.session.poll(now, edit out) is some(outgoing) { return outgoing }
+      if record.session.poll(now, edit out) is some(outgoing) {
+        spec id = SessionId { slot, serial: record.serial }
+        prove @session(id) is some(session)
+          and session.may_send(outgoing.address, out[..outgoing.size])
+        return outgoing
+      }
+
       if record.session.deadline() is some(time) { @schedule.wake_by(slot, time) }
     }
 

@@ -6,7 +6,7 @@ import ./counter { counter_is_full }
 import ./keys { Key, SessionKeys }
 import ./migration { Paths }
 import ./outcomes { Outgoing, Route, Status }
-import ./path { are_unmeasured, have_own_estimates }
+import ./path { have_own_estimates }
 import ./rotation { lookahead, window_size, window_start }
 import ./stream { SendError, max_message_size }
 import ./wire { Counter, Header, Packet, max_datagram_size }
@@ -22,7 +22,7 @@ pub type Session {
 }
   claim every pub method { @keys == old @keys }
   claim every pub method except [receive] { @highest_label == old @highest_label }
-  claim every pub method except [receive] { are_unmeasured(@paths.all(), (old @paths).all()) }
+  claim every pub method except [receive] { @paths.has_gained_nothing(old @paths) }
 
 // The phone shares the key, but not the secret.
 pub fn Session.new(key: Key, secret: Key) -> Session {
@@ -72,6 +72,12 @@ pub fn Session.receive(edit self, source: Endpoint, datagram: [u8], now: Monoton
   claim (result is none) == ((old self).authenticate(datagram) is none)
   claim if result is none { identical(self, old self) }
 
+  // Only the sender earns credit, and only three times what it sent.
+  claim every address: Endpoint {
+    @paths.credit_of(address)
+      <= (old @paths).credit_of(address) + if address == source { 3 * datagram.size } else { 0 }
+  }
+
   // An address becomes active only by echoing the token that it was challenged with.
   claim if @paths.active_address() is some(address) and address != (old @paths).active_address() {
     address == source
@@ -101,17 +107,33 @@ pub fn Session.receive(edit self, source: Endpoint, datagram: [u8], now: Monoton
   route
 }
 
+// Returns what receive would make of this session, and what it would return.
+pub spec fn Session.receiving(
+  self,
+  source: Endpoint,
+  datagram: [u8],
+  now: MonotonicTime,
+) -> (Session, Route?) {
+  var session = self
+  route = session.receive(source, datagram, now)
+  (session, route)
+}
+
 // Writes the next datagram that's due, if there is one.
 pub fn Session.poll(edit self, now: MonotonicTime, edit out: [u8; max_datagram_size]) -> Outgoing? {
   claim never panics except [counter_is_full]
   claim terminates
-  claim @paths.active is none or @paths.active == old @paths.active
 
   // A caller that polls at each deadline misses nothing, and never spins.
   claim if result is not none { (old self).deadline() is some(time) and time <= now }
   claim if result is none and @deadline() is some(time) { time > now }
 
   claim if result is some(outgoing) { @may_send(outgoing.address, out[..outgoing.size]) }
+
+  // Any address but the validated one has paid for what it's sent.
+  claim if result is some(Outgoing { address, size }) and address != @paths.active_address() {
+    @paths.credit_of(address) + size <= (old @paths).credit_of(address)
+  }
 
   @lapse_if_silent(now)
   if @paths.take_challenge(now) is some(candidate) {

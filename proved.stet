@@ -4,9 +4,12 @@ import addr { Endpoint }
 
 import ./transport/keys { Key }
 import ./transport/outcomes { Outgoing }
+import ./transport/server { Capacity, Server, SessionId, session_in, total_credit, was_opened }
 import ./transport/session { Session }
 import ./transport/stream { max_message_size }
 import ./transport/wire { max_datagram_size }
+
+part laws/server
 
 pub type Event =
   | receive(source: Endpoint, datagram: List<u8>, now: MonotonicTime)

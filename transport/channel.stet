@@ -17,7 +17,7 @@ type Heard { via: Endpoint, path_id: u16, stamp: u32, time: MonotonicTime, wants
 pub data Draft { header: Header, run: Run }
 
 pub type Channel {
-  next_number: Counter = 0,
+  pub readonly next_number: Counter = 0,
   heard: Heard? = none,
   owes_reply: Bool = false,
   // It keeps asking for a reply, even with nothing to resend.

@@ -25,6 +25,7 @@ pub unique type Client {
   rotation: Rotation = Rotation(),
   channel: Channel = Channel(),
 }
+  claim every pub method { @channel.next_number >= (old @channel).next_number }
   claim every pub method except [receive] { are_unmeasured(@paths(), (old self).paths()) }
 
 spec fn Client.paths(self) -> [Path?; 3] {
@@ -122,6 +123,12 @@ pub fn Client.poll(edit self, now: MonotonicTime, edit out: [u8; max_datagram_si
       and wire.open_from_phone(@keys, out[..outgoing.size]) is some(packet)
       and packet.header.token == @token
       and (@is_validated or (packet.cells.is_empty() and outgoing.size == 72))
+  }
+
+  // A packet that's sent later has a higher number, which is how the server knows a delayed one.
+  claim if result is some(outgoing) {
+    wire.open_from_phone(@keys, out[..outgoing.size]) is some(packet)
+      and (old @channel).next_number <= packet.header.number < @channel.next_number
   }
 
   if @keepalive_time() is some(time) and time <= now { @channel.start_pinging() }

@@ -58,6 +58,9 @@ pub unique type Server {
   claim 1 <= @records.size <= 1 << 28 and @schedule.slots() == @records.size
   claim @size == @records.count(record => record is not none)
     and lists_free_slots(@vacant, @size, @records)
+  claim every each in @records {
+    if each is some(record) { record.serial < @next_serial }
+  }
   claim @labels.count == @size * window_size and @labels.room() >= @records.size * window_size
   // The label table has each open session's window of labels, and nothing else.
   claim every slot: Slot { has_window(@labels, slot, @records.get(slot) else none) }
@@ -117,8 +120,10 @@ spec fn Server.session(self, id: SessionId) -> Session? { @record(id)?.session }
 // Returns the keys of the open session that an id names.
 spec fn Server.keys_of(self, id: SessionId) -> SessionKeys? { @record(id)?.session.keys() }
 
-// These two are for the laws in proved.stet. As methods, they would be exported to apps.
+// These are for the laws in proved.stet. As methods, they would be exported to apps.
 pub spec fn session_in(server: Server, id: SessionId) -> Session? { server.session(id) }
+
+pub spec fn was_opened(server: Server, id: SessionId) -> Bool { server.is_spent(id) }
 
 pub spec fn total_credit(server: Server, address: Endpoint) -> Int { server.credit_of(address) }
 

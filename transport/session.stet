@@ -72,6 +72,12 @@ pub fn Session.receive(edit self, source: Endpoint, datagram: [u8], now: Monoton
   claim (result is none) == ((old self).authenticate(datagram) is none)
   claim if result is none { identical(self, old self) }
 
+  // Only the newest packet so far can affect the paths.
+  claim if (old self).authenticate(datagram) is some(packet) {
+    @paths.newest == max((old @paths).newest, packet.header.number)
+      and (packet.header.number > (old @paths).newest or @paths.has_gained_nothing(old @paths))
+  }
+
   // Only the sender earns credit, and only three times what it sent.
   claim every address: Endpoint {
     @paths.credit_of(address)

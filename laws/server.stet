@@ -1,0 +1,167 @@
+// The rules about addresses, for a whole Server with any number of sessions.
+part of proved
+
+// Anything that an app or the network can do to a server.
+pub type Call =
+  | open
+  | close(SessionId)
+  | receive(source: Endpoint, datagram: List<u8>, now: MonotonicTime)
+  | poll(now: MonotonicTime)
+  | send(id: SessionId, message: List<u8>)
+  | read_message(SessionId)
+
+data Sent { address: Endpoint, datagram: List<u8> }
+
+// Nobody can use the server to flood a stranger, however many sessions they have. Every byte that's
+// sent to an address counts, unless some session has it as its validated one at that moment.
+pub fn floods_nobody(
+  stranger: Endpoint,
+  capacity: Capacity,
+  secret: Key,
+  calls: [Call],
+) -> ProofOnly<Bool> {
+  claim result
+
+  var server = Server(capacity, secret)
+  spec var received = 0
+  spec var sent = 0
+  for call in calls {
+    invariant sent + total_credit(server, stranger) <= 3 * received
+
+    spec received += if call is :receive(source, datagram, _) and source == stranger {
+      datagram.size
+    } else {
+      0
+    }
+
+    output = make_call(edit server, call) else continue
+    spec sent += if output.address == stranger and not is_validated(server, stranger) {
+      output.datagram.size
+    } else {
+      0
+    }
+  }
+
+  proof_only(sent <= 3 * received)
+}
+
+// Until an address has echoed a token that was meant for it, all that it's sent is 64 bytes long,
+// which is a challenge with no part of a message.
+pub fn trusts_only_echoes(
+  stranger: Endpoint,
+  capacity: Capacity,
+  secret: Key,
+  calls: [Call],
+) -> ProofOnly<Bool> {
+  claim result
+
+  var server = Server(capacity, secret)
+  spec var has_echoed = false
+  spec var is_kept = true
+  for call in calls {
+    invariant is_kept and (has_echoed or not is_validated(server, stranger))
+
+    spec has_echoed = has_echoed
+      or (call is :receive(source, datagram, _)
+        and source == stranger
+        and is_echo(server, stranger, datagram))
+    output = make_call(edit server, call) else continue
+    spec is_kept =
+      is_kept and (has_echoed or output.address != stranger or output.datagram.size == 64)
+  }
+
+  proof_only(is_kept)
+}
+
+// Once the server has accepted a packet, neither a repeat of it nor one with a lower number can
+// move that session or start a challenge, from any address and after any calls.
+pub fn is_never_dragged_back(
+  edit server: Server,
+  newer: Call,
+  between: [Call],
+  delayed: Call,
+) -> ProofOnly<Bool> {
+  claim result
+
+  :receive(source, datagram, now) = newer else return proof_only(true)
+  :receive(delayed_source, delayed_datagram, later) = delayed else return proof_only(true)
+  arrival = server.receive(source, datagram, now) catch _ { return proof_only(true) }
+  id = arrival.session
+  spec newer_number = number_of(server, id, datagram)
+  prove newer_number is not none
+  for call in between {
+    invariant has_heard(server, id, newer_number)
+
+    _ = make_call(edit server, call)
+  }
+
+  spec is_overtaken =
+    number_of(server, id, delayed_datagram) is some(number) and number <= (newer_number else -1)
+  before = server.status(id)
+  spec earlier = session_in(server, id)
+  _ = server.receive(delayed_source, delayed_datagram, later) catch _ {}
+  prove if is_overtaken {
+    session_in(server, id) is some(session)
+      and earlier is some(was)
+      and session.paths.has_gained_nothing(was.paths)
+  }
+
+  after = server.status(id)
+  proof_only(
+    if is_overtaken {
+      (after?.active is none or after?.active == before?.active)
+        and (after?.candidate is none or after?.candidate == before?.candidate)
+    }
+  )
+}
+
+spec fn is_validated(server: Server, address: Endpoint) -> Bool {
+  any id: SessionId { session_in(server, id)?.paths.active_address() == address }
+}
+
+// Whether a datagram is authentic, and has the token that its session holds for this address.
+spec fn is_echo(server: Server, address: Endpoint, datagram: [u8]) -> Bool {
+  any id: SessionId {
+    session_in(server, id) is some(session)
+      and session.paths.candidate is some(candidate)
+      and candidate.path.address == address
+      and session.authenticate(datagram)?.header.token == candidate.token
+  }
+}
+
+spec fn number_of(server: Server, id: SessionId, datagram: [u8]) -> Int? {
+  session = session_in(server, id) else return none
+  packet = wire.open_from_phone(session.keys(), datagram) else return none
+  packet.header.number
+}
+
+spec fn has_heard(server: Server, id: SessionId, number: Int?) -> Bool {
+  was_opened(server, id)
+    and if session_in(server, id) is some(session) { session.paths.newest >= (number else -1) }
+}
+
+fn make_call(edit server: Server, call: Call) -> Sent? {
+  claim every id: SessionId {
+    if was_opened(old server, id) {
+      was_opened(server, id)
+        and if session_in(server, id) is some(session) {
+          session_in(old server, id) is some(before) and session.paths.newest >= before.paths.newest
+        }
+    }
+  }
+
+  var datagram_out = [u8(0); max_datagram_size], message_out = [u8(0); max_message_size]
+  match call {
+    :open => _ = server.open() catch _ {}
+    :close(id) => server.close(id) catch _ {}
+    :receive(source, datagram, now) => _ = server.receive(source, datagram, now) catch _ {}
+    :poll(now) => {
+      Outgoing { address, size } = try server.poll(now, edit datagram_out)
+      return Sent { address, datagram: copy datagram_out[..size] }
+    }
+    :send(id, message) => server.send(id, message) catch _ {}
+    :read_message(id) => _ = server.read(id, edit message_out) catch _ {}
+  }
+
+  none
+}

@@ -8,6 +8,8 @@
 import ./counter { advance }
 import ./wire { Counter, Receipt, cell_size, max_cells }
 
+part proofs/stream
+
 const ring_cells = 64
 const ring_size = ring_cells * cell_size
 const prefix_size = 2
@@ -41,49 +43,89 @@ pub type Outbox {
   held: u64 = 0,    // The other end has these, but its app hasn't read them.
   unsent: u64 = 0,  // These are waiting to be sent, or to be sent again.
   ring: Ring = [0; ring_size],
+  pub readonly sent: ProofOnly<List<List<u8>>> = proof_only([]),  // Every message that was pushed.
 }
   claim @start + @count < 1 << 48
-  claim @unsent <= low_bits(@count) and @held <= low_bits(@count)
+  claim every i in @count..64 { not has_bit(@unsent, i) and not has_bit(@held, i) }
+  // The ring has the end of the stream, from the first cell that hasn't been freed.
+  claim stream_of(@sent).size == (@start + @count) * cell_size
+  claim every at in @start * cell_size..stream_of(@sent).size {
+    @ring[at % ring_size] == stream_of(@sent)[at]
+  }
+  claim every message in @sent { message.size <= max_message_size }
 
 pub fn Outbox.new() -> Outbox { Outbox {} }
 
 pub fn Outbox.push(edit self, message: [u8]) fails SendError {
   claim if fails { identical(self, old self) }
+  claim if succeeds {
+    @sent == old @sent + [message] and @receipt() == (old self).receipt()
+  }
+
+  // A message is refused only if it's too large, or would make more than 4 KiB unread.
+  claim fails == (old @count * 64 + 2 + message.size > 4096)
 
   if message.size > max_message_size { fail :too_large }
   needed = cells_for(message.size)
   if needed > ring_cells - @count { fail :full }
 
-  // The padding is cleared so that it doesn't repeat part of an earlier message.
   first = @start + @count
-  last_at = offset_of(advance(first, needed) - 1)
-  @ring[last_at..last_at + cell_size].fill(0)
-
-  @ring.store_le16(offset_of(first), u16(message.size))
-  at = offset_of(first) + prefix_size
-  before_wrap = min(message.size, ring_size - at)
-  @ring[at..at + before_wrap].copy_from(message[..before_wrap])
-  @ring[..message.size - before_wrap].copy_from(message[before_wrap..])
-
+  write_message(edit @ring, first, advance(first, needed), message)
+  @sent = proof_only(@sent + [message])
   @unsent |= low_bits(@count + needed) & ~low_bits(@count)
   @count += needed
+}
+
+// Writes a message to the cells from first up to end.
+fn write_message(edit ring: Ring, first: Counter, end: Counter, message: [u8]) {
+  proved require message.size <= max_message_size and end == first + cells_for(message.size)
+  claim every at in (end - ring_cells) * cell_size..end * cell_size {
+    if at >= 0 {
+      ring[at % ring_size]
+        == if at < first * cell_size {
+          (old ring)[at % ring_size]
+        } else {
+          framed(message)[at - first * cell_size]
+        }
+    }
+  }
+
+  // The padding is cleared so that it doesn't repeat part of an earlier message.
+  last_at = offset_of(end - 1)
+  ring[last_at..last_at + cell_size].fill(0)
+
+  ring.store_le16(offset_of(first), u16(message.size))
+  at = offset_of(first) + prefix_size
+  before_wrap = min(message.size, ring_size - at)
+  ring[at..at + before_wrap].copy_from(message[..before_wrap])
+  ring[..message.size - before_wrap].copy_from(message[before_wrap..])
 }
 
 // Returns the earliest cells that are waiting, and counts them as sent. The run may be empty.
 pub fn Outbox.take_run(edit self) -> Run {
   claim (result.count > 0) == (old @unsent != 0)
+  claim identical(self, Outbox { ..old self, unsent: @unsent })
+  claim @has_run(result)
+  claim every cell: Counter {
+    @is_unsent(cell)
+      == ((old self).is_unsent(cell) and not result.first <= cell < result.first + result.count)
+  }
+
+  claim result.count == 0 or @unsent < old @unsent
 
   if @unsent == 0 { return no_cells }
   skipped = @unsent.trailing_zeros()
   first = @start + skipped
   before_wrap = ring_cells - first % ring_cells
   count = min(trailing_ones(@unsent >> skipped), min(before_wrap, max_cells))
-  @unsent &= ~(low_bits(count) <<% skipped)
+  prove count > 0 and has_bit(@unsent, skipped + count - 1)
+  @unsent = without_bits(@unsent, skipped, count)
   Run { first, count }
 }
 
 pub fn Outbox.cells(self, run: Run) -> [u8] {
   claim result.size == run.count * cell_size
+  claim if @has_run(run) { are_cells_of(@sent, run.first, result) }
 
   at = offset_of(run.first)
   @ring[at..at + run.count * cell_size]
@@ -92,6 +134,13 @@ pub fn Outbox.cells(self, run: Run) -> [u8] {
 // Takes in a receipt, which may be late or repeated. Returns true if it covers the oldest cell that
 // was missing. A receipt for cells that don't exist can only be from a broken peer, and is ignored.
 pub fn Outbox.acknowledge(edit self, receipt: Receipt) -> Bool {
+  claim @sent == old @sent and (@start == old @start or @start == receipt.read)
+
+  // A cell only counts as having arrived if a receipt has said so.
+  claim every cell: Counter {
+    if covers(@receipt(), cell) { covers((old self).receipt(), cell) or covers(receipt, cell) }
+  }
+
   freed = receipt.read - @start
   if not 0 <= freed <= @count { return false }
 
@@ -104,7 +153,11 @@ pub fn Outbox.acknowledge(edit self, receipt: Receipt) -> Bool {
 }
 
 // Marks every cell that isn't known to have arrived, so that it's sent again.
-pub fn Outbox.resend_missing(edit self) { @unsent = low_bits(@count) & ~@held }
+pub fn Outbox.resend_missing(edit self) {
+  claim identical(self, Outbox { ..old self, unsent: @unsent }) and @is_resending()
+
+  @unsent = low_bits(@count) & ~@held
+}
 
 pub fn Outbox.has_unsent(self) -> Bool { @unsent != 0 }
 
@@ -161,12 +214,29 @@ fn cells_for(message_size: Size) -> Int { (prefix_size + message_size + cell_siz
 
 fn offset_of(cell: Size) -> Size { cell % ring_cells * cell_size }
 
-fn trailing_ones(mask: u64) -> CellCount { (~mask).trailing_zeros() }
+fn trailing_ones(mask: u64) -> CellCount {
+  claim not has_bit(mask, result) and every i in 0..64 { i >= result or has_bit(mask, i) }
+
+  (~mask).trailing_zeros()
+}
 
 fn low_bits(count: CellCount) -> u64 {
+  claim every i in 0..64 { has_bit(result, i) == (i < count) }
+
   if count == 64 { ~u64(0) } else { (u64(1) << count) - 1 }
 }
 
 fn shift_out(mask: u64, count: CellCount) -> u64 {
+  claim every i in 0..64 { has_bit(result, i) == has_bit(mask, i + count) }
+
   if count == 64 { 0 } else { mask >> count }
+}
+
+fn without_bits(mask: u64, first: Int, count: CellCount) -> u64 {
+  require 0 <= first < 64
+  claim every i in 0..64 {
+    has_bit(result, i) == (has_bit(mask, i) and not first <= i < first + count)
+  }
+
+  mask & ~(low_bits(count) <<% first)
 }

@@ -175,8 +175,12 @@ pub fn Inbox.new() -> Inbox { Inbox {} }
 
 // Keeps the cells that haven't arrived before, and returns true if there were any.
 pub fn Inbox.store(edit self, first: Counter, cells: [u8]) -> Bool {
+  claim @has_stored(old self, first, cells)
+
   held_before = @held
   for i in 0..cells.size / cell_size {
+    invariant @has_stored(old self, first, cells[..i * cell_size])
+
     bit = first + i - @start
     if 0 <= bit < ring_cells and ((@held >> bit) & 1) == 0 {
       at = offset_of(first + i)
@@ -191,7 +195,12 @@ pub fn Inbox.store(edit self, first: Counter, cells: [u8]) -> Bool {
 // Moves the next message to the start of out and returns its size, if all of it has arrived. If a
 // broken peer gives a size that's too large, its message is never complete.
 pub fn Inbox.pop(edit self, edit out: [u8; max_message_size]) -> Size? {
-  claim if result is some(size) { size <= max_message_size }
+  claim (result is not none) == (old self).has_next_message()
+  claim if result is some(size) {
+    size <= max_message_size and @has_popped(old self, out[..size])
+  } else {
+    identical(self, old self)
+  }
 
   if (@held & 1) == 0 { return none }
   size = Int(@ring.load_le16(offset_of(@start)))

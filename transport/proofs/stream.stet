@@ -43,3 +43,45 @@ pub spec fn Outbox.has_run(self, run: Run) -> Bool {
 pub spec fn Outbox.is_resending(self) -> Bool {
   every cell in 0..@start + @count { covers(@receipt(), cell) or @is_unsent(cell) }
 }
+
+// Whether a cell has arrived. It may have been read too.
+pub spec fn Inbox.has(self, cell: Int) -> Bool { covers(@receipt(), cell) }
+
+// Returns the byte at this offset in the stream, if its cell has arrived and hasn't been read.
+pub spec fn Inbox.byte(self, at: Int) -> u8? {
+  if at >= @start * cell_size and @has(at / cell_size) { @ring[at % ring_size] } else { none }
+}
+
+// It has gained those of the cells that it had room for, and none that it had has changed.
+pub spec fn Inbox.has_stored(self, before: Inbox, first: Int, cells: [u8]) -> Bool {
+  @start == before.start
+    and (every cell in @start..@start + ring_cells {
+      @has(cell) == (before.has(cell) or first <= cell < first + cells.size / cell_size)
+    })
+    and every at in @start * cell_size..(@start + ring_cells) * cell_size {
+      if @has(at / cell_size) {
+        @byte(at) == (before.byte(at) else cells.get(at - first * cell_size))
+      }
+    }
+}
+
+// The size that the next message's first cell gives, if that has arrived.
+spec fn Inbox.next_size(self) -> Int? {
+  low = @byte(@start * cell_size) else return none
+  high = @byte(@start * cell_size + 1) else return none
+  low + 256 * high
+}
+
+pub spec fn Inbox.has_next_message(self) -> Bool {
+  size = @next_size() else return false
+  every cell in @start..@start + (size + 65) / 64 { @has(cell) }
+}
+
+// This message was next, and only its cells have been given up.
+pub spec fn Inbox.has_popped(self, before: Inbox, message: [u8]) -> Bool {
+  before.next_size() == message.size
+    and @start == before.start + (message.size + 65) / 64
+    and (every i, byte in message { before.byte(before.start * cell_size + 2 + i) == byte })
+    and @ring == before.ring
+    and every cell in before.start..@start + ring_cells { @has(cell) == before.has(cell) }
+}

@@ -6,6 +6,7 @@
 import addr { Endpoint }
 
 import ./counter { advance }
+import ./mail { Mail }
 import ./path { Path, stamp_at }
 import ./stream { Inbox, Outbox, Run, SendError, max_message_size, no_cells }
 import ./wire { Counter, Header, Packet, cell_size }
@@ -28,10 +29,24 @@ pub type Channel {
   outbox: Outbox = Outbox(),
   inbox: Inbox = Inbox(),
 }
+  claim every pub method except [send, read, accept] { @mail() == (old self).mail() }
+
+pub spec fn Channel.mail(self) -> Mail {
+  Mail { sent: @outbox.sent, confirmed: @outbox.receipt(), inbox: @inbox }
+}
+
+// Whether everything that isn't known to have arrived is waiting to be sent.
+pub spec fn Channel.is_resending(self) -> Bool { @outbox.is_resending() }
 
 pub fn Channel.new() -> Channel { Channel {} }
 
 pub fn Channel.send(edit self, message: [u8]) fails SendError {
+  claim if fails {
+    identical(self, old self)
+  } else {
+    @mail() == (old self).mail().with_message(message)
+  }
+
   was_settled = @outbox.has_all_arrived()
   @outbox.push(message)
 
@@ -41,6 +56,7 @@ pub fn Channel.send(edit self, message: [u8]) fails SendError {
 
 pub fn Channel.read(edit self, edit out: [u8; max_message_size]) -> Size? {
   claim if result is some(size) { size <= max_message_size }
+  claim @mail().has_read((old self).mail(), result, out)
 
   size = try @inbox.pop(edit out)
   @owes_reply = true  // The other end may be waiting for the room.
@@ -49,6 +65,8 @@ pub fn Channel.read(edit self, edit out: [u8; max_message_size]) -> Size? {
 
 // Takes the cells and the receipt from any authentic packet, however late it is.
 pub fn Channel.accept(edit self, packet: Packet, now: MonotonicTime) {
+  claim @mail().has_accepted((old self).mail(), packet)
+
   if @inbox.store(packet.header.first_cell, packet.cells) { @owes_reply = true }
   if @outbox.acknowledge(packet.header.receipt) and @waiting_since is not none {
     @waiting_since = now
@@ -73,6 +91,8 @@ pub fn Channel.is_all_read(self) -> Bool { @outbox.is_empty() }
 
 // Sends everything that's missing at once, as when the path that it went out on has been left.
 pub fn Channel.restart(edit self) {
+  claim @is_resending()
+
   @outbox.resend_missing()
   @reset_timer()
   @must_ask = not @outbox.is_empty() or @is_pinging
@@ -97,6 +117,9 @@ pub fn Channel.next_packet(
   now: MonotonicTime,
 ) -> Draft? {
   claim if result is some(draft) and not is_validated { draft.run.count == 0 }
+  claim if result is some(Draft { header, run }) {
+    header.first_cell == run.first and header.receipt == @inbox.receipt() and @outbox.has_run(run)
+  }
 
   if @resend_time(path) is some(time) and time <= now {
     @outbox.resend_missing()

@@ -4,6 +4,7 @@ import addr { Endpoint }
 import ./channel { Channel, earliest }
 import ./counter { counter_is_full }
 import ./keys { Key, SessionKeys }
+import ./mail { Mail }
 import ./outcomes { Outgoing, Rejected, Route, Status }
 import ./path { Path, are_unmeasured, have_own_estimates }
 import ./rotation { Rotation }
@@ -25,8 +26,17 @@ pub unique type Client {
   rotation: Rotation = Rotation(),
   channel: Channel = Channel(),
 }
+  claim every pub method { @keys == old @keys }
+  claim every pub method except [send, read, receive] { @mail() == (old self).mail() }
   claim every pub method { @channel.next_number >= (old @channel).next_number }
   claim every pub method except [receive] { are_unmeasured(@paths(), (old self).paths()) }
+
+// These are for the laws in proved.stet. As methods, they would be exported to apps.
+pub spec fn mail_of(client: Client) -> Mail { client.mail() }
+
+pub spec fn keys_of(client: Client) -> SessionKeys { client.keys }
+
+spec fn Client.mail(self) -> Mail { @channel.mail() }
 
 spec fn Client.paths(self) -> [Path?; 3] {
   status = @status()
@@ -36,6 +46,8 @@ spec fn Client.paths(self) -> [Path?; 3] {
 // Starts a session with the key from Server.open, on the network where the phone has this address.
 // A key is good for one Client only.
 pub fn Client.new(key: Key, local: Endpoint) -> Client {
+  claim result.mail().is_new() and result.keys == SessionKeys(key)
+
   var client = Client { keys: SessionKeys(key), path: Path(local, 0, []) }
   client.channel.start_pinging()
   client
@@ -76,7 +88,11 @@ pub fn Client.receive(edit self, local: Endpoint, datagram: [u8], now: Monotonic
 
   claim if wire.open(@keys, :server, datagram) is some(packet) {
     have_own_estimates(@paths(), (old self).paths(), local, packet.header, now)
+      and @mail().has_accepted((old self).mail(), packet)
   }
+
+  // A move sends whatever is unacknowledged again, on the new path.
+  claim if succeeds and result is :validated { @channel.is_resending() }
 
   // A path is validated only by an authentic answer to a packet that was sent on it.
   claim if @is_validated and not old @is_validated {
@@ -122,6 +138,7 @@ pub fn Client.poll(edit self, now: MonotonicTime, edit out: [u8; max_datagram_si
     outgoing.address == @path.address
       and wire.open_from_phone(@keys, out[..outgoing.size]) is some(packet)
       and packet.header.token == @token
+      and @mail().could_send(packet)
       and (@is_validated or (packet.cells.is_empty() and outgoing.size == 72))
   }
 
@@ -153,6 +170,8 @@ pub fn Client.send(edit self, message: [u8]) fails SendError {
   claim never allocates
   claim never panics except [counter_is_full]
   claim terminates
+  claim if fails { identical(self, old self) }
+  claim if succeeds { @mail() == (old self).mail().with_message(message) }
 
   @channel.send(message)
 }
@@ -162,6 +181,7 @@ pub fn Client.read(edit self, edit out: [u8; max_message_size]) -> Size? {
   claim never allocates
   claim never panics except [counter_is_full]
   claim terminates
+  claim @mail().has_read((old self).mail(), result, out)
 
   @channel.read(edit out)
 }

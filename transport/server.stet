@@ -96,6 +96,18 @@ pub unique type Server {
       }
     }
   }
+  // Only these three calls can affect a session's messages.
+  claim every pub method except [send, read, receive] {
+    every id: SessionId {
+      if @session(id) is some(session) {
+        if (old self).session(id) is some(before) {
+          session.mail() == before.mail()
+        } else {
+          session.mail().is_new()
+        }
+      }
+    }
+  }
   claim every pub method except [receive] {
     every address: Endpoint { @credit_of(address) <= (old self).credit_of(address) }
   }
@@ -116,6 +128,10 @@ spec fn Server.is_spent(self, id: SessionId) -> Bool { id.serial < @next_serial 
 
 // Returns the open session that an id names.
 spec fn Server.session(self, id: SessionId) -> Session? { @record(id)?.session }
+
+spec fn Server.keeps_others(self, before: Server, id: SessionId) -> Bool {
+  every other: SessionId { other == id or @session(other) == before.session(other) }
+}
 
 // Returns the keys of the open session that an id names.
 spec fn Server.keys_of(self, id: SessionId) -> SessionKeys? { @record(id)?.session.keys() }
@@ -194,9 +210,7 @@ pub fn Server.receive(edit self, source: Endpoint, datagram: [u8], now: Monotoni
     (old self).session(result.session) is some(before)
       and @session(result.session) is some(after)
       and before.receiving(source, datagram, now) == (after, result.route)
-      and every id: SessionId {
-        id == result.session or @session(id) == (old self).session(id)
-      }
+      and @keeps_others(old self, result.session)
   }
 
   claim every address: Endpoint {
@@ -277,7 +291,9 @@ pub fn Server.poll(edit self, now: MonotonicTime, edit out: [u8; max_datagram_si
     invariant every address: Endpoint { @credit_of(address) <= (old self).credit_of(address) }
     invariant every id: SessionId {
       if @session(id) is some(session) {
-        (old self).session(id) is some(before) and session.paths.has_gained_nothing(before.paths)
+        (old self).session(id) is some(before)
+          and session.paths.has_gained_nothing(before.paths)
+          and session.mail() == before.mail()
       }
     }
 
@@ -315,6 +331,13 @@ pub fn Server.send(edit self, id: SessionId, message: [u8]) fails SendError | Se
   claim never allocates
   claim never panics except [counter_is_full]
   claim terminates
+  claim if fails { identical(self, old self) }
+  claim if succeeds {
+    @keeps_others(old self, id)
+      and @session(id) is some(session)
+      and (old self).session(id) is some(before)
+      and session.mail() == before.mail().with_message(message)
+  }
 
   edit record = @record(id) else fail SessionClosed {}
   record.session.send(message)
@@ -327,6 +350,14 @@ pub fn Server.read(edit self, id: SessionId, edit out: [u8; max_message_size]) -
   claim never allocates
   claim never panics except [counter_is_full]
   claim terminates
+  claim fails == ((old self).session(id) is none)
+  claim if fails { identical(self, old self) }
+  claim if succeeds {
+    @keeps_others(old self, id)
+      and @session(id) is some(session)
+      and (old self).session(id) is some(before)
+      and session.mail().has_read(before.mail(), result, out)
+  }
 
   edit record = @record(id) else fail SessionClosed {}
   size = try record.session.read(edit out)

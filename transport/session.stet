@@ -4,6 +4,7 @@ import addr { Endpoint }
 import ./channel { Channel, earliest }
 import ./counter { counter_is_full }
 import ./keys { Key, SessionKeys }
+import ./mail { Mail }
 import ./migration { Paths }
 import ./outcomes { Outgoing, Route, Status }
 import ./path { have_own_estimates }
@@ -20,14 +21,19 @@ pub type Session {
   pub readonly paths: Paths,
   channel: Channel,
 }
+  claim every pub method except [send, read, receive] { @mail() == (old self).mail() }
   claim every pub method { @keys == old @keys }
   claim every pub method except [receive] { @highest_label == old @highest_label }
   claim every pub method except [receive] { @paths.has_gained_nothing(old @paths) }
 
 // The phone shares the key, but not the secret.
 pub fn Session.new(key: Key, secret: Key) -> Session {
+  claim result.mail().is_new()
+
   Session { keys: SessionKeys(key), paths: Paths(secret), channel: Channel() }
 }
+
+pub spec fn Session.mail(self) -> Mail { @channel.mail() }
 
 pub spec fn Session.keys(self) -> SessionKeys { @keys }
 
@@ -38,9 +44,11 @@ pub spec fn Session.expects(self, datagram: [u8]) -> Bool {
     and any number in first..first + window_size { wire.label_of(datagram) == @keys.label(number) }
 }
 
-// The rules for where a datagram may go, judged by what the phone would find in it.
+// The rules for what a datagram may hold and where it may go, judged by what the phone would find
+// in it.
 pub spec fn Session.may_send(self, address: Endpoint, datagram: [u8]) -> Bool {
   packet = wire.open(@keys, :server, datagram) else return false
+  if not @mail().could_send(packet) { return false }
 
   // A packet with no token goes only to the validated address.
   token = packet.header.token else return address == @paths.active_address()
@@ -71,6 +79,13 @@ pub fn Session.receive(edit self, source: Endpoint, datagram: [u8], now: Monoton
   claim terminates
   claim (result is none) == ((old self).authenticate(datagram) is none)
   claim if result is none { identical(self, old self) }
+
+  claim if (old self).authenticate(datagram) is some(packet) {
+    @mail().has_accepted((old self).mail(), packet)
+  }
+
+  // A move sends whatever is unacknowledged again, on the new path.
+  claim if result is some(:validated) { @channel.is_resending() }
 
   // Only the newest packet so far can affect the paths.
   claim if (old self).authenticate(datagram) is some(packet) {
@@ -179,12 +194,14 @@ fn Session.lapse_if_silent(edit self, now: MonotonicTime) {
 
 pub fn Session.send(edit self, message: [u8]) fails SendError {
   claim if fails { identical(self, old self) }
+  claim if succeeds { @mail() == (old self).mail().with_message(message) }
 
   @channel.send(message)
 }
 
 pub fn Session.read(edit self, edit out: [u8; max_message_size]) -> Size? {
   claim if result is none { identical(self, old self) }
+  claim @mail().has_read((old self).mail(), result, out)
 
   @channel.read(edit out)
 }

@@ -73,12 +73,14 @@ spec fn Inbox.next_size(self) -> Int? {
 }
 
 pub spec fn Inbox.has_next_message(self) -> Bool {
+  opaque
   size = @next_size() else return false
   every cell in @start..@start + (size + 65) / 64 { @has(cell) }
 }
 
 // This message was next, and only its cells have been given up.
 pub spec fn Inbox.has_popped(self, before: Inbox, message: [u8]) -> Bool {
+  opaque
   before.next_size() == message.size
     and @start == before.start + (message.size + 65) / 64
     and (every i, byte in message { before.byte(before.start * cell_size + 2 + i) == byte })

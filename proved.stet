@@ -2,14 +2,18 @@
 // drives the real record through any list of events, with any bytes in its datagrams.
 import addr { Endpoint }
 
+import ./transport/client { Client, keys_of, mail_of }
 import ./transport/keys { Key }
+import ./transport/mail { Mail, is_true_of }
 import ./transport/outcomes { Outgoing }
-import ./transport/server { Capacity, Server, SessionId, session_in, total_credit, was_opened }
+import ./transport/server {
+  Capacity, Server, SessionId, Ticket, session_in, total_credit, was_opened,
+}
 import ./transport/session { Session }
-import ./transport/stream { max_message_size }
-import ./transport/wire { max_datagram_size }
+import ./transport/stream { Inbox, framed, max_message_size, stream_of }
+import ./transport/wire { Counter, Packet, max_datagram_size }
 
-part laws/server
+part laws/link, laws/messages, laws/server
 
 pub type Event =
   | receive(source: Endpoint, datagram: List<u8>, now: MonotonicTime)

@@ -12,6 +12,8 @@ pub type Call =
 
 data Sent { address: Endpoint, datagram: List<u8> }
 
+type Outcome = nothing | wrote(Sent) | queued(List<u8>) | got(List<u8>)
+
 // Nobody can use the server to flood a stranger, however many sessions they have. Every byte that's
 // sent to an address counts, unless some session has it as its validated one at that moment.
 pub fn floods_nobody(
@@ -34,7 +36,7 @@ pub fn floods_nobody(
       0
     }
 
-    output = make_call(edit server, call) else continue
+    :wrote(output) = make_call(edit server, call) else continue
     spec sent += if output.address == stranger and not is_validated(server, stranger) {
       output.datagram.size
     } else {
@@ -65,7 +67,7 @@ pub fn trusts_only_echoes(
       or (call is :receive(source, datagram, _)
         and source == stranger
         and is_echo(server, stranger, datagram))
-    output = make_call(edit server, call) else continue
+    :wrote(output) = make_call(edit server, call) else continue
     spec is_kept =
       is_kept and (has_echoed or output.address != stranger or output.datagram.size == 64)
   }
@@ -140,7 +142,7 @@ spec fn has_heard(server: Server, id: SessionId, number: Int?) -> Bool {
     and if session_in(server, id) is some(session) { session.paths.newest >= (number else -1) }
 }
 
-fn make_call(edit server: Server, call: Call) -> Sent? {
+fn make_call(edit server: Server, call: Call) -> Outcome {
   claim every id: SessionId {
     if was_opened(old server, id) {
       was_opened(server, id)
@@ -155,13 +157,18 @@ fn make_call(edit server: Server, call: Call) -> Sent? {
     :open => _ = server.open() catch _ {}
     :close(id) => server.close(id) catch _ {}
     :receive(source, datagram, now) => _ = server.receive(source, datagram, now) catch _ {}
-    :poll(now) => {
-      Outgoing { address, size } = try server.poll(now, edit datagram_out)
-      return Sent { address, datagram: copy datagram_out[..size] }
+    :poll(now) => if server.poll(now, edit datagram_out) is some(Outgoing { address, size }) {
+      return :wrote(Sent { address, datagram: copy datagram_out[..size] })
     }
-    :send(id, message) => server.send(id, message) catch _ {}
-    :read_message(id) => _ = server.read(id, edit message_out) catch _ {}
+    :send(id, message) => {
+      server.send(id, message) catch _ { return :nothing }
+      return :queued(message)
+    }
+    :read_message(id) => {
+      read = server.read(id, edit message_out) catch _ { none }
+      if read is some(size) { return :got(copy message_out[..size]) }
+    }
   }
 
-  none
+  :nothing
 }

@@ -1,0 +1,166 @@
+// What stays true between the two ends of a session, with a lemma for each step that one can take.
+part of proved
+
+// One end, with every message that its app has read and every packet that it has written.
+spec data End { mail: Mail, read: List<List<u8>> = [], packets: List<Packet> = [] }
+
+spec fn are_in_step(a: End, b: End) -> Bool {
+  opaque
+  feeds(a, b) and feeds(b, a)
+}
+
+spec fn feeds(sender: End, receiver: End) -> Bool {
+  is_reading(receiver.mail.inbox, sender.mail.sent, receiver.read)
+    and is_true_of(sender.mail.confirmed, receiver.mail.inbox)
+    and every packet in sender.packets { sender.mail.could_send(packet) }
+}
+
+// The inbox is just past the messages that have been read, and what it holds is what was sent.
+spec fn is_reading(inbox: Inbox, sent: [List<u8>], read: [List<u8>]) -> Bool {
+  start = inbox.receipt().read
+  read.is_prefix_of(sent)
+    and (every message in sent { message.size <= max_message_size })
+    and start * 64 == stream_of(read).size
+    and every at in start * 64..(start + 64) * 64 {
+      if inbox.byte(at) is some(byte) { stream_of(sent).get(at) == byte }
+    }
+}
+
+proof fn new_ends_are_in_step(a: Mail, b: Mail) {
+  require a.is_new() and b.is_new()
+  claim are_in_step(End { mail: a }, End { mail: b })
+}
+
+proof fn order_is_ignored(a: End, b: End) {
+  about are_in_step(a, b)
+  claim are_in_step(a, b) == are_in_step(b, a)
+}
+
+proof fn queuing_keeps_step(end: End, other: End, message: [u8]) {
+  require are_in_step(end, other) and message.size <= max_message_size
+  claim are_in_step(End { ..end, mail: end.mail.with_message(message) }, other)
+
+  next = End { ..end, mail: end.mail.with_message(message) }
+  prove stream_of(next.mail.sent) == stream_of(end.mail.sent) + framed(message)
+  prove every packet in end.packets { next.mail.could_send(packet) }
+  prove feeds(next, other)
+  prove feeds(other, next)
+}
+
+proof fn writing_keeps_step(end: End, other: End, packet: Packet) {
+  require are_in_step(end, other) and end.mail.could_send(packet)
+  claim are_in_step(End { ..end, packets: end.packets + [packet] }, other)
+}
+
+proof fn accepting_keeps_step(end: End, other: End, packet: Packet, mail: Mail) {
+  require are_in_step(end, other)
+    and other.packets.has(packet)
+    and mail.has_accepted(end.mail, packet)
+  claim are_in_step(End { ..end, mail }, other)
+
+  next = End { ..end, mail }
+  prove other.mail.could_send(packet)
+  prove every cell: Counter {
+    if end.mail.inbox.has(cell) { mail.inbox.has(cell) }
+  }
+
+  prove every each in end.packets { mail.could_send(each) }
+  prove feeds(next, other)
+  prove is_reading(mail.inbox, other.mail.sent, end.read)
+  prove feeds(other, next)
+}
+
+proof fn reading_keeps_step(end: End, other: End, message: [u8], mail: Mail) {
+  require are_in_step(end, other) and mail == Mail { ..end.mail, inbox: mail.inbox }
+  require mail.inbox.has_popped(end.mail.inbox, message)
+  claim are_in_step(End { ..end, mail, read: end.read + [message] }, other)
+
+  next = End { ..end, mail, read: end.read + [message] }
+  pops_the_next_message(end.mail.inbox, mail.inbox, other.mail.sent, end.read, message)
+  prove every cell: Counter {
+    if end.mail.inbox.has(cell) { mail.inbox.has(cell) }
+  }
+
+  prove every each in end.packets { mail.could_send(each) }
+  prove feeds(next, other)
+  prove feeds(other, next)
+}
+
+proof fn pops_the_next_message(
+  before: Inbox,
+  after: Inbox,
+  sent: [List<u8>],
+  read: [List<u8>],
+  message: [u8],
+) {
+  require is_reading(before, sent, read) and after.has_popped(before, message)
+  claim is_reading(after, sent, read + [message])
+
+  at = stream_of(read).size
+  prove before.byte(at) is not none and before.byte(at + 1) is not none
+  prove read == sent[..read.size]
+  prove read.size < sent.size
+  next = sent[read.size]
+  appears_in_stream(sent, read.size)
+  prove before.byte(at) == framed(next)[0] and before.byte(at + 1) == framed(next)[1]
+  prove message.size == next.size
+  prove every i in 0..next.size { message[i] == next[i] } by {
+    prove before.byte(at + 2 + i) == message[i]
+    prove stream_of(sent)[at + 2 + i] == framed(next)[2 + i]
+  }
+
+  prove message == next
+  prove stream_of(read + [message]) == stream_of(read) + framed(message)
+}
+
+proof fn appears_in_stream(sent: [List<u8>], index: Int) {
+  require 0 <= index < sent.size
+  decreases sent.size
+  claim appears_at(stream_of(sent), framed(sent[index]), stream_of(sent[..index]).size)
+
+  if index < sent.size - 1 {
+    appears_in_stream(sent[..sent.size - 1], index)
+    prove sent[..sent.size - 1][..index] == sent[..index]
+  }
+}
+
+// Whether an end has taken one of the four steps, or none.
+spec fn is_next(next: End, end: End, other: End) -> Bool {
+  next == end
+    or (next.mail.sent.last() is some(message)
+      and message.size <= max_message_size
+      and next == End { ..end, mail: end.mail.with_message(message) })
+    or (next.packets.last() is some(packet)
+      and end.mail.could_send(packet)
+      and next == End { ..end, packets: end.packets + [packet] })
+    or (next == End { ..end, mail: next.mail }
+      and any packet in other.packets { next.mail.has_accepted(end.mail, packet) })
+    or (next.read.last() is some(message)
+      and next.mail.inbox.has_popped(end.mail.inbox, message)
+      and next == End {
+        ..end,
+        mail: Mail { ..end.mail, inbox: next.mail.inbox },
+        read: end.read + [message],
+      })
+}
+
+proof fn step_keeps_step(end: End, other: End, next: End) {
+  require are_in_step(end, other) and is_next(next, end, other)
+  claim are_in_step(next, other)
+
+  if next.mail.sent.last() is some(message) and message.size <= max_message_size {
+    queuing_keeps_step(end, other, message)
+  }
+
+  if next.packets.last() is some(packet) and end.mail.could_send(packet) {
+    writing_keeps_step(end, other, packet)
+  }
+
+  if other.packets.first_where(each => next.mail.has_accepted(end.mail, each)) is some(packet) {
+    accepting_keeps_step(end, other, packet, next.mail)
+  }
+
+  if next.read.last() is some(message) and next.mail.inbox.has_popped(end.mail.inbox, message) {
+    reading_keeps_step(end, other, message, Mail { ..end.mail, inbox: next.mail.inbox })
+  }
+}

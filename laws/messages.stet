@@ -1,0 +1,134 @@
+// The rule about messages, for a real Client and a real Server that has other sessions too.
+part of proved
+
+// Anything that either app or the network can do. The network may hand either end any bytes, from
+// any address and at any time, so it can lose, repeat, delay and redirect what they write.
+pub type Step = at_server(Call) | at_phone(PhoneCall)
+
+pub type PhoneCall =
+  | move_to(Endpoint)
+  | receive(local: Endpoint, datagram: List<u8>, now: MonotonicTime)
+  | poll(now: MonotonicTime)
+  | send(message: List<u8>)
+  | read_message
+
+// What one app has sent and read, and the packets that its end has written.
+spec data Diary { sent: List<List<u8>> = [], read: List<List<u8>> = [], packets: List<Packet> = [] }
+
+// In each direction, the messages that have been read are the first ones that were sent: whole,
+// once and in order. That's so until a datagram passes the check of the session's key although the
+// other end never wrote it, which takes a stolen key or a guessed tag.
+pub fn delivers_in_order(edit server: Server, local: Endpoint, steps: [Step]) -> ProofOnly<Bool> {
+  claim result
+
+  Ticket { session: id, key } = server.open() catch _ { return proof_only(true) }
+  var phone = Client(key, local)
+  spec keys = keys_of(phone)
+  spec var near = Diary {}
+  spec var far = Diary {}
+  spec var far_mail = mail_in(server, id) else mail_of(phone)
+  spec var is_forged = false
+  proof new_ends_are_in_step(mail_of(phone), far_mail)
+  for step in steps {
+    invariant keys_of(phone) == keys and was_opened(server, id)
+    invariant if session_in(server, id) is some(session) {
+      session.keys() == keys and session.mail() == far_mail
+    }
+
+    invariant near.sent == mail_of(phone).sent and far.sent == far_mail.sent
+    invariant is_forged or are_in_step(end_of(mail_of(phone), near), end_of(far_mail, far))
+
+    spec phone_end = end_of(mail_of(phone), near)
+    spec server_end = end_of(far_mail, far)
+    match step {
+      :at_phone(call) => {
+        spec is_forged = is_forged
+          or (call is :receive(_, datagram, _)
+            and not is_among(wire.open(keys, :server, datagram), far.packets))
+        outcome = make_phone_call(edit phone, call)
+        spec near = near.noting(
+          outcome,
+          if outcome is :wrote(sent) { wire.open_from_phone(keys, sent.datagram) } else { none },
+        )
+        proof if not is_forged {
+          step_keeps_step(phone_end, server_end, end_of(mail_of(phone), near))
+        }
+      }
+      :at_server(call) => {
+        spec is_forged = is_forged
+          or (call is :receive(_, datagram, _)
+            and not is_among(wire.open_from_phone(keys, datagram), near.packets))
+        outcome = make_call(edit server, call)
+        spec far = if call.is_for_another(id) {
+          far
+        } else {
+          far.noting(
+            outcome,
+            if outcome is :wrote(sent) { packet_only_for(server, id, sent.datagram) } else { none },
+          )
+        }
+
+        spec far_mail = mail_in(server, id) else far_mail
+        proof if not is_forged {
+          step_keeps_step(server_end, phone_end, end_of(far_mail, far))
+        }
+      }
+    }
+  }
+
+  proof_only(is_forged or (far.read.is_prefix_of(near.sent) and near.read.is_prefix_of(far.sent)))
+}
+
+spec fn Diary.noting(self, outcome: Outcome, written: Packet?) -> Diary {
+  if outcome is :queued(message) { return Diary { ..self, sent: @sent + [message] } }
+  if outcome is :got(message) { return Diary { ..self, read: @read + [message] } }
+  if written is some(packet) { Diary { ..self, packets: @packets + [packet] } } else { self }
+}
+
+spec fn Call.is_for_another(self, id: SessionId) -> Bool {
+  (self is :send(other, _) | :read_message(other)) and other != id
+}
+
+spec fn is_among(opened: Packet?, packets: [Packet]) -> Bool {
+  if opened is some(packet) { packets.has(packet) } else { true }
+}
+
+// A server doesn't say which session a datagram is for, so that's told by whose key opens it.
+spec fn packet_only_for(server: Server, id: SessionId, datagram: [u8]) -> Packet? {
+  is_shared = any other: SessionId {
+    other != id and packet_for(server, other, datagram) is not none
+  }
+
+  if is_shared { none } else { packet_for(server, id, datagram) }
+}
+
+spec fn packet_for(server: Server, id: SessionId, datagram: [u8]) -> Packet? {
+  session = session_in(server, id) else return none
+  wire.open(session.keys(), :server, datagram)
+}
+
+spec fn mail_in(server: Server, id: SessionId) -> Mail? { session_in(server, id)?.mail() }
+
+spec fn end_of(mail: Mail, diary: Diary) -> End {
+  End { mail, read: diary.read, packets: diary.packets }
+}
+
+fn make_phone_call(edit phone: Client, call: PhoneCall) -> Outcome {
+  var datagram_out = [u8(0); max_datagram_size], message_out = [u8(0); max_message_size]
+  match call {
+    :move_to(local) => phone.move_to(local)
+    :receive(local, datagram, now) => _ = phone.receive(local, datagram, now) catch _ {}
+    :poll(now) => if phone.poll(now, edit datagram_out) is some(Outgoing { address, size }) {
+      return :wrote(Sent { address, datagram: copy datagram_out[..size] })
+    }
+    :send(message) => {
+      phone.send(message) catch _ { return :nothing }
+      return :queued(message)
+    }
+    :read_message => if phone.read(edit message_out) is some(size) {
+      return :got(copy message_out[..size])
+    }
+  }
+
+  :nothing
+}

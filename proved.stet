@@ -10,7 +10,7 @@ import ./transport/server {
   Capacity, Server, SessionId, Ticket, session_in, total_credit, was_opened,
 }
 import ./transport/session { Session }
-import ./transport/stream { Inbox, framed, max_message_size, stream_of }
+import ./transport/stream { Inbox, Outbox, framed, max_message_size, stream_of }
 import ./transport/wire { Counter, Packet, max_datagram_size }
 
 part laws/link, laws/messages, laws/server

@@ -113,6 +113,17 @@ proof fn pops_the_next_message(
   prove stream_of(read + [message]) == stream_of(read) + framed(message)
 }
 
+proof fn whole_message_is_ready(inbox: Inbox, sent: [List<u8>], read: [List<u8>]) {
+  require is_reading(inbox, sent, read) and read.size < sent.size
+  require every cell in 0..stream_of(sent).size / 64 { inbox.has(cell) }
+  claim inbox.has_next_message()
+
+  (at, next) = (stream_of(read).size, sent[read.size])
+  prove read == sent[..read.size]
+  appears_in_stream(sent, read.size)
+  prove inbox.byte(at) == framed(next)[0] and inbox.byte(at + 1) == framed(next)[1]
+}
+
 proof fn appears_in_stream(sent: [List<u8>], index: Int) {
   require 0 <= index < sent.size
   decreases sent.size

@@ -76,7 +76,56 @@ pub fn delivers_in_order(edit server: Server, local: Endpoint, steps: [Step]) ->
     }
   }
 
-  proof_only(is_forged or (far.read.is_prefix_of(near.sent) and near.read.is_prefix_of(far.sent)))
+  proof_only(
+    if not is_forged {
+      far.read.is_prefix_of(near.sent)
+        and near.read.is_prefix_of(far.sent)
+        and are_in_step(end_of(mail_of(phone), near), end_of(far_mail, far))
+    }
+  )
+}
+
+// Nothing is lost. Whenever one direction is in step, as delivers_in_order shows that both always
+// are, one resend that gets through lets the app read every message that it hasn't yet.
+pub fn delivers_the_rest(
+  edit outbox: Outbox,
+  edit inbox: Inbox,
+  read_before: ProofOnly<List<List<u8>>>,
+) -> ProofOnly<Bool> {
+  proved require is_reading(inbox, outbox.sent, read_before) and is_true_of(outbox.receipt(), inbox)
+  claim result
+  claim terminates
+
+  spec sent = outbox.sent
+  outbox.resend_missing()
+  loop {
+    decreases outbox.backlog()
+    invariant outbox.sent == sent and is_reading(inbox, sent, read_before)
+    invariant outbox.receipt().read <= inbox.receipt().read
+    invariant every cell in 0..stream_of(sent).size / 64 {
+      inbox.has(cell) or outbox.is_unsent(cell)
+    }
+
+    run = outbox.take_run()
+    if run.count == 0 { break }
+    _ = inbox.store(run.first, outbox.cells(run))
+  }
+
+  var out = [u8(0); max_message_size]
+  spec var read: List<List<u8>> = read_before
+  loop {
+    decreases sent.size - read.size
+    invariant is_reading(inbox, sent, read)
+    invariant every cell in 0..stream_of(sent).size / 64 { inbox.has(cell) }
+
+    spec before = inbox
+    proof if read.size < sent.size { whole_message_is_ready(inbox, sent, read) }
+    size = inbox.pop(edit out) else break
+    proof pops_the_next_message(before, inbox, sent, read, out[..size])
+    spec read = read + [out[..size]]
+  }
+
+  proof_only(read == sent)
 }
 
 spec fn Diary.noting(self, outcome: Outcome, written: Packet?) -> Diary {

@@ -117,6 +117,10 @@ pub fn Channel.next_packet(
   now: MonotonicTime,
 ) -> Draft? {
   claim if result is some(draft) and not is_validated { draft.run.count == 0 }
+  claim if is_validated and (old @outbox).has_unsent() {
+    result is some(draft) and draft.run.count > 0
+  }
+
   claim if result is some(Draft { header, run }) {
     header.first_cell == run.first and header.receipt == @inbox.receipt() and @outbox.has_run(run)
   }

@@ -47,6 +47,7 @@ pub type Outbox {
 }
   claim @start + @count < 1 << 48
   claim every i in @count..64 { not has_bit(@unsent, i) and not has_bit(@held, i) }
+  claim every i in 0..64 { not (has_bit(@unsent, i) and has_bit(@held, i)) }
   // The ring has the end of the stream, from the first cell that hasn't been freed.
   claim stream_of(@sent).size == (@start + @count) * cell_size
   claim every at in @start * cell_size..stream_of(@sent).size {
@@ -111,7 +112,7 @@ pub fn Outbox.take_run(edit self) -> Run {
       == ((old self).is_unsent(cell) and not result.first <= cell < result.first + result.count)
   }
 
-  claim result.count == 0 or @unsent < old @unsent
+  claim result.count == 0 or @backlog() < (old self).backlog()
 
   if @unsent == 0 { return no_cells }
   skipped = @unsent.trailing_zeros()
@@ -155,6 +156,7 @@ pub fn Outbox.acknowledge(edit self, receipt: Receipt) -> Bool {
 // Marks every cell that isn't known to have arrived, so that it's sent again.
 pub fn Outbox.resend_missing(edit self) {
   claim identical(self, Outbox { ..old self, unsent: @unsent }) and @is_resending()
+  claim if (old self).has_unsent() { @has_unsent() }
 
   @unsent = low_bits(@count) & ~@held
 }

@@ -35,6 +35,9 @@ pub spec fn Outbox.receipt(self) -> Receipt { Receipt { read: @start, held: @hel
 
 pub spec fn Outbox.is_unsent(self, cell: Int) -> Bool { has_bit(@unsent, cell - @start) }
 
+// This gets smaller with each run that's taken.
+pub spec fn Outbox.backlog(self) -> Int { @unsent }
+
 pub spec fn Outbox.has_run(self, run: Run) -> Bool {
   run.count == 0 or (@start <= run.first and run.first + run.count <= @start + @count)
 }

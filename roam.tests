@@ -1,7 +1,7 @@
 import addr { Endpoint }
 
 import ./transport/helpers { at, cellular, store, stranger }
-import ./transport/keys { SessionKeys }
+import ./transport/keys { SessionKeys, challenge_token, child_key }
 import ./transport/wire { Header }
 
 // A server and one of its phones, joined by a network that takes no time.
@@ -191,6 +191,34 @@ test "the app can find the sessions that have gone silent" {
   never_heard = shift.server.open().session
   expect shift.server.silent_since(at(0s)) == [never_heard]
   expect shift.server.silent_since(at(1s)) == [shift.id, never_heard]
+}
+
+// Opens a session, and returns its key and the token that answers its phone's first packet.
+fn first_token(edit server: Server) -> (Key, u64) {
+  var out = [u8(0); max_datagram_size]
+  key = server.open().key
+  var phone = Client(key, store)
+  ping = phone.poll(at(0s), edit out) else panic("a new phone pings")
+  _ = server.receive(store, out[..ping.size], at(0s))
+  challenge = server.poll(at(0s), edit out) else panic("a new address is challenged")
+  packet = wire.open(SessionKeys(key), :server, out[..challenge.size])
+  (key, packet?.header.token else panic("a challenge has a token"))
+}
+
+// A phone that knew the token for a stranger's address could have its orders sent there.
+test "a phone can't work out a token from any key, or learn it in another session" {
+  var tokens = Set<u64>(), guesses = Set<u64>()
+  for secret in [u8(7), 8] {
+    var server = Server(3, [secret; 16])
+    for _ in 0..3 {
+      (key, token) = first_token(edit server)
+      tokens.add(token)
+      guesses.add(challenge_token(key, 0))
+      for index in 0..u64(4) { guesses.add(challenge_token(child_key(key, index), 0)) }
+    }
+  }
+
+  expect tokens.size == 6 and not tokens.has_any(guesses)
 }
 
 // A phone that has a real key can put anything in a packet.

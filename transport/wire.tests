@@ -24,7 +24,7 @@ test "a packet opens as it was sealed" (key: Key, sender: Sender, header: Header
 test "a packet with any bit flipped, or any other size, doesn't open" {
   sender = each(Sender.phone(7), :server)
   keys = sample_keys()
-  var datagram = sealed(keys, sender, Header { number: 1 }, sample_cells(2))
+  var datagram = sealed(keys, sender, Header { number: 1 }, sample_cells(each(0, 2, max_cells)))
   for bit in 0..datagram.size * 8 {
     datagram[bit / 8] ^= u8(1) << (bit % 8)
     expect open(keys, sender, datagram) is none

@@ -62,6 +62,7 @@ pub fn Client.move_to(edit self, local: Endpoint) {
 
   // The new path starts unvalidated, and doesn't echo the old one's token.
   claim @path.address == local and not @is_validated and @token is none
+  claim @path.id == (old @path).id +% 1
 
   next = Path(local, @path.id +% 1, [@path, @previous])
   if @is_validated { @previous = @path }
@@ -93,6 +94,18 @@ pub fn Client.receive(edit self, local: Endpoint, datagram: [u8], now: Monotonic
 
   // A move sends whatever is unacknowledged again, on the new path.
   claim if succeeds and result is :validated { @channel.is_resending() }
+
+  // A repeated or overtaken packet isn't timed, and can't validate a path or replace its token.
+  claim if wire.open(@keys, :server, datagram) is some(packet) {
+    if local == @path.address and packet.header.number > old @newest {
+      @newest == packet.header.number
+    } else {
+      @path == old @path
+        and @is_validated == old @is_validated
+        and @token == old @token
+        and @newest == old @newest
+    }
+  }
 
   // A path is validated only by an authentic answer to a packet that was sent on it.
   claim if @is_validated and not old @is_validated {

@@ -72,6 +72,12 @@ pub fn Paths.hear(
     }
   }
 
+  // Each visit to an address gets the next id, so a reply from an earlier one isn't timed.
+  claim if @candidate is some(candidate)
+      and candidate.path.address != (old @candidate)?.path.address {
+    candidate.path.id == old @next_id and @next_id == candidate.path.id +% 1
+  }
+
   claim have_own_estimates(@all(), (old self).all(), source, header, now)
 
   // A packet from elsewhere leaves the active path's estimate alone.

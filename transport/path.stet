@@ -116,6 +116,8 @@ fn with_sample(timing: Timing?, sample: Duration) -> Timing {
 
 // Returns how long to wait for a reply. It doubles with each timeout in a row.
 internal fn Path.timeout(self, timeouts: Size) -> Duration {
+  claim result <= 8s
+
   var wait = first_timeout
   if @timing is some(timing) {
     wait = timing.round_trip + max(timing.variation * 4, min_margin)

@@ -237,3 +237,60 @@ test "a trip that took an attacker's shortcut isn't part of the phone's estimate
   expect pair.to_phone(reply) == [:current]
   expect pair.phone.status().active?.timing?.round_trip == 300ms
 }
+
+test "an answer from an earlier visit to an address neither validates the phone's path nor is timed" {
+  var pair = connected_pair(20ms)
+  pair.phone.send("fix")
+  _ = pair.to_server(pair.from_phone())
+  answer = pair.from_server()
+  pair.move_to(cellular)
+  pair.move_to(store)
+  pair.elapsed += 3s
+  expect pair.to_phone(answer) == [:unvalidated]
+  expect pair.phone.status().candidate?.timing?.round_trip == 20ms
+}
+
+test "the server doesn't time an answer to an earlier challenge of the same address" {
+  var pair = connected_pair()
+  pair.move_to(cellular)
+  _ = pair.to_server(pair.from_phone())
+  challenge = pair.from_server()
+
+  // A copy from elsewhere takes the candidate's place, so the next packet starts a new visit.
+  for address in [stranger, cellular] {
+    pair.elapsed += 8s
+    _ = pair.to_server(pair.from_phone().map(each => Datagram { ..each, address }))
+  }
+
+  _ = pair.to_phone(challenge)
+  expect pair.to_server(pair.from_phone()) == [:unvalidated]
+  expect (try pair.session.status().candidate).timing is none
+}
+
+test "a replay doesn't change the phone's estimate, or put off its keepalive" {
+  var pair = connected_pair(20ms)
+  pair.phone.send("fix")
+  _ = pair.to_server(pair.from_phone())
+  answer = pair.from_server()
+  pair.elapsed += 20ms
+  expect pair.to_phone(answer) == [:current]
+
+  before = pair.phone.status()
+  pair.elapsed += 3s
+  expect pair.to_phone(answer) == [:late] and pair.phone.status() == before
+}
+
+test "a network that never answered doesn't make the phone forget the store's estimate" {
+  var pair = connected_pair(20ms)
+  for local in [cellular, stranger, store] { pair.move_to(local) }
+  expect pair.phone.status().candidate?.timing?.round_trip == 20ms
+}
+
+test "a message that was overtaken is acknowledged when it arrives" {
+  var pair = connected_pair()
+  pair.phone.send("picked up")
+  overtaken = pair.from_phone()
+  pair.phone.send("on the road")
+  pair.settle()
+  expect pair.to_server(overtaken) == [:late] and pair.from_server().size == 1
+}

@@ -1,4 +1,4 @@
-// What stays true between the two ends of a session, with a lemma for each step that one can take.
+// What stays true between the two ends of a session, whichever step either of them takes.
 part of proved
 
 // One end, with every message that its app has read and every packet that it has written.
@@ -36,38 +36,16 @@ proof fn order_is_ignored(a: End, b: End) {
   claim are_in_step(a, b) == are_in_step(b, a)
 }
 
-proof fn queuing_keeps_step(end: End, other: End, message: [u8]) {
-  require are_in_step(end, other) and message.size <= max_message_size
-  claim are_in_step(End { ..end, mail: end.mail.with_message(message) }, other)
-
-  next = End { ..end, mail: end.mail.with_message(message) }
-  prove stream_of(next.mail.sent) == stream_of(end.mail.sent) + framed(message)
-  prove every packet in end.packets { next.mail.could_send(packet) }
-  prove feeds(next, other)
-  prove feeds(other, next)
-}
-
-proof fn writing_keeps_step(end: End, other: End, packet: Packet) {
-  require are_in_step(end, other) and end.mail.could_send(packet)
-  claim are_in_step(End { ..end, packets: end.packets + [packet] }, other)
-}
-
 proof fn accepting_keeps_step(end: End, other: End, packet: Packet, mail: Mail) {
   require are_in_step(end, other)
     and other.packets.has(packet)
     and mail.has_accepted(end.mail, packet)
   claim are_in_step(End { ..end, mail }, other)
 
-  next = End { ..end, mail }
   prove other.mail.could_send(packet)
   prove every cell: Counter {
     if end.mail.inbox.has(cell) { mail.inbox.has(cell) }
   }
-
-  prove every each in end.packets { mail.could_send(each) }
-  prove feeds(next, other)
-  prove is_reading(mail.inbox, other.mail.sent, end.read)
-  prove feeds(other, next)
 }
 
 proof fn reading_keeps_step(end: End, other: End, message: [u8], mail: Mail) {
@@ -75,15 +53,7 @@ proof fn reading_keeps_step(end: End, other: End, message: [u8], mail: Mail) {
   require mail.inbox.has_popped(end.mail.inbox, message)
   claim are_in_step(End { ..end, mail, read: end.read + [message] }, other)
 
-  next = End { ..end, mail, read: end.read + [message] }
   pops_the_next_message(end.mail.inbox, mail.inbox, other.mail.sent, end.read, message)
-  prove every cell: Counter {
-    if end.mail.inbox.has(cell) { mail.inbox.has(cell) }
-  }
-
-  prove every each in end.packets { mail.could_send(each) }
-  prove feeds(next, other)
-  prove feeds(other, next)
 }
 
 proof fn pops_the_next_message(
@@ -97,20 +67,9 @@ proof fn pops_the_next_message(
   claim is_reading(after, sent, read + [message])
 
   at = stream_of(read).size
-  prove before.byte(at) is not none and before.byte(at + 1) is not none
-  prove read == sent[..read.size]
-  prove read.size < sent.size
   next = sent[read.size]
   appears_in_stream(sent, read.size)
   prove before.byte(at) == framed(next)[0] and before.byte(at + 1) == framed(next)[1]
-  prove message.size == next.size
-  prove every i in 0..next.size { message[i] == next[i] } by {
-    prove before.byte(at + 2 + i) == message[i]
-    prove stream_of(sent)[at + 2 + i] == framed(next)[2 + i]
-  }
-
-  prove message == next
-  prove stream_of(read + [message]) == stream_of(read) + framed(message)
 }
 
 proof fn whole_message_is_ready(inbox: Inbox, sent: [List<u8>], read: [List<u8>]) {
@@ -118,10 +77,7 @@ proof fn whole_message_is_ready(inbox: Inbox, sent: [List<u8>], read: [List<u8>]
   require every cell in 0..stream_of(sent).size / 64 { inbox.has(cell) }
   claim inbox.has_next_message()
 
-  (at, next) = (stream_of(read).size, sent[read.size])
-  prove read == sent[..read.size]
   appears_in_stream(sent, read.size)
-  prove inbox.byte(at) == framed(next)[0] and inbox.byte(at + 1) == framed(next)[1]
 }
 
 proof fn appears_in_stream(sent: [List<u8>], index: Int) {
@@ -129,10 +85,7 @@ proof fn appears_in_stream(sent: [List<u8>], index: Int) {
   decreases sent.size
   claim appears_at(stream_of(sent), framed(sent[index]), stream_of(sent[..index]).size)
 
-  if index < sent.size - 1 {
-    appears_in_stream(sent[..sent.size - 1], index)
-    prove sent[..sent.size - 1][..index] == sent[..index]
-  }
+  if index < sent.size - 1 { appears_in_stream(sent[..sent.size - 1], index) }
 }
 
 // Whether an end has taken one of the four steps, or none.
@@ -158,14 +111,6 @@ spec fn is_next(next: End, end: End, other: End) -> Bool {
 proof fn step_keeps_step(end: End, other: End, next: End) {
   require are_in_step(end, other) and is_next(next, end, other)
   claim are_in_step(next, other)
-
-  if next.mail.sent.last() is some(message) and message.size <= max_message_size {
-    queuing_keeps_step(end, other, message)
-  }
-
-  if next.packets.last() is some(packet) and end.mail.could_send(packet) {
-    writing_keeps_step(end, other, packet)
-  }
 
   if other.packets.first_where(each => next.mail.has_accepted(end.mail, each)) is some(packet) {
     accepting_keeps_step(end, other, packet, next.mail)

@@ -101,7 +101,6 @@ pub fn delivers_the_rest(
   loop {
     decreases outbox.backlog()
     invariant outbox.sent == sent and is_reading(inbox, sent, read_before)
-    invariant outbox.receipt().read <= inbox.receipt().read
     invariant every cell in 0..stream_of(sent).size / 64 {
       inbox.has(cell) or outbox.is_unsent(cell)
     }
@@ -115,6 +114,8 @@ pub fn delivers_the_rest(
   spec var read: List<List<u8>> = read_before
   loop {
     decreases sent.size - read.size
+
+    // Every cell has arrived, so each message is ready in its turn.
     invariant is_reading(inbox, sent, read)
     invariant every cell in 0..stream_of(sent).size / 64 { inbox.has(cell) }
 

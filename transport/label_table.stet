@@ -43,11 +43,7 @@ pub fn LabelTable.new(room: Room) -> LabelTable {
   }
 
   var size = 2
-  while size < 2 * room {
-    invariant is_table_size(size)
-
-    size *= 2
-  }
+  while size < 2 * room { size *= 2 }
 
   LabelTable { entries: List.filled(size, empty), count: 0 }
 }
@@ -97,7 +93,6 @@ pub fn LabelTable.remove(edit self, label: u64, slot: Slot) {
   var at = home(entry, size)
   while @entries[at] != entry {
     decreases steps(at, target, size)
-    invariant at < size
 
     at = after(at, size)
   }
@@ -127,18 +122,18 @@ fn close_gap(edit entries: [u64], start: Size) {
     invariant gap < size and at < size and entries[free] == empty and entries[gap] != empty
     invariant 0 < steps(gap, at, size) <= steps(gap, free, size)
     invariant has_no_gaps(entries)
-    invariant every i in 0..size {
-      if 0 < steps(gap, i, size) < steps(gap, at, size) {
-        steps(home(entries[i], size), i, size) < steps(gap, i, size)
-      }
-    }
 
+    // The gap still holds a stale entry. Apart from that, only the first one has been removed.
     invariant every entry: u64 {
       entries.count_of(entry) - Int(entry == entries[gap])
         == (old entries).count_of(entry) - Int(entry == (old entries)[start])
     }
 
-    invariant every entry in entries { (old entries).has(entry) }
+    invariant every i in 0..size {
+      if 0 < steps(gap, i, size) < steps(gap, at, size) {
+        steps(home(entries[i], size), i, size) < steps(gap, i, size)
+      }
+    }
 
     if distance(home(entries[at], size), at, size) >= distance(gap, at, size) {
       entries[gap] = entries[at]

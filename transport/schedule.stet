@@ -124,8 +124,6 @@ pub fn Schedule.first_due(edit self, now: MonotonicTime) -> Slot? {
 
   while @heap_size > 0 and @heap[0].time <= now {
     decreases @heap_size
-    invariant @slots() == (old self).slots()
-    invariant (old self).is_ringing(now) or @waiting == old @waiting
     invariant every each in 0..@slots() { @is_due(each, now) == (old self).is_due(each, now) }
     invariant every each in 0..@slots() {
       @alarm(each) == (old self).alarm(each)
@@ -168,7 +166,6 @@ pub fn Schedule.dismiss_first(edit self) {
       and @alarm(each) == (old self).alarm(each)
   }
 
-  prove @queue[@queue_start] == @waiting[0]
   @bookings[@queue[@queue_start]].is_queued = false
   @queue_start = queue_index(@queue_start, 1, @queue.size)
   @queue_size -= 1
@@ -189,7 +186,6 @@ pub fn Schedule.deadline(self) -> MonotonicTime? {
 
   if @queue_size > 0 { return MonotonicTime.distant_past() }
   proof root_is_earliest(@heap, @heap_size)
-  prove @heap_size == 0 or @alarm(@heap[0].slot) == @heap[0].time
   if @heap_size > 0 { @heap[0].time } else { none }
 }
 
@@ -209,10 +205,10 @@ fn sift_up(edit heap: [Alarm], size: Size, edit bookings: [Booking], start: Size
 
   var index = start
   while index > 0 and alarm.time < heap[(index - 1) / 2].time {
+    // The heap is in order but for a gap at index, where the alarm may go.
     invariant has_gap(heap, size, bookings, index, alarm.slot)
     invariant is_heap_around(heap, size, index)
       and is_before_children(heap, size, index, alarm.time)
-    invariant keeps_others(heap, bookings, old heap, old bookings, alarm.slot)
 
     place(edit heap, edit bookings, index, heap[(index - 1) / 2])
     index = (index - 1) / 2
@@ -230,10 +226,10 @@ fn sift_down(edit heap: [Alarm], size: Size, edit bookings: [Booking], alarm: Al
 
   var index = 0
   while 2 * index + 1 < size {
+    // The heap is in order but for a gap at index, where the alarm may go.
     invariant has_gap(heap, size, bookings, index, alarm.slot)
     invariant is_heap_around(heap, size, index)
     invariant index == 0 or heap[(index - 1) / 2].time <= alarm.time
-    invariant keeps_others(heap, bookings, old heap, old bookings, alarm.slot)
 
     var child = 2 * index + 1
     if child + 1 < size { child += Int(heap[child + 1].time < heap[child].time) }

@@ -402,7 +402,6 @@ fn Record.insert_labels(self, edit labels: LabelTable, slot: Slot) {
   for number in @first_label..@first_label + window_size {
     invariant has_labels(labels, slot, @session.keys(), @first_label, number)
     invariant keeps_other_slots(labels, old labels, slot)
-    invariant labels.count == (old labels).count + number - @first_label
 
     labels.insert(@session.label(number), slot)
   }
@@ -415,8 +414,6 @@ fn Record.remove_labels(self, edit labels: LabelTable, slot: Slot) {
 
   for number in @first_label..@first_label + window_size {
     invariant has_labels(labels, slot, @session.keys(), number, @first_label + window_size)
-    invariant keeps_other_slots(labels, old labels, slot)
-    invariant labels.count == (old labels).count - (number - @first_label)
 
     proof counts_first_label(@session.keys(), number, @first_label + window_size)
     prove labels.copies(half_of(@session.keys(), number), slot) > 0

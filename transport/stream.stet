@@ -181,6 +181,7 @@ pub fn Inbox.store(edit self, first: Counter, cells: [u8]) -> Bool {
 
   held_before = @held
   for i in 0..cells.size / cell_size {
+    // The first i cells have been stored.
     invariant @has_stored(old self, first, cells[..i * cell_size])
 
     bit = first + i - @start

@@ -97,7 +97,6 @@ pub fn seal(
   spec datagram = out[..size]
   prove datagram[at + empty_packet_size..] == cells
   prove datagram.load_le64(at) == tag
-  prove if sender is :phone(label) { label_of(datagram) == label }
   prove every k in 0..header_words {
     datagram.load_le64(at + tag_size + k * 8) == words[k] ^ masks[k]
   }

@@ -57,15 +57,6 @@ proof fn counts_first_label(keys: SessionKeys, start: Int, end: Int) {
   }
 }
 
-proof fn counts_label(keys: SessionKeys, start: Int, end: Int, number: Int) {
-  require start <= number < end
-  decreases number - start
-  claim count_labels(keys, half_of(keys, number), start, end) > 0
-
-  counts_first_label(keys, start, end)
-  if start < number { counts_label(keys, start + 1, end, number) }
-}
-
 proof fn finds_expected(
   labels: LabelTable,
   slot: Slot,
@@ -81,9 +72,5 @@ proof fn finds_expected(
   (keys, start) = (record.session.keys(), record.first_label)
   prove every number in start..start + window_size {
     count_labels(keys, half_of(keys, number), start, start + window_size) > 0
-  } by {
-    counts_label(keys, start, start + window_size, number)
   }
-
-  prove any number in start..start + window_size { half_of(keys, number) == u32.wrap(label) }
 }

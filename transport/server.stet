@@ -84,6 +84,10 @@ pub unique type Server {
       }
     }
   }
+  // The server closes no session by itself.
+  claim every pub method except [close] {
+    every id: SessionId { (old self).session(id) is none or @session(id) is not none }
+  }
   // Only a datagram can give a session an address, a token, credit or an estimate.
   claim every pub method except [receive] {
     every id: SessionId {
@@ -189,6 +193,8 @@ pub fn Server.close(edit self, id: SessionId) fails SessionClosed {
   claim never allocates
   claim never panics
   claim terminates
+  claim fails == ((old self).session(id) is none)
+  claim @session(id) is none and @keeps_others(old self, id)
 
   record = @record(id) else fail SessionClosed {}
   record.remove_labels(edit @labels, id.slot)
@@ -288,6 +294,7 @@ pub fn Server.poll(edit self, now: MonotonicTime, edit out: [u8; max_datagram_si
 
   loop {
     decreases (Int(@schedule.is_ringing(now)), @schedule.waiting().size)
+    invariant every id: SessionId { (old self).session(id) is none or @session(id) is not none }
     invariant every address: Endpoint { @credit_of(address) <= (old self).credit_of(address) }
     invariant every id: SessionId {
       if @session(id) is some(session) {
@@ -366,7 +373,11 @@ pub fn Server.read(edit self, id: SessionId, edit out: [u8; max_message_size]) -
 }
 
 // Returns none if the session has been closed.
-pub fn Server.status(self, id: SessionId) -> Status? { (try @record(id)).session.status() }
+pub fn Server.status(self, id: SessionId) -> Status? {
+  claim result == @session(id)?.status()
+
+  (try @record(id)).session.status()
+}
 
 // Returns the sessions that haven't been heard from since this time, or ever. The server closes
 // none by itself. This looks at every record, so call it now and then.

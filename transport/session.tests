@@ -238,7 +238,7 @@ test "a trip that took an attacker's shortcut isn't part of the phone's estimate
   expect pair.phone.status().active?.timing?.round_trip == 300ms
 }
 
-test "an answer from an earlier visit to an address neither validates the phone's path nor is timed" {
+test "an answer from an earlier visit neither validates the phone's path nor is timed" {
   var pair = connected_pair(20ms)
   pair.phone.send("fix")
   _ = pair.to_server(pair.from_phone())

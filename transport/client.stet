@@ -27,6 +27,7 @@ pub unique type Client {
   channel: Channel = Channel(),
 }
   claim every pub method { @keys == old @keys }
+  claim every pub method except [receive] { old @is_validated or not @is_validated }
   claim every pub method except [send, read, receive] { @mail() == (old self).mail() }
   claim every pub method { @channel.next_number >= (old @channel).next_number }
   claim every pub method except [receive] { are_unmeasured(@paths(), (old self).paths()) }
@@ -46,7 +47,7 @@ spec fn Client.paths(self) -> [Path?; 3] {
 // Starts a session with the key from Server.open, on the network where the phone has this address.
 // A key is good for one Client only.
 pub fn Client.new(key: Key, local: Endpoint) -> Client {
-  claim result.mail().is_new() and result.keys == SessionKeys(key)
+  claim result.mail().is_new() and result.keys == SessionKeys(key) and not result.is_validated
 
   var client = Client { keys: SessionKeys(key), path: Path(local, 0, []) }
   client.channel.start_pinging()

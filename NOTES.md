@@ -13,6 +13,8 @@ None.
 7. A session's memory is fixed, whatever the network or the phone does.
 8. The app can always tell whose session a datagram belongs to, and never takes one courier for another. Two ids from one server are equal exactly when they name the same session.
 9. The app can't make up an id, or alter one. It only has those that the server gave it.
+10. A token goes only to the address that it challenges, and a phone can't work one out from its key.
+11. No datagram can make `receive` panic or hang, even one from a phone that has a real key.
 
 ## Other rules
 - An authentic message is accepted from any address. Validation only limits where messages are sent.
@@ -28,3 +30,4 @@ None.
 - The server closes no session by itself. Closing one drops its messages, and the phone isn't told.
 - Sessions are only in memory, and don't survive a restart of either end.
 - A datagram is at most 1,200 bytes. A message takes its size plus two bytes, rounded up to a multiple of 64, so at most 64 messages can be unread in each direction.
+- A session's counters don't wrap. After 2^48 packets or cells in one direction, the call that needs another panics.

@@ -79,27 +79,40 @@ A session's record takes about 9 KB, so a server for 50,000 takes about 440 MB w
     stet build bench/main.stet -o tmp/bench && tmp/bench   # the times above
 
 ## What's proved
-These hold for one session's record on the server, whatever bytes arrive and in whatever order:
-- An address is never sent more than three times the bytes that came from it, apart from while it's the validated one (proved.stet).
-- An address becomes the validated one only by echoing the token that the session holds for it. Any other address is sent only 64-byte packets, which have no room for a message.
-- Once a packet has arrived, neither a repeat of it nor one with a lower number can move the session or start a challenge (proved.stet).
+The laws in proved.stet and laws/ drive a real `Server`, with any number of sessions, through any list of calls, with any bytes in its datagrams.
 
-These hold for the ids of one server:
-- Each ticket's id differs from every earlier ticket's. It names the session that has the ticket's key, and never comes to name another, even once that one is closed.
-- An accepted datagram's id names an open session, and the datagram passes the check of that session's key.
+**Addresses**
+- An address is never sent more than three times the bytes that came from it, apart from while some session has it as its validated one. Each session also keeps to that by itself.
+- An address becomes a session's validated one only by echoing the token that the session holds for it. Until then that session sends it only 64-byte challenges, with no part of a message.
+- A token goes only to the address that it challenges. Each new candidate's token comes from a packet number that the session hasn't used for one before.
+- Once a packet has been accepted, neither a repeat of it nor one with a lower number can move the session or start a challenge. The phone numbers its packets in the order that it sends them.
+- The phone sends no part of a message on a path until the server has answered there.
 
-And also:
-- A path's timing estimate changes only for a packet that arrives on that path, and says that it answers one sent there.
-- The phone sends only packets with no room for a message while its path isn't validated.
-- A datagram that's rejected changes nothing at either end, and parsing one never panics.
-- Opening, closing, moving, sending, reading, receiving and polling never allocate.
+**Messages**
+- In each direction between a `Client` and its `Server`, the messages that have been read are the first ones that were sent: whole, once and in order. That holds through any moves, loss, repeats, delays and noise. It stops holding if a datagram passes the check of a session's key although that session's other end never wrote it.
+- No message is lost while its session is open. If one resend of what's unacknowledged gets through, every remaining message can be read. Validating a path queues that resend, at either end. That timeouts keep resending until it gets through is only tested.
+
+**Timing**
+- At both ends, the estimate of an active, candidate or previous path is one that the same address had before, or is updated by a packet that arrives on that path and says that it answers one sent there.
+- Only the newest packet so far is timed. A timeout is at most 8 s.
+
+**Finding and waking sessions**
+- An authentic datagram is accepted if it has one of the eight labels that its session is listening for. It changes only the session whose id is returned, and passes the check of that session's key.
+- The server's `deadline` is no later than any session's, and a session has nothing to send before its own. When `poll` returns none, no session has anything due, and the next deadline is in the future.
+- Each ticket's id differs from every earlier ticket's from that server. It names the session that has the ticket's key, and never comes to name another, even once that one is closed.
+- `open` fails only when the server is full, only `close` ends a session, and `silent_since` lists exactly the open sessions that haven't been heard from since that time.
+
+**Bad input**
+- `receive` never panics, at either end, and a datagram that's rejected changes nothing.
+- Every index and sum in the package is in range. The only panic that can be reached is a counter running out, which is checked at run time. That takes 2^48 packets or cells in one session, or 2^64 sessions.
+- Opening, closing, moving, sending, reading, receiving and polling always end, and never allocate.
 
 ## What's only tested
-- That messages arrive whole, once and in order. The rings are compared with a plain list, under loss, repeats and reordering.
-- That the server finds the record for each authentic datagram, and wakes each record on time. The label table and the schedule are compared with plain lists.
-- That forged and damaged datagrams are rejected, that each new address gets a new token, that labels rotate, and that timing estimates have the right values.
-- That each session gets its own key, and that `silent_since` lists the right ids.
+- That messages do get through in the end: that timeouts fire and back off, that a move completes, that receipts make room, and that `send` accepts a message when there's room.
+- That the phone's label is always one that the server is listening for, and that labels rotate.
+- That forged and damaged datagrams are rejected, that each session gets its own key, and that a phone can't work out a token from a key. The hashes are compared with values from a separate SipHash.
+- That timing estimates have the right values, that a reply from an earlier visit to an address isn't timed, and the times of the keepalive and of the 60 s of silence.
 - That an app can compare ids and use them as keys, but can't make one up or alter it. test/as_a_user.sh adds the package to an empty project, and checks that and the example above from there.
 - The whole of it together. fleet/ runs couriers through moves, dead zones, spoofing and long delays, and checks the traffic from outside. test/fifty_thousand.stet does that with 50,000.
 
-That tokens, tags and labels can't be guessed is assumed of SipHash. Indexes and counters outside the parser are checked at run time where they aren't proved.
+That tokens, tags and labels can't be guessed, and don't collide, is assumed of SipHash.

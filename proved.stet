@@ -1,5 +1,6 @@
 // Laws about a whole session's life, which are here only for their proofs. Each is a function that
-// drives the real record through any list of events, with any bytes in its datagrams.
+// drives the real code through any list of events, with any bytes in its datagrams. Those in this
+// file are about one session's record, and those in laws/ are about a whole Server and a Client.
 import addr { Endpoint }
 
 import ./transport/client { Client, keys_of, mail_of }

@@ -216,6 +216,31 @@ test "the server stops sending to a silent address, and validates it again later
   expect pair.phone_reads() == ["order 7"] and pair.session.status().previous is none
 }
 
+test "an address that the phone has left is given up, though the phone is heard elsewhere" {
+  var pair = connected_pair(0s), order_times = List<Int>(), last_sent = 0s
+  pair.session.send("order 7")
+
+  // The phone's pings get through from its new network, but nothing gets back.
+  pair.move_to(cellular)
+  while pair.elapsed < 10m {
+    _ = pair.to_server(pair.from_phone())
+    for datagram in pair.from_server().filter(each => each.address == store) {
+      if datagram.shows("order 7") { order_times.push(pair.elapsed.ms()) }
+      last_sent = pair.elapsed
+    }
+
+    pair.elapsed = (try earliest(pair.session.deadline(), pair.phone.deadline())) - at(0s)
+  }
+
+  expect last_sent < 60s and pair.session.status().active is none
+  doubling: List<Int> = [0, 25, 75, 175, 375, 775, 1575, 3175, 6375, 12_775]
+  expect order_times == doubling + [20_775, 28_775, 36_775, 44_775, 52_775]
+
+  pair.elapsed += 8s
+  pair.settle()
+  expect pair.phone_reads() == ["order 7"]
+}
+
 test "replays don't keep a silent address in use" {
   var pair = connected_pair(0s)
   pair.phone.send("fix")

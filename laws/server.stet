@@ -75,6 +75,38 @@ pub fn trusts_only_echoes(
   proof_only(is_kept)
 }
 
+// An address that has been silent for a minute is sent nothing at all, even if it was validated,
+// and whatever arrives from other addresses.
+pub fn leaves_silence_alone(
+  address: Endpoint,
+  capacity: Capacity,
+  secret: Key,
+  calls: [Call],
+) -> ProofOnly<Bool> {
+  claim result
+
+  var server = Server(capacity, secret)
+  spec var welcome_until = MonotonicTime.distant_past()
+  spec var is_kept = true
+  for call in calls {
+    invariant is_kept and every id: SessionId {
+      if session_in(server, id)?.heard_from(address) is some(time) { time + 60s <= welcome_until }
+    }
+
+    spec welcome_until = if call is :receive(source, _, now) and source == address {
+      max(welcome_until, now + 60s)
+    } else {
+      welcome_until
+    }
+
+    :wrote(output) = make_call(edit server, call) else continue
+    spec is_kept =
+      is_kept and (output.address != address or (call is :poll(now) and now < welcome_until))
+  }
+
+  proof_only(is_kept)
+}
+
 // Once the server has accepted a packet, neither a repeat of it nor one with a lower number can
 // move that session or start a challenge, from any address and after any calls.
 pub fn is_never_dragged_back(

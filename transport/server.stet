@@ -88,12 +88,12 @@ pub unique type Server {
   claim every pub method except [close] {
     every id: SessionId { (old self).session(id) is none or @session(id) is not none }
   }
-  // Only a datagram can give a session an address, a token, credit or an estimate.
+  // Only a datagram can give a session an address, a token, credit, an estimate or a sign of life.
   claim every pub method except [receive] {
     every id: SessionId {
       if @session(id) is some(session) {
         if (old self).session(id) is some(before) {
-          session.paths.has_gained_nothing(before.paths)
+          session.paths.has_gained_nothing(before.paths) and session.has_heard_nothing(before)
         } else {
           session.paths.all() == [none, none, none]
         }
@@ -280,6 +280,7 @@ pub fn Server.poll(edit self, now: MonotonicTime, edit out: [u8; max_datagram_si
     any id: SessionId {
       @session(id) is some(session)
         and session.may_send(address, out[..size])
+        and (session.heard_from(address) is some(time) and now < time + 60s)
         and (session.paths.active_address() == address
           or @credit_of(address) + size <= (old self).credit_of(address))
     }
@@ -300,6 +301,7 @@ pub fn Server.poll(edit self, now: MonotonicTime, edit out: [u8; max_datagram_si
       if @session(id) is some(session) {
         (old self).session(id) is some(before)
           and session.paths.has_gained_nothing(before.paths)
+          and session.has_heard_nothing(before)
           and session.mail() == before.mail()
       }
     }

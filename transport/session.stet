@@ -21,10 +21,12 @@ pub type Session {
   pub readonly paths: Paths,
   channel: Channel,
 }
+  claim @channel.last_heard() is not none or (@paths.active is none and @paths.candidate is none)
   claim every pub method except [send, read, receive] { @mail() == (old self).mail() }
   claim every pub method { @keys == old @keys }
   claim every pub method except [receive] { @highest_label == old @highest_label }
   claim every pub method except [receive] { @paths.has_gained_nothing(old @paths) }
+  claim every pub method except [receive] { @has_heard_nothing(old self) }
 
 // The phone shares the key, but not the secret.
 pub fn Session.new(key: Key, secret: Key) -> Session {
@@ -36,6 +38,21 @@ pub fn Session.new(key: Key, secret: Key) -> Session {
 pub spec fn Session.mail(self) -> Mail { @channel.mail() }
 
 pub spec fn Session.keys(self) -> SessionKeys { @keys }
+
+// Returns when an address that the session may send to was last heard from.
+pub spec fn Session.heard_from(self, address: Endpoint) -> MonotonicTime? {
+  if address == @paths.active_address() or address == @paths.candidate?.path.address {
+    @channel.last_heard()
+  } else {
+    none
+  }
+}
+
+pub spec fn Session.has_heard_nothing(self, before: Session) -> Bool {
+  every address: Endpoint {
+    @heard_from(address) is none or @heard_from(address) == before.heard_from(address)
+  }
+}
 
 // Whether a datagram is authentic, and has one of the labels that the server listens for.
 pub spec fn Session.expects(self, datagram: [u8]) -> Bool {
@@ -99,6 +116,13 @@ pub fn Session.receive(edit self, source: Endpoint, datagram: [u8], now: Monoton
       <= (old @paths).credit_of(address) + if address == source { 3 * datagram.size } else { 0 }
   }
 
+  // Only the sender counts as having been heard from.
+  claim every address: Endpoint {
+    if @heard_from(address) is some(time) {
+      time == (old self).heard_from(address) or (address == source and time == now)
+    }
+  }
+
   // An address becomes active only by echoing the token that it was challenged with.
   claim if @paths.active_address() is some(address) and address != (old @paths).active_address() {
     address == source
@@ -150,6 +174,11 @@ pub fn Session.poll(edit self, now: MonotonicTime, edit out: [u8; max_datagram_s
   claim if result is none and @deadline() is some(time) { time > now }
 
   claim if result is some(outgoing) { @may_send(outgoing.address, out[..outgoing.size]) }
+
+  // Nothing goes to an address that has been silent for a minute.
+  claim if result is some(outgoing) {
+    @heard_from(outgoing.address) is some(time) and now < time + 60s
+  }
 
   // Any address but the validated one has paid for what it's sent.
   claim if result is some(Outgoing { address, size }) and address != @paths.active_address() {

@@ -241,6 +241,40 @@ test "an address that the phone has left is given up, though the phone is heard 
   expect pair.phone_reads() == ["order 7"]
 }
 
+// After this long, the phone sends a ping that reaches the server from somewhere but the store.
+data Detour { after_ms: u16, is_from_cellular: Bool }
+
+// Returns the times at which the server sends an order to the store, where nobody answers.
+fn order_times_in_store(detours: [Detour]) -> List<Duration> {
+  var pair = connected_pair(0s), times = List<Duration>()
+  pair.session.send("order 7")
+  for detour in detours {
+    times.append(pair.resend_until(pair.elapsed + Int(detour.after_ms) * 1ms))
+    pair.move_to(if detour.is_from_cellular { cellular } else { stranger })
+    expect pair.to_server(pair.from_phone()) == [:unvalidated]
+  }
+
+  times + pair.resend_until(pair.elapsed + 5m)
+}
+
+// Polls the server at each deadline, and returns the times at which it sent an order.
+fn Pair.resend_until(edit self, end: Duration) -> List<Duration> {
+  var times = List<Duration>()
+  while @session.deadline() is some(deadline) and deadline <= at(end) {
+    @elapsed = max(deadline - at(0s), @elapsed)
+    for datagram in @from_server() {
+      if datagram.shows("order") { times.push(@elapsed) }
+    }
+  }
+
+  @elapsed = end
+  times
+}
+
+test "what's heard from other addresses doesn't add to a path's resends" (detours: List<Detour>) {
+  expect order_times_in_store(detours) == order_times_in_store([])
+}
+
 test "replays don't keep a silent address in use" {
   var pair = connected_pair(0s)
   pair.phone.send("fix")

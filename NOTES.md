@@ -4,7 +4,7 @@
 None.
 
 ## Rules that must always hold
-1. Nobody can use the server to flood a stranger. An address that isn't validated is never sent more than three times the bytes that came from it.
+1. Nobody can use the server to flood a stranger. An address that isn't validated is never sent more than three times the bytes that came from it, and one that has been silent for 60 s is sent nothing.
 2. A courier's messages never go to an address that hasn't echoed its token.
 3. A delayed or replayed packet never drags a session back to an old path.
 4. Every message arrives whole, once and in order, however often the phone moves.
@@ -21,12 +21,12 @@ None.
 - An app can compare any two values of a type that the package gives it, apart from a Server or a Client. A path from a later visit to an address differs from the earlier one, even with the same estimate.
 - The amplification limit counts UDP payloads, and only those of authentic packets that are the newest so far. A replay earns nothing.
 - A new address is challenged even if the session has used it before. It starts from its old timing estimate if it's the one that was last left.
-- The server keeps using the old path until the new one is validated.
+- The server keeps using the old path until the new one is validated, or the old one has been silent for 60 s.
 - A straggler's messages are accepted, but it isn't timed. One that's more than three labels old is rejected, and its messages are sent again.
 - The label changes at each `move_to`, and every 64 packets. After four moves that the server hasn't acknowledged, the phone reuses its label, so an observer could link those addresses.
 - The phone can't see a change at a NAT, so it keeps its label and its estimate through one. The server treats it as a move.
-- A timeout starts at 500 ms on a path that hasn't been measured, doubles each time, and is at most 8 s. The phone never gives up.
-- A phone that has heard nothing for 15 s pings. The server stops sending to a phone that has been silent for 60 s, keeps its messages, and validates it again when it's heard.
+- A timeout starts at 500 ms on a path that hasn't been measured, doubles each time, and is at most 8 s. It goes back to its shortest when the other end is heard on that same path, unless the messages are only waiting to be read. The phone never gives up.
+- A phone that has heard nothing for 15 s pings. The server stops sending to an address that has been silent for 60 s, even if the phone is heard from another. It keeps the messages until an address is validated again. A second copy of a packet from the same address doesn't end a silence.
 - The server closes no session by itself. Closing one drops its messages, and the phone isn't told.
 - Sessions are only in memory, and don't survive a restart of either end.
 - A datagram is at most 1,200 bytes. A message takes its size plus two bytes, rounded up to a multiple of 64, so at most 64 messages can be unread in each direction.

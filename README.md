@@ -83,6 +83,7 @@ The laws in proved.stet and laws/ drive a real `Server`, with any number of sess
 
 **Addresses**
 - An address is never sent more than three times the bytes that came from it, apart from while some session has it as its validated one. Each session also keeps to that by itself.
+- An address that nothing has come from for 60 s is sent nothing at all, even if it was validated.
 - An address becomes a session's validated one only by echoing the token that the session holds for it. Until then that session sends it only 64-byte challenges, with no part of a message.
 - A token goes only to the address that it challenges. Each new candidate's token comes from a packet number that the session hasn't used for one before.
 - Once a packet has been accepted, neither a repeat of it nor one with a lower number can move the session or start a challenge. The phone numbers its packets in the order that it sends them.
@@ -111,7 +112,7 @@ The laws in proved.stet and laws/ drive a real `Server`, with any number of sess
 - That messages do get through in the end: that timeouts fire and back off, that a move completes, that receipts make room, and that `send` accepts a message when there's room.
 - That the phone's label is always one that the server is listening for, and that labels rotate.
 - That forged and damaged datagrams are rejected, that each session gets its own key, and that a phone can't work out a token from a key. The hashes are compared with values from a separate SipHash.
-- That timing estimates have the right values, that a reply from an earlier visit to an address isn't timed, and the times of the keepalive and of the 60 s of silence.
+- That timing estimates have the right values, that a reply from an earlier visit to an address isn't timed, the time of the keepalive, that an address isn't given up before its 60 s, and that replays don't keep one in use.
 - That an app can compare ids and use them as keys, but can't make one up or alter it. test/as_a_user.sh adds the package to an empty project, and checks that and the example above from there.
 - The whole of it together. fleet/ runs couriers through moves, dead zones, spoofing and long delays, and checks the traffic from outside. test/fifty_thousand.stet does that with 50,000.
 

@@ -80,8 +80,11 @@ pub fn Channel.hear(edit self, via: Endpoint, header: Header, now: MonotonicTime
   Header { path_id, stamp, wants_reply, .. } = header
   @heard = Heard { via, path_id, stamp, time: now, wants_reply }
   if wants_reply { @owes_reply = true }
+}
 
-  // The other end can be reached again. But if it's only slow to read, keep backing off.
+// Says that the other end has been heard on the path in use, so it may be in reach there again.
+pub fn Channel.end_backoff(edit self) {
+  // If it's only slow to read, keep backing off.
   if not @outbox.has_all_arrived() { @timeouts = 0 }
 }
 

@@ -6,6 +6,7 @@ fn any_path() -> Path { Path(store, 0, []) }
 fn Channel.deliver(edit self, edit receiver: Channel, now: MonotonicTime) -> Header? {
   Draft { header, run } = try @next_packet(any_path(), true, now)
   receiver.hear(store, header, now)
+  receiver.end_backoff()
   receiver.accept(Packet { header, cells: @cells(run) }, now)
   header
 }

@@ -122,6 +122,7 @@ pub fn Client.receive(edit self, local: Endpoint, datagram: [u8], now: Monotonic
 
   @newest = header.number
   @channel.hear(local, header, now)
+  @channel.end_backoff()
   @path.measure(local, header, now)
   is_answer = @path.is_answered_by(local, header)
 

@@ -143,8 +143,15 @@ pub fn Paths.take_challenge(edit self, now: MonotonicTime) -> Candidate? {
 pub fn Paths.lapse(edit self) {
   claim @active is none and @candidate is none and @newest == old @newest
 
-  if @active is not none { @previous = @active.take() }
+  @give_up_active()
   @candidate = none
+}
+
+// Stops using the active address. A validation that's under way carries on.
+pub fn Paths.give_up_active(edit self) {
+  claim @active is none and @candidate == old @candidate and @newest == old @newest
+
+  if @active is not none { @previous = @active.take() }
 }
 
 pub fn Paths.active_address(self) -> Endpoint? { @active?.address }

@@ -310,6 +310,7 @@ pub fn Server.poll(edit self, now: MonotonicTime, edit out: [u8; max_datagram_si
     if edit @records[slot] is some(record) {
       if record.session.poll(now, edit out) is some(outgoing) {
         spec id = SessionId { slot, serial: record.serial }
+        prove outgoing.size <= max_datagram_size
         prove @session(id) is some(session)
           and session.may_send(outgoing.address, out[..outgoing.size])
         return outgoing

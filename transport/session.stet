@@ -12,15 +12,20 @@ import ./rotation { lookahead, window_size, window_start }
 import ./stream { SendError, max_message_size }
 import ./wire { Counter, Header, Packet, max_datagram_size }
 
-// A phone that's been silent this long has probably lost its address, and someone else may have it.
+// The phone has probably lost an address that's been silent this long. Someone else may have it.
 const max_silence = 60s
+
+// The newest packet that has come from the active address.
+type Sighting { number: Int = -1, time: MonotonicTime = MonotonicTime.distant_past() }
 
 pub type Session {
   keys: SessionKeys,
   pub readonly highest_label: Counter = 0,
   pub readonly paths: Paths,
+  sighting: Sighting = Sighting {},
   channel: Channel,
 }
+  claim @sighting.number <= @paths.newest
   claim @channel.last_heard() is not none or (@paths.active is none and @paths.candidate is none)
   claim every pub method except [send, read, receive] { @mail() == (old self).mail() }
   claim every pub method { @keys == old @keys }
@@ -41,11 +46,8 @@ pub spec fn Session.keys(self) -> SessionKeys { @keys }
 
 // Returns when an address that the session may send to was last heard from.
 pub spec fn Session.heard_from(self, address: Endpoint) -> MonotonicTime? {
-  if address == @paths.active_address() or address == @paths.candidate?.path.address {
-    @channel.last_heard()
-  } else {
-    none
-  }
+  if address == @paths.active_address() { return @sighting.time }
+  if address == @paths.candidate?.path.address { @channel.last_heard() } else { none }
 }
 
 pub spec fn Session.has_heard_nothing(self, before: Session) -> Bool {
@@ -139,6 +141,8 @@ pub fn Session.receive(edit self, source: Endpoint, datagram: [u8], now: Monoton
   @highest_label = max(@highest_label, packet.header.label_number)
   @lapse_if_silent(now)
   route = @paths.hear(source, datagram.size, packet.header, now)
+  prove have_own_estimates(@paths.all(), (old @paths).all(), source, packet.header, now)
+  prove packet.header.number > (old @paths).newest or @paths.has_gained_nothing(old @paths)
   @channel.accept(packet, now)
   match route {
     :current | :unvalidated => @channel.hear(source, packet.header, now)
@@ -147,6 +151,12 @@ pub fn Session.receive(edit self, source: Endpoint, datagram: [u8], now: Monoton
       @channel.restart()
     }
     :late | :straggler => {}
+  }
+
+  // A packet counts even if a copy from elsewhere beat it, or a racer could cut the phone off.
+  if source == @paths.active_address() and packet.header.number > @sighting.number {
+    @sighting = Sighting { number: packet.header.number, time: now }
+    @channel.end_backoff()
   }
 
   route
@@ -212,13 +222,18 @@ pub fn Session.deadline(self) -> MonotonicTime? {
 
   challenge = @paths.challenge_time()
   path = @paths.active else return challenge
-  earliest(earliest(challenge, @lapse_time()), @channel.deadline(path, true))
+  silence = earliest(@lapse_time(), @sighting.time + max_silence)
+  earliest(earliest(challenge, silence), @channel.deadline(path, true))
 }
 
 fn Session.lapse_time(self) -> MonotonicTime? { (try @channel.last_heard()) + max_silence }
 
 fn Session.lapse_if_silent(edit self, now: MonotonicTime) {
-  if @lapse_time() is some(time) and time <= now { @paths.lapse() }
+  if @lapse_time() is some(time) and time <= now {
+    @paths.lapse()
+  } else if @sighting.time + max_silence <= now {
+    @paths.give_up_active()
+  }
 }
 
 pub fn Session.send(edit self, message: [u8]) fails SendError {

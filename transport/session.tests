@@ -275,6 +275,35 @@ test "what's heard from other addresses doesn't add to a path's resends" (detour
   expect order_times_in_store(detours) == order_times_in_store([])
 }
 
+test "either end resends at once when the other is heard again on the same path" {
+  var pair = connected_pair(0s)
+  pair.phone.send("fix")
+  pair.session.send("order 7")
+  while pair.elapsed < 30s {
+    _ = (pair.from_phone(), pair.from_server())
+    pair.elapsed += 100ms
+  }
+
+  // Both have backed off to 8 s, so neither would send anything for a while yet.
+  expect pair.from_phone().is_empty() and pair.from_server().is_empty()
+  if each(true, false) { pair.phone.send("again") } else { pair.session.send("again") }
+  pair.settle(0s)
+  expect pair.server_reads().first() == "fix" and pair.phone_reads().first() == "order 7"
+}
+
+test "a move that's under way outlasts the address that it leaves" {
+  var pair = connected_pair(0s)
+  pair.session.send("order 7")
+  pair.elapsed = 59s
+  pair.move_to(cellular)
+  _ = pair.to_server(pair.from_phone())
+  _ = pair.to_phone(pair.from_server().filter(each => each.address == cellular))
+  pair.elapsed = 61s
+  expect pair.to_server(pair.from_phone()) == [:validated]
+  _ = pair.to_phone(pair.from_server())
+  expect pair.phone_reads() == ["order 7"] and pair.session.status().previous?.address == store
+}
+
 test "replays don't keep a silent address in use" {
   var pair = connected_pair(0s)
   pair.phone.send("fix")
@@ -285,6 +314,21 @@ test "replays don't keep a silent address in use" {
   }
 
   expect pair.session.status().active is none and pair.from_server().is_empty()
+}
+
+test "replays don't keep an address in use while the phone is heard elsewhere" {
+  var pair = connected_pair(0s)
+  pair.phone.send("fix")
+  up = pair.from_phone()
+  _ = pair.to_server(up)
+  pair.move_to(cellular)
+  pair.elapsed = 50s
+  expect pair.to_server(pair.from_phone() + up) == [:unvalidated, :straggler]
+
+  _ = pair.resend_until(59s)
+  expect pair.session.status().active?.address == store and pair.session.deadline() == at(60s)
+  _ = pair.resend_until(60s)
+  expect pair.session.status().active is none
 }
 
 test "a trip that took an attacker's shortcut isn't part of the phone's estimate" {

@@ -27,7 +27,8 @@ fn main() {
   )
 }
 
-fn dispatch(edit server: Server, socket: Socket) {
+// Only a broken socket ends the loop. Nothing that one session does may stop the others.
+fn dispatch(edit server: Server, socket: Socket) fails NoAnswer {
   var out = [u8(0); max_datagram_size], message = [u8(0); max_message_size], orders = 0
   while not tasks.is_canceled() {
     while server.poll(Clock.monotonic(), edit out) is some(outgoing) {

@@ -40,10 +40,16 @@ fn dispatch(edit server: Server, socket: Socket) fails NoAnswer {
     // Anyone can send to this socket, so a rejected datagram mustn't end the loop.
     arrival = server.receive(source, datagram, Clock.monotonic()) catch _ { continue }
     if arrival.route == :validated { Console.print("dispatcher: validated a new path") }
-    while server.read(arrival.session, edit message) is some(size) {
+
+    // A session that's closed partway through has nothing more to read.
+    while (server.read(arrival.session, edit message) catch _ { none }) is some(size) {
       Console.print("dispatcher: heard \"{message[..size].utf8_lossy()}\"")
+      server.send(arrival.session, "order {orders + 1}") catch e {
+        Console.print("dispatcher: kept the order for another courier, since {e}")
+        continue
+      }
+
       orders += 1
-      server.send(arrival.session, "order {orders}")
     }
   }
 }

@@ -29,6 +29,22 @@ sed -n '/^```stet$/,/^```$/{/^```/!p;}' "$roam/README.md" > example.stet
 stet run example.stet > printed.txt
 printf '%s\n' 'order 7 is ready' 'Ravi: delivered 7' | diff - printed.txt
 
+# Its exchange carries an order to a quiet phone.
+cat > example.tests <<'END'
+test "an order reaches a phone that has nothing to send" {
+  var server = Server(1, [7; 16]), message = [u8(0); max_message_size]
+  ticket = server.open()
+  couriers: Map<SessionId, Text> = Map.of_pairs([(ticket.session, "Asha")])
+  var phone = Client(ticket.key, Endpoint { address: :v4(1), port: 4000 })
+  exchange(edit server, edit phone, couriers)
+
+  server.send(ticket.session, "order 7")
+  exchange(edit server, edit phone, couriers)
+  expect phone.read(edit message) == 7
+}
+END
+stet test example.tests
+
 # An app can't make up an id or alter one. Each attempt has to be refused with the given error.
 expect_refused() {
   printf '%s\n' 'import json' 'import you/roam { SessionId }' "pub fn forge$2" > misuse.stet

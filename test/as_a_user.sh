@@ -29,7 +29,7 @@ sed -n '/^```stet$/,/^```$/{/^```/!p;}' "$roam/README.md" > example.stet
 stet run example.stet > printed.txt
 printf '%s\n' 'order 7 is ready' 'Ravi: delivered 7' | diff - printed.txt
 
-# Its exchange carries an order to a quiet phone.
+# Its exchange carries whatever either end has to send.
 cat > example.tests <<'END'
 test "an order reaches a phone that has nothing to send" {
   var server = Server(1, [7; 16]), message = [u8(0); max_message_size]
@@ -41,6 +41,29 @@ test "an order reaches a phone that has nothing to send" {
   server.send(ticket.session, "order 7")
   exchange(edit server, edit phone, couriers)
   expect phone.read(edit message) == 7
+}
+
+type Action = order | report | move(port: u16) | phone_reads | exchange
+
+test "nothing is left to send after an exchange" (actions: List<Action>) {
+  var server = Server(1, [7; 16]), message = [u8(0); max_message_size]
+  var out = [u8(0); max_datagram_size]
+  ticket = server.open()
+  couriers: Map<SessionId, Text> = Map.of_pairs([(ticket.session, "Asha")])
+  var phone = Client(ticket.key, Endpoint { address: :v4(1), port: 4000 })
+  for action in actions {
+    match action {
+      :order => server.send(ticket.session, "order") catch _ {}
+      :report => phone.send("fix") catch _ {}
+      :move(port) => phone.move_to(Endpoint { address: :v4(1), port })
+      :phone_reads => _ = phone.read(edit message)
+      :exchange => {
+        exchange(edit server, edit phone, couriers)
+        now = Clock.monotonic()
+        expect server.poll(now, edit out) is none and phone.poll(now, edit out) is none
+      }
+    }
+  }
 }
 END
 stet test example.tests

@@ -16,16 +16,18 @@ import you/roam { Client, Server, SessionId, max_datagram_size, max_message_size
 fn exchange(edit server: Server, edit phone: Client, couriers: Map<SessionId, Text>) {
   var out = [u8(0); max_datagram_size], message = [u8(0); max_message_size]
   now = Clock.monotonic()
-  while phone.poll(now, edit out) is some(up) {
+  loop {
+    while server.poll(now, edit out) is some(down) {
+      _ = phone.receive(down.address, out[..down.size], now) catch _ { continue }
+    }
+
+    up = phone.poll(now, edit out) else return
+
     // Anyone can send a datagram, so a rejected one mustn't stop your loop.
     arrival = server.receive(up.address, out[..up.size], now) catch _ { continue }
     courier = couriers.get(arrival.session) else panic("every open session is in the table")
     while server.read(arrival.session, edit message) is some(size) {
       Console.print("{courier}: {message[..size].utf8_lossy()}")
-    }
-
-    while server.poll(now, edit out) is some(down) {
-      _ = phone.receive(down.address, out[..down.size], now) catch _ { continue }
     }
   }
 }

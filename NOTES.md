@@ -1,7 +1,11 @@
 # Notes
 
 ## Open questions
-None.
+1. **Should a second Client with the same key be refused?** An app that restarts and uses its saved key may connect, and then lose messages with no error. Its first message can be reported as read though it never was, and the server can read part of a message as a whole one. Today README.md forbids it and nothing checks. To refuse it, each Client would need a random number from the app, carried in its packets.
+2. **Should messages be encrypted?** Someone who outruns two of a phone's packets, and passes the challenge between them on to the phone, has their own address validated. They're sent the courier's orders, and can read them, until the phone validates its own again. Outrunning every second packet holds up a move. No message is lost. Encrypting would stop the reading, but not the delay.
+3. **Should a validated address be challenged again now and then?** A phone that has a real key, and can forge its source, can keep an address in use after leaving it. While 4 KiB of messages wait, that address is then sent about 60 times what the phone sends. The spec limits only unvalidated addresses. A new challenge every minute would end it, and cost every phone that much more traffic.
+4. **Is a network that gives the phone the same local address the same path?** Today it is, so the phone starts from the other network's estimate, and can't tell its stragglers apart. That happens at every move if the app passes 0.0.0.0 and one port. The alternative is for `move_to` to take a name for the network. The server isn't affected.
+5. **Should ids from different servers differ?** Today the first id of every server is the same, so one that's kept across a restart names another courier, and `send` accepts it. A number from the server's secret in each id would have it refused, for 8 bytes more.
 
 ## Rules that must always hold
 1. Nobody can use the server to flood a stranger. An address that isn't validated is never sent more than three times the bytes that came from it, and one that has been silent for 60 s is sent nothing.
@@ -23,7 +27,7 @@ None.
 - A new address is challenged even if the session has used it before. It starts from its old timing estimate if it's the one that was last left.
 - The server keeps using the old path until the new one is validated, or the old one has been silent for 60 s.
 - A straggler's messages are accepted, but it isn't timed. One that's more than three labels old is rejected, and its messages are sent again.
-- The label changes at each `move_to`, and every 64 packets. After four moves that the server hasn't acknowledged, the phone reuses its label, so an observer could link those addresses.
+- The label changes at each `move_to`, and after 64 packets if the server has acknowledged it. After four changes of either kind that the server hasn't acknowledged, the phone reuses its label, so an observer could link those addresses.
 - The phone can't see a change at a NAT, so it keeps its label and its estimate through one. The server treats it as a move.
 - A timeout starts at 500 ms on a path that hasn't been measured, doubles each time, and is at most 8 s. It goes back to its shortest when the other end is heard on that same path, unless the messages are only waiting to be read. The phone never gives up.
 - A phone that has heard nothing for 15 s pings. The server stops sending to an address that has been silent for 60 s, even if the phone is heard from another. It keeps the messages until an address is validated again. A second copy of a packet from the same address doesn't end a silence.

@@ -59,8 +59,8 @@ demo/main.stet has the same loop on real UDP sockets, with timers. Start from th
 
 | Server | Client | What it does |
 |-|-|-|
-| `open()`, `close(id)` | `Client(key, local)` | Starts or ends a session. A key is good for one Client. |
-| | `move_to(local)` | Says that the phone has joined another network. A change at a NAT needs no call. |
+| `open()`, `close(id)` | `Client(key, local)` | Starts or ends a session. |
+| | `move_to(local)` | Says that the phone has joined another network. Give its address there, and not 0.0.0.0, since that's how networks are told apart. A change at a NAT needs no call. |
 | `send(id, message)` | `send(message)` | Queues up to 4,094 bytes. It fails with `:full` while 4 KiB are unread, so try again after a datagram arrives. |
 | `read(id, edit out)` | `read(edit out)` | Takes the next message, if all of it has arrived. |
 | `receive(source, datagram, now)` | `receive(local, datagram, now)` | Takes in a datagram, and says whether it was `:current`, `:unvalidated`, `:validated`, `:late` or a `:straggler`. The server also gives its session's id. |
@@ -69,9 +69,11 @@ demo/main.stet has the same loop on real UDP sockets, with timers. Start from th
 | `status(id)` | `status()` | Gives the active, candidate and previous paths, each with its own round-trip time. |
 | `silent_since(time)` | | Lists sessions that you may want to close. |
 
+**A key is good for one Client.** If the app restarts, open a new session. Nothing refuses a second Client with the same key, and its messages can be lost or garbled with no error.
+
 A `SessionId` says whose session it is. You get one from a ticket, an accepted datagram or `silent_since`, and can't make one up or alter it. Ids can be compared, and be keys of a Map or members of a Set. Two from one server are equal exactly when they name the same session. A session keeps its id through every move and change of label, and no later session on that server gets an equal one. **Ids from different servers needn't differ,** even when one server replaces another after a restart. So keep a table for each server, and give an id only to the server that it came from.
 
-Packets are authenticated with a 64-bit SipHash tag, and their headers are masked. **Messages aren't encrypted,** and no cryptographer has reviewed the design. Someone who can see every packet from a phone, and always outrun it, can hold up a move.
+Packets are authenticated with a 64-bit SipHash tag, and their headers are masked. **Messages aren't encrypted,** and no cryptographer has reviewed the design. Someone who can see a phone's packets and outrun some of them can hold up a move. If they also pass a challenge on to the phone, they're sent its messages until it validates its own address again.
 
 ## Size and speed
 A session's record takes about 9 KB, so a server for 50,000 takes about 440 MB when it's made. Holding that many, on one core of a shared machine, it takes about 1.5 µs to read and acknowledge a message, and 4 µs to validate a move.
@@ -88,11 +90,13 @@ The laws in proved.stet and laws/ drive a real `Server`, with any number of sess
 - An address that nothing has come from for 60 s is sent nothing at all, even if it was validated.
 - An address becomes a session's validated one only by echoing the token that the session holds for it. Until then that session sends it only 64-byte challenges, with no part of a message.
 - A token goes only to the address that it challenges. Each new candidate's token comes from a packet number that the session hasn't used for one before.
-- Once a packet has been accepted, neither a repeat of it nor one with a lower number can move the session or start a challenge. The phone numbers its packets in the order that it sends them.
+- Once a packet has been accepted, neither a repeat of it nor one with a lower number can move the session or start a challenge. The phone numbers its packets in the order that it sends them. But if nothing later has arrived, a delayed echo still completes its move, even to an address that the phone has just left.
 - The phone sends no part of a message on a path until the server has answered there.
 
+These go by the source that a datagram claims. So a phone that forges an address that it once validated can keep it in use, with no limit on what it's sent.
+
 **Messages**
-- In each direction between a `Client` and its `Server`, the messages that have been read are the first ones that were sent: whole, once and in order. That holds through any moves, loss, repeats, delays and noise. It stops holding if a datagram passes the check of a session's key although that session's other end never wrote it.
+- In each direction between a `Client` and its `Server`, the messages that have been read are the first ones that were sent: whole, once and in order. That holds through any moves, loss, repeats, delays and noise. It stops holding if a datagram passes the check of a session's key although that session's other end never wrote it, as when a second Client has the key.
 - No message is lost while its session is open. If one resend of what's unacknowledged gets through, every remaining message can be read. Validating a path queues that resend, at either end. That timeouts keep resending until it gets through is only tested.
 
 **Timing**

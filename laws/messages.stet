@@ -114,9 +114,9 @@ pub fn delivers_the_rest(
   spec var read: List<List<u8>> = read_before
   loop {
     decreases sent.size - read.size
+    invariant is_reading(inbox, sent, read)
 
     // Every cell has arrived, so each message is ready in its turn.
-    invariant is_reading(inbox, sent, read)
     invariant every cell in 0..stream_of(sent).size / 64 { inbox.has(cell) }
 
     spec before = inbox

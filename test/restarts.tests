@@ -1,4 +1,8 @@
 // An app that restarts may make a second Client with the key that it saved.
+import addr { Endpoint }
+
+import roam
+
 import ../transport/helpers { at, cellular, store }
 import ./rig { Datagram, Phone, Rig }
 
@@ -95,4 +99,118 @@ test "a session belongs to the Client that's accepted first, whichever wrote fir
   rig.settle(edit b)
   expect b.client.status().active?.address == store and rig.status().active?.address == store
   expect rig.read == ["picked up 7"]
+}
+
+// A number picks one of the Clients so far, or one of the datagrams, which can arrive many times.
+type Step =
+  | start_app(is_in_store: Bool)
+  | report(who: u8, size: u8)
+  | order(size: u8)
+  | move(who: u8, is_to_store: Bool)
+  | phone_writes(who: u8)
+  | server_writes
+  | reach_server(which: u8)
+  | reach_phone(who: u8, which: u8)
+  | trip(who: u8)
+  | wait(seconds: u8)
+
+unique type App { phone: Phone, sent: List<Text> = [] }
+
+// Any number of Clients with one key. It knows only what their apps and the server's app can see.
+unique type Crowd {
+  rig: Rig,
+  apps: List<App> = [],
+  orders: List<Text> = [],
+  up: List<(Int, Datagram)> = [],  // Every datagram that a Client has written, and who wrote it.
+  owner: Int? = none,
+}
+
+fn Crowd.take_step(edit self, step: Step) {
+  match step {
+    :start_app(is_in_store) => @apps.push(App { phone: @rig.start_app(network(is_in_store)) })
+    :report(who, size) => {
+      edit app = @apps[who % @apps.size]
+      message = "{who} reports {app.sent.size}".pad_end(size, '.')
+      app.phone.client.send(message) catch :full { return }
+      app.sent.push(message)
+    }
+    :order(size) => {
+      message = "order {@orders.size}".pad_end(size, '.')
+      @rig.server.send(@rig.ticket.session, message) catch roam.SendError.full { return }
+      @orders.push(message)
+    }
+    :move(who, is_to_store) =>
+      @apps[who % @apps.size].phone.move_to(network(is_to_store), network(is_to_store))
+    :phone_writes(who) => @write(who % @apps.size)
+    :server_writes => _ = @rig.from_server()
+    :reach_server(which) => if not @up.is_empty() { @reach_server(which % @up.size) }
+    :reach_phone(who, which) => if not @rig.written.is_empty() {
+      @reach_phone(who % @apps.size, [@rig.written[which % @rig.written.size]])
+    }
+    :trip(who) => @trip(who % @apps.size)
+    :wait(seconds) => @rig.elapsed += Int(seconds) * 1s
+  }
+}
+
+fn network(is_store: Bool) -> Endpoint {
+  if is_store { store } else { cellular }
+}
+
+fn Crowd.write(edit self, who: Int) {
+  for datagram in @rig.from_phone(edit @apps[who].phone) { @up.push((who, datagram)) }
+}
+
+fn Crowd.reach_server(edit self, which: Int) {
+  (who, datagram) = @up[which]
+  before = (@rig.status(), @rig.server.deadline())
+  if @rig.to_server([datagram]).is_empty() {
+    expect (@rig.status(), @rig.server.deadline()) == before
+  } else if @owner is none {
+    @owner = who
+  } else {
+    expect @owner == who
+  }
+}
+
+fn Crowd.reach_phone(edit self, who: Int, datagrams: [Datagram]) {
+  accepted = @rig.to_phone(edit @apps[who].phone, datagrams).size
+  expect accepted == if @owner == who { datagrams.size } else { 0 }
+}
+
+// Every Client hears what the server sends back.
+fn Crowd.trip(edit self, who: Int) {
+  first = @up.size
+  @write(who)
+  for which in first..@up.size { @reach_server(which) }
+  down = @rig.from_server()
+  for listener in 0..@apps.size { @reach_phone(listener, down) }
+}
+
+// What has been read is what was sent, and nobody is told that more has been read than that.
+fn Crowd.expect_truth(self) {
+  for who, App { phone, sent } in @apps {
+    (delivered, orders) = if @owner == who { (@rig.read, @orders) } else { ([], []) }
+    expect delivered == sent.first_items(delivered.size)
+    expect phone.read == orders.first_items(phone.read.size)
+    expect delivered == sent or not phone.client.status().is_all_read
+    expect phone.read == orders or not @rig.status().is_all_read
+  }
+}
+
+test "a session's messages are one Client's, however many have its key" (steps: List<Step>) {
+  var crowd = Crowd { rig: Rig() }
+  for step in [Step.start_app(true), Step.start_app(true)] + steps {
+    crowd.take_step(step)
+    crowd.expect_truth()
+  }
+
+  // The network clears, and the others go on trying.
+  for _ in 0..6 {
+    crowd.rig.elapsed += 15s
+    for who in 0..crowd.apps.size { crowd.trip(who) }
+    crowd.expect_truth()
+  }
+
+  owner = crowd.apps[try crowd.owner]
+  expect crowd.rig.read == owner.sent and owner.phone.read == crowd.orders
 }

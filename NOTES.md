@@ -1,17 +1,14 @@
 # Notes
 
 ## Open questions
-1. **Should a second Client with the same key be refused?** An app that restarts and uses its saved key may connect, and then lose messages with no error. Its first message can be reported as read though it never was, and the server can read part of a message as a whole one. Today README.md forbids it and nothing checks. To refuse it, each Client would need a random number from the app, carried in its packets.
-2. **Should messages be encrypted?** Someone who outruns two of a phone's packets, and passes the challenge between them on to the phone, has their own address validated. They're sent the courier's orders, and can read them, until the phone validates its own again. Outrunning every second packet holds up a move. No message is lost. Encrypting would stop the reading, but not the delay.
-3. **Should a validated address be challenged again now and then?** A phone that has a real key, and can forge its source, can keep an address in use after leaving it. While 4 KiB of messages wait, that address is then sent about 60 times what the phone sends. The spec limits only unvalidated addresses. A new challenge every minute would end it, and cost every phone that much more traffic.
-4. **Is a network that gives the phone the same local address the same path?** Today it is, so the phone starts from the other network's estimate, and can't tell its stragglers apart. That happens at every move if the app passes 0.0.0.0 and one port. The alternative is for `move_to` to take a name for the network. The server isn't affected.
-5. **Should ids from different servers differ?** Today the first id of every server is the same, so one that's kept across a restart names another courier, and `send` accepts it. A number from the server's secret in each id would have it refused, for 8 bytes more.
+1. **Is a network that gives the phone the same local address the same path?** Today it is, so the phone starts from the other network's estimate, and can't tell its stragglers apart. That happens at every move if the app passes 0.0.0.0 and one port. The alternative is for `move_to` to take a name for the network. The server isn't affected.
+2. **Should ids from different servers differ?** Today the first id of every server is the same, so one that's kept across a restart names another courier, and `send` accepts it. A number from the server's secret in each id would have it refused, for 8 bytes more.
 
 ## Rules that must always hold
 1. Nobody can use the server to flood a stranger. An address that isn't validated is never sent more than three times the bytes that came from it, and one that has been silent for 60 s is sent nothing.
 2. A courier's messages never go to an address that hasn't echoed its token.
 3. A delayed or replayed packet never drags a session back to an old path.
-4. Every message arrives whole, once and in order, however often the phone moves.
+4. Every message arrives whole, once and in order, and none is reported as read unless it was, however often the phone moves, and even when a key is used twice.
 5. One path's delays never count toward another path's timing estimate.
 6. A forged or damaged packet changes nothing.
 7. A session's memory is fixed, whatever the network or the phone does.
@@ -19,9 +16,11 @@
 9. The app can't make up an id, or alter one. It only has those that the server gave it.
 10. A token goes only to the address that it challenges, and a phone can't work one out from its key.
 11. No datagram can make `receive` panic or hang, even one from a phone that has a real key.
+12. A session belongs to the first Client whose datagram the server accepts. Another Client's datagrams change nothing and earn no reply, and it rejects all that the server writes.
 
 ## Other rules
 - An authentic message is accepted from any address. Validation only limits where messages are sent.
+- A Client that's refused isn't told. To its app, that looks like a server that's out of reach.
 - An app can compare any two values of a type that the package gives it, apart from a Server or a Client. A path from a later visit to an address differs from the earlier one, even with the same estimate.
 - The amplification limit counts UDP payloads, and only those of authentic packets that are the newest so far. A replay earns nothing.
 - A new address is challenged even if the session has used it before. It starts from its old timing estimate if it's the one that was last left.

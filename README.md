@@ -33,7 +33,7 @@ fn exchange(edit server: Server, edit phone: Client, couriers: Map<SessionId, Te
 }
 
 fn main() {
-  var secret = [u8(0); 16], message = [u8(0); max_message_size]
+  var secret = [u8(0); 16], nonce = [u8(0); 8], message = [u8(0); max_message_size]
   secret.copy_from(Random.bytes(16))  // It has to be new for each Server.
   var server = Server(capacity: 50_000, secret), couriers = Map<SessionId, Text>()
 
@@ -42,7 +42,8 @@ fn main() {
   couriers[asha.session] = "Asha"
   ravi = server.open()
   couriers[ravi.session] = "Ravi"
-  var phone = Client(ravi.key, Endpoint { address: :v4(0xc0a8_0105), port: 4000 })
+  nonce.copy_from(Random.bytes(8))  // It has to be new for each Client.
+  var phone = Client(ravi.key, nonce, Endpoint { address: :v4(0xc0a8_0105), port: 4000 })
   exchange(edit server, edit phone, couriers)
 
   server.send(ravi.session, "order 7 is ready")
@@ -59,7 +60,7 @@ demo/main.stet has the same loop on real UDP sockets, with timers. Start from th
 
 | Server | Client | What it does |
 |-|-|-|
-| `open()`, `close(id)` | `Client(key, local)` | Starts or ends a session. |
+| `open()`, `close(id)` | `Client(key, nonce, local)` | Starts or ends a session. |
 | | `move_to(local)` | Says that the phone has joined another network. Give its address there, and not 0.0.0.0, since that's how networks are told apart. A change at a NAT needs no call. |
 | `send(id, message)` | `send(message)` | Queues up to 4,094 bytes. It fails with `:full` while 4 KiB are unread, so try again after a datagram arrives. |
 | `read(id, edit out)` | `read(edit out)` | Takes the next message, if all of it has arrived. |
@@ -69,7 +70,7 @@ demo/main.stet has the same loop on real UDP sockets, with timers. Start from th
 | `status(id)` | `status()` | Gives the active, candidate and previous paths, each with its own round-trip time. |
 | `silent_since(time)` | | Lists sessions that you may want to close. |
 
-**A key is good for one Client.** If the app restarts, open a new session. Nothing refuses a second Client with the same key, and its messages can be lost or garbled with no error.
+**A key is good for one Client.** If the app restarts, open a new session. A session belongs to the first Client whose datagram the server accepts. Any other with that key is rejected without a reply, so it's never validated, reads nothing, and never reports a message as read. Clients are told apart by the nonce, which is eight fresh random bytes from your app. Never save or reuse one: **Clients made with the same key and the same nonce can't be told apart,** and their messages can be lost or garbled with no error.
 
 A `SessionId` says whose session it is. You get one from a ticket, an accepted datagram or `silent_since`, and can't make one up or alter it. Ids can be compared, and be keys of a Map or members of a Set. Two from one server are equal exactly when they name the same session. A session keeps its id through every move and change of label, and no later session on that server gets an equal one. **Ids from different servers needn't differ,** even when one server replaces another after a restart. So keep a table for each server, and give an id only to the server that it came from.
 
@@ -88,12 +89,12 @@ The laws in proved.stet and laws/ drive a real `Server`, with any number of sess
 **Addresses**
 - An address is never sent more than three times the bytes that came from it, apart from while some session has it as its validated one. Each session also keeps to that by itself.
 - An address that nothing has come from for 60 s is sent nothing at all, even if it was validated.
-- An address becomes a session's validated one only by echoing the token that the session holds for it. Until then that session sends it only 64-byte challenges, with no part of a message.
+- An address becomes a session's validated one only by echoing the token that the session holds for it. Until then that session sends it only 72-byte challenges, with no part of a message.
 - A token goes only to the address that it challenges. Each new candidate's token comes from a packet number that the session hasn't used for one before.
 - Once a packet has been accepted, neither a repeat of it nor one with a lower number can move the session or start a challenge. The phone numbers its packets in the order that it sends them. But if nothing later has arrived, a delayed echo still completes its move, even to an address that the phone has just left.
 - The phone sends no part of a message on a path until the server has answered there.
 
-These go by the source that a datagram claims. So a phone that forges an address that it once validated can keep it in use, with no limit on what it's sent.
+These go by the source that a datagram claims, and an address isn't challenged again while it stays the validated one. So a phone that forges an address that it once validated can keep it in use, with no limit on what it's sent.
 
 **Messages**
 - In each direction between a `Client` and its `Server`, the messages that have been read are the first ones that were sent: whole, once and in order. That holds through any moves, loss, repeats, delays and noise. It stops holding if a datagram passes the check of a session's key although that session's other end never wrote it, as when a second Client has the key.

@@ -3,7 +3,7 @@
 // file are about one session's record, and those in laws/ are about a whole Server and a Client.
 import addr { Endpoint }
 
-import ./transport/client { Client, keys_of, mail_of }
+import ./transport/client { Client, Nonce, keys_of, mail_of, nonce_of }
 import ./transport/keys { Key }
 import ./transport/mail { Mail, is_true_of }
 import ./transport/outcomes { Outgoing }

@@ -20,6 +20,7 @@ pub type Server = server.Server
 pub type Client = client.Client
 
 pub type Key = keys.Key
+pub type Nonce = client.Nonce
 pub type Capacity = server.Capacity
 pub type SessionId = server.SessionId
 pub type Ticket = server.Ticket

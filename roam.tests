@@ -16,7 +16,7 @@ unique type Shift {
 fn Shift.new() -> Shift {
   var server = Server(2, [7; 16])
   ticket = server.open()
-  phone = Client(ticket.key, store)
+  phone = Client(ticket.key, [1; 8], store)
   var shift = Shift { server, id: ticket.session, phone, local: store, now: at(0s) }
   shift.settle()
   shift
@@ -103,7 +103,7 @@ test "noise is rejected, even under a real label" (noise: List<u8>) {
   shift.phone.send("")
   label = copy (try shift.intercept())[..8]
   before = shift.server.status(shift.id)
-  for datagram in [noise, label + noise, label + List.filled(64, u8(noise.size % 256))] {
+  for datagram in [noise, label + noise, label + List.filled(72, u8(noise.size % 256))] {
     expect shift.server.receive(stranger, datagram, at(1s)) fails Rejected {}
     expect shift.phone.receive(store, datagram, at(1s)) fails Rejected {}
   }
@@ -181,7 +181,7 @@ test "closing a session frees all of its labels" {
     shift.server.close(shift.id)
     ticket = shift.server.open()
     shift.id = ticket.session
-    shift.phone = Client(ticket.key, store)
+    shift.phone = Client(ticket.key, [1; 8], store)
     shift.expect_working()
   }
 }
@@ -197,7 +197,7 @@ test "the app can find the sessions that have gone silent" {
 fn first_token(edit server: Server) -> (Key, u64) {
   var out = [u8(0); max_datagram_size]
   key = server.open().key
-  var phone = Client(key, store)
+  var phone = Client(key, [1; 8], store)
   ping = phone.poll(at(0s), edit out) else panic("a new phone pings")
   _ = server.receive(store, out[..ping.size], at(0s))
   challenge = server.poll(at(0s), edit out) else panic("a new address is challenged")
@@ -232,12 +232,23 @@ test "a broken phone can't flood a stranger or disturb another session" (forgeri
   session_keys = SessionKeys(ticket.key)
   for forgery in forgeries {
     label_number += forgery.skipped_labels % 5
-    header = Header { ..forgery.header, label_number }
+    header = Header { ..forgery.header, nonce: forgeries[0].header.nonce, label_number }
     cells = List.filled(Int(forgery.cell_count % 18) * wire.cell_size, forgery.fill)
     size =
       wire.seal(session_keys, :phone(session_keys.label(label_number)), header, cells, edit out)
     expect shift.server.receive(stranger, out[..size], shift.now).session == ticket.session
     received += size
+    if forgery.header.nonce != header.nonce {
+      size_as_another = wire.seal(
+        session_keys,
+        :phone(session_keys.label(label_number)),
+        Header { ..header, nonce: forgery.header.nonce },
+        cells,
+        edit out,
+      )
+      expect shift.server.receive(stranger, out[..size_as_another], shift.now) fails Rejected {}
+    }
+
     while shift.server.read(ticket.session, edit message) is not none {}
 
     shift.now = shift.now + Int(forgery.delay_ms) * 1ms

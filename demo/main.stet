@@ -4,7 +4,7 @@ import addr { Endpoint }
 import net { LocalPort, Socket, Udp }
 import tasks
 
-import roam { Client, Key, Server, max_datagram_size, max_message_size }
+import roam { Client, Key, Nonce, Server, max_datagram_size, max_message_size }
 
 const loopback = "127.0.0.1"
 
@@ -56,7 +56,7 @@ fn dispatch(edit server: Server, socket: Socket) fails NoAnswer {
 
 fn ride(key: Key, dispatcher: Endpoint) {
   var socket = net.listen_udp(loopback, 0), message = [u8(0); max_message_size]
-  var phone = Client(key, address_of(socket))
+  var phone = Client(key, new_nonce(), address_of(socket))
   while phone.status().active is none { run_phone(edit phone, socket, dispatcher) }
 
   for network in ["cellular", "store wireless", "cellular"] {
@@ -73,6 +73,13 @@ fn ride(key: Key, dispatcher: Endpoint) {
       break
     }
   }
+}
+
+// Never save one with the key. It's how the server tells a restarted app from the one before.
+fn new_nonce() -> Nonce {
+  var nonce = [u8(0); 8]
+  nonce.copy_from(Random.bytes(8))
+  nonce
 }
 
 // Sends what's due, and then waits for one datagram or for the phone's deadline.

@@ -33,7 +33,7 @@ test "a courier who asks for orders and reads none doesn't stop the dispatcher" 
 
 fn ask_without_reading(key: Key, dispatcher: Endpoint, times: Int) {
   socket = net.listen_udp(loopback, 0)
-  var phone = Client(key, address_of(socket))
+  var phone = Client(key, new_nonce(), address_of(socket))
   for _ in 0..times {
     phone.send("ready for an order")
     while not phone.status().is_all_read { run_phone(edit phone, socket, dispatcher) }

@@ -6,7 +6,7 @@ import random
 import roam
 
 // A datagram from the server that's larger than this has part of a message in it.
-const bare_size = 64
+const bare_size = 72
 
 pub type Violation =
   | amplified(Endpoint)

@@ -31,11 +31,11 @@ pub unique data Courier {
   down: Conversation,
 }
 
-pub fn Courier.new(index: Int, ticket: roam.Ticket) -> Courier {
+pub fn Courier.new(index: Int, ticket: roam.Ticket, nonce: roam.Nonce) -> Courier {
   Courier {
     index,
     session: ticket.session,
-    phone: roam.Client(ticket.key, local_address(:store)),
+    phone: roam.Client(ticket.key, nonce, local_address(:store)),
     visit: Visit { number: 0, network: :store },
     up: Conversation { seed: 2 * index, is_bulky: false },
     down: Conversation { seed: 2 * index + 1, is_bulky: true },

@@ -18,11 +18,16 @@ spec data Diary { sent: List<List<u8>> = [], read: List<List<u8>> = [], packets:
 // In each direction, the messages that have been read are the first ones that were sent: whole,
 // once and in order. That's so until a datagram passes the check of the session's key although the
 // other end never wrote it, which takes a stolen key or a guessed tag.
-pub fn delivers_in_order(edit server: Server, local: Endpoint, steps: [Step]) -> ProofOnly<Bool> {
+pub fn delivers_in_order(
+  edit server: Server,
+  nonce: Nonce,
+  local: Endpoint,
+  steps: [Step],
+) -> ProofOnly<Bool> {
   claim result
 
   Ticket { session: id, key } = server.open() catch _ { return proof_only(true) }
-  var phone = Client(key, local)
+  var phone = Client(key, nonce, local)
   spec keys = keys_of(phone)
   spec var near = Diary {}
   spec var far = Diary {}

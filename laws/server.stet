@@ -47,7 +47,7 @@ pub fn floods_nobody(
   proof_only(sent <= 3 * received)
 }
 
-// Until an address has echoed a token that was meant for it, all that it's sent is 64 bytes long,
+// Until an address has echoed a token that was meant for it, all that it's sent is 72 bytes long,
 // which is a challenge with no part of a message.
 pub fn trusts_only_echoes(
   stranger: Endpoint,
@@ -69,7 +69,7 @@ pub fn trusts_only_echoes(
         and is_echo(server, stranger, datagram))
     :wrote(output) = make_call(edit server, call) else continue
     spec is_kept =
-      is_kept and (has_echoed or output.address != stranger or output.datagram.size == 64)
+      is_kept and (has_echoed or output.address != stranger or output.datagram.size == 72)
   }
 
   proof_only(is_kept)

@@ -35,7 +35,7 @@ test "an order reaches a phone that has nothing to send" {
   var server = Server(1, [7; 16]), message = [u8(0); max_message_size]
   ticket = server.open()
   couriers: Map<SessionId, Text> = Map.of_pairs([(ticket.session, "Asha")])
-  var phone = Client(ticket.key, Endpoint { address: :v4(1), port: 4000 })
+  var phone = Client(ticket.key, [1; 8], Endpoint { address: :v4(1), port: 4000 })
   exchange(edit server, edit phone, couriers)
 
   server.send(ticket.session, "order 7")
@@ -50,7 +50,7 @@ test "nothing is left to send after an exchange" (actions: List<Action>) {
   var out = [u8(0); max_datagram_size]
   ticket = server.open()
   couriers: Map<SessionId, Text> = Map.of_pairs([(ticket.session, "Asha")])
-  var phone = Client(ticket.key, Endpoint { address: :v4(1), port: 4000 })
+  var phone = Client(ticket.key, [1; 8], Endpoint { address: :v4(1), port: 4000 })
   for action in actions {
     match action {
       :order => server.send(ticket.session, "order") catch _ {}

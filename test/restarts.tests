@@ -1,7 +1,7 @@
 // An app that restarts may make a second Client with the key that it saved.
 import addr { Endpoint }
 
-import roam
+import roam { Client }
 
 import ../transport/helpers { at, cellular, store }
 import ./rig { Datagram, Phone, Rig }
@@ -99,6 +99,18 @@ test "a session belongs to the Client that's accepted first, whichever wrote fir
   rig.settle(edit b)
   expect b.client.status().active?.address == store and rig.status().active?.address == store
   expect rig.read == ["picked up 7"]
+}
+
+test "a Client is told from one whose nonce differs in any bit" {
+  var rig = Rig(), nonce = [u8(0); 8]
+  var first = Phone { client: Client(rig.ticket.key, nonce, store), local: store, public: store }
+  rig.settle(edit first)
+
+  bit = each(0..64)
+  nonce[bit / 8] ^= u8(1) << (bit % 8)
+  var second = Phone { client: Client(rig.ticket.key, nonce, store), local: store, public: store }
+  second.client.send("delivered 7")
+  expect run_outsider(edit rig, edit second) == 1
 }
 
 // A number picks one of the Clients so far, or one of the datagrams, which can arrive many times.

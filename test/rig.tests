@@ -15,6 +15,7 @@ pub unique data Rig {
   server: Server,
   ticket: Ticket,
   elapsed: Duration = 0s,
+  apps_started: u64 = 0,
   read: List<Text> = [],
   written: List<Datagram> = [],  // Everything that the server has sent.
 }
@@ -26,8 +27,10 @@ pub fn Rig.new() -> Rig {
 }
 
 // Makes a Client with the session's key, as the app does each time that it starts.
-pub fn Rig.start_app(self, local: Endpoint) -> Phone {
-  Phone { client: Client(@ticket.key, local), local, public: local }
+pub fn Rig.start_app(edit self, local: Endpoint) -> Phone {
+  nonce = @apps_started.le_bytes()
+  @apps_started += 1
+  Phone { client: Client(@ticket.key, nonce, local), local, public: local }
 }
 
 pub fn Phone.move_to(edit self, local: Endpoint, public: Endpoint) {

@@ -15,9 +15,13 @@ import ./wire { Header, max_datagram_size }
 // tells the server about the new one.
 const keepalive = 15s
 
+// Random bytes that tell a Client from any other that has its key.
+pub type Nonce = [u8; 8]
+
 // It's unique because a copy would give the same cell numbers to different messages.
 pub unique type Client {
   keys: SessionKeys,
+  nonce: u64,
   path: Path,
   is_validated: Bool = false,  // The server has answered on this path.
   previous: Path? = none,
@@ -26,7 +30,7 @@ pub unique type Client {
   rotation: Rotation = Rotation(),
   channel: Channel = Channel(),
 }
-  claim every pub method { @keys == old @keys }
+  claim every pub method { @keys == old @keys and @nonce == old @nonce }
   claim every pub method except [receive] { old @is_validated or not @is_validated }
   claim every pub method except [send, read, receive] { @mail() == (old self).mail() }
   claim every pub method { @channel.next_number >= (old @channel).next_number }
@@ -37,6 +41,8 @@ pub spec fn mail_of(client: Client) -> Mail { client.mail() }
 
 pub spec fn keys_of(client: Client) -> SessionKeys { client.keys }
 
+pub spec fn nonce_of(client: Client) -> u64 { client.nonce }
+
 spec fn Client.mail(self) -> Mail { @channel.mail() }
 
 spec fn Client.paths(self) -> [Path?; 3] {
@@ -45,11 +51,18 @@ spec fn Client.paths(self) -> [Path?; 3] {
 }
 
 // Starts a session with the key from Server.open, on the network where the phone has this address.
-// A key is good for one Client only.
-pub fn Client.new(key: Key, local: Endpoint) -> Client {
+// The server only ever accepts one Client for a key, so open a new session after a restart. The
+// nonce has to be random, and new for each Client, or a second one would pass for the first.
+pub fn Client.new(key: Key, nonce: Nonce, local: Endpoint) -> Client {
   claim result.mail().is_new() and result.keys == SessionKeys(key) and not result.is_validated
+  claim result.nonce == nonce.load_le64(0)
 
-  var client = Client { keys: SessionKeys(key), path: Path(local, 0, []) }
+  var client = Client {
+    keys: SessionKeys(key),
+    nonce: nonce.load_le64(0),
+    path: Path(local, 0, []),
+  }
+
   client.channel.start_pinging()
   client
 }
@@ -81,14 +94,14 @@ pub fn Client.receive(edit self, local: Endpoint, datagram: [u8], now: Monotonic
   claim never allocates
   claim never panics
   claim terminates
-  claim fails == (wire.open(old @keys, :server, datagram) is none)
+  claim fails == (wire.open(old @keys, :server, datagram)?.header.nonce != old @nonce)
   claim if fails { identical(self, old self) }
   claim @path.address == old @path.address and @previous == old @previous
   claim if local != @path.address {
     @path == old @path and @is_validated == old @is_validated and @token == old @token
   }
 
-  claim if wire.open(@keys, :server, datagram) is some(packet) {
+  claim if succeeds and wire.open(@keys, :server, datagram) is some(packet) {
     have_own_estimates(@paths(), (old self).paths(), local, packet.header, now)
       and @mail().has_accepted((old self).mail(), packet)
   }
@@ -97,7 +110,7 @@ pub fn Client.receive(edit self, local: Endpoint, datagram: [u8], now: Monotonic
   claim if succeeds and result is :validated { @channel.is_resending() }
 
   // A repeated or overtaken packet isn't timed, and can't validate a path or replace its token.
-  claim if wire.open(@keys, :server, datagram) is some(packet) {
+  claim if succeeds and wire.open(@keys, :server, datagram) is some(packet) {
     if local == @path.address and packet.header.number > old @newest {
       @newest == packet.header.number
     } else {
@@ -115,6 +128,7 @@ pub fn Client.receive(edit self, local: Endpoint, datagram: [u8], now: Monotonic
 
   packet = wire.open(@keys, :server, datagram) else fail Rejected {}
   header = packet.header
+  if header.nonce != @nonce { fail Rejected {} }
   @channel.accept(packet, now)
   @rotation.confirm(header.label_number)
   if local != @path.address { return :straggler }
@@ -152,9 +166,10 @@ pub fn Client.poll(edit self, now: MonotonicTime, edit out: [u8; max_datagram_si
   claim if result is some(outgoing) {
     outgoing.address == @path.address
       and wire.open_from_phone(@keys, out[..outgoing.size]) is some(packet)
+      and packet.header.nonce == @nonce
       and packet.header.token == @token
       and @mail().could_send(packet)
-      and (@is_validated or (packet.cells.is_empty() and outgoing.size == 72))
+      and (@is_validated or (packet.cells.is_empty() and outgoing.size == 80))
   }
 
   // A packet that's sent later has a higher number, which is how the server knows a delayed one.
@@ -165,7 +180,7 @@ pub fn Client.poll(edit self, now: MonotonicTime, edit out: [u8; max_datagram_si
 
   if @keepalive_time() is some(time) and time <= now { @channel.start_pinging() }
   draft = try @channel.next_packet(@path, @is_validated, now)
-  header = Header { ..draft.header, token: @token, label_number: @rotation.next() }
+  header = Header { ..draft.header, nonce: @nonce, token: @token, label_number: @rotation.next() }
   label = @keys.label(header.label_number)
   size = wire.seal(@keys, :phone(label), header, @channel.cells(draft.run), edit out)
   Outgoing { address: @path.address, size }

@@ -16,7 +16,7 @@ test "keys, tokens and labels have their known values" {
 
 test "the hashes of the largest header and body, and a mask, have their known values" {
   keys = SessionKeys(sample_key)
-  expect keys.hash_header(sample_bytes(72)) == 0x4851_4a1d_8248_c653
+  expect keys.hash_header(sample_bytes(80)) == 0x206a_0252_718d_3be4
   expect keys.hash_body(sample_bytes(1088)) == 0xe326_eab2_5c9a_3423
-  expect keys.masks(0xfedc_ba98_7654_3210)[6] == 0x16dc_69c2_8a99_76a8
+  expect keys.masks(0xfedc_ba98_7654_3210)[7] == 0xe615_1a6a_574b_2f0c
 }

@@ -1,6 +1,6 @@
 import ./helpers { at, cellular, store, stranger }
 
-const ping_size = 72
+const ping_size = 80
 
 fn Paths.ping(edit self, source: Endpoint, number: Int, token: u64? = none) -> Route {
   @hear(source, ping_size, Header { number, token }, at(0s))

@@ -88,14 +88,15 @@ pub unique type Server {
   claim every pub method except [close] {
     every id: SessionId { (old self).session(id) is none or @session(id) is not none }
   }
-  // Only a datagram can give a session an address, a token, credit, an estimate or a sign of life.
+  // Only a datagram can give a session an owner, an address, a token, credit, an estimate or a sign
+  // of life.
   claim every pub method except [receive] {
     every id: SessionId {
       if @session(id) is some(session) {
         if (old self).session(id) is some(before) {
           session.paths.has_gained_nothing(before.paths) and session.has_heard_nothing(before)
         } else {
-          session.paths.all() == [none, none, none]
+          session.owner is none and session.paths.all() == [none, none, none]
         }
       }
     }

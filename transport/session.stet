@@ -20,13 +20,15 @@ type Sighting { number: Int = -1, time: MonotonicTime = MonotonicTime.distant_pa
 
 pub type Session {
   keys: SessionKeys,
+  pub readonly owner: u64? = none,  // The nonce of the first Client that was accepted.
   pub readonly highest_label: Counter = 0,
   pub readonly paths: Paths,
   sighting: Sighting = Sighting {},
   channel: Channel,
 }
   claim @sighting.number <= @paths.newest
-  claim @channel.last_heard() is not none or (@paths.active is none and @paths.candidate is none)
+  claim (@owner is not none and @channel.last_heard() is not none)
+    or (@paths.active is none and @paths.candidate is none)
   claim every pub method except [send, read, receive] { @mail() == (old self).mail() }
   claim every pub method { @keys == old @keys }
   claim every pub method except [receive] { @highest_label == old @highest_label }
@@ -51,7 +53,7 @@ pub spec fn Session.heard_from(self, address: Endpoint) -> MonotonicTime? {
 }
 
 pub spec fn Session.has_heard_nothing(self, before: Session) -> Bool {
-  every address: Endpoint {
+  @owner == before.owner and every address: Endpoint {
     @heard_from(address) is none or @heard_from(address) == before.heard_from(address)
   }
 }
@@ -67,7 +69,7 @@ pub spec fn Session.expects(self, datagram: [u8]) -> Bool {
 // in it.
 pub spec fn Session.may_send(self, address: Endpoint, datagram: [u8]) -> Bool {
   packet = wire.open(@keys, :server, datagram) else return false
-  if not @mail().could_send(packet) { return false }
+  if packet.header.nonce != @owner or not @mail().could_send(packet) { return false }
 
   // A packet with no token goes only to the validated address.
   token = packet.header.token else return address == @paths.active_address()
@@ -77,7 +79,7 @@ pub spec fn Session.may_send(self, address: Endpoint, datagram: [u8]) -> Bool {
   address == candidate.path.address
     and token == candidate.token
     and packet.cells.is_empty()
-    and datagram.size == 64
+    and datagram.size == 72
 }
 
 pub fn Session.label(self, number: Size) -> u64 { @keys.label(number) }
@@ -87,6 +89,9 @@ pub fn Session.authenticate(self, datagram: [u8]) -> Packet? {
   from datagram
 
   packet = try wire.open_from_phone(@keys, datagram)
+
+  // Another Client with this key would give the same cell numbers to different messages.
+  if @owner is some(owner) and packet.header.nonce != owner { return none }
 
   // Only a broken phone skips further ahead, and following it could take any amount of work.
   if packet.header.label_number > @highest_label + lookahead { none } else { packet }
@@ -101,6 +106,13 @@ pub fn Session.receive(edit self, source: Endpoint, datagram: [u8], now: Monoton
 
   claim if (old self).authenticate(datagram) is some(packet) {
     @mail().has_accepted((old self).mail(), packet)
+  }
+
+  // The session belongs to the first Client that it accepts, and it accepts no other.
+  claim if result is not none {
+    @owner is some(owner)
+      and wire.open_from_phone(@keys, datagram)?.header.nonce == owner
+      and (old @owner is none or old @owner == owner)
   }
 
   // A move sends whatever is unacknowledged again, on the new path.
@@ -138,6 +150,7 @@ pub fn Session.receive(edit self, source: Endpoint, datagram: [u8], now: Monoton
   }
 
   packet = try @authenticate(datagram)
+  @owner = packet.header.nonce
   @highest_label = max(@highest_label, packet.header.label_number)
   @lapse_if_silent(now)
   route = @paths.hear(source, datagram.size, packet.header, now)
@@ -195,10 +208,12 @@ pub fn Session.poll(edit self, now: MonotonicTime, edit out: [u8; max_datagram_s
     @paths.credit_of(address) + size <= (old @paths).credit_of(address)
   }
 
+  nonce = try @owner
   @lapse_if_silent(now)
   if @paths.take_challenge(now) is some(candidate) {
     header = Header {
       ..@channel.next_header(candidate.path, now),
+      nonce,
       label_number: @highest_label,
       wants_reply: true,
       token: candidate.token,
@@ -210,7 +225,7 @@ pub fn Session.poll(edit self, now: MonotonicTime, edit out: [u8; max_datagram_s
 
   path = try @paths.active
   draft = try @channel.next_packet(path, true, now)
-  header = Header { ..draft.header, label_number: @highest_label }
+  header = Header { ..draft.header, nonce, label_number: @highest_label }
   size = wire.seal(@keys, :server, header, @channel.cells(draft.run), edit out)
   Outgoing { address: path.address, size }
 }

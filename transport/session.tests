@@ -7,7 +7,7 @@ data Datagram { address: Endpoint, bytes: List<u8> }
 unique type Pair { phone: Client, session: Session, local: Endpoint, elapsed: Duration = 0s }
 
 fn Pair.new() -> Pair {
-  Pair { phone: Client([1; 16], store), session: Session([1; 16], [2; 16]), local: store }
+  Pair { phone: Client([1; 16], [3; 8], store), session: Session([1; 16], [2; 16]), local: store }
 }
 
 fn connected_pair(round_trip: Duration = 20ms) -> Pair {
@@ -186,8 +186,8 @@ test "someone who races the phone's packets from elsewhere gets only challenges"
 test "a packet that skips beyond the label window is rejected" {
   var pair = connected_pair(), out = [u8(0); max_datagram_size]
   label_number = each(lookahead, lookahead + 1)
-  size =
-    wire.seal(SessionKeys([1; 16]), :phone(0), Header { number: 99, label_number }, [], edit out)
+  header = Header { number: 99, nonce: try pair.session.owner, label_number }
+  size = wire.seal(SessionKeys([1; 16]), :phone(0), header, [], edit out)
   expect (pair.session.receive(store, out[..size], at(1s)) is none) == (label_number > lookahead)
 }
 

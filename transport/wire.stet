@@ -2,7 +2,7 @@
 //
 //     label    8 bytes      only from the phone, so that the server can find the session
 //     tag      8 bytes      authenticates all of the packet, and which end sent it
-//     header   56 bytes     masked, or its counters would link one label to the next
+//     header   64 bytes     masked, or its counters would link one label to the next
 //     cells    64 bytes each, up to 17
 import ./keys { SessionKeys }
 
@@ -14,7 +14,7 @@ pub const cell_size = 64
 
 pub const label_size = 8
 const tag_size = 8
-const header_words = 7
+const header_words = 8
 const header_size = header_words * 8
 
 // The size of a packet from the server that has no cells.
@@ -37,6 +37,7 @@ pub data Receipt {
 
 pub data Header {
   number: Counter,  // Each packet has a higher one than the last, even if its cells are repeats.
+  nonce: u64 = 0,  // Says which Client wrote the packet, or which one it's for.
   label_number: Counter = 0,  // The label that the phone is using, as far as the sender knows.
   first_cell: Counter = 0,
   receipt: Receipt = Receipt {},
@@ -175,6 +176,7 @@ fn Header.to_words(self) -> Words {
     @receipt.held,
     @token else 0,
     u64(@stamp) | (u64(@echoed_stamp else 0) << 32),
+    @nonce,
   ]
 }
 
@@ -182,6 +184,7 @@ fn header_from(words: Words) -> Header {
   flags = high_part(words[0])
   Header {
     number: low_part(words[0]),
+    nonce: words[7],
     label_number: low_part(words[1]),
     first_cell: low_part(words[2]),
     receipt: Receipt { read: low_part(words[3]), held: words[4] },

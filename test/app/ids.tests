@@ -10,7 +10,7 @@ const cellular = Endpoint { address: :v4(0x6440_0009), port: 40_002 }
 unique type Phone { client: Client, local: Endpoint = store, public: Endpoint = store }
 
 // Every phone starts at one address, so that only a datagram's contents say whose it is.
-fn Phone.new(ticket: Ticket) -> Phone { Phone { client: Client(ticket.key, store) } }
+fn Phone.new(ticket: Ticket) -> Phone { Phone { client: Client(ticket.key, [1; 8], store) } }
 
 fn Phone.move_to(edit self, local: Endpoint) {
   @client.move_to(local)

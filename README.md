@@ -97,7 +97,8 @@ The laws in proved.stet and laws/ drive a real `Server`, with any number of sess
 These go by the source that a datagram claims, and an address isn't challenged again while it stays the validated one. So a phone that forges an address that it once validated can keep it in use, with no limit on what it's sent.
 
 **Messages**
-- In each direction between a `Client` and its `Server`, the messages that have been read are the first ones that were sent: whole, once and in order. That holds through any moves, loss, repeats, delays and noise. It stops holding if a datagram passes the check of a session's key although that session's other end never wrote it, as when a second Client has the key.
+- In each direction between a `Client` and its `Server`, the messages that have been read are the first ones that were sent: whole, once and in order. Neither end's status says that all is read unless it is. That holds through any moves, loss, repeats, delays and noise, and whatever other Clients with the same key do. It stops holding if a datagram with this Client's nonce passes the check of the session's key although the other end never wrote it, as when a key and a nonce are both reused.
+- A session accepts only datagrams with the nonce of the first one that it accepted, and a Client accepts only those with its own. So if the session belongs to another Client, this one is never validated, reads nothing, and never reports a message as read.
 - No message is lost while its session is open. If one resend of what's unacknowledged gets through, every remaining message can be read. Validating a path queues that resend, at either end. That timeouts keep resending until it gets through is only tested.
 
 **Timing**
@@ -105,7 +106,7 @@ These go by the source that a datagram claims, and an address isn't challenged a
 - Only the newest packet so far is timed. A timeout is at most 8 s.
 
 **Finding and waking sessions**
-- An authentic datagram is accepted if it has one of the eight labels that its session is listening for. It changes only the session whose id is returned, and passes the check of that session's key.
+- An authentic datagram is accepted if it has one of the eight labels that its session is listening for, and the session doesn't belong to another Client. It changes only the session whose id is returned, and passes the check of that session's key.
 - The server's `deadline` is no later than any session's, and a session has nothing to send before its own. When `poll` returns none, no session has anything due, and the next deadline is in the future.
 - Each ticket's id differs from every earlier ticket's from that server. It names the session that has the ticket's key, and never comes to name another, even once that one is closed.
 - `open` fails only when the server is full, only `close` ends a session, and `silent_since` lists exactly the open sessions that haven't been heard from since that time.

@@ -12,7 +12,7 @@ import ./transport/server {
 }
 import ./transport/session { Session }
 import ./transport/stream { Inbox, Outbox, framed, max_message_size, stream_of }
-import ./transport/wire { Counter, Packet, max_datagram_size }
+import ./transport/wire { Counter, Packet, Receipt, max_datagram_size }
 
 part laws/link, laws/messages, laws/server
 

@@ -12,7 +12,10 @@ spec fn are_in_step(a: End, b: End) -> Bool {
 spec fn feeds(sender: End, receiver: End) -> Bool {
   is_reading(receiver.mail.inbox, sender.mail.sent, receiver.read)
     and is_true_of(sender.mail.confirmed, receiver.mail.inbox)
-    and every packet in sender.packets { sender.mail.could_send(packet) }
+    and (every packet in sender.packets { sender.mail.could_send(packet) })
+    and if sender.packets.is_empty() {
+      receiver.mail.inbox.receipt() == Receipt {} and receiver.mail.confirmed.read == 0
+    }
 }
 
 // The inbox is just past the messages that have been read, and what it holds is what was sent.
@@ -78,6 +81,23 @@ proof fn whole_message_is_ready(inbox: Inbox, sent: [List<u8>], read: [List<u8>]
   claim inbox.has_next_message()
 
   appears_in_stream(sent, read.size)
+}
+
+proof fn all_confirmed_is_all_read(sender: End, receiver: End) {
+  require are_in_step(sender, receiver)
+  claim receiver.read == sender.mail.sent or not sender.mail.is_all_confirmed()
+
+  if receiver.read.size < sender.mail.sent.size {
+    appears_in_stream(sender.mail.sent, receiver.read.size)
+  }
+}
+
+// An end that has been written nothing has read nothing, and hasn't been told that anything was.
+proof fn silence_carries_nothing(end: End, other: End) {
+  require are_in_step(end, other)
+  claim if other.packets.is_empty() {
+    end.read.is_empty() and (end.mail.sent.is_empty() or not end.mail.is_all_confirmed())
+  }
 }
 
 proof fn appears_in_stream(sent: [List<u8>], index: Int) {

@@ -16,8 +16,11 @@ pub type PhoneCall =
 spec data Diary { sent: List<List<u8>> = [], read: List<List<u8>> = [], packets: List<Packet> = [] }
 
 // In each direction, the messages that have been read are the first ones that were sent: whole,
-// once and in order. That's so until a datagram passes the check of the session's key although the
-// other end never wrote it, which takes a stolen key or a guessed tag.
+// once and in order. Neither app is told that all is read unless it is. Any number of other Clients
+// may have the key. If one of them gets the session, this one is never validated and reads nothing.
+//
+// That's so until a datagram with this Client's nonce passes the check of the session's key
+// although the other end never wrote it, which takes a stolen key, a reused nonce or a guessed tag.
 pub fn delivers_in_order(
   edit server: Server,
   nonce: Nonce,
@@ -29,19 +32,27 @@ pub fn delivers_in_order(
   Ticket { session: id, key } = server.open() catch _ { return proof_only(true) }
   var phone = Client(key, nonce, local)
   spec keys = keys_of(phone)
+  spec own = nonce_of(phone)
+  spec var owner: u64? = none
   spec var near = Diary {}
+
+  // These are the server's side of this Client's session, so they stay empty if another gets it.
   spec var far = Diary {}
   spec var far_mail = mail_in(server, id) else mail_of(phone)
   spec var is_forged = false
   proof new_ends_are_in_step(mail_of(phone), far_mail)
   for step in steps {
-    invariant keys_of(phone) == keys and was_opened(server, id)
+    invariant keys_of(phone) == keys and nonce_of(phone) == own and was_opened(server, id)
     invariant if session_in(server, id) is some(session) {
-      session.keys() == keys and session.mail() == far_mail
+      session.keys() == keys
+        and session.owner == owner
+        and (is_anothers(owner, own) or session.mail() == far_mail)
     }
 
     invariant near.sent == mail_of(phone).sent and far.sent == far_mail.sent
     invariant is_forged or are_in_step(end_of(mail_of(phone), near), end_of(far_mail, far))
+    invariant owner == own or far.packets.is_empty()
+    invariant is_forged or owner == own or phone.status().active is none
 
     spec phone_end = end_of(mail_of(phone), near)
     spec server_end = end_of(far_mail, far)
@@ -49,7 +60,7 @@ pub fn delivers_in_order(
       :at_phone(call) => {
         spec is_forged = is_forged
           or (call is :receive(_, datagram, _)
-            and not is_among(wire.open(keys, :server, datagram), far.packets))
+            and not is_among(wire.open(keys, :server, datagram), own, far.packets))
         outcome = make_phone_call(edit phone, call)
         spec near = near.noting(
           outcome,
@@ -62,9 +73,10 @@ pub fn delivers_in_order(
       :at_server(call) => {
         spec is_forged = is_forged
           or (call is :receive(_, datagram, _)
-            and not is_among(wire.open_from_phone(keys, datagram), near.packets))
+            and not is_among(wire.open_from_phone(keys, datagram), own, near.packets))
         outcome = make_call(edit server, call)
-        spec far = if call.is_for_another(id) {
+        spec owner = session_in(server, id)?.owner else owner
+        spec far = if call.is_for_another(id) or is_anothers(owner, own) {
           far
         } else {
           far.noting(
@@ -73,7 +85,22 @@ pub fn delivers_in_order(
           )
         }
 
-        spec far_mail = mail_in(server, id) else far_mail
+        spec far_mail = if is_anothers(owner, own) {
+          far_mail
+        } else {
+          mail_in(server, id) else far_mail
+        }
+
+        prove if call is :receive(_, datagram, _) and far_mail != server_end.mail {
+          wire.open_from_phone(keys, datagram) is some(packet)
+            and packet.header.nonce == own
+            and far_mail.has_accepted(server_end.mail, packet)
+        }
+
+        prove if not is_forged { is_next(end_of(far_mail, far), server_end, phone_end) } by {
+          cases call
+        }
+
         proof if not is_forged {
           step_keeps_step(server_end, phone_end, end_of(far_mail, far))
         }
@@ -81,11 +108,26 @@ pub fn delivers_in_order(
     }
   }
 
+  proof if not is_forged {
+    all_confirmed_is_all_read(end_of(mail_of(phone), near), end_of(far_mail, far))
+    silence_carries_nothing(end_of(mail_of(phone), near), end_of(far_mail, far))
+    order_is_ignored(end_of(mail_of(phone), near), end_of(far_mail, far))
+    all_confirmed_is_all_read(end_of(far_mail, far), end_of(mail_of(phone), near))
+  }
+
   proof_only(
     if not is_forged {
       far.read.is_prefix_of(near.sent)
         and near.read.is_prefix_of(far.sent)
         and are_in_step(end_of(mail_of(phone), near), end_of(far_mail, far))
+        and (far.read == near.sent or not phone.status().is_all_read)
+        and (near.read == far.sent
+          or is_anothers(owner, own)
+          or server.status(id)?.is_all_read != true)
+        and (owner == own
+          or (near.read.is_empty()
+            and phone.status().active is none
+            and (near.sent.is_empty() or not phone.status().is_all_read)))
     }
   )
 }
@@ -144,8 +186,11 @@ spec fn Call.is_for_another(self, id: SessionId) -> Bool {
   (self is :send(other, _) | :read_message(other)) and other != id
 }
 
-spec fn is_among(opened: Packet?, packets: [Packet]) -> Bool {
-  if opened is some(packet) { packets.has(packet) } else { true }
+spec fn is_anothers(owner: u64?, nonce: u64) -> Bool { owner is not none and owner != nonce }
+
+// A packet with another nonce may hold anything, since any other Client could have written it.
+spec fn is_among(opened: Packet?, nonce: u64, packets: [Packet]) -> Bool {
+  if opened is some(packet) and packet.header.nonce == nonce { packets.has(packet) }
 }
 
 // A server doesn't say which session a datagram is for, so that's told by whose key opens it.

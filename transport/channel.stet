@@ -90,7 +90,11 @@ pub fn Channel.end_backoff(edit self) {
 
 pub fn Channel.last_heard(self) -> MonotonicTime? { @heard?.time }
 
-pub fn Channel.is_all_read(self) -> Bool { @outbox.is_empty() }
+pub fn Channel.is_all_read(self) -> Bool {
+  claim result == @mail().is_all_confirmed()
+
+  @outbox.is_empty()
+}
 
 // Sends everything that's missing at once, as when the path that it went out on has been left.
 pub fn Channel.restart(edit self) {

@@ -1,7 +1,7 @@
 // What one end of a session holds of its messages, leaving out paths and timers. This is only for
 // claims. Each call of a Server or a Client says which of these steps it takes, and laws/ shows
 // that no series of them can lose, repeat or alter a message.
-import ./stream { Inbox, are_cells_of, covers }
+import ./stream { Inbox, are_cells_of, covers, stream_of }
 import ./wire { Counter, Packet, Receipt }
 
 pub spec data Mail {
@@ -13,6 +13,9 @@ pub spec data Mail {
 pub spec fn Mail.is_new(self) -> Bool {
   @sent.is_empty() and @confirmed == Receipt {} and @inbox.receipt() == Receipt {}
 }
+
+// Whether the other end's app is believed to have read every message.
+pub spec fn Mail.is_all_confirmed(self) -> Bool { @confirmed.read * 64 == stream_of(@sent).size }
 
 pub spec fn Mail.with_message(self, message: [u8]) -> Mail {
   Mail { ..self, sent: @sent + [message] }

@@ -148,6 +148,37 @@ test "each of 50,000 phones is found by the id of its first datagram" {
   }
 }
 
+test "a server treats another's id as a closed session's" {
+  var first = Server(2, [7; 16]), second = Server(2, [8; 16])
+  var out = [u8(0); roam.max_message_size]
+  asha = first.open().session
+  ravi = second.open()
+  var phone = Phone(ravi)
+  phone.client.send("picked up 8")
+  _ = phone.exchange(edit second)
+
+  before = (second.status(ravi.session), second.deadline(), second.size)
+  expect second.send(asha, "order 7") fails SessionClosed {}
+  expect second.read(asha, edit out) fails SessionClosed {}
+  expect second.close(asha) fails SessionClosed {}
+  expect second.status(asha) is none
+  expect (second.status(ravi.session), second.deadline(), second.size) == before
+
+  expect phone.exchange(edit second).is_empty() and phone.client.read(edit out) is none
+  expect read_text(edit second, ravi.session) == "picked up 8"
+  expect asha != ravi.session and Map.of_pairs([(asha, "Asha"), (ravi.session, "Ravi")]).size == 2
+}
+
+test "two servers with 1,000 sessions each give 2,000 ids" {
+  var ids = Set<SessionId>()
+  for secret in [u8(7), 8] {
+    var server = Server(1000, [secret; 16])
+    for _ in 0..1000 { ids.add(server.open().session) }
+  }
+
+  expect ids.size == 2000
+}
+
 // A number picks one of the couriers so far, whether or not their session is still open.
 type Step =
   | sign_in

@@ -1,4 +1,5 @@
 import addr { Endpoint }
+import arrays
 
 import ./transport/helpers { at, cellular, store, stranger }
 import ./transport/keys { SessionKeys, challenge_token, child_key }
@@ -191,6 +192,56 @@ test "the app can find the sessions that have gone silent" {
   never_heard = shift.server.open().session
   expect shift.server.silent_since(at(0s)) == [never_heard]
   expect shift.server.silent_since(at(1s)) == [shift.id, never_heard]
+}
+
+// The numbers pick one of the servers, and one of the couriers that any of them has had.
+type Errand = open(server: u8) | use_id(server: u8, courier: u8, call: IdCall)
+type IdCall = send | read_message | close
+
+data Courier { id: SessionId, server: Int, is_open: Bool = true, has_order: Bool = false }
+
+// Returns false if the server says that the session is closed.
+fn try_call(edit server: Server, id: SessionId, call: IdCall) -> Bool {
+  var out = [u8(0); max_message_size]
+  match call {
+    :send => server.send(id, "order") catch e { return e is not SessionClosed(_) }
+    :read_message => _ = server.read(id, edit out) catch _ { return false }
+    :close => server.close(id) catch _ { return false }
+  }
+
+  true
+}
+
+test "an id names a courier only on its own server" (secret: Key, bit: u8, errands: List<Errand>) {
+  // Two of the secrets differ in just one bit.
+  var near = secret, couriers = List<Courier>()
+  near[bit / 8 % 16] ^= u8(1) << (bit % 8)
+  var servers = [Server(2, secret), Server(2, near), Server(3, arrays.map(secret, byte => ~byte))]
+  for errand in [Errand.open(0)] + errands {
+    match errand {
+      :open(server) => {
+        ticket = servers[server % 3].open() catch _ { continue }
+        expect couriers.all(earlier => earlier.id != ticket.session)
+        couriers.push(Courier { id: ticket.session, server: server % 3 })
+      }
+      :use_id(server, pick, call) => {
+        edit courier = couriers[pick % couriers.size]
+        is_here = courier.server == server % 3 and courier.is_open
+        expect try_call(edit servers[server % 3], courier.id, call) == is_here
+        if is_here and call == :send { courier.has_order = true }
+        if is_here and call == :close { courier.is_open = false }
+      }
+    }
+
+    for index, server in servers {
+      own = couriers.filter(courier => courier.server == index and courier.is_open)
+      expect Set.of(server.silent_since(at(0s))) == Set.of(own.map(courier => courier.id))
+      for courier in couriers {
+        is_all_read = server.status(courier.id)?.is_all_read
+        expect is_all_read == if own.has(courier) { not courier.has_order } else { none }
+      }
+    }
+  }
 }
 
 // Opens a session, and returns its key and the token that answers its phone's first packet.

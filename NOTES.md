@@ -2,7 +2,6 @@
 
 ## Open questions
 1. **Is a network that gives the phone the same local address the same path?** Today it is, so the phone starts from the other network's estimate, and can't tell its stragglers apart. That happens at every move if the app passes 0.0.0.0 and one port. The alternative is for `move_to` to take a name for the network. The server isn't affected.
-2. **Should ids from different servers differ?** Today the first id of every server is the same, so one that's kept across a restart names another courier, and `send` accepts it. A number from the server's secret in each id would have it refused, for 8 bytes more.
 
 ## Rules that must always hold
 1. Nobody can use the server to flood a stranger. An address that isn't validated is never sent more than three times the bytes that came from it, and one that has been silent for 60 s is sent nothing.
@@ -12,8 +11,8 @@
 5. One path's delays never count toward another path's timing estimate.
 6. A forged or damaged packet changes nothing.
 7. A session's memory is fixed, whatever the network or the phone does.
-8. The app can always tell whose session a datagram belongs to, and never takes one courier for another. Two ids from one server are equal exactly when they name the same session.
-9. The app can't make up an id, or alter one. It only has those that the server gave it.
+8. The app can always tell whose session a datagram belongs to, and never takes one courier for another. Two ids are equal exactly when they name the same session, and an id never names another courier on any server, so long as each has its own secret.
+9. The app can't make up an id, or alter one. It only has those that a server gave it, and they don't give away the secret or any key.
 10. A token goes only to the address that it challenges, and a phone can't work one out from its key.
 11. No datagram can make `receive` panic or hang, even one from a phone that has a real key.
 12. A session belongs to the first Client whose datagram the server accepts. Another Client's datagrams change nothing and earn no reply, and it rejects all that the server writes.

@@ -72,7 +72,7 @@ demo/main.stet has the same loop on real UDP sockets, with timers. Start from th
 
 **A key is good for one Client.** If the app restarts, open a new session. A session belongs to the first Client whose datagram the server accepts. Any other with that key is rejected without a reply, so it's never validated, reads nothing, and never reports a message as read. Clients are told apart by the nonce, which is eight fresh random bytes from your app. Never save or reuse one: **Clients made with the same key and the same nonce can't be told apart,** and their messages can be lost or garbled with no error.
 
-A `SessionId` says whose session it is. You get one from a ticket, an accepted datagram or `silent_since`, and can't make one up or alter it. Ids can be compared, and be keys of a Map or members of a Set. Two from one server are equal exactly when they name the same session. A session keeps its id through every move and change of label, and no later session on that server gets an equal one. **Ids from different servers needn't differ,** even when one server replaces another after a restart. So keep a table for each server, and give an id only to the server that it came from.
+A `SessionId` says whose session it is. You get one from a ticket, an accepted datagram or `silent_since`, and can't make one up or alter it. Ids can be compared, and be keys of a Map or members of a Set. Two from one server are equal exactly when they name the same session. A session keeps its id through every move and change of label, and no later session on that server gets an equal one. Ids from servers with different secrets differ, so one table can hold them all, and a server treats another's id as it does a closed session's. An id doesn't give away the secret or any key. **Servers with the same secret may give equal ids,** and equal keys, so give each its own, and a new one after a restart.
 
 Packets are authenticated with a 64-bit SipHash tag, and their headers are masked. **Messages aren't encrypted,** and no cryptographer has reviewed the design. Someone who can see a phone's packets and outrun some of them can hold up a move. If they also pass a challenge on to the phone, they're sent its messages until it validates its own address again.
 
@@ -109,6 +109,7 @@ These go by the source that a datagram claims, and an address isn't challenged a
 - An authentic datagram is accepted if it has one of the eight labels that its session is listening for, and the session doesn't belong to another Client. It changes only the session whose id is returned, and passes the check of that session's key.
 - The server's `deadline` is no later than any session's, and a session has nothing to send before its own. When `poll` returns none, no session has anything due, and the next deadline is in the future.
 - Each ticket's id differs from every earlier ticket's from that server. It names the session that has the ticket's key, and never comes to name another, even once that one is closed.
+- Each id has its server's name, which is a 64-bit hash of the secret. Given an id with another name, a server has no status, refuses to send, read or close, and changes nothing.
 - `open` fails only when the server is full, only `close` ends a session, and `silent_since` lists exactly the open sessions that haven't been heard from since that time.
 
 **Bad input**
@@ -119,9 +120,9 @@ These go by the source that a datagram claims, and an address isn't challenged a
 ## What's only tested
 - That messages do get through in the end: that timeouts fire and back off, that a move completes, that receipts make room, and that `send` accepts a message when there's room.
 - That the phone's label is always one that the server is listening for, and that labels rotate.
-- That forged and damaged datagrams are rejected, that each session gets its own key, and that a phone can't work out a token from a key. The hashes are compared with values from a separate SipHash.
+- That forged and damaged datagrams are rejected, that each session gets its own key, that servers with different secrets get different names, that an id has no part of a key in it, and that a phone can't work out a token from a key. The hashes are compared with values from a separate SipHash.
 - That timing estimates have the right values, that a reply from an earlier visit to an address isn't timed, the time of the keepalive, that an address isn't given up before its 60 s, and that replays don't keep one in use.
 - That an app can compare ids and use them as keys, but can't make one up or alter it. test/as_a_user.sh adds the package to an empty project, and checks that and the example above from there.
 - The whole of it together. fleet/ runs couriers through moves, dead zones, spoofing and long delays, and checks the traffic from outside. test/fifty_thousand.stet does that with 50,000.
 
-That tokens, tags and labels can't be guessed, and don't collide, is assumed of SipHash.
+That tokens, tags, labels and servers' names can't be guessed, don't collide and don't reveal their keys is assumed of SipHash.

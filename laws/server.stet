@@ -179,7 +179,9 @@ fn make_call(edit server: Server, call: Call) -> Outcome {
     if was_opened(old server, id) {
       was_opened(server, id)
         and if session_in(server, id) is some(session) {
-          session_in(old server, id) is some(before) and session.paths.newest >= before.paths.newest
+          session_in(old server, id) is some(before)
+            and session.keys() == before.keys()
+            and session.paths.newest >= before.paths.newest
         }
     }
   }

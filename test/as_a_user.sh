@@ -78,9 +78,10 @@ expect_refused() {
   fi
 }
 
-expect_refused private-field '() -> SessionId { SessionId { slot: 0, serial: 0 } }'
+expect_refused private-field '() -> SessionId { SessionId { server: 0, slot: 0, serial: 0 } }'
 expect_refused private-field '(id: SessionId) -> SessionId { SessionId { ..id, serial: 0 } }'
 expect_refused private-field '(edit id: SessionId) { id.serial += 1 }'
 expect_refused private-field '(edit id: SessionId) { id.slot = 0 }'
+expect_refused private-field '(edit id: SessionId) { id.server = 0 }'
 expect_refused unmet-trait '(text: Str) -> SessionId { json.decode<SessionId>(text) }'
 expect_refused unmet-trait '(text: Str) -> SessionId { json.decode<roam.Ticket>(text).session }'

@@ -12,6 +12,7 @@ table Purpose | code: u8 {
   mask        | 2
   token       | 3
   label       | 4
+  server_name | 5
 }
 
 // Returns a number that nobody can predict without the key.
@@ -35,6 +36,9 @@ pub fn child_key(parent: Key, index: u64) -> Key {
 pub fn challenge_token(secret: Key, packet_number: Size) -> u64 {
   derive(secret, :token, u64(packet_number))
 }
+
+// Returns a number that tells a server from those with other secrets, and is safe to show.
+pub fn server_name(secret: Key) -> u64 { derive(secret, :server_name, 0) }
 
 // The keys that the two ends of one session share.
 pub type SessionKeys { derivation: Key, header: Key, body: Key }

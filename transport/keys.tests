@@ -7,11 +7,12 @@ const sample_key: Key = [0, 1, 2, 3, 4, 5, 6, 7, 8, 9, 10, 11, 12, 13, 14, 15]
 
 fn sample_bytes(size: Size) -> List<u8> { List.filled_by(size, i => u8.wrap(i * 7)) }
 
-test "keys, tokens and labels have their known values" {
+test "keys, tokens, labels and names have their known values" {
   expect codec.hex(child_key(sample_key, 0xfedc_ba98_7654_3210))
     == "f6b513de664f399227bb8a3e4fdb0520"
   expect challenge_token(sample_key, 0xfedc_ba98_7654) == 0x7124_f8e7_9c9c_7b6a
   expect SessionKeys(sample_key).label(0xfedc_ba98_7654) == 0x0bfc_6035_a426_438a
+  expect server_name(sample_key) == 0x0552_b245_a463_fc5a
 }
 
 test "the hashes of the largest header and body, and a mask, have their known values" {

@@ -2,7 +2,7 @@
 import addr { Endpoint }
 
 import ./counter { counter_is_full }
-import ./keys { Key, SessionKeys, child_key }
+import ./keys { Key, SessionKeys, child_key, server_name }
 import ./label_table { LabelTable, Match, Slot }
 import ./outcomes { Outgoing, Rejected, Route, Status }
 import ./rotation { window_size, window_start }
@@ -16,9 +16,9 @@ part proofs/server
 // The label table has 32 bits to place each session's labels by.
 pub type Capacity = Int where 1 <= it <= 1 << 28
 
-// Names a session on the server that opened it. It never names another, even after this one closes.
-// The fields are private so that an app can't make one up. Another server may give an equal one.
-pub type SessionId { slot: Slot, serial: u64 }
+// Names a session on the server that opened it. It never names another, even after this one closes,
+// or on a server with another secret. The fields are private so that an app can't make one up.
+pub type SessionId { server: u64, slot: Slot, serial: u64 }
 
 SessionId is Equal
 
@@ -35,6 +35,7 @@ ServerFull is Shown {
   }
 }
 
+// A server says this of another server's id too.
 pub data SessionClosed {}
 
 SessionClosed is Shown {
@@ -46,6 +47,7 @@ type Record { serial: u64, first_label: Counter = 0, session: Session }
 
 // It's unique because a copy would hand out the same keys again.
 pub unique type Server {
+  name: u64,
   key_secret: Key,
   token_secret: Key,
   next_serial: u64 = 0,
@@ -84,6 +86,7 @@ pub unique type Server {
       }
     }
   }
+  claim every pub method { @name == old @name }
   // The server closes no session by itself.
   claim every pub method except [close] {
     every id: SessionId { (old self).session(id) is none or @session(id) is not none }
@@ -129,10 +132,17 @@ spec fn credit_in(record: Record?, address: Endpoint) -> Int {
 }
 
 // Whether open is past this id, as it is for every one that it has returned.
-spec fn Server.is_spent(self, id: SessionId) -> Bool { id.serial < @next_serial }
+spec fn Server.is_spent(self, id: SessionId) -> Bool {
+  id.server == @name and id.serial < @next_serial
+}
 
 // Returns the open session that an id names.
-spec fn Server.session(self, id: SessionId) -> Session? { @record(id)?.session }
+spec fn Server.session(self, id: SessionId) -> Session? {
+  // Another server's id never names one here.
+  claim result is none or id.server == @name
+
+  @record(id)?.session
+}
 
 spec fn Server.keeps_others(self, before: Server, id: SessionId) -> Bool {
   every other: SessionId { other == id or @session(other) == before.session(other) }
@@ -148,12 +158,14 @@ pub spec fn was_opened(server: Server, id: SessionId) -> Bool { server.is_spent(
 
 pub spec fn total_credit(server: Server, address: Endpoint) -> Int { server.credit_of(address) }
 
-// Every key and token comes from the secret, so it has to be random, and new for each Server.
+// Every key, token and id comes from the secret, so it has to be random, and new for each Server.
 pub fn Server.new(capacity: Capacity, secret: Key) -> Server {
+  claim result.name == server_name(secret)
   claim every id: SessionId { result.session(id) is none }
   claim every address: Endpoint { result.credit_of(address) == 0 }
 
   Server {
+    name: server_name(secret),
     key_secret: child_key(secret, 0),
     token_secret: child_key(secret, 1),
     records: List.filled(capacity, none),
@@ -186,7 +198,7 @@ pub fn Server.open(edit self) -> Ticket fails ServerFull {
   record.insert_labels(edit @labels, slot)
   @records[slot] = record
   @size += 1
-  Ticket { session: SessionId { slot, serial }, key }
+  Ticket { session: SessionId { server: @name, slot, serial }, key }
 }
 
 // Forgets a session, along with any messages that it still holds. The phone isn't told.
@@ -195,6 +207,7 @@ pub fn Server.close(edit self, id: SessionId) fails SessionClosed {
   claim never panics
   claim terminates
   claim fails == ((old self).session(id) is none)
+  claim if fails { identical(self, old self) }
   claim @session(id) is none and @keeps_others(old self, id)
 
   record = @record(id) else fail SessionClosed {}
@@ -262,7 +275,7 @@ pub fn Server.receive(edit self, source: Endpoint, datagram: [u8], now: Monotoni
     skipped = passed
     edit record = @records[slot] else never
     route = record.session.receive(source, datagram, now) else continue
-    session = SessionId { slot, serial: record.serial }
+    session = SessionId { server: @name, slot, serial: record.serial }
     record.slide_window(edit @labels, slot)
     @schedule.wake(slot)
     return Arrival { session, route }
@@ -310,7 +323,7 @@ pub fn Server.poll(edit self, now: MonotonicTime, edit out: [u8; max_datagram_si
     slot = @schedule.first_due(now) else return none
     if edit @records[slot] is some(record) {
       if record.session.poll(now, edit out) is some(outgoing) {
-        spec id = SessionId { slot, serial: record.serial }
+        spec id = SessionId { server: @name, slot, serial: record.serial }
         prove outgoing.size <= max_datagram_size
         prove @session(id) is some(session)
           and session.may_send(outgoing.address, out[..outgoing.size])
@@ -376,7 +389,7 @@ pub fn Server.read(edit self, id: SessionId, edit out: [u8; max_message_size]) -
   size
 }
 
-// Returns none if the session has been closed.
+// Returns none if the session has been closed, or is another server's.
 pub fn Server.status(self, id: SessionId) -> Status? {
   claim result == @session(id)?.status()
 
@@ -394,7 +407,7 @@ pub fn Server.silent_since(self, time: MonotonicTime) -> List<SessionId> {
 
     record = each else continue
     if record.session.status().last_heard is some(heard) and heard >= time { continue }
-    silent.push(SessionId { slot: u32(slot), serial: record.serial })
+    silent.push(SessionId { server: @name, slot: u32(slot), serial: record.serial })
   }
 
   silent
@@ -406,7 +419,7 @@ spec fn Server.is_silent(self, id: SessionId, since: MonotonicTime) -> Bool {
 
 fn Server.record(self, id: SessionId) -> edit Record? {
   edit record = try (try @records.get(id.slot))
-  if record.serial == id.serial { record } else { none }
+  if id.server == @name and record.serial == id.serial { record } else { none }
 }
 
 fn Record.insert_labels(self, edit labels: LabelTable, slot: Slot) {

@@ -4,7 +4,7 @@ import addr { Endpoint }
 import roam { Path }
 
 import ../transport/helpers { cellular, store }
-import ./rig { Rig }
+import ./rig { Datagram, Rig }
 
 const wireless = Endpoint { address: :v4(0xc0a8_0105), port: 4000 }
 const unspecified = Endpoint { address: :v4(0), port: 4000 }
@@ -54,4 +54,69 @@ test "back in the store, only the server starts from the store's estimate" {
   expect (try phone.client.status().candidate).timing is none
   expect rig.to_server(rig.from_phone(edit phone)) == [:unvalidated]
   expect round_trip_of(rig.status().candidate) == 8ms
+}
+
+// A network's delay never varies, so any other value in an estimate has come from elsewhere.
+table Network    | round_trip: Duration | local: Endpoint | public: Endpoint {
+  store_wireless | 8ms                  | wireless        | store
+  store_annex    | 200ms                | wireless        | store
+  depot_wireless | 600ms                | wireless        | depot
+  mobile         | 90ms                 | cellular        | cellular
+}
+
+// `hold` keeps what's due at one end, which can then arrive at any time after the next move.
+type Step =
+  | move(Network)
+  | report
+  | order
+  | trip
+  | hold_from_phone
+  | hold_from_server
+  | reach_server(which: u8)
+  | reach_phone(which: u8)
+  | wait(ms: u16)
+
+test "each of the phone's estimates is its own network's" (steps: List<Step>) {
+  var rig = Rig(), network = Network.depot_wireless, previous: Network? = none
+  var phone = rig.start_app(network.local)
+  phone.public = network.public
+  var held_up = List<Datagram>(), held_down = List<Datagram>()
+  var stragglers_up = List<Datagram>(), stragglers_down = List<Datagram>()
+  for step in [Step.trip] + steps + [Step.wait(8000), Step.trip] {
+    match step {
+      :move(next) => {
+        if phone.client.status().active is not none { previous = network }
+        network = next
+        phone.move_to(next.local, next.public)
+        stragglers_up += replace(edit held_up, [])
+        stragglers_down += replace(edit held_down, [])
+      }
+      :report => phone.client.send("fix") catch _ {}
+      :order => rig.server.send(rig.ticket.session, "order") catch _ {}
+      :trip => _ = rig.trip(edit phone, network.round_trip)
+      :hold_from_phone => held_up += rig.from_phone(edit phone)
+      :hold_from_server => for datagram in rig.from_server() {
+        // The server goes on writing to a network that the phone has left.
+        if datagram.address == network.public {
+          held_down.push(datagram)
+        } else {
+          stragglers_down.push(datagram)
+        }
+      }
+      :reach_server(which) => if not stragglers_up.is_empty() {
+        _ = rig.to_server([stragglers_up[which % stragglers_up.size]])
+      }
+      :reach_phone(which) => if not stragglers_down.is_empty() {
+        _ = rig.to_phone(edit phone, [stragglers_down[which % stragglers_down.size]])
+      }
+      :wait(ms) => rig.elapsed += Int(ms) * 1ms
+    }
+
+    status = phone.client.status()
+    expect status.candidate?.timing is none
+    expect round_trip_of(status.active) is none
+      or round_trip_of(status.active) == network.round_trip
+    expect round_trip_of(status.previous) is none
+      or round_trip_of(status.previous) == previous?.round_trip
+  }
 }

@@ -6,7 +6,7 @@ import ./counter { counter_is_full }
 import ./keys { Key, SessionKeys }
 import ./mail { Mail }
 import ./outcomes { Outgoing, Rejected, Route, Status }
-import ./path { Path, are_unmeasured, have_own_estimates }
+import ./path { Path }
 import ./rotation { Rotation }
 import ./stream { SendError, max_message_size }
 import ./wire { Header, max_datagram_size }
@@ -34,7 +34,11 @@ pub unique type Client {
   claim every pub method except [receive] { old @is_validated or not @is_validated }
   claim every pub method except [send, read, receive] { @mail() == (old self).mail() }
   claim every pub method { @channel.next_number >= (old @channel).next_number }
-  claim every pub method except [receive] { are_unmeasured(@paths(), (old self).paths()) }
+  // An estimate stays with the visit that measured it, since two networks may give one address.
+  claim every pub method except [receive] {
+    every path in @paths() { path?.timing is none or (old self).paths().has(path) }
+  }
+  claim @is_validated or @path.timing is none
 
 // These are for the laws in proved.stet. As methods, they would be exported to apps.
 pub spec fn mail_of(client: Client) -> Mail { client.mail() }
@@ -102,8 +106,14 @@ pub fn Client.receive(edit self, local: Endpoint, datagram: [u8], now: Monotonic
   }
 
   claim if succeeds and wire.open(@keys, :server, datagram) is some(packet) {
-    have_own_estimates(@paths(), (old self).paths(), local, packet.header, now)
-      and @mail().has_accepted((old self).mail(), packet)
+    @mail().has_accepted((old self).mail(), packet)
+  }
+
+  // The estimate changes only by timing an answer to a packet that was sent during this visit.
+  claim if @path != old @path {
+    wire.open(@keys, :server, datagram) is some(packet)
+      and packet.header.echoed_path_id == (old @path).id
+      and @path == (old @path).measured(local, packet.header, now)
   }
 
   // A move sends whatever is unacknowledged again, on the new path.

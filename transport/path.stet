@@ -56,7 +56,7 @@ spec fn is_unmeasured(path: Path?, before: [Path?; 3]) -> Bool {
   }
 }
 
-spec fn Path.measured(self, via: Endpoint, header: Header, now: MonotonicTime) -> Path {
+internal spec fn Path.measured(self, via: Endpoint, header: Header, now: MonotonicTime) -> Path {
   var path = self
   path.measure(via, header, now)
   path

@@ -1,14 +1,14 @@
 # Notes
 
 ## Open questions
-1. **Is a network that gives the phone the same local address the same path?** Today it is, so the phone starts from the other network's estimate, and can't tell its stragglers apart. That happens at every move if the app passes 0.0.0.0 and one port. The alternative is for `move_to` to take a name for the network. The server isn't affected.
+1. **Should the server start a new estimate when a move keeps the phone's public address too?** It sees no move then, as when two wireless networks share one NAT and port, so its one estimate blends both. That's an exception to rule 5. It's left because the server's estimates are to stay as they are. Each packet says which visit it's from, so the server could tell.
 
 ## Rules that must always hold
 1. Nobody can use the server to flood a stranger. An address that isn't validated is never sent more than three times the bytes that came from it, and one that has been silent for 60 s is sent nothing.
 2. A courier's messages never go to an address that hasn't echoed its token.
 3. A delayed or replayed packet never drags a session back to an old path.
 4. Every message arrives whole, once and in order, and none is reported as read unless it was, however often the phone moves, and even when a key is used twice.
-5. One path's delays never count toward another path's timing estimate.
+5. One network's delays never count toward another's timing estimate, even when both give the phone the same address.
 6. A forged or damaged packet changes nothing.
 7. A session's memory is fixed, whatever the network or the phone does.
 8. The app can always tell whose session a datagram belongs to, and never takes one courier for another. Two ids are equal exactly when they name the same session, and an id never names another courier on any server, so long as each has its own secret.
@@ -22,8 +22,9 @@
 - A Client that's refused isn't told. To its app, that looks like a server that's out of reach.
 - An app can compare any two values of a type that the package gives it, apart from a Server or a Client. A path from a later visit to an address differs from the earlier one, even with the same estimate.
 - The amplification limit counts UDP payloads, and only those of authentic packets that are the newest so far. A replay earns nothing.
-- A new address is challenged even if the session has used it before. It starts from its old timing estimate if it's the one that was last left.
+- A new address is challenged even if the session has used it before. At the server, it starts from its old timing estimate if it's the one that was last left.
 - The server keeps using the old path until the new one is validated, or the old one has been silent for 60 s.
+- Visits are numbered in 16 bits. A reply that's held up for 65,536 moves, with nothing else heard, would be taken for the current visit's.
 - A straggler's messages are accepted, but it isn't timed. One that's more than three labels old is rejected, and its messages are sent again.
 - The label changes at each `move_to`, and after 64 packets if the server has acknowledged it. After four changes of either kind that the server hasn't acknowledged, the phone reuses its label, so an observer could link those addresses.
 - The phone can't see a change at a NAT, so it keeps its label and its estimate through one. The server treats it as a move.

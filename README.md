@@ -61,7 +61,7 @@ demo/main.stet has the same loop on real UDP sockets, with timers. Start from th
 | Server | Client | What it does |
 |-|-|-|
 | `open()`, `close(id)` | `Client(key, nonce, local)` | Starts or ends a session. |
-| | `move_to(local)` | Says that the phone has joined another network. Give its address there, and not 0.0.0.0, since that's how networks are told apart. A change at a NAT needs no call. |
+| | `move_to(local)` | Says that the phone has joined another network, and gives its address there. The new path starts with no estimate, even at an address that the phone has had before. A change at a NAT needs no call. |
 | `send(id, message)` | `send(message)` | Queues up to 4,094 bytes. It fails with `:full` while 4 KiB are unread, so try again after a datagram arrives. |
 | `read(id, edit out)` | `read(edit out)` | Takes the next message, if all of it has arrived. |
 | `receive(source, datagram, now)` | `receive(local, datagram, now)` | Takes in a datagram, and says whether it was `:current`, `:unvalidated`, `:validated`, `:late` or a `:straggler`. The server also gives its session's id. |
@@ -73,6 +73,8 @@ demo/main.stet has the same loop on real UDP sockets, with timers. Start from th
 **A key is good for one Client.** If the app restarts, open a new session. A session belongs to the first Client whose datagram the server accepts. Any other with that key is rejected without a reply, so it's never validated, reads nothing, and never reports a message as read. Clients are told apart by the nonce, which is eight fresh random bytes from your app. Never save or reuse one: **Clients made with the same key and the same nonce can't be told apart,** and their messages can be lost or garbled with no error.
 
 A `SessionId` says whose session it is. You get one from a ticket, an accepted datagram or `silent_since`, and can't make one up or alter it. Ids can be compared, and be keys of a Map or members of a Set. Two from one server are equal exactly when they name the same session. A session keeps its id through every move and change of label, and no later session on that server gets an equal one. Ids from servers with different secrets differ, so one table can hold them all, and a server treats another's id as it does a closed session's. An id doesn't give away the secret or any key. **Servers with the same secret may give equal ids,** and equal keys, so give each its own, and a new one after a restart.
+
+**When two networks give the phone one address,** as they all do if you pass 0.0.0.0 and one port, it may not call a straggler a straggler. One may even be taken for the answer that validates its new path. It still never times one. The server goes by the phone's public address, so it keeps its estimate through a move that doesn't change that.
 
 Packets are authenticated with a 64-bit SipHash tag, and their headers are masked. **Messages aren't encrypted,** and no cryptographer has reviewed the design. Someone who can see a phone's packets and outrun some of them can hold up a move. If they also pass a challenge on to the phone, they're sent its messages until it validates its own address again.
 
@@ -102,7 +104,8 @@ These go by the source that a datagram claims, and an address isn't challenged a
 - No message is lost while its session is open. If one resend of what's unacknowledged gets through, every remaining message can be read. Validating a path queues that resend, at either end. That timeouts keep resending until it gets through is only tested.
 
 **Timing**
-- At both ends, the estimate of an active, candidate or previous path is one that the same address had before, or is updated by a packet that arrives on that path and says that it answers one sent there.
+- After every move, the phone's new path has no estimate, and its previous path keeps its own. An estimate changes only by a packet that arrives at that path's address, and says that it answers one sent during that same visit.
+- At the server, the estimate of an active, candidate or previous path is one that the same address had before, or is updated by a packet that arrives on that path and says that it answers one sent there.
 - Only the newest packet so far is timed. A timeout is at most 8 s.
 
 **Finding and waking sessions**
@@ -121,7 +124,7 @@ These go by the source that a datagram claims, and an address isn't challenged a
 - That messages do get through in the end: that timeouts fire and back off, that a move completes, that receipts make room, and that `send` accepts a message when there's room.
 - That the phone's label is always one that the server is listening for, and that labels rotate.
 - That forged and damaged datagrams are rejected, that each session gets its own key, that servers with different secrets get different names, that an id has no part of a key in it, and that a phone can't work out a token from a key. The hashes are compared with values from a separate SipHash.
-- That timing estimates have the right values, that a reply from an earlier visit to an address isn't timed, the time of the keepalive, that an address isn't given up before its 60 s, and that replays don't keep one in use.
+- That timing estimates have the right values, that a reply from an earlier visit to an address, or by another network with the same address, isn't timed, the time of the keepalive, that an address isn't given up before its 60 s, and that replays don't keep one in use.
 - That an app can compare ids and use them as keys, but can't make one up or alter it. test/as_a_user.sh adds the package to an empty project, and checks that and the example above from there.
 - The whole of it together. fleet/ runs couriers through moves, dead zones, spoofing and long delays, and checks the traffic from outside. test/fifty_thousand.stet does that with 50,000.
 

@@ -41,6 +41,29 @@ test "a fast network doesn't start from a slow one's estimate, though it gives t
   expect rig.to_phone(edit phone, reply) == [:late] and phone.client.status() == validated
 }
 
+test "a straggler at the same address may pass for an answer, but isn't timed" {
+  var rig = Rig()
+  var phone = rig.start_app(wireless)
+  phone.public = depot
+  rig.settle(edit phone, 8ms)
+
+  // The server writes to both networks, and the old one is faster.
+  phone.move_to(wireless, store)
+  _ = rig.to_server(rig.from_phone(edit phone))
+  rig.server.send(rig.ticket.session, "order 7")
+  straggler = rig.from_server().filter(each => each.address == depot)
+  rig.elapsed += 304ms
+  expect rig.to_phone(edit phone, straggler) == [:validated]
+  expect (try phone.client.status().active).timing is none
+
+  phone.client.send("picked up 7")
+  rig.elapsed += 500ms
+  rig.settle(edit phone, 600ms)
+  expect round_trip_of(phone.client.status().active) == 600ms
+  expect rig.status().active?.address == store
+  expect phone.read == ["order 7"] and rig.read == ["picked up 7"]
+}
+
 test "back in the store, only the server starts from the store's estimate" {
   var rig = Rig()
   var phone = rig.start_app(wireless)

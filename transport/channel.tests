@@ -1,6 +1,6 @@
 import ./helpers { at, store }
 
-fn any_path() -> Path { Path(store, 0, []) }
+fn any_path() -> Path { Path(store, 0) }
 
 // Carries the packet that's due to the other end, and returns its header.
 fn Channel.deliver(edit self, edit receiver: Channel, now: MonotonicTime) -> Header? {

@@ -61,18 +61,15 @@ pub fn Client.new(key: Key, nonce: Nonce, local: Endpoint) -> Client {
   claim result.mail().is_new() and result.keys == SessionKeys(key) and not result.is_validated
   claim result.nonce == nonce.load_le64(0)
 
-  var client = Client {
-    keys: SessionKeys(key),
-    nonce: nonce.load_le64(0),
-    path: Path(local, 0, []),
-  }
+  var client = Client { keys: SessionKeys(key), nonce: nonce.load_le64(0), path: Path(local, 0) }
 
   client.channel.start_pinging()
   client
 }
 
-// Says that the phone has joined another network. Messages wait until the server answers there. A
-// change that the phone can't see, as when a NAT gives it a new port, needs no call.
+// Says that the phone has joined another network. Messages wait until the server answers there. The
+// new path has no estimate, since the same address may be on another network. A change that the
+// phone can't see, as when a NAT gives it a new port, needs no call.
 pub fn Client.move_to(edit self, local: Endpoint) {
   claim never allocates
   claim never panics
@@ -81,10 +78,10 @@ pub fn Client.move_to(edit self, local: Endpoint) {
   // The new path starts unvalidated, and doesn't echo the old one's token.
   claim @path.address == local and not @is_validated and @token is none
   claim @path.id == (old @path).id +% 1
+  claim @previous == ((old self).status().active else old @previous)
 
-  next = Path(local, @path.id +% 1, [@path, @previous])
   if @is_validated { @previous = @path }
-  @path = next
+  @path = Path(local, @path.id +% 1)
   @is_validated = false
   @token = none
   @rotation.note_move()

@@ -112,7 +112,7 @@ pub fn Paths.hear(
 
   // An address that was validated before is challenged again, since it may be someone else's now.
   @candidate = Candidate {
-    path: Path(source, @next_id, [@previous]),
+    path: Path(source, @next_id, @previous),
     token: challenge_token(@secret, header.number),
     credit: amplification_limit * size,
   }

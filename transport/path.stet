@@ -62,21 +62,12 @@ internal spec fn Path.measured(self, via: Endpoint, header: Header, now: Monoton
   path
 }
 
-// If one of the earlier paths had this address, the new one starts from its estimate.
-internal fn Path.new(address: Endpoint, id: u16, earlier: [Path?]) -> Path {
+// If an earlier path is given, and had this address, the new one starts from its estimate.
+internal fn Path.new(address: Endpoint, id: u16, earlier: Path? = none) -> Path {
   claim result.address == address and result.id == id
-  claim result.timing is none
-    or earlier.any(
-      each => each is some(path) and path.address == address and path.timing == result.timing
-    )
+  claim result.timing is none or (earlier?.address == address and earlier?.timing == result.timing)
 
-  for each in earlier {
-    if each is some(path) and path.address == address {
-      return Path { address, id, timing: path.timing }
-    }
-  }
-
-  Path { address, id, timing: none }
+  Path { address, id, timing: if earlier?.address == address { earlier?.timing } else { none } }
 }
 
 // Whether a packet came back on this path, in reply to one that went out on it.

@@ -5,7 +5,7 @@ fn reply_to(path_id: u16, sent: MonotonicTime) -> Header {
 }
 
 fn measured_path(round_trip: Duration) -> Path {
-  var path = Path(store, 1, [])
+  var path = Path(store, 1)
   path.measure(store, reply_to(1, at(0s)), at(round_trip))
   path
 }
@@ -18,7 +18,7 @@ test "the estimate follows RFC 6298" {
 }
 
 test "a trip that used another path in either direction isn't measured" {
-  var path = Path(store, 1, [])
+  var path = Path(store, 1)
   path.measure(cellular, reply_to(1, at(0s)), at(80ms))
   path.measure(store, reply_to(2, at(0s)), at(80ms))
   expect path.timing is none
@@ -26,7 +26,7 @@ test "a trip that used another path in either direction isn't measured" {
 
 test "a trip is measured across the stamp's wrap, but not if it comes out negative" {
   wrap = MonotonicTime.distant_past() + (1 << 32) * 1us
-  var path = Path(store, 1, [])
+  var path = Path(store, 1)
   path.measure(store, reply_to(1, wrap + 1us), wrap)
   expect path.timing is none
   path.measure(store, reply_to(1, wrap - 10ms), wrap + 20ms)
@@ -34,13 +34,13 @@ test "a trip is measured across the stamp's wrap, but not if it comes out negati
 }
 
 test "the timeout doubles up to its limit" {
-  path = Path(store, 1, [])
+  path = Path(store, 1)
   expect [0, 1, 2, 4, 5, 1 << 40].map(n => path.timeout(n)) == [500ms, 1s, 2s, 8s, 8s, 8s]
   expect measured_path(10m).timeout(0) == 8s
 }
 
 test "a path starts from the estimate of an earlier one only if it has the same address" {
   earlier = measured_path(80ms)
-  expect Path(store, 2, [none, earlier]).timing == earlier.timing
-  expect Path(cellular, 2, [none, earlier]).timing is none
+  expect Path(store, 2, earlier).timing == earlier.timing
+  expect Path(cellular, 2, earlier).timing is none
 }

@@ -350,7 +350,7 @@ test "an answer from an earlier visit neither validates the phone's path nor is 
   pair.move_to(store)
   pair.elapsed += 3s
   expect pair.to_phone(answer) == [:unvalidated]
-  expect pair.phone.status().candidate?.timing?.round_trip == 20ms
+  expect (try pair.phone.status().candidate).timing is none
 }
 
 test "the server doesn't time an answer to an earlier challenge of the same address" {
@@ -386,7 +386,8 @@ test "a replay doesn't change the phone's estimate, or put off its keepalive" {
 test "a network that never answered doesn't make the phone forget the store's estimate" {
   var pair = connected_pair(20ms)
   for local in [cellular, stranger, store] { pair.move_to(local) }
-  expect pair.phone.status().candidate?.timing?.round_trip == 20ms
+  expect pair.phone.status().previous?.timing?.round_trip == 20ms
+  expect (try pair.phone.status().candidate).timing is none
 }
 
 test "a message that was overtaken is acknowledged when it arrives" {

@@ -126,6 +126,6 @@ These go by the source that a datagram claims, and an address isn't challenged a
 - That forged and damaged datagrams are rejected, that each session gets its own key, that servers with different secrets get different names, that an id has no part of a key in it, and that a phone can't work out a token from a key. The hashes are compared with values from a separate SipHash.
 - That timing estimates have the right values, that a reply from an earlier visit to an address, or by another network with the same address, isn't timed, the time of the keepalive, that an address isn't given up before its 60 s, and that replays don't keep one in use.
 - That an app can compare ids and use them as keys, but can't make one up or alter it. test/as_a_user.sh adds the package to an empty project, and checks that and the example above from there.
-- The whole of it together. fleet/ runs couriers through moves, dead zones, spoofing and long delays, and checks the traffic from outside. test/fifty_thousand.stet does that with 50,000.
+- The whole of it together. fleet/ runs couriers through moves, dead zones, spoofing and long delays, half of them with one address on both networks, and checks the traffic from outside. test/fifty_thousand.stet does that with 50,000.
 
 That tokens, tags, labels and servers' names can't be guessed, don't collide and don't reveal their keys is assumed of SipHash.

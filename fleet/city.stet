@@ -197,7 +197,7 @@ fn City.reach_phone(edit self, index: Int, bytes: [u8], address: Endpoint) {
     return
   }
 
-  _ = courier.phone.receive(local_address(network_of(address)), bytes, @now)
+  _ = courier.phone.receive(local_address(index, network_of(address)), bytes, @now)
   if courier.phone.status().active is some(path) {
     check_timing(index, path, courier.visit.network)
   }

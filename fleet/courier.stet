@@ -35,7 +35,7 @@ pub fn Courier.new(index: Int, ticket: roam.Ticket, nonce: roam.Nonce) -> Courie
   Courier {
     index,
     session: ticket.session,
-    phone: roam.Client(ticket.key, nonce, local_address(:store)),
+    phone: roam.Client(ticket.key, nonce, local_address(index, :store)),
     visit: Visit { number: 0, network: :store },
     up: Conversation { seed: 2 * index, is_bulky: false },
     down: Conversation { seed: 2 * index + 1, is_bulky: true },
@@ -47,7 +47,7 @@ pub fn Courier.change_network(edit self, keeps_old_link: Bool) {
   @lingering = if keeps_old_link { @visit } else { none }
   network: Network = if @visit.network == :store { :cellular } else { :store }
   @visit = Visit { number: @visit.number + 1, network }
-  @phone.move_to(local_address(network))
+  @phone.move_to(local_address(@index, network))
 }
 
 pub fn Courier.change_nat_port(edit self, nat_port: u16) {
@@ -64,8 +64,10 @@ pub fn Courier.public_address(self, visit: Visit) -> Endpoint {
 // Returns a bystander's address, which an attacker puts on copies of this courier's datagrams.
 pub fn Courier.victim_address(self) -> Endpoint { Endpoint { address: :v4(u32(@index)), port: 0 } }
 
-pub fn local_address(network: Network) -> Endpoint {
-  Endpoint { address: :v4(0x0a00_0001 + u32(Int(network))), port: 5000 }
+// Every second phone has the same address on both networks.
+pub fn local_address(courier: Int, network: Network) -> Endpoint {
+  host = if courier % 2 == 0 { Int(network) } else { 0 }
+  Endpoint { address: :v4(0x0a00_0001 + u32(host)), port: 5000 }
 }
 
 pub fn network_of(public: Endpoint) -> Network {

@@ -46,9 +46,6 @@ proof fn accepting_keeps_step(end: End, other: End, packet: Packet, mail: Mail) 
   claim are_in_step(End { ..end, mail }, other)
 
   prove other.mail.could_send(packet)
-  prove every cell: Counter {
-    if end.mail.inbox.has(cell) { mail.inbox.has(cell) }
-  }
 }
 
 proof fn reading_keeps_step(end: End, other: End, message: [u8], mail: Mail) {
@@ -86,10 +83,6 @@ proof fn whole_message_is_ready(inbox: Inbox, sent: [List<u8>], read: [List<u8>]
 proof fn all_confirmed_is_all_read(sender: End, receiver: End) {
   require are_in_step(sender, receiver)
   claim receiver.read == sender.mail.sent or not sender.mail.is_all_confirmed()
-
-  if receiver.read.size < sender.mail.sent.size {
-    appears_in_stream(sender.mail.sent, receiver.read.size)
-  }
 }
 
 // An end that has been written nothing has read nothing, and hasn't been told that anything was.

@@ -91,16 +91,16 @@ pub fn delivers_in_order(
           mail_in(server, id) else far_mail
         }
 
+        // Only this Client's packets reach its side of the session.
         prove if call is :receive(_, datagram, _) and far_mail != server_end.mail {
           wire.open_from_phone(keys, datagram) is some(packet)
             and packet.header.nonce == own
             and far_mail.has_accepted(server_end.mail, packet)
         }
 
-        prove if not is_forged { is_next(end_of(far_mail, far), server_end, phone_end) } by {
-          cases call
-        }
+        prove if not is_forged { is_next(end_of(far_mail, far), server_end, phone_end) }
 
+        // So the server has taken one of the steps that keep the two ends together.
         proof if not is_forged {
           step_keeps_step(server_end, phone_end, end_of(far_mail, far))
         }
@@ -111,7 +111,6 @@ pub fn delivers_in_order(
   proof if not is_forged {
     all_confirmed_is_all_read(end_of(mail_of(phone), near), end_of(far_mail, far))
     silence_carries_nothing(end_of(mail_of(phone), near), end_of(far_mail, far))
-    order_is_ignored(end_of(mail_of(phone), near), end_of(far_mail, far))
     all_confirmed_is_all_read(end_of(far_mail, far), end_of(mail_of(phone), near))
   }
 
@@ -161,6 +160,8 @@ pub fn delivers_the_rest(
   spec var read: List<List<u8>> = read_before
   loop {
     decreases sent.size - read.size
+
+    // The inbox is just past what has been read so far.
     invariant is_reading(inbox, sent, read)
 
     // Every cell has arrived, so each message is ready in its turn.

@@ -96,7 +96,6 @@ pub fn seal(
   size = at + empty_packet_size + cells.size
   out[at + empty_packet_size..size].copy_from(cells)
   spec datagram = out[..size]
-  prove datagram[at + empty_packet_size..] == cells
   prove datagram.load_le64(at) == tag
   prove every k in 0..header_words {
     datagram.load_le64(at + tag_size + k * 8) == words[k] ^ masks[k]

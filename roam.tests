@@ -1,5 +1,4 @@
 import addr { Endpoint }
-import arrays
 
 import ./transport/helpers { at, cellular, store, stranger }
 import ./transport/keys { SessionKeys, challenge_token, child_key }
@@ -214,9 +213,10 @@ fn try_call(edit server: Server, id: SessionId, call: IdCall) -> Bool {
 
 test "an id names a courier only on its own server" (secret: Key, bit: u8, errands: List<Errand>) {
   // Two of the secrets differ in just one bit.
-  var near = secret, couriers = List<Courier>()
+  var near = secret, opposite = secret, couriers = List<Courier>()
   near[bit / 8 % 16] ^= u8(1) << (bit % 8)
-  var servers = [Server(2, secret), Server(2, near), Server(3, arrays.map(secret, byte => ~byte))]
+  for edit byte in opposite { byte = ~byte }
+  var servers = [Server(2, secret), Server(2, near), Server(3, opposite)]
   for errand in [Errand.open(0)] + errands {
     match errand {
       :open(server) => {

@@ -1,21 +1,24 @@
 # Notes
 
 ## Open questions
-1. **Should the server start a new estimate when a move keeps the phone's public address too?** It sees no move then, as when two wireless networks share one NAT and port, so its one estimate blends both. That's an exception to rule 5. It's left because the server's estimates are to stay as they are. Each packet says which visit it's from, so the server could tell.
+None.
 
 ## Rules that must always hold
 1. Nobody can use the server to flood a stranger. An address that isn't validated is never sent more than three times the bytes that came from it, and one that has been silent for 60 s is sent nothing.
 2. A courier's messages never go to an address that hasn't echoed its token.
 3. A delayed or replayed packet never drags a session back to an old path.
 4. Every message arrives whole, once and in order, and none is reported as read unless it was, however often the phone moves, and even when a key is used twice.
-5. One network's delays never count toward another's timing estimate, even when both give the phone the same address.
+5. One network's delays never count toward another's timing estimate, even when both give the phone the same address. The one exception is that the server keeps its estimate through a move that keeps the public address.
 6. A forged or damaged packet changes nothing.
 7. A session's memory is fixed, whatever the network or the phone does.
 8. The app can always tell whose session a datagram belongs to, and never takes one courier for another. Two ids are equal exactly when they name the same session, and an id never names another courier on any server, so long as each has its own secret.
 9. The app can't make up an id, or alter one. It only has those that a server gave it, and they don't give away the secret or any key.
 10. A token goes only to the address that it challenges, and a phone can't work one out from its key.
 11. No datagram can make `receive` panic or hang, even one from a phone that has a real key.
-12. A session belongs to the first Client whose datagram the server accepts. Another Client's datagrams change nothing and earn no reply, and it rejects all that the server writes.
+12. A session belongs to the first Client whose datagram the server accepts. Another Client's datagrams change nothing and earn no reply, and it rejects all that the server writes. That's so after a close too.
+13. No message vanishes at an ending. Each one that a send accepted has been read, or is among its sender's unconfirmed messages. On a closed phone, those are exactly the ones that the server's app never read.
+14. An end says finished only when every message in both directions has been read, and a phone says closed only when the server has closed its session. A session's stage never goes back.
+15. A closed session can't be used to flood a stranger. Its notices carry no part of a message, and keep to rule 1.
 
 ## Other rules
 - An authentic message is accepted from any address. Validation only limits where messages are sent.
@@ -30,7 +33,13 @@
 - The phone can't see a change at a NAT, so it keeps its label and its estimate through one. The server treats it as a move.
 - A timeout starts at 500 ms on a path that hasn't been measured, doubles each time, and is at most 8 s. It goes back to its shortest when the other end is heard on that same path, unless the messages are only waiting to be read. The phone never gives up.
 - A phone that has heard nothing for 15 s pings. The server stops sending to an address that has been silent for 60 s, even if the phone is heard from another. It keeps the messages until an address is validated again. A second copy of a packet from the same address doesn't end a silence.
-- The server closes no session by itself. Closing one drops its messages, and the phone isn't told.
+- An end that's finishing or finished refuses every send as finishing, even one that's too large or wouldn't fit. A closed phone refuses every send as closed.
+- Every packet from an end that's finishing says so, even a ping, a challenge or a straggler. That end asks again at each timeout, until it hears that the other is finishing too.
+- A receipt for only part of a message is ignored, so a broken peer can't make an unconfirmed message anything but whole.
+- A close's notice is written by the next poll, and the 60 s of silence are counted up to then. If an open takes the session's place before that poll, the notice is never written. An address that was still being validated gets none until it's heard from again.
+- A closed session owes at most two notices at a time: the close's own, and one for the newest datagram. If that datagram comes from the validated address before the close's notice is written, one notice does for both.
+- A closed session's repeated or overtaken datagram is refused as closed, and earns nothing. One that's more than three labels old is rejected.
+- A closed phone rejects every datagram, even another notice, and ignores `move_to` and `finish`.
 - Sessions are only in memory, and don't survive a restart of either end.
 - A datagram is at most 1,200 bytes. A message takes its size plus two bytes, rounded up to a multiple of 64, so at most 64 messages can be unread in each direction.
 - A session's counters don't wrap. After 2^48 packets or cells in one direction, the call that needs another panics.

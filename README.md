@@ -38,9 +38,9 @@ fn main() {
   var server = Server(capacity: 50_000, secret), couriers = Map<SessionId, Text>()
 
   // When a courier signs in, note whose session it is, and send its key to the phone securely.
-  asha = server.open()
+  asha = server.open(Clock.monotonic())
   couriers[asha.session] = "Asha"
-  ravi = server.open()
+  ravi = server.open(Clock.monotonic())
   couriers[ravi.session] = "Ravi"
   nonce.copy_from(Random.bytes(8))  // It has to be new for each Client.
   var phone = Client(ravi.key, nonce, Endpoint { address: :v4(0xc0a8_0105), port: 4000 })
@@ -60,7 +60,7 @@ demo/main.stet has the same loop on real UDP sockets, with timers. Start from th
 
 | Server | Client | What it does |
 |-|-|-|
-| `open()`, `close(id)` | `Client(key, nonce, local)` | Starts or ends a session. |
+| `open(now)`, `close(id)` | `Client(key, nonce, local)` | Starts or ends a session. |
 | | `move_to(local)` | Says that the phone has joined another network, and gives its address there. The new path starts with no estimate, even at an address that the phone has had before. A change at a NAT needs no call. |
 | `send(id, message)` | `send(message)` | Queues up to 4,094 bytes. It fails with `:full` while 4 KiB are unread, so try again after a datagram arrives. |
 | `read(id, edit out)` | `read(edit out)` | Takes the next message, if all of it has arrived. |
@@ -68,7 +68,7 @@ demo/main.stet has the same loop on real UDP sockets, with timers. Start from th
 | `poll(now, edit out)` | `poll(now, edit out)` | Writes the next datagram. Call it until it returns none, after any call above and at the deadline. |
 | `deadline()` | `deadline()` | Says when to poll next. |
 | `status(id)` | `status()` | Gives the active, candidate and previous paths, each with its own round-trip time. |
-| `silent_since(time)` | | Lists sessions that you may want to close. |
+| `silent_since(time)` | | Lists open sessions that you may want to close. One that has never been heard from is silent from when it was opened. |
 
 **A key is good for one Client.** If the app restarts, open a new session. A session belongs to the first Client whose datagram the server accepts. Any other with that key is rejected without a reply, so it's never validated, reads nothing, and never reports a message as read. Clients are told apart by the nonce, which is eight fresh random bytes from your app. Never save or reuse one: **Clients made with the same key and the same nonce can't be told apart,** and their messages can be lost or garbled with no error.
 

@@ -15,7 +15,7 @@ unique type Shift {
 
 fn Shift.new() -> Shift {
   var server = Server(2, [7; 16])
-  ticket = server.open()
+  ticket = server.open(at(0s))
   phone = Client(ticket.key, [1; 8], store)
   var shift = Shift { server, id: ticket.session, phone, local: store, now: at(0s) }
   shift.settle()
@@ -78,7 +78,7 @@ test "a closed session's id and packets don't reach the session that takes its s
   shift.phone.send("fix")
   datagram = try shift.intercept()
   shift.server.close(shift.id)
-  next = shift.server.open().session
+  next = shift.server.open(at(0s)).session
 
   expect shift.server.receive(store, datagram, shift.now) fails Rejected {}
   expect shift.server.send(shift.id, "order") fails SessionClosed {}
@@ -89,11 +89,11 @@ test "a closed session's id and packets don't reach the session that takes its s
 
 test "a full server opens a session again once one is closed, with a new key" {
   var server = Server(2, [7; 16])
-  first = server.open()
-  second = server.open()
-  expect server.open() fails ServerFull { capacity: 2 }
+  first = server.open(at(0s))
+  second = server.open(at(0s))
+  expect server.open(at(0s)) fails ServerFull { capacity: 2 }
   server.close(first.session)
-  third = server.open()
+  third = server.open(at(0s))
   expect Set.of([first.key, second.key, third.key]).size == 3 and server.size == 2
   expect server.status(second.session) is not none
 }
@@ -179,7 +179,7 @@ test "closing a session frees all of its labels" {
     }
 
     shift.server.close(shift.id)
-    ticket = shift.server.open()
+    ticket = shift.server.open(at(0s))
     shift.id = ticket.session
     shift.phone = Client(ticket.key, [1; 8], store)
     shift.expect_working()
@@ -188,9 +188,19 @@ test "closing a session frees all of its labels" {
 
 test "the app can find the sessions that have gone silent" {
   var shift = Shift()
-  never_heard = shift.server.open().session
+  never_heard = shift.server.open(at(-1s)).session
   expect shift.server.silent_since(at(0s)) == [never_heard]
   expect shift.server.silent_since(at(1s)) == [shift.id, never_heard]
+}
+
+test "a session that has never been heard from is silent from when it was opened" {
+  var server = Server(1, [7; 16])
+  id = server.open(at(100s)).session
+  expect server.silent_since(at(100s)).is_empty() and server.silent_since(at(101s)) == [id]
+  expect (try server.status(id)).last_heard is none
+
+  server.close(id)
+  expect server.silent_since(at(each(0s, 100s, 101s, 1000h))).is_empty()
 }
 
 // The numbers pick one of the servers, and one of the couriers that any of them has had.
@@ -220,7 +230,7 @@ test "an id names a courier only on its own server" (secret: Key, bit: u8, erran
   for errand in [Errand.open(0)] + errands {
     match errand {
       :open(server) => {
-        ticket = servers[server % 3].open() catch _ { continue }
+        ticket = servers[server % 3].open(at(-1s)) catch _ { continue }
         expect couriers.all(earlier => earlier.id != ticket.session)
         couriers.push(Courier { id: ticket.session, server: server % 3 })
       }
@@ -247,7 +257,7 @@ test "an id names a courier only on its own server" (secret: Key, bit: u8, erran
 // Opens a session, and returns its key and the token that answers its phone's first packet.
 fn first_token(edit server: Server) -> (Key, u64) {
   var out = [u8(0); max_datagram_size]
-  key = server.open().key
+  key = server.open(at(0s)).key
   var phone = Client(key, [1; 8], store)
   ping = phone.poll(at(0s), edit out) else panic("a new phone pings")
   _ = server.receive(store, out[..ping.size], at(0s))
@@ -278,7 +288,7 @@ data Forgery { header: Header, skipped_labels: u8, cell_count: u8, fill: u8, del
 test "a broken phone can't flood a stranger or disturb another session" (forgeries: List<Forgery>) {
   var shift = Shift(), out = [u8(0); max_datagram_size], message = [u8(0); max_message_size]
   var label_number = 0, received = 0, sent = 0
-  ticket = shift.server.open()
+  ticket = shift.server.open(at(0s))
   shift.server.send(ticket.session, "order")
   session_keys = SessionKeys(ticket.key)
   for forgery in forgeries {

@@ -50,7 +50,7 @@ fn address_of(phone: Int, port: Int) -> Endpoint {
 fn main() {
   var server = Server(sessions, [1; 16]), rng = random.new(1), now = Clock.monotonic()
   var phones =
-    List.filled_by(sessions, phone => Client(server.open().key, [1; 8], address_of(phone, 0)))
+    List.filled_by(sessions, phone => Client(server.open(now).key, [1; 8], address_of(phone, 0)))
   var order = List.filled_by(sessions, phone => phone), moving = 0s, steady = 0s
   for round in 1..=rounds {
     now = now + 1s

@@ -14,7 +14,7 @@ fn main() {
   var server = Server(capacity: 100, secret)
 
   // A real app would send the key to the phone when the courier signs in.
-  key = server.open().key
+  key = server.open(Clock.monotonic()).key
 
   socket = net.listen_udp(loopback, 0)
   dispatcher = address_of(socket)

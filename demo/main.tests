@@ -12,7 +12,7 @@ test "the courier hears every order, though each was asked for from an earlier a
 
 test "a courier who asks for orders and reads none doesn't stop the dispatcher" with fake_net {
   var stdout = FakeStdout.new(), server = Server(2, [7; 16])
-  (idle, busy) = (server.open().key, server.open().key)
+  (idle, busy) = (server.open(Clock.monotonic()).key, server.open(Clock.monotonic()).key)
   socket = net.listen_udp(loopback, 0)
   dispatcher = address_of(socket)
   with Console = edit stdout {

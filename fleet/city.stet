@@ -50,7 +50,7 @@ pub fn run_shift(couriers: roam.Capacity, shift: Duration, seed: Int) -> Report 
   server = roam.Server(couriers, secret)
   var city = City { rng: random.new(seed), now: start, shift_end: start + shift, server }
   for index in 0..couriers {
-    city.couriers.push(Courier(index, city.server.open(), u64(index).le_bytes()))
+    city.couriers.push(Courier(index, city.server.open(start), u64(index).le_bytes()))
     city.plan(city.up_to(2s), index, :ride)
   }
 

@@ -23,13 +23,14 @@ spec data Diary { sent: List<List<u8>> = [], read: List<List<u8>> = [], packets:
 // although the other end never wrote it, which takes a stolen key, a reused nonce or a guessed tag.
 pub fn delivers_in_order(
   edit server: Server,
+  opened: MonotonicTime,
   nonce: Nonce,
   local: Endpoint,
   steps: [Step],
 ) -> ProofOnly<Bool> {
   claim result
 
-  Ticket { session: id, key } = server.open() catch _ { return proof_only(true) }
+  Ticket { session: id, key } = server.open(opened) catch _ { return proof_only(true) }
   var phone = Client(key, nonce, local)
   spec keys = keys_of(phone)
   spec own = nonce_of(phone)

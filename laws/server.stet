@@ -3,7 +3,7 @@ part of proved
 
 // Anything that an app or the network can do to a server.
 pub type Call =
-  | open
+  | open(now: MonotonicTime)
   | close(SessionId)
   | receive(source: Endpoint, datagram: List<u8>, now: MonotonicTime)
   | poll(now: MonotonicTime)
@@ -188,7 +188,7 @@ fn make_call(edit server: Server, call: Call) -> Outcome {
 
   var datagram_out = [u8(0); max_datagram_size], message_out = [u8(0); max_message_size]
   match call {
-    :open => _ = server.open() catch _ {}
+    :open(now) => _ = server.open(now) catch _ {}
     :close(id) => server.close(id) catch _ {}
     :receive(source, datagram, now) => _ = server.receive(source, datagram, now) catch _ {}
     :poll(now) => if server.poll(now, edit datagram_out) is some(Outgoing { address, size }) {

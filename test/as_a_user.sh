@@ -33,7 +33,7 @@ printf '%s\n' 'order 7 is ready' 'Ravi: delivered 7' | diff - printed.txt
 cat > example.tests <<'END'
 test "an order reaches a phone that has nothing to send" {
   var server = Server(1, [7; 16]), message = [u8(0); max_message_size]
-  ticket = server.open()
+  ticket = server.open(Clock.monotonic())
   couriers: Map<SessionId, Text> = Map.of_pairs([(ticket.session, "Asha")])
   var phone = Client(ticket.key, [1; 8], Endpoint { address: :v4(1), port: 4000 })
   exchange(edit server, edit phone, couriers)
@@ -48,7 +48,7 @@ type Action = order | report | move(port: u16) | phone_reads | exchange
 test "nothing is left to send after an exchange" (actions: List<Action>) {
   var server = Server(1, [7; 16]), message = [u8(0); max_message_size]
   var out = [u8(0); max_datagram_size]
-  ticket = server.open()
+  ticket = server.open(Clock.monotonic())
   couriers: Map<SessionId, Text> = Map.of_pairs([(ticket.session, "Asha")])
   var phone = Client(ticket.key, [1; 8], Endpoint { address: :v4(1), port: 4000 })
   for action in actions {

@@ -50,7 +50,7 @@ test "a restarted app is refused, and isn't told that its message was read" {
   expect sent > 70 and rig.read == ["picked up 7"]
   expect rig.server.silent_since(at(restart)) == [rig.ticket.session]
 
-  rig.ticket = rig.server.open()
+  rig.ticket = rig.server.open(at(rig.elapsed))
   var third = rig.start_app(second.local)
   third.client.send("delivered 7")
   rig.settle(edit third)

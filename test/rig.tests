@@ -22,7 +22,7 @@ pub unique data Rig {
 
 pub fn Rig.new() -> Rig {
   var server = Server(2, [7; 16])
-  ticket = server.open()
+  ticket = server.open(at(0s))
   Rig { server, ticket }
 }
 

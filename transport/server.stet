@@ -43,7 +43,7 @@ SessionClosed is Shown {
 }
 
 // The label table has a window of the session's labels, beginning with number first_label.
-type Record { serial: u64, first_label: Counter = 0, session: Session }
+type Record { serial: u64, opened: MonotonicTime, first_label: Counter = 0, session: Session }
 
 // It's unique because a copy would hand out the same keys again.
 pub unique type Server {
@@ -82,7 +82,9 @@ pub unique type Server {
   claim every pub method {
     every id: SessionId {
       if (old self).is_spent(id) {
-        @is_spent(id) and (@keys_of(id) is none or @keys_of(id) == (old self).keys_of(id))
+        @is_spent(id)
+          and (@keys_of(id) is none or @keys_of(id) == (old self).keys_of(id))
+          and (@opened(id) is none or @opened(id) == (old self).opened(id))
       }
     }
   }
@@ -151,6 +153,8 @@ spec fn Server.keeps_others(self, before: Server, id: SessionId) -> Bool {
 // Returns the keys of the open session that an id names.
 spec fn Server.keys_of(self, id: SessionId) -> SessionKeys? { @record(id)?.session.keys() }
 
+spec fn Server.opened(self, id: SessionId) -> MonotonicTime? { @record(id)?.opened }
+
 // These are for the laws in proved.stet. As methods, they would be exported to apps.
 pub spec fn session_in(server: Server, id: SessionId) -> Session? { server.session(id) }
 
@@ -176,7 +180,7 @@ pub fn Server.new(capacity: Capacity, secret: Key) -> Server {
 }
 
 // Opens a session. Messages can be queued at once, and go out when its phone has been validated.
-pub fn Server.open(edit self) -> Ticket fails ServerFull {
+pub fn Server.open(edit self, now: MonotonicTime) -> Ticket fails ServerFull {
   claim never allocates
   claim never panics except [counter_is_full]
   claim terminates
@@ -188,13 +192,14 @@ pub fn Server.open(edit self) -> Ticket fails ServerFull {
   }
 
   claim if succeeds { @keys_of(result.session) == SessionKeys(result.key) }
+  claim if succeeds { @opened(result.session) == now }
 
   slot = @vacant.get(@size) else fail ServerFull { capacity: @records.size }
   serial = @next_serial
   @next_serial = serial.checked_add(1) else counter_is_full()
   key = child_key(@key_secret, serial)
   session = Session(key, child_key(@token_secret, serial))
-  record = Record { serial, session }
+  record = Record { serial, opened: now, session }
   record.insert_labels(edit @labels, slot)
   @records[slot] = record
   @size += 1
@@ -396,8 +401,9 @@ pub fn Server.status(self, id: SessionId) -> Status? {
   (try @record(id)).session.status()
 }
 
-// Returns the sessions that haven't been heard from since this time, or ever. The server closes
-// none by itself. This looks at every record, so call it now and then.
+// Returns the open sessions that have been silent since before this time. One that has never been
+// heard from is silent from when it was opened. The server closes none by itself. This looks at
+// every record, so call it now and then.
 pub fn Server.silent_since(self, time: MonotonicTime) -> List<SessionId> {
   claim every id: SessionId { result.has(id) == @is_silent(id, time) }
 
@@ -406,7 +412,7 @@ pub fn Server.silent_since(self, time: MonotonicTime) -> List<SessionId> {
     invariant every id: SessionId { silent.has(id) == (id.slot < slot and @is_silent(id, time)) }
 
     record = each else continue
-    if record.session.status().last_heard is some(heard) and heard >= time { continue }
+    if (record.session.status().last_heard else record.opened) >= time { continue }
     silent.push(SessionId { server: @name, slot: u32(slot), serial: record.serial })
   }
 
@@ -414,7 +420,9 @@ pub fn Server.silent_since(self, time: MonotonicTime) -> List<SessionId> {
 }
 
 spec fn Server.is_silent(self, id: SessionId, since: MonotonicTime) -> Bool {
-  @status(id) is some(status) and not (status.last_heard is some(heard) and heard >= since)
+  @status(id) is some(status)
+    and (status.last_heard else @opened(id)) is some(time)
+    and time < since
 }
 
 fn Server.record(self, id: SessionId) -> edit Record? {

@@ -1,6 +1,8 @@
+import ./helpers { at }
+
 test "an id has no part of the secret, or of any key that comes from it" (secret: Key) {
   var server = Server(1, secret)
-  ticket = server.open()
+  ticket = server.open(at(0s))
   var hidden: List<Key> = [secret, server.key_secret, server.token_secret, ticket.key]
   hidden.push(child_key(server.token_secret, ticket.session.serial))
   for index in 0..u64(3) { hidden.push(child_key(ticket.key, index)) }

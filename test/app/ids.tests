@@ -49,8 +49,8 @@ fn read_text(edit server: Server, id: SessionId) -> Text? {
 
 test "an id equals its copy and no other, and can be in a set" {
   var server = Server(2, [7; 16])
-  asha = server.open().session
-  ravi = server.open().session
+  asha = server.open(at(0s)).session
+  ravi = server.open(at(0s)).session
   same = copy asha
   expect asha == same and asha != ravi
   expect Set.of([asha, ravi, asha]).size == 2
@@ -58,8 +58,8 @@ test "an id equals its copy and no other, and can be in a set" {
 
 test "a table of ids says who sent each message" {
   var server = Server(2, [7; 16])
-  asha = server.open()
-  ravi = server.open()
+  asha = server.open(at(0s))
+  ravi = server.open(at(0s))
   names = Map.of_pairs([(asha.session, "Asha"), (ravi.session, "Ravi")])
   var phones = [Phone(asha), Phone(ravi)], heard = List<Text>()
   for edit phone in phones {
@@ -78,8 +78,8 @@ test "a table of ids says who sent each message" {
 
 test "a session keeps its id through a move, a straggler, a new port and new labels" {
   var server = Server(2, [7; 16])
-  _ = server.open()
-  asha = server.open()
+  _ = server.open(at(0s))
+  asha = server.open(at(0s))
   var phone = Phone(asha), labels = Set<u64>()
   var arrivals = phone.exchange(edit server)
   phone.client.send("leaving the store")
@@ -108,10 +108,10 @@ test "a session keeps its id through a move, a straggler, a new port and new lab
 
 test "a session that takes a closed one's place has another id" {
   var server = Server(1, [7; 16])
-  asha = server.open()
+  asha = server.open(at(0s))
   names = Map.of_pairs([(asha.session, "Asha")])
   server.close(asha.session)
-  meena = server.open()
+  meena = server.open(at(0s))
   expect meena.session != asha.session
 
   var phone = Phone(meena)
@@ -124,7 +124,7 @@ test "a session that takes a closed one's place has another id" {
 test "a table of ids says who has gone silent" {
   var server = Server(2, [7; 16]), names = Map<SessionId, Text>()
   for (name, last_heard) in [("Asha", 10s), ("Ravi", 100s)] {
-    ticket = server.open()
+    ticket = server.open(at(0s))
     names[ticket.session] = name
     var phone = Phone(ticket)
     _ = phone.exchange(edit server, at(last_heard))
@@ -137,7 +137,7 @@ test "a table of ids says who has gone silent" {
 test "each of 50,000 phones is found by the id of its first datagram" {
   set_time_limit(120s)
   var server = Server(50_000, [7; 16])
-  tickets = List.filled_by(50_000, _ => server.open())
+  tickets = List.filled_by(50_000, _ => server.open(at(0s)))
   var couriers = Map<SessionId, Int>()
   for number, ticket in tickets { couriers[ticket.session] = number }
   expect couriers.size == 50_000
@@ -151,8 +151,8 @@ test "each of 50,000 phones is found by the id of its first datagram" {
 test "a server treats another's id as a closed session's" {
   var first = Server(2, [7; 16]), second = Server(2, [8; 16])
   var out = [u8(0); roam.max_message_size]
-  asha = first.open().session
-  ravi = second.open()
+  asha = first.open(at(0s)).session
+  ravi = second.open(at(0s))
   var phone = Phone(ravi)
   phone.client.send("picked up 8")
   _ = phone.exchange(edit second)
@@ -173,7 +173,7 @@ test "two servers with 1,000 sessions each give 2,000 ids" {
   var ids = Set<SessionId>()
   for secret in [u8(7), 8] {
     var server = Server(1000, [secret; 16])
-    for _ in 0..1000 { ids.add(server.open().session) }
+    for _ in 0..1000 { ids.add(server.open(at(0s)).session) }
   }
 
   expect ids.size == 2000
@@ -198,7 +198,7 @@ test "every id that the server gives names the right courier" (steps: List<Step>
   for step in [Step.sign_in, Step.sign_in] + steps {
     match step {
       :sign_in => {
-        ticket = server.open() catch roam.ServerFull { .. } { continue }
+        ticket = server.open(at(-1s)) catch roam.ServerFull { .. } { continue }
         expect couriers.all(earlier => earlier.id != ticket.session)
         numbers[ticket.session] = couriers.size
         couriers.push(Courier { id: ticket.session, phone: Phone(ticket) })

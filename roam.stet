@@ -27,6 +27,7 @@ pub type Ticket = server.Ticket
 pub type Arrival = server.Arrival
 pub type Route = outcomes.Route
 pub type Outgoing = outcomes.Outgoing
+pub type Stage = outcomes.Stage
 pub type Status = outcomes.Status
 pub type Path = path.Path
 pub type Timing = path.Timing

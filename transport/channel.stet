@@ -3,10 +3,15 @@
 //
 // There's no congestion window, since all of a ring is smaller than TCP's first window. A timeout
 // resends whatever is missing, and the next timeout is twice as long.
+//
+// Once an end is finishing, each of its packets says how many cells it will ever send, and an end
+// that's told so is finishing too. Each asks for the other's total until it has it, so a total
+// needs no receipt.
 import addr { Endpoint }
 
 import ./counter { advance }
 import ./mail { Mail }
+import ./outcomes { Stage }
 import ./path { Path, stamp_at }
 import ./stream { Inbox, Outbox, Run, SendError, max_message_size, no_cells }
 import ./wire { Counter, Header, Packet, cell_size }
@@ -28,6 +33,8 @@ pub type Channel {
   timeouts: Counter = 0,
   outbox: Outbox = Outbox(),
   inbox: Inbox = Inbox(),
+  is_finishing: Bool = false,
+  their_total: Int? = none,  // How many cells the other end will ever send.
 }
   claim every pub method except [send, read, accept] { @mail() == (old self).mail() }
 
@@ -47,11 +54,29 @@ pub fn Channel.send(edit self, message: [u8]) fails SendError {
     @mail() == (old self).mail().with_message(message)
   }
 
+  if @is_finishing { fail :finishing }
   was_settled = @outbox.has_all_arrived()
   @outbox.push(message)
 
   // The timer was only waiting for room, and may have backed off a long way.
   if was_settled and not @is_pinging { @reset_timer() }
+}
+
+// Accepts no more messages, and tells the other end. Returns false if it was already finishing.
+pub fn Channel.finish(edit self) -> Bool {
+  if @is_finishing { return false }
+  @is_finishing = true
+  @must_ask = true
+
+  // As in send, the timer may have backed off while it was only waiting for room.
+  if @outbox.has_all_arrived() and not @is_pinging { @reset_timer() }
+  true
+}
+
+pub fn Channel.stage(self) -> Stage {
+  if not @is_finishing { return :open }
+  has_read_all = @their_total is some(total) and @inbox.receipt().read >= total
+  if has_read_all and @outbox.is_empty() { :finished } else { :finishing }
 }
 
 pub fn Channel.read(edit self, edit out: [u8; max_message_size]) -> Size? {
@@ -63,11 +88,17 @@ pub fn Channel.read(edit self, edit out: [u8; max_message_size]) -> Size? {
   size
 }
 
-// Takes the cells and the receipt from any authentic packet, however late it is.
+// Takes the cells, the total and the receipt from any authentic packet, however late it is.
 pub fn Channel.accept(edit self, packet: Packet, now: MonotonicTime) {
   claim @mail().has_accepted((old self).mail(), packet)
 
   if @inbox.store(packet.header.first_cell, packet.cells) { @owes_reply = true }
+  if @their_total is none and packet.header.total_cells() is some(total) {
+    @their_total = total
+    @is_finishing = true
+    @owes_reply = true
+  }
+
   if @outbox.acknowledge(packet.header.receipt) and @waiting_since is not none {
     @waiting_since = now
   }
@@ -85,7 +116,7 @@ pub fn Channel.hear(edit self, via: Endpoint, header: Header, now: MonotonicTime
 // Says that the other end has been heard on the path in use, so it may be in reach there again.
 pub fn Channel.end_backoff(edit self) {
   // If it's only slow to read, keep backing off.
-  if not @outbox.has_all_arrived() { @timeouts = 0 }
+  if not @outbox.has_all_arrived() or @awaits_total() { @timeouts = 0 }
 }
 
 pub fn Channel.last_heard(self) -> MonotonicTime? { @heard?.time }
@@ -102,7 +133,7 @@ pub fn Channel.restart(edit self) {
 
   @outbox.resend_missing()
   @reset_timer()
-  @must_ask = not @outbox.is_empty() or @is_pinging
+  @must_ask = @awaits_reply()
 }
 
 // Asks for a reply now, and at each timeout until stop_pinging.
@@ -129,7 +160,9 @@ pub fn Channel.next_packet(
   }
 
   claim if result is some(Draft { header, run }) {
-    header.first_cell == run.first and header.receipt == @inbox.receipt() and @outbox.has_run(run)
+    (run.count == 0 or header.first_cell == run.first)
+      and header.receipt == @inbox.receipt()
+      and @outbox.has_run(run)
   }
 
   if @resend_time(path) is some(time) and time <= now {
@@ -144,7 +177,7 @@ pub fn Channel.next_packet(
   if not wants_reply and not @owes_reply { return none }
   if wants_reply and @waiting_since is none { @waiting_since = now }
 
-  header = Header { ..@next_header(path, now), wants_reply, first_cell: run.first }
+  header = Header { ..@next_header(path, now, run), wants_reply }
   @must_ask = false
   @owes_reply = false
   if edit @heard is some(heard) { heard.wants_reply = false }
@@ -158,7 +191,13 @@ pub fn Channel.cells(self, run: Run) -> [u8] {
 }
 
 // Uses up a packet number, and returns the parts of a header that every packet has.
-pub fn Channel.next_header(edit self, path: Path, now: MonotonicTime) -> Header {
+pub fn Channel.next_header(
+  edit self,
+  path: Path,
+  now: MonotonicTime,
+  run: Run = no_cells,
+) -> Header {
+  proved require @outbox.has_run(run)
   claim result.number == old @next_number and @next_number == result.number + 1
 
   // A packet is only timed by a reply that goes back the way that it came.
@@ -166,8 +205,12 @@ pub fn Channel.next_header(edit self, path: Path, now: MonotonicTime) -> Header 
     @heard is some(heard) and heard.via == path.address and heard.path_id == result.echoed_path_id
   }
 
+  total = @outbox.total_cells()
+  first_cell = if run.count > 0 { run.first } else { total }
   var header = Header {
     number: @next_number,
+    first_cell,
+    cells_left: if @is_finishing { u16(total - first_cell) } else { none },
     receipt: @inbox.receipt(),
     path_id: path.id,
     stamp: stamp_at(now),
@@ -201,8 +244,12 @@ fn Channel.resend_time(self, path: Path) -> MonotonicTime? {
 }
 
 // The timer runs until every message has been read, in case the receipt that says so is lost.
+fn Channel.awaits_reply(self) -> Bool { not @outbox.is_empty() or @is_pinging or @awaits_total() }
+
+fn Channel.awaits_total(self) -> Bool { @is_finishing and @their_total is none }
+
 fn Channel.stop_timer_if_done(edit self) {
-  if @outbox.is_empty() and not @is_pinging {
+  if not @awaits_reply() {
     @reset_timer()
     @must_ask = false
   }

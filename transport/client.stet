@@ -213,6 +213,15 @@ pub fn Client.send(edit self, message: [u8]) fails SendError {
   @channel.send(message)
 }
 
+// Says that neither end will send any more messages. Those already queued are still delivered.
+pub fn Client.finish(edit self) {
+  claim never allocates
+  claim never panics
+  claim terminates
+
+  _ = @channel.finish()
+}
+
 // Moves the server's next message to the start of out, and returns its size.
 pub fn Client.read(edit self, edit out: [u8; max_message_size]) -> Size? {
   claim never allocates
@@ -225,6 +234,7 @@ pub fn Client.read(edit self, edit out: [u8; max_message_size]) -> Size? {
 
 pub fn Client.status(self) -> Status {
   Status {
+    stage: @channel.stage(),
     active: if @is_validated { @path } else { none },
     candidate: if @is_validated { none } else { @path },
     previous: @previous,

@@ -23,7 +23,14 @@ Rejected is Shown {
 // a server sends to it, and a phone sends from it.
 pub data Outgoing { address: Endpoint, size: Size }
 
+// How far a session has come toward its end. It never goes back.
+pub type Stage =
+  | open
+  | finishing  // Either app has finished it, so this end accepts no more messages.
+  | finished   // Every message in both directions has been read, and there will be no more.
+
 pub data Status {
+  stage: Stage,
   active: Path?,     // The validated path that messages are sent on.
   candidate: Path?,  // The path that's being validated.
   previous: Path?,

@@ -373,6 +373,17 @@ pub fn Server.send(edit self, id: SessionId, message: [u8]) fails SendError | Se
   @schedule.wake(id.slot)
 }
 
+// Says that neither end will send any more messages. Those already queued are still delivered, and
+// the session stays until it's closed.
+pub fn Server.finish(edit self, id: SessionId) fails SessionClosed {
+  claim never allocates
+  claim never panics
+  claim terminates
+
+  edit record = @record(id) else fail SessionClosed {}
+  if record.session.finish() { @schedule.wake(id.slot) }
+}
+
 // Moves the phone's next message to the start of out, and returns its size.
 pub fn Server.read(edit self, id: SessionId, edit out: [u8; max_message_size]) -> Size?
     fails SessionClosed {

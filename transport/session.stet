@@ -258,6 +258,9 @@ pub fn Session.send(edit self, message: [u8]) fails SendError {
   @channel.send(message)
 }
 
+// Returns false if it was already finishing.
+pub fn Session.finish(edit self) -> Bool { @channel.finish() }
+
 pub fn Session.read(edit self, edit out: [u8; max_message_size]) -> Size? {
   claim if result is none { identical(self, old self) }
   claim @mail().has_read((old self).mail(), result, out)
@@ -269,6 +272,7 @@ pub fn Session.status(self) -> Status {
   claim [result.active, result.candidate, result.previous] == @paths.all()
 
   Status {
+    stage: @channel.stage(),
     active: @paths.active,
     candidate: @paths.candidate?.path,
     previous: @paths.previous,

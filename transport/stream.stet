@@ -19,13 +19,14 @@ pub const max_message_size = ring_size - prefix_size
 type Ring = [u8; ring_size]
 type CellCount = Int where 0 <= it <= ring_cells
 
-pub type SendError = too_large | full
+pub type SendError = too_large | full | finishing
 
 SendError is Shown {
   fn text(self) -> Text {
     match self {
       :too_large => "a message can't be larger than {max_message_size} bytes"
       :full => "there's no room until the other end has read earlier messages"
+      :finishing => "the session is finishing, and takes no more messages"
     }
   }
 }
@@ -160,6 +161,9 @@ pub fn Outbox.resend_missing(edit self) {
 
   @unsent = low_bits(@count) & ~@held
 }
+
+// Returns how many cells have ever been pushed.
+pub fn Outbox.total_cells(self) -> Counter { @start + @count }
 
 pub fn Outbox.has_unsent(self) -> Bool { @unsent != 0 }
 

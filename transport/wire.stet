@@ -40,6 +40,8 @@ pub data Header {
   nonce: u64 = 0,  // Says which Client wrote the packet, or which one it's for.
   label_number: Counter = 0,  // The label that the phone is using, as far as the sender knows.
   first_cell: Counter = 0,
+  // If the sender is finishing, how many it has in all from first_cell on.
+  cells_left: u16? = none,
   receipt: Receipt = Receipt {},
   wants_reply: Bool = false,
   token: u64? = none,  // A challenge if it's from the server, and an echo if it's from the phone.
@@ -49,11 +51,15 @@ pub data Header {
   echoed_stamp: u32? = none,  // That packet's stamp, plus the time that the reply was held.
 }
 
+// Returns how many cells the sender will ever send, if it's finishing.
+pub fn Header.total_cells(self) -> Int? { @first_cell + Int(try @cells_left) }
+
 pub data Packet { header: Header, cells: [u8] }
 
 const wants_reply_flag: u16 = 1
 const token_flag: u16 = 2
 const echoed_stamp_flag: u16 = 4
+const finishing_flag: u16 = 8
 
 type Words = [u64; header_words]
 
@@ -166,12 +172,13 @@ fn Header.to_words(self) -> Words {
   if @wants_reply { flags |= wants_reply_flag }
   if @token is not none { flags |= token_flag }
   if @echoed_stamp is not none { flags |= echoed_stamp_flag }
+  if @cells_left is not none { flags |= finishing_flag }
 
   [
     join(@number, flags),
     join(@label_number, @path_id),
     join(@first_cell, @echoed_path_id),
-    join(@receipt.read, 0),
+    join(@receipt.read, @cells_left else 0),
     @receipt.held,
     @token else 0,
     u64(@stamp) | (u64(@echoed_stamp else 0) << 32),
@@ -186,6 +193,7 @@ fn header_from(words: Words) -> Header {
     nonce: words[7],
     label_number: low_part(words[1]),
     first_cell: low_part(words[2]),
+    cells_left: if (flags & finishing_flag) != 0 { high_part(words[3]) } else { none },
     receipt: Receipt { read: low_part(words[3]), held: words[4] },
     wants_reply: (flags & wants_reply_flag) != 0,
     token: if (flags & token_flag) != 0 { words[5] } else { none },

@@ -1,0 +1,120 @@
+// A server and one of its phones, on a network that takes 45 ms each way. Each end is polled only
+// when its deadline says so, and each app reads its messages at once unless it's busy.
+import addr { Endpoint }
+
+import roam { Client, Server, Stage, Status, Ticket, max_datagram_size, max_message_size }
+
+import ../transport/helpers { at, store }
+import ./rig { Datagram }
+
+// How many copies of a datagram arrive. Datagrams are numbered as either end writes them.
+pub data Fault { number: Int, copies: Int }
+
+type Flight { arrival: Duration, is_to_server: Bool, datagram: Datagram }
+
+pub data App { is_busy: Bool = false, read: List<Text> = [], written: List<Datagram> = [] }
+
+pub unique data Ride {
+  server: Server,
+  ticket: Ticket,
+  phone: Client,
+  address: Endpoint = store,
+  has_coverage: Bool = true,
+  fault: Fault? = none,
+  elapsed: Duration = 0s,
+  dispatcher: App = App {},
+  courier: App = App {},
+  flights: Deque<Flight> = Deque(),
+}
+
+// The phone has written nothing yet.
+pub fn Ride.new() -> Ride {
+  var server = Server(2, [7; 16])
+  ticket = server.open(at(0s))
+  Ride { server, ticket, phone: Client(ticket.key, [1; 8], store) }
+}
+
+pub fn validated_ride() -> Ride {
+  var ride = Ride()
+  ride.run(1s)
+  expect ride.status().active is not none and ride.phone.status().active is not none
+  ride
+}
+
+pub fn Ride.move_to(edit self, address: Endpoint) {
+  @address = address
+  @phone.move_to(address)
+}
+
+pub fn Ride.status(self) -> Status {
+  @server.status(@ticket.session) else panic("the session is open")
+}
+
+// Returns the server's and then the phone's.
+pub fn Ride.stages(self) -> (Stage, Stage) { (@status().stage, @phone.status().stage) }
+
+pub fn Ride.datagrams(self) -> Int { @dispatcher.written.size + @courier.written.size }
+
+pub fn Ride.server_reads(edit self) -> Bool {
+  var out = [u8(0); max_message_size]
+  size = (@server.read(@ticket.session, edit out) catch _ { none }) else return false
+  @dispatcher.read.push(out[..size].utf8_lossy())
+  true
+}
+
+pub fn Ride.phone_reads(edit self) -> Bool {
+  var out = [u8(0); max_message_size]
+  size = @phone.read(edit out) else return false
+  @courier.read.push(out[..size].utf8_lossy())
+  true
+}
+
+pub fn Ride.run(edit self, time: Duration) {
+  end = @elapsed + time
+  loop {
+    while not @dispatcher.is_busy and @server_reads() {}
+    while not @courier.is_busy and @phone_reads() {}
+    @write_what_is_due()
+
+    times = [@server.deadline(), @phone.deadline(), @flights.first().map(it => at(it.arrival))]
+    next = times.filter_map(it => it).min() else break
+    if next > at(end) { break }
+    @elapsed = next - at(0s)
+    if @flights.first()?.arrival == @elapsed { @land(@flights.pop_front() else never) }
+  }
+
+  @elapsed = end
+}
+
+fn Ride.write_what_is_due(edit self) {
+  var out = [u8(0); max_datagram_size]
+  now = at(@elapsed)
+  while @phone.deadline() is some(time) and time <= now and @phone.poll(now, edit out) is some(up) {
+    @launch(Datagram { address: up.address, bytes: copy out[..up.size] }, is_to_server: true)
+  }
+
+  while @server.deadline() is some(time)
+      and time <= now
+      and @server.poll(now, edit out) is some(down) {
+    @launch(Datagram { address: down.address, bytes: copy out[..down.size] }, is_to_server: false)
+  }
+}
+
+fn Ride.launch(edit self, datagram: Datagram, is_to_server: Bool) {
+  copies = if @fault is some(fault) and fault.number == @datagrams() { fault.copies } else { 1 }
+  edit app = if is_to_server { @courier } else { @dispatcher }
+  app.written.push(datagram)
+  if not @has_coverage { return }
+  for _ in 0..copies {
+    @flights.push_back(Flight { arrival: @elapsed + 45ms, is_to_server, datagram })
+  }
+}
+
+fn Ride.land(edit self, flight: Flight) {
+  Datagram { address, bytes } = flight.datagram
+  if flight.is_to_server {
+    _ = @server.receive(address, bytes, at(@elapsed)) catch _ {}
+  } else if address == @address {
+    _ = @phone.receive(address, bytes, at(@elapsed)) catch _ {}
+  }
+}

@@ -84,6 +84,7 @@ test "a closed session's id and packets don't reach the session that takes its s
   expect shift.server.send(shift.id, "order") fails SessionClosed {}
   expect shift.server.read(shift.id, edit out) fails SessionClosed {}
   expect shift.server.finish(shift.id) fails SessionClosed {}
+  expect shift.server.unconfirmed(shift.id) fails SessionClosed {}
   expect shift.server.close(shift.id) fails SessionClosed {}
   expect shift.server.status(shift.id) is none and shift.server.read(next, edit out) is none
 }

@@ -1,5 +1,7 @@
-// Either app can finish a session, and what was already sent is still delivered.
-import roam { SendError, Stage }
+// Either app can finish a session, and what was already sent is still delivered, or given back.
+import random
+
+import roam { SendError, max_message_size }
 
 import ../transport/helpers { at, cellular }
 import ./ride { Fault, Ride, validated_ride }
@@ -29,7 +31,7 @@ fn finish_out_of_coverage(has_messages: Bool, do_both_finish: Bool, fault: Fault
   expect ride.dispatcher.read == if has_messages { ["delivered 7"] } else { [] }
   expect ride.courier.read == if has_messages { ["order 8"] } else { [] }
   expect ride.stages() == (:finished, :finished)
-  expect ride.status().is_all_read and ride.phone.status().is_all_read
+  expect ride.unconfirmed_orders().is_empty() and ride.unconfirmed_reports().is_empty()
   expect ride.server.send(id, "order 9") fails SendError.finishing
   ride.datagrams() - before
 }
@@ -55,12 +57,12 @@ test "a full queue can be finished, and the phone is told though its app reads n
   expect ride.server.send(id, orders[0]) fails SendError.finishing
 
   ride.run(5m)
-  expect ride.stages() == (:finishing, :finishing)
+  expect ride.stages() == (:finishing, :finishing) and ride.unconfirmed_orders() == orders
   expect ride.phone.send("delivered 7") fails SendError.finishing
 
   for _ in 0..63 { expect ride.phone_reads() }
   ride.run(1s)
-  expect ride.stages() == (:finishing, :finishing)
+  expect ride.stages() == (:finishing, :finishing) and ride.unconfirmed_orders() == orders[63..]
 
   expect ride.phone_reads() and ride.phone.status().stage == :finished
   ride.run(1s)
@@ -108,4 +110,34 @@ test "a finished session keeps answering and moving, with only its keepalives" {
   ride.run(1h)
   expect ride.stages() == (:finished, :finished) and ride.status().active?.address == cellular
   expect ride.server.silent_since(at(ride.elapsed - 16s)).is_empty()
+}
+
+test "a message is unconfirmed until its receipt arrives, and asking changes nothing" {
+  var ride = validated_ride()
+  id = ride.ticket.session
+  ride.courier.is_busy = true
+  for order in ["order 1", "order 2", "", "order 3"] { ride.server.send(id, order) }
+  ride.run(1s)
+  expect ride.phone_reads()
+  ride.run(1s)
+  expect ride.phone_reads()
+  ride.has_coverage = false
+  for _ in 0..3 {
+    ride.run(10s)
+    before = (ride.status(), ride.server.deadline())
+    expect ride.unconfirmed_orders() == ["order 2", "", "order 3"]
+    expect (ride.status(), ride.server.deadline()) == before
+  }
+
+  ride.has_coverage = true
+  ride.courier.is_busy = false
+  ride.run(1s)
+  expect ride.courier.read == ["order 1", "order 2", "", "order 3"]
+  expect ride.unconfirmed_orders().is_empty()
+
+  ride.has_coverage = false
+  largest = random.new(1).bytes(max_message_size)
+  ride.server.send(id, largest)
+  ride.run(1s)
+  expect ride.server.unconfirmed(id) == [largest]
 }

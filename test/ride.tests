@@ -53,6 +53,12 @@ pub fn Ride.status(self) -> Status {
 // Returns the server's and then the phone's.
 pub fn Ride.stages(self) -> (Stage, Stage) { (@status().stage, @phone.status().stage) }
 
+pub fn Ride.unconfirmed_orders(self) -> List<Text> { texts(@server.unconfirmed(@ticket.session)) }
+
+pub fn Ride.unconfirmed_reports(self) -> List<Text> { texts(@phone.unconfirmed()) }
+
+fn texts(messages: [List<u8>]) -> List<Text> { messages.map(message => message.utf8_lossy()) }
+
 pub fn Ride.datagrams(self) -> Int { @dispatcher.written.size + @courier.written.size }
 
 pub fn Ride.server_reads(edit self) -> Bool {

@@ -232,6 +232,10 @@ pub fn Client.read(edit self, edit out: [u8; max_message_size]) -> Size? {
   @channel.read(edit out)
 }
 
+// Returns the messages that the server's app isn't known to have read, oldest first. It may have
+// read some of them.
+pub fn Client.unconfirmed(self) -> List<List<u8>> { @channel.unconfirmed() }
+
 pub fn Client.status(self) -> Status {
   Status {
     stage: @channel.stage(),

@@ -405,6 +405,13 @@ pub fn Server.read(edit self, id: SessionId, edit out: [u8; max_message_size]) -
   size
 }
 
+// Returns the messages that the phone's app isn't known to have read, oldest first. It may have
+// read some of them.
+pub fn Server.unconfirmed(self, id: SessionId) -> List<List<u8>> fails SessionClosed {
+  record = @record(id) else fail SessionClosed {}
+  record.session.unconfirmed()
+}
+
 // Returns none if the session has been closed, or is another server's.
 pub fn Server.status(self, id: SessionId) -> Status? {
   claim result == @session(id)?.status()

@@ -134,7 +134,8 @@ pub fn Outbox.cells(self, run: Run) -> [u8] {
 }
 
 // Takes in a receipt, which may be late or repeated. Returns true if it covers the oldest cell that
-// was missing. A receipt for cells that don't exist can only be from a broken peer, and is ignored.
+// was missing. A receipt for cells that don't exist, or for part of a message, can only be from a
+// broken peer, and is ignored.
 pub fn Outbox.acknowledge(edit self, receipt: Receipt) -> Bool {
   claim @sent == old @sent and (@start == old @start or @start == receipt.read)
 
@@ -144,7 +145,7 @@ pub fn Outbox.acknowledge(edit self, receipt: Receipt) -> Bool {
   }
 
   freed = receipt.read - @start
-  if not 0 <= freed <= @count { return false }
+  if not 0 <= freed <= @count or not @is_between_messages(receipt.read) { return false }
 
   missing_before = @first_missing()
   @start = receipt.read
@@ -153,6 +154,30 @@ pub fn Outbox.acknowledge(edit self, receipt: Receipt) -> Bool {
   @unsent = shift_out(@unsent, freed) & ~@held
   @first_missing() > missing_before
 }
+
+fn Outbox.is_between_messages(self, cell: Counter) -> Bool {
+  // This is the usual case, and doesn't have to bring the ring into the cache.
+  if cell == @total_cells() { return true }
+
+  var next = @start
+  while next < cell { next += cells_for(@size_at(next)) }
+  next == cell
+}
+
+// Returns the messages that aren't known to have been read, oldest first.
+pub fn Outbox.unconfirmed(self) -> List<List<u8>> {
+  var messages = List<List<u8>>(), next = @start
+  while next < @total_cells() {
+    size = @size_at(next)
+    messages.push(List.filled_by(size, i => @ring[(offset_of(next) + prefix_size + i) % ring_size]))
+    next += cells_for(size)
+  }
+
+  messages
+}
+
+// Returns the size of the message that begins at this cell.
+fn Outbox.size_at(self, cell: Counter) -> Size { Int(@ring.load_le16(offset_of(cell))) }
 
 // Marks every cell that isn't known to have arrived, so that it's sent again.
 pub fn Outbox.resend_missing(edit self) {

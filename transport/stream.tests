@@ -23,6 +23,7 @@ test "a message of an awkward size survives at every position in the ring" {
   for start in 0..ring_cells {
     var outbox = Outbox { start }, inbox = Inbox { start }
     outbox.push(message)
+    expect outbox.unconfirmed() == [message]
     _ = flush(edit outbox, edit inbox)
     expect inbox.next_message() == message and inbox.next_message() is none
   }
@@ -66,6 +67,22 @@ test "a broken peer's receipts and sizes do no harm" (receipt: Receipt, first: C
   expect inbox.next_message() is none
 }
 
+test "a receipt for part of a message is ignored" {
+  var outbox = Outbox {}
+  messages = [List.filled(100, u8(0xff)), List.filled(190, u8(0xfe)), List<u8>()].list()
+  for message in messages { outbox.push(message) }
+  read = each(0..=7)
+  _ = outbox.acknowledge(Receipt { read })
+  confirmed = match read {
+    2 => 1
+    5 => 2
+    6 => 3
+    else => 0
+  }
+
+  expect outbox.unconfirmed() == messages[confirmed..]
+}
+
 data Sent { first: Counter, cells: List<u8> }
 
 // The model is a list of messages. Anything that was ever sent may arrive at any later time.
@@ -91,6 +108,8 @@ test "messages come out as they went in, despite loss, repeats and reordering" (
       5 => if inbox.next_message() is some(message) { expect expected.pop_front() == message }
       else => if rng.chance(0.3) { outbox.resend_missing() }
     }
+
+    expect outbox.unconfirmed().last_items(expected.size) == expected.map(message => message)
   }
 
   outbox.resend_missing()

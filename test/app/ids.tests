@@ -161,6 +161,7 @@ test "a server treats another's id as a closed session's" {
   expect second.send(asha, "order 7") fails SessionClosed {}
   expect second.read(asha, edit out) fails SessionClosed {}
   expect second.finish(asha) fails SessionClosed {}
+  expect second.unconfirmed(asha) fails SessionClosed {}
   expect second.close(asha) fails SessionClosed {}
   expect second.status(asha) is none
   expect (second.status(ravi.session), second.deadline(), second.size) == before

@@ -78,8 +78,11 @@ test "a closed session's id and packets don't reach the session that takes its s
   shift.phone.send("fix")
   datagram = try shift.intercept()
   shift.server.close(shift.id)
-  next = shift.server.open(at(0s)).session
+  expect shift.server.receive(store, datagram, shift.now) fails SessionClosed {}
 
+  // The first takes the slot that has never been used.
+  _ = shift.server.open(at(0s))
+  next = shift.server.open(at(0s)).session
   expect shift.server.receive(store, datagram, shift.now) fails Rejected {}
   expect shift.server.send(shift.id, "order") fails SessionClosed {}
   expect shift.server.read(shift.id, edit out) fails SessionClosed {}
@@ -172,7 +175,7 @@ test "a phone that moves many times unheard is still recognized" {
   }
 }
 
-test "closing a session frees all of its labels" {
+test "forgetting a closed session frees all of its labels" {
   var shift = Shift()
   for _ in 0..10 {
     for _ in 0..7 {

@@ -11,7 +11,7 @@ pub type Route =
   | late         // It's a repeat or was overtaken, and came by the path that the phone is still on.
   | straggler    // It came by a path that the phone has since left.
 
-// A datagram that doesn't belong to an open session, was forged or damaged, or is from or for
+// A datagram that belongs to no session that's known, was forged or damaged, or is from or for
 // another Client with the same key. It has changed nothing, and shouldn't be answered.
 pub data Rejected {}
 

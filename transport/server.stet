@@ -9,6 +9,7 @@ import ./rotation { window_size, window_start }
 import ./schedule { Schedule }
 import ./session { Session }
 import ./stream { SendError, max_message_size }
+import ./vacancies { Vacancies }
 import ./wire { Counter, max_datagram_size }
 
 part proofs/server
@@ -42,7 +43,8 @@ SessionClosed is Shown {
   fn text(self) -> Text { "the session has been closed" }
 }
 
-// The label table has a window of the session's labels, beginning with number first_label.
+// The label table has a window of the session's labels, beginning with number first_label. A closed
+// session keeps its record and its labels until an open needs the slot.
 type Record { serial: u64, opened: MonotonicTime, first_label: Counter = 0, session: Session }
 
 // It's unique because a copy would hand out the same keys again.
@@ -52,14 +54,14 @@ pub unique type Server {
   token_secret: Key,
   next_serial: u64 = 0,
   records: List<Record?>,
-  vacant: List<Slot>,  // The slots that are free are those from index `size` on.
-  pub readonly size: Size = 0,
+  vacant: Vacancies,
+  pub readonly size: Size = 0,  // How many sessions are open.
   labels: LabelTable,
   schedule: Schedule,
 }
   claim 1 <= @records.size <= 1 << 28 and @schedule.slots() == @records.size
   claim @size == @records.count(record => record is not none)
-    and lists_free_slots(@vacant, @size, @records)
+    and lists_free_slots(@vacant.slots, @size, @records)
   claim every each in @records {
     if each is some(record) { record.serial < @next_serial }
   }
@@ -173,13 +175,14 @@ pub fn Server.new(capacity: Capacity, secret: Key) -> Server {
     key_secret: child_key(secret, 0),
     token_secret: child_key(secret, 1),
     records: List.filled(capacity, none),
-    vacant: List.filled_by(capacity, slot => u32(slot)),
+    vacant: Vacancies(capacity),
     labels: LabelTable(capacity * window_size),
     schedule: Schedule(capacity),
   }
 }
 
 // Opens a session. Messages can be queued at once, and go out when its phone has been validated.
+// If there's no other place for it, the session that has been closed for longest is forgotten.
 pub fn Server.open(edit self, now: MonotonicTime) -> Ticket fails ServerFull {
   claim never allocates
   claim never panics except [counter_is_full]
@@ -194,7 +197,8 @@ pub fn Server.open(edit self, now: MonotonicTime) -> Ticket fails ServerFull {
   claim if succeeds { @keys_of(result.session) == SessionKeys(result.key) }
   claim if succeeds { @opened(result.session) == now }
 
-  slot = @vacant.get(@size) else fail ServerFull { capacity: @records.size }
+  slot = @vacant.take_first() else fail ServerFull { capacity: @records.size }
+  if @records[slot] is some(closed) { closed.remove_labels(edit @labels, slot) }
   serial = @next_serial
   @next_serial = serial.checked_add(1) else counter_is_full()
   key = child_key(@key_secret, serial)
@@ -206,7 +210,8 @@ pub fn Server.open(edit self, now: MonotonicTime) -> Ticket fails ServerFull {
   Ticket { session: SessionId { server: @name, slot, serial }, key }
 }
 
-// Forgets a session, along with any messages that it still holds. The phone isn't told.
+// Ends a session at once, and drops any messages that it still holds, so ask for the unconfirmed
+// ones first.
 pub fn Server.close(edit self, id: SessionId) fails SessionClosed {
   claim never allocates
   claim never panics
@@ -215,16 +220,16 @@ pub fn Server.close(edit self, id: SessionId) fails SessionClosed {
   claim if fails { identical(self, old self) }
   claim @session(id) is none and @keeps_others(old self, id)
 
-  record = @record(id) else fail SessionClosed {}
-  record.remove_labels(edit @labels, id.slot)
-  @records[id.slot] = none
+  edit record = @open_record(id) else fail SessionClosed {}
+  record.session.close()
   @size -= 1
-  @vacant[@size] = id.slot
+  @vacant.add(id.slot)
 }
 
-// Takes in a datagram from any address. Read the session's messages next, and then poll.
+// Takes in a datagram from any address. Read the session's messages next, and then poll. One from
+// the Client of a closed session that's still remembered fails with SessionClosed.
 pub fn Server.receive(edit self, source: Endpoint, datagram: [u8], now: MonotonicTime) -> Arrival
-    fails Rejected {
+    fails Rejected | SessionClosed {
   claim never allocates
   claim never panics
   claim terminates
@@ -283,6 +288,7 @@ pub fn Server.receive(edit self, source: Endpoint, datagram: [u8], now: Monotoni
     session = SessionId { server: @name, slot, serial: record.serial }
     record.slide_window(edit @labels, slot)
     @schedule.wake(slot)
+    if record.session.is_closed { fail SessionClosed {} }
     return Arrival { session, route }
   }
 }
@@ -368,7 +374,7 @@ pub fn Server.send(edit self, id: SessionId, message: [u8]) fails SendError | Se
       and session.mail() == before.mail().with_message(message)
   }
 
-  edit record = @record(id) else fail SessionClosed {}
+  edit record = @open_record(id) else fail SessionClosed {}
   record.session.send(message)
   @schedule.wake(id.slot)
 }
@@ -380,7 +386,7 @@ pub fn Server.finish(edit self, id: SessionId) fails SessionClosed {
   claim never panics
   claim terminates
 
-  edit record = @record(id) else fail SessionClosed {}
+  edit record = @open_record(id) else fail SessionClosed {}
   if record.session.finish() { @schedule.wake(id.slot) }
 }
 
@@ -399,7 +405,7 @@ pub fn Server.read(edit self, id: SessionId, edit out: [u8; max_message_size]) -
       and session.mail().has_read(before.mail(), result, out)
   }
 
-  edit record = @record(id) else fail SessionClosed {}
+  edit record = @open_record(id) else fail SessionClosed {}
   size = try record.session.read(edit out)
   @schedule.wake(id.slot)
   size
@@ -408,7 +414,7 @@ pub fn Server.read(edit self, id: SessionId, edit out: [u8; max_message_size]) -
 // Returns the messages that the phone's app isn't known to have read, oldest first. It may have
 // read some of them.
 pub fn Server.unconfirmed(self, id: SessionId) -> List<List<u8>> fails SessionClosed {
-  record = @record(id) else fail SessionClosed {}
+  record = @open_record(id) else fail SessionClosed {}
   record.session.unconfirmed()
 }
 
@@ -416,7 +422,7 @@ pub fn Server.unconfirmed(self, id: SessionId) -> List<List<u8>> fails SessionCl
 pub fn Server.status(self, id: SessionId) -> Status? {
   claim result == @session(id)?.status()
 
-  (try @record(id)).session.status()
+  (try @open_record(id)).session.status()
 }
 
 // Returns the open sessions that have been silent since before this time. One that has never been
@@ -430,6 +436,7 @@ pub fn Server.silent_since(self, time: MonotonicTime) -> List<SessionId> {
     invariant every id: SessionId { silent.has(id) == (id.slot < slot and @is_silent(id, time)) }
 
     record = each else continue
+    if record.session.is_closed { continue }
     if (record.session.status().last_heard else record.opened) >= time { continue }
     silent.push(SessionId { server: @name, slot: u32(slot), serial: record.serial })
   }
@@ -443,9 +450,15 @@ spec fn Server.is_silent(self, id: SessionId, since: MonotonicTime) -> Bool {
     and time < since
 }
 
+// Returns none if the session has been forgotten, or is another server's.
 fn Server.record(self, id: SessionId) -> edit Record? {
   edit record = try (try @records.get(id.slot))
   if id.server == @name and record.serial == id.serial { record } else { none }
+}
+
+fn Server.open_record(self, id: SessionId) -> edit Record? {
+  edit record = try @record(id)
+  if record.session.is_closed { none } else { record }
 }
 
 fn Record.insert_labels(self, edit labels: LabelTable, slot: Slot) {

@@ -21,6 +21,7 @@ type Sighting { number: Int = -1, time: MonotonicTime = MonotonicTime.distant_pa
 pub type Session {
   keys: SessionKeys,
   pub readonly owner: u64? = none,  // The nonce of the first Client that was accepted.
+  pub readonly is_closed: Bool = false,
   pub readonly highest_label: Counter = 0,
   pub readonly paths: Paths,
   sighting: Sighting = Sighting {},
@@ -208,6 +209,7 @@ pub fn Session.poll(edit self, now: MonotonicTime, edit out: [u8; max_datagram_s
     @paths.credit_of(address) + size <= (old @paths).credit_of(address)
   }
 
+  if @is_closed { return none }
   nonce = try @owner
   @lapse_if_silent(now)
   if @paths.take_challenge(now) is some(candidate) {
@@ -235,6 +237,7 @@ pub fn Session.deadline(self) -> MonotonicTime? {
   claim never panics
   claim terminates
 
+  if @is_closed { return none }
   challenge = @paths.challenge_time()
   path = @paths.active else return challenge
   silence = earliest(@lapse_time(), @sighting.time + max_silence)
@@ -250,6 +253,8 @@ fn Session.lapse_if_silent(edit self, now: MonotonicTime) {
     @paths.give_up_active()
   }
 }
+
+pub fn Session.close(edit self) { @is_closed = true }
 
 pub fn Session.send(edit self, message: [u8]) fails SendError {
   claim if fails { identical(self, old self) }

@@ -35,7 +35,7 @@ pub type Timing = path.Timing
 pub type Rejected = outcomes.Rejected
 pub type SendError = stream.SendError
 pub type ServerFull = server.ServerFull
-pub type SessionClosed = server.SessionClosed
+pub type SessionClosed = outcomes.SessionClosed
 
 // The sizes of the buffers that poll and read write to.
 pub const max_datagram_size = wire.max_datagram_size

@@ -184,6 +184,8 @@ test "forgetting a closed session frees all of its labels" {
     }
 
     shift.server.close(shift.id)
+    shift.settle()
+    expect shift.phone.status().stage == :closed
     ticket = shift.server.open(at(0s))
     shift.id = ticket.session
     shift.phone = Client(ticket.key, [1; 8], store)

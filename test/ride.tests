@@ -2,7 +2,9 @@
 // when its deadline says so, and each app reads its messages at once unless it's busy.
 import addr { Endpoint }
 
-import roam { Client, Server, Stage, Status, Ticket, max_datagram_size, max_message_size }
+import roam {
+  Client, Server, SessionClosed, Stage, Status, Ticket, max_datagram_size, max_message_size,
+}
 
 import ../transport/helpers { at, store }
 import ./rig { Datagram }
@@ -24,6 +26,7 @@ pub unique data Ride {
   elapsed: Duration = 0s,
   dispatcher: App = App {},
   courier: App = App {},
+  refused_as_closed: Int = 0,
   flights: Deque<Flight> = Deque(),
 }
 
@@ -119,7 +122,9 @@ fn Ride.launch(edit self, datagram: Datagram, is_to_server: Bool) {
 fn Ride.land(edit self, flight: Flight) {
   Datagram { address, bytes } = flight.datagram
   if flight.is_to_server {
-    _ = @server.receive(address, bytes, at(@elapsed)) catch _ {}
+    _ = @server.receive(address, bytes, at(@elapsed)) catch e {
+      @refused_as_closed += Int(e is SessionClosed(_))
+    }
   } else if address == @address {
     _ = @phone.receive(address, bytes, at(@elapsed)) catch _ {}
   }

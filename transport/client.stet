@@ -5,7 +5,7 @@ import ./channel { Channel, earliest }
 import ./counter { counter_is_full }
 import ./keys { Key, SessionKeys }
 import ./mail { Mail }
-import ./outcomes { Outgoing, Rejected, Route, Status }
+import ./outcomes { Outgoing, Rejected, Route, SessionClosed, Status }
 import ./path { Path }
 import ./rotation { Rotation }
 import ./stream { SendError, max_message_size }
@@ -29,6 +29,7 @@ pub unique type Client {
   token: u64? = none,  // The latest challenge on this path. Every packet echoes it.
   rotation: Rotation = Rotation(),
   channel: Channel = Channel(),
+  is_closed: Bool = false,  // A notice has arrived, and nothing changes after that.
 }
   claim every pub method { @keys == old @keys and @nonce == old @nonce }
   claim every pub method except [receive] { old @is_validated or not @is_validated }
@@ -80,6 +81,7 @@ pub fn Client.move_to(edit self, local: Endpoint) {
   claim @path.id == (old @path).id +% 1
   claim @previous == ((old self).status().active else old @previous)
 
+  if @is_closed { return }
   if @is_validated { @previous = @path }
   @path = Path(local, @path.id +% 1)
   @is_validated = false
@@ -135,8 +137,13 @@ pub fn Client.receive(edit self, local: Endpoint, datagram: [u8], now: Monotonic
 
   packet = wire.open(@keys, :server, datagram) else fail Rejected {}
   header = packet.header
-  if header.nonce != @nonce { fail Rejected {} }
+  if header.nonce != @nonce or @is_closed { fail Rejected {} }
   @channel.accept(packet, now)
+  if header.is_notice {
+    @is_closed = true
+    return :closed
+  }
+
   @rotation.confirm(header.label_number)
   if local != @path.address { return :straggler }
   if header.number <= @newest { return :late }
@@ -185,6 +192,7 @@ pub fn Client.poll(edit self, now: MonotonicTime, edit out: [u8; max_datagram_si
       and (old @channel).next_number <= packet.header.number < @channel.next_number
   }
 
+  if @is_closed { return none }
   if @keepalive_time() is some(time) and time <= now { @channel.start_pinging() }
   draft = try @channel.next_packet(@path, @is_validated, now)
   header = Header { ..draft.header, nonce: @nonce, token: @token, label_number: @rotation.next() }
@@ -195,6 +203,7 @@ pub fn Client.poll(edit self, now: MonotonicTime, edit out: [u8; max_datagram_si
 
 // Returns when to call poll next, which may be in the past.
 pub fn Client.deadline(self) -> MonotonicTime? {
+  if @is_closed { return none }
   earliest(@keepalive_time(), @channel.deadline(@path, @is_validated))
 }
 
@@ -203,13 +212,14 @@ fn Client.keepalive_time(self) -> MonotonicTime? {
 }
 
 // Queues a message for the server.
-pub fn Client.send(edit self, message: [u8]) fails SendError {
+pub fn Client.send(edit self, message: [u8]) fails SendError | SessionClosed {
   claim never allocates
   claim never panics except [counter_is_full]
   claim terminates
   claim if fails { identical(self, old self) }
   claim if succeeds { @mail() == (old self).mail().with_message(message) }
 
+  if @is_closed { fail SessionClosed {} }
   @channel.send(message)
 }
 
@@ -219,7 +229,7 @@ pub fn Client.finish(edit self) {
   claim never panics
   claim terminates
 
-  _ = @channel.finish()
+  if not @is_closed { _ = @channel.finish() }
 }
 
 // Moves the server's next message to the start of out, and returns its size.
@@ -229,18 +239,18 @@ pub fn Client.read(edit self, edit out: [u8; max_message_size]) -> Size? {
   claim terminates
   claim @mail().has_read((old self).mail(), result, out)
 
-  @channel.read(edit out)
+  if @is_closed { none } else { @channel.read(edit out) }
 }
 
 // Returns the messages that the server's app isn't known to have read, oldest first. It may have
-// read some of them.
+// read some of them, but once the phone is closed they're exactly those that it never read.
 pub fn Client.unconfirmed(self) -> List<List<u8>> { @channel.unconfirmed() }
 
 pub fn Client.status(self) -> Status {
   Status {
-    stage: @channel.stage(),
-    active: if @is_validated { @path } else { none },
-    candidate: if @is_validated { none } else { @path },
+    stage: if @is_closed { :closed } else { @channel.stage() },
+    active: if @is_validated and not @is_closed { @path } else { none },
+    candidate: if @is_validated or @is_closed { none } else { @path },
     previous: @previous,
     last_heard: @channel.last_heard(),
     is_all_read: @channel.is_all_read(),

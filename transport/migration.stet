@@ -4,6 +4,9 @@
 // active one, that address becomes the candidate, and is sent nothing but challenges until it
 // echoes their token. The active path stays in use until then, so someone who races copies of the
 // phone's packets from another address doesn't cut the phone off.
+//
+// Once the session is closed, each of those two addresses is sent one notice and then given up. So
+// it takes another newest packet to earn another notice.
 import addr { Endpoint }
 
 import ./counter { advance }
@@ -138,6 +141,21 @@ pub fn Paths.take_challenge(edit self, now: MonotonicTime) -> Candidate? {
   candidate.challenges = advance(candidate.challenges, 1)
   candidate
 }
+
+// Gives up the next address that a closed session has to tell, and returns its path.
+pub fn Paths.take_notice(edit self) -> Path? {
+  if @active is some(path) {
+    @give_up_active()
+    return path
+  }
+
+  candidate = try @candidate.take()
+  if candidate.credit >= empty_packet_size { candidate.path } else { none }
+}
+
+pub fn Paths.has_address(self) -> Bool { @active is not none or @candidate is not none }
+
+pub fn Paths.give_up_candidate(edit self) { @candidate = none }
 
 // Stops using every address, until the phone is heard from and validates one again.
 pub fn Paths.lapse(edit self) {

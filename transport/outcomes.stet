@@ -10,13 +10,22 @@ pub type Route =
   | validated    // It completed a validation, so the session has moved to its path.
   | late         // It's a repeat or was overtaken, and came by the path that the phone is still on.
   | straggler    // It came by a path that the phone has since left.
+  | closed       // It's a notice, by any path, that the session is closed. Only a phone gets one.
 
-// A datagram that belongs to no session that's known, was forged or damaged, or is from or for
-// another Client with the same key. It has changed nothing, and shouldn't be answered.
+// A datagram that belongs to no session that's known, was forged or damaged, is from or for another
+// Client with the same key, or has reached a closed phone. It has changed nothing, and shouldn't be
+// answered.
 pub data Rejected {}
 
 Rejected is Shown {
   fn text(self) -> Text { "the datagram isn't an authentic packet of an open session" }
+}
+
+// A server says this of another server's id too.
+pub data SessionClosed {}
+
+SessionClosed is Shown {
+  fn text(self) -> Text { "the session has been closed" }
 }
 
 // A datagram to send, which is at the start of the caller's buffer. The address is the phone's, so
@@ -27,7 +36,8 @@ pub data Outgoing { address: Endpoint, size: Size }
 pub type Stage =
   | open
   | finishing  // Either app has finished it, so this end accepts no more messages.
-  | finished   // Every message in both directions has been read, and there will be no more.
+  | finished  // Every message in both directions has been read, and there will be no more.
+  | closed  // The server has closed it. Only a phone says this, since a server has no status then.
 
 pub data Status {
   stage: Stage,

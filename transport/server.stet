@@ -4,7 +4,7 @@ import addr { Endpoint }
 import ./counter { counter_is_full }
 import ./keys { Key, SessionKeys, child_key, server_name }
 import ./label_table { LabelTable, Match, Slot }
-import ./outcomes { Outgoing, Rejected, Route, Status }
+import ./outcomes { Outgoing, Rejected, Route, SessionClosed, Status }
 import ./rotation { window_size, window_start }
 import ./schedule { Schedule }
 import ./session { Session }
@@ -34,13 +34,6 @@ ServerFull is Shown {
   fn text(self) -> Text {
     "the server already has its capacity of {@capacity} sessions"
   }
-}
-
-// A server says this of another server's id too.
-pub data SessionClosed {}
-
-SessionClosed is Shown {
-  fn text(self) -> Text { "the session has been closed" }
 }
 
 // The label table has a window of the session's labels, beginning with number first_label. A closed
@@ -211,7 +204,7 @@ pub fn Server.open(edit self, now: MonotonicTime) -> Ticket fails ServerFull {
 }
 
 // Ends a session at once, and drops any messages that it still holds, so ask for the unconfirmed
-// ones first.
+// ones first. The next poll writes a notice for the phone.
 pub fn Server.close(edit self, id: SessionId) fails SessionClosed {
   claim never allocates
   claim never panics
@@ -224,10 +217,12 @@ pub fn Server.close(edit self, id: SessionId) fails SessionClosed {
   record.session.close()
   @size -= 1
   @vacant.add(id.slot)
+  @schedule.wake(id.slot)
 }
 
 // Takes in a datagram from any address. Read the session's messages next, and then poll. One from
-// the Client of a closed session that's still remembered fails with SessionClosed.
+// the Client of a closed session that's still remembered fails with SessionClosed, and the next
+// poll may answer it.
 pub fn Server.receive(edit self, source: Endpoint, datagram: [u8], now: MonotonicTime) -> Arrival
     fails Rejected | SessionClosed {
   claim never allocates

@@ -164,7 +164,7 @@ pub fn Session.receive(edit self, source: Endpoint, datagram: [u8], now: Monoton
       @channel.hear(source, packet.header, now)
       @channel.restart()
     }
-    :late | :straggler => {}
+    :late | :straggler | :closed => {}
   }
 
   // A packet counts even if a copy from elsewhere beat it, or a racer could cut the phone off.
@@ -209,9 +209,14 @@ pub fn Session.poll(edit self, now: MonotonicTime, edit out: [u8; max_datagram_s
     @paths.credit_of(address) + size <= (old @paths).credit_of(address)
   }
 
-  if @is_closed { return none }
   nonce = try @owner
   @lapse_if_silent(now)
+  if @is_closed {
+    path = try @paths.take_notice()
+    header = Header { ..@channel.next_header(path, now), nonce, is_notice: true }
+    return Outgoing { address: path.address, size: wire.seal(@keys, :server, header, [], edit out) }
+  }
+
   if @paths.take_challenge(now) is some(candidate) {
     header = Header {
       ..@channel.next_header(candidate.path, now),
@@ -237,7 +242,10 @@ pub fn Session.deadline(self) -> MonotonicTime? {
   claim never panics
   claim terminates
 
-  if @is_closed { return none }
+  if @is_closed {
+    return if @paths.has_address() { MonotonicTime.distant_past() } else { none }
+  }
+
   challenge = @paths.challenge_time()
   path = @paths.active else return challenge
   silence = earliest(@lapse_time(), @sighting.time + max_silence)
@@ -254,7 +262,12 @@ fn Session.lapse_if_silent(edit self, now: MonotonicTime) {
   }
 }
 
-pub fn Session.close(edit self) { @is_closed = true }
+// From now on it takes in datagrams as before, but writes only notices. It sends no token, so no
+// address can be validated again.
+pub fn Session.close(edit self) {
+  @is_closed = true
+  @paths.give_up_candidate()
+}
 
 pub fn Session.send(edit self, message: [u8]) fails SendError {
   claim if fails { identical(self, old self) }

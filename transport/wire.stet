@@ -44,6 +44,7 @@ pub data Header {
   cells_left: u16? = none,
   receipt: Receipt = Receipt {},
   wants_reply: Bool = false,
+  is_notice: Bool = false,  // The server has closed the session, so the receipt is final.
   token: u64? = none,  // A challenge if it's from the server, and an echo if it's from the phone.
   path_id: u16 = 0,  // The sender's name for the path that this packet leaves on.
   stamp: u32 = 0,  // The sender's clock, in microseconds.
@@ -60,6 +61,7 @@ const wants_reply_flag: u16 = 1
 const token_flag: u16 = 2
 const echoed_stamp_flag: u16 = 4
 const finishing_flag: u16 = 8
+const notice_flag: u16 = 16
 
 type Words = [u64; header_words]
 
@@ -173,6 +175,7 @@ fn Header.to_words(self) -> Words {
   if @token is not none { flags |= token_flag }
   if @echoed_stamp is not none { flags |= echoed_stamp_flag }
   if @cells_left is not none { flags |= finishing_flag }
+  if @is_notice { flags |= notice_flag }
 
   [
     join(@number, flags),
@@ -196,6 +199,7 @@ fn header_from(words: Words) -> Header {
     cells_left: if (flags & finishing_flag) != 0 { high_part(words[3]) } else { none },
     receipt: Receipt { read: low_part(words[3]), held: words[4] },
     wants_reply: (flags & wants_reply_flag) != 0,
+    is_notice: (flags & notice_flag) != 0,
     token: if (flags & token_flag) != 0 { words[5] } else { none },
     path_id: high_part(words[1]),
     stamp: u32.wrap(words[6]),

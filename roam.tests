@@ -327,3 +327,30 @@ test "a broken phone can't flood a stranger or disturb another session" (forgeri
   shift.server.close(ticket.session)
   shift.expect_working()
 }
+
+test "a broken phone's closed session sends a stranger one notice for each newest packet" (
+  forgeries: List<Forgery>,
+) {
+  var server = Server(1, [7; 16]), out = [u8(0); max_datagram_size], now = at(0s)
+  var label_number = 0, newest = -1
+  ticket = server.open(now)
+  server.send(ticket.session, "order")
+  server.close(ticket.session)
+  session_keys = SessionKeys(ticket.key)
+  for forgery in forgeries {
+    label_number += forgery.skipped_labels % 5
+    header = Header { ..forgery.header, nonce: 1, label_number }
+    cells = List.filled(Int(forgery.cell_count % 18) * wire.cell_size, forgery.fill)
+    size =
+      wire.seal(session_keys, :phone(session_keys.label(label_number)), header, cells, edit out)
+    expect server.receive(stranger, out[..size], now) fails SessionClosed {}
+
+    if header.number > newest {
+      newest = header.number
+      expect server.poll(now, edit out) == Outgoing { address: stranger, size: 72 }
+    }
+
+    now = now + Int(forgery.delay_ms) * 1ms
+    expect server.poll(now, edit out) is none and server.deadline() is none
+  }
+}

@@ -15,7 +15,9 @@ pub type Violation =
   | mixed_timing(courier: Int)
   | wrong_message(courier: Int)
   | accepted_damage(courier: Int)
+  | ended_early(courier: Int)
   | undelivered(messages: Int)
+  | never_closed(phones: Int)
 
 // The server's traffic with one address.
 type Ledger { courier: Int, received: Int = 0, sent: Int = 0, is_proven: Bool = false }

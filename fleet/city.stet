@@ -7,7 +7,8 @@ import roam { max_datagram_size, max_message_size }
 import ./audit { Ledgers, Violation }
 import ./courier { Courier, Network, Visit, local_address, network_of }
 
-// Everything has to be delivered within this time of the shift's end, with the network no better.
+// Everything has to be delivered, and every phone closed, within this time of the shift's end, with
+// the network no better.
 const grace = 10m
 
 pub data Report {
@@ -18,6 +19,7 @@ pub data Report {
   stragglers: Int = 0,
   spoofed: Int = 0,
   rejected: Int = 0,
+  closed: Int = 0,
 }
 
 type Origin = phone | spoofer | noise
@@ -54,8 +56,12 @@ pub fn run_shift(couriers: roam.Capacity, shift: Duration, seed: Int) -> Report 
     city.plan(city.up_to(2s), index, :ride)
   }
 
-  while city.now < city.shift_end or city.unread > 0 {
-    if city.now > city.shift_end + grace { fail Violation.undelivered(city.unread) }
+  while city.now < city.shift_end or city.unread > 0 or city.report.closed < couriers {
+    if city.now > city.shift_end + grace {
+      if city.unread > 0 { fail Violation.undelivered(city.unread) }
+      fail Violation.never_closed(couriers - city.report.closed)
+    }
+
     city.step()
   }
 
@@ -64,7 +70,7 @@ pub fn run_shift(couriers: roam.Capacity, shift: Duration, seed: Int) -> Report 
 
 // Each end is polled only when the package's docs say to, so a missed deadline stalls the run.
 fn City.step(edit self) {
-  next = @events.peek()?.time else panic("every phone has an alarm")
+  next = @events.peek()?.time else panic("every phone has an alarm until it's closed")
   if @server.deadline() is some(deadline) and deadline <= next {
     @now = max(@now, deadline)
     return @poll_server()
@@ -85,7 +91,7 @@ fn City.step(edit self) {
 
 // A second or two of a courier's shift.
 fn City.ride(edit self, index: Int) {
-  if @now >= @shift_end { return }
+  if @now >= @shift_end { return @end_shift(index) }
   edit courier = @couriers[index]
   visit_before = courier.visit.number
   match @rng.below(100) {
@@ -102,8 +108,15 @@ fn City.ride(edit self, index: Int) {
   @plan(@up_to(3s), index, :ride)
 }
 
+// Either app finishes the session. The dispatcher closes it once it's finished.
+fn City.end_shift(edit self, index: Int) {
+  if @rng.chance(0.5) { return @server.finish(@couriers[index].session) }
+  @couriers[index].phone.finish()
+  @poll_phone(index)
+}
+
 fn send_position(edit courier: Courier) -> Bool {
-  courier.phone.send(courier.up.message(courier.up.sent)) catch :full { return false }
+  courier.phone.send(courier.up.message(courier.up.sent)) catch roam.SendError.full { return false }
   courier.up.sent += 1
   true
 }
@@ -166,8 +179,9 @@ fn City.reach_server(edit self, index: Int, bytes: [u8], visit: Visit, origin: O
   @ledgers.note_received(source, index, bytes.size, origin == :phone and visit.has_heard)
 
   before = @server.status(courier.session)?.active?.address
-  arrival = @server.receive(source, bytes, @now) catch _ {
-    @report.rejected += 1
+  arrival = @server.receive(source, bytes, @now) catch e {
+    @report.rejected += Int(e is roam.Rejected(_))
+    if origin == :noise and e is not roam.Rejected(_) { fail Violation.accepted_damage(index) }
     return
   }
 
@@ -187,6 +201,11 @@ fn City.reach_server(edit self, index: Int, bytes: [u8], visit: Visit, origin: O
     @unread -= 1
     @report.messages += 1
   }
+
+  if @server.status(courier.session)?.stage == :finished {
+    if not courier.is_all_read() { fail Violation.ended_early(index) }
+    @server.close(courier.session)
+  }
 }
 
 fn City.reach_phone(edit self, index: Int, bytes: [u8], address: Endpoint) {
@@ -197,7 +216,13 @@ fn City.reach_phone(edit self, index: Int, bytes: [u8], address: Endpoint) {
     return
   }
 
-  _ = courier.phone.receive(local_address(index, network_of(address)), bytes, @now)
+  if courier.phone.status().stage == :closed { return }
+  if courier.phone.receive(local_address(index, network_of(address)), bytes, @now) == :closed {
+    is_early = @server.status(courier.session) is not none or not courier.phone.status().is_all_read
+    if is_early { fail Violation.ended_early(index) }
+    @report.closed += 1
+  }
+
   if courier.phone.status().active is some(path) {
     check_timing(index, path, courier.visit.network)
   }

@@ -61,6 +61,8 @@ pub fn Courier.public_address(self, visit: Visit) -> Endpoint {
   }
 }
 
+pub fn Courier.is_all_read(self) -> Bool { @up.read == @up.sent and @down.read == @down.sent }
+
 // Returns a bystander's address, which an attacker puts on copies of this courier's datagrams.
 pub fn Courier.victim_address(self) -> Endpoint { Endpoint { address: :v4(u32(@index)), port: 0 } }
 

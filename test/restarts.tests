@@ -143,7 +143,7 @@ fn Crowd.take_step(edit self, step: Step) {
     :report(who, size) => {
       edit app = @apps[who % @apps.size]
       message = "{who} reports {app.sent.size}".pad_end(size, '.')
-      app.phone.client.send(message) catch :full { return }
+      app.phone.client.send(message) catch roam.SendError.full { return }
       app.sent.push(message)
     }
     :order(size) => {

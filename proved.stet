@@ -21,25 +21,36 @@ pub type Event =
   | poll(now: MonotonicTime)
   | send(message: List<u8>)
   | read_message
+  | finish
+  | close
 
-pub data Traffic { received: Int, sent_unvalidated: Int }
+pub data Traffic { received: Int, sent_unvalidated: Int, was_validated_at_close: Bool }
 
-// Nobody can use a session to flood a stranger.
+// Nobody can use a session to flood a stranger. Once it's closed every byte counts, and only the
+// address that was validated then gets one notice that it hasn't paid for.
 pub fn traffic_with(stranger: Endpoint, key: Key, secret: Key, events: [Event]) -> Traffic {
-  claim result.sent_unvalidated <= 3 * result.received
+  claim result.sent_unvalidated <= 3 * result.received + 72 * Int(result.was_validated_at_close)
 
   var session = Session(key, secret), received = 0, sent_unvalidated = 0
+  var was_validated_at_close = false
   for event in events {
-    invariant sent_unvalidated + session.paths.credit_of(stranger) <= 3 * received
+    invariant sent_unvalidated + session.credit_of(stranger)
+      <= 3 * received + 72 * Int(was_validated_at_close)
+    invariant session.is_closed or not was_validated_at_close
+
+    if event is :close and not session.is_closed {
+      was_validated_at_close = session.paths.active_address() == stranger
+    }
 
     if event is :receive(source, datagram, _) and source == stranger { received += datagram.size }
     outgoing = apply(edit session, event) else continue
-    if outgoing.address == stranger and session.paths.active_address() != stranger {
+    if outgoing.address == stranger
+        and (session.is_closed or session.paths.active_address() != stranger) {
       sent_unvalidated += outgoing.size
     }
   }
 
-  Traffic { received, sent_unvalidated }
+  Traffic { received, sent_unvalidated, was_validated_at_close }
 }
 
 // Returns true if a packet that was overtaken, and turns up after any events, gives the session a
@@ -77,6 +88,8 @@ fn apply(edit session: Session, event: Event) -> Outgoing? {
     :poll(now) => return session.poll(now, edit datagram_out)
     :send(message) => session.send(message) catch _ {}
     :read_message => _ = session.read(edit message_out)
+    :finish => _ = session.finish()
+    :close => session.close()
   }
 
   none

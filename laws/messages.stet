@@ -11,6 +11,7 @@ pub type PhoneCall =
   | poll(now: MonotonicTime)
   | send(message: List<u8>)
   | read_message
+  | finish
 
 // What one app has sent and read, and the packets that its end has written.
 spec data Diary { sent: List<List<u8>> = [], read: List<List<u8>> = [], packets: List<Packet> = [] }
@@ -219,6 +220,7 @@ fn make_phone_call(edit phone: Client, call: PhoneCall) -> Outcome {
   var datagram_out = [u8(0); max_datagram_size], message_out = [u8(0); max_message_size]
   match call {
     :move_to(local) => phone.move_to(local)
+    :finish => phone.finish()
     :receive(local, datagram, now) => _ = phone.receive(local, datagram, now) catch _ {}
     :poll(now) => if phone.poll(now, edit datagram_out) is some(Outgoing { address, size }) {
       return :wrote(Sent { address, datagram: copy datagram_out[..size] })

@@ -9,13 +9,15 @@ pub type Call =
   | poll(now: MonotonicTime)
   | send(id: SessionId, message: List<u8>)
   | read_message(SessionId)
+  | finish(SessionId)
 
 data Sent { address: Endpoint, datagram: List<u8> }
 
 type Outcome = nothing | wrote(Sent) | queued(List<u8>) | got(List<u8>)
 
 // Nobody can use the server to flood a stranger, however many sessions they have. Every byte that's
-// sent to an address counts, unless some session has it as its validated one at that moment.
+// sent to an address counts, unless some open session has it as its validated one at that moment.
+// Closing such a session allows it one notice more.
 pub fn floods_nobody(
   stranger: Endpoint,
   capacity: Capacity,
@@ -27,9 +29,11 @@ pub fn floods_nobody(
   var server = Server(capacity, secret)
   spec var received = 0
   spec var sent = 0
+  spec var closes = 0
   for call in calls {
-    invariant sent + total_credit(server, stranger) <= 3 * received
+    invariant sent + total_credit(server, stranger) <= 3 * received + 72 * closes
 
+    spec closes += Int(call is :close(id) and is_validated_by(server, id, stranger))
     spec received += if call is :receive(source, datagram, _) and source == stranger {
       datagram.size
     } else {
@@ -44,11 +48,11 @@ pub fn floods_nobody(
     }
   }
 
-  proof_only(sent <= 3 * received)
+  proof_only(sent <= 3 * received + 72 * closes)
 }
 
 // Until an address has echoed a token that was meant for it, all that it's sent is 72 bytes long,
-// which is a challenge with no part of a message.
+// which is a challenge or a notice, with no part of a message.
 pub fn trusts_only_echoes(
   stranger: Endpoint,
   capacity: Capacity,
@@ -61,7 +65,9 @@ pub fn trusts_only_echoes(
   spec var has_echoed = false
   spec var is_kept = true
   for call in calls {
-    invariant is_kept and (has_echoed or not is_validated(server, stranger))
+    invariant is_kept and every id: SessionId {
+      has_echoed or session_in(server, id)?.paths.active_address() != stranger
+    }
 
     spec has_echoed = has_echoed
       or (call is :receive(source, datagram, _)
@@ -150,7 +156,13 @@ pub fn is_never_dragged_back(
 }
 
 spec fn is_validated(server: Server, address: Endpoint) -> Bool {
-  any id: SessionId { session_in(server, id)?.paths.active_address() == address }
+  any id: SessionId { is_validated_by(server, id, address) }
+}
+
+spec fn is_validated_by(server: Server, id: SessionId, address: Endpoint) -> Bool {
+  session_in(server, id) is some(session)
+    and not session.is_closed
+    and session.paths.active_address() == address
 }
 
 // Whether a datagram is authentic, and has the token that its session holds for this address.
@@ -190,6 +202,7 @@ fn make_call(edit server: Server, call: Call) -> Outcome {
   match call {
     :open(now) => _ = server.open(now) catch _ {}
     :close(id) => server.close(id) catch _ {}
+    :finish(id) => server.finish(id) catch _ {}
     :receive(source, datagram, now) => _ = server.receive(source, datagram, now) catch _ {}
     :poll(now) => if server.poll(now, edit datagram_out) is some(Outgoing { address, size }) {
       return :wrote(Sent { address, datagram: copy datagram_out[..size] })

@@ -40,6 +40,11 @@ pub unique type Client {
     every path in @paths() { path?.timing is none or (old self).paths().has(path) }
   }
   claim @is_validated or @path.timing is none
+  // Only a datagram can close a phone, and then it's closed for good.
+  claim every pub method except [receive] { @is_closed == old @is_closed }
+  claim every pub method {
+    if old @is_closed { identical(self, old self) }
+  }
 
 // These are for the laws in proved.stet. As methods, they would be exported to apps.
 pub spec fn mail_of(client: Client) -> Mail { client.mail() }
@@ -77,8 +82,8 @@ pub fn Client.move_to(edit self, local: Endpoint) {
   claim terminates
 
   // The new path starts unvalidated, and doesn't echo the old one's token.
-  claim @path.address == local and not @is_validated and @token is none
-  claim @path.id == (old @path).id +% 1
+  claim @is_closed or (@path.address == local and not @is_validated and @token is none)
+  claim @is_closed or @path.id == (old @path).id +% 1
   claim @previous == ((old self).status().active else old @previous)
 
   if @is_closed { return }
@@ -97,7 +102,8 @@ pub fn Client.receive(edit self, local: Endpoint, datagram: [u8], now: Monotonic
   claim never allocates
   claim never panics
   claim terminates
-  claim fails == (wire.open(old @keys, :server, datagram)?.header.nonce != old @nonce)
+  claim fails
+    == (old @is_closed or wire.open(old @keys, :server, datagram)?.header.nonce != old @nonce)
   claim if fails { identical(self, old self) }
   claim @path.address == old @path.address and @previous == old @previous
   claim if local != @path.address {
@@ -106,6 +112,12 @@ pub fn Client.receive(edit self, local: Endpoint, datagram: [u8], now: Monotonic
 
   claim if succeeds and wire.open(@keys, :server, datagram) is some(packet) {
     @mail().has_accepted((old self).mail(), packet)
+  }
+
+  // A notice closes the phone, by any path and however late it is, and nothing else does.
+  claim if succeeds {
+    @is_closed == wire.open(@keys, :server, datagram)?.header.is_notice
+      and @is_closed == (result is :closed)
   }
 
   // The estimate changes only by timing an answer to a packet that was sent during this visit.
@@ -120,7 +132,7 @@ pub fn Client.receive(edit self, local: Endpoint, datagram: [u8], now: Monotonic
 
   // A repeated or overtaken packet isn't timed, and can't validate a path or replace its token.
   claim if succeeds and wire.open(@keys, :server, datagram) is some(packet) {
-    if local == @path.address and packet.header.number > old @newest {
+    if local == @path.address and packet.header.number > old @newest and not @is_closed {
       @newest == packet.header.number
     } else {
       @path == old @path
@@ -176,6 +188,8 @@ pub fn Client.poll(edit self, now: MonotonicTime, edit out: [u8; max_datagram_si
   claim never panics except [counter_is_full]
   claim terminates
 
+  claim if @is_closed { result is none }
+
   // Until the server has answered on a path, the phone sends no part of a message there.
   claim if result is some(outgoing) {
     outgoing.address == @path.address
@@ -203,6 +217,8 @@ pub fn Client.poll(edit self, now: MonotonicTime, edit out: [u8; max_datagram_si
 
 // Returns when to call poll next, which may be in the past.
 pub fn Client.deadline(self) -> MonotonicTime? {
+  claim if @is_closed { result is none }
+
   if @is_closed { return none }
   earliest(@keepalive_time(), @channel.deadline(@path, @is_validated))
 }
@@ -216,6 +232,7 @@ pub fn Client.send(edit self, message: [u8]) fails SendError | SessionClosed {
   claim never allocates
   claim never panics except [counter_is_full]
   claim terminates
+  claim (fails SessionClosed) == @is_closed
   claim if fails { identical(self, old self) }
   claim if succeeds { @mail() == (old self).mail().with_message(message) }
 
@@ -237,7 +254,7 @@ pub fn Client.read(edit self, edit out: [u8; max_message_size]) -> Size? {
   claim never allocates
   claim never panics except [counter_is_full]
   claim terminates
-  claim @mail().has_read((old self).mail(), result, out)
+  claim if @is_closed { result is none } else { @mail().has_read((old self).mail(), result, out) }
 
   if @is_closed { none } else { @channel.read(edit out) }
 }

@@ -53,13 +53,15 @@ pub unique type Server {
   schedule: Schedule,
 }
   claim 1 <= @records.size <= 1 << 28 and @schedule.slots() == @records.size
-  claim @size == @records.count(record => record is not none)
-    and lists_free_slots(@vacant.slots, @size, @records)
+  claim @vacant.capacity() == @records.size and @size + @vacant.slots.size == @records.size
+  claim @size == @records.count(record => is_open_in(record))
+  claim lists_free_slots(@vacant.slots, @records)
   claim every each in @records {
     if each is some(record) { record.serial < @next_serial }
   }
-  claim @labels.count == @size * window_size and @labels.room() >= @records.size * window_size
-  // The label table has each open session's window of labels, and nothing else.
+  claim @labels.count == @records.count(record => record is not none) * window_size
+  claim @labels.room() >= @records.size * window_size
+  // The label table has each record's window of labels, and nothing else.
   claim every slot: Slot { has_window(@labels, slot, @records.get(slot) else none) }
   claim every each in @records {
     if each is some(record) {
@@ -72,22 +74,28 @@ pub unique type Server {
       @schedule.is_due(slot, time)
     }
   }
-  // An id that has been given out names a session with the same keys until it's closed, and never
-  // names one after that.
+  // An id that has been given out names a session with the same keys until it's forgotten, and
+  // never names one after that. A closed session is never open again.
   claim every pub method {
     every id: SessionId {
       if (old self).is_spent(id) {
         @is_spent(id)
           and (@keys_of(id) is none or @keys_of(id) == (old self).keys_of(id))
           and (@opened(id) is none or @opened(id) == (old self).opened(id))
+          and ((old self).is_open(id) or not @is_open(id))
       }
     }
   }
   claim every pub method { @name == old @name }
   // The server closes no session by itself.
   claim every pub method except [close] {
+    every id: SessionId { @is_open(id) or not (old self).is_open(id) }
+  }
+  // Only an open forgets one, and no other call changes the order that they're forgotten in.
+  claim every pub method except [open] {
     every id: SessionId { (old self).session(id) is none or @session(id) is not none }
   }
+  claim every pub method except [open, close] { @vacant.slots == (old @vacant).slots }
   // Only a datagram can give a session an owner, an address, a token, credit, an estimate or a sign
   // of life.
   claim every pub method except [receive] {
@@ -113,11 +121,12 @@ pub unique type Server {
       }
     }
   }
-  claim every pub method except [receive] {
+  claim every pub method except [receive, close] {
     every address: Endpoint { @credit_of(address) <= (old self).credit_of(address) }
   }
 
-// How many more bytes all the sessions may send to an address that they haven't validated.
+// How many more bytes all the sessions may send to an address, unless one is open and has validated
+// it.
 spec fn Server.credit_of(self, address: Endpoint) -> Int {
   claim result >= 0
 
@@ -125,7 +134,7 @@ spec fn Server.credit_of(self, address: Endpoint) -> Int {
 }
 
 spec fn credit_in(record: Record?, address: Endpoint) -> Int {
-  if record is some(open) { open.session.paths.credit_of(address) } else { 0 }
+  if record is some(open) { open.session.credit_of(address) } else { 0 }
 }
 
 // Whether open is past this id, as it is for every one that it has returned.
@@ -133,7 +142,7 @@ spec fn Server.is_spent(self, id: SessionId) -> Bool {
   id.server == @name and id.serial < @next_serial
 }
 
-// Returns the open session that an id names.
+// Returns the session that an id names, which may be closed, unless it has been forgotten.
 spec fn Server.session(self, id: SessionId) -> Session? {
   // Another server's id never names one here.
   claim result is none or id.server == @name
@@ -141,11 +150,13 @@ spec fn Server.session(self, id: SessionId) -> Session? {
   @record(id)?.session
 }
 
+spec fn Server.is_open(self, id: SessionId) -> Bool { @session(id)?.is_closed == false }
+
 spec fn Server.keeps_others(self, before: Server, id: SessionId) -> Bool {
   every other: SessionId { other == id or @session(other) == before.session(other) }
 }
 
-// Returns the keys of the open session that an id names.
+// Returns the keys of the session that an id names.
 spec fn Server.keys_of(self, id: SessionId) -> SessionKeys? { @record(id)?.session.keys() }
 
 spec fn Server.opened(self, id: SessionId) -> MonotonicTime? { @record(id)?.opened }
@@ -188,10 +199,21 @@ pub fn Server.open(edit self, now: MonotonicTime) -> Ticket fails ServerFull {
   }
 
   claim if succeeds { @keys_of(result.session) == SessionKeys(result.key) }
-  claim if succeeds { @opened(result.session) == now }
+  claim if succeeds { @is_open(result.session) and @opened(result.session) == now }
+
+  // It takes the first vacancy, and forgets the session there only if every slot has been used.
+  claim if succeeds { (old @vacant).slots == [result.session.slot] + @vacant.slots }
+  claim every id: SessionId {
+    if (old self).session(id) is not none and @session(id) is none {
+      succeeds
+        and id.slot == result.session.slot
+        and every record in old @records { record is not none }
+    }
+  }
 
   slot = @vacant.take_first() else fail ServerFull { capacity: @records.size }
   if @records[slot] is some(closed) { closed.remove_labels(edit @labels, slot) }
+  @records[slot] = none
   serial = @next_serial
   @next_serial = serial.checked_add(1) else counter_is_full()
   key = child_key(@key_secret, serial)
@@ -209,9 +231,16 @@ pub fn Server.close(edit self, id: SessionId) fails SessionClosed {
   claim never allocates
   claim never panics
   claim terminates
-  claim fails == ((old self).session(id) is none)
+  claim fails == not (old self).is_open(id)
   claim if fails { identical(self, old self) }
-  claim @session(id) is none and @keeps_others(old self, id)
+  claim not @is_open(id) and @keeps_others(old self, id)
+  claim if succeeds { @vacant.slots == (old @vacant).slots + [id.slot] }
+
+  // The validated address may be sent one notice that it hasn't paid for.
+  claim every address: Endpoint {
+    is_validated = succeeds and (old self).session(id)?.paths.active_address() == address
+    @credit_of(address) <= (old self).credit_of(address) + if is_validated { 72 } else { 0 }
+  }
 
   edit record = @open_record(id) else fail SessionClosed {}
   record.session.close()
@@ -228,11 +257,23 @@ pub fn Server.receive(edit self, source: Endpoint, datagram: [u8], now: Monotoni
   claim never allocates
   claim never panics
   claim terminates
-  claim if fails { identical(self, old self) }
+  claim if fails Rejected(_) { identical(self, old self) }
+
+  // If it's refused as closed, a closed session has taken it in, and no other has changed.
+  claim if fails SessionClosed(_) {
+    any id: SessionId {
+      (old self).session(id) is some(before)
+        and before.is_closed
+        and before.authenticate(datagram) is not none
+        and @session(id) == before.receiving(source, datagram, now).0
+        and @keeps_others(old self, id)
+    }
+  }
 
   // The session that's named takes in the datagram, and no other changes.
   claim if succeeds {
     (old self).session(result.session) is some(before)
+      and not before.is_closed
       and @session(result.session) is some(after)
       and before.receiving(source, datagram, now) == (after, result.route)
       and @keeps_others(old self, result.session)
@@ -243,9 +284,11 @@ pub fn Server.receive(edit self, source: Endpoint, datagram: [u8], now: Monotoni
       <= (old self).credit_of(address) + if address == source { 3 * datagram.size } else { 0 }
   }
 
-  // An authentic datagram is accepted, if it has one of the labels that its session listens for.
+  // An authentic datagram isn't rejected, if it has one of the labels that its session listens for.
   claim every id: SessionId {
-    if (old self).session(id) is some(session) and session.expects(datagram) { succeeds }
+    if (old self).session(id) is some(session) and session.expects(datagram) {
+      never (fails Rejected)
+    }
   }
 
   // The id names an open session, and the datagram was sealed with that session's keys.
@@ -300,8 +343,8 @@ pub fn Server.poll(edit self, now: MonotonicTime, edit out: [u8; max_datagram_si
     any id: SessionId {
       @session(id) is some(session)
         and session.may_send(address, out[..size])
-        and (session.heard_from(address) is some(time) and now < time + 60s)
-        and (session.paths.active_address() == address
+        and ((old self).session(id)?.heard_from(address) is some(time) and now < time + 60s)
+        and ((session.paths.active_address() == address and not session.is_closed)
           or @credit_of(address) + size <= (old self).credit_of(address))
     }
   }
@@ -323,6 +366,7 @@ pub fn Server.poll(edit self, now: MonotonicTime, edit out: [u8; max_datagram_si
           and session.paths.has_gained_nothing(before.paths)
           and session.has_heard_nothing(before)
           and session.mail() == before.mail()
+          and session.is_closed == before.is_closed
       }
     }
 
@@ -333,6 +377,11 @@ pub fn Server.poll(edit self, now: MonotonicTime, edit out: [u8; max_datagram_si
         prove outgoing.size <= max_datagram_size
         prove @session(id) is some(session)
           and session.may_send(outgoing.address, out[..outgoing.size])
+        prove (old self).session(id)?.heard_from(outgoing.address) is some(time)
+          and now < time + 60s
+        prove (record.session.paths.active_address() == outgoing.address
+            and not record.session.is_closed)
+          or @credit_of(outgoing.address) + outgoing.size <= (old self).credit_of(outgoing.address)
         return outgoing
       }
 
@@ -361,6 +410,7 @@ pub fn Server.send(edit self, id: SessionId, message: [u8]) fails SendError | Se
   claim never allocates
   claim never panics except [counter_is_full]
   claim terminates
+  claim (fails SessionClosed) == not (old self).is_open(id)
   claim if fails { identical(self, old self) }
   claim if succeeds {
     @keeps_others(old self, id)
@@ -380,6 +430,9 @@ pub fn Server.finish(edit self, id: SessionId) fails SessionClosed {
   claim never allocates
   claim never panics
   claim terminates
+  claim fails == not (old self).is_open(id)
+  claim if fails or (old self).status(id)?.stage != :open { identical(self, old self) }
+  claim @keeps_others(old self, id)
 
   edit record = @open_record(id) else fail SessionClosed {}
   if record.session.finish() { @schedule.wake(id.slot) }
@@ -391,7 +444,7 @@ pub fn Server.read(edit self, id: SessionId, edit out: [u8; max_message_size]) -
   claim never allocates
   claim never panics except [counter_is_full]
   claim terminates
-  claim fails == ((old self).session(id) is none)
+  claim fails == not (old self).is_open(id)
   claim if fails { identical(self, old self) }
   claim if succeeds {
     @keeps_others(old self, id)
@@ -415,7 +468,7 @@ pub fn Server.unconfirmed(self, id: SessionId) -> List<List<u8>> fails SessionCl
 
 // Returns none if the session has been closed, or is another server's.
 pub fn Server.status(self, id: SessionId) -> Status? {
-  claim result == @session(id)?.status()
+  claim result == if @is_open(id) { @session(id)?.status() } else { none }
 
   (try @open_record(id)).session.status()
 }

@@ -32,6 +32,7 @@ pub type Session {
     or (@paths.active is none and @paths.candidate is none)
   claim every pub method except [send, read, receive] { @mail() == (old self).mail() }
   claim every pub method { @keys == old @keys }
+  claim every pub method except [close] { @is_closed == old @is_closed }
   claim every pub method except [receive] { @highest_label == old @highest_label }
   claim every pub method except [receive] { @paths.has_gained_nothing(old @paths) }
   claim every pub method except [receive] { @has_heard_nothing(old self) }
@@ -46,6 +47,11 @@ pub fn Session.new(key: Key, secret: Key) -> Session {
 pub spec fn Session.mail(self) -> Mail { @channel.mail() }
 
 pub spec fn Session.keys(self) -> SessionKeys { @keys }
+
+// How many more bytes may be sent to an address, unless the session is open and has validated it.
+pub spec fn Session.credit_of(self, address: Endpoint) -> Int {
+  if @is_closed and address == @paths.active_address() { 72 } else { @paths.credit_of(address) }
+}
 
 // Returns when an address that the session may send to was last heard from.
 pub spec fn Session.heard_from(self, address: Endpoint) -> MonotonicTime? {
@@ -71,6 +77,12 @@ pub spec fn Session.expects(self, datagram: [u8]) -> Bool {
 pub spec fn Session.may_send(self, address: Endpoint, datagram: [u8]) -> Bool {
   packet = wire.open(@keys, :server, datagram) else return false
   if packet.header.nonce != @owner or not @mail().could_send(packet) { return false }
+
+  // A closed session writes only notices, and they have no part of a message and no token.
+  if packet.header.is_notice != @is_closed { return false }
+  if @is_closed {
+    return packet.header.token is none and packet.cells.is_empty() and datagram.size == 72
+  }
 
   // A packet with no token goes only to the validated address.
   token = packet.header.token else return address == @paths.active_address()
@@ -127,8 +139,8 @@ pub fn Session.receive(edit self, source: Endpoint, datagram: [u8], now: Monoton
 
   // Only the sender earns credit, and only three times what it sent.
   claim every address: Endpoint {
-    @paths.credit_of(address)
-      <= (old @paths).credit_of(address) + if address == source { 3 * datagram.size } else { 0 }
+    @credit_of(address)
+      <= (old self).credit_of(address) + if address == source { 3 * datagram.size } else { 0 }
   }
 
   // Only the sender counts as having been heard from.
@@ -201,13 +213,17 @@ pub fn Session.poll(edit self, now: MonotonicTime, edit out: [u8; max_datagram_s
 
   // Nothing goes to an address that has been silent for a minute.
   claim if result is some(outgoing) {
-    @heard_from(outgoing.address) is some(time) and now < time + 60s
+    (old self).heard_from(outgoing.address) is some(time) and now < time + 60s
   }
 
-  // Any address but the validated one has paid for what it's sent.
-  claim if result is some(Outgoing { address, size }) and address != @paths.active_address() {
-    @paths.credit_of(address) + size <= (old @paths).credit_of(address)
+  // Any address but an open session's validated one has paid for what it's sent.
+  claim if result is some(Outgoing { address, size })
+      and (@is_closed or address != @paths.active_address()) {
+    @credit_of(address) + size <= (old self).credit_of(address)
   }
+
+  // A notice uses up all of its address's credit, so there's no second one.
+  claim if result is some(outgoing) and @is_closed { @credit_of(outgoing.address) == 0 }
 
   nonce = try @owner
   @lapse_if_silent(now)

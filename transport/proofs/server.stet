@@ -1,13 +1,18 @@
 // What the server's proofs say about its label table and its free slots.
 part of server
 
-// From index `used` on, the list has only free slots, and none twice.
-spec fn lists_free_slots(vacant: [Slot], used: Int, records: [Record?]) -> Bool {
-  vacant.size == records.size
-    and 0 <= used <= vacant.size
-    and (every i in used..vacant.size { vacant[i] < records.size and records[vacant[i]] is none })
-    and every j in used..vacant.size {
-      every i in used..j { vacant[i] != vacant[j] }
+spec fn is_open_in(record: Record?) -> Bool { record?.session.is_closed == false }
+
+// The list has each slot that isn't open, once. Those that have never been used come first.
+spec fn lists_free_slots(vacant: [Slot], records: [Record?]) -> Bool {
+  (every slot in vacant { slot < records.size and not is_open_in(records[slot]) })
+    and (every slot: Slot {
+      if records.get(slot) is some(none) { vacant.has(slot) }
+    })
+    and every j in 0..vacant.size {
+      every i in 0..j {
+        vacant[i] != vacant[j] and (records[vacant[i]] is none or records[vacant[j]] is not none)
+      }
     }
 }
 

@@ -4,7 +4,7 @@
 import addr { Endpoint }
 
 import ./transport/client { Client, Nonce, keys_of, mail_of, nonce_of }
-import ./transport/keys { Key }
+import ./transport/keys { Key, SessionKeys }
 import ./transport/mail { Mail, is_true_of }
 import ./transport/outcomes { Outgoing }
 import ./transport/server {

@@ -12,6 +12,7 @@ spec fn are_in_step(a: End, b: End) -> Bool {
 spec fn feeds(sender: End, receiver: End) -> Bool {
   is_reading(receiver.mail.inbox, sender.mail.sent, receiver.read)
     and is_true_of(sender.mail.confirmed, receiver.mail.inbox)
+    and (if receiver.mail.their_total is some(total) { sender.mail.has_total(total) })
     and (every packet in sender.packets { sender.mail.could_send(packet) })
     and if sender.packets.is_empty() {
       receiver.mail.inbox.receipt() == Receipt {} and receiver.mail.confirmed.read == 0
@@ -80,9 +81,13 @@ proof fn whole_message_is_ready(inbox: Inbox, sent: [List<u8>], read: [List<u8>]
   appears_in_stream(sent, read.size)
 }
 
-proof fn all_confirmed_is_all_read(sender: End, receiver: End) {
-  require are_in_step(sender, receiver)
-  claim receiver.read == sender.mail.sent or not sender.mail.is_all_confirmed()
+proof fn tells_the_truth(end: End, other: End) {
+  require are_in_step(end, other)
+  claim other.read.is_prefix_of(end.mail.sent)
+  claim other.read == end.mail.sent or not end.mail.is_all_confirmed()
+  claim if end.mail.stage() == :finished {
+    end.read == other.mail.sent and other.read == end.mail.sent
+  }
 }
 
 // An end that has been written nothing has read nothing, and hasn't been told that anything was.
@@ -101,35 +106,60 @@ proof fn appears_in_stream(sent: [List<u8>], index: Int) {
   if index < sent.size - 1 { appears_in_stream(sent[..sent.size - 1], index) }
 }
 
-// Whether an end has taken one of the four steps, or none.
-spec fn is_next(next: End, end: End, other: End) -> Bool {
-  next == end
-    or (next.mail.sent.last() is some(message)
-      and message.size <= max_message_size
-      and next == End { ..end, mail: end.mail.with_message(message) })
-    or (next.packets.last() is some(packet)
-      and end.mail.could_send(packet)
-      and next == End { ..end, packets: end.packets + [packet] })
-    or (next == End { ..end, mail: next.mail }
-      and any packet in other.packets { next.mail.has_accepted(end.mail, packet) })
-    or (next.read.last() is some(message)
-      and next.mail.inbox.has_popped(end.mail.inbox, message)
-      and next == End {
-        ..end,
-        mail: Mail { ..end.mail, inbox: next.mail.inbox },
-        read: end.read + [message],
-      })
+// What one call did at one end, as its app and the network saw it.
+spec data Turn { outcome: Outcome = :nothing, written: Packet? = none, received: Packet? = none }
+
+// Whether an end has taken one of the five steps, or none.
+spec fn is_next(next: Mail, mail: Mail, turn: Turn) -> Bool {
+  opaque
+  if turn.outcome is :queued(message) {
+    return message.size <= max_message_size
+      and not mail.is_finishing
+      and next == mail.with_message(message)
+  }
+
+  if turn.outcome is :got(message) {
+    return next == Mail { ..mail, inbox: next.inbox } and next.inbox.has_popped(mail.inbox, message)
+  }
+
+  if turn.written is some(packet) { return next == mail and mail.could_send(packet) }
+  next == mail
+    or next == mail.finishing()
+    or (turn.received is some(packet) and next.has_accepted(mail, packet))
 }
 
-proof fn step_keeps_step(end: End, other: End, next: End) {
-  require are_in_step(end, other) and is_next(next, end, other)
-  claim are_in_step(next, other)
-
-  if other.packets.first_where(each => next.mail.has_accepted(end.mail, each)) is some(packet) {
-    accepting_keeps_step(end, other, packet, next.mail)
+spec fn End.after(self, turn: Turn, mail: Mail) -> End {
+  if turn.outcome is :got(message) { return End { ..self, mail, read: @read + [message] } }
+  if turn.outcome is not :queued(_) and turn.written is some(packet) {
+    return End { ..self, mail, packets: @packets + [packet] }
   }
 
-  if next.read.last() is some(message) and next.mail.inbox.has_popped(end.mail.inbox, message) {
-    reading_keeps_step(end, other, message, Mail { ..end.mail, inbox: next.mail.inbox })
+  End { ..self, mail }
+}
+
+spec fn queued_in(turn: Turn) -> [List<u8>] {
+  if turn.outcome is :queued(message) { [message] } else { [] }
+}
+
+proof fn notes_what_is_queued(next: Mail, mail: Mail, turn: Turn) {
+  require is_next(next, mail, turn)
+  claim next.sent == mail.sent + queued_in(turn)
+}
+
+spec fn End.has_written(self, received: Packet?) -> Bool {
+  if received is some(packet) { @packets.has(packet) }
+}
+
+proof fn step_keeps_step(end: End, other: End, turn: Turn, mail: Mail) {
+  require are_in_step(end, other)
+    and is_next(mail, end.mail, turn)
+    and other.has_written(turn.received)
+  claim are_in_step(end.after(turn, mail), other) and are_in_step(other, end.after(turn, mail))
+
+  if turn.received is some(packet) and mail.has_accepted(end.mail, packet) {
+    accepting_keeps_step(end, other, packet, mail)
   }
+
+  if turn.outcome is :got(message) { reading_keeps_step(end, other, message, mail) }
+  order_is_ignored(end.after(turn, mail), other)
 }

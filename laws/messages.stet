@@ -13,12 +13,10 @@ pub type PhoneCall =
   | read_message
   | finish
 
-// What one app has sent and read, and the packets that its end has written.
-spec data Diary { sent: List<List<u8>> = [], read: List<List<u8>> = [], packets: List<Packet> = [] }
-
 // In each direction, the messages that have been read are the first ones that were sent: whole,
-// once and in order. Neither app is told that all is read unless it is. Any number of other Clients
-// may have the key. If one of them gets the session, this one is never validated and reads nothing.
+// once and in order. Neither app is told that all is read, or that the session is finished, unless
+// it is. Any number of other Clients may have the key. If one of them gets the session, this one is
+// never validated and reads nothing.
 //
 // That's so until a datagram with this Client's nonce passes the check of the session's key
 // although the other end never wrote it, which takes a stolen key, a reused nonce or a guessed tag.
@@ -36,99 +34,79 @@ pub fn delivers_in_order(
   spec keys = keys_of(phone)
   spec own = nonce_of(phone)
   spec var owner: u64? = none
-  spec var near = Diary {}
+  spec var near = End { mail: mail_of(phone) }
+  spec var reports: List<List<u8>> = []
 
   // These are the server's side of this Client's session, so they stay empty if another gets it.
-  spec var far = Diary {}
-  spec var far_mail = mail_in(server, id) else mail_of(phone)
+  spec var far = End { mail: mail_in(server, id) else mail_of(phone) }
+  spec var orders: List<List<u8>> = []
   spec var is_forged = false
-  proof new_ends_are_in_step(mail_of(phone), far_mail)
+  proof new_ends_are_in_step(near.mail, far.mail)
   for step in steps {
     invariant keys_of(phone) == keys and nonce_of(phone) == own and was_opened(server, id)
+    invariant near.mail == mail_of(phone)
     invariant if session_in(server, id) is some(session) {
       session.keys() == keys
         and session.owner == owner
-        and (is_anothers(owner, own) or session.mail() == far_mail)
+        and (is_anothers(owner, own) or session.mail() == far.mail)
     }
 
-    invariant near.sent == mail_of(phone).sent and far.sent == far_mail.sent
-    invariant is_forged or are_in_step(end_of(mail_of(phone), near), end_of(far_mail, far))
+    invariant reports == near.mail.sent and orders == far.mail.sent
+    invariant is_forged or are_in_step(near, far)
     invariant owner == own or far.packets.is_empty()
     invariant is_forged or owner == own or phone.status().active is none
 
-    spec phone_end = end_of(mail_of(phone), near)
-    spec server_end = end_of(far_mail, far)
     match step {
       :at_phone(call) => {
-        spec is_forged = is_forged
-          or (call is :receive(_, datagram, _)
-            and not is_among(wire.open(keys, :server, datagram), own, far.packets))
         outcome = make_phone_call(edit phone, call)
-        spec near = near.noting(
-          outcome,
-          if outcome is :wrote(sent) { wire.open_from_phone(keys, sent.datagram) } else { none },
-        )
-        proof if not is_forged {
-          step_keeps_step(phone_end, server_end, end_of(mail_of(phone), near))
-        }
+        spec turn = phone_turn(keys, own, call, outcome)
+        spec is_forged = is_forged or not far.has_written(turn.received)
+        proof if not is_forged { step_keeps_step(near, far, turn, mail_of(phone)) }
+        proof notes_what_is_queued(mail_of(phone), near.mail, turn)
+        spec reports = reports + queued_in(turn)
+        spec near = near.after(turn, mail_of(phone))
       }
       :at_server(call) => {
-        spec is_forged = is_forged
-          or (call is :receive(_, datagram, _)
-            and not is_among(wire.open_from_phone(keys, datagram), own, near.packets))
         outcome = make_call(edit server, call)
         spec owner = session_in(server, id)?.owner else owner
-        spec far = if call.is_for_another(id) or is_anothers(owner, own) {
-          far
-        } else {
-          far.noting(
-            outcome,
-            if outcome is :wrote(sent) { packet_only_for(server, id, sent.datagram) } else { none },
-          )
-        }
+        spec is_own = session_in(server, id) is not none and not is_anothers(owner, own)
+        spec turn = if is_own { server_turn(server, id, call, outcome) } else { Turn {} }
+        spec mail = if is_own { mail_in(server, id) else far.mail } else { far.mail }
+        prove is_next(mail, far.mail, turn)
 
-        spec far_mail = if is_anothers(owner, own) {
-          far_mail
-        } else {
-          mail_in(server, id) else far_mail
-        }
-
-        // Only this Client's packets reach its side of the session.
-        prove if call is :receive(_, datagram, _) and far_mail != server_end.mail {
-          wire.open_from_phone(keys, datagram) is some(packet)
-            and packet.header.nonce == own
-            and far_mail.has_accepted(server_end.mail, packet)
-        }
-
-        prove if not is_forged { is_next(end_of(far_mail, far), server_end, phone_end) }
-
-        // So the server has taken one of the steps that keep the two ends together.
-        proof if not is_forged {
-          step_keeps_step(server_end, phone_end, end_of(far_mail, far))
-        }
+        // Only a packet with this Client's nonce can be a forgery of one of its own.
+        prove if turn.received is some(packet) { packet.header.nonce == own }
+        spec is_forged = is_forged or not near.has_written(turn.received)
+        proof order_is_ignored(near, far)
+        proof if not is_forged { step_keeps_step(far, near, turn, mail) }
+        proof notes_what_is_queued(mail, far.mail, turn)
+        spec orders = orders + queued_in(turn)
+        spec far = far.after(turn, mail)
       }
     }
   }
 
   proof if not is_forged {
-    all_confirmed_is_all_read(end_of(mail_of(phone), near), end_of(far_mail, far))
-    silence_carries_nothing(end_of(mail_of(phone), near), end_of(far_mail, far))
-    all_confirmed_is_all_read(end_of(far_mail, far), end_of(mail_of(phone), near))
+    order_is_ignored(near, far)
+    tells_the_truth(near, far)
+    tells_the_truth(far, near)
+    silence_carries_nothing(near, far)
   }
 
+  spec is_all_read = far.read == reports and near.read == orders
+  spec status = if is_anothers(owner, own) { none } else { server.status(id) }
   proof_only(
     if not is_forged {
-      far.read.is_prefix_of(near.sent)
-        and near.read.is_prefix_of(far.sent)
-        and are_in_step(end_of(mail_of(phone), near), end_of(far_mail, far))
-        and (far.read == near.sent or not phone.status().is_all_read)
-        and (near.read == far.sent
-          or is_anothers(owner, own)
-          or server.status(id)?.is_all_read != true)
+      far.read.is_prefix_of(reports)
+        and near.read.is_prefix_of(orders)
+        and are_in_step(near, far)
+        and (far.read == reports or not phone.status().is_all_read)
+        and (near.read == orders or status?.is_all_read != true)
+        and (is_all_read or (phone.status().stage != :finished and status?.stage != :finished))
         and (owner == own
           or (near.read.is_empty()
             and phone.status().active is none
-            and (near.sent.is_empty() or not phone.status().is_all_read)))
+            and (reports.is_empty() or not phone.status().is_all_read)))
     }
   )
 }
@@ -179,10 +157,35 @@ pub fn delivers_the_rest(
   proof_only(read == sent)
 }
 
-spec fn Diary.noting(self, outcome: Outcome, written: Packet?) -> Diary {
-  if outcome is :queued(message) { return Diary { ..self, sent: @sent + [message] } }
-  if outcome is :got(message) { return Diary { ..self, read: @read + [message] } }
-  if written is some(packet) { Diary { ..self, packets: @packets + [packet] } } else { self }
+spec fn phone_turn(keys: SessionKeys, nonce: u64, call: PhoneCall, outcome: Outcome) -> Turn {
+  Turn {
+    outcome,
+    written: if outcome is :wrote(sent) { wire.open_from_phone(keys, sent.datagram) } else { none },
+    received: if call is :receive(_, datagram, _) {
+      with_nonce(wire.open(keys, :server, datagram), nonce)
+    } else {
+      none
+    },
+  }
+}
+
+// What a call, which has just been made, did in one of the server's sessions.
+spec fn server_turn(server: Server, id: SessionId, call: Call, outcome: Outcome) -> Turn {
+  if call.is_for_another(id) { return Turn {} }
+  session = session_in(server, id) else return Turn { outcome }
+  Turn {
+    outcome,
+    written: if outcome is :wrote(sent) {
+      packet_only_for(server, id, sent.datagram)
+    } else {
+      none
+    },
+    received: if call is :receive(_, datagram, _) {
+      with_nonce(wire.open_from_phone(session.keys(), datagram), session.owner)
+    } else {
+      none
+    },
+  }
 }
 
 spec fn Call.is_for_another(self, id: SessionId) -> Bool {
@@ -192,8 +195,8 @@ spec fn Call.is_for_another(self, id: SessionId) -> Bool {
 spec fn is_anothers(owner: u64?, nonce: u64) -> Bool { owner is not none and owner != nonce }
 
 // A packet with another nonce may hold anything, since any other Client could have written it.
-spec fn is_among(opened: Packet?, nonce: u64, packets: [Packet]) -> Bool {
-  if opened is some(packet) and packet.header.nonce == nonce { packets.has(packet) }
+spec fn with_nonce(opened: Packet?, nonce: u64?) -> Packet? {
+  if opened?.header.nonce == nonce { opened } else { none }
 }
 
 // A server doesn't say which session a datagram is for, so that's told by whose key opens it.
@@ -212,11 +215,19 @@ spec fn packet_for(server: Server, id: SessionId, datagram: [u8]) -> Packet? {
 
 spec fn mail_in(server: Server, id: SessionId) -> Mail? { session_in(server, id)?.mail() }
 
-spec fn end_of(mail: Mail, diary: Diary) -> End {
-  End { mail, read: diary.read, packets: diary.packets }
-}
-
 fn make_phone_call(edit phone: Client, call: PhoneCall) -> Outcome {
+  claim keys_of(phone) == keys_of(old phone) and nonce_of(phone) == nonce_of(old phone)
+  claim is_next(
+    mail_of(phone),
+    mail_of(old phone),
+    phone_turn(keys_of(phone), nonce_of(phone), call, result),
+  )
+
+  // Only a packet for this Client can validate its path.
+  claim phone.status().active is none
+    or (old phone).status().active is not none
+    or phone_turn(keys_of(phone), nonce_of(phone), call, result).received is not none
+
   var datagram_out = [u8(0); max_datagram_size], message_out = [u8(0); max_message_size]
   match call {
     :move_to(local) => phone.move_to(local)

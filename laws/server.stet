@@ -193,9 +193,26 @@ fn make_call(edit server: Server, call: Call) -> Outcome {
         and if session_in(server, id) is some(session) {
           session_in(old server, id) is some(before)
             and session.keys() == before.keys()
+            and (before.owner is none or session.owner == before.owner)
             and session.paths.newest >= before.paths.newest
         }
     }
+  }
+
+  // Each session takes at most one step with its messages, and one that's forgotten takes none.
+  claim every id: SessionId {
+    turn = server_turn(server, id, call, result)
+    if session_in(server, id) is some(session) {
+      if session_in(old server, id) is some(before) { is_next(session.mail(), before.mail(), turn) }
+    } else {
+      turn.outcome is :nothing | :wrote(_)
+    }
+  }
+
+  // A session writes nothing until it has an owner.
+  claim every id: SessionId {
+    server_turn(server, id, call, result).written is none
+      or session_in(server, id)?.owner is not none
   }
 
   var datagram_out = [u8(0); max_datagram_size], message_out = [u8(0); max_message_size]

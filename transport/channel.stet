@@ -36,10 +36,22 @@ pub type Channel {
   is_finishing: Bool = false,
   their_total: Int? = none,  // How many cells the other end will ever send.
 }
-  claim every pub method except [send, read, accept] { @mail() == (old self).mail() }
+  claim @is_finishing or @their_total is none
+  claim every pub method except [send, finish, read, accept] { @mail() == (old self).mail() }
+  claim every pub method { @mail().is_no_earlier_than((old self).mail()) }
 
 pub spec fn Channel.mail(self) -> Mail {
-  Mail { sent: @outbox.sent, confirmed: @outbox.receipt(), inbox: @inbox }
+  Mail {
+    sent: @outbox.sent,
+    confirmed: @outbox.receipt(),
+    inbox: @inbox,
+    is_finishing: @is_finishing,
+    their_total: @their_total,
+  }
+}
+
+spec fn Channel.own_total(self) -> Int? {
+  if @is_finishing { @outbox.total_cells() } else { none }
 }
 
 // Whether everything that isn't known to have arrived is waiting to be sent.
@@ -54,6 +66,8 @@ pub fn Channel.send(edit self, message: [u8]) fails SendError {
     @mail() == (old self).mail().with_message(message)
   }
 
+  claim (fails :finishing) == @is_finishing
+
   if @is_finishing { fail :finishing }
   was_settled = @outbox.has_all_arrived()
   @outbox.push(message)
@@ -64,6 +78,9 @@ pub fn Channel.send(edit self, message: [u8]) fails SendError {
 
 // Accepts no more messages, and tells the other end. Returns false if it was already finishing.
 pub fn Channel.finish(edit self) -> Bool {
+  claim @mail() == (old self).mail().finishing() and result == not old @is_finishing
+  claim result or identical(self, old self)
+
   if @is_finishing { return false }
   @is_finishing = true
   @must_ask = true
@@ -74,6 +91,8 @@ pub fn Channel.finish(edit self) -> Bool {
 }
 
 pub fn Channel.stage(self) -> Stage {
+  claim result == @mail().stage()
+
   if not @is_finishing { return :open }
   has_read_all = @their_total is some(total) and @inbox.receipt().read >= total
   if has_read_all and @outbox.is_empty() { :finished } else { :finishing }
@@ -165,6 +184,8 @@ pub fn Channel.next_packet(
     (run.count == 0 or header.first_cell == run.first)
       and header.receipt == @inbox.receipt()
       and @outbox.has_run(run)
+      and header.total_cells() == @own_total()
+      and not header.is_notice
   }
 
   if @resend_time(path) is some(time) and time <= now {
@@ -201,6 +222,7 @@ pub fn Channel.next_header(
 ) -> Header {
   proved require @outbox.has_run(run)
   claim result.number == old @next_number and @next_number == result.number + 1
+  claim result.total_cells() == @own_total()
 
   // A packet is only timed by a reply that goes back the way that it came.
   claim if result.echoed_stamp is not none {

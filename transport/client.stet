@@ -33,7 +33,8 @@ pub unique type Client {
 }
   claim every pub method { @keys == old @keys and @nonce == old @nonce }
   claim every pub method except [receive] { old @is_validated or not @is_validated }
-  claim every pub method except [send, read, receive] { @mail() == (old self).mail() }
+  claim every pub method except [send, finish, read, receive] { @mail() == (old self).mail() }
+  claim every pub method { Int(@status().stage) >= Int((old self).status().stage) }
   claim every pub method { @channel.next_number >= (old @channel).next_number }
   // An estimate stays with the visit that measured it, since two networks may give one address.
   claim every pub method except [receive] {
@@ -233,6 +234,7 @@ pub fn Client.send(edit self, message: [u8]) fails SendError | SessionClosed {
   claim never panics except [counter_is_full]
   claim terminates
   claim (fails SessionClosed) == @is_closed
+  claim (fails SendError(:finishing)) == (@status().stage is :finishing | :finished)
   claim if fails { identical(self, old self) }
   claim if succeeds { @mail() == (old self).mail().with_message(message) }
 
@@ -245,6 +247,11 @@ pub fn Client.finish(edit self) {
   claim never allocates
   claim never panics
   claim terminates
+  claim if (old self).status().stage == :open {
+    @mail() == (old self).mail().finishing()
+  } else {
+    identical(self, old self)
+  }
 
   if not @is_closed { _ = @channel.finish() }
 }
@@ -264,6 +271,8 @@ pub fn Client.read(edit self, edit out: [u8; max_message_size]) -> Size? {
 pub fn Client.unconfirmed(self) -> List<List<u8>> { @channel.unconfirmed() }
 
 pub fn Client.status(self) -> Status {
+  claim result.stage == if @is_closed { :closed } else { @mail().stage() }
+
   Status {
     stage: if @is_closed { :closed } else { @channel.stage() },
     active: if @is_validated and not @is_closed { @path } else { none },

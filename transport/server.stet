@@ -109,8 +109,8 @@ pub unique type Server {
       }
     }
   }
-  // Only these three calls can affect a session's messages.
-  claim every pub method except [send, read, receive] {
+  // Only these four calls can affect a session's messages.
+  claim every pub method except [send, finish, read, receive] {
     every id: SessionId {
       if @session(id) is some(session) {
         if (old self).session(id) is some(before) {
@@ -118,6 +118,14 @@ pub unique type Server {
         } else {
           session.mail().is_new()
         }
+      }
+    }
+  }
+  // A session's stage never goes back.
+  claim every pub method {
+    every id: SessionId {
+      if @session(id) is some(session) and (old self).session(id) is some(before) {
+        session.mail().is_no_earlier_than(before.mail())
       }
     }
   }
@@ -411,6 +419,8 @@ pub fn Server.send(edit self, id: SessionId, message: [u8]) fails SendError | Se
   claim never panics except [counter_is_full]
   claim terminates
   claim (fails SessionClosed) == not (old self).is_open(id)
+  claim (fails SendError(:finishing))
+    == ((old self).status(id)?.stage is some(:finishing | :finished))
   claim if fails { identical(self, old self) }
   claim if succeeds {
     @keeps_others(old self, id)
@@ -433,6 +443,9 @@ pub fn Server.finish(edit self, id: SessionId) fails SessionClosed {
   claim fails == not (old self).is_open(id)
   claim if fails or (old self).status(id)?.stage != :open { identical(self, old self) }
   claim @keeps_others(old self, id)
+  claim if succeeds {
+    @session(id)?.mail() == (old self).session(id)?.mail().finishing()
+  }
 
   edit record = @open_record(id) else fail SessionClosed {}
   if record.session.finish() { @schedule.wake(id.slot) }

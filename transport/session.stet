@@ -30,7 +30,8 @@ pub type Session {
   claim @sighting.number <= @paths.newest
   claim (@owner is not none and @channel.last_heard() is not none)
     or (@paths.active is none and @paths.candidate is none)
-  claim every pub method except [send, read, receive] { @mail() == (old self).mail() }
+  claim every pub method except [send, finish, read, receive] { @mail() == (old self).mail() }
+  claim every pub method { @mail().is_no_earlier_than((old self).mail()) }
   claim every pub method { @keys == old @keys }
   claim every pub method except [close] { @is_closed == old @is_closed }
   claim every pub method except [receive] { @highest_label == old @highest_label }
@@ -288,12 +289,17 @@ pub fn Session.close(edit self) {
 pub fn Session.send(edit self, message: [u8]) fails SendError {
   claim if fails { identical(self, old self) }
   claim if succeeds { @mail() == (old self).mail().with_message(message) }
+  claim (fails :finishing) == @mail().is_finishing
 
   @channel.send(message)
 }
 
 // Returns false if it was already finishing.
-pub fn Session.finish(edit self) -> Bool { @channel.finish() }
+pub fn Session.finish(edit self) -> Bool {
+  claim @mail() == (old self).mail().finishing()
+
+  @channel.finish()
+}
 
 pub fn Session.read(edit self, edit out: [u8; max_message_size]) -> Size? {
   claim if result is none { identical(self, old self) }
@@ -306,6 +312,7 @@ pub fn Session.unconfirmed(self) -> List<List<u8>> { @channel.unconfirmed() }
 
 pub fn Session.status(self) -> Status {
   claim [result.active, result.candidate, result.previous] == @paths.all()
+  claim result.stage == @mail().stage()
 
   Status {
     stage: @channel.stage(),

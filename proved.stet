@@ -11,7 +11,9 @@ import ./transport/server {
   Capacity, Server, SessionId, Ticket, session_in, total_credit, was_opened,
 }
 import ./transport/session { Session }
-import ./transport/stream { Inbox, Outbox, framed, max_message_size, stream_of }
+import ./transport/stream {
+  Inbox, Outbox, appears_in_stream, counts_those_that_end, framed, max_message_size, stream_of,
+}
 import ./transport/wire { Counter, Packet, Receipt, max_datagram_size }
 
 part laws/link, laws/messages, laws/server

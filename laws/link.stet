@@ -90,20 +90,27 @@ proof fn tells_the_truth(end: End, other: End) {
   }
 }
 
+// Whether these are the last messages that were sent, and include all that haven't been read.
+spec fn has_every_unread(given: [List<u8>], sent: [List<u8>], read: [List<u8>]) -> Bool {
+  sent.size - read.size <= given.size <= sent.size and given == sent[sent.size - given.size..]
+}
+
+proof fn unread_is_unconfirmed(end: End, other: End) {
+  require are_in_step(end, other)
+  claim has_every_unread(end.mail.unconfirmed(), end.mail.sent, other.read)
+
+  counts_those_that_end(end.mail.sent, other.read.size, other.mail.inbox.receipt().read)
+  if other.read.size < end.mail.sent.size {
+    counts_those_that_end(end.mail.sent, other.read.size + 1, end.mail.confirmed.read)
+  }
+}
+
 // An end that has been written nothing has read nothing, and hasn't been told that anything was.
 proof fn silence_carries_nothing(end: End, other: End) {
   require are_in_step(end, other)
   claim if other.packets.is_empty() {
     end.read.is_empty() and (end.mail.sent.is_empty() or not end.mail.is_all_confirmed())
   }
-}
-
-proof fn appears_in_stream(sent: [List<u8>], index: Int) {
-  require 0 <= index < sent.size
-  decreases sent.size
-  claim appears_at(stream_of(sent), framed(sent[index]), stream_of(sent[..index]).size)
-
-  if index < sent.size - 1 { appears_in_stream(sent[..sent.size - 1], index) }
 }
 
 // What one call did at one end, as its app and the network saw it.

@@ -15,8 +15,9 @@ pub type PhoneCall =
 
 // In each direction, the messages that have been read are the first ones that were sent: whole,
 // once and in order. Neither app is told that all is read, or that the session is finished, unless
-// it is. Any number of other Clients may have the key. If one of them gets the session, this one is
-// never validated and reads nothing.
+// it is, and each message that hasn't been read is among its sender's unconfirmed ones. Any number
+// of other Clients may have the key. If one of them gets the session, this one is never validated
+// and reads nothing.
 //
 // That's so until a datagram with this Client's nonce passes the check of the session's key
 // although the other end never wrote it, which takes a stolen key, a reused nonce or a guessed tag.
@@ -90,9 +91,13 @@ pub fn delivers_in_order(
     order_is_ignored(near, far)
     tells_the_truth(near, far)
     tells_the_truth(far, near)
+    unread_is_unconfirmed(near, far)
+    unread_is_unconfirmed(far, near)
     silence_carries_nothing(near, far)
   }
 
+  returned_reports = phone.unconfirmed()
+  returned_orders: List<List<u8>>? = server.unconfirmed(id) catch _ { none }
   spec is_all_read = far.read == reports and near.read == orders
   spec status = if is_anothers(owner, own) { none } else { server.status(id) }
   proof_only(
@@ -103,6 +108,9 @@ pub fn delivers_in_order(
         and (far.read == reports or not phone.status().is_all_read)
         and (near.read == orders or status?.is_all_read != true)
         and (is_all_read or (phone.status().stage != :finished and status?.stage != :finished))
+        and has_every_unread(returned_reports, reports, far.read)
+        and (status is none
+          or (returned_orders is some(given) and has_every_unread(given, orders, near.read)))
         and (owner == own
           or (near.read.is_empty()
             and phone.status().active is none

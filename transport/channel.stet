@@ -146,7 +146,11 @@ pub fn Channel.is_all_read(self) -> Bool {
   @outbox.is_empty()
 }
 
-pub fn Channel.unconfirmed(self) -> List<List<u8>> { @outbox.unconfirmed() }
+pub fn Channel.unconfirmed(self) -> List<List<u8>> {
+  claim result == @mail().unconfirmed()
+
+  @outbox.unconfirmed()
+}
 
 // Sends everything that's missing at once, as when the path that it went out on has been left.
 pub fn Channel.restart(edit self) {

@@ -268,7 +268,13 @@ pub fn Client.read(edit self, edit out: [u8; max_message_size]) -> Size? {
 
 // Returns the messages that the server's app isn't known to have read, oldest first. It may have
 // read some of them, but once the phone is closed they're exactly those that it never read.
-pub fn Client.unconfirmed(self) -> List<List<u8>> { @channel.unconfirmed() }
+pub fn Client.unconfirmed(self) -> List<List<u8>> {
+  claim never panics
+  claim terminates
+  claim result == @mail().unconfirmed()
+
+  @channel.unconfirmed()
+}
 
 pub fn Client.status(self) -> Status {
   claim result.stage == if @is_closed { :closed } else { @mail().stage() }

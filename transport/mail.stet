@@ -2,7 +2,7 @@
 // claims. Each call of a Server or a Client says which of these steps it takes, and laws/ shows
 // that no series of them can lose, repeat or alter a message.
 import ./outcomes { Stage }
-import ./stream { Inbox, are_cells_of, covers, stream_of }
+import ./stream { Inbox, are_cells_of, count_before, covers, is_boundary, stream_of }
 import ./wire { Counter, Packet, Receipt }
 
 pub spec data Mail {
@@ -23,6 +23,9 @@ pub spec fn Mail.is_new(self) -> Bool {
 
 // Whether the other end's app is believed to have read every message.
 pub spec fn Mail.is_all_confirmed(self) -> Bool { @confirmed.read * 64 == stream_of(@sent).size }
+
+// The messages that the other end's app isn't known to have read.
+pub spec fn Mail.unconfirmed(self) -> [List<u8>] { @sent[count_before(@sent, @confirmed.read)..] }
 
 pub spec fn Mail.stage(self) -> Stage {
   if not @is_finishing { return :open }
@@ -60,6 +63,7 @@ pub spec fn Mail.has_accepted(self, before: Mail, packet: Packet) -> Bool {
     and @their_total == (before.their_total else packet.header.total_cells())
     and @is_finishing == (before.is_finishing or @their_total is not none)
     and @inbox.has_stored(before.inbox, packet.header.first_cell, packet.cells)
+    and (@confirmed.read >= receipt.read or not is_boundary(@sent, receipt.read))
     and (@confirmed.read == before.confirmed.read or @confirmed.read == receipt.read)
     and every cell: Counter {
       if covers(@confirmed, cell) { covers(before.confirmed, cell) or covers(receipt, cell) }

@@ -475,6 +475,13 @@ pub fn Server.read(edit self, id: SessionId, edit out: [u8; max_message_size]) -
 // Returns the messages that the phone's app isn't known to have read, oldest first. It may have
 // read some of them.
 pub fn Server.unconfirmed(self, id: SessionId) -> List<List<u8>> fails SessionClosed {
+  claim never panics
+  claim terminates
+  claim fails == not @is_open(id)
+  claim if succeeds {
+    @session(id) is some(session) and result == session.mail().unconfirmed()
+  }
+
   record = @open_record(id) else fail SessionClosed {}
   record.session.unconfirmed()
 }

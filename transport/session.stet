@@ -308,7 +308,11 @@ pub fn Session.read(edit self, edit out: [u8; max_message_size]) -> Size? {
   @channel.read(edit out)
 }
 
-pub fn Session.unconfirmed(self) -> List<List<u8>> { @channel.unconfirmed() }
+pub fn Session.unconfirmed(self) -> List<List<u8>> {
+  claim result == @mail().unconfirmed()
+
+  @channel.unconfirmed()
+}
 
 pub fn Session.status(self) -> Status {
   claim [result.active, result.candidate, result.previous] == @paths.all()

@@ -55,6 +55,7 @@ pub type Outbox {
     @ring[at % ring_size] == stream_of(@sent)[at]
   }
   claim every message in @sent { message.size <= max_message_size }
+  claim is_boundary(@sent, @start)
 
 pub fn Outbox.new() -> Outbox { Outbox {} }
 
@@ -139,6 +140,9 @@ pub fn Outbox.cells(self, run: Run) -> [u8] {
 pub fn Outbox.acknowledge(edit self, receipt: Receipt) -> Bool {
   claim @sent == old @sent and (@start == old @start or @start == receipt.read)
 
+  // A receipt for whole messages is never ignored, unless a later one has arrived.
+  claim @start >= old @start and (@start >= receipt.read or not is_boundary(@sent, receipt.read))
+
   // A cell only counts as having arrived if a receipt has said so.
   claim every cell: Counter {
     if covers(@receipt(), cell) { covers((old self).receipt(), cell) or covers(receipt, cell) }
@@ -156,18 +160,39 @@ pub fn Outbox.acknowledge(edit self, receipt: Receipt) -> Bool {
 }
 
 fn Outbox.is_between_messages(self, cell: Counter) -> Bool {
+  proved require @start <= cell <= @total_cells()
+  claim result == is_boundary(@sent, cell)
+  claim terminates
+
   // This is the usual case, and doesn't have to bring the ring into the cache.
   if cell == @total_cells() { return true }
 
   var next = @start
-  while next < cell { next += cells_for(@size_at(next)) }
+  while next < cell {
+    decreases cell - next
+    invariant @start <= next <= @total_cells() and is_boundary(@sent, next)
+    invariant next <= cell or not is_boundary(@sent, cell)
+
+    proof steps_to_next_message(@sent, next, cell)
+    next += cells_for(@size_at(next))
+  }
+
   next == cell
 }
 
 // Returns the messages that aren't known to have been read, oldest first.
 pub fn Outbox.unconfirmed(self) -> List<List<u8>> {
+  claim result == @sent[count_before(@sent, @start)..]
+  claim terminates
+
   var messages = List<List<u8>>(), next = @start
   while next < @total_cells() {
+    decreases @total_cells() - next
+    invariant @start <= next <= @total_cells() and is_boundary(@sent, next)
+    invariant count_before(@sent, next) == count_before(@sent, @start) + messages.size
+    invariant messages == @sent[count_before(@sent, @start)..count_before(@sent, next)]
+
+    proof steps_to_next_message(@sent, next, next)
     size = @size_at(next)
     messages.push(List.filled_by(size, i => @ring[(offset_of(next) + prefix_size + i) % ring_size]))
     next += cells_for(size)
@@ -177,7 +202,13 @@ pub fn Outbox.unconfirmed(self) -> List<List<u8>> {
 }
 
 // Returns the size of the message that begins at this cell.
-fn Outbox.size_at(self, cell: Counter) -> Size { Int(@ring.load_le16(offset_of(cell))) }
+fn Outbox.size_at(self, cell: Counter) -> Size {
+  proved require @start <= cell < @total_cells() and is_boundary(@sent, cell)
+  claim result == @sent.get(count_before(@sent, cell))?.size
+
+  proof steps_to_next_message(@sent, cell, cell)
+  Int(@ring.load_le16(offset_of(cell)))
+}
 
 // Marks every cell that isn't known to have arrived, so that it's sent again.
 pub fn Outbox.resend_missing(edit self) {

@@ -19,6 +19,19 @@ pub spec fn stream_of(messages: [List<u8>]) -> [u8] {
   stream_of(messages[..messages.size - 1]) + framed(last)
 }
 
+// How many of the messages lie wholly before this cell.
+pub spec fn count_before(messages: [List<u8>], cell: Int) -> Int {
+  claim 0 <= result <= messages.size
+
+  if messages.is_empty() or stream_of(messages).size <= cell * cell_size { return messages.size }
+  count_before(messages[..messages.size - 1], cell)
+}
+
+// Whether this cell is the first of a message, or just past the last.
+pub spec fn is_boundary(messages: [List<u8>], cell: Int) -> Bool {
+  stream_of(messages[..count_before(messages, cell)]).size == cell * cell_size
+}
+
 // Whether these bytes are whole cells of the messages' stream, starting with this one.
 pub spec fn are_cells_of(messages: [List<u8>], first: Int, cells: [u8]) -> Bool {
   cells.size % cell_size == 0
@@ -89,4 +102,43 @@ pub spec fn Inbox.has_popped(self, before: Inbox, message: [u8]) -> Bool {
     and (every i, byte in message { before.byte(before.start * cell_size + 2 + i) == byte })
     and @ring == before.ring
     and every cell in before.start..@start + ring_cells { @has(cell) == before.has(cell) }
+}
+
+pub proof fn appears_in_stream(sent: [List<u8>], index: Int) {
+  require 0 <= index < sent.size
+  decreases sent.size
+  claim appears_at(stream_of(sent), framed(sent[index]), stream_of(sent[..index]).size)
+
+  if index < sent.size - 1 { appears_in_stream(sent[..sent.size - 1], index) }
+}
+
+// A message lies wholly before a cell exactly if it ends by then.
+pub proof fn counts_those_that_end(sent: [List<u8>], count: Int, cell: Int) {
+  require 0 <= count <= sent.size and cell >= 0
+  decreases sent.size
+  claim (count <= count_before(sent, cell)) == (stream_of(sent[..count]).size <= cell * cell_size)
+  claim if stream_of(sent[..count]).size == cell * cell_size { count == count_before(sent, cell) }
+
+  if count < sent.size {
+    appears_in_stream(sent, count)
+    counts_those_that_end(sent[..sent.size - 1], count, cell)
+  }
+}
+
+// The next message begins where this one's cells end, and there's no boundary in between.
+proof fn steps_to_next_message(sent: [List<u8>], cell: Int, later: Int) {
+  require is_boundary(sent, cell) and 0 <= cell * cell_size < stream_of(sent).size
+
+  spec index = count_before(sent, cell)
+  claim index < sent.size and appears_at(stream_of(sent), framed(sent[index]), cell * cell_size)
+  spec next = cell + (sent[index].size + 65) / 64
+  claim is_boundary(sent, next) and count_before(sent, next) == index + 1
+  claim if cell < later < next { not is_boundary(sent, later) }
+
+  appears_in_stream(sent, index)
+  counts_those_that_end(sent, index + 1, next)
+  if cell < later {
+    counts_those_that_end(sent, index, later)
+    counts_those_that_end(sent, index + 1, later)
+  }
 }

@@ -6,13 +6,14 @@ import addr { Endpoint }
 import ./transport/client { Client, Nonce, keys_of, mail_of, nonce_of }
 import ./transport/keys { Key, SessionKeys }
 import ./transport/mail { Mail, is_true_of }
-import ./transport/outcomes { Outgoing }
+import ./transport/outcomes { Outgoing, Status }
 import ./transport/server {
   Capacity, Server, SessionId, Ticket, session_in, total_credit, was_opened,
 }
 import ./transport/session { Session }
 import ./transport/stream {
-  Inbox, Outbox, appears_in_stream, counts_those_that_end, framed, max_message_size, stream_of,
+  Inbox, Outbox, appears_in_stream, count_before, counts_those_that_end, framed, max_message_size,
+  stream_of,
 }
 import ./transport/wire { Counter, Packet, Receipt, max_datagram_size }
 

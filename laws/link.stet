@@ -81,23 +81,70 @@ proof fn whole_message_is_ready(inbox: Inbox, sent: [List<u8>], read: [List<u8>]
   appears_in_stream(sent, read.size)
 }
 
-proof fn tells_the_truth(end: End, other: End) {
-  require are_in_step(end, other)
-  claim other.read.is_prefix_of(end.mail.sent)
-  claim other.read == end.mail.sent or not end.mail.is_all_confirmed()
-  claim if end.mail.stage() == :finished {
-    end.read == other.mail.sent and other.read == end.mail.sent
+proof fn keeps_promises(
+  near: End,
+  far: End,
+  at_phone: Answers,
+  at_server: Answers?,
+  owner: u64?,
+  own: u64,
+) {
+  require are_in_step(near, far) and come_from(at_phone, near.mail)
+  require if at_server is some(answers) and not is_anothers(owner, own) {
+    come_from(answers, far.mail) and answers.status.stage != :closed
   }
+
+  require if at_phone.status.stage == :closed {
+    at_server is none and near.mail.confirmed.read == far.mail.inbox.receipt().read
+  }
+
+  require owner == own or (far.packets.is_empty() and at_phone.status.active is none)
+  claim are_promises_kept(near, far, at_phone, at_server, owner, own)
+
+  order_is_ignored(near, far)
+  reads_in_order(near, far)
+  tells_the_truth(at_phone, near, far)
+  if at_server is some(answers) and not is_anothers(owner, own) {
+    tells_the_truth(answers, far, near)
+  }
+
+  silence_carries_nothing(near, far)
 }
 
-// Whether these are the last messages that were sent, and include all that haven't been read.
-spec fn has_every_unread(given: [List<u8>], sent: [List<u8>], read: [List<u8>]) -> Bool {
-  sent.size - read.size <= given.size <= sent.size and given == sent[sent.size - given.size..]
+proof fn reads_in_order(a: End, b: End) {
+  require are_in_step(a, b)
+  claim a.read.is_prefix_of(b.mail.sent) and b.read.is_prefix_of(a.mail.sent)
+}
+
+spec fn come_from(answers: Answers, mail: Mail) -> Bool {
+  opaque
+  (answers.status.stage == :closed or answers.status.stage == mail.stage())
+    and answers.status.is_all_read == mail.is_all_confirmed()
+    and answers.unconfirmed == mail.unconfirmed()
+}
+
+proof fn tells_the_truth(answers: Answers, end: End, other: End) {
+  require are_in_step(end, other) and come_from(answers, end.mail)
+  require answers.status.stage != :closed
+    or end.mail.confirmed.read == other.mail.inbox.receipt().read
+  claim are_true(answers, end, other)
+
+  finished_is_all_read(end, other)
+  unread_is_unconfirmed(end, other)
+}
+
+proof fn finished_is_all_read(end: End, other: End) {
+  require are_in_step(end, other)
+  claim other.read == end.mail.sent or not end.mail.is_all_confirmed()
+  claim end.read == other.mail.sent or end.mail.stage() != :finished
 }
 
 proof fn unread_is_unconfirmed(end: End, other: End) {
   require are_in_step(end, other)
-  claim has_every_unread(end.mail.unconfirmed(), end.mail.sent, other.read)
+
+  spec confirmed = count_before(end.mail.sent, end.mail.confirmed.read)
+  claim other.read.is_prefix_of(end.mail.sent) and confirmed <= other.read.size
+  claim confirmed == other.read.size or end.mail.confirmed.read != other.mail.inbox.receipt().read
 
   counts_those_that_end(end.mail.sent, other.read.size, other.mail.inbox.receipt().read)
   if other.read.size < end.mail.sent.size {
@@ -169,4 +216,49 @@ proof fn step_keeps_step(end: End, other: End, turn: Turn, mail: Mail) {
 
   if turn.outcome is :got(message) { reading_keeps_step(end, other, message, mail) }
   order_is_ignored(end.after(turn, mail), other)
+}
+
+// Whether a packet is a notice only if the server has closed, and then has its last receipt.
+spec fn is_true_notice(packet: Packet, server: Mail, is_closed: Bool) -> Bool {
+  if packet.header.is_notice {
+    is_closed and packet.header.receipt.read == server.inbox.receipt().read
+  }
+}
+
+spec fn has_true_notices(server: End, is_closed: Bool) -> Bool {
+  opaque
+  every packet in server.packets { is_true_notice(packet, server.mail, is_closed) }
+}
+
+// Once the server has closed, its app reads nothing more, so its notices stay true.
+proof fn step_keeps_notices(
+  server: End,
+  was_closed: Bool,
+  turn: Turn,
+  mail: Mail,
+  is_closed: Bool,
+) {
+  require has_true_notices(server, was_closed) and is_next(mail, server.mail, turn)
+  require if was_closed { is_closed and turn.outcome is not :got(_) }
+  require if turn.written is some(packet) { is_true_notice(packet, mail, is_closed) }
+  claim has_true_notices(server.after(turn, mail), is_closed)
+  claim if was_closed {
+    mail.inbox.receipt().read == server.mail.inbox.receipt().read
+  }
+}
+
+proof fn notice_confirms_all_read(
+  phone: End,
+  server: End,
+  is_closed: Bool,
+  notice: Packet,
+  mail: Mail,
+) {
+  require are_in_step(phone, server) and has_true_notices(server, is_closed)
+  require server.packets.has(notice)
+    and notice.header.is_notice
+    and mail.has_accepted(phone.mail, notice)
+  claim is_closed and mail.confirmed.read == server.mail.inbox.receipt().read
+
+  counts_those_that_end(phone.mail.sent, server.read.size, server.mail.inbox.receipt().read)
 }

@@ -19,6 +19,9 @@ pub type PhoneCall =
 // of other Clients may have the key. If one of them gets the session, this one is never validated
 // and reads nothing.
 //
+// The phone says closed only when the server has closed the session, and then its unconfirmed
+// messages are exactly those that the server's app never read.
+//
 // That's so until a datagram with this Client's nonce passes the check of the session's key
 // although the other end never wrote it, which takes a stolen key, a reused nonce or a guessed tag.
 pub fn delivers_in_order(
@@ -42,10 +45,12 @@ pub fn delivers_in_order(
   spec var far = End { mail: mail_in(server, id) else mail_of(phone) }
   spec var orders: List<List<u8>> = []
   spec var is_forged = false
+  spec var has_closed = false
   proof new_ends_are_in_step(near.mail, far.mail)
+  prove has_true_notices(far, false)
   for step in steps {
     invariant keys_of(phone) == keys and nonce_of(phone) == own and was_opened(server, id)
-    invariant near.mail == mail_of(phone)
+    invariant near.mail == mail_of(phone) and has_closed == is_closed(server, id)
     invariant if session_in(server, id) is some(session) {
       session.keys() == keys
         and session.owner == owner
@@ -56,23 +61,38 @@ pub fn delivers_in_order(
     invariant is_forged or are_in_step(near, far)
     invariant owner == own or far.packets.is_empty()
     invariant is_forged or owner == own or phone.status().active is none
+    invariant has_true_notices(far, has_closed)
+    invariant if phone.status().stage == :closed and not is_forged {
+      has_closed and near.mail.confirmed.read == far.mail.inbox.receipt().read
+    }
 
+    spec was_closed = has_closed
+    spec was_told = phone.status().stage == :closed
     match step {
       :at_phone(call) => {
         outcome = make_phone_call(edit phone, call)
         spec turn = phone_turn(keys, own, call, outcome)
         spec is_forged = is_forged or not far.has_written(turn.received)
         proof if not is_forged { step_keeps_step(near, far, turn, mail_of(phone)) }
+        proof if not is_forged
+            and not was_told
+            and phone.status().stage == :closed
+            and turn.received is some(notice) {
+          notice_confirms_all_read(near, far, was_closed, notice, mail_of(phone))
+        }
+
         proof notes_what_is_queued(mail_of(phone), near.mail, turn)
         spec reports = reports + queued_in(turn)
         spec near = near.after(turn, mail_of(phone))
       }
       :at_server(call) => {
         outcome = make_call(edit server, call)
-        spec owner = session_in(server, id)?.owner else owner
-        spec is_own = session_in(server, id) is not none and not is_anothers(owner, own)
+        spec session = session_in(server, id)
+        spec owner = session?.owner else owner
+        spec has_closed = is_closed(server, id)
+        spec is_own = session is not none and not is_anothers(owner, own)
         spec turn = if is_own { server_turn(server, id, call, outcome) } else { Turn {} }
-        spec mail = if is_own { mail_in(server, id) else far.mail } else { far.mail }
+        spec mail = if is_own { session?.mail() else far.mail } else { far.mail }
         prove is_next(mail, far.mail, turn)
 
         // Only a packet with this Client's nonce can be a forgery of one of its own.
@@ -80,6 +100,7 @@ pub fn delivers_in_order(
         spec is_forged = is_forged or not near.has_written(turn.received)
         proof order_is_ignored(near, far)
         proof if not is_forged { step_keeps_step(far, near, turn, mail) }
+        proof step_keeps_notices(far, was_closed, turn, mail, has_closed)
         proof notes_what_is_queued(mail, far.mail, turn)
         spec orders = orders + queued_in(turn)
         spec far = far.after(turn, mail)
@@ -87,36 +108,71 @@ pub fn delivers_in_order(
     }
   }
 
-  proof if not is_forged {
-    order_is_ignored(near, far)
-    tells_the_truth(near, far)
-    tells_the_truth(far, near)
-    unread_is_unconfirmed(near, far)
-    unread_is_unconfirmed(far, near)
-    silence_carries_nothing(near, far)
+  at_phone = ask_phone(phone)
+  at_server = ask_server(server, id)
+  proof if not is_forged { keeps_promises(near, far, at_phone, at_server, owner, own) }
+  proof_only(
+    reports == near.mail.sent
+      and orders == far.mail.sent
+      and (is_forged or are_promises_kept(near, far, at_phone, at_server, owner, own))
+  )
+}
+
+spec fn are_promises_kept(
+  near: End,
+  far: End,
+  at_phone: Answers,
+  at_server: Answers?,
+  owner: u64?,
+  own: u64,
+) -> Bool {
+  opaque
+  far.read.is_prefix_of(near.mail.sent)
+    and near.read.is_prefix_of(far.mail.sent)
+    and are_in_step(near, far)
+    and are_true(at_phone, near, far)
+    and (if at_server is some(answers) and not is_anothers(owner, own) {
+      are_true(answers, far, near)
+    })
+    and (at_phone.status.stage != :closed or at_server is none)
+    and (owner == own
+      or (near.read.is_empty()
+        and at_phone.status.active is none
+        and (near.mail.sent.is_empty() or not at_phone.status.is_all_read)))
+}
+
+// What an end tells its app.
+data Answers { status: Status, unconfirmed: List<List<u8>> }
+
+// Whether they're true of what each app has really sent and read.
+spec fn are_true(answers: Answers, end: End, other: End) -> Bool {
+  opaque
+  Answers { status, unconfirmed } = answers
+  sent = end.mail.sent
+  (not status.is_all_read or other.read == sent)
+    and (status.stage != :finished or (other.read == sent and end.read == other.mail.sent))
+    and (status.stage != :closed or other.read + unconfirmed == sent)
+    // They're the last messages that were sent, and include all that haven't been read.
+    and sent.size - other.read.size <= unconfirmed.size <= sent.size
+    and unconfirmed == sent[sent.size - unconfirmed.size..]
+}
+
+fn ask_phone(phone: Client) -> Answers {
+  claim result.status == phone.status() and come_from(result, mail_of(phone))
+
+  Answers { status: phone.status(), unconfirmed: phone.unconfirmed() }
+}
+
+fn ask_server(server: Server, id: SessionId) -> Answers? {
+  claim (result is none) == is_closed(server, id)
+  claim if result is some(answers) {
+    mail_in(server, id) is some(mail)
+      and come_from(answers, mail)
+      and answers.status.stage != :closed
   }
 
-  returned_reports = phone.unconfirmed()
-  returned_orders: List<List<u8>>? = server.unconfirmed(id) catch _ { none }
-  spec is_all_read = far.read == reports and near.read == orders
-  spec status = if is_anothers(owner, own) { none } else { server.status(id) }
-  proof_only(
-    if not is_forged {
-      far.read.is_prefix_of(reports)
-        and near.read.is_prefix_of(orders)
-        and are_in_step(near, far)
-        and (far.read == reports or not phone.status().is_all_read)
-        and (near.read == orders or status?.is_all_read != true)
-        and (is_all_read or (phone.status().stage != :finished and status?.stage != :finished))
-        and has_every_unread(returned_reports, reports, far.read)
-        and (status is none
-          or (returned_orders is some(given) and has_every_unread(given, orders, near.read)))
-        and (owner == own
-          or (near.read.is_empty()
-            and phone.status().active is none
-            and (reports.is_empty() or not phone.status().is_all_read)))
-    }
-  )
+  unconfirmed = server.unconfirmed(id) catch _ { return none }
+  Answers { status: try server.status(id), unconfirmed }
 }
 
 // Nothing is lost. Whenever one direction is in step, as delivers_in_order shows that both always
@@ -230,6 +286,15 @@ fn make_phone_call(edit phone: Client, call: PhoneCall) -> Outcome {
     mail_of(old phone),
     phone_turn(keys_of(phone), nonce_of(phone), call, result),
   )
+
+  // Only a notice for this Client can close it, and then it's closed for good.
+  claim if (old phone).status().stage == :closed {
+    identical(phone, old phone)
+  } else if phone.status().stage == :closed {
+    phone_turn(keys_of(phone), nonce_of(phone), call, result).received is some(notice)
+      and notice.header.is_notice
+      and mail_of(phone).has_accepted(mail_of(old phone), notice)
+  }
 
   // Only a packet for this Client can validate its path.
   claim phone.status().active is none

@@ -165,6 +165,10 @@ spec fn is_validated_by(server: Server, id: SessionId, address: Endpoint) -> Boo
     and session.paths.active_address() == address
 }
 
+spec fn is_closed(server: Server, id: SessionId) -> Bool {
+  session_in(server, id)?.is_closed != false
+}
+
 // Whether a datagram is authentic, and has the token that its session holds for this address.
 spec fn is_echo(server: Server, address: Endpoint, datagram: [u8]) -> Bool {
   any id: SessionId {
@@ -206,6 +210,19 @@ fn make_call(edit server: Server, call: Call) -> Outcome {
       if session_in(old server, id) is some(before) { is_next(session.mail(), before.mail(), turn) }
     } else {
       turn.outcome is :nothing | :wrote(_)
+    }
+  }
+
+  // A closed session stays closed, and its app reads nothing more.
+  claim every id: SessionId {
+    if was_opened(old server, id) and is_closed(old server, id) {
+      is_closed(server, id) and server_turn(server, id, call, result).outcome is not :got(_)
+    }
+  }
+
+  claim every id: SessionId {
+    if server_turn(server, id, call, result).written is some(packet) {
+      mail_in(server, id) is some(mail) and is_true_notice(packet, mail, is_closed(server, id))
     }
   }
 

@@ -66,7 +66,7 @@ spec fn Client.paths(self) -> [Path?; 3] {
 // nonce has to be random, and new for each Client, or a second one would pass for the first.
 pub fn Client.new(key: Key, nonce: Nonce, local: Endpoint) -> Client {
   claim result.mail().is_new() and result.keys == SessionKeys(key) and not result.is_validated
-  claim result.nonce == nonce.load_le64(0)
+  claim result.nonce == nonce.load_le64(0) and result.status().stage == :open
 
   var client = Client { keys: SessionKeys(key), nonce: nonce.load_le64(0), path: Path(local, 0) }
 
@@ -278,6 +278,7 @@ pub fn Client.unconfirmed(self) -> List<List<u8>> {
 
 pub fn Client.status(self) -> Status {
   claim result.stage == if @is_closed { :closed } else { @mail().stage() }
+  claim result.is_all_read == @mail().is_all_confirmed()
 
   Status {
     stage: if @is_closed { :closed } else { @channel.stage() },

@@ -208,6 +208,9 @@ pub fn Server.open(edit self, now: MonotonicTime) -> Ticket fails ServerFull {
 
   claim if succeeds { @keys_of(result.session) == SessionKeys(result.key) }
   claim if succeeds { @is_open(result.session) and @opened(result.session) == now }
+  claim if succeeds {
+    @session(result.session) is some(fresh) and fresh.owner is none and fresh.mail().is_new()
+  }
 
   // It takes the first vacancy, and forgets the session there only if every slot has been used.
   claim if succeeds { (old @vacant).slots == [result.session.slot] + @vacant.slots }

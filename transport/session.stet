@@ -79,10 +79,14 @@ pub spec fn Session.may_send(self, address: Endpoint, datagram: [u8]) -> Bool {
   packet = wire.open(@keys, :server, datagram) else return false
   if packet.header.nonce != @owner or not @mail().could_send(packet) { return false }
 
-  // A closed session writes only notices, and they have no part of a message and no token.
+  // A closed session writes only notices, and they have no part of a message and no token. Their
+  // receipt is for all that has been read.
   if packet.header.is_notice != @is_closed { return false }
   if @is_closed {
-    return packet.header.token is none and packet.cells.is_empty() and datagram.size == 72
+    return packet.header.token is none
+      and packet.cells.is_empty()
+      and datagram.size == 72
+      and packet.header.receipt == @mail().inbox.receipt()
   }
 
   // A packet with no token goes only to the validated address.
@@ -316,7 +320,7 @@ pub fn Session.unconfirmed(self) -> List<List<u8>> {
 
 pub fn Session.status(self) -> Status {
   claim [result.active, result.candidate, result.previous] == @paths.all()
-  claim result.stage == @mail().stage()
+  claim result.stage == @mail().stage() and result.is_all_read == @mail().is_all_confirmed()
 
   Status {
     stage: @channel.stage(),

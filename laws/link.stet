@@ -101,19 +101,15 @@ proof fn keeps_promises(
   require owner == own or (far.packets.is_empty() and at_phone.status.active is none)
   claim are_promises_kept(near, far, at_phone, at_server, owner, own)
 
-  order_is_ignored(near, far)
-  reads_in_order(near, far)
   tells_the_truth(at_phone, near, far)
+
+  // The same argument holds from the server's side, if the session is this Client's.
   if at_server is some(answers) and not is_anothers(owner, own) {
     tells_the_truth(answers, far, near)
   }
 
+  // If it isn't, the server has written nothing for this Client.
   silence_carries_nothing(near, far)
-}
-
-proof fn reads_in_order(a: End, b: End) {
-  require are_in_step(a, b)
-  claim a.read.is_prefix_of(b.mail.sent) and b.read.is_prefix_of(a.mail.sent)
 }
 
 spec fn come_from(answers: Answers, mail: Mail) -> Bool {

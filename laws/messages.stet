@@ -47,7 +47,6 @@ pub fn delivers_in_order(
   spec var is_forged = false
   spec var has_closed = false
   proof new_ends_are_in_step(near.mail, far.mail)
-  prove has_true_notices(far, false)
   for step in steps {
     invariant keys_of(phone) == keys and nonce_of(phone) == own and was_opened(server, id)
     invariant near.mail == mail_of(phone) and has_closed == is_closed(server, id)

@@ -371,6 +371,12 @@ pub fn Server.poll(edit self, now: MonotonicTime, edit out: [u8; max_datagram_si
     decreases (Int(@schedule.is_ringing(now)), @schedule.waiting().size)
     invariant every id: SessionId { (old self).session(id) is none or @session(id) is not none }
     invariant every address: Endpoint { @credit_of(address) <= (old self).credit_of(address) }
+
+    // Each id still names the same session. Without this line, the proof takes a long search.
+    invariant every id: SessionId {
+      @opened(id) == (old self).opened(id) and @keys_of(id) == (old self).keys_of(id)
+    }
+
     invariant every id: SessionId {
       if @session(id) is some(session) {
         (old self).session(id) is some(before)

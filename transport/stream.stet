@@ -170,7 +170,8 @@ fn Outbox.is_between_messages(self, cell: Counter) -> Bool {
   var next = @start
   while next < cell {
     decreases cell - next
-    invariant @start <= next <= @total_cells() and is_boundary(@sent, next)
+
+    // It steps from one message to the next, so it passes a cell only if that's inside one.
     invariant next <= cell or not is_boundary(@sent, cell)
 
     proof steps_to_next_message(@sent, next, cell)
@@ -188,8 +189,6 @@ pub fn Outbox.unconfirmed(self) -> List<List<u8>> {
   var messages = List<List<u8>>(), next = @start
   while next < @total_cells() {
     decreases @total_cells() - next
-    invariant @start <= next <= @total_cells() and is_boundary(@sent, next)
-    invariant count_before(@sent, next) == count_before(@sent, @start) + messages.size
     invariant messages == @sent[count_before(@sent, @start)..count_before(@sent, next)]
 
     proof steps_to_next_message(@sent, next, next)

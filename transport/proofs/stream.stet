@@ -119,10 +119,7 @@ pub proof fn counts_those_that_end(sent: [List<u8>], count: Int, cell: Int) {
   claim (count <= count_before(sent, cell)) == (stream_of(sent[..count]).size <= cell * cell_size)
   claim if stream_of(sent[..count]).size == cell * cell_size { count == count_before(sent, cell) }
 
-  if count < sent.size {
-    appears_in_stream(sent, count)
-    counts_those_that_end(sent[..sent.size - 1], count, cell)
-  }
+  if count < sent.size { counts_those_that_end(sent[..sent.size - 1], count, cell) }
 }
 
 // The next message begins where this one's cells end, and there's no boundary in between.
@@ -135,10 +132,5 @@ proof fn steps_to_next_message(sent: [List<u8>], cell: Int, later: Int) {
   claim is_boundary(sent, next) and count_before(sent, next) == index + 1
   claim if cell < later < next { not is_boundary(sent, later) }
 
-  appears_in_stream(sent, index)
-  counts_those_that_end(sent, index + 1, next)
-  if cell < later {
-    counts_those_that_end(sent, index, later)
-    counts_those_that_end(sent, index + 1, later)
-  }
+  if cell < later { counts_those_that_end(sent, index, later) }
 }

@@ -369,27 +369,16 @@ pub fn Server.poll(edit self, now: MonotonicTime, edit out: [u8; max_datagram_si
 
   loop {
     decreases (Int(@schedule.is_ringing(now)), @schedule.waiting().size)
-    invariant every id: SessionId { (old self).session(id) is none or @session(id) is not none }
+    invariant @records.size == (old @records).size
+    invariant every at, each in @records { was_only_polled(each, (old @records)[at]) }
     invariant every address: Endpoint { @credit_of(address) <= (old self).credit_of(address) }
-
-    // Each id still names the same session. Without this line, the proof takes a long search.
-    invariant every id: SessionId {
-      @opened(id) == (old self).opened(id) and @keys_of(id) == (old self).keys_of(id)
-    }
-
-    invariant every id: SessionId {
-      if @session(id) is some(session) {
-        (old self).session(id) is some(before)
-          and session.paths.has_gained_nothing(before.paths)
-          and session.has_heard_nothing(before)
-          and session.mail() == before.mail()
-          and session.is_closed == before.is_closed
-      }
-    }
 
     slot = @schedule.first_due(now) else return none
     if edit @records[slot] is some(record) {
       if record.session.poll(now, edit out) is some(outgoing) {
+        // Without these two steps the proof needs the long search, which `stet add` doesn't run.
+        prove every at, each in @records { was_only_polled(each, (old @records)[at]) }
+        prove every address: Endpoint { @credit_of(address) <= (old self).credit_of(address) }
         spec id = SessionId { server: @name, slot, serial: record.serial }
         prove outgoing.size <= max_datagram_size
         prove @session(id) is some(session)

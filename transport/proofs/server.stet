@@ -3,6 +3,19 @@ part of server
 
 spec fn is_open_in(record: Record?) -> Bool { record?.session.is_closed == false }
 
+// Whether a slot has the session that it had before, with nothing gained and no change to its mail.
+spec fn was_only_polled(record: Record?, before: Record?) -> Bool {
+  Record { serial, opened, session, .. } = record else return before is none
+  earlier = before else return false
+  serial == earlier.serial
+    and opened == earlier.opened
+    and session.keys() == earlier.session.keys()
+    and session.is_closed == earlier.session.is_closed
+    and session.mail() == earlier.session.mail()
+    and session.paths.has_gained_nothing(earlier.session.paths)
+    and session.has_heard_nothing(earlier.session)
+}
+
 // The list has each slot that isn't open, once. Those that have never been used come first.
 spec fn lists_free_slots(vacant: [Slot], records: [Record?]) -> Bool {
   (every slot in vacant { slot < records.size and not is_open_in(records[slot]) })

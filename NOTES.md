@@ -22,7 +22,7 @@ None.
 
 ## Other rules
 - An authentic message is accepted from any address. Validation only limits where messages are sent.
-- A Client that's refused isn't told. To its app, that looks like a server that's out of reach.
+- A second Client with a session's key isn't told that it's rejected. To its app, that looks like a server that's out of reach.
 - An app can compare any two values of a type that the package gives it, apart from a Server or a Client. A path from a later visit to an address differs from the earlier one, even with the same estimate.
 - The amplification limit counts UDP payloads, and only those of authentic packets that are the newest so far. A replay earns nothing.
 - A new address is challenged even if the session has used it before. At the server, it starts from its old timing estimate if it's the one that was last left.

@@ -18,7 +18,9 @@ None.
 12. A session belongs to the first Client whose datagram the server accepts. Another Client's datagrams change nothing and earn no reply, and it rejects all that the server writes. That's so after a close too.
 13. No message vanishes at an ending. Each one that a send accepted has been read, or is among its sender's unconfirmed messages. On a closed phone, those are exactly the ones that the server's app never read.
 14. An end says finished only when every message in both directions has been read, and a phone says closed only when the server has closed its session. A session's stage never goes back.
-15. A closed session can't be used to flood a stranger. Its notices carry no part of a message, and keep to rule 1.
+15. A closed session can't be used to flood a stranger. What it writes has no part of a message, and keeps to rule 1 however long its reason is.
+16. A closed phone's reason is exactly the one that its own session was closed with, and a phone is never closed without it.
+17. A close that's refused changes nothing.
 
 ## Other rules
 - An authentic message is accepted from any address. Validation only limits where messages are sent.
@@ -37,7 +39,9 @@ None.
 - Every packet from an end that's finishing says so, even a ping, a challenge or a straggler. That end asks again at each timeout, until it hears that the other is finishing too.
 - A receipt for only part of a message is ignored, so a broken peer can't make an unconfirmed message anything but whole.
 - A close's notice is written by the next poll, and the 60 s of silence are counted up to then. If an open takes the session's place before that poll, the notice is never written. An address that was still being validated gets none until it's heard from again.
-- A closed session owes at most two notices at a time: the close's own, and one for the newest datagram. If that datagram comes from the validated address before the close's notice is written, one notice does for both.
+- A closed session owes at most two datagrams at a time: the close's own notice, and an answer to the newest datagram. If that comes from the validated address before the close's notice is written, one notice does for both.
+- A notice is 72 bytes and then the whole reason. The close's own needn't be paid for. Any other has to be, and a ping pays for a reason of up to 168 bytes. An address that hasn't paid is sent a 72-byte request for padding instead.
+- A phone that has been asked for padding sends only 224-byte pings from then on, wherever it moves, and one pays for any notice. Until the notice arrives it isn't closed: its sends are accepted and stay unconfirmed, and the request counts as an answer from the server.
 - A closed session's repeated or overtaken datagram is refused as closed, and earns nothing. One that's more than three labels old is rejected.
 - A closed phone rejects every datagram, even another notice, and ignores `move_to` and `finish`.
 - Sessions are only in memory, and don't survive a restart of either end.

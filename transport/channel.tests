@@ -7,7 +7,7 @@ fn Channel.deliver(edit self, edit receiver: Channel, now: MonotonicTime) -> Hea
   Draft { header, run } = try @next_packet(any_path(), true, now)
   receiver.hear(store, header, now)
   receiver.end_backoff()
-  receiver.accept(Packet { header, cells: @cells(run) }, now)
+  receiver.accept(Packet { header, cells: @cells(run), reason: [] }, now)
   header
 }
 

@@ -3,7 +3,7 @@
 //     label    8 bytes      only from the phone, so that the server can find the session
 //     tag      8 bytes      authenticates all of the packet, and which end sent it
 //     header   64 bytes     masked, or its counters would link one label to the next
-//     cells    64 bytes each, up to 17
+//     body     up to 17 cells of 64 bytes, or in a notice, a reason of any size up to 600
 import ./keys { SessionKeys }
 
 must not panic
@@ -11,13 +11,14 @@ must not panic
 // This fits in the smallest MTU that IPv6 allows, so no path has to be measured.
 pub const max_datagram_size = 1200
 pub const cell_size = 64
+pub const max_reason_size = 600
 
 pub const label_size = 8
 const tag_size = 8
 const header_words = 8
 const header_size = header_words * 8
 
-// The size of a packet from the server that has no cells.
+// The size of a packet from the server that has no body.
 pub const empty_packet_size = tag_size + header_size
 pub const max_cells = (max_datagram_size - label_size - empty_packet_size) / cell_size
 
@@ -55,7 +56,22 @@ pub data Header {
 // Returns how many cells the sender will ever send, if it's finishing.
 pub fn Header.total_cells(self) -> Int? { @first_cell + Int(try @cells_left) }
 
-pub data Packet { header: Header, cells: [u8] }
+// What follows the header.
+type Body = cells | reason
+
+fn body_of(sender: Sender, header: Header) -> Body {
+  if sender is :server and header.is_notice { :reason } else { :cells }
+}
+
+fn Body.allows(self, size: Size) -> Bool {
+  match self {
+    :cells => size % cell_size == 0
+    :reason => size <= max_reason_size
+  }
+}
+
+// Only a notice has a reason, and it has no cells.
+pub data Packet { header: Header, cells: [u8], reason: [u8] }
 
 const wants_reply_flag: u16 = 1
 const token_flag: u16 = 2
@@ -73,24 +89,25 @@ pub fn seal(
   keys: SessionKeys,
   sender: Sender,
   header: Header,
-  cells: [u8],
+  body: [u8],
   edit out: [u8; max_datagram_size],
 ) -> Size {
-  require cells.size <= max_cells * cell_size
-  claim result == tag_offset(sender) + empty_packet_size + cells.size
+  require body.size <= max_cells * cell_size
+  claim result == tag_offset(sender) + empty_packet_size + body.size
 
-  // The other end reads exactly this header and these cells.
+  // The other end reads exactly this header and this body.
   claim if sender is :phone(label) { label_of(out[..result]) == label }
-  claim if cells.size % cell_size == 0 {
+  claim if body_of(sender, header).allows(body.size) {
     open(keys, sender, out[..result]) is some(packet)
       and packet.header == header
-      and packet.cells == cells
+      and packet.cells == (if body_of(sender, header) == :cells { body } else { [] })
+      and packet.reason == (if body_of(sender, header) == :reason { body } else { [] })
   }
 
   if sender is :phone(label) { out.store_le64(0, label) }
   at = tag_offset(sender)
   words = header.to_words()
-  tag = tag_of(keys, sender, words, cells)
+  tag = tag_of(keys, sender, words, body)
   masks = keys.masks(tag)
   out.store_le64(at, tag)
   for i, word in words {
@@ -101,8 +118,8 @@ pub fn seal(
     out.store_le64(at + tag_size + i * 8, word ^ masks[i])
   }
 
-  size = at + empty_packet_size + cells.size
-  out[at + empty_packet_size..size].copy_from(cells)
+  size = at + empty_packet_size + body.size
+  out[at + empty_packet_size..size].copy_from(body)
   spec datagram = out[..size]
   prove datagram.load_le64(at) == tag
   prove every k in 0..header_words {
@@ -119,16 +136,22 @@ pub fn open(keys: SessionKeys, sender: Sender, datagram: [u8]) -> Packet? {
   claim never panics
   claim terminates
   claim result is none or datagram.size <= max_datagram_size
+  claim if result is some(packet) { packet.reason.size <= max_reason_size }
 
   at = tag_offset(sender)
   if not at + empty_packet_size <= datagram.size <= max_datagram_size { return none }
   if sender is :phone(label) and label_of(datagram) != label { return none }
-  cells = datagram[at + empty_packet_size..]
-  if cells.size % cell_size != 0 { return none }
-
+  body = datagram[at + empty_packet_size..]
   words = unmask(keys, at, datagram)
-  if tag_of(keys, sender, words, cells) != datagram.load_le64(at) { return none }
-  Packet { header: header_from(words), cells }
+  if tag_of(keys, sender, words, body) != datagram.load_le64(at) { return none }
+
+  header = header_from(words)
+  kind = body_of(sender, header)
+  if not kind.allows(body.size) { return none }
+  match kind {
+    :cells => Packet { header, cells: body, reason: [] }
+    :reason => Packet { header, cells: [], reason: body }
+  }
 }
 
 // Opens a phone's datagram under the label that it carries.
@@ -159,10 +182,10 @@ fn tag_offset(sender: Sender) -> Size {
 }
 
 // The two ends hash blocks of different sizes, so a packet can't be reflected to its sender.
-fn tag_of(keys: SessionKeys, sender: Sender, words: Words, cells: [u8]) -> u64 {
+fn tag_of(keys: SessionKeys, sender: Sender, words: Words, body: [u8]) -> u64 {
   var block = [u8(0); header_size + 8 + label_size]
   for i, word in words { block.store_le64(i * 8, word) }
-  block.store_le64(header_size, keys.hash_body(cells))
+  block.store_le64(header_size, keys.hash_body(body))
   if sender is :phone(label) { block.store_le64(header_size + 8, label) }
   keys.hash_header(block[..header_size + 8 + tag_offset(sender)])
 }

@@ -2,29 +2,45 @@ import ./keys { Key }
 
 type CellCount = Int where 0 <= it <= max_cells
 
-fn sealed(keys: SessionKeys, sender: Sender, header: Header, cells: [u8]) -> List<u8> {
+fn sealed(keys: SessionKeys, sender: Sender, header: Header, body: [u8]) -> List<u8> {
   var out = [u8(0); max_datagram_size]
-  size = seal(keys, sender, header, cells, edit out)
+  size = seal(keys, sender, header, body, edit out)
   copy out[..size]
 }
 
-fn sample_cells(count: CellCount) -> List<u8> {
-  List.filled_by(count * cell_size, i => u8.wrap(i * 7))
-}
+fn sample_bytes(size: Size) -> List<u8> { List.filled_by(size, i => u8.wrap(i * 7)) }
+
+fn sample_cells(count: CellCount) -> List<u8> { sample_bytes(count * cell_size) }
 
 fn sample_keys() -> SessionKeys { SessionKeys([1; 16]) }
 
 test "a packet opens as it was sealed" (key: Key, sender: Sender, header: Header, n: CellCount) {
   keys = SessionKeys(key)
-  datagram = sealed(keys, sender, header, sample_cells(n))
-  packet = try open(keys, sender, datagram)
-  expect packet.header == header and packet.cells == sample_cells(n)
+  cells = sample_cells(if sender is :server and header.is_notice { 0 } else { n })
+  packet = try open(keys, sender, sealed(keys, sender, header, cells))
+  expect packet.header == header and packet.cells == cells and packet.reason.is_empty()
+}
+
+test "a notice opens with its reason and no cells, unless the reason is too large" {
+  reason = sample_bytes(each(0..=640))
+  header = Header { number: 1, is_notice: true }
+  datagram = sealed(sample_keys(), :server, header, reason)
+  opened = open(sample_keys(), :server, datagram)
+  expect datagram.size == 72 + reason.size and (opened is not none) == (reason.size <= 600)
+  if opened is some(packet) { expect packet.reason == reason and packet.cells.is_empty() }
+}
+
+test "a packet with part of a cell doesn't open" {
+  datagram = sealed(sample_keys(), :server, Header { number: 1 }, sample_bytes(each(1, 63, 65)))
+  expect open(sample_keys(), :server, datagram) is none
 }
 
 test "a packet with any bit flipped, or any other size, doesn't open" {
   sender = each(Sender.phone(7), :server)
   keys = sample_keys()
-  var datagram = sealed(keys, sender, Header { number: 1 }, sample_cells(each(0, 2, max_cells)))
+  is_notice = sender is :server and each(false, true)
+  body = if is_notice { sample_bytes(each(0, 3, 600)) } else { sample_cells(each(0, 2, max_cells)) }
+  var datagram = sealed(keys, sender, Header { number: 1, is_notice }, body)
   for bit in 0..datagram.size * 8 {
     datagram[bit / 8] ^= u8(1) << (bit % 8)
     expect open(keys, sender, datagram) is none

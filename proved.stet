@@ -7,6 +7,7 @@ import ./transport/client { Client, Nonce, keys_of, mail_of, nonce_of }
 import ./transport/keys { Key, SessionKeys }
 import ./transport/mail { Mail, is_true_of }
 import ./transport/outcomes { Outgoing, Status }
+import ./transport/reason { Reason }
 import ./transport/server {
   Capacity, Server, SessionId, Ticket, session_in, total_credit, was_opened,
 }
@@ -92,7 +93,7 @@ fn apply(edit session: Session, event: Event) -> Outgoing? {
     :send(message) => session.send(message) catch _ {}
     :read_message => _ = session.read(edit message_out)
     :finish => _ = session.finish()
-    :close => session.close()
+    :close => session.close(Reason([]))
   }
 
   none

@@ -10,6 +10,7 @@ import ./transport/keys
 import ./transport/migration
 import ./transport/outcomes
 import ./transport/path
+import ./transport/reason
 import ./transport/server
 import ./transport/stream
 import ./transport/wire
@@ -32,6 +33,7 @@ pub type Status = outcomes.Status
 pub type Path = path.Path
 pub type Timing = path.Timing
 
+pub type ReasonTooLarge = reason.ReasonTooLarge
 pub type Rejected = outcomes.Rejected
 pub type SendError = stream.SendError
 pub type ServerFull = server.ServerFull
@@ -40,6 +42,8 @@ pub type SessionClosed = outcomes.SessionClosed
 // The sizes of the buffers that poll and read write to.
 pub const max_datagram_size = wire.max_datagram_size
 pub const max_message_size = stream.max_message_size
+
+pub const max_reason_size = wire.max_reason_size
 
 // An address that isn't validated is sent at most this many bytes for each one that came from it.
 pub const amplification_limit = migration.amplification_limit

@@ -5,18 +5,9 @@ import roam { Client, Rejected, Server, ServerFull, SessionClosed, max_datagram_
 
 import ../transport/helpers { at, cellular, store, stranger }
 import ./ride { Fault, Ride, validated_ride }
-import ./rig { Datagram, Rig }
+import ./rig { Datagram, Rig, damaged_copies }
 
 fn Ride.close(edit self) { @server.close(@ticket.session) }
-
-fn Ride.is_closed(self) -> Bool { @phone.status().stage == :closed }
-
-// Unlike to_server, it reads nothing, so the session may be closed.
-fn Rig.deliver(edit self, datagrams: [Datagram]) {
-  for each in datagrams {
-    _ = @server.receive(each.address, each.bytes, at(@elapsed)) catch _ {}
-  }
-}
 
 fn addresses(datagrams: [Datagram]) -> List<Endpoint> { datagrams.map(each => each.address) }
 
@@ -166,14 +157,6 @@ test "a thousand copies of a datagram earn a stranger one notice, and a bad one 
 
   expect addresses(notices) == [stranger] and notices[0].bytes.size <= 3 * ping.size
   expect not notices[0].bytes.contains("order")
-}
-
-fn damaged_copies(datagram: [u8]) -> List<List<u8>> {
-  List.filled_by(datagram.size * 8, bit => {
-    var damaged = copy datagram
-    damaged[bit / 8] ^= u8(1) << (bit % 8)
-    damaged
-  })
 }
 
 test "a phone rejects a damaged notice, and another session's" {

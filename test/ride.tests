@@ -56,6 +56,8 @@ pub fn Ride.status(self) -> Status {
 // Returns the server's and then the phone's.
 pub fn Ride.stages(self) -> (Stage, Stage) { (@status().stage, @phone.status().stage) }
 
+pub fn Ride.is_closed(self) -> Bool { @phone.status().stage == :closed }
+
 pub fn Ride.unconfirmed_orders(self) -> List<Text> { texts(@server.unconfirmed(@ticket.session)) }
 
 pub fn Ride.unconfirmed_reports(self) -> List<Text> { texts(@phone.unconfirmed()) }

@@ -89,6 +89,13 @@ pub fn Rig.to_phone(self, edit phone: Phone, datagrams: [Datagram]) -> List<Rout
   routes
 }
 
+// Unlike to_server, it reads nothing, so the session may be closed.
+pub fn Rig.deliver(edit self, datagrams: [Datagram]) {
+  for each in datagrams {
+    _ = @server.receive(each.address, each.bytes, at(@elapsed)) catch _ {}
+  }
+}
+
 // Carries what's due to the server, and then back. Datagrams for other addresses are lost. Returns
 // false if there was nothing to carry.
 pub fn Rig.trip(edit self, edit phone: Phone, round_trip: Duration = 90ms) -> Bool {
@@ -103,4 +110,12 @@ pub fn Rig.trip(edit self, edit phone: Phone, round_trip: Duration = 90ms) -> Bo
 
 pub fn Rig.settle(edit self, edit phone: Phone, round_trip: Duration = 90ms) {
   while @trip(edit phone, round_trip) {}
+}
+
+pub fn damaged_copies(datagram: [u8]) -> List<List<u8>> {
+  List.filled_by(datagram.size * 8, bit => {
+    var damaged = copy datagram
+    damaged[bit / 8] ^= u8(1) << (bit % 8)
+    damaged
+  })
 }

@@ -7,6 +7,7 @@ import ./keys { Key, SessionKeys }
 import ./mail { Mail }
 import ./outcomes { Outgoing, Rejected, Route, SessionClosed, Status }
 import ./path { Path }
+import ./reason { Reason }
 import ./rotation { Rotation }
 import ./stream { SendError, max_message_size }
 import ./wire { Header, max_datagram_size }
@@ -29,7 +30,8 @@ pub unique type Client {
   token: u64? = none,  // The latest challenge on this path. Every packet echoes it.
   rotation: Rotation = Rotation(),
   channel: Channel = Channel(),
-  is_closed: Bool = false,  // A notice has arrived, and nothing changes after that.
+  is_closed: Bool = false,      // A notice has arrived, and nothing changes after that.
+  reason: Reason = Reason([]),  // What that notice said.
 }
   claim every pub method { @keys == old @keys and @nonce == old @nonce }
   claim every pub method except [receive] { old @is_validated or not @is_validated }
@@ -121,6 +123,10 @@ pub fn Client.receive(edit self, local: Endpoint, datagram: [u8], now: Monotonic
       and @is_closed == (result is :closed)
   }
 
+  claim if succeeds and @is_closed {
+    @close_reason() == wire.open(@keys, :server, datagram)?.reason
+  }
+
   // The estimate changes only by timing an answer to a packet that was sent during this visit.
   claim if @path != old @path {
     wire.open(@keys, :server, datagram) is some(packet)
@@ -154,6 +160,7 @@ pub fn Client.receive(edit self, local: Endpoint, datagram: [u8], now: Monotonic
   @channel.accept(packet, now)
   if header.is_notice {
     @is_closed = true
+    @reason = Reason(packet.reason)
     return :closed
   }
 
@@ -274,6 +281,17 @@ pub fn Client.unconfirmed(self) -> List<List<u8>> {
   claim result == @mail().unconfirmed()
 
   @channel.unconfirmed()
+}
+
+// Returns the reason that the server's app gave, which may be empty, or none if the phone isn't
+// closed.
+pub fn Client.close_reason(self) -> [u8]? {
+  claim never allocates
+  claim never panics
+  claim terminates
+  claim (result is not none) == (@status().stage == :closed)
+
+  if @is_closed { @reason.bytes() } else { none }
 }
 
 pub fn Client.status(self) -> Status {

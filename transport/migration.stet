@@ -142,15 +142,16 @@ pub fn Paths.take_challenge(edit self, now: MonotonicTime) -> Candidate? {
   candidate
 }
 
-// Gives up the next address that a closed session has to tell, and returns its path.
-pub fn Paths.take_notice(edit self) -> Path? {
+// Gives up the next address that a closed session has to tell, and returns its path if it may be
+// sent a notice of this size.
+pub fn Paths.take_notice(edit self, size: Size) -> Path? {
   if @active is some(path) {
     @give_up_active()
     return path
   }
 
   candidate = try @candidate.take()
-  if candidate.credit >= empty_packet_size { candidate.path } else { none }
+  if candidate.credit >= size { candidate.path } else { none }
 }
 
 pub fn Paths.has_address(self) -> Bool { @active is not none or @candidate is not none }

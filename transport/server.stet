@@ -5,12 +5,13 @@ import ./counter { counter_is_full }
 import ./keys { Key, SessionKeys, child_key, server_name }
 import ./label_table { LabelTable, Match, Slot }
 import ./outcomes { Outgoing, Rejected, Route, SessionClosed, Status }
+import ./reason { Reason, ReasonTooLarge }
 import ./rotation { window_size, window_start }
 import ./schedule { Schedule }
 import ./session { Session }
 import ./stream { SendError, max_message_size }
 import ./vacancies { Vacancies }
-import ./wire { Counter, max_datagram_size }
+import ./wire { Counter, max_datagram_size, max_reason_size }
 
 part proofs/server
 
@@ -88,14 +89,16 @@ pub unique type Server {
   }
   claim every pub method { @name == old @name }
   // The server closes no session by itself.
-  claim every pub method except [close] {
+  claim every pub method except [close, close_with_reason] {
     every id: SessionId { @is_open(id) or not (old self).is_open(id) }
   }
   // Only an open forgets one, and no other call changes the order that they're forgotten in.
   claim every pub method except [open] {
     every id: SessionId { (old self).session(id) is none or @session(id) is not none }
   }
-  claim every pub method except [open, close] { @vacant.slots == (old @vacant).slots }
+  claim every pub method except [open, close, close_with_reason] {
+    @vacant.slots == (old @vacant).slots
+  }
   // Only a datagram can give a session an owner, an address, a token, credit, an estimate or a sign
   // of life.
   claim every pub method except [receive] {
@@ -129,7 +132,7 @@ pub unique type Server {
       }
     }
   }
-  claim every pub method except [receive, close] {
+  claim every pub method except [receive, close, close_with_reason] {
     every address: Endpoint { @credit_of(address) <= (old self).credit_of(address) }
   }
 
@@ -237,27 +240,46 @@ pub fn Server.open(edit self, now: MonotonicTime) -> Ticket fails ServerFull {
 }
 
 // Ends a session at once, and drops any messages that it still holds, so ask for the unconfirmed
-// ones first. The next poll writes a notice for the phone.
+// ones first. The next poll writes a notice for the phone, with an empty reason.
 pub fn Server.close(edit self, id: SessionId) fails SessionClosed {
   claim never allocates
   claim never panics
   claim terminates
   claim fails == not (old self).is_open(id)
-  claim if fails { identical(self, old self) }
-  claim not @is_open(id) and @keeps_others(old self, id)
-  claim if succeeds { @vacant.slots == (old @vacant).slots + [id.slot] }
+  claim if fails { identical(self, old self) } else { @has_closed(old self, id, []) }
 
-  // The validated address may be sent one notice that it hasn't paid for.
-  claim every address: Endpoint {
-    is_validated = succeeds and (old self).session(id)?.paths.active_address() == address
-    @credit_of(address) <= (old self).credit_of(address) + if is_validated { 72 } else { 0 }
-  }
+  @close_with_reason(id, []) catch ReasonTooLarge(_) { never }
+}
+
+// Closes a session, and tells the phone's app why. This is apart from close so that an app that
+// gives no reason has no more failures to handle.
+pub fn Server.close_with_reason(edit self, id: SessionId, reason: [u8])
+    fails SessionClosed | ReasonTooLarge {
+  claim never allocates
+  claim never panics
+  claim terminates
+  claim (fails SessionClosed) == not (old self).is_open(id)
+  claim (fails ReasonTooLarge) == ((old self).is_open(id) and reason.size > 600)
+  claim if fails { identical(self, old self) } else { @has_closed(old self, id, reason) }
 
   edit record = @open_record(id) else fail SessionClosed {}
-  record.session.close()
+  if reason.size > max_reason_size { fail ReasonTooLarge {} }
+  record.session.close(Reason(reason))
   @size -= 1
   @vacant.add(id.slot)
   @schedule.wake(id.slot)
+}
+
+spec fn Server.has_closed(self, before: Server, id: SessionId, reason: [u8]) -> Bool {
+  @session(id)?.close_reason() == reason
+    and @keeps_others(before, id)
+    and @vacant.slots == before.vacant.slots + [id.slot]
+    // The validated address may be sent one notice that it hasn't paid for.
+    and every address: Endpoint {
+      is_validated = before.session(id)?.paths.active_address() == address
+      @credit_of(address)
+        <= before.credit_of(address) + if is_validated { 72 + reason.size } else { 0 }
+    }
 }
 
 // Takes in a datagram from any address. Read the session's messages next, and then poll. One from

@@ -8,9 +8,10 @@ import ./mail { Mail }
 import ./migration { Paths }
 import ./outcomes { Outgoing, Route, Status }
 import ./path { have_own_estimates }
+import ./reason { Reason }
 import ./rotation { lookahead, window_size, window_start }
 import ./stream { SendError, max_message_size }
-import ./wire { Counter, Header, Packet, max_datagram_size }
+import ./wire { Counter, Header, Packet, empty_packet_size, max_datagram_size }
 
 // The phone has probably lost an address that's been silent this long. Someone else may have it.
 const max_silence = 60s
@@ -26,6 +27,7 @@ pub type Session {
   pub readonly paths: Paths,
   sighting: Sighting = Sighting {},
   channel: Channel,
+  reason: Reason = Reason([]),
 }
   claim @sighting.number <= @paths.newest
   claim (@owner is not none and @channel.last_heard() is not none)
@@ -33,7 +35,7 @@ pub type Session {
   claim every pub method except [send, finish, read, receive] { @mail() == (old self).mail() }
   claim every pub method { @mail().is_no_earlier_than((old self).mail()) }
   claim every pub method { @keys == old @keys }
-  claim every pub method except [close] { @is_closed == old @is_closed }
+  claim every pub method except [close] { @is_closed == old @is_closed and @reason == old @reason }
   claim every pub method except [receive] { @highest_label == old @highest_label }
   claim every pub method except [receive] { @paths.has_gained_nothing(old @paths) }
   claim every pub method except [receive] { @has_heard_nothing(old self) }
@@ -49,9 +51,17 @@ pub spec fn Session.mail(self) -> Mail { @channel.mail() }
 
 pub spec fn Session.keys(self) -> SessionKeys { @keys }
 
+pub spec fn Session.close_reason(self) -> [u8]? {
+  if @is_closed { @reason.bytes() } else { none }
+}
+
 // How many more bytes may be sent to an address, unless the session is open and has validated it.
 pub spec fn Session.credit_of(self, address: Endpoint) -> Int {
-  if @is_closed and address == @paths.active_address() { 72 } else { @paths.credit_of(address) }
+  if @is_closed and address == @paths.active_address() {
+    72 + @reason.bytes().size
+  } else {
+    @paths.credit_of(address)
+  }
 }
 
 // Returns when an address that the session may send to was last heard from.
@@ -85,7 +95,8 @@ pub spec fn Session.may_send(self, address: Endpoint, datagram: [u8]) -> Bool {
   if @is_closed {
     return packet.header.token is none
       and packet.cells.is_empty()
-      and datagram.size == 72
+      and packet.reason == @close_reason()
+      and datagram.size == 72 + packet.reason.size
       and packet.header.receipt == @mail().inbox.receipt()
   }
 
@@ -233,9 +244,10 @@ pub fn Session.poll(edit self, now: MonotonicTime, edit out: [u8; max_datagram_s
   nonce = try @owner
   @lapse_if_silent(now)
   if @is_closed {
-    path = try @paths.take_notice()
+    path = try @paths.take_notice(empty_packet_size + @reason.bytes().size)
     header = Header { ..@channel.next_header(path, now), nonce, is_notice: true }
-    return Outgoing { address: path.address, size: wire.seal(@keys, :server, header, [], edit out) }
+    size = wire.seal(@keys, :server, header, @reason.bytes(), edit out)
+    return Outgoing { address: path.address, size }
   }
 
   if @paths.take_challenge(now) is some(candidate) {
@@ -285,8 +297,9 @@ fn Session.lapse_if_silent(edit self, now: MonotonicTime) {
 
 // From now on it takes in datagrams as before, but writes only notices. It sends no token, so no
 // address can be validated again.
-pub fn Session.close(edit self) {
+pub fn Session.close(edit self, reason: Reason) {
   @is_closed = true
+  @reason = reason
   @paths.give_up_candidate()
 }
 

@@ -1,9 +1,9 @@
 // A closed phone knows why its session was closed.
-import roam { ReasonTooLarge, Rejected, SessionClosed }
+import roam { Client, ReasonTooLarge, Rejected, SessionClosed }
 
-import ../transport/helpers { at, store }
-import ./ride { Ride, validated_ride }
-import ./rig { damaged_copies }
+import ../transport/helpers { at, cellular, store, stranger }
+import ./ride { Fault, Ride, validated_ride }
+import ./rig { Datagram, Rig, damaged_copies }
 
 fn Ride.close_with(edit self, reason: [u8]) { @server.close_with_reason(@ticket.session, reason) }
 
@@ -79,4 +79,154 @@ test "a notice with any bit changed gives no reason" {
   expect ride.phone.status().stage == :open and ride.phone.close_reason() is none
   expect ride.phone.receive(store, notice, at(ride.elapsed)) == :closed
   expect ride.is_closed_with("Shift over")
+}
+
+test "a phone that's told an hour late, at a new address, gets the first reason" {
+  var ride = validated_ride()
+  ride.has_coverage = false
+  ride.phone.send("delivered 7")
+  ride.close_with("Signed in elsewhere")
+  expect ride.close_with("Suspended") fails SessionClosed {}
+  expect ride.close_with(counting_bytes(601)) fails SessionClosed {}
+  ride.run(1h)
+  ride.has_coverage = true
+  ride.move_to(cellular)
+  ride.run(90ms)
+  expect ride.is_closed_with("Signed in elsewhere")
+  expect ride.unconfirmed_reports() == ["delivered 7"]
+}
+
+test "each phone gets its own session's reason, and a forgotten one's gets none" {
+  var rig = Rig()
+  var a = rig.start_app(store)
+  rig.settle(edit a)
+  first = replace(edit rig.ticket, rig.server.open(at(rig.elapsed)))
+  var b = rig.start_app(cellular)
+  rig.settle(edit b)
+  rig.server.close_with_reason(first.session, "Account suspended")
+  rig.server.close_with_reason(rig.ticket.session, "Shift over")
+  expect rig.from_server().size == 2  // Both are lost.
+  rig.written.clear()
+
+  rig.ticket = rig.server.open(at(rig.elapsed))
+  var c = rig.start_app(store)
+  rig.settle(edit c)
+  rig.server.close_with_reason(rig.ticket.session, "Bye")
+  expect rig.to_phone(edit c, rig.from_server()) == [:closed]
+
+  rig.elapsed += 15s
+  ping = rig.from_phone(edit a)[0]
+  expect rig.server.receive(ping.address, ping.bytes, at(rig.elapsed)) fails Rejected {}
+  rig.deliver(rig.from_phone(edit b))
+  expect rig.to_phone(edit b, rig.from_server()) == [:closed]
+  expect rig.to_phone(edit a, rig.written).is_empty()
+  expect a.client.status().stage == :open and a.client.close_reason() is none
+  expect b.client.close_reason() == "Shift over".bytes and c.client.close_reason() == "Bye".bytes
+}
+
+fn sizes(datagrams: [Datagram]) -> List<Int> { datagrams.map(each => each.bytes.size) }
+
+// The close's own notice has been lost, and the phone is about to ping from a new address.
+fn moved_after_close(reason: [u8]) -> Ride {
+  var ride = validated_ride()
+  ride.has_coverage = false
+  ride.close_with(reason)
+  ride.run(1s)
+  ride.has_coverage = true
+  ride.move_to(cellular)
+  ride.courier.written.clear()
+  ride.dispatcher.written.clear()
+  ride
+}
+
+test "a reason that a ping doesn't pay for takes one more round trip" {
+  reason = counting_bytes(each(0..=600))
+  var ride = moved_after_close(reason)
+  ride.run(90ms)
+  expect ride.is_closed() == (reason.size <= 168)
+  expect ride.is_closed() or ride.phone.close_reason() is none
+  ride.run(90ms)
+  expect ride.is_closed_with(reason)
+
+  ride.run(1h)
+  traffic = (sizes(ride.courier.written), sizes(ride.dispatcher.written))
+  if reason.size <= 168 {
+    expect traffic == ([80], [72 + reason.size])
+  } else {
+    expect traffic == ([80, 224], [72, 72 + reason.size])
+  }
+}
+
+test "a long reason arrives though any one datagram is lost or repeated" {
+  var ride = moved_after_close(counting_bytes(600))
+  reports: List<Text> = if each(false, true) { ["delivered 7"] } else { [] }
+  for report in reports { ride.phone.send(report) }
+  ride.fault = Fault { number: each(0..4), copies: each(0, 2) }
+  ride.run(1s)
+  expect ride.is_closed_with(counting_bytes(600)) and ride.unconfirmed_reports() == reports
+}
+
+test "a long reason arrives within 30 s of coverage, however long the phone was out" {
+  var ride = validated_ride()
+  ride.has_coverage = false
+  if each(false, true) { ride.phone.send("delivered 7") }
+  ride.close_with(counting_bytes(600))
+  ride.run(each(0s, 14s, 16s, 61s, 1h))
+  for _ in 0..each(0, 1, 9) {
+    ride.move_to(cellular)
+    ride.run(1s)
+  }
+
+  ride.has_coverage = true
+  ride.run(30s)
+  expect ride.is_closed_with(counting_bytes(600))
+}
+
+test "a Client that comes after the close gets a long reason" {
+  var ride = Ride()
+  ride.close_with(counting_bytes(600))
+  ride.run(180ms)
+  expect ride.is_closed_with(counting_bytes(600))
+}
+
+test "a long reason arrives though no two datagrams come from the same address" {
+  var rig = Rig()
+  var phone = rig.start_app(store)
+  rig.settle(edit phone)
+  rig.server.close_with_reason(rig.ticket.session, counting_bytes(600))
+  _ = rig.from_server()
+  rig.elapsed += 15s
+  phone.public.port += 1
+  rig.deliver(rig.from_phone(edit phone))
+
+  // The request counts even on a path that the phone has left.
+  if each(false, true) { phone.client.move_to(cellular) }
+  expect rig.to_phone(edit phone, rig.from_server()).size == 1
+  phone.public.port += 1
+  rig.deliver(rig.from_phone(edit phone))
+  expect rig.to_phone(edit phone, rig.from_server()) == [:closed]
+  expect phone.client.close_reason() == counting_bytes(600)
+}
+
+test "copies earn a stranger no more than they paid for, and a phone pads only once for them" {
+  var rig = Rig()
+  var phone = rig.start_app(store)
+  rig.settle(edit phone)
+  rig.server.close_with_reason(rig.ticket.session, counting_bytes(600))
+  _ = rig.from_server()
+  rig.elapsed += 15s
+  for (paid, earned) in [(80, 72), (224, 672)] {
+    pings = rig.from_phone(edit phone)
+    var answers = List<Datagram>()
+    for _ in 0..1000 {
+      rig.deliver(pings.map(each => Datagram { ..each, address: stranger }))
+      answers += rig.from_server()
+    }
+
+    expect sizes(pings) == [paid] and sizes(answers) == [earned]
+    if paid == 80 { _ = rig.to_phone(edit phone, answers) }
+  }
+
+  request = rig.written[rig.written.size - 2]
+  expect rig.to_phone(edit phone, [request]) == [:late] and rig.from_phone(edit phone).is_empty()
 }

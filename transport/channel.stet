@@ -189,7 +189,7 @@ pub fn Channel.next_packet(
       and header.receipt == @inbox.receipt()
       and @outbox.has_run(run)
       and header.total_cells() == @own_total()
-      and not header.is_notice
+      and not (header.is_notice or header.wants_padding or header.is_padded)
   }
 
   if @resend_time(path) is some(time) and time <= now {

@@ -5,16 +5,21 @@ import ./channel { Channel, earliest }
 import ./counter { counter_is_full }
 import ./keys { Key, SessionKeys }
 import ./mail { Mail }
+import ./migration { amplification_limit }
 import ./outcomes { Outgoing, Rejected, Route, SessionClosed, Status }
 import ./path { Path }
 import ./reason { Reason }
 import ./rotation { Rotation }
 import ./stream { SendError, max_message_size }
-import ./wire { Header, max_datagram_size }
+import ./wire { Header, empty_packet_size, label_size, max_datagram_size, max_reason_size }
 
 // A phone that has heard nothing for this long pings. That keeps its NAT's mapping open, or else
 // tells the server about the new one.
 const keepalive = 15s
+
+// A ping of this size pays for the largest notice, even from an address that isn't validated.
+const padded_ping_size = (empty_packet_size + max_reason_size - 1) / amplification_limit + 1
+const padding = [u8(0); padded_ping_size - label_size - empty_packet_size]
 
 // Random bytes that tell a Client from any other that has its key.
 pub type Nonce = [u8; 8]
@@ -30,6 +35,7 @@ pub unique type Client {
   token: u64? = none,  // The latest challenge on this path. Every packet echoes it.
   rotation: Rotation = Rotation(),
   channel: Channel = Channel(),
+  is_padding: Bool = false,     // A notice is waiting, so it sends only padded pings.
   is_closed: Bool = false,      // A notice has arrived, and nothing changes after that.
   reason: Reason = Reason([]),  // What that notice said.
 }
@@ -164,6 +170,12 @@ pub fn Client.receive(edit self, local: Endpoint, datagram: [u8], now: Monotonic
     return :closed
   }
 
+  // Only the first request brings a ping forward, so a replay of one earns nothing.
+  if header.wants_padding and not @is_padding {
+    @is_padding = true
+    @channel.start_pinging()
+  }
+
   @rotation.confirm(header.label_number)
   if local != @path.address { return :straggler }
   if header.number <= @newest { return :late }
@@ -178,7 +190,7 @@ pub fn Client.receive(edit self, local: Endpoint, datagram: [u8], now: Monotonic
   if header.token is not none {
     @token = header.token
     @channel.start_pinging()
-  } else if is_answer {
+  } else if is_answer and not @is_padding {
     @channel.stop_pinging()
   }
 
@@ -205,7 +217,8 @@ pub fn Client.poll(edit self, now: MonotonicTime, edit out: [u8; max_datagram_si
       and packet.header.nonce == @nonce
       and packet.header.token == @token
       and @mail().could_send(packet)
-      and (@is_validated or (packet.cells.is_empty() and outgoing.size == 80))
+      and (@may_send_cells()
+        or (packet.cells.is_empty() and outgoing.size == if @is_padding { 224 } else { 80 }))
   }
 
   // A packet that's sent later has a higher number, which is how the server knows a delayed one.
@@ -216,10 +229,18 @@ pub fn Client.poll(edit self, now: MonotonicTime, edit out: [u8; max_datagram_si
 
   if @is_closed { return none }
   if @keepalive_time() is some(time) and time <= now { @channel.start_pinging() }
-  draft = try @channel.next_packet(@path, @is_validated, now)
-  header = Header { ..draft.header, nonce: @nonce, token: @token, label_number: @rotation.next() }
+  draft = try @channel.next_packet(@path, @may_send_cells(), now)
+  header = Header {
+    ..draft.header,
+    nonce: @nonce,
+    token: @token,
+    label_number: @rotation.next(),
+    is_padded: @is_padding,
+  }
+
   label = @keys.label(header.label_number)
-  size = wire.seal(@keys, :phone(label), header, @channel.cells(draft.run), edit out)
+  body = if @is_padding { padding[..] } else { @channel.cells(draft.run) }
+  size = wire.seal(@keys, :phone(label), header, body, edit out)
   Outgoing { address: @path.address, size }
 }
 
@@ -228,8 +249,10 @@ pub fn Client.deadline(self) -> MonotonicTime? {
   claim if @is_closed { result is none }
 
   if @is_closed { return none }
-  earliest(@keepalive_time(), @channel.deadline(@path, @is_validated))
+  earliest(@keepalive_time(), @channel.deadline(@path, @may_send_cells()))
 }
+
+fn Client.may_send_cells(self) -> Bool { @is_validated and not @is_padding }
 
 fn Client.keepalive_time(self) -> MonotonicTime? {
   if @channel.is_pinging { none } else { (try @channel.last_heard()) + keepalive }

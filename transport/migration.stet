@@ -5,8 +5,8 @@
 // echoes their token. The active path stays in use until then, so someone who races copies of the
 // phone's packets from another address doesn't cut the phone off.
 //
-// Once the session is closed, each of those two addresses is sent one notice and then given up. So
-// it takes another newest packet to earn another notice.
+// Once the session is closed, each of those two addresses is sent one datagram and then given up.
+// So it takes another newest packet to earn another.
 import addr { Endpoint }
 
 import ./counter { advance }
@@ -25,6 +25,9 @@ pub data Candidate {
   challenges: Counter = 0,
   next_challenge: MonotonicTime = MonotonicTime.distant_past(),
 }
+
+// An address that a closed session has to answer. It can always be sent an empty packet.
+pub data Recipient { path: Path, can_have_notice: Bool }
 
 pub type Paths {
   secret: Key,
@@ -50,6 +53,7 @@ pub fn Paths.hear(
   size: DatagramSize,
   header: Header,
   now: MonotonicTime,
+  may_move: Bool = true,
 ) -> Route {
   claim @newest == max(old @newest, header.number)
   claim (result is :late | :straggler) == (header.number <= old @newest)
@@ -57,7 +61,8 @@ pub fn Paths.hear(
 
   // The session moves exactly when a newest packet from the candidate has its token.
   claim (result is :validated)
-    == (header.number > old @newest
+    == (may_move
+      and header.number > old @newest
       and (old self).active_address() != source
       and old @candidate is some(candidate)
       and candidate.path.address == source
@@ -102,7 +107,7 @@ pub fn Paths.hear(
 
   if edit @candidate is some(candidate) and candidate.path.address == source {
     candidate.path.measure(source, header, now)
-    if header.token != candidate.token {
+    if header.token != candidate.token or not may_move {
       candidate.credit += amplification_limit * size
       return :unvalidated
     }
@@ -142,16 +147,16 @@ pub fn Paths.take_challenge(edit self, now: MonotonicTime) -> Candidate? {
   candidate
 }
 
-// Gives up the next address that a closed session has to tell, and returns its path if it may be
-// sent a notice of this size.
-pub fn Paths.take_notice(edit self, size: Size) -> Path? {
+// Gives up the next address that a closed session has to answer, and returns it.
+pub fn Paths.take_recipient(edit self, notice_size: Size) -> Recipient? {
   if @active is some(path) {
     @give_up_active()
-    return path
+    return Recipient { path, can_have_notice: true }
   }
 
-  candidate = try @candidate.take()
-  if candidate.credit >= size { candidate.path } else { none }
+  Candidate { path, credit, .. } = try @candidate.take()
+  if credit < empty_packet_size { return none }
+  Recipient { path, can_have_notice: credit >= notice_size }
 }
 
 pub fn Paths.has_address(self) -> Bool { @active is not none or @candidate is not none }

@@ -5,7 +5,7 @@ import ./channel { Channel, earliest }
 import ./counter { counter_is_full }
 import ./keys { Key, SessionKeys }
 import ./mail { Mail }
-import ./migration { Paths }
+import ./migration { Paths, Recipient }
 import ./outcomes { Outgoing, Route, Status }
 import ./path { have_own_estimates }
 import ./reason { Reason }
@@ -89,13 +89,13 @@ pub spec fn Session.may_send(self, address: Endpoint, datagram: [u8]) -> Bool {
   packet = wire.open(@keys, :server, datagram) else return false
   if packet.header.nonce != @owner or not @mail().could_send(packet) { return false }
 
-  // A closed session writes only notices, and they have no part of a message and no token. Their
-  // receipt is for all that has been read.
-  if packet.header.is_notice != @is_closed { return false }
+  // Only a closed session writes notices and requests for padding, and it writes nothing else. They
+  // have no part of a message and no token, and their receipt is for all that has been read.
+  if (packet.header.is_notice or packet.header.wants_padding) != @is_closed { return false }
   if @is_closed {
     return packet.header.token is none
       and packet.cells.is_empty()
-      and packet.reason == @close_reason()
+      and packet.reason == (if packet.header.is_notice { @reason.bytes() } else { [] })
       and datagram.size == 72 + packet.reason.size
       and packet.header.receipt == @mail().inbox.receipt()
   }
@@ -182,7 +182,7 @@ pub fn Session.receive(edit self, source: Endpoint, datagram: [u8], now: Monoton
   @owner = packet.header.nonce
   @highest_label = max(@highest_label, packet.header.label_number)
   @lapse_if_silent(now)
-  route = @paths.hear(source, datagram.size, packet.header, now)
+  route = @paths.hear(source, datagram.size, packet.header, now, may_move: not @is_closed)
   prove have_own_estimates(@paths.all(), (old @paths).all(), source, packet.header, now)
   prove packet.header.number > (old @paths).newest or @paths.has_gained_nothing(old @paths)
   @channel.accept(packet, now)
@@ -238,15 +238,22 @@ pub fn Session.poll(edit self, now: MonotonicTime, edit out: [u8; max_datagram_s
     @credit_of(address) + size <= (old self).credit_of(address)
   }
 
-  // A notice uses up all of its address's credit, so there's no second one.
+  // A closed session's datagram uses up all of its address's credit, so there's no second one.
   claim if result is some(outgoing) and @is_closed { @credit_of(outgoing.address) == 0 }
 
   nonce = try @owner
   @lapse_if_silent(now)
   if @is_closed {
-    path = try @paths.take_notice(empty_packet_size + @reason.bytes().size)
-    header = Header { ..@channel.next_header(path, now), nonce, is_notice: true }
-    size = wire.seal(@keys, :server, header, @reason.bytes(), edit out)
+    reason = @reason.bytes()
+    Recipient { path, can_have_notice } = try @paths.take_recipient(empty_packet_size + reason.size)
+    header = Header {
+      ..@channel.next_header(path, now),
+      nonce,
+      is_notice: can_have_notice,
+      wants_padding: not can_have_notice,
+    }
+
+    size = wire.seal(@keys, :server, header, if can_have_notice { reason } else { [] }, edit out)
     return Outgoing { address: path.address, size }
   }
 
@@ -295,8 +302,8 @@ fn Session.lapse_if_silent(edit self, now: MonotonicTime) {
   }
 }
 
-// From now on it takes in datagrams as before, but writes only notices. It sends no token, so no
-// address can be validated again.
+// From now on it takes in datagrams as before, but validates no address. It answers with a notice,
+// or if that's more than the address has paid for, with a request for padding.
 pub fn Session.close(edit self, reason: Reason) {
   @is_closed = true
   @reason = reason

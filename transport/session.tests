@@ -398,3 +398,17 @@ test "a message that was overtaken is acknowledged when it arrives" {
   pair.settle()
   expect pair.to_server(overtaken) == [:late] and pair.from_server().size == 1
 }
+
+test "a closed session validates no address, even one that has guessed its token" {
+  var pair = connected_pair(), out = [u8(0); max_datagram_size]
+  pair.session.close(Reason([u8(7); 600]))
+  _ = pair.from_server()
+  for number in [98, 99] {
+    token = pair.session.paths.candidate?.token
+    header = Header { number, nonce: try pair.session.owner, token }
+    size = wire.seal(SessionKeys([1; 16]), :phone(0), header, [], edit out)
+    expect pair.session.receive(stranger, out[..size], at(1s)) == :unvalidated
+  }
+
+  expect pair.from_server().map(each => each.bytes.size) == [72]
+}

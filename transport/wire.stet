@@ -3,7 +3,7 @@
 //     label    8 bytes      only from the phone, so that the server can find the session
 //     tag      8 bytes      authenticates all of the packet, and which end sent it
 //     header   64 bytes     masked, or its counters would link one label to the next
-//     body     up to 17 cells of 64 bytes, or in a notice, a reason of any size up to 600
+//     body     up to 17 cells of 64 bytes, or else a notice's reason or a ping's padding
 import ./keys { SessionKeys }
 
 must not panic
@@ -46,6 +46,8 @@ pub data Header {
   receipt: Receipt = Receipt {},
   wants_reply: Bool = false,
   is_notice: Bool = false,  // The server has closed the session, so the receipt is final.
+  wants_padding: Bool = false,  // The server has a notice that this address hasn't paid for.
+  is_padded: Bool = false,  // The phone's body is only there to pay for a notice.
   token: u64? = none,  // A challenge if it's from the server, and an echo if it's from the phone.
   path_id: u16 = 0,  // The sender's name for the path that this packet leaves on.
   stamp: u32 = 0,  // The sender's clock, in microseconds.
@@ -57,16 +59,21 @@ pub data Header {
 pub fn Header.total_cells(self) -> Int? { @first_cell + Int(try @cells_left) }
 
 // What follows the header.
-type Body = cells | reason
+type Body = cells | reason | padding
 
 fn body_of(sender: Sender, header: Header) -> Body {
-  if sender is :server and header.is_notice { :reason } else { :cells }
+  match sender {
+    :server if header.is_notice => :reason
+    :phone(_) if header.is_padded => :padding
+    else => :cells
+  }
 }
 
 fn Body.allows(self, size: Size) -> Bool {
   match self {
     :cells => size % cell_size == 0
     :reason => size <= max_reason_size
+    :padding => true
   }
 }
 
@@ -78,6 +85,8 @@ const token_flag: u16 = 2
 const echoed_stamp_flag: u16 = 4
 const finishing_flag: u16 = 8
 const notice_flag: u16 = 16
+const wants_padding_flag: u16 = 32
+const padded_flag: u16 = 64
 
 type Words = [u64; header_words]
 
@@ -151,6 +160,7 @@ pub fn open(keys: SessionKeys, sender: Sender, datagram: [u8]) -> Packet? {
   match kind {
     :cells => Packet { header, cells: body, reason: [] }
     :reason => Packet { header, cells: [], reason: body }
+    :padding => Packet { header, cells: [], reason: [] }
   }
 }
 
@@ -199,6 +209,8 @@ fn Header.to_words(self) -> Words {
   if @echoed_stamp is not none { flags |= echoed_stamp_flag }
   if @cells_left is not none { flags |= finishing_flag }
   if @is_notice { flags |= notice_flag }
+  if @wants_padding { flags |= wants_padding_flag }
+  if @is_padded { flags |= padded_flag }
 
   [
     join(@number, flags),
@@ -223,6 +235,8 @@ fn header_from(words: Words) -> Header {
     receipt: Receipt { read: low_part(words[3]), held: words[4] },
     wants_reply: (flags & wants_reply_flag) != 0,
     is_notice: (flags & notice_flag) != 0,
+    wants_padding: (flags & wants_padding_flag) != 0,
+    is_padded: (flags & padded_flag) != 0,
     token: if (flags & token_flag) != 0 { words[5] } else { none },
     path_id: high_part(words[1]),
     stamp: u32.wrap(words[6]),

@@ -16,7 +16,7 @@ fn sample_keys() -> SessionKeys { SessionKeys([1; 16]) }
 
 test "a packet opens as it was sealed" (key: Key, sender: Sender, header: Header, n: CellCount) {
   keys = SessionKeys(key)
-  cells = sample_cells(if sender is :server and header.is_notice { 0 } else { n })
+  cells = sample_cells(if body_of(sender, header) == :cells { n } else { 0 })
   packet = try open(keys, sender, sealed(keys, sender, header, cells))
   expect packet.header == header and packet.cells == cells and packet.reason.is_empty()
 }
@@ -30,6 +30,13 @@ test "a notice opens with its reason and no cells, unless the reason is too larg
   if opened is some(packet) { expect packet.reason == reason and packet.cells.is_empty() }
 }
 
+test "padding is never taken for cells" {
+  header = Header { number: 1, is_padded: true }
+  datagram = sealed(sample_keys(), :phone(7), header, sample_bytes(each(64, 144)))
+  packet = try open(sample_keys(), :phone(7), datagram)
+  expect packet.header == header and packet.cells.is_empty() and packet.reason.is_empty()
+}
+
 test "a packet with part of a cell doesn't open" {
   datagram = sealed(sample_keys(), :server, Header { number: 1 }, sample_bytes(each(1, 63, 65)))
   expect open(sample_keys(), :server, datagram) is none
@@ -38,9 +45,10 @@ test "a packet with part of a cell doesn't open" {
 test "a packet with any bit flipped, or any other size, doesn't open" {
   sender = each(Sender.phone(7), :server)
   keys = sample_keys()
-  is_notice = sender is :server and each(false, true)
-  body = if is_notice { sample_bytes(each(0, 3, 600)) } else { sample_cells(each(0, 2, max_cells)) }
-  var datagram = sealed(keys, sender, Header { number: 1, is_notice }, body)
+  has_cells = each(true, false)
+  body = if has_cells { sample_cells(each(0, 2, max_cells)) } else { sample_bytes(each(0, 3, 600)) }
+  header = Header { number: 1, is_notice: not has_cells, is_padded: not has_cells }
+  var datagram = sealed(keys, sender, header, body)
   for bit in 0..datagram.size * 8 {
     datagram[bit / 8] ^= u8(1) << (bit % 8)
     expect open(keys, sender, datagram) is none

@@ -328,14 +328,15 @@ test "a broken phone can't flood a stranger or disturb another session" (forgeri
   shift.expect_working()
 }
 
-test "a broken phone's closed session sends a stranger one notice for each newest packet" (
+test "a broken phone's closed session sends a stranger one datagram for each newest packet" (
   forgeries: List<Forgery>,
 ) {
   var server = Server(1, [7; 16]), out = [u8(0); max_datagram_size], now = at(0s)
   var label_number = 0, newest = -1
   ticket = server.open(now)
   server.send(ticket.session, "order")
-  server.close(ticket.session)
+  reason = List.filled(each(0, 169, 600), u8(7))
+  server.close_with_reason(ticket.session, reason)
   session_keys = SessionKeys(ticket.key)
   for forgery in forgeries {
     label_number += forgery.skipped_labels % 5
@@ -347,7 +348,8 @@ test "a broken phone's closed session sends a stranger one notice for each newes
 
     if header.number > newest {
       newest = header.number
-      expect server.poll(now, edit out) == Outgoing { address: stranger, size: 72 }
+      earned = if 72 + reason.size <= 3 * size { 72 + reason.size } else { 72 }
+      expect server.poll(now, edit out) == Outgoing { address: stranger, size: earned }
     }
 
     now = now + Int(forgery.delay_ms) * 1ms

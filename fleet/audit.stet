@@ -5,7 +5,7 @@ import random
 
 import roam
 
-// A datagram from the server that's larger than this has part of a message in it.
+// A datagram from the server that's larger than this has part of a message in it, or a reason.
 const bare_size = 72
 
 pub type Violation =
@@ -14,6 +14,7 @@ pub type Violation =
   | dragged_back(courier: Int)
   | mixed_timing(courier: Int)
   | wrong_message(courier: Int)
+  | wrong_reason(courier: Int)
   | accepted_damage(courier: Int)
   | ended_early(courier: Int)
   | undelivered(messages: Int)
@@ -22,7 +23,7 @@ pub type Violation =
 // The server's traffic with one address.
 type Ledger { courier: Int, received: Int = 0, sent: Int = 0, is_proven: Bool = false }
 
-pub type Ledgers { by_address: Map<Endpoint, Ledger> = Map() }
+pub type Ledgers { by_address: Map<Endpoint, Ledger> = Map(), closed: Set<Int> = Set() }
 
 pub fn Ledgers.new() -> Ledgers { Ledgers {} }
 
@@ -33,13 +34,17 @@ pub fn Ledgers.note_received(edit self, source: Endpoint, courier: Int, size: In
   if is_reply { ledger.is_proven = true }
 }
 
+pub fn Ledgers.note_closed(edit self, courier: Int) { @closed.add(courier) }
+
 // Returns the courier whose datagrams came from this address.
-pub fn Ledgers.note_sent(edit self, to: Endpoint, size: Int) -> Int {
+pub fn Ledgers.note_sent(edit self, to: Endpoint, datagram: [u8]) -> Int {
   edit ledger = @by_address.get(to) else fail Violation.amplified(to)
-  ledger.sent += size
+  ledger.sent += datagram.size
   if not ledger.is_proven {
     if ledger.sent > 3 * ledger.received { fail Violation.amplified(to) }
-    if size > bare_size { fail Violation.message_to_unproven(to) }
+    is_bare = datagram.size <= bare_size
+      or (@closed.has(ledger.courier) and datagram[bare_size..] == reason_for(ledger.courier))
+    if not is_bare { fail Violation.message_to_unproven(to) }
   }
 
   ledger.courier
@@ -58,4 +63,10 @@ pub fn Conversation.message(self, index: Int) -> List<u8> {
 pub fn Conversation.note_read(edit self, courier: Int, message: [u8]) {
   if @read == @sent or message != @message(@read) { fail Violation.wrong_message(courier) }
   @read += 1
+}
+
+// Returns what a courier's session is closed with, which may be of any size.
+pub fn reason_for(courier: Int) -> List<u8> {
+  var rng = random.new(courier)
+  rng.bytes(rng.between(0, roam.max_reason_size))
 }

@@ -4,7 +4,7 @@ import random
 
 import roam { max_datagram_size, max_message_size }
 
-import ./audit { Ledgers, Violation }
+import ./audit { Ledgers, Violation, reason_for }
 import ./courier { Courier, Network, Visit, local_address, network_of }
 
 // Everything has to be delivered, and every phone closed, within this time of the shift's end, with
@@ -157,7 +157,7 @@ fn City.poll_phone(edit self, index: Int) {
 fn City.poll_server(edit self) {
   var out = [u8(0); max_datagram_size]
   while @server.poll(@now, edit out) is some(roam.Outgoing { address, size }) {
-    index = @ledgers.note_sent(address, size)
+    index = @ledgers.note_sent(address, out[..size])
     @transmit(index, network_of(address), :reach_phone(copy out[..size], address))
   }
 }
@@ -204,7 +204,8 @@ fn City.reach_server(edit self, index: Int, bytes: [u8], visit: Visit, origin: O
 
   if @server.status(courier.session)?.stage == :finished {
     if not courier.is_all_read() { fail Violation.ended_early(index) }
-    @server.close(courier.session)
+    @server.close_with_reason(courier.session, reason_for(index))
+    @ledgers.note_closed(index)
   }
 }
 
@@ -220,6 +221,7 @@ fn City.reach_phone(edit self, index: Int, bytes: [u8], address: Endpoint) {
   if courier.phone.receive(local_address(index, network_of(address)), bytes, @now) == :closed {
     is_early = @server.status(courier.session) is not none or not courier.phone.status().is_all_read
     if is_early { fail Violation.ended_early(index) }
+    if courier.phone.close_reason() != reason_for(index) { fail Violation.wrong_reason(index) }
     @report.closed += 1
   }
 

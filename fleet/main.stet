@@ -25,7 +25,7 @@ fn main() -> u8 {
     (report.spoofed, "copies sent from a bystander's address"),
     (report.rejected, "datagrams rejected"),
     (report.messages, "messages delivered, whole and in order"),
-    (report.closed, "sessions finished and closed, with the phone told"),
+    (report.closed, "sessions finished and closed, with the phone told why"),
   ] {
     Console.print("{count.with_commas().pad_start(11)} {what}")
   }

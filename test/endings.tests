@@ -2,7 +2,7 @@
 // only what the apps can see.
 import addr { Endpoint }
 
-import roam { SendError, SessionClosed }
+import roam { ReasonTooLarge, SendError, SessionClosed }
 
 import ../transport/helpers { at, cellular, store, stranger }
 import ./ride { Ride }
@@ -16,6 +16,7 @@ type Step =
   | phone_finishes
   | server_finishes
   | close
+  | close_with_reason(size: u8)
   | move(is_to_store: Bool)
   | set_coverage(Bool)
   | replay_to_server(which: u8, is_from_stranger: Bool)
@@ -29,6 +30,7 @@ unique type Story {
   orders: List<Text> = [],
   has_finished: Bool = false,
   returned_orders: List<Text>? = none,  // What the server's app was given just before it closed.
+  reason: List<u8> = [],
   stranger_sent: Int = 0,
   stages: (Int, Int) = (0, 0),
 }
@@ -79,6 +81,22 @@ fn Story.take_step(edit self, step: Step) {
       @returned_orders = ride.unconfirmed_orders()
       ride.server.close(id)
     }
+    :close_with_reason(size) => {
+      reason = List.filled_by(Int(size) * 3, i => u8.wrap(i + size))
+      orders: List<Text> = if is_open { ride.unconfirmed_orders() } else { [] }
+      ride.server.close_with_reason(id, reason) catch e {
+        match e {
+          ReasonTooLarge(_) => expect is_open and reason.size > 600
+          SessionClosed(_) => expect not is_open
+        }
+
+        return
+      }
+
+      expect is_open and reason.size <= 600
+      @returned_orders = orders
+      @reason = reason
+    }
     :move(is_to_store) => ride.move_to(network(is_to_store))
     :set_coverage(has_coverage) => ride.has_coverage = has_coverage
     :replay_to_server(which, is_from_stranger) => {
@@ -122,9 +140,30 @@ fn Story.expect_truth(edit self) {
   expect phone != :closed
     or (server == :closed and ride.dispatcher.read + ride.unconfirmed_reports() == @reports)
 
+  expect (server == :closed) == (@returned_orders is not none)
+  expect ride.phone.close_reason() == if phone == :closed { @reason[..] } else { none }
+
   to_stranger = ride.dispatcher.written.filter(datagram => datagram.address == stranger)
   expect to_stranger.sum(datagram => datagram.bytes.size) <= 3 * @stranger_sent
   @stages = (Int(server), Int(phone))
+}
+
+test "a phone that missed its notice gets the reason within 30 s of coverage" (
+  before: List<Step>,
+  after: List<Step>,
+) {
+  var story = Story { ride: Ride() }
+  story.ride.dispatcher.is_busy = true
+  missed: List<Step> = [:set_coverage(false), :close_with_reason(each(57, 200)), :wait_ms(1)]
+  for step in [Step.wait_seconds(1)] + before + missed + after {
+    story.take_step(step)
+    story.expect_truth()
+  }
+
+  story.ride.has_coverage = true
+  story.ride.run(30s)
+  story.expect_truth()
+  expect story.ride.is_closed()
 }
 
 test "an ending loses no message, tells no lie, and completes" (steps: List<Step>) {

@@ -26,24 +26,26 @@ pub type Event =
   | send(message: List<u8>)
   | read_message
   | finish
-  | close
+  | close(Reason)
 
-pub data Traffic { received: Int, sent_unvalidated: Int, was_validated_at_close: Bool }
+pub data Traffic { received: Int, sent_unvalidated: Int, unpaid_notice: Int }
 
 // Nobody can use a session to flood a stranger. Once it's closed every byte counts, and only the
 // address that was validated then gets one notice that it hasn't paid for.
 pub fn traffic_with(stranger: Endpoint, key: Key, secret: Key, events: [Event]) -> Traffic {
-  claim result.sent_unvalidated <= 3 * result.received + 72 * Int(result.was_validated_at_close)
+  claim result.sent_unvalidated <= 3 * result.received + result.unpaid_notice
+  claim result.unpaid_notice <= 672
 
   var session = Session(key, secret), received = 0, sent_unvalidated = 0
-  var was_validated_at_close = false
+  var unpaid_notice = 0
   for event in events {
-    invariant sent_unvalidated + session.credit_of(stranger)
-      <= 3 * received + 72 * Int(was_validated_at_close)
-    invariant session.is_closed or not was_validated_at_close
+    invariant sent_unvalidated + session.credit_of(stranger) <= 3 * received + unpaid_notice
+    invariant unpaid_notice <= 672 and (session.is_closed or unpaid_notice == 0)
 
-    if event is :close and not session.is_closed {
-      was_validated_at_close = session.paths.active_address() == stranger
+    if event is :close(reason)
+        and not session.is_closed
+        and session.paths.active_address() == stranger {
+      unpaid_notice = 72 + reason.bytes().size
     }
 
     if event is :receive(source, datagram, _) and source == stranger { received += datagram.size }
@@ -54,7 +56,7 @@ pub fn traffic_with(stranger: Endpoint, key: Key, secret: Key, events: [Event]) 
     }
   }
 
-  Traffic { received, sent_unvalidated, was_validated_at_close }
+  Traffic { received, sent_unvalidated, unpaid_notice }
 }
 
 // Returns true if a packet that was overtaken, and turns up after any events, gives the session a
@@ -93,7 +95,7 @@ fn apply(edit session: Session, event: Event) -> Outgoing? {
     :send(message) => session.send(message) catch _ {}
     :read_message => _ = session.read(edit message_out)
     :finish => _ = session.finish()
-    :close => session.close(Reason([]))
+    :close(reason) => if not session.is_closed { session.close(reason) }
   }
 
   none

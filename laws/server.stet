@@ -5,6 +5,7 @@ part of proved
 pub type Call =
   | open(now: MonotonicTime)
   | close(SessionId)
+  | close_with_reason(id: SessionId, reason: List<u8>)
   | receive(source: Endpoint, datagram: List<u8>, now: MonotonicTime)
   | poll(now: MonotonicTime)
   | send(id: SessionId, message: List<u8>)
@@ -17,7 +18,7 @@ type Outcome = nothing | wrote(Sent) | queued(List<u8>) | got(List<u8>)
 
 // Nobody can use the server to flood a stranger, however many sessions they have. Every byte that's
 // sent to an address counts, unless some open session has it as its validated one at that moment.
-// Closing such a session allows it one notice more.
+// Closing such a session allows it one notice more, which is 72 bytes and the reason.
 pub fn floods_nobody(
   stranger: Endpoint,
   capacity: Capacity,
@@ -29,11 +30,17 @@ pub fn floods_nobody(
   var server = Server(capacity, secret)
   spec var received = 0
   spec var sent = 0
-  spec var closes = 0
+  spec var unpaid = 0
   for call in calls {
-    invariant sent + total_credit(server, stranger) <= 3 * received + 72 * closes
+    invariant sent + total_credit(server, stranger) <= 3 * received + unpaid
 
-    spec closes += Int(call is :close(id) and is_validated_by(server, id, stranger))
+    spec unpaid += if call.closing() is some((id, reason))
+        and is_validated_by(server, id, stranger) {
+      72 + reason.size
+    } else {
+      0
+    }
+
     spec received += if call is :receive(source, datagram, _) and source == stranger {
       datagram.size
     } else {
@@ -48,11 +55,11 @@ pub fn floods_nobody(
     }
   }
 
-  proof_only(sent <= 3 * received + 72 * closes)
+  proof_only(sent <= 3 * received + unpaid)
 }
 
-// Until an address has echoed a token that was meant for it, all that it's sent is 72 bytes long,
-// which is a challenge or a notice, with no part of a message.
+// Until an address has echoed a token that was meant for it, it's sent no part of a message. Each
+// datagram is a bare 72 bytes, or else a closed session's notice with just its reason added.
 pub fn trusts_only_echoes(
   stranger: Endpoint,
   capacity: Capacity,
@@ -75,7 +82,7 @@ pub fn trusts_only_echoes(
         and is_echo(server, stranger, datagram))
     :wrote(output) = make_call(edit server, call) else continue
     spec is_kept =
-      is_kept and (has_echoed or output.address != stranger or output.datagram.size == 72)
+      is_kept and (has_echoed or output.address != stranger or is_bare(server, output.datagram))
   }
 
   proof_only(is_kept)
@@ -153,6 +160,23 @@ pub fn is_never_dragged_back(
         and (after?.candidate is none or after?.candidate == before?.candidate)
     }
   )
+}
+
+// Returns the id that a call asks to close and its reason, unless that's too large.
+spec fn Call.closing(self) -> (SessionId, [u8])? {
+  match self {
+    :close(id) => (id, [])
+    :close_with_reason(id, reason) if reason.size <= 600 => (id, reason)
+    else => none
+  }
+}
+
+spec fn is_bare(server: Server, datagram: [u8]) -> Bool {
+  datagram.size == 72 or any id: SessionId {
+    session_in(server, id)?.close_reason() is some(reason)
+      and packet_for(server, id, datagram)?.reason == reason
+      and datagram.size == 72 + reason.size
+  }
 }
 
 spec fn is_validated(server: Server, address: Endpoint) -> Bool {
@@ -236,6 +260,7 @@ fn make_call(edit server: Server, call: Call) -> Outcome {
   match call {
     :open(now) => _ = server.open(now) catch _ {}
     :close(id) => server.close(id) catch _ {}
+    :close_with_reason(id, reason) => server.close_with_reason(id, reason) catch _ {}
     :finish(id) => server.finish(id) catch _ {}
     :receive(source, datagram, now) => _ = server.receive(source, datagram, now) catch _ {}
     :poll(now) => if server.poll(now, edit datagram_out) is some(Outgoing { address, size }) {

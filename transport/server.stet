@@ -92,6 +92,14 @@ pub unique type Server {
   claim every pub method except [close, close_with_reason] {
     every id: SessionId { @is_open(id) or not (old self).is_open(id) }
   }
+  // A closed session keeps the reason that it was closed with.
+  claim every pub method {
+    every id: SessionId {
+      if (old self).session(id)?.close_reason() is some(reason) and @session(id) is some(session) {
+        session.close_reason() == reason
+      }
+    }
+  }
   // Only an open forgets one, and no other call changes the order that they're forgotten in.
   claim every pub method except [open] {
     every id: SessionId { (old self).session(id) is none or @session(id) is not none }

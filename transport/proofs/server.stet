@@ -10,7 +10,7 @@ spec fn was_only_polled(record: Record?, before: Record?) -> Bool {
   serial == earlier.serial
     and opened == earlier.opened
     and session.keys() == earlier.session.keys()
-    and session.is_closed == earlier.session.is_closed
+    and session.close_reason() == earlier.session.close_reason()
     and session.mail() == earlier.session.mail()
     and session.paths.has_gained_nothing(earlier.session.paths)
     and session.has_heard_nothing(earlier.session)

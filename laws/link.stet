@@ -214,31 +214,33 @@ proof fn step_keeps_step(end: End, other: End, turn: Turn, mail: Mail) {
   order_is_ignored(end.after(turn, mail), other)
 }
 
-// Whether a packet is a notice only if the server has closed, and then has its last receipt.
-spec fn is_true_notice(packet: Packet, server: Mail, is_closed: Bool) -> Bool {
+// Whether a packet is a notice only if the server has closed, and then has its reason and its last
+// receipt. The reason is none while the session is open.
+spec fn is_true_notice(packet: Packet, server: Mail, reason: [u8]?) -> Bool {
   if packet.header.is_notice {
-    is_closed and packet.header.receipt.read == server.inbox.receipt().read
+    reason == packet.reason and packet.header.receipt.read == server.inbox.receipt().read
   }
 }
 
-spec fn has_true_notices(server: End, is_closed: Bool) -> Bool {
+spec fn has_true_notices(server: End, reason: [u8]?) -> Bool {
   opaque
-  every packet in server.packets { is_true_notice(packet, server.mail, is_closed) }
+  every packet in server.packets { is_true_notice(packet, server.mail, reason) }
 }
 
-// Once the server has closed, its app reads nothing more, so its notices stay true.
+// Once the server has closed, its reason stands and its app reads nothing more, so its notices stay
+// true.
 proof fn step_keeps_notices(
   server: End,
-  was_closed: Bool,
+  reason_before: [u8]?,
   turn: Turn,
   mail: Mail,
-  is_closed: Bool,
+  reason: [u8]?,
 ) {
-  require has_true_notices(server, was_closed) and is_next(mail, server.mail, turn)
-  require if was_closed { is_closed and turn.outcome is not :got(_) }
-  require if turn.written is some(packet) { is_true_notice(packet, mail, is_closed) }
-  claim has_true_notices(server.after(turn, mail), is_closed)
-  claim if was_closed {
+  require has_true_notices(server, reason_before) and is_next(mail, server.mail, turn)
+  require if reason_before is not none { reason == reason_before and turn.outcome is not :got(_) }
+  require if turn.written is some(packet) { is_true_notice(packet, mail, reason) }
+  claim has_true_notices(server.after(turn, mail), reason)
+  claim if reason_before is not none {
     mail.inbox.receipt().read == server.mail.inbox.receipt().read
   }
 }
@@ -246,15 +248,15 @@ proof fn step_keeps_notices(
 proof fn notice_confirms_all_read(
   phone: End,
   server: End,
-  is_closed: Bool,
+  reason: [u8]?,
   notice: Packet,
   mail: Mail,
 ) {
-  require are_in_step(phone, server) and has_true_notices(server, is_closed)
+  require are_in_step(phone, server) and has_true_notices(server, reason)
   require server.packets.has(notice)
     and notice.header.is_notice
     and mail.has_accepted(phone.mail, notice)
-  claim is_closed and mail.confirmed.read == server.mail.inbox.receipt().read
+  claim reason == notice.reason and mail.confirmed.read == server.mail.inbox.receipt().read
 
   counts_those_that_end(phone.mail.sent, server.read.size, server.mail.inbox.receipt().read)
 }

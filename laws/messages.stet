@@ -20,7 +20,8 @@ pub type PhoneCall =
 // and reads nothing.
 //
 // The phone says closed only when the server has closed the session, and then its unconfirmed
-// messages are exactly those that the server's app never read.
+// messages are exactly those that the server's app never read. Then, and only then, it has a
+// reason, which is that of the first close to name this session with one that isn't too large.
 //
 // That's so until a datagram with this Client's nonce passes the check of the session's key
 // although the other end never wrote it, which takes a stolen key, a reused nonce or a guessed tag.
@@ -45,14 +46,15 @@ pub fn delivers_in_order(
   spec var far = End { mail: mail_in(server, id) else mail_of(phone) }
   spec var orders: List<List<u8>> = []
   spec var is_forged = false
-  spec var has_closed = false
+  spec var reason: [u8]? = none
   proof new_ends_are_in_step(near.mail, far.mail)
   for step in steps {
     invariant keys_of(phone) == keys and nonce_of(phone) == own and was_opened(server, id)
-    invariant near.mail == mail_of(phone) and has_closed == is_closed(server, id)
+    invariant near.mail == mail_of(phone) and (reason is not none) == is_closed(server, id)
     invariant if session_in(server, id) is some(session) {
       session.keys() == keys
         and session.owner == owner
+        and session.close_reason() == reason
         and (is_anothers(owner, own) or session.mail() == far.mail)
     }
 
@@ -60,12 +62,12 @@ pub fn delivers_in_order(
     invariant is_forged or are_in_step(near, far)
     invariant owner == own or far.packets.is_empty()
     invariant is_forged or owner == own or phone.status().active is none
-    invariant has_true_notices(far, has_closed)
+    invariant has_true_notices(far, reason)
     invariant if phone.status().stage == :closed and not is_forged {
-      has_closed and near.mail.confirmed.read == far.mail.inbox.receipt().read
+      phone.close_reason() == reason and near.mail.confirmed.read == far.mail.inbox.receipt().read
     }
 
-    spec was_closed = has_closed
+    spec reason_before = reason
     spec was_told = phone.status().stage == :closed
     match step {
       :at_phone(call) => {
@@ -77,7 +79,7 @@ pub fn delivers_in_order(
             and not was_told
             and phone.status().stage == :closed
             and turn.received is some(notice) {
-          notice_confirms_all_read(near, far, was_closed, notice, mail_of(phone))
+          notice_confirms_all_read(near, far, reason, notice, mail_of(phone))
         }
 
         proof notes_what_is_queued(mail_of(phone), near.mail, turn)
@@ -88,7 +90,7 @@ pub fn delivers_in_order(
         outcome = make_call(edit server, call)
         spec session = session_in(server, id)
         spec owner = session?.owner else owner
-        spec has_closed = is_closed(server, id)
+        spec reason = reason else call.reason_for(id)
         spec is_own = session is not none and not is_anothers(owner, own)
         spec turn = if is_own { server_turn(server, id, call, outcome) } else { Turn {} }
         spec mail = if is_own { session?.mail() else far.mail } else { far.mail }
@@ -99,7 +101,7 @@ pub fn delivers_in_order(
         spec is_forged = is_forged or not near.has_written(turn.received)
         proof order_is_ignored(near, far)
         proof if not is_forged { step_keeps_step(far, near, turn, mail) }
-        proof step_keeps_notices(far, was_closed, turn, mail, has_closed)
+        proof step_keeps_notices(far, reason_before, turn, mail, reason)
         proof notes_what_is_queued(mail, far.mail, turn)
         spec orders = orders + queued_in(turn)
         spec far = far.after(turn, mail)
@@ -114,6 +116,8 @@ pub fn delivers_in_order(
     reports == near.mail.sent
       and orders == far.mail.sent
       and (is_forged or are_promises_kept(near, far, at_phone, at_server, owner, own))
+      and (phone.close_reason() is not none) == (phone.status().stage == :closed)
+      and (is_forged or phone.close_reason() is none or phone.close_reason() == reason)
   )
 }
 
@@ -292,6 +296,7 @@ fn make_phone_call(edit phone: Client, call: PhoneCall) -> Outcome {
   } else if phone.status().stage == :closed {
     phone_turn(keys_of(phone), nonce_of(phone), call, result).received is some(notice)
       and notice.header.is_notice
+      and phone.close_reason() == notice.reason
       and mail_of(phone).has_accepted(mail_of(old phone), notice)
   }
 

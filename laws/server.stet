@@ -171,6 +171,10 @@ spec fn Call.closing(self) -> (SessionId, [u8])? {
   }
 }
 
+spec fn Call.reason_for(self, id: SessionId) -> [u8]? {
+  if @closing() is some((closed, reason)) and closed == id { reason } else { none }
+}
+
 spec fn is_bare(server: Server, datagram: [u8]) -> Bool {
   datagram.size == 72 or any id: SessionId {
     session_in(server, id)?.close_reason() is some(reason)
@@ -244,9 +248,22 @@ fn make_call(edit server: Server, call: Call) -> Outcome {
     }
   }
 
+  // Only a close that names a session closes it, and the first one's reason stands.
+  claim every id: SessionId {
+    if session_in(old server, id) is some(before) {
+      reason = before.close_reason() else call.reason_for(id)
+      if session_in(server, id) is some(session) {
+        session.close_reason() == reason
+      } else {
+        before.is_closed
+      }
+    }
+  }
+
   claim every id: SessionId {
     if server_turn(server, id, call, result).written is some(packet) {
-      mail_in(server, id) is some(mail) and is_true_notice(packet, mail, is_closed(server, id))
+      session_in(server, id) is some(session)
+        and is_true_notice(packet, session.mail(), session.close_reason())
     }
   }
 

@@ -1,11 +1,14 @@
 // A closed phone knows why its session was closed.
-import roam { Client, ReasonTooLarge, Rejected, SessionClosed }
+import roam { ReasonTooLarge, Rejected, SessionClosed }
 
 import ../transport/helpers { at, cellular, store, stranger }
 import ./ride { Fault, Ride, validated_ride }
 import ./rig { Datagram, Rig, damaged_copies }
 
 fn Ride.close_with(edit self, reason: [u8]) { @server.close_with_reason(@ticket.session, reason) }
+
+// An app from before there were reasons may list just this failure, and still has to compile.
+fn Ride.close(edit self) fails SessionClosed { @server.close(@ticket.session) }
 
 fn Ride.is_closed_with(self, reason: [u8]) -> Bool {
   @is_closed() and @phone.close_reason() == reason
@@ -45,7 +48,7 @@ test "a reason may have 600 bytes but no more, and needs no room in the queue" {
 
 test "a close with no reason gives an empty one" {
   var ride = validated_ride()
-  if each(false, true) { ride.close_with("") } else { ride.server.close(ride.ticket.session) }
+  if each(false, true) { ride.close_with("") } else { ride.close() }
   ride.run(45ms)
   expect ride.is_closed_with("")
 }
@@ -61,7 +64,7 @@ test "a second close is refused as closed, and the first reason stands" {
   var ride = validated_ride()
   ride.close_with("Signed in elsewhere")
   expect ride.close_with(counting_bytes(each(0, 9, 601))) fails SessionClosed {}
-  expect ride.server.close(ride.ticket.session) fails SessionClosed {}
+  expect ride.close() fails SessionClosed {}
   ride.run(45ms)
   expect ride.is_closed_with("Signed in elsewhere")
 }

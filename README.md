@@ -33,10 +33,10 @@ fn exchange(edit server: Server, edit phone: Client, couriers: Map<SessionId, Te
 }
 
 // Closing drops a session's messages, so first take back those that may not have been read.
-fn sign_out(edit server: Server, edit couriers: Map<SessionId, Text>, session: SessionId) {
-  for order in server.unconfirmed(session) { Console.print("Reassign: {order.utf8_lossy()}") }
-  server.close(session)
-  _ = couriers.swap_remove(session)
+fn sign_out(edit server: Server, edit couriers: Map<SessionId, Text>, id: SessionId, why: Str) {
+  for order in server.unconfirmed(id) { Console.print("Reassign: {order.utf8_lossy()}") }
+  server.close_with_reason(id, why)
+  _ = couriers.swap_remove(id)
 }
 
 fn main() {
@@ -65,17 +65,20 @@ fn main() {
   phone.finish()
   exchange(edit server, edit phone, couriers)
   if server.status(ravi.session)?.stage == :finished {
-    sign_out(edit server, edit couriers, ravi.session)
+    sign_out(edit server, edit couriers, ravi.session, "Your shift has ended")
   }
 
   exchange(edit server, edit phone, couriers)
-  if phone.status().stage == :closed {
-    Console.print("Closed, with {phone.unconfirmed().size} to send another way")
+  if phone.close_reason() is some(reason) {
+    Console.print("Closed: {reason.utf8_lossy()}")  // This prints "Closed: Your shift has ended".
+    Console.print("{phone.unconfirmed().size} to send another way")
   }
 
   // Asha's phone never turned up, so her session is closed without being finished.
   server.send(asha.session, "order 8 is ready")
-  sign_out(edit server, edit couriers, asha.session)  // This prints "Reassign: order 8 is ready".
+
+  // This prints "Reassign: order 8 is ready".
+  sign_out(edit server, edit couriers, asha.session, "Your sign-in has expired")
 }
 ```
 
@@ -94,6 +97,8 @@ demo/main.stet has the same loop on real UDP sockets, with timers. Start from th
 | `finish(id)` | `finish()` | Stops both ends from sending more, and delivers what they've sent. |
 | `unconfirmed(id)` | `unconfirmed()` | Returns the messages that aren't known to have been read, whole and in order. |
 | `close(id)` | | Ends a session at once, drops its messages, and tells the phone. |
+| `close_with_reason(id, reason)` | | Does the same, and tells the phone why, in any bytes up to `max_reason_size`, which is 600. With more it fails with `ReasonTooLarge`, and the session stays open. Either close fails with `SessionClosed` if the session is already closed, whatever the size, and the first reason stands. |
+| | `close_reason()` | Returns the whole reason, as often as you like, or none if the phone isn't closed. After a plain `close` it's empty. |
 | `silent_since(time)` | | Lists open sessions that you may want to close. One that has never been heard from is silent from when it was opened. |
 
 **A key is good for one Client.** If the app restarts, open a new session. A session belongs to the first Client whose datagram the server accepts. Any other with that key is rejected without a reply, so it's never validated, reads nothing, and never reports a message as read. Clients are told apart by the nonce, which is eight fresh random bytes from your app. Never save or reuse one: **Clients made with the same key and the same nonce can't be told apart,** and their messages can be lost or garbled with no error.
@@ -102,7 +107,7 @@ A `SessionId` says whose session it is. You get one from a ticket, an accepted d
 
 **When two networks give the phone one address,** as they all do if you pass 0.0.0.0 and one port, it may not call a straggler a straggler. One may even be taken for the answer that validates its new path. It still never times one. The server goes by the phone's public address, so it keeps its estimate through a move that doesn't change that.
 
-Packets are authenticated with a 64-bit SipHash tag, and their headers are masked. **Messages aren't encrypted,** and no cryptographer has reviewed the design. Someone who can see a phone's packets and outrun some of them can hold up a move. If they also pass a challenge on to the phone, they're sent its messages until it validates its own address again.
+Packets are authenticated with a 64-bit SipHash tag, and their headers are masked. **Messages and reasons aren't encrypted,** and no cryptographer has reviewed the design. Someone who can see a phone's packets and outrun some of them can hold up a move. If they also pass a challenge on to the phone, they're sent its messages until it validates its own address again.
 
 ## Ending a session
 A status has a `stage`, which never goes back.
@@ -116,12 +121,14 @@ A status has a `stage`, which never goes back.
 
 The server's app can close a session at any stage. The next poll writes one notice to the validated address, unless that has been silent for 60 s. After that, each datagram from the session's Client that's the newest so far earns another, wherever it comes from. So poll after a refused datagram too.
 
+**A notice has the whole reason,** so a phone is never closed without it. A reason isn't a message: it's never read or unconfirmed, and needs no room in the queue. If the phone misses the first notice, and the reason is over 168 bytes, a ping doesn't pay for another. The server then asks for a larger ping, which takes one more round trip. Unlike a message, a reason goes to addresses that aren't validated, so someone who outruns the phone with copies of its datagrams can be sent it.
+
 **An unconfirmed message may have been read,** with its receipt lost, so whoever gets it next has to cope with a repeat. Only on a closed phone are they exactly those that were never read. The server's app has to ask before it closes.
 
 **A phone that can't be told never gives up by itself.** It stays as it was, and keeps trying, so its app should decide how long to wait, by `status().last_heard`. That happens while it's out of reach, after a server restarts, and once its session is forgotten. The server forgets a closed session only when an open finds no other place, the longest closed first. So leave some capacity spare, and on a full server poll between a close and the next open, or not even the first notice is written.
 
 ## Size and speed
-A session's record takes about 9 KB, so a server for 50,000 takes about 440 MB when it's made. Holding that many, on one core of a shared machine, it takes about 1.5 µs to read and acknowledge a message, and 4 µs to validate a move.
+A session's record takes about 9.4 KB, so a server for 50,000 takes about 470 MB when it's made. Holding that many, on one core of a shared machine, it takes about 1.5 µs to read and acknowledge a message, and 4 µs to validate a move.
 
     stet build demo/main.stet -o tmp/demo && tmp/demo      # a courier changes socket three times
     stet build fleet/main.stet -o tmp/fleet && tmp/fleet   # 50,000 simulated couriers, in about a minute
@@ -131,9 +138,9 @@ A session's record takes about 9 KB, so a server for 50,000 takes about 440 MB w
 The laws in proved.stet and laws/ drive a real `Server`, with any number of sessions, through any list of calls, with any bytes in its datagrams.
 
 **Addresses**
-- An address is never sent more than three times the bytes that came from it, apart from while some open session has it as its validated one, and one 72-byte notice when such a session is closed. Each session also keeps to that by itself.
+- An address is never sent more than three times the bytes that came from it, apart from while some open session has it as its validated one, and one notice, of 72 bytes and the reason, when such a session is closed. Each session also keeps to that by itself.
 - An address that nothing has come from for 60 s is sent nothing at all, even if it was validated.
-- An address becomes a session's validated one only by echoing the token that the session holds for it. Until then that session sends it only 72-byte challenges and notices, with no part of a message.
+- An address becomes a session's validated one only by echoing the token that the session holds for it. Until then that session sends it no part of a message: only 72-byte challenges and requests for padding, and notices that are 72 bytes and the reason.
 - A token goes only to the address that it challenges. Each new candidate's token comes from a packet number that the session hasn't used for one before.
 - Once a packet has been accepted, neither a repeat of it nor one with a lower number can move the session or start a challenge. The phone numbers its packets in the order that it sends them. But if nothing later has arrived, a delayed echo still completes its move, even to an address that the phone has just left.
 - The phone sends no part of a message on a path until the server has answered there.
@@ -147,13 +154,15 @@ These go by the source that a datagram claims, and an address isn't challenged a
 
 **Endings**
 
-The first three hold on the same terms as the rule about messages above.
+The first four hold on the same terms as the rule about messages above.
 - Each message that a send accepted has been read, or is among its sender's unconfirmed messages, which are the last ones that it sent, whole and in order. The server gives them until the session is closed.
 - An end says finished only when every message in both directions has been read.
 - A phone says closed only when the server has closed its session. Its unconfirmed messages are then exactly those that the server's app never read.
+- A phone has a reason exactly when it's closed, and it's the one that its own session was closed with, which is empty after a plain `close`.
+- A close is refused as closed exactly when the session isn't open, and otherwise as too large exactly when its reason is over 600 bytes. One that's refused changes nothing, so the first reason stands.
 - A stage never goes back. A send is refused as finishing exactly when its end is finishing or finished, and finishing again changes nothing.
 - An authentic notice for this Client closes it, by any path. Nothing about it changes after that: it refuses sends as closed, reads and writes nothing, and has no deadline.
-- A closed session writes only notices, which have no part of a message and no token. They keep to the limits on addresses above, and a repeated or overtaken datagram earns none.
+- A closed session writes only notices and requests for padding, which have no part of a message and no token. They keep to the limits on addresses above, and a repeated or overtaken datagram earns none.
 
 **Timing**
 - After every move, the phone's new path has no estimate, and its previous path keeps its own. An estimate changes only by a packet that arrives at that path's address, and says that it answers one sent during that same visit.
@@ -165,7 +174,7 @@ The first three hold on the same terms as the rule about messages above.
 - The server's `deadline` is no later than any session's, and a session has nothing to send before its own. When `poll` returns none, no session has anything due, and the next deadline is in the future.
 - Each ticket's id differs from every earlier ticket's from that server. It names the session that has the ticket's key, and never comes to name another, even once that one is closed.
 - Each id has its server's name, which is a 64-bit hash of the secret. Given an id with another name, a server has no status, refuses to send, read, finish, close or give unconfirmed messages, and changes nothing.
-- `open` fails only when the server is full, only `close` ends a session, and `silent_since` lists exactly the open sessions that were last heard from before that time, or were opened before it and never heard from.
+- `open` fails only when the server is full, only a close ends a session, and `silent_since` lists exactly the open sessions that were last heard from before that time, or were opened before it and never heard from.
 - Only `open` forgets a closed session, and only when no place is unused. It takes places in the order that they were given up.
 
 **Bad input**
@@ -175,11 +184,11 @@ The first three hold on the same terms as the rule about messages above.
 
 ## What's only tested
 - That messages do get through in the end: that timeouts fire and back off, that a move completes, that receipts make room, and that `send` accepts a message when there's room.
-- That a finish reaches the other end and completes, that notices are written when they're owed, and that a closed phone shows no active path or candidate.
+- That a finish reaches the other end and completes, that notices are written when they're owed, that a padded ping earns one, that a phone is told within 30 s of coming back in reach, and that a closed phone shows no active path or candidate.
 - That the phone's label is always one that the server is listening for, and that labels rotate.
 - That forged and damaged datagrams are rejected, that each session gets its own key, that servers with different secrets get different names, that an id has no part of a key in it, and that a phone can't work out a token from a key. The hashes are compared with values from a separate SipHash.
 - That timing estimates have the right values, that a reply from an earlier visit to an address, or by another network with the same address, isn't timed, the time of the keepalive, that an address isn't given up before its 60 s, and that replays don't keep one in use.
 - That an app can compare ids and use them as keys, but can't make one up or alter it. test/as_a_user.sh adds the package to an empty project, and checks that and the example above from there.
-- The whole of it together. fleet/ runs couriers through moves, dead zones, spoofing and long delays, half of them with one address on both networks, finishes and closes each session, and checks the traffic from outside. test/fifty_thousand.stet does that with 50,000.
+- The whole of it together. fleet/ runs couriers through moves, dead zones, spoofing and long delays, half of them with one address on both networks, finishes each session and closes it with a reason, and checks the traffic from outside. test/fifty_thousand.stet does that with 50,000.
 
 That tokens, tags, labels and servers' names can't be guessed, don't collide and don't reveal their keys is assumed of SipHash.

@@ -62,6 +62,8 @@ pub fn delivers_in_order(
     invariant is_forged or are_in_step(near, far)
     invariant owner == own or far.packets.is_empty()
     invariant is_forged or owner == own or phone.status().active is none
+
+    // Every notice so far has the close's reason, so it doesn't matter which one the phone gets.
     invariant has_true_notices(far, reason)
     invariant if phone.status().stage == :closed and not is_forged {
       phone.close_reason() == reason and near.mail.confirmed.read == far.mail.inbox.receipt().read
@@ -99,6 +101,8 @@ pub fn delivers_in_order(
         // Only a packet with this Client's nonce can be a forgery of one of its own.
         prove if turn.received is some(packet) { packet.header.nonce == own }
         spec is_forged = is_forged or not near.has_written(turn.received)
+
+        // The rest is the same argument as for the phone, with the ends swapped.
         proof order_is_ignored(near, far)
         proof if not is_forged { step_keeps_step(far, near, turn, mail) }
         proof step_keeps_notices(far, reason_before, turn, mail, reason)

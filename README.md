@@ -135,26 +135,26 @@ A session's record takes about 9.4 KB, so a server for 50,000 takes about 470 MB
     stet build bench/main.stet -o tmp/bench && tmp/bench   # the times above
 
 ## What's proved
-The laws in proved.stet and laws/ drive a real `Server`, with any number of sessions, through any list of calls, with any bytes in its datagrams.
+The laws in proved.stet and laws/ drive a real `Server`, with any number of sessions, through any list of calls, with any bytes in its datagrams. They mostly rule out wrong answers. That messages and notices get through, and on time, is only tested.
 
 **Addresses**
-- An address is never sent more than three times the bytes that came from it, apart from while some open session has it as its validated one, and one notice, of 72 bytes and the reason, when such a session is closed. Each session also keeps to that by itself.
+- An address is never sent more than three times the bytes that came from it, by the whole server or by any one session. Two things don't count: what it's sent while it's an open session's validated address, and one notice when that session is closed. A notice is 72 bytes and the reason.
 - An address that nothing has come from for 60 s is sent nothing at all, even if it was validated.
-- An address becomes a session's validated one only by echoing the token that the session holds for it. Until then that session sends it no part of a message: only 72-byte challenges and requests for padding, and notices that are 72 bytes and the reason.
-- A token goes only to the address that it challenges. Each new candidate's token comes from a packet number that the session hasn't used for one before.
+- An address becomes a session's validated one only by echoing the token that the session holds for it. Until then that session sends it no part of a message: only notices, and 72-byte challenges and requests for padding.
+- A token goes only to the address that it challenges. Each time that a session starts to challenge an address, it makes the token from a packet number that it hasn't used for one before.
 - Once a packet has been accepted, neither a repeat of it nor one with a lower number can move the session or start a challenge. The phone numbers its packets in the order that it sends them. But if nothing later has arrived, a delayed echo still completes its move, even to an address that the phone has just left.
-- The phone sends no part of a message on a path until the server has answered there.
+- The phone counts a path as validated only once the server has answered a packet that was sent on it. That it sends no part of a message there until then is only tested.
 
 These go by the source that a datagram claims, and an address isn't challenged again while it stays the validated one. So a phone that forges an address that it once validated can keep it in use, with no limit on what it's sent.
 
 **Messages**
-- In each direction between a `Client` and its `Server`, the messages that have been read are the first ones that were sent: whole, once and in order. Neither end's status says that all is read unless it is. That holds through any moves, loss, repeats, delays and noise, and whatever other Clients with the same key do. It stops holding if a datagram with this Client's nonce passes the check of the session's key although the other end never wrote it, as when a key and a nonce are both reused.
+
+These rules, and those under Endings, hold through any moves, loss, repeats, delays and noise, and whatever other Clients with the same key do. They can fail only if an end accepts a datagram that the other never wrote. That takes a stolen key, a guessed tag, or two Clients with the same key and nonce.
+- In each direction between a `Client` and its `Server`, the messages that have been read are the first ones that were sent: whole, once and in order. Neither end's status says that all is read unless it is.
 - A session accepts only datagrams with the nonce of the first one that it accepted, and a Client accepts only those with its own. So if the session belongs to another Client, this one is never validated, reads nothing, and never reports a message as read.
-- No message is lost while its session is open. If one resend of what's unacknowledged gets through, every remaining message can be read. Validating a path queues that resend, at either end. That timeouts keep resending until it gets through is only tested.
+- No message is lost while its session is open. The sender keeps enough that, if one resend gets through, every remaining message can be read. Validating a path queues that resend, at either end. That `poll` writes it, and again at each timeout, is only tested.
 
 **Endings**
-
-The first four hold on the same terms as the rule about messages above.
 - Each message that a send accepted has been read, or is among its sender's unconfirmed messages, which are the last ones that it sent, whole and in order. The server gives them until the session is closed.
 - An end says finished only when every message in both directions has been read.
 - A phone says closed only when the server has closed its session. Its unconfirmed messages are then exactly those that the server's app never read.
@@ -167,23 +167,26 @@ The first four hold on the same terms as the rule about messages above.
 **Timing**
 - After every move, the phone's new path has no estimate, and its previous path keeps its own. An estimate changes only by a packet that arrives at that path's address, and says that it answers one sent during that same visit.
 - At the server, the estimate of an active, candidate or previous path is one that the same address had before, or is updated by a packet that arrives on that path and says that it answers one sent there.
-- Only the newest packet so far is timed. A timeout is at most 8 s.
+- Only the newest packet so far is timed.
+- The timeout that's worked out for a path is at most 8 s. That a resend waits no longer than that is only tested.
 
 **Finding and waking sessions**
-- An authentic datagram isn't rejected if it has one of the eight labels that its session is listening for, and the session doesn't belong to another Client. One that's accepted changes only the open session whose id is returned, and passes the check of that session's key. One that's refused as closed changes only a closed session, whose check it passes.
+- The server always finds a datagram's session, if the datagram has one of the eight labels that the session is listening for, and passes the session's checks. That everything its own Client writes passes them is only tested.
+- A datagram that's accepted changes only the open session whose id is returned, and one that's refused as closed changes only one closed session. Either way, its tag is the right one for that session's key.
 - The server's `deadline` is no later than any session's, and a session has nothing to send before its own. When `poll` returns none, no session has anything due, and the next deadline is in the future.
 - Each ticket's id differs from every earlier ticket's from that server. It names the session that has the ticket's key, and never comes to name another, even once that one is closed.
-- Each id has its server's name, which is a 64-bit hash of the secret. Given an id with another name, a server has no status, refuses to send, read, finish, close or give unconfirmed messages, and changes nothing.
-- `open` fails only when the server is full, only a close ends a session, and `silent_since` lists exactly the open sessions that were last heard from before that time, or were opened before it and never heard from.
+- Each id has its server's name, which is a 64-bit hash of the secret. A server gives no status for an id with another name, refuses every other call with it, and changes nothing.
+- `open` fails only when the server is full, and only a close ends a session.
+- `silent_since` lists exactly the open sessions whose `last_heard` is before that time, or that have none and were opened before it. That `last_heard` keeps up with the phone's packets is only tested.
 - Only `open` forgets a closed session, and only when no place is unused. It takes places in the order that they were given up.
 
 **Bad input**
 - `receive` never panics, at either end, and a datagram that's rejected changes nothing.
-- Every index and sum in the package is in range. The only panic that can be reached is a counter running out, which is checked at run time. That takes 2^48 packets or cells in one session, or 2^64 sessions.
+- Every index and sum in the package is in range. Unless memory runs out, the only panic that can be reached is a counter running out, which is checked at run time. That takes 2^48 packets or cells in one session, or 2^64 sessions.
 - Opening, finishing, closing, moving, sending, reading, receiving and polling always end, and never allocate.
 
 ## What's only tested
-- That messages do get through in the end: that timeouts fire and back off, that a move completes, that receipts make room, and that `send` accepts a message when there's room.
+- That messages do get through in the end: that the phone's `deadline` comes soon enough, that timeouts fire and back off, that a move completes, that receipts make room, and that `send` accepts a message when there's room.
 - That a finish reaches the other end and completes, that notices are written when they're owed, that a padded ping earns one, that a phone is told within 30 s of coming back in reach, and that a closed phone shows no active path or candidate.
 - That the phone's label is always one that the server is listening for, and that labels rotate.
 - That forged and damaged datagrams are rejected, that each session gets its own key, that servers with different secrets get different names, that an id has no part of a key in it, and that a phone can't work out a token from a key. The hashes are compared with values from a separate SipHash.

@@ -33,3 +33,29 @@ Five slips were made together in a scratch copy, and `stet prove` still proved a
 3. Packets on the validated path don't update `last_heard`, so `silent_since` lists couriers who are talking.
 4. Every resend waits an hour longer than its timeout.
 5. The phone leaves the messages out of all its datagrams.
+
+## 2027-01-07, a second review, at ada2454
+One more bug, which is also a delay. No message was lost, repeated or altered, and nothing panicked. The code hasn't changed since the review above, so its bug and its gaps are still open.
+
+### What was tried
+This looked where that review didn't, through the public API, with each end polled at its deadline.
+- A move while the old network still delivers, as when a courier leaves the store but is in range of its wireless. There were 18,000 rides, with jitter and messages at random times, half of them with one local address on both networks.
+- Slow links, from 4.8 to 200 kbit/s, with a queue of 3 KB or 1 MB. Messages kept flowing on all of them, though a 4,094-byte order after a quiet spell cost two to three times its size in resends.
+- Round trips from 0 to 140 s. A move, the largest message each way, a finish and a close with 600 bytes completed at each.
+- A phone with its own clock, whose app is frozen for 5 s to 8 hours, with that clock running or stopped.
+- 200,000 moves in one session, over a simulated week, so that visit numbers and time stamps wrap. After each move, both ends' estimates were exactly that network's.
+- A NAT that changes the port for every datagram.
+- The demo's loops on real sockets, while a stranger sent 60,000 datagrams of 0 to 65,507 bytes. The courier got every order, and the stranger got no reply.
+- `stet release` of README.md's example, in a new project that added the package. It passed, and the program printed what the example says.
+
+### Bugs
+**1. With one local address, a move stalls for up to a minute while the old network still delivers and is faster.** Nothing has to be lost, and there's no attacker.
+- Input: the phone gives the same local address on both networks, as it does with 0.0.0.0 and one port. The round trip is 10 ms on the store's wireless and 90 ms on cellular. Both ends are validated on wireless. The phone calls `move_to`, and from that moment sends a 40-byte position over cellular every 500 ms. What the server sends to either address reaches the phone. Wireless goes out of range 16 s after the move, and the server's app then sends an order.
+- Right answer: the server validates cellular 135 ms after the move, and the order is read 45 ms after it's sent. That's what happens when the two local addresses differ. SPEC.md says that the session moves to an address that echoes its challenge, and every challenge reached the phone. README.md allows one address, and warns only that a straggler may be misnamed or taken for the phone's answer, and not that the move may stall.
+- What it did: the phone showed an active path, but the server stayed on wireless until 23.6 s after the move, and **the order was read 7.68 s after it was sent.** The phone's `receive` said `:late` of the challenges that arrived while wireless was in range. If wireless stays in range, the move takes **63.6 s**. With a position every 100 ms, the phone's queue also filled, and 12 sends were refused.
+- It doesn't need evenly spaced messages. With a cellular round trip of 300 to 450 ms, and wireless lasting 2 to 20 s after the move, this many of 1,000 moves took over 3 s: 924 at an average of ten messages a second, 98 at two, and 12 at one. With two local addresses, none took over 0.7 s. Even with no messages, the move above takes 635 ms in place of 135.
+
+### Gaps for the owner to decide
+Each was seen, and neither is counted as a bug, since nothing in README.md or NOTES.md rules it out.
+1. **Should a phone slow down when its address never validates?** Behind a NAT that changes the port for every datagram, even between just two ports, the server never validates one. The phone then answers challenges without end. With a round trip of 90 ms and nothing to say, it sent 7,300 datagrams a minute, where a settled phone sends 4. That's 35 MB an hour of a courier's data, before the server's replies, although NOTES.md says that timeouts back off to 8 s.
+2. **Should time that the app spends frozen count as the network's delay?** A reply waited in the phone's socket while its app was frozen for ten minutes, and was then given to `receive` with the current time, as the demo would. The estimate for a 90 ms path became 65.7 s, and took about 13 minutes to fall below 180 ms. A message that was lost a minute after waking was read 8.05 s after it was sent, in place of 0.16 s. Even a freeze of 5 s made that 3.4 s. README.md doesn't say whether `now` should be when a datagram arrived or when it's read.

@@ -3,12 +3,10 @@ import addr { Endpoint }
 
 import roam { Path }
 
-import ../transport/helpers { cellular, store }
+import ../transport/helpers { cellular, depot, store, unspecified }
 import ./rig { Datagram, Rig }
 
 const wireless = Endpoint { address: :v4(0xc0a8_0105), port: 4000 }
-const unspecified = Endpoint { address: :v4(0), port: 4000 }
-const depot = Endpoint { address: :v4(0xcb00_7102), port: 40_003 }
 
 fn round_trip_of(path: Path?) -> Duration? { path?.timing?.round_trip }
 

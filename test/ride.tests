@@ -1,5 +1,6 @@
-// A server and one of its phones, on a network that takes 45 ms each way. Each end is polled only
-// when its deadline says so, and each app reads its messages at once unless it's busy.
+// A server and one of its phones, on networks that take 45 ms each way unless a test says
+// otherwise. Each end is polled only when its deadline says so, and each app reads its messages at
+// once unless it's busy.
 import addr { Endpoint }
 
 import roam {
@@ -12,6 +13,9 @@ import ./rig { Datagram }
 // How many copies of a datagram arrive. Datagrams are numbered as either end writes them.
 pub data Fault { number: Int, copies: Int }
 
+// A network that the phone has joined, and its address there as each end sees it.
+pub data Link { local: Endpoint, public: Endpoint, round_trip: Duration = 90ms }
+
 type Flight { arrival: Duration, is_to_server: Bool, datagram: Datagram }
 
 pub data App { is_busy: Bool = false, read: List<Text> = [], written: List<Datagram> = [] }
@@ -20,33 +24,49 @@ pub unique data Ride {
   server: Server,
   ticket: Ticket,
   phone: Client,
-  address: Endpoint = store,
+  link: Link,
+  lingering: List<Link> = [],  // The phone has left these, but they still deliver to it.
   has_coverage: Bool = true,
   fault: Fault? = none,
   elapsed: Duration = 0s,
   dispatcher: App = App {},
   courier: App = App {},
   refused_as_closed: Int = 0,
-  flights: Deque<Flight> = Deque(),
+  validated_at: Duration? = none,  // When the server last validated an address.
+  flights: List<Flight> = [],
 }
 
 // The phone has written nothing yet.
-pub fn Ride.new() -> Ride {
+pub fn Ride.new(link: Link = Link { local: store, public: store }) -> Ride {
   var server = Server(2, [7; 16])
   ticket = server.open(at(0s))
-  Ride { server, ticket, phone: Client(ticket.key, [1; 8], store) }
+  Ride { server, ticket, phone: Client(ticket.key, [1; 8], link.local), link }
 }
 
-pub fn validated_ride() -> Ride {
-  var ride = Ride()
+pub fn validated_ride(link: Link = Link { local: store, public: store }) -> Ride {
+  var ride = Ride(link)
   ride.run(1s)
   expect ride.status().active is not none and ride.phone.status().active is not none
   ride
 }
 
 pub fn Ride.move_to(edit self, address: Endpoint) {
-  @address = address
+  @link = Link { local: address, public: address }
   @phone.move_to(address)
+}
+
+// Unlike move_to, it leaves the old network in range.
+pub fn Ride.join(edit self, link: Link) {
+  @lingering.push(replace(edit @link, link))
+  @phone.move_to(link.local)
+}
+
+fn Ride.link_to(self, address: Endpoint) -> Link? {
+  if @link.public == address {
+    @link
+  } else {
+    @lingering.last_where(link => link.public == address)
+  }
 }
 
 pub fn Ride.status(self) -> Status {
@@ -91,7 +111,7 @@ pub fn Ride.run(edit self, time: Duration) {
     next = times.filter_map(it => it).min() else break
     if next > at(end) { break }
     @elapsed = next - at(0s)
-    if @flights.first()?.arrival == @elapsed { @land(@flights.pop_front() else never) }
+    if @flights.first()?.arrival == @elapsed { @land(@flights.remove(0)) }
   }
 
   @elapsed = end
@@ -101,7 +121,7 @@ fn Ride.write_what_is_due(edit self) {
   var out = [u8(0); max_datagram_size]
   now = at(@elapsed)
   while @phone.deadline() is some(time) and time <= now and @phone.poll(now, edit out) is some(up) {
-    @launch(Datagram { address: up.address, bytes: copy out[..up.size] }, is_to_server: true)
+    @launch(Datagram { address: @link.public, bytes: copy out[..up.size] }, is_to_server: true)
   }
 
   while @server.deadline() is some(time)
@@ -116,18 +136,23 @@ fn Ride.launch(edit self, datagram: Datagram, is_to_server: Bool) {
   edit app = if is_to_server { @courier } else { @dispatcher }
   app.written.push(datagram)
   if not @has_coverage { return }
+  arrival = @elapsed + (@link_to(datagram.address) else @link).round_trip / 2
   for _ in 0..copies {
-    @flights.push_back(Flight { arrival: @elapsed + 45ms, is_to_server, datagram })
+    place = @flights.partition_point(flight => flight.arrival <= arrival)
+    @flights.insert(place, Flight { arrival, is_to_server, datagram })
   }
 }
 
 fn Ride.land(edit self, flight: Flight) {
   Datagram { address, bytes } = flight.datagram
   if flight.is_to_server {
-    _ = @server.receive(address, bytes, at(@elapsed)) catch e {
+    arrival = @server.receive(address, bytes, at(@elapsed)) catch e {
       @refused_as_closed += Int(e is SessionClosed(_))
+      return
     }
-  } else if address == @address {
-    _ = @phone.receive(address, bytes, at(@elapsed)) catch _ {}
+
+    if arrival.route == :validated { @validated_at = @elapsed }
+  } else if @link_to(address) is some(link) {
+    _ = @phone.receive(link.local, bytes, at(@elapsed)) catch _ {}
   }
 }

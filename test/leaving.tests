@@ -1,0 +1,68 @@
+// What the old network still delivers never holds up a move.
+import ../transport/helpers { at, cellular, depot, store, unspecified }
+import ./ride { Link, Ride, validated_ride }
+
+fn position(number: Int) -> Text { "position {number}".pad_end(40, '.') }
+
+// Sends a position at once and then at each interval, and returns them all.
+fn Ride.report_for(edit self, time: Duration, interval: Duration) -> List<Text> {
+  positions = List.filled_by(time / interval, number => position(number))
+  for text in positions {
+    @phone.send(text)
+    @run(interval)
+  }
+
+  positions
+}
+
+// The phone has just left the store's wireless, which is still in range, and kept its local
+// address.
+fn leaving_the_store(round_trip: Duration) -> Ride {
+  var ride = validated_ride(Link { local: unspecified, public: store, round_trip: 10ms })
+  ride.join(Link { local: unspecified, public: cellular, round_trip })
+  ride
+}
+
+test "a phone with one local address moves in a round trip and a half" {
+  var ride = leaving_the_store(90ms), positions = List<Text>()
+  moved = ride.elapsed
+  if each(none, 500ms, 100ms) is some(interval) {
+    positions = ride.report_for(16s, interval)
+  } else {
+    ride.run(16s)
+  }
+
+  expect ride.validated_at == moved + 135ms and ride.status().active?.address == cellular
+
+  ride.lingering.clear()
+  ride.server.send(ride.ticket.session, "order 7")
+  ride.run(45ms)
+  expect ride.courier.read == ["order 7"] and ride.dispatcher.read == positions
+}
+
+test "after two moves with one local address, no replay drags the session back" {
+  var ride = leaving_the_store(450ms)
+  moved = ride.elapsed
+  positions = ride.report_for(2s, 100ms)
+  expect ride.validated_at == moved + 675ms
+
+  ride.join(Link { local: unspecified, public: depot })
+  ride.run(135ms)
+  expect ride.validated_at == ride.elapsed
+  validated = ride.elapsed
+  (up, down) = (ride.courier.written, ride.dispatcher.written)
+  ride.run(each(0s, 1s))
+  for each in up {
+    _ = ride.server.receive(each.address, each.bytes, at(ride.elapsed))
+  }
+
+  for each in down {
+    _ = ride.phone.receive(unspecified, each.bytes, at(ride.elapsed))
+  }
+
+  expect ride.status().active?.address == depot and ride.status().candidate is none
+
+  ride.run(1m)
+  expect ride.status().active?.address == depot and ride.validated_at == validated
+  expect ride.dispatcher.read == positions
+}

@@ -66,3 +66,51 @@ test "after two moves with one local address, no replay drags the session back" 
   expect ride.status().active?.address == depot and ride.validated_at == validated
   expect ride.dispatcher.read == positions
 }
+
+type Change = new_local_address | same_local_address | unseen_by_phone
+
+// The new network loses everything that's sent on it during a blackout.
+type Errand = report | order | wait(ms: u8) | blackout(ms: u8)
+type Errands = List<Errand> where it.size <= 12
+
+data Move { old_delay_ms: u8, new_delay_ms: u8, before: Errands, after: Errands }
+
+fn Ride.run_errand(edit self, errand: Errand) {
+  match errand {
+    :report => @phone.send("position")
+    :order => @server.send(@ticket.session, "order")
+    :wait(ms) => @run(Int(ms) * 1ms)
+    :blackout(ms) => {
+      @link.is_down = @link.public == cellular
+      @run(Int(ms) * 1ms)
+      @link.is_down = false
+    }
+  }
+}
+
+// Returns how long the server takes to validate the new address.
+fn Move.time(self, change: Change, is_old_in_range: Bool) -> Duration {
+  var ride =
+    validated_ride(Link { local: store, public: store, round_trip: Int(@old_delay_ms) * 2ms })
+  for errand in @before { ride.run_errand(errand) }
+  moved = ride.elapsed
+  local = if change == :new_local_address { cellular } else { store }
+  link = Link { local, public: cellular, round_trip: Int(@new_delay_ms) * 2ms }
+  if change == :unseen_by_phone {
+    ride.lingering.push(replace(edit ride.link, link))
+    ride.run_errand(:report)
+  } else {
+    ride.join(link)
+  }
+
+  if not is_old_in_range { ride.lingering.clear() }
+  for errand in @after { ride.run_errand(errand) }
+  ride.run(2m)
+  expect ride.status().active?.address == cellular
+  (ride.validated_at else never) - moved
+}
+
+test "a move is no slower for anything that the old network delivers" (move: Move) {
+  change = each(Change.all)
+  expect move.time(change, is_old_in_range: true) <= move.time(change, is_old_in_range: false)
+}

@@ -14,7 +14,12 @@ import ./rig { Datagram }
 pub data Fault { number: Int, copies: Int }
 
 // A network that the phone has joined, and its address there as each end sees it.
-pub data Link { local: Endpoint, public: Endpoint, round_trip: Duration = 90ms }
+pub data Link {
+  local: Endpoint,
+  public: Endpoint,
+  round_trip: Duration = 90ms,
+  is_down: Bool = false,
+}
 
 type Flight { arrival: Duration, is_to_server: Bool, datagram: Datagram }
 
@@ -135,8 +140,9 @@ fn Ride.launch(edit self, datagram: Datagram, is_to_server: Bool) {
   copies = if @fault is some(fault) and fault.number == @datagrams() { fault.copies } else { 1 }
   edit app = if is_to_server { @courier } else { @dispatcher }
   app.written.push(datagram)
-  if not @has_coverage { return }
-  arrival = @elapsed + (@link_to(datagram.address) else @link).round_trip / 2
+  link = @link_to(datagram.address) else @link
+  if not @has_coverage or link.is_down { return }
+  arrival = @elapsed + link.round_trip / 2
   for _ in 0..copies {
     place = @flights.partition_point(flight => flight.arrival <= arrival)
     @flights.insert(place, Flight { arrival, is_to_server, datagram })

@@ -6,7 +6,7 @@ None.
 ## Rules that must always hold
 1. Nobody can use the server to flood a stranger. An address that isn't validated is never sent more than three times the bytes that came from it, and one that has been silent for 60 s is sent nothing.
 2. A courier's messages never go to an address that hasn't echoed its token.
-3. A delayed or replayed packet never drags a session back to an old path.
+3. What the old network still delivers never holds up a move, and a delayed or replayed packet never drags a session back to an old path.
 4. Every message arrives whole, once and in order, and none is reported as read unless it was, however often the phone moves, and even when a key is used twice.
 5. One network's delays never count toward another's timing estimate, even when both give the phone the same address. The one exception is that the server keeps its estimate through a move that keeps the public address.
 6. A forged or damaged packet changes nothing.
@@ -32,7 +32,7 @@ None.
 - Visits are numbered in 16 bits. A reply that's held up for 65,536 moves, with nothing else heard, would be taken for the current visit's.
 - A straggler's messages are accepted, but it isn't timed. One that's more than three labels old is rejected, and its messages are sent again.
 - The label changes at each `move_to`, and after 64 packets if the server has acknowledged it. After four changes of either kind that the server hasn't acknowledged, the phone reuses its label, so an observer could link those addresses.
-- The phone can't see a change at a NAT, so it keeps its label and its estimate through one. The server treats it as a move.
+- The phone can't see a change at a NAT, so it keeps its label and its estimate through one. The server treats it as a move. The phone echoes the newest challenge even if other packets overtook it, and goes on until the server says that it's validating no address. It resends a lost datagram as it would with no move, one timeout after the last receipt, by whichever address that came.
 - A timeout starts at 500 ms on a path that hasn't been measured, doubles each time, and is at most 8 s. It goes back to its shortest when the other end is heard on that same path, unless the messages are only waiting to be read. The phone never gives up.
 - A phone that has heard nothing for 15 s pings. The server stops sending to an address that has been silent for 60 s, even if the phone is heard from another. It keeps the messages until an address is validated again. A second copy of a packet from the same address doesn't end a silence.
 - An end that's finishing or finished refuses every send as finishing, even one that's too large or wouldn't fit. A closed phone refuses every send as closed.

@@ -105,7 +105,7 @@ demo/main.stet has the same loop on real UDP sockets, with timers. Start from th
 
 A `SessionId` says whose session it is. You get one from a ticket, an accepted datagram or `silent_since`, and can't make one up or alter it. Ids can be compared, and be keys of a Map or members of a Set. Two from one server are equal exactly when they name the same session. A session keeps its id through every move and change of label, and no later session on that server gets an equal one. Ids from servers with different secrets differ, so one table can hold them all, and a server treats another's id as it does a closed session's. An id doesn't give away the secret or any key. **Servers with the same secret may give equal ids,** and equal keys, so give each its own, and a new one after a restart.
 
-**When two networks give the phone one address,** as they all do if you pass 0.0.0.0 and one port, it may not call a straggler a straggler. One may even be taken for the answer that validates its new path. It still never times one. The server goes by the phone's public address, so it keeps its estimate through a move that doesn't change that.
+**When two networks give the phone one address,** as they all do if you pass 0.0.0.0 and one port, a move is as fast as with two. The phone may not call a straggler a straggler, if the server wrote it before hearing of the move, but it never times one or takes it for an answer. The server goes by the phone's public address, so it keeps its estimate through a move that doesn't change that.
 
 Packets are authenticated with a 64-bit SipHash tag, and their headers are masked. **Messages and reasons aren't encrypted,** and no cryptographer has reviewed the design. Someone who can see a phone's packets and outrun some of them can hold up a move. If they also pass a challenge on to the phone, they're sent its messages until it validates its own address again.
 
@@ -187,6 +187,7 @@ These rules, and those under Endings, hold through any moves, loss, repeats, del
 
 ## What's only tested
 - That messages do get through in the end: that the phone's `deadline` comes soon enough, that timeouts fire and back off, that a move completes, that receipts make room, and that `send` accepts a message when there's room.
+- That a move is no slower for anything that the old network delivers, with one local address or two.
 - That a finish reaches the other end and completes, that notices are written when they're owed, that a padded ping earns one, that a phone is told within 30 s of coming back in reach, and that a closed phone shows no active path or candidate.
 - That the phone's label is always one that the server is listening for, and that labels rotate.
 - That forged and damaged datagrams are rejected, that each session gets its own key, that servers with different secrets get different names, that an id has no part of a key in it, and that a phone can't work out a token from a key. The hashes are compared with values from a separate SipHash.

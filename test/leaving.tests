@@ -68,22 +68,26 @@ test "after two moves with one local address, no replay drags the session back" 
 }
 
 type Change = new_local_address | same_local_address | unseen_by_phone
-
-// The new network loses everything that's sent on it during a blackout.
-type Errand = report | order | wait(ms: u8) | blackout(ms: u8)
+type Errand = report | order | wait(ms: u8)
 type Errands = List<Errand> where it.size <= 12
 
-data Move { old_delay_ms: u8, new_delay_ms: u8, before: Errands, after: Errands }
+// The new network loses all that's sent on it during the blackout. There's only one, since a second
+// could hit a step that the old network had brought forward, and miss it in the run without.
+data Move {
+  old_delay_ms: u8,
+  new_delay_ms: u8,
+  before: Errands = [],
+  after: Errands = [],
+  blackout: Errands = [],
+  later: Errands = [],
+}
 
-fn Ride.run_errand(edit self, errand: Errand) {
-  match errand {
-    :report => @phone.send("position")
-    :order => @server.send(@ticket.session, "order")
-    :wait(ms) => @run(Int(ms) * 1ms)
-    :blackout(ms) => {
-      @link.is_down = @link.public == cellular
-      @run(Int(ms) * 1ms)
-      @link.is_down = false
+fn Ride.run_errands(edit self, errands: [Errand]) {
+  for errand in errands {
+    match errand {
+      :report => @phone.send("position")
+      :order => @server.send(@ticket.session, "order")
+      :wait(ms) => @run(Int(ms) * 1ms)
     }
   }
 }
@@ -92,25 +96,51 @@ fn Ride.run_errand(edit self, errand: Errand) {
 fn Move.time(self, change: Change, is_old_in_range: Bool) -> Duration {
   var ride =
     validated_ride(Link { local: store, public: store, round_trip: Int(@old_delay_ms) * 2ms })
-  for errand in @before { ride.run_errand(errand) }
+  ride.run_errands(@before)
   moved = ride.elapsed
   local = if change == :new_local_address { cellular } else { store }
   link = Link { local, public: cellular, round_trip: Int(@new_delay_ms) * 2ms }
   if change == :unseen_by_phone {
     ride.lingering.push(replace(edit ride.link, link))
-    ride.run_errand(:report)
+    ride.phone.send("position")
   } else {
     ride.join(link)
   }
 
   if not is_old_in_range { ride.lingering.clear() }
-  for errand in @after { ride.run_errand(errand) }
+  ride.run_errands(@after)
+  ride.link.is_down = true
+  ride.run_errands(@blackout)
+  ride.link.is_down = false
+  ride.run_errands(@later)
   ride.run(2m)
   expect ride.status().active?.address == cellular
   (ride.validated_at else never) - moved
 }
 
 test "a move is no slower for anything that the old network delivers" (move: Move) {
-  change = each(Change.all)
+  change = each(Change.new_local_address, :same_local_address)
   expect move.time(change, is_old_in_range: true) <= move.time(change, is_old_in_range: false)
+}
+
+test "an order by the old network doesn't shift the pings on a new one that's down" {
+  blackout: Errands = [:wait(113), :order, :wait(250), :wait(250), :wait(250), :wait(150)]
+  move = Move { old_delay_ms: 0, new_delay_ms: 0, before: [:report], blackout }
+  expect move.time(:same_local_address, is_old_in_range: true) == 1500ms
+}
+
+test "with nothing lost, any move takes a round trip and a half" (move: Move) {
+  time = Move { ..move, blackout: [] }.time(each(Change.all), is_old_in_range: true)
+  expect time == Int(move.new_delay_ms) * 3ms
+}
+
+test "after a change at a NAT, a receipt by the old address doesn't stop a lost echo's resend" {
+  move = Move {
+    old_delay_ms: each(5, 45, 60),
+    new_delay_ms: 45,
+    after: [:wait(89)],
+    blackout: [:wait(2)],
+  }
+
+  expect 135ms < move.time(:unseen_by_phone, is_old_in_range: true) < 500ms
 }

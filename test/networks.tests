@@ -39,7 +39,7 @@ test "a fast network doesn't start from a slow one's estimate, though it gives t
   expect rig.to_phone(edit phone, reply) == [:late] and phone.client.status() == validated
 }
 
-test "a straggler at the same address may pass for an answer, but isn't timed" {
+test "a straggler at the same address doesn't pass for an answer, and isn't timed" {
   var rig = Rig()
   var phone = rig.start_app(wireless)
   phone.public = depot
@@ -51,8 +51,8 @@ test "a straggler at the same address may pass for an answer, but isn't timed" {
   rig.server.send(rig.ticket.session, "order 7")
   straggler = rig.from_server().filter(each => each.address == depot)
   rig.elapsed += 304ms
-  expect rig.to_phone(edit phone, straggler) == [:validated]
-  expect (try phone.client.status().active).timing is none
+  expect rig.to_phone(edit phone, straggler) == [:straggler]
+  expect (try phone.client.status().candidate).timing is none
 
   phone.client.send("picked up 7")
   rig.elapsed += 500ms

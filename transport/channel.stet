@@ -107,8 +107,9 @@ pub fn Channel.read(edit self, edit out: [u8; max_message_size]) -> Size? {
   size
 }
 
-// Takes the cells, the total and the receipt from any authentic packet, however late it is.
-pub fn Channel.accept(edit self, packet: Packet, now: MonotonicTime) {
+// Takes the cells, the total and the receipt from any authentic packet, however late it is. A
+// receipt for more cells puts off the timeout, unless it came by a path that has been left.
+pub fn Channel.accept(edit self, packet: Packet, now: MonotonicTime, is_by_old_path: Bool = false) {
   claim @mail().has_accepted((old self).mail(), packet)
 
   if @inbox.store(packet.header.first_cell, packet.cells) { @owes_reply = true }
@@ -118,7 +119,9 @@ pub fn Channel.accept(edit self, packet: Packet, now: MonotonicTime) {
     @owes_reply = true
   }
 
-  if @outbox.acknowledge(packet.header.receipt) and @waiting_since is not none {
+  if @outbox.acknowledge(packet.header.receipt)
+      and @waiting_since is not none
+      and not is_by_old_path {
     @waiting_since = now
   }
 

@@ -11,7 +11,7 @@ import ./path { Path }
 import ./reason { Reason }
 import ./rotation { Rotation }
 import ./stream { SendError, max_message_size }
-import ./wire { Header, empty_packet_size, label_size, max_datagram_size, max_reason_size }
+import ./wire { Header, Packet, empty_packet_size, label_size, max_datagram_size, max_reason_size }
 
 // A phone that has heard nothing for this long pings. That keeps its NAT's mapping open, or else
 // tells the server about the new one.
@@ -31,8 +31,9 @@ pub unique type Client {
   path: Path,
   is_validated: Bool = false,  // The server has answered on this path.
   previous: Path? = none,
-  newest: Int = -1,    // The highest packet number that has arrived on the path in use at the time.
-  token: u64? = none,  // The latest challenge on this path. Every packet echoes it.
+  newest: Int = -1,  // The highest packet number that has arrived on the path in use at the time.
+  newest_challenge: Int = -1,  // The same, among challenges.
+  token: u64? = none,  // Every packet echoes the latest challenge, until the server needs no echo.
   rotation: Rotation = Rotation(),
   channel: Channel = Channel(),
   is_padding: Bool = false,     // A notice is waiting, so it sends only padded pings.
@@ -67,6 +68,10 @@ spec fn Client.mail(self) -> Mail { @channel.mail() }
 spec fn Client.paths(self) -> [Path?; 3] {
   status = @status()
   [status.active, status.candidate, status.previous]
+}
+
+spec fn Client.has_same_path(self, before: Client) -> Bool {
+  @path == before.path and @is_validated == before.is_validated and @newest == before.newest
 }
 
 // Starts a session with the key from Server.open, on the network where the phone has this address.
@@ -143,15 +148,23 @@ pub fn Client.receive(edit self, local: Endpoint, datagram: [u8], now: Monotonic
   // A move sends whatever is unacknowledged again, on the new path.
   claim if succeeds and result is :validated { @channel.is_resending() }
 
-  // A repeated or overtaken packet isn't timed, and can't validate a path or replace its token.
-  claim if succeeds and wire.open(@keys, :server, datagram) is some(packet) {
-    if local == @path.address and packet.header.number > old @newest and not @is_closed {
-      @newest == packet.header.number
+  // A repeated or overtaken packet isn't timed, and can't validate a path. It replaces the token
+  // only if it's the newest challenge.
+  claim if succeeds and wire.open(@keys, :server, datagram) is some(Packet { header, .. }) {
+    if (old self).is_straggler(local, header) or @is_closed {
+      @has_same_path(old self) and @token == old @token
+    } else if header.token is not none and header.number > old @newest_challenge {
+      @token == header.token
+        and @newest_challenge == header.number
+        and if header.number > old @newest {
+          @newest == header.number
+        } else {
+          @has_same_path(old self)
+        }
+    } else if header.number > old @newest {
+      @newest == header.number
     } else {
-      @path == old @path
-        and @is_validated == old @is_validated
-        and @token == old @token
-        and @newest == old @newest
+      @has_same_path(old self) and @token == old @token
     }
   }
 
@@ -163,7 +176,8 @@ pub fn Client.receive(edit self, local: Endpoint, datagram: [u8], now: Monotonic
   packet = wire.open(@keys, :server, datagram) else fail Rejected {}
   header = packet.header
   if header.nonce != @nonce or @is_closed { fail Rejected {} }
-  @channel.accept(packet, now)
+  is_answer = @path.is_answered_by(local, header)
+  @channel.accept(packet, now, is_by_old_path: not is_answer)
   if header.is_notice {
     @is_closed = true
     @reason = Reason(packet.reason)
@@ -177,28 +191,46 @@ pub fn Client.receive(edit self, local: Endpoint, datagram: [u8], now: Monotonic
   }
 
   @rotation.confirm(header.label_number)
-  if local != @path.address { return :straggler }
-  if header.number <= @newest { return :late }
+  if @is_straggler(local, header) { return :straggler }
 
-  @newest = header.number
-  @channel.hear(local, header, now)
-  @channel.end_backoff()
-  @path.measure(local, header, now)
-  is_answer = @path.is_answered_by(local, header)
-
-  // The pings carry the echo, and go on until the server sends something other than a challenge.
-  if header.token is not none {
+  // After a change at a NAT, what's sent to the old address may overtake every challenge.
+  if header.token is not none and header.number > @newest_challenge {
+    @newest_challenge = header.number
     @token = header.token
     @channel.start_pinging()
-  } else if is_answer and not @is_padding {
+  }
+
+  if header.number <= @newest { return :late }
+  @newest = header.number
+  @channel.hear(local, header, now)
+
+  // It was sent before the server knew of the move, and may have come by either network. So it's
+  // worth a ping, but changing the timer could put off a later one.
+  if not is_answer {
+    @channel.start_pinging()
+    return if @is_validated { :current } else { :unvalidated }
+  }
+
+  @channel.end_backoff()
+  @path.measure(local, header, now)
+
+  // The pings carry the echo, and go on until the server answers and has no more use for it.
+  needs_echo = header.token is not none or (header.is_moving and @token is not none)
+  if not needs_echo and not @is_padding {
+    @token = none
     @channel.stop_pinging()
   }
 
   if @is_validated { return :current }
-  if not is_answer { return :unvalidated }
   @is_validated = true
   @channel.restart()
   :validated
+}
+
+// Whether a packet is known to have come by a path that the phone has left. Two networks may give
+// it the same local address, and then only the server can say so.
+fn Client.is_straggler(self, local: Endpoint, header: Header) -> Bool {
+  local != @path.address or (header.is_moving and header.echoed_path_id != @path.id)
 }
 
 // Writes the next datagram that's due, if there is one. Call it until it returns none, after any

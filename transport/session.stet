@@ -17,7 +17,11 @@ import ./wire { Counter, Header, Packet, empty_packet_size, max_datagram_size }
 const max_silence = 60s
 
 // The newest packet that has come from the active address.
-type Sighting { number: Int = -1, time: MonotonicTime = MonotonicTime.distant_past() }
+type Sighting {
+  number: Int = -1,
+  path_id: u16 = 0,
+  time: MonotonicTime = MonotonicTime.distant_past(),
+}
 
 pub type Session {
   keys: SessionKeys,
@@ -197,7 +201,7 @@ pub fn Session.receive(edit self, source: Endpoint, datagram: [u8], now: Monoton
 
   // A packet counts even if a copy from elsewhere beat it, or a racer could cut the phone off.
   if source == @paths.active_address() and packet.header.number > @sighting.number {
-    @sighting = Sighting { number: packet.header.number, time: now }
+    @sighting = Sighting { number: packet.header.number, path_id: packet.header.path_id, time: now }
     @channel.end_backoff()
   }
 
@@ -272,7 +276,16 @@ pub fn Session.poll(edit self, now: MonotonicTime, edit out: [u8; max_datagram_s
 
   path = try @paths.active
   draft = try @channel.next_packet(path, true, now)
-  header = Header { ..draft.header, nonce, label_number: @highest_label }
+  header = Header {
+    ..draft.header,
+    nonce,
+    label_number: @highest_label,
+    is_moving: @paths.candidate is not none,
+
+    // Going back by the old address, it mustn't pass for an answer on the phone's new path.
+    echoed_path_id: @sighting.path_id,
+  }
+
   size = wire.seal(@keys, :server, header, @channel.cells(draft.run), edit out)
   Outgoing { address: path.address, size }
 }

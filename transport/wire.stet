@@ -48,10 +48,11 @@ pub data Header {
   is_notice: Bool = false,  // The server has closed the session, so the receipt is final.
   wants_padding: Bool = false,  // The server has a notice that this address hasn't paid for.
   is_padded: Bool = false,  // The phone's body is only there to pay for a notice.
+  is_moving: Bool = false,  // The server is validating another address than the one this goes to.
   token: u64? = none,  // A challenge if it's from the server, and an echo if it's from the phone.
   path_id: u16 = 0,  // The sender's name for the path that this packet leaves on.
   stamp: u32 = 0,  // The sender's clock, in microseconds.
-  echoed_path_id: u16 = 0,  // The path_id of the newest packet that the sender has received.
+  echoed_path_id: u16 = 0,  // The path_id of the packet that this one answers.
   echoed_stamp: u32? = none,  // That packet's stamp, plus the time that the reply was held.
 }
 
@@ -87,6 +88,7 @@ const finishing_flag: u16 = 8
 const notice_flag: u16 = 16
 const wants_padding_flag: u16 = 32
 const padded_flag: u16 = 64
+const moving_flag: u16 = 128
 
 type Words = [u64; header_words]
 
@@ -211,6 +213,7 @@ fn Header.to_words(self) -> Words {
   if @is_notice { flags |= notice_flag }
   if @wants_padding { flags |= wants_padding_flag }
   if @is_padded { flags |= padded_flag }
+  if @is_moving { flags |= moving_flag }
 
   [
     join(@number, flags),
@@ -237,6 +240,7 @@ fn header_from(words: Words) -> Header {
     is_notice: (flags & notice_flag) != 0,
     wants_padding: (flags & wants_padding_flag) != 0,
     is_padded: (flags & padded_flag) != 0,
+    is_moving: (flags & moving_flag) != 0,
     token: if (flags & token_flag) != 0 { words[5] } else { none },
     path_id: high_part(words[1]),
     stamp: u32.wrap(words[6]),

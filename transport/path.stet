@@ -21,6 +21,17 @@ pub type Path {
   internal readonly id: u16,  // This differs on each visit to an address.
   pub readonly timing: Timing?,
 }
+  claim if @timing is some(timing) {
+    0s <= timing.round_trip <= 1h and 0s <= timing.variation <= 1h
+  }
+  // One late reply can't ruin an estimate, or the timeout that's worked out from it.
+  claim every method {
+    if old @timing is some(before) {
+      @timing is some(after)
+        and after.round_trip <= before.round_trip + (before.round_trip + 100ms) / 8
+        and @timeout(0) <= (old self).timeout(0) * 3 + 100ms
+    }
+  }
 
 Path is Equal
 

@@ -21,6 +21,7 @@ None.
 15. A closed session can't be used to flood a stranger. What it writes has no part of a message, and keeps to rule 1 however long its reason is.
 16. A closed phone's reason is exactly the one that its own session was closed with, and a phone is never closed without it.
 17. A close that's refused changes nothing.
+18. One late reply can't ruin an estimate that a path already has.
 
 ## Other rules
 - An authentic message is accepted from any address. Validation only limits where messages are sent.

@@ -107,6 +107,8 @@ A `SessionId` says whose session it is. You get one from a ticket, an accepted d
 
 **When two networks give the phone one address,** as they all do if you pass 0.0.0.0 and one port, a move is as fast as with two. The phone may not call a straggler a straggler, if the server wrote it before hearing of the move, but it never times one or takes it for an answer. The server goes by the phone's public address, so it keeps its estimate through a move that doesn't change that.
 
+**An end can't tell a frozen app from a slow network,** so at either end no reply counts as having taken more than twice the path's estimate plus 100 ms. A path with no estimate takes its first measurement whole, and one that really slows down takes longer to catch up.
+
 Packets are authenticated with a 64-bit SipHash tag, and their headers are masked. **Messages and reasons aren't encrypted,** and no cryptographer has reviewed the design. Someone who can see a phone's packets and outrun some of them can hold up a move. If they also pass a challenge on to the phone, they're sent its messages until it validates its own address again.
 
 ## Ending a session
@@ -167,7 +169,8 @@ These rules, and those under Endings, hold through any moves, loss, repeats, del
 **Timing**
 - After every move, the phone's new path has no estimate, and its previous path keeps its own. An estimate changes only by a packet that arrives at that path's address, and says that it answers one sent during that same visit.
 - At the server, the estimate of an active, candidate or previous path is one that the same address had before, or is updated by a packet that arrives on that path and says that it answers one sent there.
-- Only the newest packet so far is timed.
+- Only the newest packet so far is timed. At the phone, stragglers don't count as newer.
+- Once a path has an estimate, no reply raises it by more than one that took twice the estimate plus 100 ms would. Nor can one raise the shortest timeout to more than three times what it was, plus 100 ms.
 - The timeout that's worked out for a path is at most 8 s. That a resend waits no longer than that is only tested.
 
 **Finding and waking sessions**

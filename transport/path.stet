@@ -108,8 +108,11 @@ internal fn Path.measure(edit self, via: Endpoint, header: Header, now: Monotoni
   @timing = with_sample(@timing, Int(micros) * 1us)
 }
 
-fn with_sample(timing: Timing?, sample: Duration) -> Timing {
-  before = timing else return Timing { round_trip: sample, variation: sample / 2 }
+fn with_sample(timing: Timing?, elapsed: Duration) -> Timing {
+  before = timing else return Timing { round_trip: elapsed, variation: elapsed / 2 }
+
+  // A reply that waited for a frozen app looks just like one from a slow network.
+  sample = min(elapsed, before.round_trip * 2 + 100ms)
   Timing {
     round_trip: (before.round_trip * 7 + sample) / 8,
     variation: (before.variation * 3 + (before.round_trip - sample).abs()) / 4,

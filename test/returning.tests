@@ -1,0 +1,51 @@
+// A phone that hears the server again goes back to its shortest timeout.
+import ../transport/helpers { at }
+import ./ride { Fault, Ride, validated_ride }
+
+// Coverage returns, and the ride runs until the phone has just written its next ping.
+fn Ride.return_to_coverage(edit self) {
+  @has_coverage = true
+  deadline = @phone.deadline() else panic("a phone never gives up")
+  @run(max(deadline - at(@elapsed), 0s))
+}
+
+test "a phone that's asked for padding is closed within a second, though that ping is lost" {
+  var ride = validated_ride()
+  reason = List.filled(600, u8(7))
+  ride.has_coverage = false
+  ride.server.close_with_reason(ride.ticket.session, reason)
+  ride.run(2m)
+  ride.return_to_coverage()
+  ride.fault = Fault { number: ride.datagrams() + 1, copies: 0 }
+  ride.run(90ms)
+  expect ride.courier.written.last()?.bytes.size == 224
+  ride.run(910ms)
+  expect ride.phone.close_reason() == reason[..]
+}
+
+test "a phone that has heard a challenge reads its order within 3 s, though a second is lost" {
+  var ride = validated_ride()
+  ride.has_coverage = false
+  ride.server.send(ride.ticket.session, "order 8")
+  ride.run(2m)
+  ride.return_to_coverage()
+  ride.run(45ms)
+  ride.has_coverage = false
+  ride.run(1s)
+  ride.has_coverage = true
+  ride.run(1955ms)
+  expect ride.courier.read == ["order 8"]
+}
+
+test "a phone whose message is just waiting to be read keeps backing off" {
+  var ride = validated_ride()
+  ride.dispatcher.is_busy = true
+  ride.phone.send("delivered 7")
+  ride.run(1m)
+  ride.has_coverage = false
+  ride.run(each(0s, 30s))
+  ride.return_to_coverage()
+  before = ride.courier.written.size
+  ride.run(64s)
+  expect ride.courier.written.size == before + 8
+}

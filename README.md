@@ -189,7 +189,7 @@ These rules, and those under Endings, hold through any moves, loss, repeats, del
 - Opening, finishing, closing, moving, sending, reading, receiving and polling always end, and never allocate.
 
 ## What's only tested
-- That messages do get through in the end: that the phone's `deadline` comes soon enough, that timeouts fire and back off, that a move completes, that receipts make room, and that `send` accepts a message when there's room.
+- That messages do get through in the end: that the phone's `deadline` comes soon enough, that timeouts fire, back off, and go back to their shortest when the other end is heard, that a move completes, that receipts make room, and that `send` accepts a message when there's room.
 - That a move is no slower for anything that the old network delivers, with one local address or two.
 - That a finish reaches the other end and completes, that notices are written when they're owed, that a padded ping earns one, that a phone is told within 30 s of coming back in reach, and that a closed phone shows no active path or candidate.
 - That the phone's label is always one that the server is listening for, and that labels rotate.

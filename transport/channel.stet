@@ -137,8 +137,7 @@ pub fn Channel.hear(edit self, via: Endpoint, header: Header, now: MonotonicTime
 
 // Says that the other end has been heard on the path in use, so it may be in reach there again.
 pub fn Channel.end_backoff(edit self) {
-  // If it's only slow to read, keep backing off.
-  if not @outbox.has_all_arrived() or @awaits_total() { @timeouts = 0 }
+  if not @is_only_waiting_for_reads() { @timeouts = 0 }
 }
 
 pub fn Channel.last_heard(self) -> MonotonicTime? { @heard?.time }
@@ -276,6 +275,10 @@ fn Channel.resend_time(self, path: Path) -> MonotonicTime? {
 
 // The timer runs until every message has been read, in case the receipt that says so is lost.
 fn Channel.awaits_reply(self) -> Bool { not @outbox.is_empty() or @is_pinging or @awaits_total() }
+
+fn Channel.is_only_waiting_for_reads(self) -> Bool {
+  @outbox.has_all_arrived() and not @is_pinging and not @awaits_total()
+}
 
 fn Channel.awaits_total(self) -> Bool { @is_finishing and @their_total is none }
 

@@ -211,7 +211,6 @@ pub fn Client.receive(edit self, local: Endpoint, datagram: [u8], now: Monotonic
     return if @is_validated { :current } else { :unvalidated }
   }
 
-  @channel.end_backoff()
   @path.measure(local, header, now)
 
   // The pings carry the echo, and go on until the server answers and has no more use for it.
@@ -221,6 +220,8 @@ pub fn Client.receive(edit self, local: Endpoint, datagram: [u8], now: Monotonic
     @channel.stop_pinging()
   }
 
+  // This comes second, since a ping that has just been answered is no reason to hurry.
+  @channel.end_backoff()
   if @is_validated { return :current }
   @is_validated = true
   @channel.restart()

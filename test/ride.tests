@@ -19,6 +19,11 @@ pub data Link {
   public: Endpoint,
   round_trip: Duration = 90ms,
   is_down: Bool = false,
+  ports: Int = 1,  // Its NAT takes the next of this many for each datagram, from the public one up.
+}
+
+fn Link.has(self, address: Endpoint) -> Bool {
+  address.address == @public.address and 0 <= Int(address.port) - @public.port < @ports
 }
 
 type Flight { arrival: Duration, is_to_server: Bool, datagram: Datagram }
@@ -67,10 +72,10 @@ pub fn Ride.join(edit self, link: Link) {
 }
 
 fn Ride.link_to(self, address: Endpoint) -> Link? {
-  if @link.public == address {
+  if @link.has(address) {
     @link
   } else {
-    @lingering.last_where(link => link.public == address)
+    @lingering.last_where(link => link.has(address))
   }
 }
 
@@ -126,7 +131,8 @@ fn Ride.write_what_is_due(edit self) {
   var out = [u8(0); max_datagram_size]
   now = at(@elapsed)
   while @phone.deadline() is some(time) and time <= now and @phone.poll(now, edit out) is some(up) {
-    @launch(Datagram { address: @link.public, bytes: copy out[..up.size] }, is_to_server: true)
+    port = @link.public.port + u16(@courier.written.size % @link.ports)
+    @launch(Datagram { address: Endpoint { ..@link.public, port }, bytes: copy out[..up.size] }, is_to_server: true)
   }
 
   while @server.deadline() is some(time)

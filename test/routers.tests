@@ -67,3 +67,52 @@ test "ordinary moves stay fast, however many there are" {
     if not is_seen_by_phone { ride.run(45ms) }
   }
 }
+
+// The phone may not see that it has come behind the router, and its old address may still work.
+data Router {
+  delay: u8,  // The round trip is from 8 ms to about 2 s.
+  ports: u8?,
+  is_seen_by_phone: Bool,
+  is_old_in_range: Bool,
+  has_unread_report: Bool,
+  blackouts: List<Blackout>,
+  holds_after_ms: u16,
+}
+
+data Blackout { after_ms: u16, length_ms: u16 }
+
+test "no bad router makes a phone write much, or keeps it waiting once the port holds" (
+  router: Router,
+) {
+  var ride = validated_ride()
+  ports = if router.ports is some(count) { Int(count) + 2 } else { endless_ports }
+  link = Link { local: store, public: cellular, round_trip: (Int(router.delay) + 1) * 8ms, ports }
+  if router.is_seen_by_phone {
+    ride.join(link)
+  } else {
+    ride.lingering.push(replace(edit ride.link, link))
+  }
+
+  if not router.is_old_in_range { ride.lingering.clear() }
+  ride.dispatcher.is_busy = router.has_unread_report
+  ride.phone.send("position")
+
+  for limit in [100, 20, 20] {
+    (before, end) = (ride.courier.written.size, ride.elapsed + 1m)
+    for blackout in router.blackouts.first_items(12) {
+      ride.run(min(Int(blackout.after_ms) * 1ms, end - ride.elapsed))
+      ride.link.is_down = true
+      ride.run(min(Int(blackout.length_ms % 1000) * 1ms, end - ride.elapsed))
+      ride.link.is_down = false
+    }
+
+    ride.run(end - ride.elapsed)
+    expect 0 < ride.courier.written.size - before <= limit
+  }
+
+  ride.run(Int(router.holds_after_ms) * 1ms)
+  ride.link.ports = 1
+  ride.server.send(ride.ticket.session, "order 8")
+  ride.run(20s)
+  expect ride.courier.read == ["order 8"]
+}

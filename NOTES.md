@@ -36,6 +36,7 @@ None.
 - The phone can't see a change at a NAT, so it keeps its label and its estimate through one. The server treats it as a move. The phone echoes the newest challenge even if other packets overtook it, and goes on until the server says that it's validating no address. It resends a lost datagram as it would with no move, one timeout after the last receipt, by whichever address that came.
 - A timeout starts at 500 ms on a path that hasn't been measured, doubles each time, and is at most 8 s. It goes back to its shortest when the other end is heard on that same path, unless the messages are only waiting to be read. The server's challenges back off whatever it hears. The phone never gives up.
 - A packet that the server wrote before it heard of a move may have come by either network, if the local address is the same. It brings one extra ping, and leaves the timeout as it is.
+- Once 16 new challenges or pings in a row have left its address unvalidated, the phone stops replying to challenges, and echoes in a ping every 5 s. A lost message is resent as soon as ever. The count starts again at a `move_to`, or when its address is validated or seen to hold.
 - A phone that has heard nothing for 15 s pings. The server stops sending to an address that has been silent for 60 s, even if the phone is heard from another. It keeps the messages until an address is validated again. A second copy of a packet from the same address doesn't end a silence.
 - An end that's finishing or finished refuses every send as finishing, even one that's too large or wouldn't fit. A closed phone refuses every send as closed.
 - Every packet from an end that's finishing says so, even a ping, a challenge or a straggler. That end asks again at each timeout, until it hears that the other is finishing too.

@@ -109,6 +109,8 @@ A `SessionId` says whose session it is. You get one from a ticket, an accepted d
 
 **An end can't tell a frozen app from a slow network,** so at either end no reply counts as having taken more than twice the path's estimate plus 100 ms. A path with no estimate takes its first measurement whole, and one that really slows down takes longer to catch up.
 
+**Behind a NAT that changes the port for every datagram,** no address is ever validated, so the server's messages wait. A phone with nothing to say writes at most 100 datagrams in the first minute, and 20 in each later one. It never gives up, and its own messages still go out at once. Once the port holds, it's validated within 20 s.
+
 Packets are authenticated with a 64-bit SipHash tag, and their headers are masked. **Messages and reasons aren't encrypted,** and no cryptographer has reviewed the design. Someone who can see a phone's packets and outrun some of them can hold up a move. If they also pass a challenge on to the phone, they're sent its messages until it validates its own address again.
 
 ## Ending a session
@@ -191,6 +193,7 @@ These rules, and those under Endings, hold through any moves, loss, repeats, del
 ## What's only tested
 - That messages do get through in the end: that the phone's `deadline` comes soon enough, that timeouts fire, back off, and go back to their shortest when the other end is heard, that a move completes, that receipts make room, and that `send` accepts a message when there's room.
 - That a move is no slower for anything that the old network delivers, with one local address or two.
+- That a phone behind a NAT that keeps changing its port writes little, and is validated once the port holds.
 - That a finish reaches the other end and completes, that notices are written when they're owed, that a padded ping earns one, that a phone is told within 30 s of coming back in reach, and that a closed phone shows no active path or candidate.
 - That the phone's label is always one that the server is listening for, and that labels rotate.
 - That forged and damaged datagrams are rejected, that each session gets its own key, that servers with different secrets get different names, that an id has no part of a key in it, and that a phone can't work out a token from a key. The hashes are compared with values from a separate SipHash.

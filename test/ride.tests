@@ -72,11 +72,7 @@ pub fn Ride.join(edit self, link: Link) {
 }
 
 fn Ride.link_to(self, address: Endpoint) -> Link? {
-  if @link.has(address) {
-    @link
-  } else {
-    @lingering.last_where(link => link.has(address))
-  }
+  if @link.has(address) { @link } else { @lingering.last_where(link => link.has(address)) }
 }
 
 pub fn Ride.status(self) -> Status {
@@ -132,7 +128,10 @@ fn Ride.write_what_is_due(edit self) {
   now = at(@elapsed)
   while @phone.deadline() is some(time) and time <= now and @phone.poll(now, edit out) is some(up) {
     port = @link.public.port + u16(@courier.written.size % @link.ports)
-    @launch(Datagram { address: Endpoint { ..@link.public, port }, bytes: copy out[..up.size] }, is_to_server: true)
+    @launch(
+      Datagram { address: Endpoint { ..@link.public, port }, bytes: copy out[..up.size] },
+      is_to_server: true,
+    )
   }
 
   while @server.deadline() is some(time)

@@ -51,6 +51,14 @@ test "a move away from a bad router is as fast as any" {
   expect ride.validated_at == moved + 135ms
 }
 
+test "a router that comes round to the validated port is slowed too, even with a message unread" {
+  var ride = validated_ride(Link { local: store, public: store, round_trip: 8ms })
+  ride.link.ports = each(2..20)
+  ride.dispatcher.is_busy = true
+  if each(false, true) { ride.phone.send("position") }
+  for limit in [100, 20, 20] { expect ride.written_in(1m) <= limit }
+}
+
 test "ordinary moves stay fast, however many there are" {
   var ride = validated_ride()
   is_seen_by_phone = each(true, false)
@@ -66,12 +74,24 @@ test "ordinary moves stay fast, however many there are" {
     expect ride.validated_at == ride.elapsed
     if not is_seen_by_phone { ride.run(45ms) }
   }
+
+  // Nor does a lost echo wait any longer.
+  ride.link.public.port += 1
+  ride.phone.send("position")
+  moved = ride.elapsed
+  ride.run(89ms)
+  ride.link.is_down = true
+  ride.run(2ms)
+  ride.link.is_down = false
+  ride.run(400ms)
+  expect (try ride.validated_at) > moved
 }
 
 // The phone may not see that it has come behind the router, and its old address may still work.
 data Router {
-  delay: u8,  // The round trip is from 8 ms to about 2 s.
+  delay: u8,  // The round trip is up to about 2 s.
   ports: u8?,
+  has_validated_port: Bool,  // It comes round to the address that the session already has.
   is_seen_by_phone: Bool,
   is_old_in_range: Bool,
   has_unread_report: Bool,
@@ -86,7 +106,8 @@ test "no bad router makes a phone write much, or keeps it waiting once the port 
 ) {
   var ride = validated_ride()
   ports = if router.ports is some(count) { Int(count) + 2 } else { endless_ports }
-  link = Link { local: store, public: cellular, round_trip: (Int(router.delay) + 1) * 8ms, ports }
+  public = if router.has_validated_port { store } else { cellular }
+  link = Link { local: store, public, round_trip: Int(router.delay) * 8ms, ports }
   if router.is_seen_by_phone {
     ride.join(link)
   } else {
@@ -97,7 +118,8 @@ test "no bad router makes a phone write much, or keeps it waiting once the port 
   ride.dispatcher.is_busy = router.has_unread_report
   ride.phone.send("position")
 
-  for limit in [100, 20, 20] {
+  began = ride.elapsed
+  for minute in 0..3 {
     (before, end) = (ride.courier.written.size, ride.elapsed + 1m)
     for blackout in router.blackouts.first_items(12) {
       ride.run(min(Int(blackout.after_ms) * 1ms, end - ride.elapsed))
@@ -107,7 +129,12 @@ test "no bad router makes a phone write much, or keeps it waiting once the port 
     }
 
     ride.run(end - ride.elapsed)
-    expect 0 < ride.courier.written.size - before <= limit
+
+    // After a loss, two datagrams in a row may arrive from one port. If that's a validated one, it
+    // looks as if the port has held, and any minute may be a first one.
+    has_valid_port = router.has_validated_port or (try ride.validated_at) > began
+    is_first = minute == 0 or (has_valid_port and not router.blackouts.is_empty())
+    expect 0 < ride.courier.written.size - before <= if is_first { 100 } else { 20 }
   }
 
   ride.run(Int(router.holds_after_ms) * 1ms)
@@ -115,4 +142,42 @@ test "no bad router makes a phone write much, or keeps it waiting once the port 
   ride.server.send(ride.ticket.session, "order 8")
   ride.run(20s)
   expect ride.courier.read == ["order 8"]
+}
+
+test "behind a bad router, a message is sent once, or again within a second if it's lost" {
+  var ride = validated_ride()
+  ride.move_to(cellular)
+  ride.link.ports = endless_ports
+  ride.run(1m)
+  interval = each(50ms, 150ms, 500ms)
+  for _ in 0..20 {
+    ride.phone.send("position")
+    expect ride.written_in(interval) == 1
+  }
+
+  ride.run(100ms)
+  ride.link.is_down = true
+  ride.phone.send("delivered 7")
+  ride.run(1ms)
+  ride.link.is_down = false
+  ride.run(999ms)
+  expect ride.dispatcher.read.last() == "delivered 7"
+}
+
+test "a burst of receipts by the old address isn't taken for a bad router" {
+  var ride = validated_ride()
+  ride.lingering.push(replace(edit ride.link, Link { local: store, public: cellular }))
+  moved = ride.elapsed
+  for _ in 0..30 {
+    ride.phone.send("position")
+    ride.run(1ms)
+  }
+
+  // The echo is lost.
+  ride.run(59ms)
+  ride.link.is_down = true
+  ride.run(40ms)
+  ride.link.is_down = false
+  ride.run(371ms)
+  expect (try ride.validated_at) > moved
 }

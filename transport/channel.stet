@@ -16,6 +16,9 @@ import ./path { Path, stamp_at }
 import ./stream { Inbox, Outbox, Run, SendError, max_message_size, no_cells }
 import ./wire { Counter, Header, Packet, cell_size }
 
+// It takes two pings to validate an address, so one can be lost and that's still done in 20 s.
+const slow_ping_interval = 5s
+
 // What a reply needs from the newest packet.
 type Heard { via: Endpoint, path_id: u16, stamp: u32, time: MonotonicTime, wants_reply: Bool }
 
@@ -28,9 +31,12 @@ pub type Channel {
   owes_reply: Bool = false,
   // It keeps asking for a reply, even with nothing to resend.
   pub readonly is_pinging: Bool = false,
+  pub readonly is_slow: Bool = false,  // Its pings are spaced out, whatever it hears.
   must_ask: Bool = false,  // A packet that asks for a reply is due, with or without cells.
   waiting_since: MonotonicTime? = none,
   timeouts: Counter = 0,
+  // How many of those came after the other end was last heard.
+  pub readonly unanswered: Counter = 0,
   outbox: Outbox = Outbox(),
   inbox: Inbox = Inbox(),
   is_finishing: Bool = false,
@@ -74,6 +80,9 @@ pub fn Channel.send(edit self, message: [u8]) fails SendError {
 
   // The timer was only waiting for room, and may have backed off a long way.
   if was_settled and not @is_pinging { @reset_timer() }
+
+  // Or it was waiting for a slow ping, and would go off before the receipt could come.
+  if was_settled and @is_slow { @restart() }
 }
 
 // Accepts no more messages, and tells the other end. Returns false if it was already finishing.
@@ -137,7 +146,9 @@ pub fn Channel.hear(edit self, via: Endpoint, header: Header, now: MonotonicTime
 
 // Says that the other end has been heard on the path in use, so it may be in reach there again.
 pub fn Channel.end_backoff(edit self) {
-  if not @is_only_waiting_for_reads() { @timeouts = 0 }
+  // If it's only slow to read, keep backing off.
+  if @has_news() { @timeouts = 0 }
+  @unanswered = 0
 }
 
 pub fn Channel.last_heard(self) -> MonotonicTime? { @heard?.time }
@@ -166,11 +177,22 @@ pub fn Channel.restart(edit self) {
 // Asks for a reply now, and at each timeout until stop_pinging.
 pub fn Channel.start_pinging(edit self) {
   @is_pinging = true
+  @is_slow = false
   @must_ask = true
 }
 
+// Pings now, and times the reply from now, unless the timer is needed for something else.
+pub fn Channel.ping_afresh(edit self) {
+  @start_pinging()
+  if not @has_news() { @waiting_since = none }
+}
+
+// Spaces out the pings that are under way. Messages are still resent as soon as ever.
+pub fn Channel.slow_pings(edit self) { @is_slow = @is_pinging }
+
 pub fn Channel.stop_pinging(edit self) {
   @is_pinging = false
+  @is_slow = false
   @stop_timer_if_done()
 }
 
@@ -198,6 +220,7 @@ pub fn Channel.next_packet(
     @outbox.resend_missing()
     @waiting_since = none
     @timeouts = advance(@timeouts, 1)
+    @unanswered = advance(@unanswered, 1)
     @must_ask = true
   }
 
@@ -270,15 +293,17 @@ pub fn Channel.deadline(self, path: Path, is_validated: Bool) -> MonotonicTime? 
 }
 
 fn Channel.resend_time(self, path: Path) -> MonotonicTime? {
-  (try @waiting_since) + path.timeout(@timeouts)
+  // Pings have their own count, or each challenge would end the backoff for unread messages too.
+  timeout = path.timeout(if @is_pinging { @unanswered } else { @timeouts })
+  is_slow_ping = @is_slow and not @has_news()
+  (try @waiting_since) + if is_slow_ping { max(timeout, slow_ping_interval) } else { timeout }
 }
 
 // The timer runs until every message has been read, in case the receipt that says so is lost.
 fn Channel.awaits_reply(self) -> Bool { not @outbox.is_empty() or @is_pinging or @awaits_total() }
 
-fn Channel.is_only_waiting_for_reads(self) -> Bool {
-  @outbox.has_all_arrived() and not @is_pinging and not @awaits_total()
-}
+// Whether there's a message or a finish that may not have reached the other end.
+fn Channel.has_news(self) -> Bool { not @outbox.has_all_arrived() or @awaits_total() }
 
 fn Channel.awaits_total(self) -> Bool { @is_finishing and @their_total is none }
 
@@ -292,6 +317,7 @@ fn Channel.stop_timer_if_done(edit self) {
 fn Channel.reset_timer(edit self) {
   @waiting_since = none
   @timeouts = 0
+  @unanswered = 0
 }
 
 // Returns the earlier of two deadlines, where none means never.

@@ -17,12 +17,18 @@ import ./wire { Header, Packet, empty_packet_size, label_size, max_datagram_size
 // tells the server about the new one.
 const keepalive = 15s
 
+// A setback is a new challenge, or an answer to a ping that says that the server still wants an
+// echo. After this many in a row, a NAT is probably changing the port for every datagram.
+const max_setbacks = 16
+
 // A ping of this size pays for the largest notice, even from an address that isn't validated.
 const padded_ping_size = (empty_packet_size + max_reason_size - 1) / amplification_limit + 1
 const padding = [u8(0); padded_ping_size - label_size - empty_packet_size]
 
 // Random bytes that tell a Client from any other that has its key.
 pub type Nonce = [u8; 8]
+
+type Setbacks = Int where 0 <= it <= max_setbacks
 
 // It's unique because a copy would give the same cell numbers to different messages.
 pub unique type Client {
@@ -34,6 +40,8 @@ pub unique type Client {
   newest: Int = -1,  // The highest packet number that has arrived on the path in use at the time.
   newest_challenge: Int = -1,  // The same, among challenges.
   token: u64? = none,  // Every packet echoes the latest challenge, until the server needs no echo.
+  token_path_id: u16 = 0,  // The server's name for the path that it challenged.
+  setbacks: Setbacks = 0,
   rotation: Rotation = Rotation(),
   channel: Channel = Channel(),
   is_padding: Bool = false,     // A notice is waiting, so it sends only padded pings.
@@ -105,6 +113,7 @@ pub fn Client.move_to(edit self, local: Endpoint) {
   @path = Path(local, @path.id +% 1)
   @is_validated = false
   @token = none
+  @setbacks = 0
   @rotation.note_move()
   @channel.start_pinging()
   @channel.restart()
@@ -195,14 +204,15 @@ pub fn Client.receive(edit self, local: Endpoint, datagram: [u8], now: Monotonic
 
   // After a change at a NAT, what's sent to the old address may overtake every challenge.
   if header.token is not none and header.number > @newest_challenge {
-    @newest_challenge = header.number
-    @token = header.token
-    @channel.start_pinging()
+    @take_challenge(header, is_answer)
   }
 
   if header.number <= @newest { return :late }
   @newest = header.number
-  @channel.hear(local, header, now)
+
+  // Once the pings are slow, an echo waits for the next of them.
+  must_wait = @channel.is_slow and header.token is not none
+  @channel.hear(local, Header { ..header, wants_reply: header.wants_reply and not must_wait }, now)
 
   // It was sent before the server knew of the move, and may have come by either network. So it's
   // worth a ping, but changing the timer could put off a later one.
@@ -211,17 +221,9 @@ pub fn Client.receive(edit self, local: Endpoint, datagram: [u8], now: Monotonic
     return if @is_validated { :current } else { :unvalidated }
   }
 
-  @path.measure(local, header, now)
-
-  // The pings carry the echo, and go on until the server answers and has no more use for it.
-  needs_echo = header.token is not none or (header.is_moving and @token is not none)
-  if not needs_echo and not @is_padding {
-    @token = none
-    @channel.stop_pinging()
-  }
-
-  // This comes second, since a ping that has just been answered is no reason to hurry.
+  if header.token is none and not @is_padding { @take_answer(header) }
   @channel.end_backoff()
+  @path.measure(local, header, now)
   if @is_validated { return :current }
   @is_validated = true
   @channel.restart()
@@ -232,6 +234,40 @@ pub fn Client.receive(edit self, local: Endpoint, datagram: [u8], now: Monotonic
 // it the same local address, and then only the server can say so.
 fn Client.is_straggler(self, local: Endpoint, header: Header) -> Bool {
   local != @path.address or (header.is_moving and header.echoed_path_id != @path.id)
+}
+
+fn Client.take_challenge(edit self, header: Header, is_answer: Bool) {
+  is_setback = is_answer and header.token != @token
+  if not @channel.is_slow {
+    // A timeout that ran on from an earlier ping would send another, and earn another challenge.
+    if is_setback and @setbacks > 0 { @channel.ping_afresh() } else { @channel.start_pinging() }
+  }
+
+  if is_setback { @note_setback() }
+  @newest_challenge = header.number
+  @token = header.token
+  @token_path_id = header.path_id
+}
+
+// The pings carry the echo, and go on until the server answers and has no more use for it.
+fn Client.take_answer(edit self, header: Header) {
+  if header.is_moving and @token is not none {
+    // It's one setback for each ping, however much else the old address delivers.
+    if @channel.unanswered > 0 { @note_setback() }
+    return
+  }
+
+  // A challenge that was dropped isn't progress, since a NAT may just have come round to the old
+  // port.
+  is_steady = if @token is none { not header.is_moving } else { header.path_id == @token_path_id }
+  if is_steady { @setbacks = 0 }
+  @token = none
+  @channel.stop_pinging()
+}
+
+fn Client.note_setback(edit self) {
+  if @setbacks < max_setbacks { @setbacks += 1 }
+  if @setbacks == max_setbacks { @channel.slow_pings() }
 }
 
 // Writes the next datagram that's due, if there is one. Call it until it returns none, after any

@@ -7,7 +7,7 @@ import roam {
   Client, Server, SessionClosed, Stage, Status, Ticket, max_datagram_size, max_message_size,
 }
 
-import ../transport/helpers { at, store }
+import ../transport/helpers { at, store, stranger }
 import ./rig { Datagram }
 
 // How many copies of a datagram arrive. Datagrams are numbered as either end writes them.
@@ -37,6 +37,7 @@ pub unique data Ride {
   link: Link,
   lingering: List<Link> = [],  // The phone has left these, but they still deliver to it.
   has_coverage: Bool = true,
+  has_racer: Bool = false,  // A copy of each of the phone's datagrams comes first from the stranger.
   fault: Fault? = none,
   elapsed: Duration = 0s,
   dispatcher: App = App {},
@@ -148,10 +149,15 @@ fn Ride.launch(edit self, datagram: Datagram, is_to_server: Bool) {
   link = @link_to(datagram.address) else @link
   if not @has_coverage or link.is_down { return }
   arrival = @elapsed + link.round_trip / 2
-  for _ in 0..copies {
-    place = @flights.partition_point(flight => flight.arrival <= arrival)
-    @flights.insert(place, Flight { arrival, is_to_server, datagram })
+  for _ in 0..copies { @add_flight(Flight { arrival, is_to_server, datagram }) }
+  if is_to_server and @has_racer {
+    raced = Datagram { ..datagram, address: stranger }
+    @add_flight(Flight { arrival: @elapsed + link.round_trip / 4, is_to_server, datagram: raced })
   }
+}
+
+fn Ride.add_flight(edit self, take flight: Flight) {
+  @flights.insert(@flights.partition_point(other => other.arrival <= flight.arrival), flight)
 }
 
 fn Ride.land(edit self, flight: Flight) {

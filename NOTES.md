@@ -18,7 +18,7 @@ None.
 12. A session belongs to the first Client whose datagram the server accepts. Another Client's datagrams change nothing and earn no reply, and it rejects all that the server writes. That's so after a close too.
 13. No message vanishes at an ending. Each one that a send accepted has been read, or is among its sender's unconfirmed messages. On a closed phone, those are exactly the ones that the server's app never read.
 14. An end says finished only when every message in both directions has been read, and a phone says closed only when the server has closed its session. A session's stage never goes back.
-15. A closed session can't be used to flood a stranger. What it writes has no part of a message, and keeps to rule 1 however long its reason is.
+15. No session, open or closed, can be used to flood a stranger. What a closed one writes has no part of a message, and keeps to rule 1 however long its reason is.
 16. A closed phone's reason is exactly the one that its own session was closed with, and a phone is never closed without it.
 17. A close that's refused changes nothing.
 18. One late reply can't ruin an estimate that a path already has.
@@ -27,7 +27,7 @@ None.
 - An authentic message is accepted from any address. Validation only limits where messages are sent.
 - A second Client with a session's key isn't told that it's rejected. To its app, that looks like a server that's out of reach.
 - An app can compare any two values of a type that the package gives it, apart from a Server or a Client. A path from a later visit to an address differs from the earlier one, even with the same estimate.
-- The amplification limit counts UDP payloads, and only those of authentic packets that are the newest so far. A replay earns nothing.
+- The amplification limit counts UDP payloads, and only those of authentic packets that are the newest so far. After a close, the newest from the address that was validated last counts too. A replay earns nothing.
 - A new address is challenged even if the session has used it before. At the server, it starts from its old timing estimate if it's the one that was last left.
 - The server keeps using the old path until the new one is validated, or the old one has been silent for 60 s.
 - Visits are numbered in 16 bits. A reply that's held up for 65,536 moves, with nothing else heard, would be taken for the current visit's.
@@ -42,10 +42,10 @@ None.
 - Every packet from an end that's finishing says so, even a ping, a challenge or a straggler. That end asks again at each timeout, until it hears that the other is finishing too.
 - A receipt for only part of a message is ignored, so a broken peer can't make an unconfirmed message anything but whole.
 - A close's notice is written by the next poll, and the 60 s of silence are counted up to then. If an open takes the session's place before that poll, the notice is never written. An address that was still being validated gets none until it's heard from again.
-- A closed session owes at most two datagrams at a time: the close's own notice, and an answer to the newest datagram. If that comes from the validated address before the close's notice is written, one notice does for both.
+- A closed session owes at most two datagrams at a time: one to the address that was validated last, and an answer to the newest datagram if that came from elsewhere. If the validated address is heard from before the close's notice is written, one notice does for both.
 - A notice is 72 bytes and then the whole reason. The close's own needn't be paid for. Any other has to be, and a ping pays for a reason of up to 168 bytes. An address that hasn't paid is sent a 72-byte request for padding instead.
 - A phone that has been asked for padding sends only 224-byte pings from then on, wherever it moves, and one pays for any notice. Until the notice arrives it isn't closed: its sends are accepted and stay unconfirmed, and the request counts as an answer from the server.
-- A closed session's repeated or overtaken datagram is refused as closed, and earns nothing. One that's more than three labels old is rejected.
+- A closed session's repeated or overtaken datagram is refused as closed. It earns nothing, unless it's the newest from the address that was validated last, even one that has since been silent for 60 s. One that's more than three labels old is rejected.
 - A closed phone rejects every datagram, even another notice, and ignores `move_to` and `finish`.
 - Sessions are only in memory, and don't survive a restart of either end.
 - A datagram is at most 1,200 bytes. A message takes its size plus two bytes, rounded up to a multiple of 64, so at most 64 messages can be unread in each direction.

@@ -123,7 +123,7 @@ A status has a `stage`, which never goes back.
 | `:finished` | It has read all that the other end will ever send, and knows that all its own were read. The session keeps answering and moving until the server's app closes it. |
 | `:closed` | The phone has had a notice that the server closed the session. It reads and writes nothing more. The server has no status for a closed session. |
 
-The server's app can close a session at any stage. The next poll writes one notice to the validated address, unless that has been silent for 60 s. After that, each datagram from the session's Client that's the newest so far earns another, wherever it comes from. So poll after a refused datagram too.
+The server's app can close a session at any stage. The next poll writes one notice to the validated address, unless that has been silent for 60 s. After that, each datagram from the session's Client that's the newest so far earns another, wherever it comes from. At the address that was validated last, it only has to be newer than any before from there, so a stranger's copy can't take its answer. At other addresses, someone who outruns the phone with copies can hold up a notice, as they can a move. Poll after a refused datagram too.
 
 **A notice has the whole reason,** so a phone is never closed without it. A reason isn't a message: it's never read or unconfirmed, and needs no room in the queue. If the phone misses the first notice, and the reason is over 168 bytes, a ping doesn't pay for another. The server then asks for a larger ping, which takes one more round trip. Unlike a message, a reason goes to addresses that aren't validated, so someone who outruns the phone with copies of its datagrams can be sent it.
 
@@ -166,7 +166,8 @@ These rules, and those under Endings, hold through any moves, loss, repeats, del
 - A close is refused as closed exactly when the session isn't open, and otherwise as too large exactly when its reason is over 600 bytes. One that's refused changes nothing, so the first reason stands.
 - A stage never goes back. A send is refused as finishing exactly when its end is finishing or finished, and finishing again changes nothing.
 - An authentic notice for this Client closes it, by any path. Nothing about it changes after that: it refuses sends as closed, reads and writes nothing, and has no deadline.
-- A closed session writes only notices and requests for padding, which have no part of a message and no token. They keep to the limits on addresses above, and a repeated or overtaken datagram earns none.
+- A closed session writes only notices and requests for padding, which have no part of a message and no token. They keep to the limits on addresses above.
+- At the address that was validated last, a datagram that's newer than any before from there counts toward a closed session's answer, whatever came from elsewhere. No other repeated or overtaken datagram does.
 
 **Timing**
 - After every move, the phone's new path has no estimate, and its previous path keeps its own. An estimate changes only by a packet that arrives at that path's address, and says that it answers one sent during that same visit.

@@ -37,7 +37,8 @@ pub unique data Ride {
   link: Link,
   lingering: List<Link> = [],  // The phone has left these, but they still deliver to it.
   has_coverage: Bool = true,
-  has_racer: Bool = false,  // A copy of each of the phone's datagrams comes first from the stranger.
+  // A copy of each of the phone's datagrams comes first from the stranger.
+  has_racer: Bool = false,
   fault: Fault? = none,
   elapsed: Duration = 0s,
   dispatcher: App = App {},

@@ -6,7 +6,8 @@
 // phone's packets from another address doesn't cut the phone off.
 //
 // Once the session is closed, each of those two addresses is sent one datagram and then given up.
-// So it takes another newest packet to earn another.
+// So it takes another newest packet to earn another, or at the address that was validated last, the
+// newest from there.
 import addr { Endpoint }
 
 import ./counter { advance }
@@ -34,7 +35,7 @@ pub type Paths {
   next_id: u16 = 0,
   pub readonly newest: Int = -1,  // The highest packet number so far.
   pub readonly active: Path? = none,
-  pub readonly previous: Path? = none,  // This is kept for its estimate, and is never sent to.
+  pub readonly previous: Path? = none,  // An open session keeps it only for its estimate.
   pub readonly candidate: Candidate? = none,
 }
   claim if @candidate is some(candidate) { candidate.path.address != @active?.address }
@@ -147,11 +148,16 @@ pub fn Paths.take_challenge(edit self, now: MonotonicTime) -> Candidate? {
   candidate
 }
 
-// Gives up the next address that a closed session has to answer, and returns it.
-pub fn Paths.take_recipient(edit self, notice_size: Size) -> Recipient? {
+// Gives up the next address that a closed session has to answer, and returns it. The address that
+// was validated last comes first, and has earned this credit.
+pub fn Paths.take_recipient(edit self, notice_size: Size, earned: Int) -> Recipient? {
   if @active is some(path) {
     @give_up_active()
     return Recipient { path, can_have_notice: true }
+  }
+
+  if @previous is some(path) and earned >= empty_packet_size {
+    return Recipient { path, can_have_notice: earned >= notice_size }
   }
 
   Candidate { path, credit, .. } = try @candidate.take()
@@ -179,6 +185,9 @@ pub fn Paths.give_up_active(edit self) {
 }
 
 pub fn Paths.active_address(self) -> Endpoint? { @active?.address }
+
+// Returns the address that was validated last, even if it has been given up.
+pub fn Paths.last_validated(self) -> Endpoint? { @active_address() else @previous?.address }
 
 pub spec fn Paths.all(self) -> [Path?; 3] { [@active, @candidate?.path, @previous] }
 

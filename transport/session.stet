@@ -5,7 +5,7 @@ import ./channel { Channel, earliest }
 import ./counter { counter_is_full }
 import ./keys { Key, SessionKeys }
 import ./mail { Mail }
-import ./migration { Paths, Recipient }
+import ./migration { Paths, Recipient, amplification_limit }
 import ./outcomes { Outgoing, Route, Status }
 import ./path { have_own_estimates }
 import ./reason { Reason }
@@ -16,7 +16,7 @@ import ./wire { Counter, Header, Packet, empty_packet_size, max_datagram_size }
 // The phone has probably lost an address that's been silent this long. Someone else may have it.
 const max_silence = 60s
 
-// The newest packet that has come from the active address.
+// The newest packet that has come from the address that was validated last.
 type Sighting {
   number: Int = -1,
   path_id: u16 = 0,
@@ -30,10 +30,19 @@ pub type Session {
   pub readonly highest_label: Counter = 0,
   pub readonly paths: Paths,
   sighting: Sighting = Sighting {},
+
+  // What that address has paid toward a closed session's next answer. It isn't a candidate's
+  // credit, which a copy from elsewhere could take away.
+  earned: Int = 0,
   channel: Channel,
   reason: Reason = Reason([]),
 }
-  claim @sighting.number <= @paths.newest
+  claim -1 <= @sighting.number <= @paths.newest
+  claim 0 <= @earned <= amplification_limit * max_datagram_size * (@sighting.number + 1)
+  claim @earned == 0 or (@is_closed and @owner is not none and @paths.last_validated() is not none)
+  claim if @is_closed and @paths.candidate is some(candidate) {
+    candidate.path.address != @paths.last_validated()
+  }
   claim (@owner is not none and @channel.last_heard() is not none)
     or (@paths.active is none and @paths.candidate is none)
   claim every pub method except [send, finish, read, receive] { @mail() == (old self).mail() }
@@ -61,8 +70,8 @@ pub spec fn Session.close_reason(self) -> [u8]? {
 
 // How many more bytes may be sent to an address, unless the session is open and has validated it.
 pub spec fn Session.credit_of(self, address: Endpoint) -> Int {
-  if @is_closed and address == @paths.active_address() {
-    72 + @reason.bytes().size
+  if @is_closed and address == @paths.last_validated() {
+    @earned + if @paths.active is none { 0 } else { 72 + @reason.bytes().size }
   } else {
     @paths.credit_of(address)
   }
@@ -71,6 +80,7 @@ pub spec fn Session.credit_of(self, address: Endpoint) -> Int {
 // Returns when an address that the session may send to was last heard from.
 pub spec fn Session.heard_from(self, address: Endpoint) -> MonotonicTime? {
   if address == @paths.active_address() { return @sighting.time }
+  if address == @paths.last_validated() and @earned > 0 { return @sighting.time }
   if address == @paths.candidate?.path.address { @channel.last_heard() } else { none }
 }
 
@@ -163,6 +173,18 @@ pub fn Session.receive(edit self, source: Endpoint, datagram: [u8], now: Monoton
       <= (old self).credit_of(address) + if address == source { 3 * datagram.size } else { 0 }
   }
 
+  // At the address that was validated last, the newest packet from there earns a closed session's
+  // answer, whatever came from elsewhere. No other repeated or overtaken packet earns anything.
+  claim if @is_closed and (old self).authenticate(datagram) is some(Packet { header, .. }) {
+    if source == (old @paths).last_validated() and header.number > (old @sighting).number {
+      @sighting.number == header.number and @credit_of(source) >= 3 * datagram.size
+    } else {
+      @sighting == old @sighting
+        and (header.number > (old @paths).newest
+          or @credit_of(source) <= (old self).credit_of(source))
+    }
+  }
+
   // Only the sender counts as having been heard from.
   claim every address: Endpoint {
     if @heard_from(address) is some(time) {
@@ -200,9 +222,15 @@ pub fn Session.receive(edit self, source: Endpoint, datagram: [u8], now: Monoton
   }
 
   // A packet counts even if a copy from elsewhere beat it, or a racer could cut the phone off.
-  if source == @paths.active_address() and packet.header.number > @sighting.number {
+  if source == @paths.last_validated() and packet.header.number > @sighting.number {
     @sighting = Sighting { number: packet.header.number, path_id: packet.header.path_id, time: now }
     @channel.end_backoff()
+    if @is_closed {
+      @earned += amplification_limit * datagram.size
+
+      // It mustn't be paid twice.
+      if @paths.candidate?.path.address == source { @paths.give_up_candidate() }
+    }
   }
 
   route
@@ -249,7 +277,9 @@ pub fn Session.poll(edit self, now: MonotonicTime, edit out: [u8; max_datagram_s
   @lapse_if_silent(now)
   if @is_closed {
     reason = @reason.bytes()
-    Recipient { path, can_have_notice } = try @paths.take_recipient(empty_packet_size + reason.size)
+    earned = replace(edit @earned, 0)
+    Recipient { path, can_have_notice } =
+      try @paths.take_recipient(empty_packet_size + reason.size, earned)
     header = Header {
       ..@channel.next_header(path, now),
       nonce,
@@ -296,7 +326,7 @@ pub fn Session.deadline(self) -> MonotonicTime? {
   claim terminates
 
   if @is_closed {
-    return if @paths.has_address() { MonotonicTime.distant_past() } else { none }
+    return if @paths.has_address() or @earned > 0 { MonotonicTime.distant_past() } else { none }
   }
 
   challenge = @paths.challenge_time()
@@ -308,10 +338,10 @@ pub fn Session.deadline(self) -> MonotonicTime? {
 fn Session.lapse_time(self) -> MonotonicTime? { (try @channel.last_heard()) + max_silence }
 
 fn Session.lapse_if_silent(edit self, now: MonotonicTime) {
-  if @lapse_time() is some(time) and time <= now {
-    @paths.lapse()
-  } else if @sighting.time + max_silence <= now {
+  if @lapse_time() is some(time) and time <= now { @paths.lapse() }
+  if @sighting.time + max_silence <= now {
     @paths.give_up_active()
+    @earned = 0
   }
 }
 

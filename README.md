@@ -174,6 +174,7 @@ These rules, and those under Endings, hold through any moves, loss, repeats, del
 - At the server, the estimate of an active, candidate or previous path is one that the same address had before, or is updated by a packet that arrives on that path and says that it answers one sent there.
 - Only the newest packet so far is timed. At the phone, stragglers don't count as newer.
 - Once a path has an estimate, no reply raises it by more than one that took twice the estimate plus 100 ms would. Nor can one raise the shortest timeout to more than three times what it was, plus 100 ms.
+- A phone that isn't closed always has a deadline, so it never gives up.
 - The timeout that's worked out for a path is at most 8 s. That a resend waits no longer than that is only tested.
 
 **Finding and waking sessions**

@@ -43,6 +43,8 @@ pub type Channel {
   their_total: Int? = none,  // How many cells the other end will ever send.
 }
   claim @is_finishing or @their_total is none
+  // While it's pinging, another ping is always due, now or at a timeout.
+  claim if @is_pinging { @must_ask or @waiting_since is not none }
   claim every pub method except [send, finish, read, accept] { @mail() == (old self).mail() }
   claim every pub method { @mail().is_no_earlier_than((old self).mail()) }
 
@@ -170,8 +172,8 @@ pub fn Channel.restart(edit self) {
   claim @is_resending()
 
   @outbox.resend_missing()
-  @reset_timer()
   @must_ask = @awaits_reply()
+  @reset_timer()
 }
 
 // Asks for a reply now, and at each timeout until stop_pinging.
@@ -315,6 +317,8 @@ fn Channel.stop_timer_if_done(edit self) {
 }
 
 fn Channel.reset_timer(edit self) {
+  proved require @must_ask or not @is_pinging
+
   @waiting_since = none
   @timeouts = 0
   @unanswered = 0

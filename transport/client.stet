@@ -58,6 +58,7 @@ pub unique type Client {
     every path in @paths() { path?.timing is none or (old self).paths().has(path) }
   }
   claim @is_validated or @path.timing is none
+  claim @channel.is_pinging or @channel.last_heard() is not none
   // Only a datagram can close a phone, and then it's closed for good.
   claim every pub method except [receive] { @is_closed == old @is_closed }
   claim every pub method {
@@ -171,7 +172,7 @@ pub fn Client.receive(edit self, local: Endpoint, datagram: [u8], now: Monotonic
           @has_same_path(old self)
         }
     } else if header.number > old @newest {
-      @newest == header.number
+      @newest == header.number and (@token is none or @token == old @token)
     } else {
       @has_same_path(old self) and @token == old @token
     }
@@ -251,6 +252,8 @@ fn Client.take_challenge(edit self, header: Header, is_answer: Bool) {
 
 // The pings carry the echo, and go on until the server answers and has no more use for it.
 fn Client.take_answer(edit self, header: Header) {
+  proved require @channel.last_heard() is not none
+
   if header.is_moving and @token is not none {
     // It's one setback for each ping, however much else the old address delivers.
     if @channel.unanswered > 0 { @note_setback() }
@@ -315,7 +318,8 @@ pub fn Client.poll(edit self, now: MonotonicTime, edit out: [u8; max_datagram_si
 
 // Returns when to call poll next, which may be in the past.
 pub fn Client.deadline(self) -> MonotonicTime? {
-  claim if @is_closed { result is none }
+  // Until it's closed, a phone never gives up.
+  claim (result is none) == @is_closed
 
   if @is_closed { return none }
   earliest(@keepalive_time(), @channel.deadline(@path, @may_send_cells()))

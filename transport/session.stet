@@ -52,6 +52,9 @@ pub type Session {
   claim every pub method except [receive] { @highest_label == old @highest_label }
   claim every pub method except [receive] { @paths.has_gained_nothing(old @paths) }
   claim every pub method except [receive] { @has_heard_nothing(old self) }
+  claim every pub method except [receive] {
+    @sighting == old @sighting and @paths.last_validated() == (old @paths).last_validated()
+  }
 
 // The phone shares the key, but not the secret.
 pub fn Session.new(key: Key, secret: Key) -> Session {
@@ -173,15 +176,22 @@ pub fn Session.receive(edit self, source: Endpoint, datagram: [u8], now: Monoton
       <= (old self).credit_of(address) + if address == source { 3 * datagram.size } else { 0 }
   }
 
+  // It keeps the address that was validated last, and the highest number that has come from there.
+  claim @paths.last_validated()
+    == if result is some(:validated) { source } else { (old @paths).last_validated() }
+  claim if (old self).authenticate(datagram) is some(packet) and source == @paths.last_validated() {
+    @sighting.number == max((old @sighting).number, packet.header.number)
+  } else {
+    @sighting == old @sighting
+  }
+
   // At the address that was validated last, the newest packet from there earns a closed session's
   // answer, whatever came from elsewhere. No other repeated or overtaken packet earns anything.
   claim if @is_closed and (old self).authenticate(datagram) is some(Packet { header, .. }) {
     if source == (old @paths).last_validated() and header.number > (old @sighting).number {
-      @sighting.number == header.number and @credit_of(source) >= 3 * datagram.size
+      @credit_of(source) >= 3 * datagram.size
     } else {
-      @sighting == old @sighting
-        and (header.number > (old @paths).newest
-          or @credit_of(source) <= (old self).credit_of(source))
+      header.number > (old @paths).newest or @credit_of(source) <= (old self).credit_of(source)
     }
   }
 

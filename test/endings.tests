@@ -1,10 +1,8 @@
 // Whatever the apps and the network do, an ending loses no message and floods nobody. This knows
 // only what the apps can see.
-import addr { Endpoint }
-
 import roam { ReasonTooLarge, SendError, SessionClosed }
 
-import ../transport/helpers { at, cellular, store, stranger }
+import ../transport/helpers { at, network, stranger }
 import ./ride { Ride }
 
 // A number picks one of the datagrams so far, counting back from the latest.
@@ -113,10 +111,6 @@ fn Story.take_step(edit self, step: Step) {
     :wait_ms(ms) => ride.run(Int(ms) * 1ms)
     :wait_seconds(seconds) => ride.run(Int(seconds % 80) * 1s)
   }
-}
-
-fn network(is_store: Bool) -> Endpoint {
-  if is_store { store } else { cellular }
 }
 
 fn expect_none_lost(sent: [Text], read: [Text], unconfirmed: [Text]) {

@@ -101,7 +101,7 @@ fn Move.time(self, change: Change, is_old_in_range: Bool) -> Duration {
   local = if change == :new_local_address { cellular } else { store }
   link = Link { local, public: cellular, round_trip: Int(@new_delay_ms) * 2ms }
   if change == :unseen_by_phone {
-    ride.lingering.push(replace(edit ride.link, link))
+    ride.change_unseen(link)
     ride.phone.send("position")
   } else {
     ride.join(link)
@@ -109,9 +109,9 @@ fn Move.time(self, change: Change, is_old_in_range: Bool) -> Duration {
 
   if not is_old_in_range { ride.lingering.clear() }
   ride.run_errands(@after)
-  ride.link.is_down = true
+  ride.has_coverage = false
   ride.run_errands(@blackout)
-  ride.link.is_down = false
+  ride.has_coverage = true
   ride.run_errands(@later)
   ride.run(2m)
   expect ride.status().active?.address == cellular

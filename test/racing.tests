@@ -45,9 +45,7 @@ test "a stranger who outruns every datagram after a move can't make the phone wr
   ride.run(134ms)
 
   // The answer that would end the pings is lost.
-  ride.has_coverage = false
-  ride.run(1ms)
-  ride.has_coverage = true
+  ride.run_out_of_coverage(1ms)
   ride.has_racer = true
   for limit in [100, 20, 20] {
     ride.courier.written.clear()

@@ -1,7 +1,7 @@
 // A closed phone knows why its session was closed.
 import roam { ReasonTooLarge, Rejected, SessionClosed }
 
-import ../transport/helpers { at, cellular, store, stranger }
+import ../transport/helpers { at, cellular, sample_bytes, store, stranger }
 import ./ride { Fault, Ride, validated_ride }
 import ./rig { Datagram, Rig, damaged_copies }
 
@@ -13,8 +13,6 @@ fn Ride.close(edit self) fails SessionClosed { @server.close(@ticket.session) }
 fn Ride.is_closed_with(self, reason: [u8]) -> Bool {
   @is_closed() and @phone.close_reason() == reason
 }
-
-fn counting_bytes(size: Size) -> List<u8> { List.filled_by(size, i => u8.wrap(i)) }
 
 test "a phone has no reason until it's closed, and then gives it each time" {
   var ride = validated_ride()
@@ -34,16 +32,16 @@ test "a phone has no reason until it's closed, and then gives it each time" {
 test "a reason may have 600 bytes but no more, and needs no room in the queue" {
   var ride = validated_ride()
   ride.courier.is_busy = true
-  for _ in 0..64 { ride.server.send(ride.ticket.session, counting_bytes(62)) }
+  for _ in 0..64 { ride.server.send(ride.ticket.session, sample_bytes(62)) }
   ride.run(each(0s, 1s))
   before = (ride.status(), ride.server.deadline())
-  expect ride.close_with(counting_bytes(601)) fails ReasonTooLarge {}
+  expect ride.close_with(sample_bytes(601)) fails ReasonTooLarge {}
   expect (ride.status(), ride.server.deadline()) == before and ride.status().stage == :open
   expect ride.unconfirmed_orders().size == 64 and ride.server.size == 1
 
-  ride.close_with(counting_bytes(600))
+  ride.close_with(sample_bytes(600))
   ride.run(1s)
-  expect ride.is_closed_with(counting_bytes(600))
+  expect ride.is_closed_with(sample_bytes(600))
 }
 
 test "a close with no reason gives an empty one" {
@@ -63,7 +61,7 @@ test "zeros are part of a reason" {
 test "a second close is refused as closed, and the first reason stands" {
   var ride = validated_ride()
   ride.close_with("Signed in elsewhere")
-  expect ride.close_with(counting_bytes(each(0, 9, 601))) fails SessionClosed {}
+  expect ride.close_with(sample_bytes(each(0, 9, 601))) fails SessionClosed {}
   expect ride.close() fails SessionClosed {}
   ride.run(45ms)
   expect ride.is_closed_with("Signed in elsewhere")
@@ -90,7 +88,7 @@ test "a phone that's told an hour late, at a new address, gets the first reason"
   ride.phone.send("delivered 7")
   ride.close_with("Signed in elsewhere")
   expect ride.close_with("Suspended") fails SessionClosed {}
-  expect ride.close_with(counting_bytes(601)) fails SessionClosed {}
+  expect ride.close_with(sample_bytes(601)) fails SessionClosed {}
   ride.run(1h)
   ride.has_coverage = true
   ride.move_to(cellular)
@@ -143,7 +141,7 @@ fn moved_after_close(reason: [u8]) -> Ride {
 }
 
 test "a reason that a ping doesn't pay for takes one more round trip" {
-  reason = counting_bytes(each(0..=600))
+  reason = sample_bytes(each(0..=600))
   var ride = moved_after_close(reason)
   ride.run(90ms)
   expect ride.is_closed() == (reason.size <= 168)
@@ -161,19 +159,19 @@ test "a reason that a ping doesn't pay for takes one more round trip" {
 }
 
 test "a long reason arrives though any one datagram is lost or repeated" {
-  var ride = moved_after_close(counting_bytes(600))
+  var ride = moved_after_close(sample_bytes(600))
   reports: List<Text> = if each(false, true) { ["delivered 7"] } else { [] }
   for report in reports { ride.phone.send(report) }
   ride.fault = Fault { number: each(0..4), copies: each(0, 2) }
   ride.run(1s)
-  expect ride.is_closed_with(counting_bytes(600)) and ride.unconfirmed_reports() == reports
+  expect ride.is_closed_with(sample_bytes(600)) and ride.unconfirmed_reports() == reports
 }
 
 test "a long reason arrives within 30 s of coverage, however long the phone was out" {
   var ride = validated_ride()
   ride.has_coverage = false
   if each(false, true) { ride.phone.send("delivered 7") }
-  ride.close_with(counting_bytes(600))
+  ride.close_with(sample_bytes(600))
   ride.run(each(0s, 14s, 16s, 61s, 1h))
   for _ in 0..each(0, 1, 9) {
     ride.move_to(cellular)
@@ -182,21 +180,21 @@ test "a long reason arrives within 30 s of coverage, however long the phone was 
 
   ride.has_coverage = true
   ride.run(30s)
-  expect ride.is_closed_with(counting_bytes(600))
+  expect ride.is_closed_with(sample_bytes(600))
 }
 
 test "a Client that comes after the close gets a long reason" {
   var ride = Ride()
-  ride.close_with(counting_bytes(600))
+  ride.close_with(sample_bytes(600))
   ride.run(180ms)
-  expect ride.is_closed_with(counting_bytes(600))
+  expect ride.is_closed_with(sample_bytes(600))
 }
 
 test "a long reason arrives though no two datagrams come from the same address" {
   var rig = Rig()
   var phone = rig.start_app(store)
   rig.settle(edit phone)
-  rig.server.close_with_reason(rig.ticket.session, counting_bytes(600))
+  rig.server.close_with_reason(rig.ticket.session, sample_bytes(600))
   _ = rig.from_server()
   rig.elapsed += 15s
   phone.public.port += 1
@@ -208,14 +206,14 @@ test "a long reason arrives though no two datagrams come from the same address" 
   phone.public.port += 1
   rig.deliver(rig.from_phone(edit phone))
   expect rig.to_phone(edit phone, rig.from_server()) == [:closed]
-  expect phone.client.close_reason() == counting_bytes(600)
+  expect phone.client.close_reason() == sample_bytes(600)
 }
 
 test "copies earn a stranger no more than they paid for, and a phone pads only once for them" {
   var rig = Rig()
   var phone = rig.start_app(store)
   rig.settle(edit phone)
-  rig.server.close_with_reason(rig.ticket.session, counting_bytes(600))
+  rig.server.close_with_reason(rig.ticket.session, sample_bytes(600))
   _ = rig.from_server()
   rig.elapsed += 15s
   for (paid, earned) in [(80, 72), (224, 672)] {

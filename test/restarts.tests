@@ -1,10 +1,8 @@
 // An app that restarts may make a second Client with the key that it saved.
-import addr { Endpoint }
-
 import roam { Client }
 
-import ../transport/helpers { at, cellular, store }
-import ./rig { Datagram, Phone, Rig }
+import ../transport/helpers { at, cellular, network, store }
+import ./rig { Datagram, Phone, Rig, damaged_copies }
 
 // Ravi's first Client has sent a message, which the server has read, and has then stopped.
 fn rig_after_a_pickup() -> Rig {
@@ -86,10 +84,8 @@ test "a session belongs to the Client that's accepted first, whichever wrote fir
   var a = rig.start_app(store), b = rig.start_app(store)
   held = rig.from_phone(edit a)
   if each(false, true) {
-    for bit in 0..held[0].bytes.size * 8 {
-      var damaged: Datagram = copy held[0]
-      damaged.bytes[bit / 8] ^= u8(1) << (bit % 8)
-      expect rig.to_server([damaged]).is_empty()
+    for bytes in damaged_copies(held[0].bytes) {
+      expect rig.to_server([Datagram { ..held[0], bytes }]).is_empty()
     }
   }
 
@@ -162,10 +158,6 @@ fn Crowd.take_step(edit self, step: Step) {
     :trip(who) => @trip(who % @apps.size)
     :wait(seconds) => @rig.elapsed += Int(seconds) * 1s
   }
-}
-
-fn network(is_store: Bool) -> Endpoint {
-  if is_store { store } else { cellular }
 }
 
 fn Crowd.write(edit self, who: Int) {

@@ -30,9 +30,7 @@ test "a phone that has heard a challenge reads its order within 3 s, though a se
   ride.run(2m)
   ride.return_to_coverage()
   ride.run(45ms)
-  ride.has_coverage = false
-  ride.run(1s)
-  ride.has_coverage = true
+  ride.run_out_of_coverage(1s)
   ride.run(1955ms)
   expect ride.courier.read == ["order 8"]
 }

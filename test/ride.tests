@@ -18,7 +18,6 @@ pub data Link {
   local: Endpoint,
   public: Endpoint,
   round_trip: Duration = 90ms,
-  is_down: Bool = false,
   ports: Int = 1,  // Its NAT takes the next of this many for each datagram, from the public one up.
 }
 
@@ -36,7 +35,7 @@ pub unique data Ride {
   phone: Client,
   link: Link,
   lingering: List<Link> = [],  // The phone has left these, but they still deliver to it.
-  has_coverage: Bool = true,
+  has_coverage: Bool = true,   // Without it, all that's sent is lost, except by a lingering link.
   // A copy of each of the phone's datagrams comes first from the stranger.
   has_racer: Bool = false,
   fault: Fault? = none,
@@ -69,9 +68,12 @@ pub fn Ride.move_to(edit self, address: Endpoint) {
 
 // Unlike move_to, it leaves the old network in range.
 pub fn Ride.join(edit self, link: Link) {
-  @lingering.push(replace(edit @link, link))
+  @change_unseen(link)
   @phone.move_to(link.local)
 }
+
+// The same, but the phone isn't told, as when the change is at a NAT.
+pub fn Ride.change_unseen(edit self, link: Link) { @lingering.push(replace(edit @link, link)) }
 
 fn Ride.link_to(self, address: Endpoint) -> Link? {
   if @link.has(address) { @link } else { @lingering.last_where(link => link.has(address)) }
@@ -125,6 +127,12 @@ pub fn Ride.run(edit self, time: Duration) {
   @elapsed = end
 }
 
+pub fn Ride.run_out_of_coverage(edit self, time: Duration) {
+  @has_coverage = false
+  @run(time)
+  @has_coverage = true
+}
+
 fn Ride.write_what_is_due(edit self) {
   var out = [u8(0); max_datagram_size]
   now = at(@elapsed)
@@ -148,7 +156,7 @@ fn Ride.launch(edit self, datagram: Datagram, is_to_server: Bool) {
   edit app = if is_to_server { @courier } else { @dispatcher }
   app.written.push(datagram)
   link = @link_to(datagram.address) else @link
-  if not @has_coverage or link.is_down { return }
+  if link == @link and not @has_coverage { return }
   arrival = @elapsed + link.round_trip / 2
   for _ in 0..copies { @add_flight(Flight { arrival, is_to_server, datagram }) }
   if is_to_server and @has_racer {

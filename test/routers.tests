@@ -80,9 +80,7 @@ test "ordinary moves stay fast, however many there are" {
   ride.phone.send("position")
   moved = ride.elapsed
   ride.run(89ms)
-  ride.link.is_down = true
-  ride.run(2ms)
-  ride.link.is_down = false
+  ride.run_out_of_coverage(2ms)
   ride.run(400ms)
   expect (try ride.validated_at) > moved
 }
@@ -108,11 +106,7 @@ test "no bad router makes a phone write much, or keeps it waiting once the port 
   ports = if router.ports is some(count) { Int(count) + 2 } else { endless_ports }
   public = if router.has_validated_port { store } else { cellular }
   link = Link { local: store, public, round_trip: Int(router.delay) * 8ms, ports }
-  if router.is_seen_by_phone {
-    ride.join(link)
-  } else {
-    ride.lingering.push(replace(edit ride.link, link))
-  }
+  if router.is_seen_by_phone { ride.join(link) } else { ride.change_unseen(link) }
 
   if not router.is_old_in_range { ride.lingering.clear() }
   ride.dispatcher.is_busy = router.has_unread_report
@@ -123,9 +117,7 @@ test "no bad router makes a phone write much, or keeps it waiting once the port 
     (before, end) = (ride.courier.written.size, ride.elapsed + 1m)
     for blackout in router.blackouts.first_items(12) {
       ride.run(min(Int(blackout.after_ms) * 1ms, end - ride.elapsed))
-      ride.link.is_down = true
-      ride.run(min(Int(blackout.length_ms % 1000) * 1ms, end - ride.elapsed))
-      ride.link.is_down = false
+      ride.run_out_of_coverage(min(Int(blackout.length_ms % 1000) * 1ms, end - ride.elapsed))
     }
 
     ride.run(end - ride.elapsed)
@@ -156,17 +148,17 @@ test "behind a bad router, a message is sent once, or again within a second if i
   }
 
   ride.run(100ms)
-  ride.link.is_down = true
+  ride.has_coverage = false
   ride.phone.send("delivered 7")
   ride.run(1ms)
-  ride.link.is_down = false
+  ride.has_coverage = true
   ride.run(999ms)
   expect ride.dispatcher.read.last() == "delivered 7"
 }
 
 test "a burst of receipts by the old address isn't taken for a bad router" {
   var ride = validated_ride()
-  ride.lingering.push(replace(edit ride.link, Link { local: store, public: cellular }))
+  ride.change_unseen(Link { local: store, public: cellular })
   moved = ride.elapsed
   for _ in 0..30 {
     ride.phone.send("position")
@@ -175,9 +167,7 @@ test "a burst of receipts by the old address isn't taken for a bad router" {
 
   // The echo is lost.
   ride.run(59ms)
-  ride.link.is_down = true
-  ride.run(40ms)
-  ride.link.is_down = false
+  ride.run_out_of_coverage(40ms)
   ride.run(371ms)
   expect (try ride.validated_at) > moved
 }

@@ -8,3 +8,9 @@ pub const stranger = Endpoint { address: :v4(0xc633_6409), port: 53 }
 
 // Returns the time this long after a test began.
 pub fn at(elapsed: Duration) -> MonotonicTime { MonotonicTime.distant_past() + 1000h + elapsed }
+
+pub fn network(is_store: Bool) -> Endpoint {
+  if is_store { store } else { cellular }
+}
+
+pub fn sample_bytes(size: Size) -> List<u8> { List.filled_by(size, i => u8.wrap(i * 7)) }

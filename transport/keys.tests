@@ -3,9 +3,9 @@
 // that only runs one against the other would notice.
 import codec
 
-const sample_key: Key = [0, 1, 2, 3, 4, 5, 6, 7, 8, 9, 10, 11, 12, 13, 14, 15]
+import ./helpers { sample_bytes }
 
-fn sample_bytes(size: Size) -> List<u8> { List.filled_by(size, i => u8.wrap(i * 7)) }
+const sample_key: Key = [0, 1, 2, 3, 4, 5, 6, 7, 8, 9, 10, 11, 12, 13, 14, 15]
 
 test "keys, tokens, labels and names have their known values" {
   expect codec.hex(child_key(sample_key, 0xfedc_ba98_7654_3210))

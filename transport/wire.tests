@@ -1,3 +1,4 @@
+import ./helpers { sample_bytes }
 import ./keys { Key }
 
 type CellCount = Int where 0 <= it <= max_cells
@@ -7,8 +8,6 @@ fn sealed(keys: SessionKeys, sender: Sender, header: Header, body: [u8]) -> List
   size = seal(keys, sender, header, body, edit out)
   copy out[..size]
 }
-
-fn sample_bytes(size: Size) -> List<u8> { List.filled_by(size, i => u8.wrap(i * 7)) }
 
 fn sample_cells(count: CellCount) -> List<u8> { sample_bytes(count * cell_size) }
 

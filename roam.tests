@@ -1,95 +1,66 @@
-import addr { Endpoint }
-
+import ./test/rig { Phone, Rig, copies_from, sizes }
 import ./transport/helpers { at, cellular, store, stranger }
 import ./transport/keys { SessionKeys, challenge_token, child_key }
 import ./transport/wire { Header }
 
-// A server and one of its phones, joined by a network that takes no time.
-unique type Shift {
-  server: Server,
-  id: SessionId,
-  phone: Client,
-  local: Endpoint,
-  now: MonotonicTime,
+// Returns the one datagram that's due at the phone, without delivering it.
+fn Rig.intercept(self, edit phone: Phone) -> List<u8> {
+  [datagram] = @from_phone(edit phone) else panic("the phone has one datagram to write")
+  datagram.bytes
 }
 
-fn Shift.new() -> Shift {
-  var server = Server(2, [7; 16])
-  ticket = server.open(at(0s))
-  phone = Client(ticket.key, [1; 8], store)
-  var shift = Shift { server, id: ticket.session, phone, local: store, now: at(0s) }
-  shift.settle()
-  shift
-}
-
-// Returns the phone's next datagram, without delivering it.
-fn Shift.intercept(edit self) -> List<u8>? {
-  var out = [u8(0); max_datagram_size]
-  outgoing = try @phone.poll(@now, edit out)
-  copy out[..outgoing.size]
-}
-
-fn Shift.settle(edit self) {
-  var out = [u8(0); max_datagram_size], is_busy = true
-  while replace(edit is_busy, false) {
-    while @intercept() is some(datagram) { _ = @server.receive(@local, datagram, @now) }
-    while @server.poll(@now, edit out) is some(outgoing) {
-      if outgoing.address == @local { _ = @phone.receive(@local, out[..outgoing.size], @now) }
-      is_busy = true
-    }
-  }
-}
-
-fn Shift.expect_working(edit self) {
-  var out = [u8(0); max_message_size]
-  @phone.send("fix")
-  @server.send(@id, "order")
-  @settle()
-  expect @server.read(@id, edit out) == 3 and out[..3] == "fix".bytes
-  expect @phone.read(edit out) == 5 and out[..5] == "order".bytes
-  @settle()
-  status = @server.status(@id) else panic("the session is open")
-  expect status.active?.address == @local and status.is_all_read and @phone.status().is_all_read
+fn Rig.expect_working(edit self, edit phone: Phone) {
+  @read.clear()
+  phone.read.clear()
+  phone.client.send("fix")
+  @send("order")
+  @settle(edit phone, 0s)
+  expect @read == ["fix"] and phone.read == ["order"]
+  expect @status().active?.address == phone.local
+  expect @status().is_all_read and phone.client.status().is_all_read
 }
 
 test "a session follows a change of address that the phone can't see" {
-  var shift = Shift(), out = [u8(0); max_datagram_size]
-  shift.phone.send("fix")
-  arrival = shift.server.receive(cellular, try shift.intercept(), shift.now)
-  expect arrival == Arrival { session: shift.id, route: :unvalidated }
+  var rig = Rig()
+  var phone = rig.connect(store, 0s)
+  phone.client.send("fix")
+  arrival = rig.server.receive(cellular, rig.intercept(edit phone), at(0s))
+  expect arrival == Arrival { session: rig.ticket.session, route: :unvalidated }
 
-  challenge = try shift.server.poll(shift.now, edit out)
-  expect challenge.address == cellular
-  expect shift.phone.receive(store, out[..challenge.size], shift.now) == :current
-  expect shift.server.receive(cellular, try shift.intercept(), shift.now).route == :validated
+  challenge = rig.from_server()[0]
+  expect challenge.address == cellular and rig.to_phone(edit phone, [challenge]) == [:current]
+  expect rig.to_server(copies_from(cellular, rig.from_phone(edit phone))) == [:validated]
 }
 
 test "the server resends at its deadline" {
-  var shift = Shift(), out = [u8(0); max_datagram_size]
-  shift.server.send(shift.id, "order")
-  expect (try shift.server.deadline()) <= shift.now
-  lost = shift.server.poll(shift.now, edit out)
-  expect lost is not none and shift.server.poll(shift.now, edit out) is none
-  expect shift.server.deadline() == at(25ms) and shift.server.poll(at(25ms), edit out) == lost
+  var rig = Rig(), out = [u8(0); max_datagram_size]
+  _ = rig.connect(store, 0s)
+  rig.send("order")
+  expect (try rig.server.deadline()) <= at(0s)
+  lost = rig.server.poll(at(0s), edit out)
+  expect lost is not none and rig.server.poll(at(0s), edit out) is none
+  expect rig.server.deadline() == at(25ms) and rig.server.poll(at(25ms), edit out) == lost
 }
 
 test "a closed session's id and packets don't reach the session that takes its slot" {
-  var shift = Shift(), out = [u8(0); max_message_size]
-  shift.phone.send("fix")
-  datagram = try shift.intercept()
-  shift.server.close(shift.id)
-  expect shift.server.receive(store, datagram, shift.now) fails SessionClosed {}
+  var rig = Rig(), out = [u8(0); max_message_size]
+  var phone = rig.connect(store, 0s)
+  id = rig.ticket.session
+  phone.client.send("fix")
+  datagram = rig.intercept(edit phone)
+  rig.server.close(id)
+  expect rig.server.receive(store, datagram, at(0s)) fails SessionClosed {}
 
   // The first takes the slot that has never been used.
-  _ = shift.server.open(at(0s))
-  next = shift.server.open(at(0s)).session
-  expect shift.server.receive(store, datagram, shift.now) fails Rejected {}
-  expect shift.server.send(shift.id, "order") fails SessionClosed {}
-  expect shift.server.read(shift.id, edit out) fails SessionClosed {}
-  expect shift.server.finish(shift.id) fails SessionClosed {}
-  expect shift.server.unconfirmed(shift.id) fails SessionClosed {}
-  expect shift.server.close(shift.id) fails SessionClosed {}
-  expect shift.server.status(shift.id) is none and shift.server.read(next, edit out) is none
+  _ = rig.server.open(at(0s))
+  next = rig.server.open(at(0s)).session
+  expect rig.server.receive(store, datagram, at(0s)) fails Rejected {}
+  expect rig.server.send(id, "order") fails SessionClosed {}
+  expect rig.server.read(id, edit out) fails SessionClosed {}
+  expect rig.server.finish(id) fails SessionClosed {}
+  expect rig.server.unconfirmed(id) fails SessionClosed {}
+  expect rig.server.close(id) fails SessionClosed {}
+  expect rig.server.status(id) is none and rig.server.read(next, edit out) is none
 }
 
 test "a full server opens a session again once one is closed, with a new key" {
@@ -104,100 +75,103 @@ test "a full server opens a session again once one is closed, with a new key" {
 }
 
 test "noise is rejected, even under a real label" (noise: List<u8>) {
-  var shift = Shift()
-  shift.phone.send("")
-  label = copy (try shift.intercept())[..8]
-  before = shift.server.status(shift.id)
+  var rig = Rig()
+  var phone = rig.connect(store, 0s)
+  phone.client.send("")
+  label = copy rig.intercept(edit phone)[..8]
+  before = rig.status()
   for datagram in [noise, label + noise, label + List.filled(72, u8(noise.size % 256))] {
-    expect shift.server.receive(stranger, datagram, at(1s)) fails Rejected {}
-    expect shift.phone.receive(store, datagram, at(1s)) fails Rejected {}
+    expect rig.server.receive(stranger, datagram, at(1s)) fails Rejected {}
+    expect phone.client.receive(store, datagram, at(1s)) fails Rejected {}
   }
 
-  expect shift.server.status(shift.id) == before
+  expect rig.status() == before
 }
 
 test "messages flow both ways after each move" {
-  var shift = Shift()
+  var rig = Rig()
+  var phone = rig.connect(store, 0s)
   for local in [cellular, store, store, cellular] {
-    shift.local = local
-    shift.phone.move_to(local)
-    shift.expect_working()
+    phone.move_to(local)
+    rig.expect_working(edit phone)
   }
 }
 
 test "each move takes a new label, and old ones are retired" {
-  var shift = Shift(), sent = List<List<u8>>()
+  var rig = Rig(), sent = List<List<u8>>()
+  var phone = rig.connect(store, 0s)
   for _ in 0..20 {
-    shift.phone.move_to(store)
-    ping = try shift.intercept()
-    _ = shift.server.receive(store, ping, shift.now)
+    phone.move_to(store)
+    ping = rig.intercept(edit phone)
+    _ = rig.server.receive(store, ping, at(0s))
     sent.push(ping)
-    shift.expect_working()
+    rig.expect_working(edit phone)
   }
 
   expect Set.of(sent.map(datagram => datagram.le64(0))).size == 20
   for datagram in sent[..16] {
-    expect shift.server.receive(cellular, datagram, shift.now) fails Rejected {}
+    expect rig.server.receive(cellular, datagram, at(0s)) fails Rejected {}
   }
 
   for datagram in sent[16..] {
-    expect shift.server.receive(cellular, datagram, shift.now).route == :straggler
+    expect rig.server.receive(cellular, datagram, at(0s)).route == :straggler
   }
 }
 
 test "a phone that stays put changes its label too" {
-  var shift = Shift(), labels = Set<u64>()
+  var rig = Rig(), labels = Set<u64>()
+  var phone = rig.connect(store, 0s)
   for _ in 0..200 {
-    shift.phone.send("fix")
-    datagram = try shift.intercept()
+    phone.client.send("fix")
+    datagram = rig.intercept(edit phone)
     labels.add(datagram.load_le64(0))
-    _ = shift.server.receive(store, datagram, shift.now)
-    var out = [u8(0); max_message_size]
-    _ = shift.server.read(shift.id, edit out)
-    shift.settle()
+    _ = rig.server.receive(store, datagram, at(0s))
+    _ = rig.read_all()
+    rig.settle(edit phone, 0s)
   }
 
   expect labels.size == 4
 }
 
 test "a phone that moves many times unheard is still recognized" {
-  var shift = Shift()
+  var rig = Rig()
+  var phone = rig.connect(store, 0s)
   moves = each(1, 3, 4, 5, 100)
   for _ in 0..5 {
     for _ in 0..moves {
-      shift.phone.move_to(store)
-      _ = shift.intercept()
+      phone.move_to(store)
+      _ = rig.intercept(edit phone)
     }
 
-    shift.local = cellular
-    shift.phone.move_to(cellular)
-    shift.expect_working()
+    phone.move_to(cellular)
+    rig.expect_working(edit phone)
   }
 }
 
 test "forgetting a closed session frees all of its labels" {
-  var shift = Shift()
+  var rig = Rig()
+  var phone = rig.connect(store, 0s)
   for _ in 0..10 {
     for _ in 0..7 {
-      shift.phone.move_to(store)
-      shift.settle()
+      phone.move_to(store)
+      rig.settle(edit phone, 0s)
     }
 
-    shift.server.close(shift.id)
-    shift.settle()
-    expect shift.phone.status().stage == :closed
-    ticket = shift.server.open(at(0s))
-    shift.id = ticket.session
-    shift.phone = Client(ticket.key, [1; 8], store)
-    shift.expect_working()
+    rig.server.close(rig.ticket.session)
+    rig.settle(edit phone, 0s)
+    expect phone.client.status().stage == :closed
+    rig.ticket = rig.server.open(at(0s))
+    phone = rig.start_app(store)
+    rig.expect_working(edit phone)
   }
 }
 
 test "the app can find the sessions that have gone silent" {
-  var shift = Shift()
-  never_heard = shift.server.open(at(-1s)).session
-  expect shift.server.silent_since(at(0s)) == [never_heard]
-  expect shift.server.silent_since(at(1s)) == [shift.id, never_heard]
+  var rig = Rig()
+  _ = rig.connect(store, 0s)
+  never_heard = rig.server.open(at(-1s)).session
+  expect rig.server.silent_since(at(0s)) == [never_heard]
+  expect rig.server.silent_since(at(1s)) == [rig.ticket.session, never_heard]
 }
 
 test "a session that has never been heard from is silent from when it was opened" {
@@ -292,67 +266,67 @@ test "a phone can't work out a token from any key, or learn it in another sessio
 // A phone that has a real key can put anything in a packet.
 data Forgery { header: Header, skipped_labels: u8, cell_count: u8, fill: u8, delay_ms: u16 }
 
+// It's such a phone, and keeps within the labels that the server listens for.
+type Forger { keys: SessionKeys, label_number: Int = 0 }
+
+fn Forger.skip_labels(edit self, forgery: Forgery) { @label_number += forgery.skipped_labels % 5 }
+
+fn Forger.seal(self, forgery: Forgery, nonce: u64) -> List<u8> {
+  var out = [u8(0); max_datagram_size]
+  header = Header { ..forgery.header, nonce, label_number: @label_number }
+  cells = List.filled(Int(forgery.cell_count % 18) * wire.cell_size, forgery.fill)
+  size = wire.seal(@keys, :phone(@keys.label(@label_number)), header, cells, edit out)
+  copy out[..size]
+}
+
 test "a broken phone can't flood a stranger or disturb another session" (forgeries: List<Forgery>) {
-  var shift = Shift(), out = [u8(0); max_datagram_size], message = [u8(0); max_message_size]
-  var label_number = 0, received = 0, sent = 0
-  ticket = shift.server.open(at(0s))
-  shift.server.send(ticket.session, "order")
-  session_keys = SessionKeys(ticket.key)
+  var rig = Rig(), received = 0, sent = 0
+  var phone = rig.connect(store, 0s)
+  honest = replace(edit rig.ticket, rig.server.open(at(0s)))
+  var forger = Forger { keys: SessionKeys(rig.ticket.key) }
+  rig.send("order")
   for forgery in forgeries {
-    label_number += forgery.skipped_labels % 5
-    header = Header { ..forgery.header, nonce: forgeries[0].header.nonce, label_number }
-    cells = List.filled(Int(forgery.cell_count % 18) * wire.cell_size, forgery.fill)
-    size =
-      wire.seal(session_keys, :phone(session_keys.label(label_number)), header, cells, edit out)
-    expect shift.server.receive(stranger, out[..size], shift.now).session == ticket.session
-    received += size
-    if forgery.header.nonce != header.nonce {
-      size_as_another = wire.seal(
-        session_keys,
-        :phone(session_keys.label(label_number)),
-        Header { ..header, nonce: forgery.header.nonce },
-        cells,
-        edit out,
-      )
-      expect shift.server.receive(stranger, out[..size_as_another], shift.now) fails Rejected {}
+    forger.skip_labels(forgery)
+    (nonce, now) = (forgeries[0].header.nonce, at(rig.elapsed))
+    datagram = forger.seal(forgery, nonce)
+    expect rig.server.receive(stranger, datagram, now).session == rig.ticket.session
+    received += datagram.size
+    if forgery.header.nonce != nonce {
+      as_another = forger.seal(forgery, forgery.header.nonce)
+      expect rig.server.receive(stranger, as_another, now) fails Rejected {}
     }
 
-    while shift.server.read(ticket.session, edit message) is not none {}
-
-    shift.now = shift.now + Int(forgery.delay_ms) * 1ms
-    while shift.server.poll(shift.now, edit out) is some(outgoing) { sent += outgoing.size }
+    _ = rig.read_all()
+    rig.elapsed += Int(forgery.delay_ms) * 1ms
+    sent += sizes(rig.from_server()).sum()
     expect sent <= 3 * received
   }
 
-  shift.server.close(ticket.session)
-  shift.expect_working()
+  rig.server.close(rig.ticket.session)
+  rig.ticket = honest
+  rig.expect_working(edit phone)
 }
 
 test "a broken phone's closed session sends a stranger one datagram for each newest packet" (
   forgeries: List<Forgery>,
 ) {
-  var server = Server(1, [7; 16]), out = [u8(0); max_datagram_size], now = at(0s)
-  var label_number = 0, newest = -1
-  ticket = server.open(now)
-  server.send(ticket.session, "order")
+  var rig = Rig(capacity: 1), out = [u8(0); max_datagram_size], now = at(0s), newest = -1
+  var forger = Forger { keys: SessionKeys(rig.ticket.key) }
+  rig.send("order")
   reason = List.filled(each(0, 169, 600), u8(7))
-  server.close_with_reason(ticket.session, reason)
-  session_keys = SessionKeys(ticket.key)
+  rig.server.close_with_reason(rig.ticket.session, reason)
   for forgery in forgeries {
-    label_number += forgery.skipped_labels % 5
-    header = Header { ..forgery.header, nonce: 1, label_number }
-    cells = List.filled(Int(forgery.cell_count % 18) * wire.cell_size, forgery.fill)
-    size =
-      wire.seal(session_keys, :phone(session_keys.label(label_number)), header, cells, edit out)
-    expect server.receive(stranger, out[..size], now) fails SessionClosed {}
+    forger.skip_labels(forgery)
+    datagram = forger.seal(forgery, nonce: 1)
+    expect rig.server.receive(stranger, datagram, now) fails SessionClosed {}
 
-    if header.number > newest {
-      newest = header.number
-      earned = if 72 + reason.size <= 3 * size { 72 + reason.size } else { 72 }
-      expect server.poll(now, edit out) == Outgoing { address: stranger, size: earned }
+    if forgery.header.number > newest {
+      newest = forgery.header.number
+      earned = if 72 + reason.size <= 3 * datagram.size { 72 + reason.size } else { 72 }
+      expect rig.server.poll(now, edit out) == Outgoing { address: stranger, size: earned }
     }
 
     now = now + Int(forgery.delay_ms) * 1ms
-    expect server.poll(now, edit out) is none and server.deadline() is none
+    expect rig.server.poll(now, edit out) is none and rig.server.deadline() is none
   }
 }

@@ -1,15 +1,13 @@
 // Closing a session tells its phone, and nobody else.
 import addr { Endpoint }
 
-import roam { Client, Rejected, Server, ServerFull, SessionClosed, max_datagram_size }
+import roam { Client, Rejected, ServerFull, SessionClosed, max_datagram_size }
 
 import ../transport/helpers { at, cellular, store, stranger }
 import ./ride { Fault, Ride, validated_ride }
-import ./rig { Datagram, Rig, damaged_copies }
+import ./rig { Datagram, Rig, addresses, copies_from, damaged_copies }
 
 fn Ride.close(edit self) { @server.close(@ticket.session) }
-
-fn addresses(datagrams: [Datagram]) -> List<Endpoint> { datagrams.map(each => each.address) }
 
 test "a phone that's told an hour late learns just what went unread, and is closed for good" {
   var ride = validated_ride(), out = [u8(0); max_datagram_size]
@@ -65,10 +63,9 @@ test "a close's one notice reaches the phone in half a round trip" {
 
 test "a notice counts even at the address that the phone has left" {
   var rig = Rig()
-  var phone = rig.start_app(store)
-  rig.settle(edit phone)
+  var phone = rig.connect(store)
   rig.server.close(rig.ticket.session)
-  phone.move_to(cellular, cellular)
+  phone.move_to(cellular)
   notices = rig.from_server()
   expect addresses(notices) == [store]
   expect phone.client.receive(store, notices[0].bytes, at(rig.elapsed)) == :closed
@@ -104,13 +101,12 @@ test "a Client that comes after the close is told, and only the first" {
 
 test "an address that has been silent for 60 s is sent no notice" {
   var rig = Rig()
-  var phone = rig.start_app(store)
-  rig.settle(edit phone, 0s)
+  var phone = rig.connect(store, 0s)
   rig.server.close(rig.ticket.session)
   if each(false, true) {
     _ = rig.from_server()
-    phone.move_to(cellular, cellular)
-    rig.deliver(rig.from_phone(edit phone))
+    phone.move_to(cellular)
+    _ = rig.to_server(rig.from_phone(edit phone))
   }
 
   rig.elapsed += each(59_999ms, 60s)
@@ -119,15 +115,14 @@ test "an address that has been silent for 60 s is sent no notice" {
 
 test "a copy from elsewhere doesn't take the notice from the validated address" {
   var rig = Rig()
-  var phone = rig.start_app(store)
-  rig.settle(edit phone)
+  var phone = rig.connect(store)
   phone.client.send("fix")
   source = each(store, stranger)
-  copies = rig.from_phone(edit phone).map(each => Datagram { ..each, address: source })
+  copies = copies_from(source, rig.from_phone(edit phone))
   is_before_close = each(true, false)
-  if is_before_close { rig.deliver(copies) }
+  if is_before_close { _ = rig.to_server(copies) }
   rig.server.close(rig.ticket.session)
-  rig.deliver(copies)
+  _ = rig.to_server(copies)
 
   expected: List<Endpoint> = if is_before_close { [store] } else { [store, source] }
   expect addresses(rig.from_server()) == Set.of(expected).keys()
@@ -137,7 +132,7 @@ test "a thousand copies of a datagram earn a stranger one notice, and a bad one 
   var rig = Rig()
   var phone = rig.start_app(store), second = rig.start_app(store)
   rig.settle(edit phone)
-  rig.server.send(rig.ticket.session, "order 7")
+  rig.send("order 7")
   rig.server.close(rig.ticket.session)
   expect addresses(rig.from_server()) == [store]
 
@@ -161,14 +156,12 @@ test "a thousand copies of a datagram earn a stranger one notice, and a bad one 
 
 test "a phone rejects a damaged notice, and another session's" {
   var rig = Rig(), notices = List<Datagram>()
-  var phone = rig.start_app(store)
-  rig.settle(edit phone)
+  var phone = rig.connect(store)
   own = replace(edit rig.ticket, rig.server.open(at(0s)))
 
   // It has the same nonce and address, so only its key differs.
   rig.apps_started = 0
-  var other = rig.start_app(store)
-  rig.settle(edit other)
+  var other = rig.connect(store)
   for id in [own.session, rig.ticket.session] {
     rig.server.close(id)
     notices += rig.from_server()
@@ -184,13 +177,10 @@ test "a phone rejects a damaged notice, and another session's" {
 }
 
 test "a phone whose session has been forgotten is rejected, and never told" {
-  var server = Server(3, [7; 16])
-  var rig = Rig { ticket: server.open(at(0s)), server }
-  var a = rig.start_app(store)
-  rig.settle(edit a)
+  var rig = Rig(capacity: 3)
+  var a = rig.connect(store)
   first = replace(edit rig.ticket, rig.server.open(at(0s)))
-  var b = rig.start_app(cellular)
-  rig.settle(edit b)
+  var b = rig.connect(cellular)
   closed = [first.session, rig.ticket.session]
   for id in closed { rig.server.close(id) }
   _ = rig.from_server()

@@ -4,6 +4,7 @@ import roam { ReasonTooLarge, SendError, SessionClosed }
 
 import ../transport/helpers { at, network, stranger }
 import ./ride { Ride }
+import ./rig { sent_to }
 
 // A number picks one of the datagrams so far, counting back from the latest.
 type Step =
@@ -137,7 +138,7 @@ fn Story.expect_truth(edit self) {
   expect (server == :closed) == (@returned_orders is not none)
   expect ride.phone.close_reason() == if phone == :closed { @reason[..] } else { none }
 
-  to_stranger = ride.dispatcher.written.filter(datagram => datagram.address == stranger)
+  to_stranger = sent_to(stranger, ride.dispatcher.written)
   expect to_stranger.sum(datagram => datagram.bytes.size) <= 3 * @stranger_sent
   @stages = (Int(server), Int(phone))
 }

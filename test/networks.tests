@@ -4,7 +4,7 @@ import addr { Endpoint }
 import roam { Path }
 
 import ../transport/helpers { cellular, depot, store, unspecified }
-import ./rig { Datagram, Rig }
+import ./rig { Datagram, Rig, sent_to }
 
 const wireless = Endpoint { address: :v4(0xc0a8_0105), port: 4000 }
 
@@ -17,7 +17,7 @@ test "a fast network doesn't start from a slow one's estimate, though it gives t
   phone.public = depot
   rig.settle(edit phone, 600ms)
   phone.client.send("leaving the depot")
-  _ = rig.to_server(rig.from_phone(edit phone))
+  _ = rig.carry_up(edit phone)
   reply = rig.from_server()
 
   // The server may or may not see a change of address.
@@ -47,9 +47,9 @@ test "a straggler at the same address doesn't pass for an answer, and isn't time
 
   // The server writes to both networks, and the old one is faster.
   phone.move_to(wireless, store)
-  _ = rig.to_server(rig.from_phone(edit phone))
-  rig.server.send(rig.ticket.session, "order 7")
-  straggler = rig.from_server().filter(each => each.address == depot)
+  _ = rig.carry_up(edit phone)
+  rig.send("order 7")
+  straggler = sent_to(depot, rig.from_server())
   rig.elapsed += 304ms
   expect rig.to_phone(edit phone, straggler) == [:straggler]
   expect (try phone.client.status().candidate).timing is none
@@ -67,13 +67,13 @@ test "back in the store, only the server starts from the store's estimate" {
   var phone = rig.start_app(wireless)
   phone.public = store
   rig.settle(edit phone, 8ms)
-  phone.move_to(cellular, cellular)
+  phone.move_to(cellular)
   rig.settle(edit phone, 90ms)
   expect round_trip_of(phone.client.status().active) == 90ms
 
   phone.move_to(wireless, store)
   expect (try phone.client.status().candidate).timing is none
-  expect rig.to_server(rig.from_phone(edit phone)) == [:unvalidated]
+  expect rig.carry_up(edit phone) == [:unvalidated]
   expect round_trip_of(rig.status().candidate) == 8ms
 }
 
@@ -113,7 +113,7 @@ test "each of the phone's estimates is its own network's" (steps: List<Step>) {
         stragglers_down += replace(edit held_down, [])
       }
       :report => phone.client.send("fix") catch _ {}
-      :order => rig.server.send(rig.ticket.session, "order") catch _ {}
+      :order => rig.send("order") catch _ {}
       :trip => _ = rig.trip(edit phone, network.round_trip)
       :hold_from_phone => held_up += rig.from_phone(edit phone)
       :hold_from_server => for datagram in rig.from_server() {

@@ -5,10 +5,10 @@ import roam { SessionClosed }
 
 import ../transport/helpers { at, cellular, store, stranger }
 import ./ride { validated_ride }
-import ./rig { Datagram, Rig }
+import ./rig { Datagram, Rig, sent_to }
 
 fn bytes_at(address: Endpoint, datagrams: [Datagram]) -> Int {
-  datagrams.filter(each => each.address == address).sum(each => each.bytes.size)
+  sent_to(address, datagrams).sum(each => each.bytes.size)
 }
 
 test "a phone that missed its notice is closed within 30 s, though a stranger outruns each ping" {
@@ -117,7 +117,7 @@ fn Rig.take_step(
   match step {
     :arrive(which, source) => {
       number = Int(which) % sent.size
-      @deliver([Datagram { ..sent[number], address: source.address }])
+      _ = @to_server([Datagram { ..sent[number], address: source.address }])
       debts.arrive(number, source.address, sent[number].bytes.size, @elapsed)
     }
     :poll => return @from_server().map(each => (each.address, each.bytes.size))
@@ -132,8 +132,7 @@ test "a closed session answers just what it owes, in whatever order copies arriv
   after_close: List<Step>,
 ) {
   var rig = Rig(), debts = Debts {}, sent = List<Datagram>()
-  var phone = rig.start_app(store)
-  rig.settle(edit phone)
+  var phone = rig.connect(store)
   for number in 0..8 {
     rig.elapsed += 15s
     if number == 5 { phone.client.send("fix") }

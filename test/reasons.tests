@@ -3,7 +3,7 @@ import roam { ReasonTooLarge, Rejected, SessionClosed }
 
 import ../transport/helpers { at, cellular, sample_bytes, store, stranger }
 import ./ride { Fault, Ride, validated_ride }
-import ./rig { Datagram, Rig, damaged_copies }
+import ./rig { Datagram, Rig, copies_from, damaged_copies, sizes }
 
 fn Ride.close_with(edit self, reason: [u8]) { @server.close_with_reason(@ticket.session, reason) }
 
@@ -99,33 +99,28 @@ test "a phone that's told an hour late, at a new address, gets the first reason"
 
 test "each phone gets its own session's reason, and a forgotten one's gets none" {
   var rig = Rig()
-  var a = rig.start_app(store)
-  rig.settle(edit a)
+  var a = rig.connect(store)
   first = replace(edit rig.ticket, rig.server.open(at(rig.elapsed)))
-  var b = rig.start_app(cellular)
-  rig.settle(edit b)
+  var b = rig.connect(cellular)
   rig.server.close_with_reason(first.session, "Account suspended")
   rig.server.close_with_reason(rig.ticket.session, "Shift over")
   expect rig.from_server().size == 2  // Both are lost.
   rig.written.clear()
 
   rig.ticket = rig.server.open(at(rig.elapsed))
-  var c = rig.start_app(store)
-  rig.settle(edit c)
+  var c = rig.connect(store)
   rig.server.close_with_reason(rig.ticket.session, "Bye")
   expect rig.to_phone(edit c, rig.from_server()) == [:closed]
 
   rig.elapsed += 15s
   ping = rig.from_phone(edit a)[0]
   expect rig.server.receive(ping.address, ping.bytes, at(rig.elapsed)) fails Rejected {}
-  rig.deliver(rig.from_phone(edit b))
+  _ = rig.to_server(rig.from_phone(edit b))
   expect rig.to_phone(edit b, rig.from_server()) == [:closed]
   expect rig.to_phone(edit a, rig.written).is_empty()
   expect a.client.status().stage == :open and a.client.close_reason() is none
   expect b.client.close_reason() == "Shift over".bytes and c.client.close_reason() == "Bye".bytes
 }
-
-fn sizes(datagrams: [Datagram]) -> List<Int> { datagrams.map(each => each.bytes.size) }
 
 // The close's own notice has been lost, and the phone is about to ping from a new address.
 fn moved_after_close(reason: [u8]) -> Ride {
@@ -192,27 +187,25 @@ test "a Client that comes after the close gets a long reason" {
 
 test "a long reason arrives though no two datagrams come from the same address" {
   var rig = Rig()
-  var phone = rig.start_app(store)
-  rig.settle(edit phone)
+  var phone = rig.connect(store)
   rig.server.close_with_reason(rig.ticket.session, sample_bytes(600))
   _ = rig.from_server()
   rig.elapsed += 15s
   phone.public.port += 1
-  rig.deliver(rig.from_phone(edit phone))
+  _ = rig.to_server(rig.from_phone(edit phone))
 
   // The request counts even on a path that the phone has left.
   if each(false, true) { phone.client.move_to(cellular) }
   expect rig.to_phone(edit phone, rig.from_server()).size == 1
   phone.public.port += 1
-  rig.deliver(rig.from_phone(edit phone))
+  _ = rig.to_server(rig.from_phone(edit phone))
   expect rig.to_phone(edit phone, rig.from_server()) == [:closed]
   expect phone.client.close_reason() == sample_bytes(600)
 }
 
 test "copies earn a stranger no more than they paid for, and a phone pads only once for them" {
   var rig = Rig()
-  var phone = rig.start_app(store)
-  rig.settle(edit phone)
+  var phone = rig.connect(store)
   rig.server.close_with_reason(rig.ticket.session, sample_bytes(600))
   _ = rig.from_server()
   rig.elapsed += 15s
@@ -220,7 +213,7 @@ test "copies earn a stranger no more than they paid for, and a phone pads only o
     pings = rig.from_phone(edit phone)
     var answers = List<Datagram>()
     for _ in 0..1000 {
-      rig.deliver(pings.map(each => Datagram { ..each, address: stranger }))
+      _ = rig.to_server(copies_from(stranger, pings))
       answers += rig.from_server()
     }
 

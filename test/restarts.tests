@@ -60,16 +60,16 @@ test "the first Client carries on while a second one keeps trying" {
   var first = rig.start_app(store), second = rig.start_app(store)
   rig.settle(edit first)
   second.client.send("delivered 7")
-  rig.server.send(rig.ticket.session, "order 8")
+  rig.send("order 8")
   for trip in 0..40 {
     if trip == 5 {
       expect first.read == ["order 8"]
-      first.move_to(cellular, cellular)
+      first.move_to(cellular)
       first.client.send("delivered 8")
     }
 
     // A move makes it ping at once, so it has a datagram between each two of the first's.
-    second.move_to(store, store)
+    second.move_to(store)
     sent += run_outsider(edit rig, edit second)
     _ = rig.trip(edit first)
   }
@@ -144,11 +144,10 @@ fn Crowd.take_step(edit self, step: Step) {
     }
     :order(size) => {
       message = "order {@orders.size}".pad_end(size, '.')
-      @rig.server.send(@rig.ticket.session, message) catch roam.SendError.full { return }
+      @rig.send(message) catch roam.SendError.full { return }
       @orders.push(message)
     }
-    :move(who, is_to_store) =>
-      @apps[who % @apps.size].phone.move_to(network(is_to_store), network(is_to_store))
+    :move(who, is_to_store) => @apps[who % @apps.size].phone.move_to(network(is_to_store))
     :phone_writes(who) => @write(who % @apps.size)
     :server_writes => _ = @rig.from_server()
     :reach_server(which) => if not @up.is_empty() { @reach_server(which % @up.size) }

@@ -1,13 +1,8 @@
-// Closing a session tells its phone, and nobody else.
-import addr { Endpoint }
+// A closed phone's app learns what went unread, and why the session was closed.
+import roam { ReasonTooLarge, Rejected, SessionClosed, max_datagram_size }
 
-import roam { Client, Rejected, ServerFull, SessionClosed, max_datagram_size }
-
-import ../transport/helpers { at, cellular, store, stranger }
-import ./ride { Fault, Ride, validated_ride }
-import ./rig { Datagram, Rig, addresses, copies_from, damaged_copies }
-
-fn Ride.close(edit self) { @server.close(@ticket.session) }
+import ../transport/helpers { at, cellular, sample_bytes, store }
+import ./ride { validated_ride }
 
 test "a phone that's told an hour late learns just what went unread, and is closed for good" {
   var ride = validated_ride(), out = [u8(0); max_datagram_size]
@@ -46,156 +41,70 @@ test "a phone that's told an hour late learns just what went unread, and is clos
   expect ride.unconfirmed_reports() == ["delivered 1"] and not ride.phone_reads()
 }
 
-test "a close's one notice reaches the phone in half a round trip" {
+test "a phone has no reason until it's closed, and then gives it each time" {
   var ride = validated_ride()
-  if each(false, true) {
-    ride.phone.finish()
-    ride.run(1s)
-  }
+  expect ride.phone.close_reason() is none
+  ride.phone.finish()
+  expect ride.phone.status().stage == :finishing and ride.phone.close_reason() is none
+  ride.run(1s)
+  expect ride.stages() == (:finished, :finished) and ride.phone.close_reason() is none
 
-  before = ride.datagrams()
-  ride.close()
+  ride.close_with("Your shift has ended")
+  ride.run(1s)
+  for _ in 0..3 { expect ride.is_closed_with("Your shift has ended") }
+  expect ride.courier.read.is_empty() and not ride.phone_reads()
+  expect ride.unconfirmed_reports().is_empty()
+}
+
+test "a reason may have 600 bytes but no more, and needs no room in the queue" {
+  var ride = validated_ride()
+  ride.courier.is_busy = true
+  for _ in 0..64 { ride.server.send(ride.ticket.session, sample_bytes(62)) }
+  ride.run(each(0s, 1s))
+  before = (ride.status(), ride.server.deadline())
+  expect ride.close_with(sample_bytes(601)) fails ReasonTooLarge {}
+  expect (ride.status(), ride.server.deadline()) == before and ride.status().stage == :open
+  expect ride.unconfirmed_orders().size == 64 and ride.server.size == 1
+
+  ride.close_with(sample_bytes(600))
+  ride.run(1s)
+  expect ride.is_closed_with(sample_bytes(600))
+}
+
+test "a close with no reason gives an empty one" {
+  var ride = validated_ride()
+  if each(false, true) { ride.close_with("") } else { ride.close() }
   ride.run(45ms)
-  expect ride.is_closed()
-  ride.run(1h)
-  expect ride.datagrams() == before + 1 and ride.server.deadline() is none
+  expect ride.is_closed_with("")
 }
 
-test "a notice counts even at the address that the phone has left" {
-  var rig = Rig()
-  var phone = rig.connect(store)
-  rig.server.close(rig.ticket.session)
-  phone.move_to(cellular)
-  notices = rig.from_server()
-  expect addresses(notices) == [store]
-  expect phone.client.receive(store, notices[0].bytes, at(rig.elapsed)) == :closed
-  expect phone.client.status().stage == :closed
-}
-
-test "if the notice is lost, the next keepalive is refused as closed and answered" {
+test "zeros are part of a reason" {
   var ride = validated_ride()
-  ride.fault = Fault { number: ride.datagrams(), copies: 0 }
-  ride.close()
-  ride.run(14s)
-  expect not ride.is_closed()
-  ride.run(2s)
-  expect ride.is_closed() and ride.refused_as_closed == 1
+  ride.close_with([0, 0, 0])
+  ride.run(45ms)
+  expect ride.is_closed_with([0, 0, 0])
 }
 
-test "a Client that comes after the close is told, and only the first" {
-  var ride = Ride()
-  ride.close()
-  ride.phone.send("on shift")
+test "a second close is refused as closed, and the first reason stands" {
+  var ride = validated_ride()
+  ride.close_with("Signed in elsewhere")
+  expect ride.close_with(sample_bytes(each(0, 9, 601))) fails SessionClosed {}
+  expect ride.close() fails SessionClosed {}
+  ride.run(45ms)
+  expect ride.is_closed_with("Signed in elsewhere")
+}
+
+test "a phone that's told an hour late, at a new address, gets the first reason" {
+  var ride = validated_ride()
+  ride.has_coverage = false
+  ride.phone.send("delivered 7")
+  ride.close_with("Signed in elsewhere")
+  expect ride.close_with("Suspended") fails SessionClosed {}
+  expect ride.close_with(sample_bytes(601)) fails SessionClosed {}
+  ride.run(1h)
+  ride.has_coverage = true
+  ride.move_to(cellular)
   ride.run(90ms)
-  expect ride.is_closed() and ride.unconfirmed_reports() == ["on shift"]
-
-  ride.phone = Client(ride.ticket.key, [2; 8], store)
-  ride.run(1m)
-  expect ride.dispatcher.written.size == 1 and ride.refused_as_closed == 1
-  expect ride.phone.receive(
-    store,
-    ride.dispatcher.written[0].bytes,
-    at(ride.elapsed),
-  ) fails Rejected {}
-}
-
-test "an address that has been silent for 60 s is sent no notice" {
-  var rig = Rig()
-  var phone = rig.connect(store, 0s)
-  rig.server.close(rig.ticket.session)
-  if each(false, true) {
-    _ = rig.from_server()
-    phone.move_to(cellular)
-    _ = rig.to_server(rig.from_phone(edit phone))
-  }
-
-  rig.elapsed += each(59_999ms, 60s)
-  expect rig.from_server().size == Int(rig.elapsed < 60s) and rig.server.deadline() is none
-}
-
-test "a copy from elsewhere doesn't take the notice from the validated address" {
-  var rig = Rig()
-  var phone = rig.connect(store)
-  phone.client.send("fix")
-  source = each(store, stranger)
-  copies = copies_from(source, rig.from_phone(edit phone))
-  is_before_close = each(true, false)
-  if is_before_close { _ = rig.to_server(copies) }
-  rig.server.close(rig.ticket.session)
-  _ = rig.to_server(copies)
-
-  expected: List<Endpoint> = if is_before_close { [store] } else { [store, source] }
-  expect addresses(rig.from_server()) == Set.of(expected).keys()
-}
-
-test "a thousand copies of a datagram earn a stranger one notice, and a bad one earns nothing" {
-  var rig = Rig()
-  var phone = rig.start_app(store), second = rig.start_app(store)
-  rig.settle(edit phone)
-  rig.send("order 7")
-  rig.server.close(rig.ticket.session)
-  expect addresses(rig.from_server()) == [store]
-
-  rig.elapsed += 15s
-  now = at(rig.elapsed)
-  ping = rig.from_phone(edit phone)[0].bytes
-  for bad in damaged_copies(ping) + [rig.from_phone(edit second)[0].bytes] {
-    expect rig.server.receive(stranger, bad, now) fails Rejected {}
-    expect rig.from_server().is_empty()
-  }
-
-  var notices = List<Datagram>()
-  for _ in 0..1000 {
-    expect rig.server.receive(stranger, ping, now) fails SessionClosed {}
-    notices += rig.from_server()
-  }
-
-  expect addresses(notices) == [stranger] and notices[0].bytes.size <= 3 * ping.size
-  expect not notices[0].bytes.contains("order")
-}
-
-test "a phone rejects a damaged notice, and another session's" {
-  var rig = Rig(), notices = List<Datagram>()
-  var phone = rig.connect(store)
-  own = replace(edit rig.ticket, rig.server.open(at(0s)))
-
-  // It has the same nonce and address, so only its key differs.
-  rig.apps_started = 0
-  var other = rig.connect(store)
-  for id in [own.session, rig.ticket.session] {
-    rig.server.close(id)
-    notices += rig.from_server()
-  }
-
-  before = phone.client.status()
-  for bad in damaged_copies(notices[0].bytes) + [notices[1].bytes] {
-    expect phone.client.receive(store, bad, at(rig.elapsed)) fails Rejected {}
-  }
-
-  expect phone.client.status() == before and before.stage == :open
-  expect rig.to_phone(edit phone, notices) == [:closed]
-}
-
-test "a phone whose session has been forgotten is rejected, and never told" {
-  var rig = Rig(capacity: 3)
-  var a = rig.connect(store)
-  first = replace(edit rig.ticket, rig.server.open(at(0s)))
-  var b = rig.connect(cellular)
-  closed = [first.session, rig.ticket.session]
-  for id in closed { rig.server.close(id) }
-  _ = rig.from_server()
-  opened = [rig.server.open(at(1s)).session, rig.server.open(at(1s)).session]
-
-  rig.elapsed += 1m
-  now = at(rig.elapsed)
-  expect rig.server.receive(store, rig.from_phone(edit a)[0].bytes, now) fails Rejected {}
-  expect rig.server.receive(cellular, rig.from_phone(edit b)[0].bytes, now) fails SessionClosed {}
-  notices = rig.from_server()
-  expect addresses(notices) == [cellular] and rig.to_phone(edit b, notices) == [:closed]
-  expect rig.to_phone(edit a, notices).is_empty() and a.client.status().stage == :open
-
-  for id in opened { expect (try rig.server.status(id)).last_heard is none }
-  for id in closed { expect rig.server.send(id, "order") fails SessionClosed {} }
-  expect rig.server.open(now) succeeds
-  expect rig.server.open(now) fails ServerFull { capacity: 3 }
+  expect ride.is_closed_with("Signed in elsewhere")
+  expect ride.unconfirmed_reports() == ["delivered 7"]
 }

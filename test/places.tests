@@ -1,7 +1,8 @@
 // A closed session is remembered until an open finds no other place.
 import roam { Client, Rejected, Server, ServerFull, SessionClosed, SessionId, max_datagram_size }
 
-import ../transport/helpers { at, store }
+import ../transport/helpers { at, cellular, store }
+import ./rig { Rig, addresses }
 
 unique type Courier { id: SessionId, phone: Client }
 
@@ -65,4 +66,53 @@ test "the session that has been closed for longest is the one that's forgotten" 
       expect (server.status(courier.id) is not none) == open.has(courier.id)
     }
   }
+}
+
+test "a phone whose session has been forgotten is rejected, and never told" {
+  var rig = Rig(capacity: 3)
+  var a = rig.connect(store)
+  first = replace(edit rig.ticket, rig.server.open(at(0s)))
+  var b = rig.connect(cellular)
+  closed = [first.session, rig.ticket.session]
+  for id in closed { rig.server.close(id) }
+  _ = rig.from_server()
+  opened = [rig.server.open(at(1s)).session, rig.server.open(at(1s)).session]
+
+  rig.elapsed += 1m
+  now = at(rig.elapsed)
+  expect rig.server.receive(store, rig.from_phone(edit a)[0].bytes, now) fails Rejected {}
+  expect rig.server.receive(cellular, rig.from_phone(edit b)[0].bytes, now) fails SessionClosed {}
+  notices = rig.from_server()
+  expect addresses(notices) == [cellular] and rig.to_phone(edit b, notices) == [:closed]
+  expect rig.to_phone(edit a, notices).is_empty() and a.client.status().stage == :open
+
+  for id in opened { expect (try rig.server.status(id)).last_heard is none }
+  for id in closed { expect rig.server.send(id, "order") fails SessionClosed {} }
+  expect rig.server.open(now) succeeds
+  expect rig.server.open(now) fails ServerFull { capacity: 3 }
+}
+
+test "each phone gets its own session's reason, and a forgotten one's gets none" {
+  var rig = Rig()
+  var a = rig.connect(store)
+  first = replace(edit rig.ticket, rig.server.open(at(rig.elapsed)))
+  var b = rig.connect(cellular)
+  rig.server.close_with_reason(first.session, "Account suspended")
+  rig.server.close_with_reason(rig.ticket.session, "Shift over")
+  expect rig.from_server().size == 2  // Both are lost.
+  rig.written.clear()
+
+  rig.ticket = rig.server.open(at(rig.elapsed))
+  var c = rig.connect(store)
+  rig.server.close_with_reason(rig.ticket.session, "Bye")
+  expect rig.to_phone(edit c, rig.from_server()) == [:closed]
+
+  rig.elapsed += 15s
+  ping = rig.from_phone(edit a)[0]
+  expect rig.server.receive(ping.address, ping.bytes, at(rig.elapsed)) fails Rejected {}
+  _ = rig.to_server(rig.from_phone(edit b))
+  expect rig.to_phone(edit b, rig.from_server()) == [:closed]
+  expect rig.to_phone(edit a, rig.written).is_empty()
+  expect a.client.status().stage == :open and a.client.close_reason() is none
+  expect b.client.close_reason() == "Shift over".bytes and c.client.close_reason() == "Bye".bytes
 }

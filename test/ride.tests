@@ -86,7 +86,18 @@ pub fn Ride.status(self) -> Status {
 // Returns the server's and then the phone's.
 pub fn Ride.stages(self) -> (Stage, Stage) { (@status().stage, @phone.status().stage) }
 
+pub fn Ride.close_with(edit self, reason: [u8]) {
+  @server.close_with_reason(@ticket.session, reason)
+}
+
+// An app from before there were reasons may list just this failure, and still has to compile.
+pub fn Ride.close(edit self) fails SessionClosed { @server.close(@ticket.session) }
+
 pub fn Ride.is_closed(self) -> Bool { @phone.status().stage == :closed }
+
+pub fn Ride.is_closed_with(self, reason: [u8]) -> Bool {
+  @is_closed() and @phone.close_reason() == reason
+}
 
 pub fn Ride.unconfirmed_orders(self) -> List<Text> { texts(@server.unconfirmed(@ticket.session)) }
 

@@ -171,3 +171,23 @@ test "a burst of receipts by the old address isn't taken for a bad router" {
   ride.run(371ms)
   expect (try ride.validated_at) > moved
 }
+
+test "a stranger who outruns every datagram after a move can't make the phone write much" {
+  var ride = validated_ride()
+  ride.link.public.port += 1
+  ride.phone.send("position")
+  ride.run(134ms)
+
+  // The answer that would end the pings is lost.
+  ride.run_out_of_coverage(1ms)
+  ride.has_racer = true
+  for limit in [100, 20, 20] {
+    ride.courier.written.clear()
+    ride.run(1m)
+    expect ride.courier.written.size <= limit
+  }
+
+  ride.server.send(ride.ticket.session, "order 7")
+  ride.run(45ms)
+  expect ride.courier.read == ["order 7"]
+}

@@ -1,5 +1,5 @@
-import ./test/rig { Phone, Rig, copies_from, sizes }
-import ./transport/helpers { at, cellular, store, stranger }
+import ./test/rig { Phone, Rig, addresses, copies_from, sizes }
+import ./transport/helpers { at, cellular, depot, sample_bytes, store, stranger }
 import ./transport/keys { SessionKeys, challenge_token, child_key }
 import ./transport/wire { Header }
 
@@ -40,6 +40,23 @@ test "the server resends at its deadline" {
   lost = rig.server.poll(at(0s), edit out)
   expect lost is not none and rig.server.poll(at(0s), edit out) is none
   expect rig.server.deadline() == at(25ms) and rig.server.poll(at(25ms), edit out) == lost
+}
+
+test "sessions take turns in the order that they were woken, and each writes all that it has" {
+  var rig = Rig(capacity: 3), ids = List<SessionId>()
+  for number, address in [store, cellular, depot] {
+    if number > 0 { rig.ticket = rig.server.open(at(rig.elapsed)) }
+    _ = rig.connect(address)
+    ids.push(rig.ticket.session)
+  }
+
+  rig.server.send(ids[2], sample_bytes(4094))
+  rig.server.send(ids[0], sample_bytes(40))
+  rig.server.close_with_reason(ids[1], "Shift over")
+  rig.server.send(ids[0], sample_bytes(40))
+  written = rig.from_server()
+  expect addresses(written) == [depot, depot, depot, depot, store, cellular]
+  expect sizes(written) == [1160, 1160, 1160, 904, 200, 82]
 }
 
 test "a closed session's id and packets don't reach the session that takes its slot" {

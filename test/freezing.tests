@@ -1,8 +1,9 @@
 // An end can't tell a frozen app from a slow network, so one late reply counts for little.
 import roam { Path }
 
-import ../transport/helpers { at, cellular }
+import ../transport/helpers { at, cellular, store }
 import ./ride { Fault, Link, validated_ride }
+import ./rig { Rig }
 
 fn estimate(path: Path?) -> Duration { path?.timing?.round_trip else panic("it has been measured") }
 
@@ -27,6 +28,15 @@ test "a reply that waits for a frozen app counts as 280 ms on a 90 ms path" {
   expect ride.dispatcher.read == ["delivered 7"]
   ride.run(955ms)
   expect ride.dispatcher.read == ["delivered 7", "delivered 8"]
+}
+
+test "a reply counts for all of its time up to 280 ms on a 90 ms path" {
+  var rig = Rig()
+  var phone = rig.connect(store, 90ms)
+  (time, expected) = each((279ms, 113.625ms), (280ms, 113.75ms), (281ms, 113.75ms))
+  phone.client.send("delivered 7")
+  _ = rig.trip(edit phone, time)
+  expect estimate(phone.client.status().active) == expected
 }
 
 test "the server counts a late reply in the same way" {

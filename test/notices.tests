@@ -1,7 +1,7 @@
 // A closed session tells its phone by a notice, and no address gets more than it has paid for.
 import addr { Endpoint }
 
-import roam { Client, Rejected, SessionClosed }
+import roam { Client, Rejected, SessionClosed, Stage }
 
 import ../transport/helpers { at, cellular, sample_bytes, store, stranger }
 import ./ride { Fault, Ride, validated_ride }
@@ -190,6 +190,39 @@ test "a long reason arrives though no two datagrams come from the same address" 
   _ = rig.to_server(rig.from_phone(edit phone))
   expect rig.to_phone(edit phone, rig.from_server()) == [:closed]
   expect phone.client.close_reason() == sample_bytes(600)
+}
+
+test "a phone that finishes after a lost notice is finished by the request for padding" {
+  var ride = validated_ride()
+  ride.close_with(sample_bytes(600))
+  ride.run_out_of_coverage(1s)
+  ride.phone.finish()
+  for stage in [Stage.finishing, :finished] {
+    expect ride.phone.status().stage == stage
+    ride.run(89ms)
+    expect ride.phone.status().stage == stage
+    ride.run(1ms)
+  }
+
+  expect ride.is_closed_with(sample_bytes(600))
+}
+
+test "pings that arrive before one poll pay for one answer together, and nothing is left over" {
+  var rig = Rig(), pings = List<Datagram>()
+  var phone = rig.connect(store)
+  rig.server.close_with_reason(rig.ticket.session, sample_bytes(600))
+  _ = rig.from_server()
+  (held, earned) = each((3, 672), (2, 72))
+  for _ in 0..=held {
+    rig.elapsed += 15s
+    pings += rig.from_phone(edit phone)
+  }
+
+  expect sizes(pings) == List.filled(held + 1, 80)
+  _ = rig.to_server(pings[..held])
+  expect sizes(rig.from_server()) == [earned]
+  _ = rig.to_server(pings[held..])
+  expect sizes(rig.from_server()) == [72]
 }
 
 test "a copy from elsewhere doesn't take the notice from the validated address" {

@@ -2,7 +2,8 @@
 import roam { Client, Rejected, Server, ServerFull, SessionClosed, SessionId, max_datagram_size }
 
 import ../transport/helpers { at, cellular, store }
-import ./rig { Rig, addresses }
+import ./ride { Ride }
+import ./rig { Rig, addresses, sizes }
 
 unique type Courier { id: SessionId, phone: Client }
 
@@ -115,4 +116,23 @@ test "each phone gets its own session's reason, and a forgotten one's gets none"
   expect rig.to_phone(edit a, rig.written).is_empty()
   expect a.client.status().stage == :open and a.client.close_reason() is none
   expect b.client.close_reason() == "Shift over".bytes and c.client.close_reason() == "Bye".bytes
+}
+
+test "a full server writes a close's notice only if it's polled before the next open" {
+  var ride = Ride(capacity: 1)
+  ride.run(1s)
+  ride.dispatcher.written.clear()
+  ride.close_with("Shift over")
+  is_polled_first = each(true, false)
+  if is_polled_first { ride.run(0s) }
+  _ = ride.server.open(at(ride.elapsed))
+  if is_polled_first {
+    ride.run(44ms)
+    expect sizes(ride.dispatcher.written) == [82] and not ride.is_closed()
+    ride.run(1ms)
+    expect ride.is_closed_with("Shift over")
+  } else {
+    ride.run(1m)
+    expect ride.dispatcher.written.is_empty() and ride.phone.status().stage == :open
+  }
 }

@@ -1,12 +1,11 @@
 // A phone that hears the server again goes back to its shortest timeout.
-import ../transport/helpers { at, cellular }
+import ../transport/helpers { cellular }
 import ./ride { Fault, Ride, validated_ride }
 
 // Coverage returns, and the ride runs until the phone has just written its next ping.
 fn Ride.return_to_coverage(edit self) {
   @has_coverage = true
-  deadline = @phone.deadline() else panic("a phone never gives up")
-  @run(max(deadline - at(@elapsed), 0s))
+  @run_to_phones_deadline()
 }
 
 test "a phone that's asked for padding is closed within a second, though that ping is lost" {

@@ -4,7 +4,8 @@
 import addr { Endpoint }
 
 import roam {
-  Client, Server, SessionClosed, Stage, Status, Ticket, max_datagram_size, max_message_size,
+  Capacity, Client, Server, SessionClosed, Stage, Status, Ticket, max_datagram_size,
+  max_message_size,
 }
 
 import ../transport/helpers { at, store, stranger }
@@ -48,8 +49,8 @@ pub unique data Ride {
 }
 
 // The phone has written nothing yet.
-pub fn Ride.new(link: Link = Link { local: store, public: store }) -> Ride {
-  var server = Server(2, [7; 16])
+pub fn Ride.new(link: Link = Link { local: store, public: store }, capacity: Capacity = 2) -> Ride {
+  var server = Server(capacity, [7; 16])
   ticket = server.open(at(0s))
   Ride { server, ticket, phone: Client(ticket.key, [1; 8], link.local), link }
 }
@@ -142,6 +143,11 @@ pub fn Ride.run_out_of_coverage(edit self, time: Duration) {
   @has_coverage = false
   @run(time)
   @has_coverage = true
+}
+
+pub fn Ride.run_to_phones_deadline(edit self) {
+  deadline = @phone.deadline() else panic("a phone never gives up")
+  @run(max(deadline - at(@elapsed), 0s))
 }
 
 fn Ride.write_what_is_due(edit self) {

@@ -1,5 +1,5 @@
 // Behind a NAT that changes the port for every datagram, no address is ever validated.
-import ../transport/helpers { cellular, depot, store }
+import ../transport/helpers { cellular, depot, sample_bytes, store }
 import ./ride { Link, Ride, validated_ride }
 
 const endless_ports = 20_000
@@ -9,6 +9,61 @@ fn Ride.written_in(edit self, time: Duration) -> Int {
   before = @courier.written.size
   @run(time)
   @courier.written.size - before
+}
+
+// The phone has just moved there, and has nothing to say.
+fn behind_a_bad_router() -> Ride {
+  var ride = validated_ride()
+  ride.move_to(cellular)
+  ride.link.ports = endless_ports
+  ride.courier.written.clear()
+  ride
+}
+
+test "behind a bad router a phone writes 17 datagrams 90 ms apart, and then one every 5 s" {
+  var ride = behind_a_bad_router()
+  expect ride.written_in(0s) == 1
+  for gap in List.filled(16, 90ms) + List.filled(40, 5s) {
+    expect ride.written_in(gap - 1us) == 0 and ride.written_in(1us) == 1
+  }
+
+  ride = behind_a_bad_router()
+  for count in [28, 12, 12] { expect ride.written_in(1m) == count }
+}
+
+test "a port that holds from the 17th datagram on has to wait for a slow ping" {
+  var ride = behind_a_bad_router()
+  moved = ride.elapsed
+  (first_steady, time) = each((16, 1485ms), (17, 6485ms))
+  while ride.courier.written.size < first_steady - 1 { ride.run(1ms) }
+  ride.change_unseen(Link { local: cellular, public: depot })
+  ride.run(1m)
+  expect ride.validated_at == moved + time
+}
+
+test "a finish doesn't wait for a slow ping" {
+  var ride = behind_a_bad_router()
+  ride.run(1m)
+  ride.phone.finish()
+  ride.run(44ms)
+  expect ride.stages() == (:open, :finishing)
+  ride.run(1ms)
+  expect ride.stages() == (:finished, :finishing)
+  ride.run(44ms)
+  expect ride.stages() == (:finished, :finishing)
+  ride.run(1ms)
+  expect ride.stages() == (:finished, :finished)
+}
+
+test "a padded ping doesn't wait for a slow one" {
+  var ride = behind_a_bad_router()
+  ride.run(2m)
+  ride.close_with(sample_bytes(600))
+  ride.run_to_phones_deadline()
+  ride.run(179ms)
+  expect not ride.is_closed()
+  ride.run(1ms)
+  expect ride.is_closed_with(sample_bytes(600))
 }
 
 test "behind a bad router a phone writes little, and is validated once the port holds" {
@@ -137,9 +192,7 @@ test "no bad router makes a phone write much, or keeps it waiting once the port 
 }
 
 test "behind a bad router, a message is sent once, or again within a second if it's lost" {
-  var ride = validated_ride()
-  ride.move_to(cellular)
-  ride.link.ports = endless_ports
+  var ride = behind_a_bad_router()
   ride.run(1m)
   interval = each(50ms, 150ms, 500ms)
   for _ in 0..20 {

@@ -4,6 +4,7 @@
 // alarm is never put off or canceled. It goes off early instead, and the server sets it again. That
 // way most packets don't touch the heap.
 import ./label_table { Slot }
+import ./slot_queue { SlotQueue }
 
 part proofs/schedule
 
@@ -12,32 +13,25 @@ type Alarm { time: MonotonicTime, slot: Slot }
 // What the schedule holds for one slot.
 type Booking { is_queued: Bool = false, heap_index: u32? = none }
 
-// The three lists have one item for each slot, and never grow.
+// The bookings, the queue and the heap each have room for every slot, and never grow.
 pub type Schedule {
   bookings: List<Booking>,
-  queue: List<Slot>,
-  queue_start: Size = 0,
-  queue_size: Size = 0,
+  queue: SlotQueue,
   heap: List<Alarm>,
   heap_size: Size = 0,
-  waiting: ProofOnly<List<Slot>> = proof_only([]),  // The queue, from its front.
 }
-  claim @queue.size == @bookings.size, @heap.size == @bookings.size, @bookings.size < 1 << 32
-  claim @queue_start < @queue.size, @queue_size <= @queue.size, @waiting.size == @queue_size
-  claim every i in 0..@queue_size {
-    @queue.get(wrapped(@queue_start + i, @queue.size)) == @waiting[i]
-  }
+  claim @queue.capacity() == @bookings.size, @heap.size == @bookings.size, @bookings.size < 1 << 32
   // The queue has each slot that's marked, once.
-  claim every slot in @waiting { slot < @bookings.size }
-  claim every slot, booking in @bookings { booking.is_queued == @waiting.has(u32.wrap(slot)) }
-  claim every j in 0..@waiting.size {
-    every i in 0..j { @waiting[i] != @waiting[j] }
+  claim every slot in @waiting() { slot < @bookings.size }
+  claim every slot, booking in @bookings { booking.is_queued == @waiting().has(u32.wrap(slot)) }
+  claim every j in 0..@waiting().size {
+    every i in 0..j { @waiting()[i] != @waiting()[j] }
   }
   claim is_linked(@heap, @heap_size, @bookings) and is_heap(@heap, @heap_size)
 
 pub spec fn Schedule.slots(self) -> Int { @bookings.size }
 
-pub spec fn Schedule.waiting(self) -> [Slot] { @waiting }
+pub spec fn Schedule.waiting(self) -> [Slot] { @queue.slots }
 
 pub spec fn Schedule.is_queued(self, slot: Int) -> Bool { is_marked(@bookings, slot) }
 
@@ -58,7 +52,7 @@ pub fn Schedule.new(slots: Size) -> Schedule {
 
   Schedule {
     bookings: List.filled(slots, Booking {}),
-    queue: List.filled(slots, 0),
+    queue: SlotQueue.empty(slots),
     heap: List.filled(slots, Alarm { time: MonotonicTime.distant_past(), slot: 0 }),
   }
 }
@@ -73,17 +67,15 @@ pub fn Schedule.wake(edit self, slot: Slot) {
   }
 
   if @bookings[slot].is_queued { return }
-  proof pigeonhole_in_range(@waiting + [slot], each => Int(each), 0, @bookings.size)
+  proof pigeonhole_in_range(@waiting() + [slot], each => Int(each), 0, @bookings.size)
   @bookings[slot].is_queued = true
-  @queue[queue_index(@queue_start, @queue_size, @queue.size)] = slot
-  @queue_size += 1
-  @waiting = proof_only(@waiting + [slot])
+  @queue.add(slot)
 }
 
 // Makes sure that a slot is woken at this time or before.
 pub fn Schedule.wake_by(edit self, slot: Slot, time: MonotonicTime) {
   require slot < @bookings.size
-  claim @slots() == (old self).slots() and @waiting == old @waiting
+  claim @slots() == (old self).slots() and @waiting() == (old self).waiting()
   claim @alarm(slot) == min(time, (old self).alarm(slot) else time)
   claim every each in 0..@slots() {
     @is_queued(each) == (old self).is_queued(each)
@@ -110,7 +102,7 @@ pub fn Schedule.wake_by(edit self, slot: Slot, time: MonotonicTime) {
 // Returns the slot that has been due for longest. It stays first until dismiss_first.
 pub fn Schedule.first_due(edit self, now: MonotonicTime) -> Slot? {
   claim terminates
-  claim @slots() == (old self).slots() and result == @waiting.first()
+  claim @slots() == (old self).slots() and result == @waiting().first()
   claim if result is some(slot) { slot < @slots() }
   claim result is not none or every each in 0..@slots() { not @is_queued(each) }
 
@@ -120,7 +112,7 @@ pub fn Schedule.first_due(edit self, now: MonotonicTime) -> Slot? {
     @alarm(each) == if (old self).alarm(each) is some(time) and time > now { time } else { none }
   }
 
-  claim (old self).is_ringing(now) or @waiting == old @waiting
+  claim (old self).is_ringing(now) or @waiting() == (old self).waiting()
 
   while @heap_size > 0 and @heap[0].time <= now {
     decreases @heap_size
@@ -134,13 +126,13 @@ pub fn Schedule.first_due(edit self, now: MonotonicTime) -> Slot? {
   }
 
   proof root_is_earliest(@heap, @heap_size)
-  if @queue_size > 0 { @queue[@queue_start] } else { none }
+  @queue.first()
 }
 
 // Removes the earliest alarm, and returns its slot.
 fn Schedule.take_alarm(edit self) -> Slot {
   require @heap_size > 0
-  claim @slots() == (old self).slots() and @waiting == old @waiting
+  claim @slots() == (old self).slots() and @waiting() == (old self).waiting()
   claim @heap_size == old @heap_size - 1
   claim result < @slots() and (old self).alarm(result) == (old @heap)[0].time
   claim every each in 0..@slots() {
@@ -159,17 +151,15 @@ fn Schedule.take_alarm(edit self) -> Slot {
 }
 
 pub fn Schedule.dismiss_first(edit self) {
-  require @queue_size > 0
-  claim @slots() == (old self).slots() and @waiting == (old @waiting)[1..]
+  proved require not @waiting().is_empty()
+  claim @slots() == (old self).slots() and @waiting() == (old self).waiting()[1..]
   claim every each in 0..@slots() {
-    @is_queued(each) == (each != (old @waiting)[0] and (old self).is_queued(each))
+    @is_queued(each) == (each != (old self).waiting()[0] and (old self).is_queued(each))
       and @alarm(each) == (old self).alarm(each)
   }
 
-  @bookings[@queue[@queue_start]].is_queued = false
-  @queue_start = queue_index(@queue_start, 1, @queue.size)
-  @queue_size -= 1
-  @waiting = proof_only(@waiting[1..])
+  slot = @queue.take_first() else never
+  @bookings[slot].is_queued = false
 }
 
 // Returns when a slot will next be due.
@@ -182,16 +172,11 @@ pub fn Schedule.deadline(self) -> MonotonicTime? {
     if @alarm(slot) is some(time) { result is some(deadline) and deadline <= time }
   }
 
-  claim if result is some(time) { not @waiting.is_empty() or @is_ringing(time) }
+  claim if result is some(time) { not @waiting().is_empty() or @is_ringing(time) }
 
-  if @queue_size > 0 { return MonotonicTime.distant_past() }
+  if @queue.first() is not none { return MonotonicTime.distant_past() }
   proof root_is_earliest(@heap, @heap_size)
   if @heap_size > 0 { @heap[0].time } else { none }
-}
-
-fn queue_index(start: Size, offset: Size, size: Size) -> Int {
-  index = start + offset
-  if index < size { index } else { index - size }
 }
 
 // Puts an alarm at this index, or as far above it as it belongs.

@@ -9,8 +9,8 @@ import ./reason { Reason, ReasonTooLarge }
 import ./rotation { window_size, window_start }
 import ./schedule { Schedule }
 import ./session { Session }
+import ./slot_queue { SlotQueue }
 import ./stream { SendError, max_message_size }
-import ./vacancies { Vacancies }
 import ./wire { Counter, max_datagram_size, max_reason_size }
 
 part proofs/server
@@ -48,7 +48,9 @@ pub unique type Server {
   token_secret: Key,
   next_serial: u64 = 0,
   records: List<Record?>,
-  vacant: Vacancies,
+  // An open takes the first of these: a slot that has never been used, or else the one whose
+  // session has been closed for longest.
+  vacant: SlotQueue,
   pub readonly size: Size = 0,  // How many sessions are open.
   labels: LabelTable,
   schedule: Schedule,
@@ -198,7 +200,7 @@ pub fn Server.new(capacity: Capacity, secret: Key) -> Server {
     key_secret: child_key(secret, 0),
     token_secret: child_key(secret, 1),
     records: List.filled(capacity, none),
-    vacant: Vacancies(capacity),
+    vacant: SlotQueue.full(capacity),
     labels: LabelTable(capacity * window_size),
     schedule: Schedule(capacity),
   }

@@ -1,10 +1,6 @@
 // What the schedule's proofs say about its heap and its bookings.
 part of schedule
 
-spec fn wrapped(index: Int, size: Int) -> Int {
-  if index < size { index } else { index - size }
-}
-
 spec fn is_marked(bookings: [Booking], slot: Int) -> Bool {
   0 <= slot < bookings.size and bookings[slot].is_queued
 }

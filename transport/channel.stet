@@ -1,5 +1,5 @@
 // What the two ends of a session have in common: messages in each direction, replies, and the timer
-// that resends. Its owner chooses the path.
+// that resends. Its owner chooses the path, and says whether the timer is needed for pings too.
 //
 // There's no congestion window, since all of a ring is smaller than TCP's first window. A timeout
 // resends whatever is missing, and the next timeout is twice as long.
@@ -14,10 +14,8 @@ import ./mail { Mail }
 import ./outcomes { Stage }
 import ./path { Path, stamp_at }
 import ./stream { Inbox, Outbox, Run, SendError, max_message_size, no_cells }
+import ./timer { Pings, Timer }
 import ./wire { Counter, Header, Packet, cell_size }
-
-// It takes two pings to validate an address, so one can be lost and that's still done in 20 s.
-const slow_ping_interval = 5s
 
 // What a reply needs from the newest packet.
 type Heard { via: Endpoint, path_id: u16, stamp: u32, time: MonotonicTime, wants_reply: Bool }
@@ -29,22 +27,13 @@ pub type Channel {
   pub readonly next_number: Counter = 0,
   heard: Heard? = none,
   owes_reply: Bool = false,
-  // It keeps asking for a reply, even with nothing to resend.
-  pub readonly is_pinging: Bool = false,
-  pub readonly is_slow: Bool = false,  // Its pings are spaced out, whatever it hears.
-  must_ask: Bool = false,  // A packet that asks for a reply is due, with or without cells.
-  waiting_since: MonotonicTime? = none,
-  timeouts: Counter = 0,
-  // How many of those came after the other end was last heard.
-  pub readonly unanswered: Counter = 0,
+  pub readonly timer: Timer = Timer(),
   outbox: Outbox = Outbox(),
   inbox: Inbox = Inbox(),
   is_finishing: Bool = false,
   their_total: Int? = none,  // How many cells the other end will ever send.
 }
   claim @is_finishing or @their_total is none
-  // While it's pinging, another ping is always due, now or at a timeout.
-  claim if @is_pinging { @must_ask or @waiting_since is not none }
   claim every pub method except [send, finish, read, accept] { @mail() == (old self).mail() }
   claim every pub method { @mail().is_no_earlier_than((old self).mail()) }
 
@@ -67,7 +56,7 @@ pub spec fn Channel.is_resending(self) -> Bool { @outbox.is_resending() }
 
 pub fn Channel.new() -> Channel { Channel {} }
 
-pub fn Channel.send(edit self, message: [u8]) fails SendError {
+pub fn Channel.send(edit self, message: [u8], pings: Pings = :off) fails SendError {
   claim if fails {
     identical(self, old self)
   } else {
@@ -79,25 +68,19 @@ pub fn Channel.send(edit self, message: [u8]) fails SendError {
   if @is_finishing { fail :finishing }
   was_settled = @outbox.has_all_arrived()
   @outbox.push(message)
-
-  // The timer was only waiting for room, and may have backed off a long way.
-  if was_settled and not @is_pinging { @reset_timer() }
-
-  // Or it was waiting for a slow ping, and would go off before the receipt could come.
-  if was_settled and @is_slow { @restart() }
+  if was_settled { @timer.prepare_for_message(pings) }
 }
 
 // Accepts no more messages, and tells the other end. Returns false if it was already finishing.
-pub fn Channel.finish(edit self) -> Bool {
+pub fn Channel.finish(edit self, pings: Pings = :off) -> Bool {
   claim @mail() == (old self).mail().finishing() and result == not old @is_finishing
   claim result or identical(self, old self)
 
   if @is_finishing { return false }
   @is_finishing = true
-  @must_ask = true
 
-  // As in send, the timer may have backed off while it was only waiting for room.
-  if @outbox.has_all_arrived() and not @is_pinging { @reset_timer() }
+  // If the timer was only waiting for room, it may have backed off a long way.
+  if @outbox.has_all_arrived() and pings is :off { @timer.restart() } else { @timer.ask() }
   true
 }
 
@@ -120,7 +103,13 @@ pub fn Channel.read(edit self, edit out: [u8; max_message_size]) -> Size? {
 
 // Takes the cells, the total and the receipt from any authentic packet, however late it is. A
 // receipt for more cells puts off the timeout, unless it came by a path that has been left.
-pub fn Channel.accept(edit self, packet: Packet, now: MonotonicTime, is_by_old_path: Bool = false) {
+pub fn Channel.accept(
+  edit self,
+  packet: Packet,
+  now: MonotonicTime,
+  pings: Pings = :off,
+  is_by_old_path: Bool = false,
+) {
   claim @mail().has_accepted((old self).mail(), packet)
 
   if @inbox.store(packet.header.first_cell, packet.cells) { @owes_reply = true }
@@ -130,13 +119,8 @@ pub fn Channel.accept(edit self, packet: Packet, now: MonotonicTime, is_by_old_p
     @owes_reply = true
   }
 
-  if @outbox.acknowledge(packet.header.receipt)
-      and @waiting_since is not none
-      and not is_by_old_path {
-    @waiting_since = now
-  }
-
-  @stop_timer_if_done()
+  if @outbox.acknowledge(packet.header.receipt) and not is_by_old_path { @timer.put_off(now) }
+  @stop_timer_if_done(pings)
 }
 
 // Takes note of the newest packet so far. Others don't get here, since they may be replays.
@@ -147,11 +131,7 @@ pub fn Channel.hear(edit self, via: Endpoint, header: Header, now: MonotonicTime
 }
 
 // Says that the other end has been heard on the path in use, so it may be in reach there again.
-pub fn Channel.end_backoff(edit self) {
-  // If it's only slow to read, keep backing off.
-  if @has_news() { @timeouts = 0 }
-  @unanswered = 0
-}
+pub fn Channel.end_backoff(edit self) { @timer.end_backoff(@has_news()) }
 
 pub fn Channel.last_heard(self) -> MonotonicTime? { @heard?.time }
 
@@ -168,34 +148,25 @@ pub fn Channel.unconfirmed(self) -> List<List<u8>> {
 }
 
 // Sends everything that's missing at once, as when the path that it went out on has been left.
-pub fn Channel.restart(edit self) {
+pub fn Channel.restart(edit self, pings: Pings = :off) {
   claim @is_resending()
 
   @outbox.resend_missing()
-  @must_ask = @awaits_reply()
-  @reset_timer()
+  @timer.restart()
+  @stop_timer_if_done(pings)
 }
 
-// Asks for a reply now, and at each timeout until stop_pinging.
-pub fn Channel.start_pinging(edit self) {
-  @is_pinging = true
-  @is_slow = false
-  @must_ask = true
+// Asks for a reply at once, even if there's nothing to send.
+pub fn Channel.ask(edit self) { @timer.ask() }
+
+// The same, and waits for the reply from now, unless that would put off a resend.
+pub fn Channel.ask_afresh(edit self) {
+  if @has_news() { @timer.ask() } else { @timer.ask_afresh() }
 }
 
-// Pings now, and times the reply from now, unless the timer is needed for something else.
-pub fn Channel.ping_afresh(edit self) {
-  @start_pinging()
-  if not @has_news() { @waiting_since = none }
-}
-
-// Spaces out the pings that are under way. Messages are still resent as soon as ever.
-pub fn Channel.slow_pings(edit self) { @is_slow = @is_pinging }
-
-pub fn Channel.stop_pinging(edit self) {
-  @is_pinging = false
-  @is_slow = false
-  @stop_timer_if_done()
+// The timer runs until every message has been read, in case the receipt that says so is lost.
+pub fn Channel.stop_timer_if_done(edit self, pings: Pings) {
+  if pings is :off and @outbox.is_empty() and not @awaits_total() { @timer.stop() }
 }
 
 // Returns the next packet that's due on a path. It has cells only if the path is validated.
@@ -204,6 +175,7 @@ pub fn Channel.next_packet(
   path: Path,
   is_validated: Bool,
   now: MonotonicTime,
+  pings: Pings = :off,
 ) -> Draft? {
   claim if result is some(draft) and not is_validated { draft.run.count == 0 }
   claim if is_validated and (old @outbox).has_unsent() {
@@ -218,21 +190,17 @@ pub fn Channel.next_packet(
       and not (header.is_notice or header.wants_padding or header.is_padded)
   }
 
-  if @resend_time(path) is some(time) and time <= now {
+  if @timer.expiry(path, pings, @has_news()) is some(time) and time <= now {
     @outbox.resend_missing()
-    @waiting_since = none
-    @timeouts = advance(@timeouts, 1)
-    @unanswered = advance(@unanswered, 1)
-    @must_ask = true
+    @timer.time_out()
   }
 
   run = if is_validated { @outbox.take_run() } else { no_cells }
-  wants_reply = @must_ask or run.count > 0
+  wants_reply = @timer.is_due() or run.count > 0
   if not wants_reply and not @owes_reply { return none }
-  if wants_reply and @waiting_since is none { @waiting_since = now }
+  if wants_reply { @timer.note_asked(now) }
 
   header = Header { ..@next_header(path, now, run), wants_reply }
-  @must_ask = false
   @owes_reply = false
   if edit @heard is some(heard) { heard.wants_reply = false }
   Draft { header, run }
@@ -286,43 +254,23 @@ pub fn Channel.next_header(
 }
 
 // Returns when next_packet will next return something, if nothing arrives before then.
-pub fn Channel.deadline(self, path: Path, is_validated: Bool) -> MonotonicTime? {
-  if @must_ask or @owes_reply or (is_validated and @outbox.has_unsent()) {
+pub fn Channel.deadline(
+  self,
+  path: Path,
+  is_validated: Bool,
+  pings: Pings = :off,
+) -> MonotonicTime? {
+  if @timer.is_due() or @owes_reply or (is_validated and @outbox.has_unsent()) {
     return MonotonicTime.distant_past()
   }
 
-  @resend_time(path)
+  @timer.expiry(path, pings, @has_news())
 }
-
-fn Channel.resend_time(self, path: Path) -> MonotonicTime? {
-  // Pings have their own count, or each challenge would end the backoff for unread messages too.
-  timeout = path.timeout(if @is_pinging { @unanswered } else { @timeouts })
-  is_slow_ping = @is_slow and not @has_news()
-  (try @waiting_since) + if is_slow_ping { max(timeout, slow_ping_interval) } else { timeout }
-}
-
-// The timer runs until every message has been read, in case the receipt that says so is lost.
-fn Channel.awaits_reply(self) -> Bool { not @outbox.is_empty() or @is_pinging or @awaits_total() }
 
 // Whether there's a message or a finish that may not have reached the other end.
 fn Channel.has_news(self) -> Bool { not @outbox.has_all_arrived() or @awaits_total() }
 
 fn Channel.awaits_total(self) -> Bool { @is_finishing and @their_total is none }
-
-fn Channel.stop_timer_if_done(edit self) {
-  if not @awaits_reply() {
-    @reset_timer()
-    @must_ask = false
-  }
-}
-
-fn Channel.reset_timer(edit self) {
-  proved require @must_ask or not @is_pinging
-
-  @waiting_since = none
-  @timeouts = 0
-  @unanswered = 0
-}
 
 // Returns the earlier of two deadlines, where none means never.
 pub fn earliest(a: MonotonicTime?, b: MonotonicTime?) -> MonotonicTime? {

@@ -66,10 +66,10 @@ test "a path that isn't validated carries pings but no cells" {
   var sender = Channel()
   sender.send("order 7")
   expect sender.next_packet(any_path(), false, at(0s)) is none
-  sender.start_pinging()
-  ping = try sender.next_packet(any_path(), false, at(0s))
+  sender.ask()
+  ping = try sender.next_packet(any_path(), false, at(0s), :prompt)
   expect ping.header.wants_reply and ping.run.count == 0
-  expect sender.deadline(any_path(), false) == at(500ms)
+  expect sender.deadline(any_path(), false, :prompt) == at(500ms)
 }
 
 test "the time that a reply was held isn't part of the round trip" {

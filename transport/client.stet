@@ -8,18 +8,11 @@ import ./mail { Mail }
 import ./migration { amplification_limit }
 import ./outcomes { Outgoing, Rejected, Route, SessionClosed, Status }
 import ./path { Path }
+import ./pinger { Pinger }
 import ./reason { Reason }
 import ./rotation { Rotation }
 import ./stream { SendError, max_message_size }
 import ./wire { Header, Packet, empty_packet_size, label_size, max_datagram_size, max_reason_size }
-
-// A phone that has heard nothing for this long pings. That keeps its NAT's mapping open, or else
-// tells the server about the new one.
-const keepalive = 15s
-
-// A setback is a new challenge, or an answer to a ping that says that the server still wants an
-// echo. After this many in a row, a NAT is probably changing the port for every datagram.
-const max_setbacks = 16
 
 // A ping of this size pays for the largest notice, even from an address that isn't validated.
 const padded_ping_size = (empty_packet_size + max_reason_size - 1) / amplification_limit + 1
@@ -27,8 +20,6 @@ const padding = [u8(0); padded_ping_size - label_size - empty_packet_size]
 
 // Random bytes that tell a Client from any other that has its key.
 pub type Nonce = [u8; 8]
-
-type Setbacks = Int where 0 <= it <= max_setbacks
 
 // It's unique because a copy would give the same cell numbers to different messages.
 pub unique type Client {
@@ -38,12 +29,9 @@ pub unique type Client {
   is_validated: Bool = false,  // The server has answered on this path.
   previous: Path? = none,
   newest: Int = -1,  // The highest packet number that has arrived on the path in use at the time.
-  newest_challenge: Int = -1,  // The same, among challenges.
-  token: u64? = none,  // Every packet echoes the latest challenge, until the server needs no echo.
-  token_path_id: u16 = 0,  // The server's name for the path that it challenged.
-  setbacks: Setbacks = 0,
+  pinger: Pinger,
   rotation: Rotation = Rotation(),
-  channel: Channel = Channel(),
+  channel: Channel,
   is_padding: Bool = false,     // A notice is waiting, so it sends only padded pings.
   is_closed: Bool = false,      // A notice has arrived, and nothing changes after that.
   reason: Reason = Reason([]),  // What that notice said.
@@ -58,7 +46,12 @@ pub unique type Client {
     every path in @paths() { path?.timing is none or (old self).paths().has(path) }
   }
   claim @is_validated or @path.timing is none
-  claim @channel.is_pinging or @channel.last_heard() is not none
+  // While it's pinging another ping is always due, now or at a timeout. Otherwise a keepalive is.
+  claim if @pinger.pings() is :off {
+    @channel.last_heard() is not none
+  } else {
+    @channel.timer.is_running()
+  }
   // Only a datagram can close a phone, and then it's closed for good.
   claim every pub method except [receive] { @is_closed == old @is_closed }
   claim every pub method {
@@ -90,10 +83,15 @@ pub fn Client.new(key: Key, nonce: Nonce, local: Endpoint) -> Client {
   claim result.mail().is_new() and result.keys == SessionKeys(key) and not result.is_validated
   claim result.nonce == nonce.load_le64(0) and result.status().stage == :open
 
-  var client = Client { keys: SessionKeys(key), nonce: nonce.load_le64(0), path: Path(local, 0) }
-
-  client.channel.start_pinging()
-  client
+  var pinger = Pinger(), channel = Channel()
+  pinger.start_over(edit channel)
+  Client {
+    keys: SessionKeys(key),
+    nonce: nonce.load_le64(0),
+    path: Path(local, 0),
+    pinger,
+    channel,
+  }
 }
 
 // Says that the phone has joined another network. Messages wait until the server answers there. The
@@ -105,7 +103,7 @@ pub fn Client.move_to(edit self, local: Endpoint) {
   claim terminates
 
   // The new path starts unvalidated, and doesn't echo the old one's token.
-  claim @is_closed or (@path.address == local and not @is_validated and @token is none)
+  claim @is_closed or (@path.address == local and not @is_validated and @pinger.token() is none)
   claim @is_closed or @path.id == (old @path).id +% 1
   claim @previous == ((old self).status().active else old @previous)
 
@@ -113,11 +111,8 @@ pub fn Client.move_to(edit self, local: Endpoint) {
   if @is_validated { @previous = @path }
   @path = Path(local, @path.id +% 1)
   @is_validated = false
-  @token = none
-  @setbacks = 0
   @rotation.note_move()
-  @channel.start_pinging()
-  @channel.restart()
+  @pinger.start_over(edit @channel)
 }
 
 // Takes in a datagram that arrived at one of the phone's addresses.
@@ -131,7 +126,9 @@ pub fn Client.receive(edit self, local: Endpoint, datagram: [u8], now: Monotonic
   claim if fails { identical(self, old self) }
   claim @path.address == old @path.address and @previous == old @previous
   claim if local != @path.address {
-    @path == old @path and @is_validated == old @is_validated and @token == old @token
+    @path == old @path
+      and @is_validated == old @is_validated
+      and @pinger.token() == (old @pinger).token()
   }
 
   claim if succeeds and wire.open(@keys, :server, datagram) is some(packet) {
@@ -162,19 +159,20 @@ pub fn Client.receive(edit self, local: Endpoint, datagram: [u8], now: Monotonic
   // only if it's the newest challenge.
   claim if succeeds and wire.open(@keys, :server, datagram) is some(Packet { header, .. }) {
     if (old self).is_straggler(local, header) or @is_closed {
-      @has_same_path(old self) and @token == old @token
-    } else if header.token is not none and header.number > old @newest_challenge {
-      @token == header.token
-        and @newest_challenge == header.number
+      @has_same_path(old self) and @pinger.token() == (old @pinger).token()
+    } else if header.token is not none and header.number > (old @pinger).newest_challenge {
+      @pinger.token() == header.token
+        and @pinger.newest_challenge == header.number
         and if header.number > old @newest {
           @newest == header.number
         } else {
           @has_same_path(old self)
         }
     } else if header.number > old @newest {
-      @newest == header.number and (@token is none or @token == old @token)
+      @newest == header.number
+        and (@pinger.token() is none or @pinger.token() == (old @pinger).token())
     } else {
-      @has_same_path(old self) and @token == old @token
+      @has_same_path(old self) and @pinger.token() == (old @pinger).token()
     }
   }
 
@@ -187,7 +185,7 @@ pub fn Client.receive(edit self, local: Endpoint, datagram: [u8], now: Monotonic
   header = packet.header
   if header.nonce != @nonce or @is_closed { fail Rejected {} }
   is_answer = @path.is_answered_by(local, header)
-  @channel.accept(packet, now, is_by_old_path: not is_answer)
+  @channel.accept(packet, now, @pinger.pings(), is_by_old_path: not is_answer)
   if header.is_notice {
     @is_closed = true
     @reason = Reason(packet.reason)
@@ -197,37 +195,33 @@ pub fn Client.receive(edit self, local: Endpoint, datagram: [u8], now: Monotonic
   // Only the first request brings a ping forward, so a replay of one earns nothing.
   if header.wants_padding and not @is_padding {
     @is_padding = true
-    @channel.start_pinging()
+    @pinger.ping_promptly(edit @channel)
   }
 
   @rotation.confirm(header.label_number)
   if @is_straggler(local, header) { return :straggler }
 
   // After a change at a NAT, what's sent to the old address may overtake every challenge.
-  if header.token is not none and header.number > @newest_challenge {
-    @take_challenge(header, is_answer)
-  }
-
+  @pinger.hear_challenge(header, is_answer, edit @channel)
   if header.number <= @newest { return :late }
   @newest = header.number
 
-  // Once the pings are slow, an echo waits for the next of them.
-  must_wait = @channel.is_slow and header.token is not none
+  must_wait = not @pinger.may_reply_to(header)
   @channel.hear(local, Header { ..header, wants_reply: header.wants_reply and not must_wait }, now)
 
   // It was sent before the server knew of the move, and may have come by either network. So it's
   // worth a ping, but changing the timer could put off a later one.
   if not is_answer {
-    @channel.start_pinging()
+    @pinger.ping_promptly(edit @channel)
     return if @is_validated { :current } else { :unvalidated }
   }
 
-  if header.token is none and not @is_padding { @take_answer(header) }
+  if header.token is none and not @is_padding { @pinger.hear_answer(header, edit @channel) }
   @channel.end_backoff()
   @path.measure(local, header, now)
   if @is_validated { return :current }
   @is_validated = true
-  @channel.restart()
+  @channel.restart(@pinger.pings())
   :validated
 }
 
@@ -235,42 +229,6 @@ pub fn Client.receive(edit self, local: Endpoint, datagram: [u8], now: Monotonic
 // it the same local address, and then only the server can say so.
 fn Client.is_straggler(self, local: Endpoint, header: Header) -> Bool {
   local != @path.address or (header.is_moving and header.echoed_path_id != @path.id)
-}
-
-fn Client.take_challenge(edit self, header: Header, is_answer: Bool) {
-  is_setback = is_answer and header.token != @token
-  if not @channel.is_slow {
-    // A timeout that ran on from an earlier ping would send another, and earn another challenge.
-    if is_setback and @setbacks > 0 { @channel.ping_afresh() } else { @channel.start_pinging() }
-  }
-
-  if is_setback { @note_setback() }
-  @newest_challenge = header.number
-  @token = header.token
-  @token_path_id = header.path_id
-}
-
-// The pings carry the echo, and go on until the server answers and has no more use for it.
-fn Client.take_answer(edit self, header: Header) {
-  proved require @channel.last_heard() is not none
-
-  if header.is_moving and @token is not none {
-    // It's one setback for each ping, however much else the old address delivers.
-    if @channel.unanswered > 0 { @note_setback() }
-    return
-  }
-
-  // A challenge that was dropped isn't progress, since a NAT may just have come round to the old
-  // port.
-  is_steady = if @token is none { not header.is_moving } else { header.path_id == @token_path_id }
-  if is_steady { @setbacks = 0 }
-  @token = none
-  @channel.stop_pinging()
-}
-
-fn Client.note_setback(edit self) {
-  if @setbacks < max_setbacks { @setbacks += 1 }
-  if @setbacks == max_setbacks { @channel.slow_pings() }
 }
 
 // Writes the next datagram that's due, if there is one. Call it until it returns none, after any
@@ -287,7 +245,7 @@ pub fn Client.poll(edit self, now: MonotonicTime, edit out: [u8; max_datagram_si
     outgoing.address == @path.address
       and wire.open_from_phone(@keys, out[..outgoing.size]) is some(packet)
       and packet.header.nonce == @nonce
-      and packet.header.token == @token
+      and packet.header.token == @pinger.token()
       and @mail().could_send(packet)
       and (@may_send_cells()
         or (packet.cells.is_empty() and outgoing.size == if @is_padding { 224 } else { 80 }))
@@ -300,12 +258,15 @@ pub fn Client.poll(edit self, now: MonotonicTime, edit out: [u8; max_datagram_si
   }
 
   if @is_closed { return none }
-  if @keepalive_time() is some(time) and time <= now { @channel.start_pinging() }
-  draft = try @channel.next_packet(@path, @may_send_cells(), now)
+  if @pinger.keepalive_time(@channel) is some(time) and time <= now {
+    @pinger.ping_promptly(edit @channel)
+  }
+
+  draft = try @channel.next_packet(@path, @may_send_cells(), now, @pinger.pings())
   header = Header {
     ..draft.header,
     nonce: @nonce,
-    token: @token,
+    token: @pinger.token(),
     label_number: @rotation.next(),
     is_padded: @is_padding,
   }
@@ -322,14 +283,13 @@ pub fn Client.deadline(self) -> MonotonicTime? {
   claim (result is none) == @is_closed
 
   if @is_closed { return none }
-  earliest(@keepalive_time(), @channel.deadline(@path, @may_send_cells()))
+  earliest(
+    @pinger.keepalive_time(@channel),
+    @channel.deadline(@path, @may_send_cells(), @pinger.pings()),
+  )
 }
 
 fn Client.may_send_cells(self) -> Bool { @is_validated and not @is_padding }
-
-fn Client.keepalive_time(self) -> MonotonicTime? {
-  if @channel.is_pinging { none } else { (try @channel.last_heard()) + keepalive }
-}
 
 // Queues a message for the server.
 pub fn Client.send(edit self, message: [u8]) fails SendError | SessionClosed {
@@ -342,7 +302,7 @@ pub fn Client.send(edit self, message: [u8]) fails SendError | SessionClosed {
   claim if succeeds { @mail() == (old self).mail().with_message(message) }
 
   if @is_closed { fail SessionClosed {} }
-  @channel.send(message)
+  @channel.send(message, @pinger.pings())
 }
 
 // Says that neither end will send any more messages. Those already queued are still delivered.
@@ -356,7 +316,7 @@ pub fn Client.finish(edit self) {
     identical(self, old self)
   }
 
-  if not @is_closed { _ = @channel.finish() }
+  if not @is_closed { _ = @channel.finish(@pinger.pings()) }
 }
 
 // Moves the server's next message to the start of out, and returns its size.

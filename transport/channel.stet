@@ -123,10 +123,19 @@ pub fn Channel.accept(
   @stop_timer_if_done(pings)
 }
 
-// Takes note of the newest packet so far. Others don't get here, since they may be replays.
-pub fn Channel.hear(edit self, via: Endpoint, header: Header, now: MonotonicTime) {
-  Header { path_id, stamp, wants_reply, .. } = header
-  @heard = Heard { via, path_id, stamp, time: now, wants_reply }
+// Takes note of the newest packet so far. Others don't get here, since they may be replays. If it
+// may not have a reply, no later packet is timed as one either.
+pub fn Channel.hear(
+  edit self,
+  via: Endpoint,
+  header: Header,
+  now: MonotonicTime,
+  may_reply: Bool = true,
+) {
+  claim @last_heard() == now
+
+  wants_reply = header.wants_reply and may_reply
+  @heard = Heard { via, path_id: header.path_id, stamp: header.stamp, time: now, wants_reply }
   if wants_reply { @owes_reply = true }
 }
 

@@ -184,6 +184,9 @@ pub fn Client.receive(edit self, local: Endpoint, datagram: [u8], now: Monotonic
   packet = wire.open(@keys, :server, datagram) else fail Rejected {}
   header = packet.header
   if header.nonce != @nonce or @is_closed { fail Rejected {} }
+
+  // Each step below needs a fresher packet than the last. Cells, receipts, a close and the label
+  // that the server has seen count by any path, however late they are.
   is_answer = @path.is_answered_by(local, header)
   @channel.accept(packet, now, @pinger.pings(), is_by_old_path: not is_answer)
   if header.is_notice {
@@ -192,33 +195,44 @@ pub fn Client.receive(edit self, local: Endpoint, datagram: [u8], now: Monotonic
     return :closed
   }
 
-  // Only the first request brings a ping forward, so a replay of one earns nothing.
-  if header.wants_padding and not @is_padding {
-    @is_padding = true
-    @pinger.ping_promptly(edit @channel)
-  }
-
+  if header.wants_padding { @start_padding() }
   @rotation.confirm(header.label_number)
-  if @is_straggler(local, header) { return :straggler }
 
-  // After a change at a NAT, what's sent to the old address may overtake every challenge.
+  // A challenge has to be for this path. It may have been overtaken, since after a change at a NAT,
+  // what's sent to the old address may overtake every one.
+  if @is_straggler(local, header) { return :straggler }
   @pinger.hear_challenge(header, is_answer, edit @channel)
+
+  // Only the newest packet gets a reply, since another may be a replay. This comes after the
+  // challenge, which may just have slowed the pings.
   if header.number <= @newest { return :late }
   @newest = header.number
+  @channel.hear(local, header, now, may_reply: @pinger.may_reply_to(header))
 
-  must_wait = not @pinger.may_reply_to(header)
-  @channel.hear(local, Header { ..header, wants_reply: header.wants_reply and not must_wait }, now)
+  // Only an answer shows that this path works.
+  if is_answer { return @hear_answer(header, now) }
 
-  // It was sent before the server knew of the move, and may have come by either network. So it's
-  // worth a ping, but changing the timer could put off a later one.
-  if not is_answer {
-    @pinger.ping_promptly(edit @channel)
-    return if @is_validated { :current } else { :unvalidated }
-  }
+  // Anything else was sent before the server knew of the move, and may have come by either network.
+  // So it's worth a ping, but changing the timer could put off a later one.
+  @pinger.ping_promptly(edit @channel)
+  if @is_validated { :current } else { :unvalidated }
+}
 
+// Only the first request brings a ping forward, so a replay of one earns nothing.
+fn Client.start_padding(edit self) {
+  if @is_padding { return }
+  @is_padding = true
+  @pinger.ping_promptly(edit @channel)
+}
+
+// Takes in the newest packet so far, which answers one that was sent on the current path.
+fn Client.hear_answer(edit self, header: Header, now: MonotonicTime) -> Route {
+  proved require @channel.last_heard() is not none
+
+  // Padded pings go on until the notice comes. The pinger counts timeouts, so it goes first.
   if header.token is none and not @is_padding { @pinger.hear_answer(header, edit @channel) }
   @channel.end_backoff()
-  @path.measure(local, header, now)
+  @path.measure(@path.address, header, now)
   if @is_validated { return :current }
   @is_validated = true
   @channel.restart(@pinger.pings())

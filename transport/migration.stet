@@ -137,7 +137,7 @@ pub fn Paths.challenge_time(self) -> MonotonicTime? {
 }
 
 // If a challenge is due, takes its size from the candidate's credit and returns the candidate.
-pub fn Paths.take_challenge(edit self, now: MonotonicTime) -> Candidate? {
+pub fn Paths.issue_challenge(edit self, now: MonotonicTime) -> Candidate? {
   claim @candidate?.token == (old @candidate)?.token and @candidate?.path == (old @candidate)?.path
 
   if now < try @challenge_time() { return none }

@@ -68,11 +68,11 @@ test "challenges back off, and stop when the credit runs out" {
   var paths = paths_in_store()
   _ = paths.ping(stranger, 2)
   times = List.filled_by(200, i => i * 100ms)
-  expect times.filter(time => paths.take_challenge(at(time)) is not none) == [0s, 500ms, 1500ms]
+  expect times.filter(time => paths.issue_challenge(at(time)) is not none) == [0s, 500ms, 1500ms]
 
   // A replay earns nothing, but a new packet does.
   _ = paths.ping(stranger, 2)
   expect paths.challenge_time() is none
   _ = paths.ping(stranger, 3)
-  expect paths.take_challenge(at(20s)) is not none
+  expect paths.issue_challenge(at(20s)) is not none
 }

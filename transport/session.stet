@@ -301,7 +301,7 @@ pub fn Session.poll(edit self, now: MonotonicTime, edit out: [u8; max_datagram_s
     return Outgoing { address: path.address, size }
   }
 
-  if @paths.take_challenge(now) is some(candidate) {
+  if @paths.issue_challenge(now) is some(candidate) {
     header = Header {
       ..@channel.next_header(candidate.path, now),
       nonce,

@@ -41,12 +41,7 @@ pub fn floods_nobody(
       0
     }
 
-    spec received += if call is :receive(source, datagram, _) and source == stranger {
-      datagram.size
-    } else {
-      0
-    }
-
+    spec received += call.bytes_from(stranger)
     :wrote(output) = make_call(edit server, call) else continue
     spec sent += if output.address == stranger and not is_validated(server, stranger) {
       output.datagram.size
@@ -162,6 +157,10 @@ pub fn is_never_dragged_back(
   )
 }
 
+spec fn Call.bytes_from(self, address: Endpoint) -> Int {
+  if self is :receive(source, datagram, _) and source == address { datagram.size } else { 0 }
+}
+
 // Returns the id that a call asks to close and its reason, unless that's too large.
 spec fn Call.closing(self) -> (SessionId, [u8])? {
   match self {
@@ -188,9 +187,11 @@ spec fn is_validated(server: Server, address: Endpoint) -> Bool {
 }
 
 spec fn is_validated_by(server: Server, id: SessionId, address: Endpoint) -> Bool {
-  session_in(server, id) is some(session)
-    and not session.is_closed
-    and session.paths.active_address() == address
+  session_in(server, id) is some(session) and has_validated(session, address)
+}
+
+spec fn has_validated(session: Session, address: Endpoint) -> Bool {
+  not session.is_closed and session.paths.active_address() == address
 }
 
 spec fn is_closed(server: Server, id: SessionId) -> Bool {

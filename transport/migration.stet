@@ -5,9 +5,7 @@
 // echoes their token. The active path stays in use until then, so someone who races copies of the
 // phone's packets from another address doesn't cut the phone off.
 //
-// Once the session is closed, each of those two addresses is sent one datagram and then given up.
-// So it takes another newest packet to earn another, or at the address that was validated last, the
-// newest from there.
+// A closed session has no active path and no candidate. debts.stet says whom it answers.
 import addr { Endpoint }
 
 import ./counter { advance }
@@ -27,15 +25,12 @@ pub data Candidate {
   next_challenge: MonotonicTime = MonotonicTime.distant_past(),
 }
 
-// An address that a closed session has to answer. It can always be sent an empty packet.
-pub data Recipient { path: Path, can_have_notice: Bool }
-
 pub type Paths {
   secret: Key,
   next_id: u16 = 0,
   pub readonly newest: Int = -1,  // The highest packet number so far.
   pub readonly active: Path? = none,
-  pub readonly previous: Path? = none,  // An open session keeps it only for its estimate.
+  pub readonly previous: Path? = none,
   pub readonly candidate: Candidate? = none,
 }
   claim if @candidate is some(candidate) { candidate.path.address != @active?.address }
@@ -54,7 +49,6 @@ pub fn Paths.hear(
   size: DatagramSize,
   header: Header,
   now: MonotonicTime,
-  may_move: Bool = true,
 ) -> Route {
   claim @newest == max(old @newest, header.number)
   claim (result is :late | :straggler) == (header.number <= old @newest)
@@ -62,13 +56,19 @@ pub fn Paths.hear(
 
   // The session moves exactly when a newest packet from the candidate has its token.
   claim (result is :validated)
-    == (may_move
-      and header.number > old @newest
+    == (header.number > old @newest
       and (old self).active_address() != source
       and old @candidate is some(candidate)
       and candidate.path.address == source
       and header.token == candidate.token)
   claim @active_address() == if result is :validated { source } else { (old self).active_address() }
+  claim @last_validated() == if result is :validated { source } else { (old self).last_validated() }
+
+  // Only the sender earns credit.
+  claim every address: Endpoint {
+    @credit_of(address)
+      <= (old self).credit_of(address) + if address == source { 3 * size } else { 0 }
+  }
 
   // A token stays with its address. A new candidate's comes from a packet number that's new too.
   claim if @candidate is some(candidate) {
@@ -108,7 +108,7 @@ pub fn Paths.hear(
 
   if edit @candidate is some(candidate) and candidate.path.address == source {
     candidate.path.measure(source, header, now)
-    if header.token != candidate.token or not may_move {
+    if header.token != candidate.token {
       candidate.credit += amplification_limit * size
       return :unvalidated
     }
@@ -121,14 +121,23 @@ pub fn Paths.hear(
 
   // An address that was validated before is challenged again, since it may be someone else's now.
   @candidate = Candidate {
-    path: Path(source, @next_id, @previous),
+    path: @begin_visit(source),
     token: challenge_token(@secret, header.number),
     credit: amplification_limit * size,
   }
 
-  @next_id = @next_id +% 1
   :unvalidated
 }
+
+// Returns a path with the next id, for an address that isn't in use.
+pub fn Paths.begin_visit(edit self, address: Endpoint) -> Path {
+  path = Path(address, @next_id, @previous)
+  @next_id = @next_id +% 1
+  path
+}
+
+// Takes note of a closed session's packet, which can't start a move.
+pub fn Paths.note_number(edit self, number: Counter) { @newest = max(@newest, number) }
 
 // Returns when the next challenge is due, which is never if the candidate hasn't paid for one.
 pub fn Paths.challenge_time(self) -> MonotonicTime? {
@@ -147,27 +156,6 @@ pub fn Paths.issue_challenge(edit self, now: MonotonicTime) -> Candidate? {
   candidate.challenges = advance(candidate.challenges, 1)
   candidate
 }
-
-// Gives up the next address that a closed session has to answer, and returns it. The address that
-// was validated last comes first, and has earned this credit.
-pub fn Paths.take_recipient(edit self, notice_size: Size, earned: Int) -> Recipient? {
-  if @active is some(path) {
-    @give_up_active()
-    return Recipient { path, can_have_notice: true }
-  }
-
-  if @previous is some(path) and earned >= empty_packet_size {
-    return Recipient { path, can_have_notice: earned >= notice_size }
-  }
-
-  Candidate { path, credit, .. } = try @candidate.take()
-  if credit < empty_packet_size { return none }
-  Recipient { path, can_have_notice: credit >= notice_size }
-}
-
-pub fn Paths.has_address(self) -> Bool { @active is not none or @candidate is not none }
-
-pub fn Paths.give_up_candidate(edit self) { @candidate = none }
 
 // Stops using every address, until the phone is heard from and validates one again.
 pub fn Paths.lapse(edit self) {

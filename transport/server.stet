@@ -155,7 +155,7 @@ spec fn Server.credit_of(self, address: Endpoint) -> Int {
 }
 
 spec fn credit_in(record: Record?, address: Endpoint) -> Int {
-  if record is some(open) { open.session.credit_of(address) } else { 0 }
+  if record is some(Record { session, .. }) { session.credit_of(address) } else { 0 }
 }
 
 // Whether open is past this id, as it is for every one that it has returned.

@@ -3,9 +3,10 @@ import addr { Endpoint }
 
 import ./channel { Channel, earliest }
 import ./counter { counter_is_full }
+import ./debts { Debts }
 import ./keys { Key, SessionKeys }
 import ./mail { Mail }
-import ./migration { Paths, Recipient, amplification_limit }
+import ./migration { Paths }
 import ./outcomes { Outgoing, Route, Status }
 import ./path { have_own_estimates }
 import ./reason { Reason }
@@ -30,27 +31,31 @@ pub type Session {
   pub readonly highest_label: Counter = 0,
   pub readonly paths: Paths,
   sighting: Sighting = Sighting {},
-
-  // What that address has paid toward a closed session's next answer. It isn't a candidate's
-  // credit, which a copy from elsewhere could take away.
-  earned: Int = 0,
   channel: Channel,
   reason: Reason = Reason([]),
+  debts: Debts = Debts(),
 }
-  claim -1 <= @sighting.number <= @paths.newest
-  claim 0 <= @earned <= amplification_limit * max_datagram_size * (@sighting.number + 1)
-  claim @earned == 0 or (@is_closed and @owner is not none and @paths.last_validated() is not none)
-  claim if @is_closed and @paths.candidate is some(candidate) {
-    candidate.path.address != @paths.last_validated()
+  // An open session sends by its paths, and a closed one by its debts.
+  claim if @is_closed {
+    @paths.active is none and @paths.candidate is none
+  } else {
+    @debts.is_empty()
   }
+  claim -1 <= @sighting.number <= @paths.newest and @debts.fit(@paths, @sighting.number)
   claim (@owner is not none and @channel.last_heard() is not none)
-    or (@paths.active is none and @paths.candidate is none)
+    or (@paths.newest == -1
+      and @paths.active is none
+      and @paths.candidate is none
+      and @debts.is_empty())
   claim every pub method except [send, finish, read, receive] { @mail() == (old self).mail() }
   claim every pub method { @mail().is_no_earlier_than((old self).mail()) }
   claim every pub method { @keys == old @keys }
   claim every pub method except [close] { @is_closed == old @is_closed and @reason == old @reason }
   claim every pub method except [receive] { @highest_label == old @highest_label }
   claim every pub method except [receive] { @paths.has_gained_nothing(old @paths) }
+  claim every pub method except [receive, close] {
+    every address: Endpoint { @credit_of(address) <= (old self).credit_of(address) }
+  }
   claim every pub method except [receive] { @has_heard_nothing(old self) }
   claim every pub method except [receive] {
     @sighting == old @sighting and @paths.last_validated() == (old @paths).last_validated()
@@ -73,18 +78,15 @@ pub spec fn Session.close_reason(self) -> [u8]? {
 
 // How many more bytes may be sent to an address, unless the session is open and has validated it.
 pub spec fn Session.credit_of(self, address: Endpoint) -> Int {
-  if @is_closed and address == @paths.last_validated() {
-    @earned + if @paths.active is none { 0 } else { 72 + @reason.bytes().size }
-  } else {
-    @paths.credit_of(address)
-  }
+  if @is_closed { @debts.credit_of(address) } else { @paths.credit_of(address) }
 }
 
 // Returns when an address that the session may send to was last heard from.
 pub spec fn Session.heard_from(self, address: Endpoint) -> MonotonicTime? {
-  if address == @paths.active_address() { return @sighting.time }
-  if address == @paths.last_validated() and @earned > 0 { return @sighting.time }
-  if address == @paths.candidate?.path.address { @channel.last_heard() } else { none }
+  validated = if @is_closed { @debts.to_validated?.path } else { @paths.active }
+  other = if @is_closed { @debts.to_other?.path } else { @paths.candidate?.path }
+  if address == validated?.address { return @sighting.time }
+  if address == other?.address { @channel.last_heard() } else { none }
 }
 
 pub spec fn Session.has_heard_nothing(self, before: Session) -> Bool {
@@ -143,7 +145,7 @@ pub fn Session.authenticate(self, datagram: [u8]) -> Packet? {
   if packet.header.label_number > @highest_label + lookahead { none } else { packet }
 }
 
-// Returns none if the datagram is rejected.
+// Returns none if the datagram is rejected. A closed session says :closed of any other.
 pub fn Session.receive(edit self, source: Endpoint, datagram: [u8], now: MonotonicTime) -> Route? {
   claim never panics
   claim terminates
@@ -215,32 +217,28 @@ pub fn Session.receive(edit self, source: Endpoint, datagram: [u8], now: Monoton
   }
 
   packet = try @authenticate(datagram)
-  @owner = packet.header.nonce
-  @highest_label = max(@highest_label, packet.header.label_number)
+  header = packet.header
+  @owner = header.nonce
+  @highest_label = max(@highest_label, header.label_number)
   @lapse_if_silent(now)
-  route = @paths.hear(source, datagram.size, packet.header, now, may_move: not @is_closed)
-  prove have_own_estimates(@paths.all(), (old @paths).all(), source, packet.header, now)
-  prove packet.header.number > (old @paths).newest or @paths.has_gained_nothing(old @paths)
-  @channel.accept(packet, now)
-  match route {
-    :current | :unvalidated => @channel.hear(source, packet.header, now)
-    :validated => {
-      @channel.hear(source, packet.header, now)
-      @channel.restart()
-    }
-    :late | :straggler | :closed => {}
+  is_newest = header.number > @paths.newest
+  route: Route = if @is_closed {
+    @debts.hear(source, datagram.size, header.number, @sighting.number, edit @paths)
+    :closed
+  } else {
+    @paths.hear(source, datagram.size, header, now)
   }
 
-  // A packet counts even if a copy from elsewhere beat it, or a racer could cut the phone off.
-  if source == @paths.last_validated() and packet.header.number > @sighting.number {
-    @sighting = Sighting { number: packet.header.number, path_id: packet.header.path_id, time: now }
-    @channel.end_backoff()
-    if @is_closed {
-      @earned += amplification_limit * datagram.size
+  prove have_own_estimates(@paths.all(), (old @paths).all(), source, header, now)
+  prove is_newest or @paths.has_gained_nothing(old @paths)
+  @channel.accept(packet, now)
+  if is_newest { @channel.hear(source, header, now) }
+  if route is :validated { @channel.restart() }
 
-      // It mustn't be paid twice.
-      if @paths.candidate?.path.address == source { @paths.give_up_candidate() }
-    }
+  // A packet counts even if a copy from elsewhere beat it, or a racer could cut the phone off.
+  if source == @paths.last_validated() and header.number > @sighting.number {
+    @sighting = Sighting { number: header.number, path_id: header.path_id, time: now }
+    @channel.end_backoff()
   }
 
   route
@@ -287,9 +285,8 @@ pub fn Session.poll(edit self, now: MonotonicTime, edit out: [u8; max_datagram_s
   @lapse_if_silent(now)
   if @is_closed {
     reason = @reason.bytes()
-    earned = replace(edit @earned, 0)
-    Recipient { path, can_have_notice } =
-      try @paths.take_recipient(empty_packet_size + reason.size, earned)
+    debt = try @debts.take_next()
+    (path, can_have_notice) = (debt.path, debt.covers(empty_packet_size + reason.size))
     header = Header {
       ..@channel.next_header(path, now),
       nonce,
@@ -335,10 +332,7 @@ pub fn Session.deadline(self) -> MonotonicTime? {
   claim never panics
   claim terminates
 
-  if @is_closed {
-    return if @paths.has_address() or @earned > 0 { MonotonicTime.distant_past() } else { none }
-  }
-
+  if not @debts.is_empty() { return MonotonicTime.distant_past() }
   challenge = @paths.challenge_time()
   path = @paths.active else return challenge
   silence = earliest(@lapse_time(), @sighting.time + max_silence)
@@ -348,10 +342,14 @@ pub fn Session.deadline(self) -> MonotonicTime? {
 fn Session.lapse_time(self) -> MonotonicTime? { (try @channel.last_heard()) + max_silence }
 
 fn Session.lapse_if_silent(edit self, now: MonotonicTime) {
-  if @lapse_time() is some(time) and time <= now { @paths.lapse() }
+  if @lapse_time() is some(time) and time <= now {
+    @paths.lapse()
+    @debts.lapse()
+  }
+
   if @sighting.time + max_silence <= now {
     @paths.give_up_active()
-    @earned = 0
+    @debts.give_up_validated()
   }
 }
 
@@ -360,7 +358,8 @@ fn Session.lapse_if_silent(edit self, now: MonotonicTime) {
 pub fn Session.close(edit self, reason: Reason) {
   @is_closed = true
   @reason = reason
-  @paths.give_up_candidate()
+  if @paths.active is some(path) { @debts.grant(path, empty_packet_size + reason.bytes().size) }
+  @paths.lapse()
 }
 
 pub fn Session.send(edit self, message: [u8]) fails SendError {

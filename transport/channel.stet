@@ -185,6 +185,7 @@ pub fn Channel.next_packet(
   is_validated: Bool,
   now: MonotonicTime,
   pings: Pings = :off,
+  echoed_path_id: u16? = none,
 ) -> Draft? {
   claim if result is some(draft) and not is_validated { draft.run.count == 0 }
   claim if is_validated and (old @outbox).has_unsent() {
@@ -209,7 +210,7 @@ pub fn Channel.next_packet(
   if not wants_reply and not @owes_reply { return none }
   if wants_reply { @timer.note_asked(now) }
 
-  header = Header { ..@next_header(path, now, run), wants_reply }
+  header = Header { ..@next_header(path, now, run, echoed_path_id), wants_reply }
   @owes_reply = false
   if edit @heard is some(heard) { heard.wants_reply = false }
   Draft { header, run }
@@ -221,12 +222,14 @@ pub fn Channel.cells(self, run: Run) -> [u8] {
   @outbox.cells(run)
 }
 
-// Uses up a packet number, and returns the parts of a header that every packet has.
+// Uses up a packet number, and returns the parts of a header that every packet has. It answers the
+// newest packet, unless it's given the id of another's path.
 pub fn Channel.next_header(
   edit self,
   path: Path,
   now: MonotonicTime,
   run: Run = no_cells,
+  echoed_path_id: u16? = none,
 ) -> Header {
   proved require @outbox.has_run(run)
   claim result.number == old @next_number and @next_number == result.number + 1
@@ -246,17 +249,18 @@ pub fn Channel.next_header(
     receipt: @inbox.receipt(),
     path_id: path.id,
     stamp: stamp_at(now),
+    echoed_path_id: echoed_path_id else @heard?.path_id else 0,
   }
 
   @next_number = advance(@next_number, 1)
-  if @heard is some(heard) {
-    header.echoed_path_id = heard.path_id
 
-    // Only a direct reply is timed, since a phone's clock may stop while it sleeps. It has to go
-    // back the way that the packet came, or the other end would be timing two paths at once.
-    if heard.wants_reply and heard.via == path.address {
-      header.echoed_stamp = heard.stamp +% u32.wrap((now - heard.time).micros())
-    }
+  // Only a direct reply is timed, since a phone's clock may stop while it sleeps. It has to go back
+  // the way that the packet came, or the other end would be timing two paths at once.
+  if @heard is some(heard)
+      and heard.wants_reply
+      and heard.via == path.address
+      and heard.path_id == header.echoed_path_id {
+    header.echoed_stamp = heard.stamp +% u32.wrap((now - heard.time).micros())
   }
 
   header

@@ -283,44 +283,66 @@ pub fn Session.poll(edit self, now: MonotonicTime, edit out: [u8; max_datagram_s
 
   nonce = try @owner
   @lapse_if_silent(now)
-  if @is_closed {
-    reason = @reason.bytes()
-    debt = try @debts.take_next()
-    (path, can_have_notice) = (debt.path, debt.covers(empty_packet_size + reason.size))
-    header = Header {
-      ..@channel.next_header(path, now),
-      nonce,
-      is_notice: can_have_notice,
-      wants_padding: not can_have_notice,
-    }
+  if @is_closed { return @pay_debt(nonce, now, edit out) }
+  @challenge_candidate(nonce, now, edit out) else @write_to_active(nonce, now, edit out)
+}
 
-    size = wire.seal(@keys, :server, header, if can_have_notice { reason } else { [] }, edit out)
-    return Outgoing { address: path.address, size }
+// Writes a notice, or if the address hasn't paid for one, a request for padding.
+fn Session.pay_debt(
+  edit self,
+  nonce: u64,
+  now: MonotonicTime,
+  edit out: [u8; max_datagram_size],
+) -> Outgoing? {
+  debt = try @debts.take_next()
+  reason = @reason.bytes()
+  is_notice = debt.covers(empty_packet_size + reason.size)
+  header = Header {
+    ..@channel.next_header(debt.path, now),
+    nonce,
+    is_notice,
+    wants_padding: not is_notice,
   }
 
-  if @paths.issue_challenge(now) is some(candidate) {
-    header = Header {
-      ..@channel.next_header(candidate.path, now),
-      nonce,
-      label_number: @highest_label,
-      wants_reply: true,
-      token: candidate.token,
-    }
+  size = wire.seal(@keys, :server, header, if is_notice { reason } else { [] }, edit out)
+  Outgoing { address: debt.path.address, size }
+}
 
-    size = wire.seal(@keys, :server, header, [], edit out)
-    return Outgoing { address: candidate.path.address, size }
+fn Session.challenge_candidate(
+  edit self,
+  nonce: u64,
+  now: MonotonicTime,
+  edit out: [u8; max_datagram_size],
+) -> Outgoing? {
+  candidate = try @paths.issue_challenge(now)
+  header = Header {
+    ..@channel.next_header(candidate.path, now),
+    nonce,
+    label_number: @highest_label,
+    wants_reply: true,
+    token: candidate.token,
   }
 
+  size = wire.seal(@keys, :server, header, [], edit out)
+  Outgoing { address: candidate.path.address, size }
+}
+
+fn Session.write_to_active(
+  edit self,
+  nonce: u64,
+  now: MonotonicTime,
+  edit out: [u8; max_datagram_size],
+) -> Outgoing? {
   path = try @paths.active
-  draft = try @channel.next_packet(path, true, now)
+
+  // It answers the newest packet from this address. If the phone has been heard from another since,
+  // this mustn't pass for an answer on that new path.
+  draft = try @channel.next_packet(path, true, now, echoed_path_id: @sighting.path_id)
   header = Header {
     ..draft.header,
     nonce,
     label_number: @highest_label,
     is_moving: @paths.candidate is not none,
-
-    // Going back by the old address, it mustn't pass for an answer on the phone's new path.
-    echoed_path_id: @sighting.path_id,
   }
 
   size = wire.seal(@keys, :server, header, @channel.cells(draft.run), edit out)

@@ -64,6 +64,7 @@ pub type Session {
 // The phone shares the key, but not the secret.
 pub fn Session.new(key: Key, secret: Key) -> Session {
   claim result.mail().is_new()
+  claim every address: Endpoint { result.credit_of(address) == 0 }
 
   Session { keys: SessionKeys(key), paths: Paths(secret), channel: Channel() }
 }
@@ -78,6 +79,8 @@ pub spec fn Session.close_reason(self) -> [u8]? {
 
 // How many more bytes may be sent to an address, unless the session is open and has validated it.
 pub spec fn Session.credit_of(self, address: Endpoint) -> Int {
+  claim result >= 0
+
   if @is_closed { @debts.credit_of(address) } else { @paths.credit_of(address) }
 }
 
@@ -378,6 +381,13 @@ fn Session.lapse_if_silent(edit self, now: MonotonicTime) {
 // From now on it takes in datagrams as before, but validates no address. It answers with a notice,
 // or if that's more than the address has paid for, with a request for padding.
 pub fn Session.close(edit self, reason: Reason) {
+  // Only the validated address gains, and only one notice.
+  claim every address: Endpoint {
+    is_validated = address == (old @paths).active_address()
+    @credit_of(address)
+      <= (old self).credit_of(address) + if is_validated { 72 + reason.bytes().size } else { 0 }
+  }
+
   @is_closed = true
   @reason = reason
   if @paths.active is some(path) { @debts.grant(path, empty_packet_size + reason.bytes().size) }

@@ -203,19 +203,10 @@ pub fn Client.receive(edit self, local: Endpoint, datagram: [u8], now: Monotonic
   if @is_straggler(local, header) { return :straggler }
   @pinger.hear_challenge(header, is_answer, edit @channel)
 
-  // Only the newest packet gets a reply, since another may be a replay. This comes after the
-  // challenge, which may just have slowed the pings.
+  // The rest is only for the newest packet, since another may be a replay. It comes after the
+  // challenge, which may just have slowed the pings, and so held back the reply.
   if header.number <= @newest { return :late }
-  @newest = header.number
-  @channel.hear(local, header, now, may_reply: @pinger.may_reply_to(header))
-
-  // Only an answer shows that this path works.
-  if is_answer { return @hear_answer(header, now) }
-
-  // Anything else was sent before the server knew of the move, and may have come by either network.
-  // So it's worth a ping, but changing the timer could put off a later one.
-  @pinger.ping_promptly(edit @channel)
-  if @is_validated { :current } else { :unvalidated }
+  @hear_newest(header, is_answer, now)
 }
 
 // Only the first request brings a ping forward, so a replay of one earns nothing.
@@ -225,9 +216,18 @@ fn Client.start_padding(edit self) {
   @pinger.ping_promptly(edit @channel)
 }
 
-// Takes in the newest packet so far, which answers one that was sent on the current path.
-fn Client.hear_answer(edit self, header: Header, now: MonotonicTime) -> Route {
-  proved require @channel.last_heard() is not none
+// Takes in the newest packet so far. Only an answer to one that was sent on this path shows that
+// the path works.
+fn Client.hear_newest(edit self, header: Header, is_answer: Bool, now: MonotonicTime) -> Route {
+  @newest = header.number
+  @channel.hear(@path.address, header, now, may_reply: @pinger.may_reply_to(header))
+
+  // It was sent before the server knew of the move, and may have come by either network. So it's
+  // worth a ping, but changing the timer could put off a later one.
+  if not is_answer {
+    @pinger.ping_promptly(edit @channel)
+    return if @is_validated { :current } else { :unvalidated }
+  }
 
   // Padded pings go on until the notice comes. The pinger counts timeouts, so it goes first.
   if header.token is none and not @is_padding { @pinger.hear_answer(header, edit @channel) }

@@ -60,6 +60,8 @@ pub fn Pinger.keepalive_time(self, channel: Channel) -> MonotonicTime? {
 
 // Pings at once, and then at each timeout. Slow pings become prompt until the next setback.
 pub fn Pinger.ping_promptly(edit self, edit channel: Channel) {
+  claim @pings() is :prompt and channel.timer.is_due() and @token() == (old self).token()
+
   @activity = if @challenge() is some(challenge) { :echoing(challenge) } else { :pinging }
   channel.ask()
 }
@@ -74,6 +76,12 @@ pub fn Pinger.start_over(edit self, edit channel: Channel) {
 // Starts to echo a packet's token, if it's the newest challenge. It's an answer if the server wrote
 // it after hearing from the phone's current path.
 pub fn Pinger.hear_challenge(edit self, header: Header, is_answer: Bool, edit channel: Channel) {
+  claim if header.token is not none and header.number > old @newest_challenge {
+    @token() == header.token and @newest_challenge == header.number
+  } else {
+    identical(self, old self) and identical(channel, old channel)
+  }
+
   token = header.token else return
   if header.number <= @newest_challenge { return }
   @newest_challenge = header.number
@@ -92,6 +100,8 @@ pub fn Pinger.hear_challenge(edit self, header: Header, is_answer: Bool, edit ch
 
 // Takes in an answer that isn't a challenge. That ends the pings, unless an echo is still wanted.
 pub fn Pinger.hear_answer(edit self, header: Header, edit channel: Channel) {
+  claim @token() is none or @token() == (old self).token()
+
   if header.is_moving and @challenge() is some(challenge) {
     // It's one setback for each ping, however much else the old address delivers.
     if channel.timer.has_timed_out() { @note_setback(challenge) }

@@ -108,6 +108,7 @@ pub spec fn Session.expects(self, datagram: [u8]) -> Bool {
 // The rules for what a datagram may hold and where it may go, judged by what the phone would find
 // in it.
 pub spec fn Session.may_send(self, address: Endpoint, datagram: [u8]) -> Bool {
+  opaque
   packet = wire.open(@keys, :server, datagram) else return false
   if packet.header.nonce != @owner or not @mail().could_send(packet) { return false }
 
@@ -297,6 +298,9 @@ fn Session.pay_debt(
   now: MonotonicTime,
   edit out: [u8; max_datagram_size],
 ) -> Outgoing? {
+  proved require @owner == nonce and @is_closed
+  claim if result is some(outgoing) { @may_send(outgoing.address, out[..outgoing.size]) }
+
   debt = try @debts.take_next()
   reason = @reason.bytes()
   is_notice = debt.covers(empty_packet_size + reason.size)
@@ -317,6 +321,9 @@ fn Session.challenge_candidate(
   now: MonotonicTime,
   edit out: [u8; max_datagram_size],
 ) -> Outgoing? {
+  proved require @owner == nonce and not @is_closed
+  claim if result is some(outgoing) { @may_send(outgoing.address, out[..outgoing.size]) }
+
   candidate = try @paths.issue_challenge(now)
   header = Header {
     ..@channel.next_header(candidate.path, now),
@@ -336,6 +343,9 @@ fn Session.write_to_active(
   now: MonotonicTime,
   edit out: [u8; max_datagram_size],
 ) -> Outgoing? {
+  proved require @owner == nonce and not @is_closed
+  claim if result is some(outgoing) { @may_send(outgoing.address, out[..outgoing.size]) }
+
   path = try @paths.active
 
   // It answers the newest packet from this address. If the phone has been heard from another since,

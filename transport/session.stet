@@ -139,6 +139,7 @@ pub fn Session.label(self, number: Size) -> u64 { @keys.label(number) }
 // Returns none if the datagram isn't from this session's phone.
 pub fn Session.authenticate(self, datagram: [u8]) -> Packet? {
   from datagram
+  claim result is none or empty_packet_size <= datagram.size <= max_datagram_size
 
   packet = try wire.open_from_phone(@keys, datagram)
 
@@ -377,6 +378,10 @@ pub fn Session.deadline(self) -> MonotonicTime? {
 fn Session.lapse_time(self) -> MonotonicTime? { (try @channel.last_heard()) + max_silence }
 
 fn Session.lapse_if_silent(edit self, now: MonotonicTime) {
+  claim @paths.has_gained_nothing(old @paths) and @has_heard_nothing(old self)
+  claim @paths.last_validated() == (old @paths).last_validated()
+  claim every address: Endpoint { @credit_of(address) <= (old self).credit_of(address) }
+
   if @lapse_time() is some(time) and time <= now {
     @paths.lapse()
     @debts.lapse()

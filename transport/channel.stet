@@ -25,9 +25,9 @@ pub data Draft { header: Header, run: Run }
 
 pub type Channel {
   pub readonly next_number: Counter = 0,
+  pub readonly timer: Timer = Timer(),
   heard: Heard? = none,
   owes_reply: Bool = false,
-  pub readonly timer: Timer = Timer(),
   outbox: Outbox = Outbox(),
   inbox: Inbox = Inbox(),
   is_finishing: Bool = false,

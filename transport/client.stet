@@ -218,7 +218,12 @@ fn Client.start_padding(edit self) {
 
 // Takes in the newest packet so far. Only an answer to one that was sent on this path shows that
 // the path works.
-fn Client.hear_newest(edit self, header: Header, is_answer: Bool, now: MonotonicTime) -> Route {
+inline fn Client.hear_newest(
+  edit self,
+  header: Header,
+  is_answer: Bool,
+  now: MonotonicTime,
+) -> Route {
   @newest = header.number
   @channel.hear(@path.address, header, now, may_reply: @pinger.may_reply_to(header))
 

@@ -43,7 +43,7 @@ pub type Paths {
 pub fn Paths.new(secret: Key) -> Paths { Paths { secret } }
 
 // Takes note of an authentic packet of this many bytes.
-pub fn Paths.hear(
+pub inline fn Paths.hear(
   edit self,
   source: Endpoint,
   size: DatagramSize,

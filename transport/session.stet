@@ -25,6 +25,7 @@ type Sighting {
 }
 
 pub type Session {
+  debts: Debts = Debts(),  // It's first, so that the busy fields take fewer cache lines.
   keys: SessionKeys,
   pub readonly owner: u64? = none,  // The nonce of the first Client that was accepted.
   pub readonly is_closed: Bool = false,
@@ -33,7 +34,6 @@ pub type Session {
   sighting: Sighting = Sighting {},
   channel: Channel,
   reason: Reason = Reason([]),
-  debts: Debts = Debts(),
 }
   // An open session sends by its paths, and a closed one by its debts.
   claim if @is_closed {
@@ -293,7 +293,7 @@ pub fn Session.poll(edit self, now: MonotonicTime, edit out: [u8; max_datagram_s
 }
 
 // Writes a notice, or if the address hasn't paid for one, a request for padding.
-fn Session.pay_debt(
+inline fn Session.pay_debt(
   edit self,
   nonce: u64,
   now: MonotonicTime,
@@ -316,7 +316,7 @@ fn Session.pay_debt(
   Outgoing { address: debt.path.address, size }
 }
 
-fn Session.challenge_candidate(
+inline fn Session.challenge_candidate(
   edit self,
   nonce: u64,
   now: MonotonicTime,
@@ -338,7 +338,7 @@ fn Session.challenge_candidate(
   Outgoing { address: candidate.path.address, size }
 }
 
-fn Session.write_to_active(
+inline fn Session.write_to_active(
   edit self,
   nonce: u64,
   now: MonotonicTime,
@@ -368,7 +368,10 @@ pub fn Session.deadline(self) -> MonotonicTime? {
   claim never panics
   claim terminates
 
-  if not @debts.is_empty() { return MonotonicTime.distant_past() }
+  if @is_closed {
+    return if @debts.is_empty() { none } else { MonotonicTime.distant_past() }
+  }
+
   challenge = @paths.challenge_time()
   path = @paths.active else return challenge
   silence = earliest(@lapse_time(), @sighting.time + max_silence)

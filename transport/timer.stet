@@ -83,12 +83,10 @@ pub fn Timer.end_backoff(edit self, has_news: Bool) {
 }
 
 // Returns when the wait that's under way runs out.
-pub fn Timer.expiry(self, path: Path, pings: Pings, has_news: Bool) -> MonotonicTime? {
-  (try @since()) + match pings {
-    :off => path.timeout(@timeouts)
-    :spaced(interval) if not has_news => max(path.timeout(@unanswered), interval)
-    :prompt | :spaced(_) => path.timeout(@unanswered)
-  }
+pub inline fn Timer.expiry(self, path: Path, pings: Pings, has_news: Bool) -> MonotonicTime? {
+  since = try @since()
+  timeout = path.timeout(if pings is :off { @timeouts } else { @unanswered })
+  since + if pings is :spaced(interval) and not has_news { max(timeout, interval) } else { timeout }
 }
 
 fn Timer.since(self) -> MonotonicTime? {

@@ -17,7 +17,7 @@ These are the ones that SPEC.md and README.md don't give.
 
 ### Addresses and moves
 - An authentic message is accepted from any address. Validation only limits where messages are sent.
-- The limit in rule 1 counts UDP payloads, and only those of authentic packets that are the newest so far. After a close, the newest from the address that was validated last counts too, even if that address had been silent for 60 s. A replay earns nothing.
+- The limit in rule 1 counts UDP payloads, and only those of authentic packets that are the newest so far. A replay earns nothing. A closed session's exception for the address that was validated last holds even if that address had been silent for 60 s.
 - A new address is challenged even if the session has used it before. At the server, it starts from its old timing estimate if it's the one that was last left.
 - The server keeps using the old path until the new one is validated, or the old one has been silent for 60 s, even if the phone is heard from elsewhere. It then keeps the messages until an address is validated again. A second copy of a packet from the same address doesn't end a silence.
 - The phone can't see a change at a NAT, so it keeps its label and its estimate through one. The server treats it as a move. The phone echoes the newest challenge even if other packets overtook it, and goes on until the server says that it's validating no address.
@@ -29,14 +29,14 @@ These are the ones that SPEC.md and README.md don't give.
 - A timeout starts at 500 ms on a path that hasn't been measured, and doubles each time. It goes back to its shortest when the other end is heard on that same path, unless the messages are only waiting to be read. The server's challenges back off whatever it hears.
 - A packet that the server wrote before it heard of a move may have come by either network, if the local address is the same. It brings one extra ping, and doesn't shorten the timeout.
 - After a change at a NAT, the phone resends a lost datagram one timeout after the last receipt, by whichever address that came.
-- Once 16 new challenges or pings in a row have left its address unvalidated, the phone stops replying to challenges, and echoes in a ping every 5 s. Messages don't wait for those pings. The count starts again at a `move_to`, or when its address is validated or seen to hold.
+- Once 16 new challenges or pings in a row have left its address unvalidated, the phone stops replying to challenges, and echoes in a ping every 5 s. A lost message is resent at its own timeout. The count starts again at a `move_to`, or when its address is validated or seen to hold.
 
 ### Finishing and closing
-- An end that's finishing or finished refuses every send as finishing, even one that's too large or wouldn't fit. A closed phone refuses every send as closed.
+- An end that's finishing or finished refuses every send as finishing, even one that's too large or wouldn't fit.
 - Every packet from an end that's finishing says so, even a ping, a challenge or a straggler. That end asks again at each timeout, until it hears that the other is finishing too.
 - A receipt for only part of a message is ignored, so a broken peer can't make an unconfirmed message anything but whole.
 - For a close's own notice, the 60 s of silence are counted up to the poll that would write it. An address that was still being validated gets no notice until it's heard from again.
 - A closed session owes at most two datagrams at a time: one to the address that was validated last, and an answer to the newest datagram if that came from elsewhere. If the validated address is heard from before the close's own notice is written, one notice does for both.
 - A phone that has been asked for padding sends only 224-byte pings from then on, wherever it moves, and one pays for any notice. Until the notice arrives it isn't closed: its sends are accepted and stay unconfirmed, and the request counts as an answer from the server.
-- A closed session's repeated or overtaken datagram is refused as closed.
+- A closed session's packets from one address that arrive before one poll pay for one answer together, and what's left of their credit is lost.
 - A closed phone rejects every datagram, even another notice, and ignores `move_to` and `finish`.

@@ -24,11 +24,10 @@ done
 
 stet test --thorough
 
-# README.md's example finds out who sent a message, and ends two shifts.
+# README.md's example prints just what README.md says that it does.
 sed -n '/^```stet$/,/^```$/{/^```/!p;}' "$roam/README.md" > example.stet
 stet run example.stet > printed.txt
-printf '%s\n' 'order 7 is ready' 'Ravi: delivered 7' 'Closed: Your shift has ended' \
-  '0 to send another way' 'Reassign: order 8 is ready' | diff - printed.txt
+sed -n '/^```text$/,/^```$/{/^```/!p;}' "$roam/README.md" | diff - printed.txt
 
 # Its exchange carries whatever either end has to send.
 cat > example.tests <<'END'

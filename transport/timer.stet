@@ -1,4 +1,6 @@
 // Says when an end next asks the other for a reply, and resends whatever is missing.
+//
+// An end has news while a message or a finish of its own may not have reached the other.
 import ./counter { advance }
 import ./path { Path }
 import ./wire { Counter }

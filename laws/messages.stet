@@ -104,9 +104,9 @@ pub fn delivers_in_order(
 
         // The rest is the same argument as for the phone, with the ends swapped.
         proof order_is_ignored(near, far)
-        proof if not is_forged { step_keeps_step(far, near, turn, mail) }
+        proof if not is_forged { step_keeps_step(far, near, turn, mail) }  // They stay in step.
         proof step_keeps_notices(far, reason_before, turn, mail, reason)
-        proof notes_what_is_queued(mail, far.mail, turn)
+        proof notes_what_is_queued(mail, far.mail, turn)  // Only a send adds an order.
         spec orders = orders + queued_in(turn)
         spec far = far.after(turn, mail)
       }

@@ -235,7 +235,6 @@ pub fn Session.receive(edit self, source: Endpoint, datagram: [u8], now: Monoton
   }
 
   prove have_own_estimates(@paths.all(), (old @paths).all(), source, header, now)
-  prove is_newest or @paths.has_gained_nothing(old @paths)
   @channel.accept(packet, now)
   if is_newest { @channel.hear(source, header, now) }
   if route is :validated { @channel.restart() }

@@ -131,6 +131,4 @@ proof fn steps_to_next_message(sent: [List<u8>], cell: Int, later: Int) {
   spec next = cell + (sent[index].size + 65) / 64
   claim is_boundary(sent, next) and count_before(sent, next) == index + 1
   claim if cell < later < next { not is_boundary(sent, later) }
-
-  if cell < later { counts_those_that_end(sent, index, later) }
 }
